@@ -1,0 +1,21 @@
+# Notes
+
+## Open questions about the spec
+- **Does an import by name that leads nowhere still shadow?** The spec leaves the rules to us. Here it
+  does, and the reference is unbound. Falling through would quietly bind a mistyped import to some
+  other declaration.
+- **What is a cycle, once an import can rename?** Here a route is cycle-free if it never looks for the
+  same name in the same scope twice. It may come back to a scope for another name.
+- **Who names the scopes?** The spec lists three types that the user brings. Here the user brings a
+  fourth, for scopes. Ids handed out by the package would depend on the order of building, and so
+  would the choice between two equally short routes.
+
+## Rules that must always hold
+1. A reference gets just the declarations that are left after following every cycle-free route and
+   discarding the shadowed ones: one is a definition, several are an ambiguity, none is unbound.
+2. Resolution always ends, however the imports loop.
+3. The order in which I build the graph never changes an answer, or the route that it shows.
+4. A declaration that I can reach by two routes counts once.
+5. A name in one namespace never hides one in another.
+6. What I keep private is never reached through an import.
+7. The route that an answer shows is really there, and leads to that declaration.
