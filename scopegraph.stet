@@ -1,3 +1,72 @@
 // Works out what each reference means, in a graph of scopes that nest and import from one another.
+//
+// Describe the scopes to a Builder, in any order, call `build`, and ask the Graph to `resolve` each
+// reference. You bring four types: Scope, Space (a namespace), Name and Decl (a declaration).
 
 pub module
+
+part building
+
+import ./core/ranking { NotStrict, Ranking }
+import ./core/search { Hit, Index, Link, Parent, Place, Search }
+
+// How to compare your types. Each function says whether its first argument comes before its second,
+// as `<` does, and has to be a consistent order. Two values are the same if neither comes first.
+pub data Orders<Scope, Space, Name, Decl> {
+  scope: fn(Scope, Scope) -> Bool,
+  namespace: fn(Space, Space) -> Bool,
+  name: fn(Name, Name) -> Bool,
+  declaration: fn(Decl, Decl) -> Bool,
+}
+
+// The order of a type that has `<`, for use in Orders.
+pub fn ascending<T: Ordered>(a: T, b: T) -> Bool { a < b }
+
+// A use of a name in a scope.
+pub data Reference<Scope, Space, Name> { scope: Scope, namespace: Space, name: Name }
+
+pub type Answer<Scope, Decl> =
+  | defined(Definition<Scope, Decl>)
+  | ambiguous(List<Definition<Scope, Decl>>)  // Two or more, in the order of their declarations.
+  | unbound
+
+// A declaration, the scope where it was found, and the way there from the reference's scope.
+pub data Definition<Scope, Decl> { declaration: Decl, scope: Scope, route: List<Step<Scope>> }
+
+// One step of a route, with the scope that it arrives at.
+pub type Step<Scope> = parent(Scope)
+
+// A finished graph, which doesn't change. Make one with a Builder.
+pub type Graph<Scope: Owned + Copy, Space: Owned + Copy, Name: Owned + Copy, Decl: Owned + Copy> {
+  facts: List<Fact<Scope, Space, Name, Decl>>,
+  numbering: Numbering<Scope, Space, Name>,
+  index: Index,
+}
+
+// Says what a reference means. A scope that the builder never heard of is an empty one.
+pub fn Graph.resolve(self, reference: Reference<Scope, Space, Name>) -> Answer<Scope, Decl> {
+  start = @numbering.find(reference) else return :unbound
+  search = Search.new(@index, start)
+
+  // A declaration that's reached by several routes counts once.
+  var hits = search.hits.sorted_by(hit => hit.declaration)
+  hits.dedup_by(hit => hit.declaration)
+
+  match hits {
+    [] => :unbound
+    [hit] => :defined(@definition(search, hit))
+    else => :ambiguous(hits.map(hit => @definition(search, hit)))
+  }
+}
+
+fn Graph.definition(self, search: Search, hit: Hit) -> Definition<Scope, Decl> {
+  :declaration(at, declaration) = @facts[hit.fact] else panic("a hit comes from a declaration")
+  Definition { declaration, scope: at.scope, route: search.route(hit).map(fact => @step(fact)) }
+}
+
+fn Graph.step(self, fact: Size) -> Step<Scope> {
+  match @facts[fact] {
+    :nesting(_, outer) => :parent(outer)
+    :declaration(_, _) => panic("a route stops short of its declaration")
+  }
+}

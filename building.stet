@@ -1,0 +1,145 @@
+// Collects what the user says about the scopes, and turns it into an Index that doesn't depend on
+// the order in which it was said.
+
+part of scopegraph
+
+// Answers quote these, and not the rankings, so that they show each value as it was spelled there.
+type Fact<Scope, Space, Name, Decl> =
+  | nesting(inner: Scope, outer: Scope)
+  | declaration(at: Reference<Scope, Space, Name>, declaration: Decl)
+
+// Calls can come in any order, and saying a thing twice changes nothing. A scope needs no
+// introduction: any value of your Scope type is one.
+pub type Builder<Scope: Owned + Copy, Space: Owned + Copy, Name: Owned + Copy, Decl: Owned + Copy> {
+  orders: Orders<Scope, Space, Name, Decl>,
+  facts: List<Fact<Scope, Space, Name, Decl>>,
+}
+
+pub type BuildError<Scope> =
+  | two_parents(Scope)
+  | nested_in_itself(Scope)
+  | order_not_strict  // One of the Orders put a value before itself, as `<=` does.
+
+pub fn Builder.new(
+  take orders: Orders<Scope, Space, Name, Decl>,
+) -> Builder<Scope, Space, Name, Decl> {
+  Builder { orders, facts: [] }
+}
+
+// Puts one scope inside another, so that it sees all that the outer one sees.
+pub fn Builder.nest(edit self, take inner: Scope, take outer: Scope) {
+  @facts.push(:nesting(inner, outer))
+}
+
+pub fn Builder.declare(
+  edit self,
+  take scope: Scope,
+  take namespace: Space,
+  take name: Name,
+  take declaration: Decl,
+) {
+  @facts.push(:declaration(Reference { scope, namespace, name }, declaration))
+}
+
+// Fails if the nesting isn't a set of trees. The failure doesn't depend on the order of the calls.
+pub fn Builder.build(take self) -> Graph<Scope, Space, Name, Decl> fails BuildError<Scope> {
+  (numbering, declarations) = @rank() catch NotStrict(_) { fail :order_not_strict }
+  parents = List<Parent?>.filled(numbering.scopes.size(), none)
+  var index = Index { parents, bindings: Map() }
+  var nestings = List<(Size, Parent)>()
+  for number, fact in @facts {
+    match fact {
+      :nesting(inner, outer) => {
+        parent = Parent { scope: numbering.scopes.rank(outer), fact: number }
+        nestings.push((numbering.scopes.rank(inner), parent))
+      }
+      :declaration(at, declaration) => {
+        link = Link { declaration: declarations.rank(declaration), fact: number }
+        index.bindings.get_or_insert(numbering.place(at), []).push(link)
+      }
+    }
+  }
+
+  nestings.sort_by(((inner, _)) => inner)
+  for (inner, parent) in nestings {
+    if index.parents[inner] is some(other) and other.scope != parent.scope {
+      fail :two_parents(numbering.scopes.value(inner))
+    }
+
+    index.parents[inner] = parent
+  }
+
+  if scope_in_itself(index.parents) is some(scope) {
+    fail :nested_in_itself(numbering.scopes.value(scope))
+  }
+
+  Graph { facts: take @facts, numbering, index }
+}
+
+fn Builder.rank(self) -> (Numbering<Scope, Space, Name>, Ranking<Decl>) {
+  var scopes = List<Scope>(), namespaces = List<Space>(), names = List<Name>()
+  var declarations = List<Decl>()
+  for fact in @facts {
+    match fact {
+      :nesting(inner, outer) => {
+        scopes.push(inner)
+        scopes.push(outer)
+      }
+      :declaration(at, declaration) => {
+        scopes.push(at.scope)
+        namespaces.push(at.namespace)
+        names.push(at.name)
+        declarations.push(declaration)
+      }
+    }
+  }
+
+  numbering = Numbering {
+    scopes: Ranking.new(scopes, @orders.scope),
+    namespaces: Ranking.new(namespaces, @orders.namespace),
+    names: Ranking.new(names, @orders.name),
+  }
+
+  (numbering, Ranking.new(declarations, @orders.declaration))
+}
+
+// Returns a scope that is its own ancestor. Each walk outward stops at a scope that some walk has
+// passed, and has gone around a loop if that was the same walk.
+fn scope_in_itself(parents: [Parent?]) -> Size? {
+  var passed_by = List<Size?>.filled(parents.size, none)
+  for first in 0..parents.size {
+    var scope: Size = first
+    while passed_by[scope] is none and parents[scope] is some(parent) {
+      passed_by[scope] = first
+      scope = parent.scope
+    }
+
+    if passed_by[scope] == first { return scope }
+  }
+
+  none
+}
+
+type Numbering<Scope: Owned + Copy, Space: Owned + Copy, Name: Owned + Copy> {
+  scopes: Ranking<Scope>,
+  namespaces: Ranking<Space>,
+  names: Ranking<Name>,
+}
+
+// Returns none if no fact mentions the scope, the namespace or the name.
+fn Numbering.find(self, at: Reference<Scope, Space, Name>) -> Place? {
+  Place {
+    scope: try @scopes.find(at.scope),
+    namespace: try @namespaces.find(at.namespace),
+    name: try @names.find(at.name),
+  }
+}
+
+// For a place that a fact mentions.
+fn Numbering.place(self, at: Reference<Scope, Space, Name>) -> Place {
+  Place {
+    scope: @scopes.rank(at.scope),
+    namespace: @namespaces.rank(at.namespace),
+    name: @names.rank(at.name),
+  }
+}

@@ -1,0 +1,44 @@
+import scopegraph { Answer, Builder, Definition, Graph, Orders, Reference, ascending }
+
+pub type Space = types | values
+
+pub fn space_before(a: Space, b: Space) -> Bool { a.name < b.name }
+
+// Scopes and names are words, and a declaration is a number.
+pub fn new_builder() -> Builder<Text, Space, Text, Int> {
+  Builder.new(Orders {
+    scope: ascending,
+    namespace: space_before,
+    name: ascending,
+    declaration: ascending,
+  })
+}
+
+// Puts an answer in a few words, such as "7 in file, parent file".
+pub fn meaning(
+  graph: Graph<Text, Space, Text, Int>,
+  scope: Str,
+  name: Str,
+  namespace: Space = :values,
+) -> Text {
+  describe(graph.resolve(Reference<Text, Space, Text> { scope, namespace, name }))
+}
+
+pub fn describe(answer: Answer<Text, Int>) -> Text {
+  match answer {
+    :defined(definition) => describe_definition(definition)
+    :ambiguous(rivals) => "ambiguous: " + rivals.map(describe_definition).join("; ")
+    :unbound => "unbound"
+  }
+}
+
+fn describe_definition(definition: Definition<Text, Int>) -> Text {
+  var text = "{definition.declaration} in {definition.scope}"
+  for step in definition.route {
+    text.add(match step {
+      :parent(scope) => ", parent {scope}"
+    })
+  }
+
+  text
+}
