@@ -6,7 +6,8 @@ part of scopegraph
 // Answers quote these, and not the rankings, so that they show each value as it was spelled there.
 type Fact<Scope, Space, Name, Decl> =
   | nesting(inner: Scope, outer: Scope)
-  | declaration(at: Reference<Scope, Space, Name>, declaration: Decl)
+  | declaration(at: Reference<Scope, Space, Name>, declaration: Decl, visibility: Visibility)
+  | import_all(scope: Scope, source: Scope, visibility: Visibility)
 
 // Calls can come in any order, and saying a thing twice changes nothing. A scope needs no
 // introduction: any value of your Scope type is one.
@@ -37,43 +38,59 @@ pub fn Builder.declare(
   take namespace: Space,
   take name: Name,
   take declaration: Decl,
+  visibility: Visibility,
 ) {
-  @facts.push(:declaration(Reference { scope, namespace, name }, declaration))
+  @facts.push(:declaration(Reference { scope, namespace, name }, declaration, visibility))
+}
+
+// Offers `scope` everything that `source` exports, in every namespace: a wildcard import.
+pub fn Builder.import_all(
+  edit self,
+  take scope: Scope,
+  take source: Scope,
+  visibility: Visibility,
+) {
+  @facts.push(:import_all(scope, source, visibility))
 }
 
 // Fails if the nesting isn't a set of trees. The failure doesn't depend on the order of the calls.
 pub fn Builder.build(take self) -> Graph<Scope, Space, Name, Decl> fails BuildError<Scope> {
   (numbering, declarations) = @rank() catch NotStrict(_) { fail :order_not_strict }
-  parents = List<Parent?>.filled(numbering.scopes.size(), none)
-  var index = Index { parents, bindings: Map() }
-  var nestings = List<(Size, Parent)>()
+  scopes = numbering.scopes
+  var nestings = List<(Size, Parent)>(), bindings = Map<Place, List<Link>>()
+  var wildcards = List.filled(scopes.size(), List<Link>())
   for number, fact in @facts {
     match fact {
       :nesting(inner, outer) => {
-        parent = Parent { scope: numbering.scopes.rank(outer), fact: number }
-        nestings.push((numbering.scopes.rank(inner), parent))
+        nestings.push((scopes.rank(inner), Parent { scope: scopes.rank(outer), fact: number }))
       }
-      :declaration(at, declaration) => {
-        link = Link { declaration: declarations.rank(declaration), fact: number }
-        index.bindings.get_or_insert(numbering.place(at), []).push(link)
+      :declaration(at, declaration, visibility) => {
+        link = new_link(:declaration(declarations.rank(declaration)), visibility, number)
+        bindings.get_or_insert(numbering.place(at), []).push(link)
+      }
+      :import_all(scope, source, visibility) => {
+        link = new_link(:import_all(scopes.rank(source)), visibility, number)
+        wildcards[scopes.rank(scope)].push(link)
       }
     }
   }
 
-  nestings.sort_by(((inner, _)) => inner)
-  for (inner, parent) in nestings {
-    if index.parents[inner] is some(other) and other.scope != parent.scope {
-      fail :two_parents(numbering.scopes.value(inner))
-    }
+  // Without this, the order of the calls would choose between two equally short routes.
+  for edit links in wildcards { links.sort_by(link_key) }
 
-    index.parents[inner] = parent
-  }
-
-  if scope_in_itself(index.parents) is some(scope) {
-    fail :nested_in_itself(numbering.scopes.value(scope))
-  }
-
+  index = Index { parents: parents_of(scopes, nestings), wildcards, bindings }
   Graph { facts: take @facts, numbering, index }
+}
+
+fn new_link(target: Target, visibility: Visibility, fact: Size) -> Link {
+  Link { target, is_exported: visibility is :exported, fact }
+}
+
+fn link_key(link: Link) -> (Int, Size) {
+  match link.target {
+    :declaration(declaration) => (0, declaration)
+    :import_all(scope) => (1, scope)
+  }
 }
 
 fn Builder.rank(self) -> (Numbering<Scope, Space, Name>, Ranking<Decl>) {
@@ -85,7 +102,11 @@ fn Builder.rank(self) -> (Numbering<Scope, Space, Name>, Ranking<Decl>) {
         scopes.push(inner)
         scopes.push(outer)
       }
-      :declaration(at, declaration) => {
+      :import_all(scope, source, _) => {
+        scopes.push(scope)
+        scopes.push(source)
+      }
+      :declaration(at, declaration, _) => {
         scopes.push(at.scope)
         namespaces.push(at.namespace)
         names.push(at.name)
@@ -101,6 +122,23 @@ fn Builder.rank(self) -> (Numbering<Scope, Space, Name>, Ranking<Decl>) {
   }
 
   (numbering, Ranking.new(declarations, @orders.declaration))
+}
+
+fn parents_of<Scope: Owned + Copy>(
+  scopes: Ranking<Scope>,
+  nestings: [(Size, Parent)],
+) -> List<Parent?> fails BuildError<Scope> {
+  var parents = List<Parent?>.filled(scopes.size(), none)
+  for (inner, parent) in nestings.sorted_by(((inner, _)) => inner) {
+    if parents[inner] is some(other) and other.scope != parent.scope {
+      fail :two_parents(scopes.value(inner))
+    }
+
+    parents[inner] = parent
+  }
+
+  if scope_in_itself(parents) is some(scope) { fail :nested_in_itself(scopes.value(scope)) }
+  parents
 }
 
 // Returns a scope that is its own ancestor. Each walk outward stops at a scope that some walk has

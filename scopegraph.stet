@@ -8,7 +8,7 @@ pub module
 part building
 
 import ./core/ranking { NotStrict, Ranking }
-import ./core/search { Hit, Index, Link, Parent, Place, Search }
+import ./core/search { Hit, Index, Link, Parent, Place, Search, Target }
 
 // How to compare your types. Each function says whether its first argument comes before its second,
 // as `<` does, and has to be a consistent order. Two values are the same if neither comes first.
@@ -22,6 +22,10 @@ pub data Orders<Scope, Space, Name, Decl> {
 // The order of a type that has `<`, for use in Orders.
 pub fn ascending<T: Ordered>(a: T, b: T) -> Bool { a < b }
 
+// What's private shows in its own scope and those nested in it. What's exported shows to importers
+// too, so an exported import is a re-export.
+pub type Visibility = private | exported
+
 // A use of a name in a scope.
 pub data Reference<Scope, Space, Name> { scope: Scope, namespace: Space, name: Name }
 
@@ -30,11 +34,12 @@ pub type Answer<Scope, Decl> =
   | ambiguous(List<Definition<Scope, Decl>>)  // Two or more, in the order of their declarations.
   | unbound
 
-// A declaration, the scope where it was found, and the way there from the reference's scope.
+// A declaration, the scope where it was found, and the shortest unshadowed route there from the
+// reference's scope.
 pub data Definition<Scope, Decl> { declaration: Decl, scope: Scope, route: List<Step<Scope>> }
 
 // One step of a route, with the scope that it arrives at.
-pub type Step<Scope> = parent(Scope)
+pub type Step<Scope> = parent(Scope) | import_all(Scope)
 
 // A finished graph, which doesn't change. Make one with a Builder.
 pub type Graph<Scope: Owned + Copy, Space: Owned + Copy, Name: Owned + Copy, Decl: Owned + Copy> {
@@ -48,7 +53,8 @@ pub fn Graph.resolve(self, reference: Reference<Scope, Space, Name>) -> Answer<S
   start = @numbering.find(reference) else return :unbound
   search = Search.new(@index, start)
 
-  // A declaration that's reached by several routes counts once.
+  // A declaration that's reached by several routes counts once. The sort is stable, so the nearest
+  // hit is the one that's kept.
   var hits = search.hits.sorted_by(hit => hit.declaration)
   hits.dedup_by(hit => hit.declaration)
 
@@ -60,13 +66,14 @@ pub fn Graph.resolve(self, reference: Reference<Scope, Space, Name>) -> Answer<S
 }
 
 fn Graph.definition(self, search: Search, hit: Hit) -> Definition<Scope, Decl> {
-  :declaration(at, declaration) = @facts[hit.fact] else panic("a hit comes from a declaration")
+  :declaration(at, declaration, _) = @facts[hit.fact] else panic("a hit comes from a declaration")
   Definition { declaration, scope: at.scope, route: search.route(hit).map(fact => @step(fact)) }
 }
 
 fn Graph.step(self, fact: Size) -> Step<Scope> {
   match @facts[fact] {
     :nesting(_, outer) => :parent(outer)
-    :declaration(_, _) => panic("a route stops short of its declaration")
+    :import_all(_, source, _) => :import_all(source)
+    :declaration(_, _, _) => panic("a route stops short of its declaration")
   }
 }

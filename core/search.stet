@@ -1,41 +1,88 @@
-// The shadowing rules and the search for declarations, on a graph whose scopes, namespaces,
-// names and declarations are all numbers.
+// The shadowing rules and the search for declarations, on a graph whose scopes, namespaces, names
+// and declarations are all numbers.
 
 pub data Place { scope: Size, namespace: Size, name: Size }
 
-// One thing that a scope says about a name. `fact` is for the caller, to say where it came from.
-pub data Link { declaration: Size, fact: Size }
+// A name that's being looked for. From inside its scope everything shows, and from an importer only
+// what's exported.
+pub data Lookup { place: Place, is_inside: Bool }
+
+pub type Target = declaration(Size) | import_all(scope: Size)
+
+// A declaration or an import. `fact` is only handed back, for the caller to say where it came from.
+pub data Link { target: Target, is_exported: Bool, fact: Size }
 pub data Parent { scope: Size, fact: Size }
 
-pub data Index { parents: List<Parent?>, bindings: Map<Place, List<Link>> }
+// `parents` and `wildcards` have an item for each scope. Among equally short routes, the search
+// takes the one whose links come first in these lists.
+pub data Index {
+  parents: List<Parent?>,
+  wildcards: List<List<Link>>,
+  bindings: Map<Place, List<Link>>,
+}
 
-// The last step of the route to a place. `from` is the position of the place before it.
+// A scope that binds a name hides what its wildcard imports offer...
+fn Index.links(self, place: Place) -> [Link] {
+  if @bindings.get(place) is some(links) { links } else { @wildcards[place.scope] }
+}
+
+// ...and what its parent offers.
+fn Index.way_out(self, place: Place) -> Parent? {
+  if @bindings.has(place) { none } else { @parents[place.scope] }
+}
+
+fn Lookup.sees(self, link: Link) -> Bool { @is_inside or link.is_exported }
+
+// The last step of the route to a lookup. `from` is the position of the lookup before it.
 data Arrival { from: Size, fact: Size }
 
-// A declaration, and the position of the place that has it.
+// A declaration, and the position of the lookup that found it.
 pub data Hit { declaration: Size, at: Size, fact: Size }
 
 pub type Search {
-  reached: Map<Place, Arrival?>,  // In the order that they were reached. The start has no Arrival.
-  pub readonly hits: List<Hit>,
+  // In the order that they were reached, so this is the queue too. The start has no Arrival.
+  reached: Map<Lookup, Arrival?>,
+  pub readonly hits: List<Hit>,  // Nearest first.
 }
 
-// Finds the unshadowed declarations of a name.
+// Finds the unshadowed declarations of a name. It searches the imports of one scope breadth first,
+// and moves out to the parent only if they gave nothing.
+//
+// No lookup is made twice. That's right even for one that an inner scope made, since the search
+// would have stopped at that scope if the lookup led anywhere.
 pub fn Search.new(index: Index, start: Place) -> Search {
-  var search = Search { reached: Map.of_pairs([(start, none)]), hits: [] }, place = start
+  var search = Search { reached: Map(), hits: [] }, place = start, arrival: Arrival? = none
   loop {
-    at = search.reached.size - 1
-    if index.bindings.get(place) is some(links) {
-      for link in links {
-        search.hits.push(Hit { declaration: link.declaration, at, fact: link.fact })
-      }
+    inside = Lookup { place, is_inside: true }
+    if search.reached.has(inside) { panic("the builder refuses a scope that's inside itself") }
+    first = search.reached.size
+    search.reached[inside] = arrival
 
-      return search
+    var at = first
+    while at < search.reached.size {
+      search.follow_links(index, at)
+      at += 1
     }
 
-    parent = index.parents[place.scope] else return search
+    if not search.hits.is_empty() { return search }
+    parent = index.way_out(place) else return search
     place.scope = parent.scope
-    search.reached[place] = Arrival { from: at, fact: parent.fact }
+    arrival = Arrival { from: first, fact: parent.fact }
+  }
+}
+
+fn Search.follow_links(edit self, index: Index, at: Size) {
+  lookup = @reached.key_at(at)
+  for link in index.links(lookup.place) {
+    if not lookup.sees(link) { continue }
+
+    match link.target {
+      :declaration(declaration) => @hits.push(Hit { declaration, at, fact: link.fact })
+      :import_all(scope) => {
+        next = Lookup { place: Place { ..lookup.place, scope }, is_inside: false }
+        _ = @reached.position_or_insert(next, Arrival { from: at, fact: link.fact })
+      }
+    }
   }
 }
 

@@ -37,6 +37,7 @@ fn describe_definition(definition: Definition<Text, Int>) -> Text {
   for step in definition.route {
     text.add(match step {
       :parent(scope) => ", parent {scope}"
+      :import_all(scope) => ", all of {scope}"
     })
   }
 

@@ -5,10 +5,10 @@ test "the innermost declaration wins, and a scope doesn't see into its children"
   var builder = new_builder()
   builder.nest("block", "function")
   builder.nest("function", "file")
-  builder.declare("file", :values, "x", 1)
-  builder.declare("file", :values, "y", 2)
-  builder.declare("function", :values, "x", 3)
-  builder.declare("block", :values, "z", 4)
+  builder.declare("file", :values, "x", 1, :private)
+  builder.declare("file", :values, "y", 2, :private)
+  builder.declare("function", :values, "x", 3, :private)
+  builder.declare("block", :values, "z", 4, :private)
   graph = builder.build()
   expect meaning(graph, "block", "x") == "3 in function, parent function"
   expect meaning(graph, "block", "y") == "2 in file, parent function, parent file"
@@ -19,7 +19,7 @@ test "the innermost declaration wins, and a scope doesn't see into its children"
 test "a name or a scope that was never mentioned is unbound" {
   var builder = new_builder()
   expect meaning(new_builder().build(), "file", "x") == "unbound"
-  builder.declare("file", :values, "x", 1)
+  builder.declare("file", :values, "x", 1, :private)
   graph = builder.build()
   expect meaning(graph, "file", "y") == "unbound"
   expect meaning(graph, "other", "x") == "unbound"
@@ -29,8 +29,8 @@ test "a name or a scope that was never mentioned is unbound" {
 test "a value doesn't hide a type of the same name" {
   var builder = new_builder()
   builder.nest("function", "file")
-  builder.declare("file", :types, "point", 1)
-  builder.declare("function", :values, "point", 2)
+  builder.declare("file", :types, "point", 1, :private)
+  builder.declare("function", :values, "point", 2, :private)
   graph = builder.build()
   expect meaning(graph, "function", "point", :types) == "1 in file, parent file"
   expect meaning(graph, "function", "point", :values) == "2 in function"
@@ -39,9 +39,12 @@ test "a value doesn't hide a type of the same name" {
 test "two declarations in a scope compete, and one that's repeated counts once" {
   var builder = new_builder()
   builder.nest("function", "file")
-  builder.declare("file", :values, "x", 1)
-  for declaration in [3, 2, 3] { builder.declare("function", :values, "x", declaration) }
-  builder.declare("file", :values, "x", 1)
+  builder.declare("file", :values, "x", 1, :private)
+  for declaration in [3, 2, 3] {
+    builder.declare("function", :values, "x", declaration, :private)
+  }
+
+  builder.declare("file", :values, "x", 1, :private)
   graph = builder.build()
   expect meaning(graph, "function", "x") == "ambiguous: 2 in function; 3 in function"
   expect meaning(graph, "file", "x") == "1 in file"
@@ -81,12 +84,12 @@ fn builder_with_names(take name: fn(Text, Text) -> Bool) -> Builder<Text, Space,
 
 test "the user's order says which names are the same" {
   var builder = builder_with_names(before_ignoring_case)
-  builder.declare("file", :values, "Total", 1)
+  builder.declare("file", :values, "Total", 1, :private)
   expect meaning(builder.build(), "file", "TOTAL") == "1 in file"
 }
 
 test "an order that isn't strict is refused" {
   var builder = builder_with_names(at_most)
-  builder.declare("file", :values, "x", 1)
+  builder.declare("file", :values, "x", 1, :private)
   expect builder.build() fails :order_not_strict
 }
