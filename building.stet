@@ -8,6 +8,12 @@ type Fact<Scope, Space, Name, Decl> =
   | nesting(inner: Scope, outer: Scope)
   | declaration(at: Reference<Scope, Space, Name>, declaration: Decl, visibility: Visibility)
   | import_all(scope: Scope, source: Scope, visibility: Visibility)
+  | import_name(
+    at: Reference<Scope, Space, Name>,
+    source: Scope,
+    source_name: Name,
+    visibility: Visibility,
+  )
 
 // Calls can come in any order, and saying a thing twice changes nothing. A scope needs no
 // introduction: any value of your Scope type is one.
@@ -53,6 +59,20 @@ pub fn Builder.import_all(
   @facts.push(:import_all(scope, source, visibility))
 }
 
+// Binds `name` in `scope` to whatever `source` exports as `source_name`, in the one namespace. It
+// shadows just as a declaration does, even if `source` exports no such thing.
+pub fn Builder.import_name(
+  edit self,
+  take scope: Scope,
+  take namespace: Space,
+  take name: Name,
+  take source: Scope,
+  take source_name: Name,
+  visibility: Visibility,
+) {
+  @facts.push(:import_name(Reference { scope, namespace, name }, source, source_name, visibility))
+}
+
 // Fails if the nesting isn't a set of trees. The failure doesn't depend on the order of the calls.
 pub fn Builder.build(take self) -> Graph<Scope, Space, Name, Decl> fails BuildError<Scope> {
   (numbering, declarations) = @rank() catch NotStrict(_) { fail :order_not_strict }
@@ -72,11 +92,16 @@ pub fn Builder.build(take self) -> Graph<Scope, Space, Name, Decl> fails BuildEr
         link = new_link(:import_all(scopes.rank(source)), visibility, number)
         wildcards[scopes.rank(scope)].push(link)
       }
+      :import_name(at, source, source_name, visibility) => {
+        target = Target.import_name(scopes.rank(source), numbering.names.rank(source_name))
+        bindings.get_or_insert(numbering.place(at), []).push(new_link(target, visibility, number))
+      }
     }
   }
 
   // Without this, the order of the calls would choose between two equally short routes.
   for edit links in wildcards { links.sort_by(link_key) }
+  for _, edit links in bindings { links.sort_by(link_key) }
 
   index = Index { parents: parents_of(scopes, nestings), wildcards, bindings }
   Graph { facts: take @facts, numbering, index }
@@ -86,10 +111,11 @@ fn new_link(target: Target, visibility: Visibility, fact: Size) -> Link {
   Link { target, is_exported: visibility is :exported, fact }
 }
 
-fn link_key(link: Link) -> (Int, Size) {
+fn link_key(link: Link) -> (Int, Size, Size) {
   match link.target {
-    :declaration(declaration) => (0, declaration)
-    :import_all(scope) => (1, scope)
+    :declaration(declaration) => (0, declaration, 0)
+    :import_all(scope) => (1, scope, 0)
+    :import_name(scope, name) => (2, scope, name)
   }
 }
 
@@ -111,6 +137,13 @@ fn Builder.rank(self) -> (Numbering<Scope, Space, Name>, Ranking<Decl>) {
         namespaces.push(at.namespace)
         names.push(at.name)
         declarations.push(declaration)
+      }
+      :import_name(at, source, source_name, _) => {
+        scopes.push(at.scope)
+        scopes.push(source)
+        namespaces.push(at.namespace)
+        names.push(at.name)
+        names.push(source_name)
       }
     }
   }

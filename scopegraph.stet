@@ -29,17 +29,25 @@ pub type Visibility = private | exported
 // A use of a name in a scope.
 pub data Reference<Scope, Space, Name> { scope: Scope, namespace: Space, name: Name }
 
-pub type Answer<Scope, Decl> =
-  | defined(Definition<Scope, Decl>)
-  | ambiguous(List<Definition<Scope, Decl>>)  // Two or more, in the order of their declarations.
+pub type Answer<Scope, Name, Decl> =
+  | defined(Definition<Scope, Name, Decl>)
+  // Two or more, in the order of their declarations.
+  | ambiguous(List<Definition<Scope, Name, Decl>>)
   | unbound
 
 // A declaration, the scope where it was found, and the shortest unshadowed route there from the
 // reference's scope.
-pub data Definition<Scope, Decl> { declaration: Decl, scope: Scope, route: List<Step<Scope>> }
+pub data Definition<Scope, Name, Decl> {
+  declaration: Decl,
+  scope: Scope,
+  route: List<Step<Scope, Name>>,
+}
 
 // One step of a route, with the scope that it arrives at.
-pub type Step<Scope> = parent(Scope) | import_all(Scope)
+pub type Step<Scope, Name> =
+  | parent(Scope)
+  | import_all(Scope)
+  | import_name(Scope, Name)  // From here on, the route looks for this name.
 
 // A finished graph, which doesn't change. Make one with a Builder.
 pub type Graph<Scope: Owned + Copy, Space: Owned + Copy, Name: Owned + Copy, Decl: Owned + Copy> {
@@ -49,7 +57,7 @@ pub type Graph<Scope: Owned + Copy, Space: Owned + Copy, Name: Owned + Copy, Dec
 }
 
 // Says what a reference means. A scope that the builder never heard of is an empty one.
-pub fn Graph.resolve(self, reference: Reference<Scope, Space, Name>) -> Answer<Scope, Decl> {
+pub fn Graph.resolve(self, reference: Reference<Scope, Space, Name>) -> Answer<Scope, Name, Decl> {
   start = @numbering.find(reference) else return :unbound
   search = Search.new(@index, start)
 
@@ -65,15 +73,16 @@ pub fn Graph.resolve(self, reference: Reference<Scope, Space, Name>) -> Answer<S
   }
 }
 
-fn Graph.definition(self, search: Search, hit: Hit) -> Definition<Scope, Decl> {
+fn Graph.definition(self, search: Search, hit: Hit) -> Definition<Scope, Name, Decl> {
   :declaration(at, declaration, _) = @facts[hit.fact] else panic("a hit comes from a declaration")
   Definition { declaration, scope: at.scope, route: search.route(hit).map(fact => @step(fact)) }
 }
 
-fn Graph.step(self, fact: Size) -> Step<Scope> {
+fn Graph.step(self, fact: Size) -> Step<Scope, Name> {
   match @facts[fact] {
     :nesting(_, outer) => :parent(outer)
     :import_all(_, source, _) => :import_all(source)
+    :import_name(_, source, source_name, _) => :import_name(source, source_name)
     :declaration(_, _, _) => panic("a route stops short of its declaration")
   }
 }

@@ -7,7 +7,7 @@ pub data Place { scope: Size, namespace: Size, name: Size }
 // what's exported.
 pub data Lookup { place: Place, is_inside: Bool }
 
-pub type Target = declaration(Size) | import_all(scope: Size)
+pub type Target = declaration(Size) | import_all(scope: Size) | import_name(scope: Size, name: Size)
 
 // A declaration or an import. `fact` is only handed back, for the caller to say where it came from.
 pub data Link { target: Target, is_exported: Bool, fact: Size }
@@ -21,7 +21,8 @@ pub data Index {
   bindings: Map<Place, List<Link>>,
 }
 
-// A scope that binds a name hides what its wildcard imports offer...
+// A scope that binds a name, by declaring it or importing it by name, hides what its wildcard
+// imports offer...
 fn Index.links(self, place: Place) -> [Link] {
   if @bindings.get(place) is some(links) { links } else { @wildcards[place.scope] }
 }
@@ -76,13 +77,17 @@ fn Search.follow_links(edit self, index: Index, at: Size) {
   for link in index.links(lookup.place) {
     if not lookup.sees(link) { continue }
 
-    match link.target {
-      :declaration(declaration) => @hits.push(Hit { declaration, at, fact: link.fact })
-      :import_all(scope) => {
-        next = Lookup { place: Place { ..lookup.place, scope }, is_inside: false }
-        _ = @reached.position_or_insert(next, Arrival { from: at, fact: link.fact })
+    place = match link.target {
+      :import_all(scope) => Place { ..lookup.place, scope }
+      :import_name(scope, name) => Place { ..lookup.place, scope, name }
+      :declaration(declaration) => {
+        @hits.push(Hit { declaration, at, fact: link.fact })
+        continue
       }
     }
+
+    next = Lookup { place, is_inside: false }
+    _ = @reached.position_or_insert(next, Arrival { from: at, fact: link.fact })
   }
 }
 

@@ -24,7 +24,7 @@ pub fn meaning(
   describe(graph.resolve(Reference<Text, Space, Text> { scope, namespace, name }))
 }
 
-pub fn describe(answer: Answer<Text, Int>) -> Text {
+pub fn describe(answer: Answer<Text, Text, Int>) -> Text {
   match answer {
     :defined(definition) => describe_definition(definition)
     :ambiguous(rivals) => "ambiguous: " + rivals.map(describe_definition).join("; ")
@@ -32,12 +32,13 @@ pub fn describe(answer: Answer<Text, Int>) -> Text {
   }
 }
 
-fn describe_definition(definition: Definition<Text, Int>) -> Text {
+fn describe_definition(definition: Definition<Text, Text, Int>) -> Text {
   var text = "{definition.declaration} in {definition.scope}"
   for step in definition.route {
     text.add(match step {
       :parent(scope) => ", parent {scope}"
       :import_all(scope) => ", all of {scope}"
+      :import_name(scope, name) => ", {name} of {scope}"
     })
   }
 

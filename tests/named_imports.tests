@@ -1,0 +1,66 @@
+import ./helpers { meaning, new_builder }
+
+test "an import by name settles a clash between wildcards" {
+  var builder = new_builder()
+  for (source, declaration) in [("a", 1), ("b", 2)] {
+    builder.declare(source, :values, "x", declaration, :exported)
+    builder.import_all("main", source, :private)
+  }
+
+  builder.import_name("main", :values, "x", "b", "x", :private)
+  expect meaning(builder.build(), "main", "x") == "2 in b, x of b"
+}
+
+test "a re-export can rename, and brings in nothing else" {
+  var builder = new_builder()
+  builder.declare("base", :values, "old", 1, :exported)
+  builder.declare("base", :types, "old", 2, :exported)
+  builder.import_name("lib", :values, "new", "base", "old", :exported)
+  builder.import_name("lib", :values, "mine", "base", "old", :private)
+  builder.import_all("main", "lib", :private)
+  graph = builder.build()
+  expect meaning(graph, "main", "new") == "1 in base, all of lib, old of base"
+  expect meaning(graph, "lib", "mine") == "1 in base, old of base"
+  expect meaning(graph, "main", "mine") == "unbound"
+  expect meaning(graph, "main", "old") == "unbound"
+  expect meaning(graph, "main", "new", :types) == "unbound"
+}
+
+test "an import by name competes with a declaration, unless it's the same one" {
+  var builder = new_builder()
+  builder.declare("lib", :values, "x", 1, :exported)
+  for scope in ["a", "b"] {
+    builder.import_name(scope, :values, "x", "lib", "x", :private)
+  }
+
+  builder.declare("a", :values, "x", 2, :private)
+  builder.declare("b", :values, "x", 1, :private)
+  graph = builder.build()
+  expect meaning(graph, "a", "x") == "ambiguous: 1 in lib, x of lib; 2 in a"
+  expect meaning(graph, "b", "x") == "1 in b"
+}
+
+test "an import by name that leads nowhere still shadows, in its own namespace" {
+  var builder = new_builder()
+  builder.nest("function", "file")
+  builder.import_all("function", "other", :private)
+  builder.import_name("function", :values, "x", "lib", "x", :private)
+  builder.declare("file", :values, "x", 1, :private)
+  builder.declare("other", :values, "x", 2, :exported)
+  builder.declare("file", :types, "x", 3, :private)
+  graph = builder.build()
+  expect meaning(graph, "function", "x") == "unbound"
+  expect meaning(graph, "function", "x", :types) == "3 in file, parent file"
+}
+
+test "a route may come back to a scope for another name, and renames may loop" {
+  var builder = new_builder()
+  builder.import_name("a", :values, "x", "b", "y", :exported)
+  builder.import_name("b", :values, "y", "a", "z", :exported)
+  builder.declare("a", :values, "z", 1, :exported)
+  builder.import_name("a", :values, "p", "b", "q", :exported)
+  builder.import_name("b", :values, "q", "a", "p", :exported)
+  graph = builder.build()
+  expect meaning(graph, "a", "x") == "1 in a, y of b, z of a"
+  expect meaning(graph, "a", "p") == "unbound"
+}
