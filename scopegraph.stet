@@ -8,7 +8,7 @@ pub module
 part building
 
 import ./core/ranking { NotStrict, Ranking }
-import ./core/search { Hit, Index, Link, Parent, Place, Search, Target }
+import ./core/search { DeadEnd, Hit, Index, Link, Parent, Place, Search, Target }
 
 // How to compare your types. Each function says whether its first argument comes before its second,
 // as `<` does, and has to be a consistent order. Two values are the same if neither comes first.
@@ -33,7 +33,7 @@ pub type Answer<Scope, Name, Decl> =
   | defined(Definition<Scope, Name, Decl>)
   // Two or more, in the order of their declarations.
   | ambiguous(List<Definition<Scope, Name, Decl>>)
-  | unbound
+  | unbound(List<Clue<Scope, Name>>)  // Nearest first, and empty if no route met the name.
 
 // A declaration, the scope where it was found, and the shortest unshadowed route there from the
 // reference's scope.
@@ -49,6 +49,11 @@ pub type Step<Scope, Name> =
   | import_all(Scope)
   | import_name(Scope, Name)  // From here on, the route looks for this name.
 
+// A place where the search for an unbound reference met the name, and could go no further.
+pub type Clue<Scope, Name> =
+  | not_exported(scope: Scope, name: Name)  // An import led here, but the name is private.
+  | broken_import(scope: Scope, name: Name, source: Scope, source_name: Name)
+
 // A finished graph, which doesn't change. Make one with a Builder.
 pub type Graph<Scope: Owned + Copy, Space: Owned + Copy, Name: Owned + Copy, Decl: Owned + Copy> {
   facts: List<Fact<Scope, Space, Name, Decl>>,
@@ -58,7 +63,7 @@ pub type Graph<Scope: Owned + Copy, Space: Owned + Copy, Name: Owned + Copy, Dec
 
 // Says what a reference means. A scope that the builder never heard of is an empty one.
 pub fn Graph.resolve(self, reference: Reference<Scope, Space, Name>) -> Answer<Scope, Name, Decl> {
-  start = @numbering.find(reference) else return :unbound
+  start = @numbering.find(reference) else return :unbound([])
   search = Search.new(@index, start)
 
   // A declaration that's reached by several routes counts once. The sort is stable, so the nearest
@@ -67,7 +72,7 @@ pub fn Graph.resolve(self, reference: Reference<Scope, Space, Name>) -> Answer<S
   hits.dedup_by(hit => hit.declaration)
 
   match hits {
-    [] => :unbound
+    [] => :unbound(search.dead_ends(@index).map(dead_end => @clue(dead_end)))
     [hit] => :defined(@definition(search, hit))
     else => :ambiguous(hits.map(hit => @definition(search, hit)))
   }
@@ -84,5 +89,18 @@ fn Graph.step(self, fact: Size) -> Step<Scope, Name> {
     :import_all(_, source, _) => :import_all(source)
     :import_name(_, source, source_name, _) => :import_name(source, source_name)
     :declaration(_, _, _) => panic("a route stops short of its declaration")
+  }
+}
+
+fn Graph.clue(self, dead_end: DeadEnd) -> Clue<Scope, Name> {
+  match dead_end {
+    :not_exported(fact) => match @facts[fact] {
+      :declaration(at, _, _) | :import_name(at, _, _, _) => :not_exported(at.scope, at.name)
+      :nesting(_, _) | :import_all(_, _, _) => panic("a dead end is at a binding")
+    }
+    :broken_import(fact) => {
+      :import_name(at, source, source_name, _) = @facts[fact] else panic("only imports break")
+      :broken_import(at.scope, at.name, source, source_name)
+    }
   }
 }

@@ -91,6 +91,28 @@ fn Search.follow_links(edit self, index: Index, at: Size) {
   }
 }
 
+pub type DeadEnd = not_exported(fact: Size) | broken_import(fact: Size)
+
+// For a search with no hits, lists the bindings where its routes stopped, nearest first. A binding
+// that it could see gave no hit, so that one is an import that led nowhere.
+pub fn Search.dead_ends(self, index: Index) -> List<DeadEnd> {
+  require @hits.is_empty()
+
+  var dead_ends = List<DeadEnd>(), hidden = Set<Place>(), broken = Set<(Place, Target)>()
+  for lookup, _ in @reached {
+    links = index.bindings.get(lookup.place) else continue
+    for link in links {
+      if lookup.sees(link) {
+        if broken.add((lookup.place, link.target)) { dead_ends.push(:broken_import(link.fact)) }
+      } else if hidden.add(lookup.place) {
+        dead_ends.push(:not_exported(link.fact))
+      }
+    }
+  }
+
+  dead_ends
+}
+
 // Returns the facts that lead from the start to the scope of a hit.
 pub fn Search.route(self, hit: Hit) -> List<Size> {
   var facts = List<Size>(), at = hit.at

@@ -1,4 +1,4 @@
-import scopegraph { Answer, Builder, Definition, Graph, Orders, Reference, ascending }
+import scopegraph { Answer, Builder, Clue, Definition, Graph, Orders, Reference, ascending }
 
 pub type Space = types | values
 
@@ -28,7 +28,7 @@ pub fn describe(answer: Answer<Text, Text, Int>) -> Text {
   match answer {
     :defined(definition) => describe_definition(definition)
     :ambiguous(rivals) => "ambiguous: " + rivals.map(describe_definition).join("; ")
-    :unbound => "unbound"
+    :unbound(clues) => "unbound" + clues.map(describe_clue).join("")
   }
 }
 
@@ -43,4 +43,12 @@ fn describe_definition(definition: Definition<Text, Text, Int>) -> Text {
   }
 
   text
+}
+
+fn describe_clue(clue: Clue<Text, Text>) -> Text {
+  match clue {
+    :not_exported(scope, name) => ", {scope}.{name} is private"
+    :broken_import(scope, name, source, source_name) =>
+      ", {scope}.{name} needs {source}.{source_name}"
+  }
 }

@@ -21,7 +21,7 @@ test "a re-export can rename, and brings in nothing else" {
   graph = builder.build()
   expect meaning(graph, "main", "new") == "1 in base, all of lib, old of base"
   expect meaning(graph, "lib", "mine") == "1 in base, old of base"
-  expect meaning(graph, "main", "mine") == "unbound"
+  expect meaning(graph, "main", "mine") == "unbound, lib.mine is private"
   expect meaning(graph, "main", "old") == "unbound"
   expect meaning(graph, "main", "new", :types) == "unbound"
 }
@@ -49,7 +49,7 @@ test "an import by name that leads nowhere still shadows, in its own namespace" 
   builder.declare("other", :values, "x", 2, :exported)
   builder.declare("file", :types, "x", 3, :private)
   graph = builder.build()
-  expect meaning(graph, "function", "x") == "unbound"
+  expect meaning(graph, "function", "x") == "unbound, function.x needs lib.x"
   expect meaning(graph, "function", "x", :types) == "3 in file, parent file"
 }
 
@@ -62,5 +62,26 @@ test "a route may come back to a scope for another name, and renames may loop" {
   builder.import_name("b", :values, "q", "a", "p", :exported)
   graph = builder.build()
   expect meaning(graph, "a", "x") == "1 in a, y of b, z of a"
-  expect meaning(graph, "a", "p") == "unbound"
+  expect meaning(graph, "a", "p") == "unbound, a.p needs b.q, b.q needs a.p"
+}
+
+test "an unbound report follows a chain of imports to where it breaks, and says each thing once" {
+  var builder = new_builder()
+  for declaration in [1, 2] {
+    builder.import_name("main", :values, "x", "lib", "y", :private)
+    builder.import_name("lib", :values, "y", "base", "z", :exported)
+    builder.declare("base", :values, "z", declaration, :private)
+  }
+
+  expect meaning(builder.build(), "main", "x")
+    == "unbound, main.x needs lib.y, lib.y needs base.z, base.z is private"
+}
+
+test "a wildcard that only reaches a broken import doesn't shadow the parent" {
+  var builder = new_builder()
+  builder.nest("function", "file")
+  builder.import_all("function", "lib", :private)
+  builder.import_name("lib", :values, "x", "gone", "x", :exported)
+  builder.declare("file", :values, "x", 1, :private)
+  expect meaning(builder.build(), "function", "x") == "1 in file, parent file"
 }

@@ -29,7 +29,8 @@ test "an importer sees only exports, and not the parent of what it imports" {
   builder.declare("package", :values, "d", 4, :exported)
   graph = builder.build()
   expect meaning(graph, "main", "a") == "1 in public, all of lib, all of public"
-  for name in ["b", "c", "d"] { expect meaning(graph, "main", name) == "unbound" }
+  for name in ["b", "d"] { expect meaning(graph, "main", name) == "unbound" }
+  expect meaning(graph, "main", "c") == "unbound, lib.c is private"
   expect meaning(graph, "lib", "b") == "2 in helpers, all of helpers"
 }
 
@@ -44,7 +45,7 @@ test "a scope's declaration hides what it re-exports, even if it's private" {
   builder.declare("lib", :values, "y", 5, :private)
   graph = builder.build()
   expect meaning(graph, "main", "x") == "4 in lib, all of lib"
-  expect meaning(graph, "main", "y") == "unbound"
+  expect meaning(graph, "main", "y") == "unbound, lib.y is private"
   expect meaning(graph, "main", "y", :types) == "3 in base, all of lib, all of base"
 }
 
