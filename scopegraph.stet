@@ -8,7 +8,7 @@ pub module
 part building
 
 import ./core/ranking { NotStrict, Ranking }
-import ./core/search { DeadEnd, Hit, Index, Link, Parent, Place, Search, Target }
+import ./core/search { DeadEnd, Hit, Index, Link, Lookup, Parent, Place, Search, Target }
 
 // How to compare your types. Each function says whether its first argument comes before its second,
 // as `<` does, and has to be a consistent order. Two values are the same if neither comes first.
@@ -63,8 +63,32 @@ pub type Graph<Scope: Owned + Copy, Space: Owned + Copy, Name: Owned + Copy, Dec
 
 // Says what a reference means. A scope that the builder never heard of is an empty one.
 pub fn Graph.resolve(self, reference: Reference<Scope, Space, Name>) -> Answer<Scope, Name, Decl> {
-  start = @numbering.find(reference) else return :unbound([])
-  search = Search.new(@index, start)
+  @answer(reference, is_inside: true)
+}
+
+// Says what a scope exports under a name, which is what the `name` in `scope.name` means.
+pub fn Graph.resolve_export(
+  self,
+  reference: Reference<Scope, Space, Name>,
+) -> Answer<Scope, Name, Decl> {
+  @answer(reference, is_inside: false)
+}
+
+// Returns an answer for each reference, in the same order.
+pub fn Graph.resolve_all(
+  self,
+  references: [Reference<Scope, Space, Name>],
+) -> List<Answer<Scope, Name, Decl>> {
+  references.map(reference => @resolve(reference))
+}
+
+fn Graph.answer(
+  self,
+  reference: Reference<Scope, Space, Name>,
+  is_inside: Bool,
+) -> Answer<Scope, Name, Decl> {
+  place = @numbering.find(reference) else return :unbound([])
+  search = Search.new(@index, Lookup { place, is_inside })
 
   // A declaration that's reached by several routes counts once. The sort is stable, so the nearest
   // hit is the one that's kept.

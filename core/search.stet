@@ -27,9 +27,13 @@ fn Index.links(self, place: Place) -> [Link] {
   if @bindings.get(place) is some(links) { links } else { @wildcards[place.scope] }
 }
 
-// ...and what its parent offers.
-fn Index.way_out(self, place: Place) -> Parent? {
-  if @bindings.has(place) { none } else { @parents[place.scope] }
+// ...and what its parent offers. An importer never sees that.
+fn Index.way_out(self, lookup: Lookup) -> Parent? {
+  if lookup.is_inside and not @bindings.has(lookup.place) {
+    @parents[lookup.place.scope]
+  } else {
+    none
+  }
 }
 
 fn Lookup.sees(self, link: Link) -> Bool { @is_inside or link.is_exported }
@@ -51,13 +55,12 @@ pub type Search {
 //
 // No lookup is made twice. That's right even for one that an inner scope made, since the search
 // would have stopped at that scope if the lookup led anywhere.
-pub fn Search.new(index: Index, start: Place) -> Search {
-  var search = Search { reached: Map(), hits: [] }, place = start, arrival: Arrival? = none
+pub fn Search.new(index: Index, start: Lookup) -> Search {
+  var search = Search { reached: Map(), hits: [] }, lookup = start, arrival: Arrival? = none
   loop {
-    inside = Lookup { place, is_inside: true }
-    if search.reached.has(inside) { panic("the builder refuses a scope that's inside itself") }
+    if search.reached.has(lookup) { panic("the builder refuses a scope that's inside itself") }
     first = search.reached.size
-    search.reached[inside] = arrival
+    search.reached[lookup] = arrival
 
     var at = first
     while at < search.reached.size {
@@ -66,8 +69,8 @@ pub fn Search.new(index: Index, start: Place) -> Search {
     }
 
     if not search.hits.is_empty() { return search }
-    parent = index.way_out(place) else return search
-    place.scope = parent.scope
+    parent = index.way_out(lookup) else return search
+    lookup.place.scope = parent.scope
     arrival = Arrival { from: first, fact: parent.fact }
   }
 }
