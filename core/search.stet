@@ -102,8 +102,14 @@ pub fn Search.dead_ends(self, index: Index) -> List<DeadEnd> {
   require @hits.is_empty()
 
   var dead_ends = List<DeadEnd>(), hidden = Set<Place>(), broken = Set<(Place, Target)>()
+  var seen_from_inside = Set<Place>()
   for lookup, _ in @reached {
     links = index.bindings.get(lookup.place) else continue
+
+    // An import that comes back to where it began has made a cycle, and exporting wouldn't mend it.
+    if seen_from_inside.has(lookup.place) { continue }
+    if lookup.is_inside { seen_from_inside.add(lookup.place) }
+
     for link in links {
       if lookup.sees(link) {
         if broken.add((lookup.place, link.target)) { dead_ends.push(:broken_import(link.fact)) }

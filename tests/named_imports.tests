@@ -85,3 +85,9 @@ test "a wildcard that only reaches a broken import doesn't shadow the parent" {
   builder.declare("file", :values, "x", 1, :private)
   expect meaning(builder.build(), "function", "x") == "1 in file, parent file"
 }
+
+test "a private import of itself is reported as broken, and not as private" {
+  var builder = new_builder()
+  builder.import_name("a", :values, "x", "a", "x", :private)
+  expect meaning(builder.build(), "a", "x") == "unbound, a.x needs a.x"
+}

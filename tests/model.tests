@@ -1,0 +1,156 @@
+// Compares the package with the rules as README.md words them: list every cycle-free route, and
+// discard the shadowed ones. This takes exponential time, and shares no code with the package.
+
+import random
+import scopegraph { Answer, Clue, Definition, Reference, Step, Visibility }
+import ./worlds { Call, build, every_reference, well_nested }
+
+data Route {
+  namespace: Int,
+  stops: List<(Int, Int)>,  // Each scope that it's been to, and the name that it looked for there.
+  steps: List<Step<Int, Int>> = [],
+  is_inside: Bool,
+  is_shadowed: Bool = false,
+}
+
+fn binds(call: Call, scope: Int, namespace: Int, name: Int) -> Bool {
+  match call {
+    :declare(at, space, bound, _, _) | :import_name(at, space, bound, _, _, _) => {
+      at == scope and space == namespace and bound == name
+    }
+    :nest(_, _) | :import_all(_, _, _) => false
+  }
+}
+
+fn Route.end(self) -> (Int, Int) { @stops[@stops.size - 1] }
+fn Route.can_use(self, shown: Visibility) -> Bool { @is_inside or shown is :exported }
+fn Route.parent_steps(self) -> Int { @steps.count(step => step is :parent(_)) }
+
+// Lists a route and all that continue it, shadowed or not.
+fn all_routes(calls: [Call], route: Route) -> List<Route> {
+  (scope, name) = route.end()
+  is_bound = calls.any(call => binds(call, scope, route.namespace, name))
+  var routes: List<Route> = [route]
+  for call in calls {
+    (step, stop): (Step<Int, Int>, (Int, Int)) = match call {
+      :nest(inner, outer) if inner == scope and route.is_inside => (:parent(outer), (outer, name))
+      :import_all(at, source, shown) if at == scope and route.can_use(shown) => {
+        (:import_all(source), (source, name))
+      }
+      :import_name(_, _, _, source, other, shown)
+          if binds(call, scope, route.namespace, name) and route.can_use(shown) => {
+        (:import_name(source, other), (source, other))
+      }
+      else => continue
+    }
+
+    if route.stops.has(stop) { continue }
+    routes.append(all_routes(calls, Route {
+      ..route,
+      stops: route.stops + [stop],
+      steps: route.steps + [step],
+      is_inside: step is :parent(_),
+      is_shadowed: route.is_shadowed or (is_bound and step is not :import_name(_, _)),
+    }))
+  }
+
+  routes
+}
+
+// Puts the shortest route first, and then goes by the scopes and names on the way.
+fn route_key(route: Route) -> (Int, List<(Int, Int)>) { (route.steps.size, route.stops) }
+
+fn definitions(calls: [Call], unshadowed: [Route]) -> List<Definition<Int, Int, Int>> {
+  var results = List<(Int, Route)>()
+  for route in unshadowed {
+    (scope, name) = route.end()
+    for call in calls {
+      :declare(_, _, _, declaration, shown) = call else continue
+      if binds(call, scope, route.namespace, name) and route.can_use(shown) {
+        results.push((declaration, route))
+      }
+    }
+  }
+
+  innermost = results.map(((_, route)) => route.parent_steps()).min() else return []
+  results.retain(((_, route)) => route.parent_steps() == innermost)
+  results.sort_by(((declaration, route)) => (declaration, route_key(route)))
+  results.dedup_by(((declaration, _)) => declaration)
+  results.map(((declaration, route)) => {
+    Definition { declaration, scope: route.end().0, route: route.steps }
+  })
+}
+
+// The bindings that an unbound reference's routes end at.
+fn clues(calls: [Call], unshadowed: [Route]) -> Set<Clue<Int, Int>> {
+  var found = Set<Clue<Int, Int>>()
+  for route in unshadowed {
+    (scope, name) = route.end()
+    for call in calls.filter(call => binds(call, scope, route.namespace, name)) {
+      if call is :import_name(_, _, _, source, other, shown) and route.can_use(shown) {
+        found.add(:broken_import(scope, name, source, other))
+      } else {
+        found.add(:not_exported(scope, name))
+      }
+    }
+  }
+
+  found
+}
+
+fn check(
+  calls: [Call],
+  at: Reference<Int, Int, Int>,
+  is_inside: Bool,
+  answer: Answer<Int, Int, Int>,
+) {
+  start = Route { namespace: at.namespace, stops: [(at.scope, at.name)], is_inside }
+  unshadowed = all_routes(calls, start).filter(route => not route.is_shadowed)
+  expected = definitions(calls, unshadowed)
+  match answer {
+    :defined(definition) => expect expected == [definition]
+    :ambiguous(rivals) => expect expected == rivals and rivals.size >= 2
+    :unbound(given) => {
+      expect expected.is_empty()
+      expect Set.of(given) == clues(calls, unshadowed) and Set.of(given).size == given.size
+    }
+  }
+}
+
+fn check_every_reference(calls: [Call]) {
+  graph = build(calls)
+
+  // A repeated call would only multiply the model's routes.
+  different = Set.of(calls).keys()
+  for reference in every_reference() {
+    check(different, reference, true, graph.resolve(reference))
+    check(different, reference, false, graph.resolve_export(reference))
+  }
+}
+
+test "answers, routes and clues agree with following every route" (calls: List<Call>) {
+  check_every_reference(well_nested(calls))
+}
+
+// Generated lists are mostly short, or so full of declarations that no route goes far.
+fn tangled_calls(seed: Int) -> List<Call> {
+  var rng = random.new(u64(seed)), calls = List<Call>()
+  for _ in 0..6 + rng.below(16) {
+    (scope, other) = (rng.below(worlds.scope_count), rng.below(worlds.scope_count))
+    (name, other_name) = (rng.below(worlds.name_count), rng.below(worlds.name_count))
+    space = if rng.below(5) == 0 { 1 } else { 0 }
+    shown: Visibility = if rng.below(4) == 0 { :private } else { :exported }
+    calls.push(match rng.below(10) {
+      0..=1 => :nest(scope, other)
+      2..=3 => :declare(scope, space, name, rng.below(4), shown)
+      4..=5 => :import_name(scope, space, name, other, other_name, shown)
+      else => :import_all(scope, other, shown)
+    })
+  }
+
+  well_nested(calls)
+}
+
+test "they agree on graphs that are mostly imports" {
+  check_every_reference(tangled_calls(each(0..1000)))
+}
