@@ -99,7 +99,7 @@ pub fn Builder.build(take self) -> Graph<Scope, Space, Name, Decl> fails BuildEr
     }
   }
 
-  // Without this, the order of the calls would choose between two equally short routes.
+  // Without this, the order of the calls would choose between two equally short routes or clues.
   for edit links in wildcards { links.sort_by(link_key) }
   for _, edit links in bindings { links.sort_by(link_key) }
 
@@ -111,11 +111,11 @@ fn new_link(target: Target, visibility: Visibility, fact: Size) -> Link {
   Link { target, is_exported: visibility is :exported, fact }
 }
 
-fn link_key(link: Link) -> (Int, Size, Size) {
+fn link_key(link: Link) -> (Int, Size, Size, Bool) {
   match link.target {
-    :declaration(declaration) => (0, declaration, 0)
-    :import_all(scope) => (1, scope, 0)
-    :import_name(scope, name) => (2, scope, name)
+    :declaration(declaration) => (0, declaration, 0, link.is_exported)
+    :import_all(scope) => (1, scope, 0, link.is_exported)
+    :import_name(scope, name) => (2, scope, name, link.is_exported)
   }
 }
 

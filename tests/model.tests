@@ -1,9 +1,8 @@
 // Compares the package with the rules as README.md words them: list every cycle-free route, and
 // discard the shadowed ones. This takes exponential time, and shares no code with the package.
 
-import random
 import scopegraph { Answer, Clue, Definition, Reference, Step, Visibility }
-import ./worlds { Call, build, every_reference, well_nested }
+import ./worlds { Call, build, every_reference, tangled_calls, well_nested }
 
 data Route {
   namespace: Int,
@@ -130,25 +129,6 @@ fn check_every_reference(calls: [Call]) {
 
 test "answers, routes and clues agree with following every route" (calls: List<Call>) {
   check_every_reference(well_nested(calls))
-}
-
-// Generated lists are mostly short, or so full of declarations that no route goes far.
-fn tangled_calls(seed: Int) -> List<Call> {
-  var rng = random.new(u64(seed)), calls = List<Call>()
-  for _ in 0..6 + rng.below(16) {
-    (scope, other) = (rng.below(worlds.scope_count), rng.below(worlds.scope_count))
-    (name, other_name) = (rng.below(worlds.name_count), rng.below(worlds.name_count))
-    space = if rng.below(5) == 0 { 1 } else { 0 }
-    shown: Visibility = if rng.below(4) == 0 { :private } else { :exported }
-    calls.push(match rng.below(10) {
-      0..=1 => :nest(scope, other)
-      2..=3 => :declare(scope, space, name, rng.below(4), shown)
-      4..=5 => :import_name(scope, space, name, other, other_name, shown)
-      else => :import_all(scope, other, shown)
-    })
-  }
-
-  well_nested(calls)
 }
 
 test "they agree on graphs that are mostly imports" {

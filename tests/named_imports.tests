@@ -1,3 +1,4 @@
+import scopegraph { Visibility }
 import ./helpers { meaning, new_builder }
 
 test "an import by name settles a clash between wildcards" {
@@ -90,4 +91,14 @@ test "a private import of itself is reported as broken, and not as private" {
   var builder = new_builder()
   builder.import_name("a", :values, "x", "a", "x", :private)
   expect meaning(builder.build(), "a", "x") == "unbound, a.x needs a.x"
+}
+
+test "an import that's both private and exported gives its clues in one order" {
+  var builder = new_builder()
+  builder.import_all("main", "lib", :private)
+  for shown in each([Visibility.private, :exported], [Visibility.exported, :private]) {
+    builder.import_name("lib", :values, "x", "gone", "x", shown)
+  }
+
+  expect meaning(builder.build(), "main", "x") == "unbound, lib.x is private, lib.x needs gone.x"
 }

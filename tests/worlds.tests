@@ -1,5 +1,6 @@
 // Small graphs for generated tests. There are few values of each kind, so that they collide.
 
+import random
 import scopegraph { Builder, Graph, Orders, Reference, Visibility, ascending }
 
 pub const scope_count = 5
@@ -77,4 +78,23 @@ pub fn well_nested(calls: [Call]) -> List<Call> {
   }
 
   kept
+}
+
+// Generated lists are mostly short, or so full of declarations that no route goes far.
+pub fn tangled_calls(seed: Int) -> List<Call> {
+  var rng = random.new(u64(seed)), calls = List<Call>()
+  for _ in 0..6 + rng.below(16) {
+    (scope, other) = (rng.below(scope_count), rng.below(scope_count))
+    (name, other_name) = (rng.below(name_count), rng.below(name_count))
+    space = if rng.below(5) == 0 { 1 } else { 0 }
+    shown: Visibility = if rng.below(4) == 0 { :private } else { :exported }
+    calls.push(match rng.below(10) {
+      0..=1 => :nest(scope, other)
+      2..=3 => :declare(scope, space, name, rng.below(4), shown)
+      4..=5 => :import_name(scope, space, name, other, other_name, shown)
+      else => :import_all(scope, other, shown)
+    })
+  }
+
+  well_nested(calls)
 }
