@@ -1,0 +1,108 @@
+// Resolves over large and hostile graphs, checks the answers, and prints how long each took.
+
+import scopegraph { Builder, Orders, Reference, ascending }
+
+type Numbers = Builder<Int, Int, Int, Int>
+
+const size = 200_000
+
+fn new_builder() -> Numbers {
+  Builder.new(Orders {
+    scope: ascending,
+    namespace: ascending,
+    name: ascending,
+    declaration: ascending,
+  })
+}
+
+fn at(scope: Int, name: Int) -> Reference<Int, Int, Int> { Reference { scope, namespace: 0, name } }
+
+// Every level imports the same long ring, which mustn't be searched again for each.
+fn deep_nesting_over_a_ring() -> Bool {
+  var builder = new_builder()
+  for i in 0..size {
+    builder.nest(i, i + 1)
+    builder.import_all(i, -1, :private)
+    builder.import_all(-1 - i, -1 - (i + 1) % size, :exported)
+  }
+
+  builder.declare(size, 0, 0, 7, :private)
+  builder.build().resolve(at(0, 0)) is :defined(found) and found.route.size == size
+}
+
+fn ring_of_renames() -> Bool {
+  var builder = new_builder()
+  for i in 0..size {
+    builder.import_name(i % 2, 0, i, (i + 1) % 2, (i + 1) % size, :exported)
+  }
+
+  builder.build().resolve(at(0, 0)) is :unbound(clues) and clues.size == size
+}
+
+// There are more than 499! cycle-free routes.
+fn everything_imports_everything() -> Bool {
+  var builder = new_builder()
+  for scope in 0..501 {
+    for source in 0..501 { builder.import_all(scope, source, :exported) }
+  }
+
+  builder.declare(500, 0, 0, 7, :exported)
+  builder.build().resolve(at(0, 0)) is :defined(found) and found.route == [:import_all(500)]
+}
+
+fn many_rivals() -> Bool {
+  var builder = new_builder()
+  for i in 1..=size {
+    builder.import_all(0, i, :private)
+    builder.declare(i, 0, 0, i, :exported)
+  }
+
+  builder.build().resolve(at(0, 0)) is :ambiguous(rivals) and rivals.size == size
+}
+
+// 10,000 modules of 20 functions each. A module imports five others and a prelude of ten, and each
+// function uses a local, a neighbor, an import, a name from the prelude and an unbound name.
+fn ordinary_program() -> Bool {
+  modules = 10_000
+  var builder = new_builder(), references = List<Reference<Int, Int, Int>>()
+  for library in 0..10 { builder.import_all(-1, library, :exported) }
+  for file in 0..modules {
+    builder.import_all(file, -1, :private)
+    for step in 1..=5 { builder.import_all(file, (file + step) % modules, :private) }
+    for item in 0..20 {
+      name = file * 20 + item
+      body = modules + name
+      builder.declare(file, 0, name, name, :exported)
+      builder.nest(body, file)
+      builder.declare(body, 0, -1, -1 - name, :private)
+      for used in [-1, name, (name + 20) % (modules * 20), item, -2] {
+        references.push(at(body, used))
+      }
+    }
+  }
+
+  answers = builder.build().resolve_all(references)
+  answers.count(answer => answer is :defined(_)) == 800_000
+    and answers.count(answer => answer is :unbound(_)) == 200_000
+}
+
+fn timed(title: Str, run: fn() -> Bool fails scopegraph.BuildError<Int>) -> Bool {
+  start = Clock.monotonic()
+  is_right = run()
+  Console.print(
+    "{title}: {if is_right { "right" } else { "WRONG" }} in {Clock.monotonic() - start}"
+  )
+  is_right
+}
+
+fn main() -> u8 {
+  results = [
+    timed("deep nesting over a ring", deep_nesting_over_a_ring),
+    timed("a ring of renames", ring_of_renames),
+    timed("everything imports everything", everything_imports_everything),
+    timed("many rivals", many_rivals),
+    timed("an ordinary program", ordinary_program),
+  ]
+
+  if results.has(false) { 1 } else { 0 }
+}
