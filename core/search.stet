@@ -1,6 +1,8 @@
 // The shadowing rules and the search for declarations, on a graph whose scopes, namespaces, names
 // and declarations are all numbers.
 
+part rules, progress
+
 pub data Place { scope: Size, namespace: Size, name: Size }
 
 // A name that's being looked for. From inside its scope everything shows, and from an importer only
@@ -39,7 +41,8 @@ fn Index.way_out(self, lookup: Lookup) -> Parent? {
 fn Lookup.sees(self, link: Link) -> Bool { @is_inside or link.is_exported }
 
 // The last step of the route to a lookup. `from` is the position of the lookup before it.
-data Arrival { from: Size, fact: Size }
+// `depth` counts the steps out to a parent on the whole route.
+data Arrival { from: Size, fact: Size, depth: Size }
 
 // A declaration, and the position of the lookup that found it.
 pub data Hit { declaration: Size, at: Size, fact: Size }
@@ -48,6 +51,7 @@ pub type Search {
   // In the order that they were reached, so this is the queue too. The start has no Arrival.
   reached: Map<Lookup, Arrival?>,
   pub readonly hits: List<Hit>,  // Nearest first.
+  depth: Size,                   // How many scopes out from the start the search has gone.
 }
 
 // Finds the unshadowed declarations of a name. It searches the imports of one scope breadth first,
@@ -56,42 +60,89 @@ pub type Search {
 // No lookup is made twice. That's right even for one that an inner scope made, since the search
 // would have stopped at that scope if the lookup led anywhere.
 pub fn Search.new(index: Index, start: Lookup) -> Search {
-  var search = Search { reached: Map(), hits: [] }, lookup = start, arrival: Arrival? = none
+  claim result.is_sound(index) and result.start() == start
+  claim result.is_complete(index)
+
+  var search = Search { reached: Map(), hits: [], depth: 0 }, first: Size = 0
+  search.reached[start] = none
   loop {
-    if search.reached.has(lookup) { panic("the builder refuses a scope that's inside itself") }
-    first = search.reached.size
-    search.reached[lookup] = arrival
+    invariant search.is_sound(index) and search.start() == start
+    invariant search.is_last_scope(first) and search.hits.is_empty()
+    invariant search.has_followed(index, first) and search.has_gone_out(index, first)
 
-    var at = first
-    while at < search.reached.size {
-      search.follow_links(index, at)
-      at += 1
-    }
-
+    search.follow_imports(index, first)
     if not search.hits.is_empty() { return search }
+
+    lookup = search.reached.key_at(first)
     parent = index.way_out(lookup) else return search
-    lookup.place.scope = parent.scope
-    arrival = Arrival { from: first, fact: parent.fact }
+    first = search.go_out(first, parent, proof_only(index))
   }
 }
 
-fn Search.follow_links(edit self, index: Index, at: Size) {
-  lookup = @reached.key_at(at)
-  for link in index.links(lookup.place) {
-    if not lookup.sees(link) { continue }
+// Queues the lookup in the parent of the scope at `from`, and returns its position.
+fn Search.go_out(edit self, from: Size, parent: Parent, index: ProofOnly<Index>) -> Size {
+  proved require @is_sound(index) and @is_last_scope(from) and @hits.is_empty()
+  proved require @has_followed(index, @reached.size) and @has_gone_out(index, from)
+  proved require open_parent(index, @reached.key_at(from)) == parent
+  claim @is_sound(index) and @start() == (old self).start()
+  claim @is_last_scope(result) and @hits.is_empty()
+  claim @has_followed(index, result) and @has_gone_out(index, result)
 
-    place = match link.target {
-      :import_all(scope) => Place { ..lookup.place, scope }
-      :import_name(scope, name) => Place { ..lookup.place, scope, name }
-      :declaration(declaration) => {
-        @hits.push(Hit { declaration, at, fact: link.fact })
-        continue
-      }
+  outer = Lookup {
+    place: Place { ..@reached.key_at(from).place, scope: parent.scope },
+    is_inside: true,
+  }
+
+  if @reached.has(outer) { panic("the builder refuses a scope that's inside itself") }
+
+  @depth += 1
+  @reached[outer] = Arrival { from, fact: parent.fact, depth: @depth }
+  @reached.size - 1
+}
+
+// Works through the queue, from `first` until it's empty.
+fn Search.follow_imports(edit self, index: Index, first: Size) {
+  proved require @is_sound(index) and @is_last_scope(first)
+  proved require @has_followed(index, first) and @has_gone_out(index, first)
+  claim @is_sound(index) and @is_last_scope(first) and @start() == (old self).start()
+  claim @has_followed(index, @reached.size) and @has_gone_out(index, first)
+
+  var at = first
+  while at < @reached.size {
+    invariant first <= at <= @reached.size
+    invariant @is_sound(index) and @is_last_scope(first) and @start() == (old self).start()
+    invariant @has_followed(index, at) and @has_gone_out(index, first)
+
+    lookup = @reached.key_at(at)
+    links = index.links(lookup.place)
+    for i, link in links {
+      invariant at < @reached.size and @reached.key_at(at) == lookup
+      invariant @is_sound(index) and @is_last_scope(first) and @start() == (old self).start()
+      invariant @has_followed(index, at) and @has_gone_out(index, first)
+      invariant every j in 0..i { @has_followed_link(at, links[j]) }
+
+      if lookup.sees(link) { @follow(at, link, proof_only(index)) }
     }
 
-    next = Lookup { place, is_inside: false }
-    _ = @reached.position_or_insert(next, Arrival { from: at, fact: link.fact })
+    at += 1
   }
+}
+
+fn Search.follow(edit self, at: Size, link: Link, index: ProofOnly<Index>) {
+  proved require @is_sound(index) and at < @reached.size and @depth_at(at) == @depth
+  proved require open_links(index, @reached.key_at(at)).has(link)
+    and can_use(@reached.key_at(at), link)
+  claim @is_sound(index) and @extends(old self) and @has_followed_link(at, link)
+
+  lookup = @reached.key_at(at)
+  place = match link.target {
+    :import_all(scope) => Place { ..lookup.place, scope }
+    :import_name(scope, name) => Place { ..lookup.place, scope, name }
+    :declaration(declaration) => return @hits.push(Hit { declaration, at, fact: link.fact })
+  }
+
+  next = Lookup { place, is_inside: false }
+  _ = @reached.position_or_insert(next, Arrival { from: at, fact: link.fact, depth: @depth })
 }
 
 pub type DeadEnd = not_exported(fact: Size) | broken_import(fact: Size)

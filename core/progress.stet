@@ -1,0 +1,97 @@
+// What holds of a Search as it runs, in the words of rules.stet.
+
+part of search
+
+spec fn Search.start(self) -> Lookup? {
+  if @reached.size > 0 { @reached.key_at(0) } else { none }
+}
+
+spec fn depth_of(arrival: Arrival?) -> Int { arrival?.depth else 0 }
+
+spec fn Search.depth_at(self, at: Int) -> Int {
+  if 0 <= at < @reached.size { depth_of(@reached.value_at(at)) } else { 0 }
+}
+
+// The lookup at `at` is one move on from an earlier one.
+spec fn Search.has_arrived(self, index: Index, at: Int) -> Bool {
+  0 < at < @reached.size
+    and @reached.value_at(at) is some(arrival)
+    and arrival.from < at
+    and is_move(index, @reached.key_at(arrival.from), arrival.fact, @reached.key_at(at))
+    and arrival.depth == @depth_at(arrival.from) + Int(@reached.key_at(at).is_inside)
+}
+
+// All that the search has recorded is true.
+pub spec fn Search.is_sound(self, index: Index) -> Bool {
+  @reached.size > 0
+    and @reached.value_at(0) is none
+    and (every at in 1..@reached.size { @has_arrived(index, at) })
+    and (every at in 0..@reached.size { @depth_at(at) <= @depth })
+    and every hit in @hits {
+      hit.at < @reached.size
+        and @depth_at(hit.at) == @depth
+        and declares(index, @reached.key_at(hit.at), hit.declaration)
+    }
+}
+
+// The lookup at `first` is in the outermost scope so far, and those after it came by its imports.
+spec fn Search.is_last_scope(self, first: Int) -> Bool {
+  0 <= first < @reached.size
+    and (every at in first..@reached.size { @depth_at(at) == @depth })
+    and every at in first + 1..@reached.size { not @reached.key_at(at).is_inside }
+}
+
+spec fn Search.has_reached(self, lookup: Lookup, max_depth: Int) -> Bool {
+  @reached.position(lookup) is some(at) and @depth_at(at) <= max_depth
+}
+
+spec fn Search.has_followed_link(self, at: Int, link: Link) -> Bool {
+  if not 0 <= at < @reached.size { return false }
+  lookup = @reached.key_at(at)
+  if not can_use(lookup, link) { return true }
+  if link.target is :declaration(declaration) {
+    return @depth_at(at) == @depth and any hit in @hits { hit.declaration == declaration }
+  }
+
+  imported(lookup, link) is some(next) and @has_reached(next, @depth_at(at))
+}
+
+// Every link of the first `count` lookups has been followed.
+spec fn Search.has_followed(self, index: Index, count: Int) -> Bool {
+  count <= @reached.size and every at in 0..count {
+    every link in open_links(index, @reached.key_at(at)) { @has_followed_link(at, link) }
+  }
+}
+
+spec fn Search.has_left(self, index: Index, at: Int) -> Bool {
+  if not 0 <= at < @reached.size { return false }
+  lookup = @reached.key_at(at)
+  parent = open_parent(index, lookup) else return true
+  @has_reached(enclosing(lookup, parent), @depth_at(at) + 1)
+}
+
+// The parent of each of the first `count` lookups has been reached.
+spec fn Search.has_gone_out(self, index: Index, count: Int) -> Bool {
+  every at in 0..count { @has_left(index, at) }
+}
+
+// Every move has been made, except for going out from a scope where something was found.
+pub spec fn Search.is_complete(self, index: Index) -> Bool {
+  @has_followed(index, @reached.size) and every at in 0..@reached.size {
+    @has_left(index, at) or (@depth_at(at) == @depth and @hits.size > 0)
+  }
+}
+
+// Since `earlier`, the search has only followed imports.
+spec fn Search.extends(self, earlier: Search) -> Bool {
+  @depth == earlier.depth
+    and earlier.hits.is_prefix_of(@hits)
+    and earlier.reached.size <= @reached.size
+    and (every at in 0..earlier.reached.size {
+      @reached.key_at(at) == earlier.reached.key_at(at)
+        and @reached.value_at(at) == earlier.reached.value_at(at)
+    })
+    and every at in earlier.reached.size..@reached.size {
+      @depth_at(at) == @depth and not @reached.key_at(at).is_inside
+    }
+}
