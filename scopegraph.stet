@@ -89,12 +89,7 @@ fn Graph.answer(
 ) -> Answer<Scope, Name, Decl> {
   place = @numbering.find(reference) else return :unbound([])
   search = Search.new(@index, Lookup { place, is_inside })
-
-  // A declaration that's reached by several routes counts once. The sort is stable, so the nearest
-  // hit is the one that's kept.
-  var hits = search.hits.sorted_by(hit => hit.declaration)
-  hits.dedup_by(hit => hit.declaration)
-
+  hits = search.winners()
   match hits {
     [] => :unbound(search.dead_ends(@index).map(dead_end => @clue(dead_end)))
     [hit] => :defined(@definition(search, hit))

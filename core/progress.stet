@@ -22,7 +22,7 @@ spec fn Search.has_arrived(self, index: Index, at: Int) -> Bool {
 }
 
 // All that the search has recorded is true.
-pub spec fn Search.is_sound(self, index: Index) -> Bool {
+spec fn Search.is_sound(self, index: Index) -> Bool {
   @reached.size > 0
     and @reached.value_at(0) is none
     and (every at in 1..@reached.size { @has_arrived(index, at) })
@@ -76,10 +76,14 @@ spec fn Search.has_gone_out(self, index: Index, count: Int) -> Bool {
 }
 
 // Every move has been made, except for going out from a scope where something was found.
-pub spec fn Search.is_complete(self, index: Index) -> Bool {
+spec fn Search.is_complete(self, index: Index) -> Bool {
   @has_followed(index, @reached.size) and every at in 0..@reached.size {
     @has_left(index, at) or (@depth_at(at) == @depth and @hits.size > 0)
   }
+}
+
+pub spec fn Search.is_finished(self, index: Index, start: Lookup) -> Bool {
+  @start() == start and @is_sound(index) and @is_complete(index)
 }
 
 // Since `earlier`, the search has only followed imports.
@@ -94,4 +98,14 @@ spec fn Search.extends(self, earlier: Search) -> Bool {
     and every at in earlier.reached.size..@reached.size {
       @depth_at(at) == @depth and not @reached.key_at(at).is_inside
     }
+}
+
+// The route that the search recorded for the lookup at `at`.
+pub spec fn Search.moves_to(self, at: Int) -> [Move] {
+  decreases max(at, 0)
+
+  if not 0 <= at < @reached.size { return [] }
+  arrival = @reached.value_at(at) else return []
+  if arrival.from >= at { return [] }
+  @moves_to(arrival.from) + [Move { fact: arrival.fact, to: @reached.key_at(at) }]
 }

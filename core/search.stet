@@ -1,7 +1,7 @@
 // The shadowing rules and the search for declarations, on a graph whose scopes, namespaces, names
 // and declarations are all numbers.
 
-part rules, progress
+part rules, progress, laws
 
 pub data Place { scope: Size, namespace: Size, name: Size }
 
@@ -50,9 +50,12 @@ pub data Hit { declaration: Size, at: Size, fact: Size }
 pub type Search {
   // In the order that they were reached, so this is the queue too. The start has no Arrival.
   reached: Map<Lookup, Arrival?>,
-  pub readonly hits: List<Hit>,  // Nearest first.
-  depth: Size,                   // How many scopes out from the start the search has gone.
+  hits: List<Hit>,  // Nearest first.
+  depth: Size,      // How many scopes out from the start the search has gone.
 }
+  claim every at in 0..@reached.size {
+    if @reached.value_at(at) is some(arrival) { arrival.from < at }
+  }
 
 // Finds the unshadowed declarations of a name. It searches the imports of one scope breadth first,
 // and moves out to the parent only if they gave nothing.
@@ -60,8 +63,7 @@ pub type Search {
 // No lookup is made twice. That's right even for one that an inner scope made, since the search
 // would have stopped at that scope if the lookup led anywhere.
 pub fn Search.new(index: Index, start: Lookup) -> Search {
-  claim result.is_sound(index) and result.start() == start
-  claim result.is_complete(index)
+  claim result.is_finished(index, start)
 
   var search = Search { reached: Map(), hits: [], depth: 0 }, first: Size = 0
   search.reached[start] = none
@@ -145,6 +147,20 @@ fn Search.follow(edit self, at: Size, link: Link, index: ProofOnly<Index>) {
   _ = @reached.position_or_insert(next, Arrival { from: at, fact: link.fact, depth: @depth })
 }
 
+// Returns the nearest hit of each declaration, in the order of the declarations.
+pub fn Search.winners(self) -> List<Hit> {
+  claim every winner in result { @hits.has(winner) }
+  claim every hit in @hits {
+    any winner in result { winner.declaration == hit.declaration }
+  }
+
+  claim result.all_distinct(winner => winner.declaration)
+
+  var winners = @hits.sorted_by(hit => hit.declaration)
+  winners.dedup_by(hit => hit.declaration)
+  winners
+}
+
 pub type DeadEnd = not_exported(fact: Size) | broken_import(fact: Size)
 
 // For a search with no hits, lists the bindings where its routes stopped, nearest first. A binding
@@ -175,8 +191,15 @@ pub fn Search.dead_ends(self, index: Index) -> List<DeadEnd> {
 
 // Returns the facts that lead from the start to the scope of a hit.
 pub fn Search.route(self, hit: Hit) -> List<Size> {
+  require hit.at < @reached.size
+  claim result == @moves_to(hit.at).map(move => move.fact)
+
   var facts = List<Size>(), at = hit.at
   while @reached.value_at(at) is some(arrival) {
+    invariant @moves_to(hit.at).map(move => move.fact)
+      == @moves_to(at).map(move => move.fact) + facts.reversed()
+    decreases at
+
     facts.push(arrival.fact)
     at = arrival.from
   }
