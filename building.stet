@@ -75,6 +75,8 @@ pub fn Builder.import_name(
 
 // Fails if the nesting isn't a set of trees. The failure doesn't depend on the order of the calls.
 pub fn Builder.build(take self) -> Graph<Scope, Space, Name, Decl> fails BuildError<Scope> {
+  claim terminates
+
   (numbering, declarations) = @rank() catch NotStrict(_) { fail :order_not_strict }
   scopes = numbering.scopes
   var nestings = List<(Size, Parent)>(), bindings = Map<Place, List<Link>>()
@@ -103,7 +105,13 @@ pub fn Builder.build(take self) -> Graph<Scope, Space, Name, Decl> fails BuildEr
   for edit links in wildcards { links.sort_by(link_key) }
   for _, edit links in bindings { links.sort_by(link_key) }
 
-  index = Index { parents: parents_of(scopes, nestings), wildcards, bindings }
+  index = Index {
+    parents: parents_of(scopes, nestings),
+    wildcards,
+    bindings,
+    name_count: numbering.names.size(),
+  }
+
   Graph { facts: take @facts, numbering, index }
 }
 
@@ -181,6 +189,8 @@ fn scope_in_itself(parents: [Parent?]) -> Size? {
   for first in 0..parents.size {
     var scope: Size = first
     while passed_by[scope] is none and parents[scope] is some(parent) {
+      decreases passed_by.count(walk => walk is none)
+
       passed_by[scope] = first
       scope = parent.scope
     }

@@ -63,6 +63,8 @@ pub type Graph<Scope: Owned + Copy, Space: Owned + Copy, Name: Owned + Copy, Dec
 
 // Says what a reference means. A scope that the builder never heard of is an empty one.
 pub fn Graph.resolve(self, reference: Reference<Scope, Space, Name>) -> Answer<Scope, Name, Decl> {
+  claim terminates
+
   @answer(reference, is_inside: true)
 }
 
@@ -71,6 +73,8 @@ pub fn Graph.resolve_export(
   self,
   reference: Reference<Scope, Space, Name>,
 ) -> Answer<Scope, Name, Decl> {
+  claim terminates
+
   @answer(reference, is_inside: false)
 }
 
@@ -79,6 +83,8 @@ pub fn Graph.resolve_all(
   self,
   references: [Reference<Scope, Space, Name>],
 ) -> List<Answer<Scope, Name, Decl>> {
+  claim terminates
+
   references.map(reference => @resolve(reference))
 }
 

@@ -1,7 +1,7 @@
 // The shadowing rules and the search for declarations, on a graph whose scopes, namespaces, names
 // and declarations are all numbers.
 
-part rules, progress, laws
+part rules, progress, laws, bounds
 
 pub data Place { scope: Size, namespace: Size, name: Size }
 
@@ -21,6 +21,19 @@ pub data Index {
   parents: List<Parent?>,
   wildcards: List<List<Link>>,
   bindings: Map<Place, List<Link>>,
+  name_count: Size,
+}
+  where wildcards.size == parents.size
+    and parents.all(parent => if parent is some(outer) { outer.scope < parents.size } else { true })
+    and wildcards.all(links => links.all(link => link.is_within(parents.size, name_count)))
+    and bindings.all((_, links) => links.all(link => link.is_within(parents.size, name_count)))
+
+fn Link.is_within(self, scope_count: Size, name_count: Size) -> Bool {
+  match @target {
+    :declaration(_) => true
+    :import_all(scope) => scope < scope_count
+    :import_name(scope, name) => scope < scope_count and name < name_count
+  }
 }
 
 // A scope that binds a name, by declaring it or importing it by name, hides what its wildcard
@@ -63,7 +76,10 @@ pub type Search {
 // No lookup is made twice. That's right even for one that an inner scope made, since the search
 // would have stopped at that scope if the lookup led anywhere.
 pub fn Search.new(index: Index, start: Lookup) -> Search {
+  require start.place.scope < index.parents.size and start.place.name < index.name_count
   claim result.is_finished(index, start)
+  claim terminates
+  claim result.reached.size <= lookup_count(index) by { search_is_bounded(index, result) }
 
   var search = Search { reached: Map(), hits: [], depth: 0 }, first: Size = 0
   search.reached[start] = none
@@ -71,7 +87,9 @@ pub fn Search.new(index: Index, start: Lookup) -> Search {
     invariant search.is_sound(index) and search.start() == start
     invariant search.is_last_scope(first) and search.hits.is_empty()
     invariant search.has_followed(index, first) and search.has_gone_out(index, first)
+    decreases lookup_count(index) - search.reached.size
 
+    proof search_is_bounded(index, search)
     search.follow_imports(index, first)
     if not search.hits.is_empty() { return search }
 
@@ -87,6 +105,7 @@ fn Search.go_out(edit self, from: Size, parent: Parent, index: ProofOnly<Index>)
   proved require @has_followed(index, @reached.size) and @has_gone_out(index, from)
   proved require open_parent(index, @reached.key_at(from)) == parent
   claim @is_sound(index) and @start() == (old self).start()
+  claim @reached.size > old @reached.size
   claim @is_last_scope(result) and @hits.is_empty()
   claim @has_followed(index, result) and @has_gone_out(index, result)
 
@@ -106,6 +125,8 @@ fn Search.go_out(edit self, from: Size, parent: Parent, index: ProofOnly<Index>)
 fn Search.follow_imports(edit self, index: Index, first: Size) {
   proved require @is_sound(index) and @is_last_scope(first)
   proved require @has_followed(index, first) and @has_gone_out(index, first)
+  proved require @starts_within(index)
+  claim @reached.size >= old @reached.size
   claim @is_sound(index) and @is_last_scope(first) and @start() == (old self).start()
   claim @has_followed(index, @reached.size) and @has_gone_out(index, first)
 
@@ -114,7 +135,9 @@ fn Search.follow_imports(edit self, index: Index, first: Size) {
     invariant first <= at <= @reached.size
     invariant @is_sound(index) and @is_last_scope(first) and @start() == (old self).start()
     invariant @has_followed(index, at) and @has_gone_out(index, first)
+    decreases lookup_count(index) - at
 
+    proof search_is_bounded(index, self)
     lookup = @reached.key_at(at)
     links = index.links(lookup.place)
     for i, link in links {

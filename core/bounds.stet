@@ -1,0 +1,67 @@
+// Why a search ends: an index has only so many lookups, and a search makes none of them twice.
+
+part of search
+
+// Each name in each scope, from inside and from outside.
+pub spec fn lookup_count(index: Index) -> Int { 2 * index.parents.size * index.name_count }
+
+spec fn is_within(index: Index, lookup: Lookup) -> Bool {
+  lookup.place.scope < index.parents.size and lookup.place.name < index.name_count
+}
+
+spec fn Search.starts_within(self, index: Index) -> Bool {
+  @start() is some(start) and is_within(index, start)
+}
+
+spec fn lookup_number(index: Index, lookup: Lookup) -> Int {
+  2 * (lookup.place.scope * index.name_count + lookup.place.name) + Int(lookup.is_inside)
+}
+
+proof fn lookup_is_within(index: Index, search: Search, at: Size) {
+  require search.is_sound(index) and search.starts_within(index) and at < search.reached.size
+  decreases at
+
+  claim is_within(index, search.reached.key_at(at))
+  claim search.reached.key_at(at).place.namespace == search.reached.key_at(0).place.namespace
+
+  if search.reached.value_at(at) is some(arrival) {
+    prove search.has_arrived(index, at)
+    lookup_is_within(index, search, arrival.from)
+  }
+}
+
+proof fn numbers_differ(index: Index, a: Lookup, b: Lookup) {
+  require is_within(index, a) and is_within(index, b) and a.place.namespace == b.place.namespace
+
+  claim 0 <= lookup_number(index, a) < lookup_count(index)
+  claim a == b or lookup_number(index, a) != lookup_number(index, b)
+}
+
+proof fn search_is_bounded(index: Index, search: Search) {
+  require search.is_sound(index) and search.starts_within(index)
+
+  claim search.reached.size <= lookup_count(index)
+
+  lookups = search.reached.keys()
+  prove every at in 0..lookups.size {
+    is_within(index, lookups[at]) and lookups[at].place.namespace == lookups[0].place.namespace
+  } by {
+    lookup_is_within(index, search, at)
+  }
+
+  prove every at in 0..lookups.size {
+    0 <= lookup_number(index, lookups[at]) < lookup_count(index)
+  } by {
+    numbers_differ(index, lookups[at], lookups[at])
+  }
+
+  prove every i in 0..lookups.size {
+    every j in 0..i {
+      lookup_number(index, lookups[i]) != lookup_number(index, lookups[j])
+    }
+  } by {
+    numbers_differ(index, lookups[i], lookups[j])
+  }
+
+  pigeonhole_in_range(lookups, lookup => lookup_number(index, lookup), 0, lookup_count(index))
+}
