@@ -24,17 +24,7 @@ proof fn lookup_is_within(index: Index, search: Search, at: Size) {
   claim is_within(index, search.reached.key_at(at))
   claim search.reached.key_at(at).place.namespace == search.reached.key_at(0).place.namespace
 
-  if search.reached.value_at(at) is some(arrival) {
-    prove search.has_arrived(index, at)
-    lookup_is_within(index, search, arrival.from)
-  }
-}
-
-proof fn numbers_differ(index: Index, a: Lookup, b: Lookup) {
-  require is_within(index, a) and is_within(index, b) and a.place.namespace == b.place.namespace
-
-  claim 0 <= lookup_number(index, a) < lookup_count(index)
-  claim a == b or lookup_number(index, a) != lookup_number(index, b)
+  if search.reached.value_at(at) is some(arrival) { lookup_is_within(index, search, arrival.from) }
 }
 
 proof fn search_is_bounded(index: Index, search: Search) {
@@ -47,20 +37,6 @@ proof fn search_is_bounded(index: Index, search: Search) {
     is_within(index, lookups[at]) and lookups[at].place.namespace == lookups[0].place.namespace
   } by {
     lookup_is_within(index, search, at)
-  }
-
-  prove every at in 0..lookups.size {
-    0 <= lookup_number(index, lookups[at]) < lookup_count(index)
-  } by {
-    numbers_differ(index, lookups[at], lookups[at])
-  }
-
-  prove every i in 0..lookups.size {
-    every j in 0..i {
-      lookup_number(index, lookups[i]) != lookup_number(index, lookups[j])
-    }
-  } by {
-    numbers_differ(index, lookups[i], lookups[j])
   }
 
   pigeonhole_in_range(lookups, lookup => lookup_number(index, lookup), 0, lookup_count(index))

@@ -32,8 +32,6 @@ pub proof fn no_declaration_is_missed(
   claim search.winners().size > 0
   claim every winner in search.winners() {
     parent_steps(search.moves_to(winner.at)) <= parent_steps(route)
-  } by {
-    recorded_route_is_real(index, start, search, winner.at)
   }
 
   claim (any winner in search.winners() { winner.declaration == declaration })
@@ -73,7 +71,6 @@ proof fn recorded_route_is_real(index: Index, start: Lookup, search: Search, at:
   claim parent_steps(search.moves_to(at)) == search.depth_at(at)
 
   if search.reached.value_at(at) is some(arrival) {
-    prove search.has_arrived(index, at)
     recorded_route_is_real(index, start, search, arrival.from)
   }
 }

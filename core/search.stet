@@ -85,11 +85,12 @@ pub fn Search.new(index: Index, start: Lookup) -> Search {
   search.reached[start] = none
   loop {
     invariant search.is_sound(index) and search.start() == start
+
+    // Everything before `first` has been searched to the end, and gave nothing.
     invariant search.is_last_scope(first) and search.hits.is_empty()
     invariant search.has_followed(index, first) and search.has_gone_out(index, first)
     decreases lookup_count(index) - search.reached.size
 
-    proof search_is_bounded(index, search)
     search.follow_imports(index, first)
     if not search.hits.is_empty() { return search }
 
