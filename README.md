@@ -1,3 +1,131 @@
 # scopegraph
 
-Works out what each reference means, in a graph of scopes that nest and import from one another.
+Works out what each reference means, in a graph of scopes that nest, import from one another and
+re-export, cycles included. Each reference gets one definition, an ambiguity that names the competing
+declarations, or an unbound report.
+
+Add it to a Stet program with `stet add PATH/TO/scopegraph lang/scopegraph`.
+
+```stet
+import lang/scopegraph { Builder, Orders, Reference, ascending }
+
+fn main() {
+  // Your types for scopes, namespaces, names and declarations, and how to compare each.
+  var builder = Builder<Text, Text, Text, Int>.new(Orders {
+    scope: ascending,
+    namespace: ascending,
+    name: ascending,
+    declaration: ascending,
+  })
+
+  builder.declare("math", "value", "pi", 314, :exported)
+  builder.import_all("prelude", "math", :exported)
+  builder.import_all("app", "prelude", :private)
+  builder.nest("main", "app")
+  graph = builder.build()
+
+  match graph.resolve(Reference { scope: "main", namespace: "value", name: "pi" }) {
+    :defined(found) => Console.print("{found.declaration} in {found.scope}, by {found.route}")
+    :ambiguous(rivals) => Console.print("one of {rivals.map(rival => rival.declaration)}")
+    :unbound(clues) => Console.print("unbound: {clues}")
+  }
+}
+```
+
+This prints `314 in math, by [out to app, through prelude.*, through math.*]`.
+demo/main.stet is a longer program, which has types of its own and shows each kind of answer.
+
+## Building a graph
+
+A scope is any value of your scope type, such as a path or a syntax node's id. It needs no
+introduction, so you can import a file before you've read it. Calls can come in any order, and
+repeating one changes nothing.
+
+| Call on a `Builder` | What it says |
+|-|-|
+| `nest(inner, outer)` | `outer` is the parent of `inner`. |
+| `declare(scope, namespace, name, declaration, visibility)` | `scope` declares `name`. |
+| `import_all(scope, source, visibility)` | A wildcard import, of all that `source` exports in every namespace. |
+| `import_name(scope, namespace, name, source, source_name, visibility)` | In `scope`, `name` is what `source` exports as `source_name`. |
+| `build()` | Returns the `Graph`. It fails if a scope has two parents or is inside itself. |
+
+A visibility is `:private` or `:exported`. An exported import is a re-export.
+
+Each function in `Orders` says whether one value comes before another, as `<` does, and `ascending`
+is one for any type that has `<`. Two values are the same if neither comes first, so an order can
+make names ignore case, or tell declarations apart by their ids alone. It has to be a consistent
+order. `build` refuses one that acts like `<=`, but can't notice every other mistake.
+
+## The shadowing rules
+
+A *route* starts in the reference's scope, goes out through any number of parents, then takes any
+number of imports, and ends at a declaration of the name. After its first import it can use only
+what's exported, and it can't go to a parent. It stays in the reference's namespace. It's
+*cycle-free* if it never looks for the same name in the same scope twice.
+
+A reference means the declarations that its cycle-free routes lead to, once these two rules, in this
+order, have discarded the shadowed routes.
+
+1. **A binding hides wildcards and parents.** A scope *binds* a name if it declares it or imports it
+   by name, in that namespace. A route that looks for that name there can't go on through the scope's
+   wildcard imports or its parent.
+2. **Inner hides outer.** Of the routes that are left, only those with the fewest steps to a parent
+   count.
+
+So a scope's own names beat its wildcards, and its wildcards beat its parent. Nothing else shadows:
+
+- Two wildcards that lead to different declarations are ambiguous, even if one route is longer. So
+  are two bindings in one scope. A declaration that's reached by several routes counts once.
+- A binding hides even when it's no use itself. A private one keeps importers from the name that its
+  scope would have re-exported. An import by name that leads nowhere leaves the reference unbound,
+  so a mistyped import never binds to something else.
+
+## Answers
+
+| Call on a `Graph` | What it returns |
+|-|-|
+| `resolve(reference)` | What the name means in the scope. |
+| `resolve_all(references)` | That answer for each one, in order. |
+| `resolve_export(reference)` | What the scope exports under the name, as for `module.name`. |
+
+| `Answer` | What it holds |
+|-|-|
+| `:defined(definition)` | The `declaration`, the `scope` where it was found, and the `route`. |
+| `:ambiguous(definitions)` | One of those for each competing declaration, in your order of declarations. |
+| `:unbound(clues)` | Where the search met the name and stopped: `:not_exported(scope, name)` or `:broken_import(scope, name, source, source_name)`. It may be empty. |
+
+A route is a list of `:parent(scope)`, `:import_all(scope)` and `:import_name(scope, name)`, each
+with the scope that it arrives at. It's the shortest unshadowed route, and a tie goes to the one whose
+scopes and names come first in your orders. Steps and clues can be printed, if your types can.
+
+An import names its source as a scope. If your language finds that by a path such as `a.b`, work the
+path out first.
+
+## Cost
+
+`build` sorts what it was given. A reference then takes time in proportion to the part of the graph
+that it can reach, plus the length of the routes in its answer, however many routes there are.
+Nothing is kept from one reference to the next, and nothing recurses. On one core, building a program
+of 210,000 scopes and resolving a million references in it takes about a second (test/large.stet).
+
+## What's proved
+
+The search runs on a copy of the graph in which your values are replaced by numbers. For every such
+graph, when the search returns (core/laws.stet, in the terms of core/rules.stet):
+
+- Each declaration that it gives is at the end of the route given with it, and neither rule discards
+  that route.
+- It gives every declaration that has such a route, and none twice.
+- A route stays in its namespace, and can use nothing private after an import.
+
+Building and resolving always end, provided that your orders do, and one search queues no more than
+2 × scopes × names lookups. For the code around the search, that's proved with the types and orders
+that the demo and the large test use. It isn't proved that nothing panics.
+
+## What's only tested
+
+- Turning your values into numbers, and the search's results back into an `Answer`.
+- That the route shown is cycle-free and the shortest, and which clues are given. Whole answers are
+  compared with a model that lists every cycle-free route (tests/model.tests).
+- That the order of building changes no answer, route, clue or failure, that one namespace has no
+  effect on another, and that `build` refuses just the wrong nestings (tests/laws.tests).

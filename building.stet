@@ -27,6 +27,16 @@ pub type BuildError<Scope> =
   | nested_in_itself(Scope)
   | order_not_strict  // One of the Orders put a value before itself, as `<=` does.
 
+BuildError<Scope: Shown> is Shown {
+  fn text(self) -> Text {
+    match self {
+      :two_parents(scope) => "the scope {scope} is nested in two different scopes"
+      :nested_in_itself(scope) => "the scope {scope} is nested in itself"
+      :order_not_strict => "an order puts a value before itself, so it may be using <= for <"
+    }
+  }
+}
+
 pub fn Builder.new(
   take orders: Orders<Scope, Space, Name, Decl>,
 ) -> Builder<Scope, Space, Name, Decl> {

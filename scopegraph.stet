@@ -7,6 +7,8 @@ pub module
 
 part building
 
+must terminate
+
 import ./core/ranking { NotStrict, Ranking }
 import ./core/search { DeadEnd, Hit, Index, Link, Lookup, Parent, Place, Search, Target }
 
@@ -49,10 +51,31 @@ pub type Step<Scope, Name> =
   | import_all(Scope)
   | import_name(Scope, Name)  // From here on, the route looks for this name.
 
+Step<Scope: Shown, Name: Shown> is Shown {
+  fn text(self) -> Text {
+    match self {
+      :parent(scope) => "out to {scope}"
+      :import_all(scope) => "through {scope}.*"
+      :import_name(scope, name) => "through {scope}.{name}"
+    }
+  }
+}
+
 // A place where the search for an unbound reference met the name, and could go no further.
 pub type Clue<Scope, Name> =
   | not_exported(scope: Scope, name: Name)  // An import led here, but the name is private.
   | broken_import(scope: Scope, name: Name, source: Scope, source_name: Name)
+
+Clue<Scope: Shown, Name: Shown> is Shown {
+  fn text(self) -> Text {
+    match self {
+      :not_exported(scope, name) => "{scope} has {name}, but doesn't export it"
+      :broken_import(scope, name, source, source_name) => {
+        "{scope} imports {name} from {source}.{source_name}, which leads nowhere"
+      }
+    }
+  }
+}
 
 // A finished graph, which doesn't change. Make one with a Builder.
 pub type Graph<Scope: Owned + Copy, Space: Owned + Copy, Name: Owned + Copy, Decl: Owned + Copy> {

@@ -1,7 +1,7 @@
 // Binds the names of a small program, as a compiler would. `geometry` and `units` re-export each
 // other, and `app` imports `geometry` and `legacy`.
 
-import scopegraph { Answer, Builder, Clue, Definition, Orders, Reference, ascending }
+import scopegraph { Answer, Builder, Definition, Orders, Reference, ascending }
 
 type Kind = types | values
 data Decl { file: Text, line: Int }
@@ -52,26 +52,11 @@ fn describe(answer: Answer<Text, Text, Decl>) -> Text {
   match answer {
     :defined(definition) => describe_definition(definition)
     :ambiguous(rivals) => "ambiguous" + rivals.map(one => "\n  {describe_definition(one)}").join("")
-    :unbound(clues) => "unbound" + clues.map(clue => "\n  {describe_clue(clue)}").join("")
+    :unbound(clues) => "unbound" + clues.map(clue => "\n  {clue}").join("")
   }
 }
 
 fn describe_definition(definition: Definition<Text, Text, Decl>) -> Text {
-  var text = "{definition.declaration.file}:{definition.declaration.line}"
-  for step in definition.route {
-    text.add(match step {
-      :parent(scope) => ", out to {scope}"
-      :import_all(scope) => ", through {scope}.*"
-      :import_name(scope, name) => ", through {scope}.{name}"
-    })
-  }
-
-  text
-}
-
-fn describe_clue(clue: Clue<Text, Text>) -> Text {
-  match clue {
-    :not_exported(scope, name) => "{scope} has {name}, but doesn't export it"
-    :broken_import(scope, _, source, name) => "{scope} imports {source}.{name}, which leads nowhere"
-  }
+  place = "{definition.declaration.file}:{definition.declaration.line}"
+  place + definition.route.map(step => ", {step}").join("")
 }

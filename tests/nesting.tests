@@ -93,3 +93,11 @@ test "an order that isn't strict is refused" {
   builder.declare("file", :values, "x", 1, :private)
   expect builder.build() fails :order_not_strict
 }
+
+test "a route spells a name as its import did, whatever other spellings came first" {
+  var builder = builder_with_names(before_ignoring_case)
+  builder.declare("other", :values, "TOTAL", 2, :private)
+  builder.declare("lib", :values, "total", 1, :exported)
+  builder.import_name("file", :values, "sum", "lib", "Total", :private)
+  expect meaning(builder.build(), "file", "SUM") == "1 in lib, Total of lib"
+}

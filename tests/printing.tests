@@ -1,0 +1,14 @@
+import scopegraph { BuildError, Clue }
+
+// The demo's test covers steps and the other clue.
+test "a clue and a failure say what's wrong in words" {
+  broken: Clue<Text, Text> = :broken_import("app", "x", "lib", "y")
+  expect "{broken}" == "app imports x from lib.y, which leads nowhere"
+
+  errors: List<BuildError<Int>> = [:two_parents(1), :nested_in_itself(2), :order_not_strict]
+  expect errors.map(error => "{error}") == [
+    "the scope 1 is nested in two different scopes",
+    "the scope 2 is nested in itself",
+    "an order puts a value before itself, so it may be using <= for <",
+  ]
+}
