@@ -1,21 +1,16 @@
 // What a user relies on, worded without the shadowing rules, so that a mistake in those rules
 // doesn't get past both the code and the model.
 
-import random
 import scopegraph { Answer, BuildError, Definition, Reference }
-import ./worlds { Call, build, every_reference, is_within, parents, tangled_calls }
+import ./worlds {
+  Call, build, every_reference, is_within, parents, shuffled_with_repeats, tangled_calls,
+}
 
 type Outcome = built(List<Answer<Int, Int, Int>>) | refused(BuildError<Int>)
 
 fn outcome(calls: [Call]) -> Outcome {
   graph = build(calls) catch e { return :refused(e) }
   :built(every_reference().flat_map(at => [graph.resolve(at), graph.resolve_export(at)].list()))
-}
-
-fn shuffled_with_repeats(calls: [Call], seed: u64) -> List<Call> {
-  var rng = random.new(seed), mixed = calls + calls.filter(_ => rng.below(3) == 0)
-  rng.shuffle(edit mixed)
-  mixed
 }
 
 test "order and repeats change no answer, and no refusal" (calls: List<Call>, seed: u64) {

@@ -6,11 +6,12 @@ import scopegraph { Builder, Graph, Orders, Reference, Visibility, ascending }
 pub const scope_count = 5
 pub const space_count = 2
 pub const name_count = 2
+pub const decl_count = 4
 
 pub type Scope = Int where 0 <= it < scope_count
 pub type Space = Int where 0 <= it < space_count
 pub type Name = Int where 0 <= it < name_count
-pub type Decl = Int where 0 <= it < 4
+pub type Decl = Int where 0 <= it < decl_count
 
 pub type Call =
   | nest(Scope, Scope)
@@ -19,13 +20,19 @@ pub type Call =
   | import_name(Scope, Space, Name, Scope, Name, Visibility)
 
 pub fn build(calls: [Call]) -> Graph<Int, Int, Int, Int> {
-  var builder = Builder<Int, Int, Int, Int>.new(Orders {
+  build_with(calls, Orders {
     scope: ascending,
     namespace: ascending,
     name: ascending,
     declaration: ascending,
   })
+}
 
+pub fn build_with(
+  calls: [Call],
+  take orders: Orders<Int, Int, Int, Int>,
+) -> Graph<Int, Int, Int, Int> {
+  var builder = Builder<Int, Int, Int, Int>.new(orders)
   for call in calls {
     match call {
       :nest(inner, outer) => builder.nest(inner, outer)
@@ -90,11 +97,17 @@ pub fn tangled_calls(seed: Int) -> List<Call> {
     shown: Visibility = if rng.below(4) == 0 { :private } else { :exported }
     calls.push(match rng.below(10) {
       0..=1 => :nest(scope, other)
-      2..=3 => :declare(scope, space, name, rng.below(4), shown)
+      2..=3 => :declare(scope, space, name, rng.below(decl_count), shown)
       4..=5 => :import_name(scope, space, name, other, other_name, shown)
       else => :import_all(scope, other, shown)
     })
   }
 
   well_nested(calls)
+}
+
+pub fn shuffled_with_repeats(calls: [Call], seed: u64) -> List<Call> {
+  var rng = random.new(seed), mixed = calls + calls.filter(_ => rng.below(3) == 0)
+  rng.shuffle(edit mixed)
+  mixed
 }
