@@ -87,57 +87,20 @@ pub fn Builder.import_name(
 pub fn Builder.build(take self) -> Graph<Scope, Space, Name, Decl> fails BuildError<Scope> {
   claim terminates
 
-  (numbering, declarations) = @rank() catch NotStrict(_) { fail :order_not_strict }
+  numbering = @rank() catch NotStrict(_) { fail :order_not_strict }
+  numbered = @facts.map(fact => numbering.number(fact))
   scopes = numbering.scopes
-  var nestings = List<(Size, Parent)>(), bindings = Map<Place, List<Link>>()
-  var wildcards = List.filled(scopes.size(), List<Link>())
-  for number, fact in @facts {
-    match fact {
-      :nesting(inner, outer) => {
-        nestings.push((scopes.rank(inner), Parent { scope: scopes.rank(outer), fact: number }))
-      }
-      :declaration(at, declaration, visibility) => {
-        link = new_link(:declaration(declarations.rank(declaration)), visibility, number)
-        bindings.get_or_insert(numbering.place(at), []).push(link)
-      }
-      :import_all(scope, source, visibility) => {
-        link = new_link(:import_all(scopes.rank(source)), visibility, number)
-        wildcards[scopes.rank(scope)].push(link)
-      }
-      :import_name(at, source, source_name, visibility) => {
-        target = Target.import_name(scopes.rank(source), numbering.names.rank(source_name))
-        bindings.get_or_insert(numbering.place(at), []).push(new_link(target, visibility, number))
-      }
+  index = Index.new(numbered, scopes.size(), numbering.names.size()) catch e {
+    match e {
+      :two_parents(scope) => fail :two_parents(scopes.value(scope))
+      :nested_in_itself(scope) => fail :nested_in_itself(scopes.value(scope))
     }
-  }
-
-  // Without this, the order of the calls would choose between two equally short routes or clues.
-  for edit links in wildcards { links.sort_by(link_key) }
-  for _, edit links in bindings { links.sort_by(link_key) }
-
-  index = Index {
-    parents: parents_of(scopes, nestings),
-    wildcards,
-    bindings,
-    name_count: numbering.names.size(),
   }
 
   Graph { facts: take @facts, numbering, index }
 }
 
-fn new_link(target: Target, visibility: Visibility, fact: Size) -> Link {
-  Link { target, is_exported: visibility is :exported, fact }
-}
-
-fn link_key(link: Link) -> (Int, Size, Size, Bool) {
-  match link.target {
-    :declaration(declaration) => (0, declaration, 0, link.is_exported)
-    :import_all(scope) => (1, scope, 0, link.is_exported)
-    :import_name(scope, name) => (2, scope, name, link.is_exported)
-  }
-}
-
-fn Builder.rank(self) -> (Numbering<Scope, Space, Name>, Ranking<Decl>) {
+fn Builder.rank(self) -> Numbering<Scope, Space, Name, Decl> {
   var scopes = List<Scope>(), namespaces = List<Space>(), names = List<Name>()
   var declarations = List<Decl>()
   for fact in @facts {
@@ -166,55 +129,19 @@ fn Builder.rank(self) -> (Numbering<Scope, Space, Name>, Ranking<Decl>) {
     }
   }
 
-  numbering = Numbering {
+  Numbering {
     scopes: Ranking.new(scopes, @orders.scope),
     namespaces: Ranking.new(namespaces, @orders.namespace),
     names: Ranking.new(names, @orders.name),
+    declarations: Ranking.new(declarations, @orders.declaration),
   }
-
-  (numbering, Ranking.new(declarations, @orders.declaration))
 }
 
-fn parents_of<Scope: Owned + Copy>(
-  scopes: Ranking<Scope>,
-  nestings: [(Size, Parent)],
-) -> List<Parent?> fails BuildError<Scope> {
-  var parents = List<Parent?>.filled(scopes.size(), none)
-  for (inner, parent) in nestings.sorted_by(((inner, _)) => inner) {
-    if parents[inner] is some(other) and other.scope != parent.scope {
-      fail :two_parents(scopes.value(inner))
-    }
-
-    parents[inner] = parent
-  }
-
-  if scope_in_itself(parents) is some(scope) { fail :nested_in_itself(scopes.value(scope)) }
-  parents
-}
-
-// Returns a scope that is its own ancestor. Each walk outward stops at a scope that some walk has
-// passed, and has gone around a loop if that was the same walk.
-fn scope_in_itself(parents: [Parent?]) -> Size? {
-  var passed_by = List<Size?>.filled(parents.size, none)
-  for first in 0..parents.size {
-    var scope: Size = first
-    while passed_by[scope] is none and parents[scope] is some(parent) {
-      decreases passed_by.count(walk => walk is none)
-
-      passed_by[scope] = first
-      scope = parent.scope
-    }
-
-    if passed_by[scope] == first { return scope }
-  }
-
-  none
-}
-
-type Numbering<Scope: Owned + Copy, Space: Owned + Copy, Name: Owned + Copy> {
+type Numbering<Scope: Owned + Copy, Space: Owned + Copy, Name: Owned + Copy, Decl: Owned + Copy> {
   scopes: Ranking<Scope>,
   namespaces: Ranking<Space>,
   names: Ranking<Name>,
+  declarations: Ranking<Decl>,
 }
 
 // Returns none if no fact mentions the scope, the namespace or the name.
@@ -232,5 +159,20 @@ fn Numbering.place(self, at: Reference<Scope, Space, Name>) -> Place {
     scope: @scopes.rank(at.scope),
     namespace: @namespaces.rank(at.namespace),
     name: @names.rank(at.name),
+  }
+}
+
+fn Numbering.number(self, fact: Fact<Scope, Space, Name, Decl>) -> NumberedFact {
+  match fact {
+    :nesting(inner, outer) => :nesting(@scopes.rank(inner), @scopes.rank(outer))
+    :declaration(at, declaration, visibility) => {
+      :declaration(@place(at), @declarations.rank(declaration), visibility is :exported)
+    }
+    :import_all(scope, source, visibility) => {
+      :import_all(@scopes.rank(scope), @scopes.rank(source), visibility is :exported)
+    }
+    :import_name(at, source, name, visibility) => {
+      :import_name(@place(at), @scopes.rank(source), @names.rank(name), visibility is :exported)
+    }
   }
 }

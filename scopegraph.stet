@@ -9,8 +9,10 @@ part building
 
 must terminate
 
+import ./core/facts { NumberedFact, Place }
+import ./core/index { Index }
 import ./core/ranking { NotStrict, Ranking }
-import ./core/search { DeadEnd, Hit, Index, Link, Lookup, Parent, Place, Search, Target }
+import ./core/search { DeadEnd, Hit, Lookup, Search }
 
 // How to compare your types. Each function says whether its first argument comes before its second,
 // as `<` does, and has to be a consistent order. Two values are the same if neither comes first.
@@ -80,7 +82,7 @@ Clue<Scope: Shown, Name: Shown> is Shown {
 // A finished graph, which doesn't change. Make one with a Builder.
 pub type Graph<Scope: Owned + Copy, Space: Owned + Copy, Name: Owned + Copy, Decl: Owned + Copy> {
   facts: List<Fact<Scope, Space, Name, Decl>>,
-  numbering: Numbering<Scope, Space, Name>,
+  numbering: Numbering<Scope, Space, Name, Decl>,
   index: Index,
 }
 

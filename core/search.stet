@@ -3,49 +3,24 @@
 
 part rules, progress, laws, bounds
 
-pub data Place { scope: Size, namespace: Size, name: Size }
+import ./facts { Place }
+import ./index { Index, Link, Target }
+import ./nesting { Parent }
 
 // A name that's being looked for. From inside its scope everything shows, and from an importer only
 // what's exported.
 pub data Lookup { place: Place, is_inside: Bool }
 
-pub type Target = declaration(Size) | import_all(scope: Size) | import_name(scope: Size, name: Size)
-
-// A declaration or an import. `fact` is only handed back, for the caller to say where it came from.
-pub data Link { target: Target, is_exported: Bool, fact: Size }
-pub data Parent { scope: Size, fact: Size }
-
-// `parents` and `wildcards` have an item for each scope. Among equally short routes, the search
-// takes the one whose links come first in these lists.
-pub data Index {
-  parents: List<Parent?>,
-  wildcards: List<List<Link>>,
-  bindings: Map<Place, List<Link>>,
-  name_count: Size,
-}
-  where wildcards.size == parents.size
-    and parents.all(parent => if parent is some(outer) { outer.scope < parents.size } else { true })
-    and wildcards.all(links => links.all(link => link.is_within(parents.size, name_count)))
-    and bindings.all((_, links) => links.all(link => link.is_within(parents.size, name_count)))
-
-fn Link.is_within(self, scope_count: Size, name_count: Size) -> Bool {
-  match @target {
-    :declaration(_) => true
-    :import_all(scope) => scope < scope_count
-    :import_name(scope, name) => scope < scope_count and name < name_count
-  }
-}
-
 // A scope that binds a name, by declaring it or importing it by name, hides what its wildcard
 // imports offer...
-fn Index.links(self, place: Place) -> [Link] {
-  if @bindings.get(place) is some(links) { links } else { @wildcards[place.scope] }
+fn links_at(index: Index, place: Place) -> [Link] {
+  if index.bindings.get(place) is some(links) { links } else { index.wildcards[place.scope] }
 }
 
 // ...and what its parent offers. An importer never sees that.
-fn Index.way_out(self, lookup: Lookup) -> Parent? {
-  if lookup.is_inside and not @bindings.has(lookup.place) {
-    @parents[lookup.place.scope]
+fn way_out(index: Index, lookup: Lookup) -> Parent? {
+  if lookup.is_inside and not index.bindings.has(lookup.place) {
+    index.parents[lookup.place.scope]
   } else {
     none
   }
@@ -95,7 +70,7 @@ pub fn Search.new(index: Index, start: Lookup) -> Search {
     if not search.hits.is_empty() { return search }
 
     lookup = search.reached.key_at(first)
-    parent = index.way_out(lookup) else return search
+    parent = way_out(index, lookup) else return search
     first = search.go_out(first, parent, proof_only(index))
   }
 }
@@ -140,7 +115,7 @@ fn Search.follow_imports(edit self, index: Index, first: Size) {
 
     proof search_is_bounded(index, self)
     lookup = @reached.key_at(at)
-    links = index.links(lookup.place)
+    links = links_at(index, lookup.place)
     for i, link in links {
       invariant at < @reached.size and @reached.key_at(at) == lookup
       invariant @is_sound(index) and @is_last_scope(first) and @start() == (old self).start()
