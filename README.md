@@ -54,7 +54,8 @@ A visibility is `:private` or `:exported`. An exported import is a re-export.
 Each function in `Orders` says whether one value comes before another, as `<` does, and `ascending`
 is one for any type that has `<`. Two values are the same if neither comes first, so an order can
 make names ignore case, or tell declarations apart by their ids alone. It has to be a consistent
-order. `build` refuses one that acts like `<=`, but can't notice every other mistake.
+order. `build` fails with `:order_not_strict` if it sees one contradict itself, as `<=` does, but it
+can't notice every such mistake.
 
 ## The shadowing rules
 

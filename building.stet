@@ -25,14 +25,14 @@ pub type Builder<Scope: Owned + Copy, Space: Owned + Copy, Name: Owned + Copy, D
 pub type BuildError<Scope> =
   | two_parents(Scope)
   | nested_in_itself(Scope)
-  | order_not_strict  // One of the Orders put a value before itself, as `<=` does.
+  | order_not_strict  // One of the Orders contradicted itself, as `<=` does.
 
 BuildError<Scope: Shown> is Shown {
   fn text(self) -> Text {
     match self {
       :two_parents(scope) => "the scope {scope} is nested in two different scopes"
       :nested_in_itself(scope) => "the scope {scope} is nested in itself"
-      :order_not_strict => "an order puts a value before itself, so it may be using <= for <"
+      :order_not_strict => "an order contradicts itself, so it may be using <= for <"
     }
   }
 }
@@ -88,7 +88,10 @@ pub fn Builder.build(take self) -> Graph<Scope, Space, Name, Decl> fails BuildEr
   claim terminates
 
   numbering = @rank() catch NotStrict(_) { fail :order_not_strict }
-  numbered = @facts.map(fact => numbering.number(fact))
+  numbered = @facts.map(fact => numbering.number(fact)) catch NotStrict(_) {
+    fail :order_not_strict
+  }
+
   scopes = numbering.scopes
   index = Index.new(numbered, scopes.size(), numbering.names.size()) catch e {
     match e {

@@ -3,7 +3,7 @@
 
 pub type Ranking<T: Owned + Copy> { ascending: List<T>, before: fn(T, T) -> Bool }
 
-// The order put a value before itself.
+// The order contradicted itself, as by putting a value before itself.
 pub data NotStrict {}
 
 // Two values get the same rank if neither comes before the other.
@@ -29,9 +29,7 @@ pub fn Ranking.find(self, value: T) -> Size? {
   if @before(value, try @ascending.get(at)) { none } else { at }
 }
 
-// For a value that was given to `new`.
-pub fn Ranking.rank(self, value: T) -> Size {
-  @find(value) else panic("an order contradicts itself, so a value that it sorted can't be found")
-}
+// For a value that was given to `new`, which only an order that contradicts itself can lose.
+pub fn Ranking.rank(self, value: T) -> Size { @find(value) else fail NotStrict {} }
 
 pub fn Ranking.value(self, rank: Size) -> read T { @ascending[rank] }

@@ -166,3 +166,34 @@ test "a definition is spelled as its own calls were, and not as others that coun
     })
   }
 }
+
+// Whether each value comes before each other one, which needn't be an order at all.
+type Verdicts = [[Bool; worlds.scope_count]; worlds.scope_count]
+
+fn by_verdict(a: Int, b: Int, verdicts: Verdicts) -> Bool { a != b and verdicts[a][b] }
+
+test "orders that contradict themselves never cause a crash" (
+  calls: List<Call>,
+  verdicts: [Verdicts; 4],
+) {
+  orders = Orders<Int, Int, Int, Int> {
+    scope: by_verdict(_, _, verdicts[0]),
+    namespace: by_verdict(_, _, verdicts[1]),
+    name: by_verdict(_, _, verdicts[2]),
+    declaration: by_verdict(_, _, verdicts[3]),
+  }
+
+  graph = build_with(calls, orders) catch _ { return }
+  for at in every_reference() {
+    for answer in [graph.resolve(at), graph.resolve_export(at)] {
+      if answer is :ambiguous(rivals) { expect rivals.size >= 2 }
+    }
+  }
+}
+
+fn differs(a: Int, b: Int) -> Bool { a != b }
+
+test "an order that puts each of two values before the other is refused" {
+  orders = Orders<Int, Int, Int, Int> { ..reversed.orders(), scope: differs }
+  expect build_with([:nest(0, 1)], orders) fails :order_not_strict
+}
