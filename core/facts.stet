@@ -7,3 +7,16 @@ pub type NumberedFact =
   | declaration(at: Place, declaration: Size, is_exported: Bool)
   | import_all(scope: Size, source: Size, is_exported: Bool)
   | import_name(at: Place, source: Size, source_name: Size, is_exported: Bool)
+
+// Every scope and name that the fact mentions is among the first so many.
+pub spec fn NumberedFact.is_within(self, scope_count: Int, name_count: Int) -> Bool {
+  match self {
+    :nesting(scope, other) | :import_all(scope, other, _) => {
+      scope < scope_count and other < scope_count
+    }
+    :declaration(at, _, _) => at.scope < scope_count and at.name < name_count
+    :import_name(at, source, name, _) => {
+      at.scope < scope_count and at.name < name_count and source < scope_count and name < name_count
+    }
+  }
+}

@@ -31,6 +31,8 @@ fn Link.is_within(self, scope_count: Size, name_count: Size) -> Bool {
 
 pub fn Index.new(facts: [NumberedFact], scope_count: Size, name_count: Size) -> Index
     fails NestingError {
+  proved require every fact in facts { fact.is_within(scope_count, name_count) }
+
   Index {
     parents: parents_of(facts, scope_count),
     wildcards: wildcards_of(facts, scope_count),

@@ -25,6 +25,8 @@ pub fn Ranking.size(self) -> Size { @ascending.size }
 
 // Returns none if no value that was ranked equals this one.
 pub fn Ranking.find(self, value: T) -> Size? {
+  claim if result is some(rank) { rank < @size() }
+
   at = @ascending.partition_point(known => @before(known, value))
   if @before(value, try @ascending.get(at)) { none } else { at }
 }
