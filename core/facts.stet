@@ -20,3 +20,11 @@ pub spec fn NumberedFact.is_within(self, scope_count: Int, name_count: Int) -> B
     }
   }
 }
+
+// The name that the fact binds, by declaring it or importing it by name.
+pub spec fn NumberedFact.bound_place(self) -> Place? {
+  match self {
+    :declaration(at, _, _) | :import_name(at, _, _, _) => at
+    :nesting(_, _) | :import_all(_, _, _) => none
+  }
+}

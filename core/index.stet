@@ -1,7 +1,7 @@
 // Files the facts where the search will look for them, in a way that doesn't depend on their order.
 
 import ./facts { NumberedFact, Place }
-import ./nesting { NestingError, Parent, parents_of }
+import ./nesting { NestingError, Parent, has_just_parents, has_no_loop, is_fault, parents_of }
 
 pub type Target = declaration(Size) | import_all(scope: Size) | import_name(scope: Size, name: Size)
 
@@ -10,51 +10,112 @@ pub data Link { target: Target, is_exported: Bool, fact: Size }
 
 // `parents` and `wildcards` have an item for each scope. Among equally short routes, the search
 // takes the one whose links come first in these lists.
-pub data Index {
-  parents: List<Parent?>,
-  wildcards: List<List<Link>>,
-  bindings: Map<Place, List<Link>>,
-  name_count: Size,
+pub type Index {
+  pub readonly parents: List<Parent?>,
+  pub readonly wildcards: List<List<Link>>,
+  pub readonly bindings: Map<Place, List<Link>>,
+  pub readonly name_count: Size,
+  pub readonly facts: ProofOnly<List<NumberedFact>>,
 }
-  where wildcards.size == parents.size
-    and parents.all(parent => if parent is some(outer) { outer.scope < parents.size } else { true })
-    and wildcards.all(links => links.all(link => link.is_within(parents.size, name_count)))
-    and bindings.all((_, links) => links.all(link => link.is_within(parents.size, name_count)))
+  claim @wildcards.size == @parents.size
+  claim every fact in @facts { fact.is_within(@parents.size, @name_count) }
+  // It holds just what the facts said.
+  claim has_just_parents(@facts, @parents) and has_no_loop(@facts)
+  claim has_just_wildcards(@facts, @wildcards, @facts.size)
+  claim has_just_bindings(@facts, @bindings, @facts.size)
 
-fn Link.is_within(self, scope_count: Size, name_count: Size) -> Bool {
-  match @target {
-    :declaration(_) => true
-    :import_all(scope) => scope < scope_count
-    :import_name(scope, name) => scope < scope_count and name < name_count
+// The link says what its fact does, and that fact is a wildcard import of this scope's.
+pub spec fn is_wildcard(facts: [NumberedFact], scope: Int, link: Link) -> Bool {
+  facts.get(link.fact) is some(:import_all(importer, source, is_exported))
+    and importer == scope
+    and link.target == :import_all(source)
+    and link.is_exported == is_exported
+}
+
+// The link says what its fact does, and that fact binds this name, in this scope and namespace.
+pub spec fn is_binding(facts: [NumberedFact], at: Place, link: Link) -> Bool {
+  match link.target {
+    :declaration(declaration) =>
+      facts.get(link.fact) == :declaration(at, declaration, link.is_exported)
+    :import_name(source, name) =>
+      facts.get(link.fact) == :import_name(at, source, name, link.is_exported)
+    :import_all(_) => false
   }
+}
+
+// Each link comes from a fact, and each wildcard among the first `count` facts has its link.
+pub spec fn has_just_wildcards(facts: [NumberedFact], wildcards: [List<Link>], count: Int) -> Bool {
+  (every scope, links in wildcards {
+    every link in links { is_wildcard(facts, scope, link) }
+  })
+    and every number in 0..min(count, facts.size) {
+      if facts[number] is :import_all(scope, _, _) {
+        scope < wildcards.size and any link in wildcards[scope] { link.fact == number }
+      }
+    }
+}
+
+// The same for bindings. A place with no links would still shadow, so there's none.
+pub spec fn has_just_bindings(
+  facts: [NumberedFact],
+  bindings: Map<Place, List<Link>>,
+  count: Int,
+) -> Bool {
+  (every at, links in bindings {
+    links.size > 0 and every link in links { is_binding(facts, at, link) }
+  })
+    and every number in 0..min(count, facts.size) {
+      if facts[number].bound_place() is some(at) {
+        bindings.has(at) and any link in bindings[at] { link.fact == number }
+      }
+    }
 }
 
 pub fn Index.new(facts: [NumberedFact], scope_count: Size, name_count: Size) -> Index
     fails NestingError {
   proved require every fact in facts { fact.is_within(scope_count, name_count) }
+  claim if succeeds {
+    result.facts == facts and result.parents.size == scope_count and result.name_count == name_count
+  }
+
+  claim if fails error { is_fault(facts, error) and error.scope() < scope_count }
 
   Index {
     parents: parents_of(facts, scope_count),
     wildcards: wildcards_of(facts, scope_count),
     bindings: bindings_of(facts),
     name_count,
+    facts: proof_only(facts),
   }
 }
 
 fn wildcards_of(facts: [NumberedFact], scope_count: Size) -> List<List<Link>> {
+  claim result.size == scope_count and has_just_wildcards(facts, result, facts.size)
+
   var wildcards = List.filled(scope_count, List<Link>())
   for number, fact in facts {
+    invariant wildcards.size == scope_count and has_just_wildcards(facts, wildcards, number)
+
     :import_all(scope, source, is_exported) = fact else continue
     wildcards[scope].push(Link { target: :import_all(source), is_exported, fact: number })
   }
 
-  for edit links in wildcards { sort_links(edit links) }
+  for edit links in wildcards {
+    invariant wildcards.size == scope_count and has_just_wildcards(facts, wildcards, facts.size)
+
+    sort_links(edit links)
+  }
+
   wildcards
 }
 
 fn bindings_of(facts: [NumberedFact]) -> Map<Place, List<Link>> {
+  claim has_just_bindings(facts, result, facts.size)
+
   var bindings = Map<Place, List<Link>>()
   for number, fact in facts {
+    invariant has_just_bindings(facts, bindings, number)
+
     (at, target, is_exported): (Place, Target, Bool) = match fact {
       :declaration(at, declaration, is_exported) => (at, :declaration(declaration), is_exported)
       :import_name(at, source, name, is_exported) => (at, :import_name(source, name), is_exported)
@@ -64,12 +125,23 @@ fn bindings_of(facts: [NumberedFact]) -> Map<Place, List<Link>> {
     bindings.get_or_insert(at, []).push(Link { target, is_exported, fact: number })
   }
 
-  for _, edit links in bindings { sort_links(edit links) }
+  for _, edit links in bindings {
+    invariant has_just_bindings(facts, bindings, facts.size)
+
+    sort_links(edit links)
+  }
+
   bindings
 }
 
 // Without this, the order of the facts would choose between two equally short routes or clues.
-fn sort_links(edit links: List<Link>) { links.sort_by(link_key) }
+fn sort_links(edit links: List<Link>) {
+  claim links.size == old links.size
+  claim (every link in links { (old links).has(link) })
+    and every link in old links { links.has(link) }
+
+  links.sort_by(link_key)
+}
 
 fn link_key(link: Link) -> (Int, Size, Size, Bool) {
   match link.target {
