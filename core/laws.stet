@@ -5,6 +5,7 @@
 part of search
 
 // A winner's route is made of unshadowed moves, and ends where the declaration can be seen.
+// Its fact, which an answer quotes, is that declaration's.
 pub proof fn every_winner_is_real(index: Index, start: Lookup, search: Search, winner: Hit) {
   spec route = search.moves_to(winner.at)
 
@@ -12,6 +13,9 @@ pub proof fn every_winner_is_real(index: Index, start: Lookup, search: Search, w
 
   claim is_route(index, start, route) and declares(index, end_of(start, route), winner.declaration)
   claim search.route(winner) == route.map(move => move.fact)
+  claim index.facts.get(winner.fact) is some(:declaration(at, declaration, _))
+    and at == end_of(start, route).place
+    and declaration == winner.declaration
 
   recorded_route_is_real(index, start, search, winner.at)
 }

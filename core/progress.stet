@@ -30,7 +30,7 @@ spec fn Search.is_sound(self, index: Index) -> Bool {
     and every hit in @hits {
       hit.at < @reached.size
         and @depth_at(hit.at) == @depth
-        and declares(index, @reached.key_at(hit.at), hit.declaration)
+        and is_hit(index, @reached.key_at(hit.at), hit)
     }
 }
 

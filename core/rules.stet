@@ -66,3 +66,10 @@ pub spec fn declares(index: Index, at: Lookup, declaration: Int) -> Bool {
     can_use(at, link) and link.target is :declaration(found) and found == declaration
   }
 }
+
+// The hit's fact is the very one that declares it there.
+pub spec fn is_hit(index: Index, at: Lookup, hit: Hit) -> Bool {
+  any link in open_links(index, at) {
+    can_use(at, link) and link.target == :declaration(hit.declaration) and link.fact == hit.fact
+  }
+}
