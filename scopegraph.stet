@@ -9,10 +9,10 @@ part building
 
 must terminate
 
-import ./core/facts { NumberedFact, Place }
+import ./core/facts { Lookup, NumberedFact, Place }
 import ./core/index { Index }
 import ./core/ranking { NotStrict, Ranking }
-import ./core/search { DeadEnd, Hit, Lookup, Search }
+import ./core/search { DeadEnd, Hit, Search }
 
 // How to compare your types. Each function says whether its first argument comes before its second,
 // as `<` does, and has to be a consistent order. Two values are the same if neither comes first.

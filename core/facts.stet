@@ -2,6 +2,10 @@
 
 pub data Place { scope: Size, namespace: Size, name: Size }
 
+// A name that's being looked for. From inside its scope everything shows, and from an importer only
+// what's exported.
+pub data Lookup { place: Place, is_inside: Bool }
+
 pub type NumberedFact =
   | nesting(inner: Size, outer: Size)
   | declaration(at: Place, declaration: Size, is_exported: Bool)

@@ -1,92 +1,125 @@
-// What the search is proved to find, for every index. Together these say that the winners are just
-// the declarations at the ends of the unshadowed routes that have the fewest steps out to a parent.
-// `Search.new` claims that its result `is_finished`.
+// What the search is proved to find, for every index, in the words of rules.stet. `Search.new`
+// claims that its result `is_finished`, and `Search.winners` that its result `are_winners`.
 
 part of search
 
-// A winner's route is made of unshadowed moves, and ends where the declaration can be seen.
-// Its fact, which an answer quotes, is that declaration's.
-pub proof fn every_winner_is_real(index: Index, start: Lookup, search: Search, winner: Hit) {
-  spec route = search.moves_to(winner.at)
-
-  require search.is_finished(index, start) and search.winners().has(winner)
-
-  claim is_route(index, start, route) and declares(index, end_of(start, route), winner.declaration)
-  claim search.route(winner) == route.map(move => move.fact)
-  claim index.facts.get(winner.fact) is some(:declaration(at, declaration, _))
-    and at == end_of(start, route).place
-    and declaration == winner.declaration
-
-  recorded_route_is_real(index, start, search, winner.at)
+// The step that a fact allows. A declaration allows none, and no route has one.
+pub spec fn step_of(facts: [NumberedFact], number: Int) -> NumberedStep {
+  match facts.get(number) {
+    some(:nesting(_, outer)) => :parent(outer)
+    some(:import_all(_, source, _)) => :import_all(source)
+    some(:import_name(_, source, name, _)) => :import_name(source, name)
+    else => :parent(0)
+  }
 }
 
-// If any unshadowed route leads to a declaration, then there's a winner. No winner is further out
-// than that declaration, and it's a winner too unless they're further in.
-pub proof fn no_declaration_is_missed(
-  index: Index,
-  start: Lookup,
-  search: Search,
-  route: [Move],
-  declaration: Size,
-) {
-  require search.is_finished(index, start)
+pub spec fn is_step_fact(facts: [NumberedFact], number: Int) -> Bool {
+  facts.get(number) is some(fact) and fact is not :declaration(_, _, _)
+}
 
-  require is_route(index, start, route) and declares(index, end_of(start, route), declaration)
+pub spec fn Search.steps_to(self, index: Index, at: Int) -> [NumberedStep] {
+  @facts_to(at).map(number => step_of(index.facts, number))
+}
 
-  claim search.winners().size > 0
-  claim every winner in search.winners() {
-    parent_steps(search.moves_to(winner.at)) <= parent_steps(route)
+// What an answer says of a hit. It's all read from the facts that the hit names.
+pub spec fn Search.meaning(self, index: Index, hit: Hit) -> Meaning {
+  route = @steps_to(index, hit.at)
+  match index.facts.get(hit.fact) {
+    some(:declaration(at, declaration, _)) => Meaning { declaration, scope: at.scope, route }
+    else => Meaning { declaration: 0, scope: 0, route }
   }
+}
 
-  claim (any winner in search.winners() { winner.declaration == declaration })
-    or every winner in search.winners() {
-      parent_steps(search.moves_to(winner.at)) < parent_steps(route)
-    }
+// The facts that a hit names are of the kinds that an answer takes them for.
+pub spec fn Search.can_quote(self, index: Index, hit: Hit) -> Bool {
+  hit.at < @reached.size
+    and index.facts.get(hit.fact) is some(:declaration(_, _, _))
+    and every number in @facts_to(hit.at) { is_step_fact(index.facts, number) }
+}
 
-  route_was_followed(index, start, search, route)
-  prove every winner in search.winners() {
-    parent_steps(search.moves_to(winner.at)) == search.depth
+pub proof fn winners_are_right(index: Index, start: Lookup, search: Search, winners: [Hit]) {
+  spec answer = winners.map(winner => search.meaning(index, winner))
+
+  require search.is_finished(index, start) and search.are_winners(winners)
+
+  claim is_right_answer(index.facts, start, answer)
+  claim every winner in winners { search.can_quote(index, winner) }
+
+  prove every i in 0..winners.size {
+    search.can_quote(index, winners[i])
+      and answer[i].is_real(index.facts, start)
+      and answer[i].declaration == winners[i].declaration
+      and parent_steps(answer[i].route) == search.depth
   } by {
-    recorded_route_is_real(index, start, search, winner.at)
+    hit_is_real(index, start, search, winners[i])
   }
+
+  prove every other: Meaning {
+    if other.is_real(index.facts, start) { accounts_for(answer, other) }
+  } by {
+    declaration_was_met(index, start, search, other)
+  }
+
+  unfold is_right_answer(index.facts, start, answer)
 }
 
-// However it goes, a route stays in its namespace. Once it has taken an import, it sees only what's
-// exported.
-pub proof fn routes_keep_their_bounds(index: Index, start: Lookup, route: [Move]) {
-  require is_route(index, start, route)
+proof fn hit_is_real(index: Index, start: Lookup, search: Search, hit: Hit) {
+  spec meaning = search.meaning(index, hit)
 
-  claim end_of(start, route).place.namespace == start.place.namespace
-  claim if not start.is_inside or parent_steps(route) < route.size {
-    not end_of(start, route).is_inside
-  }
+  require search.is_sound(index) and search.start() == start and search.hits.has(hit)
 
-  if route.size > 0 {
-    routes_keep_their_bounds(index, start, route[..route.size - 1])
-  }
+  claim search.can_quote(index, hit) and meaning.declaration == hit.declaration
+  claim meaning.is_real(index.facts, start) and parent_steps(meaning.route) == search.depth
+
+  recorded_route_is_real(index, start, search, hit.at)
+  hit_has_its_fact(index, search.reached.key_at(hit.at), hit)
 }
 
 proof fn recorded_route_is_real(index: Index, start: Lookup, search: Search, at: Size) {
+  spec route = search.steps_to(index, at)
+
   require search.is_sound(index) and search.start() == start and at < search.reached.size
   decreases at
 
-  claim is_route(index, start, search.moves_to(at))
-  claim end_of(start, search.moves_to(at)) == search.reached.key_at(at)
-  claim parent_steps(search.moves_to(at)) == search.depth_at(at)
+  claim is_route(index.facts, start, route)
+  claim end_of(start, route) == search.reached.key_at(at)
+  claim parent_steps(route) == search.depth_at(at)
+  claim every number in search.facts_to(at) { is_step_fact(index.facts, number) }
 
   if search.reached.value_at(at) is some(arrival) {
     recorded_route_is_real(index, start, search, arrival.from)
+    move_is_step(
+      index,
+      search.reached.key_at(arrival.from),
+      arrival.fact,
+      search.reached.key_at(at),
+    )
+    prove route == search.steps_to(index, arrival.from) + [step_of(index.facts, arrival.fact)]
   }
 }
 
+// The search hit a declaration that a route leads to, unless it hit one further in.
+proof fn declaration_was_met(index: Index, start: Lookup, search: Search, other: Meaning) {
+  require search.is_finished(index, start) and other.is_real(index.facts, start)
+
+  claim search.hits.size > 0 and search.depth <= parent_steps(other.route)
+  claim search.depth < parent_steps(other.route)
+    or any hit in search.hits { hit.declaration == other.declaration }
+
+  route_was_followed(index, start, search, other.route)
+  declaration_has_its_link(index, end_of(start, other.route), other.declaration)
+}
+
 // The search got to the end of a route, unless it found something further in.
-proof fn route_was_followed(index: Index, start: Lookup, search: Search, route: [Move]) {
-  require search.is_finished(index, start) and is_route(index, start, route)
+proof fn route_was_followed(index: Index, start: Lookup, search: Search, route: [NumberedStep]) {
+  require search.is_finished(index, start) and is_route(index.facts, start, route)
 
   claim search.has_reached(end_of(start, route), parent_steps(route))
     or (search.hits.size > 0 and search.depth < parent_steps(route))
 
-  if route.size > 0 {
-    route_was_followed(index, start, search, route[..route.size - 1])
+  if route.last() is some(last) {
+    before = route[..route.size - 1]
+    route_was_followed(index, start, search, before)
+    step_is_move(index, end_of(start, before), last)
   }
 }

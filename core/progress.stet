@@ -1,4 +1,4 @@
-// What holds of a Search as it runs, in the words of rules.stet.
+// What holds of a Search as it runs, in the words of moves.stet.
 
 part of search
 
@@ -101,11 +101,22 @@ spec fn Search.extends(self, earlier: Search) -> Bool {
 }
 
 // The route that the search recorded for the lookup at `at`.
-pub spec fn Search.moves_to(self, at: Int) -> [Move] {
+pub spec fn Search.facts_to(self, at: Int) -> [Size] {
   decreases max(at, 0)
 
   if not 0 <= at < @reached.size { return [] }
   arrival = @reached.value_at(at) else return []
   if arrival.from >= at { return [] }
-  @moves_to(arrival.from) + [Move { fact: arrival.fact, to: @reached.key_at(at) }]
+  @facts_to(arrival.from) + [arrival.fact]
+}
+
+// One hit for each declaration that was hit, in the order of the declarations.
+pub spec fn Search.are_winners(self, winners: [Hit]) -> Bool {
+  (every winner in winners { @hits.has(winner) })
+    and (every hit in @hits {
+      any winner in winners { winner.declaration == hit.declaration }
+    })
+    and every j in 0..winners.size {
+      every i in 0..j { winners[i].declaration < winners[j].declaration }
+    }
 }

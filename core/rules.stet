@@ -1,75 +1,101 @@
-// What a route is, for the proofs. None of this is compiled, and none of it calls the search's
-// code.
+// The shadowing rules of README.md, for the proofs. They speak only of the facts, and know nothing
+// of the index or the search. None of this is compiled.
 
-part of search
+import ./facts { Lookup, NumberedFact, Place }
 
-// One step of a route: the fact that it uses, and the lookup that it leads to.
-pub spec data Move { fact: Int, to: Lookup }
+pub spec type NumberedStep = parent(Size) | import_all(Size) | import_name(Size, Size)
 
-// The links that aren't shadowed: a scope's bindings of the name, or else its wildcard imports.
-pub spec fn open_links(index: Index, at: Lookup) -> [Link] {
-  if index.bindings.has(at.place) { return index.bindings[at.place] }
-  if at.place.scope < index.wildcards.size { index.wildcards[at.place.scope] } else { [] }
+// A definition in an answer.
+pub spec data Meaning { declaration: Size, scope: Size, route: List<NumberedStep> }
+
+pub spec fn binds(facts: [NumberedFact], at: Place) -> Bool {
+  any fact in facts { fact.bound_place() == at }
 }
 
-// The parent, unless a binding shadows it or the route has taken an import.
-pub spec fn open_parent(index: Index, at: Lookup) -> Parent? {
-  if not at.is_inside or index.bindings.has(at.place) { return none }
-  if at.place.scope < index.parents.size { index.parents[at.place.scope] } else { none }
+// Some fact allows the step, and no binding hides it. What's private can be used only from inside.
+pub spec fn can_take(facts: [NumberedFact], from: Lookup, step: NumberedStep) -> Bool {
+  at = from.place
+  match step {
+    :parent(outer) =>
+      from.is_inside and facts.has(:nesting(at.scope, outer)) and not binds(facts, at)
+    :import_all(source) => {
+      (facts.has(:import_all(at.scope, source, true))
+          or (from.is_inside and facts.has(:import_all(at.scope, source, false))))
+        and not binds(facts, at)
+    }
+    :import_name(source, name) => {
+      facts.has(:import_name(at, source, name, true))
+        or (from.is_inside and facts.has(:import_name(at, source, name, false)))
+    }
+  }
 }
 
-pub spec fn can_use(at: Lookup, link: Link) -> Bool { at.is_inside or link.is_exported }
+pub spec fn declares(facts: [NumberedFact], at: Lookup, declaration: Size) -> Bool {
+  facts.has(:declaration(at.place, declaration, true))
+    or (at.is_inside and facts.has(:declaration(at.place, declaration, false)))
+}
 
-// Where an import leads. It never leaves the namespace, and what it leads to is seen from outside.
-pub spec fn imported(at: Lookup, link: Link) -> Lookup? {
-  match link.target {
-    :declaration(_) => none
-    :import_all(scope) => Lookup { place: Place { ..at.place, scope }, is_inside: false }
+// No step leaves the namespace, and what an import leads to is seen from outside.
+pub spec fn after_step(from: Lookup, step: NumberedStep) -> Lookup {
+  match step {
+    :parent(scope) => Lookup { place: Place { ..from.place, scope }, is_inside: true }
+    :import_all(scope) => Lookup { place: Place { ..from.place, scope }, is_inside: false }
     :import_name(scope, name) => Lookup {
-      place: Place { ..at.place, scope, name },
+      place: Place { ..from.place, scope, name },
       is_inside: false,
     }
   }
 }
 
-pub spec fn enclosing(at: Lookup, parent: Parent) -> Lookup {
-  Lookup { place: Place { ..at.place, scope: parent.scope }, is_inside: true }
-}
-
-pub spec fn is_move(index: Index, from: Lookup, fact: Int, to: Lookup) -> Bool {
-  if to.is_inside {
-    open_parent(index, from) is some(parent)
-      and parent.fact == fact
-      and enclosing(from, parent) == to
-  } else {
-    any link in open_links(index, from) {
-      can_use(from, link) and link.fact == fact and imported(from, link) == to
-    }
-  }
-}
-
-pub spec fn end_of(start: Lookup, route: [Move]) -> Lookup {
-  if route.size == 0 { start } else { route[route.size - 1].to }
+pub spec fn end_of(start: Lookup, route: [NumberedStep]) -> Lookup {
+  last = route.last() else return start
+  after_step(end_of(start, route[..route.size - 1]), last)
 }
 
 // A route that no binding shadows. It may be of any length, and may even go around cycles.
-pub spec fn is_route(index: Index, start: Lookup, route: [Move]) -> Bool {
+pub spec fn is_route(facts: [NumberedFact], start: Lookup, route: [NumberedStep]) -> Bool {
   last = route.last() else return true
   before = route[..route.size - 1]
-  is_route(index, start, before) and is_move(index, end_of(start, before), last.fact, last.to)
+  is_route(facts, start, before) and can_take(facts, end_of(start, before), last)
 }
 
-pub spec fn parent_steps(route: [Move]) -> Int { route.count(move => move.to.is_inside) }
+pub spec fn parent_steps(route: [NumberedStep]) -> Int { route.count(step => step is :parent(_)) }
 
-pub spec fn declares(index: Index, at: Lookup, declaration: Int) -> Bool {
-  any link in open_links(index, at) {
-    can_use(at, link) and link.target is :declaration(found) and found == declaration
-  }
+pub spec fn Meaning.is_real(self, facts: [NumberedFact], start: Lookup) -> Bool {
+  is_route(facts, start, @route)
+    and declares(facts, end_of(start, @route), @declaration)
+    and end_of(start, @route).place.scope == @scope
 }
 
-// The hit's fact is the very one that declares it there.
-pub spec fn is_hit(index: Index, at: Lookup, hit: Hit) -> Bool {
-  any link in open_links(index, at) {
-    can_use(at, link) and link.target == :declaration(hit.declaration) and link.fact == hit.fact
+// The answer has this declaration, unless all that it has is further in.
+pub spec fn accounts_for(answer: [Meaning], other: Meaning) -> Bool {
+  answer.size > 0
+    and (every given in answer { parent_steps(given.route) <= parent_steps(other.route) })
+    and ((every given in answer { parent_steps(given.route) < parent_steps(other.route) })
+      or any given in answer { given.declaration == other.declaration })
+}
+
+// Each definition is real, no real one is missed, and each declaration comes once, in order.
+pub spec fn is_right_answer(facts: [NumberedFact], start: Lookup, answer: [Meaning]) -> Bool {
+  opaque
+  (every given in answer { given.is_real(facts, start) })
+    and (every other: Meaning {
+      if other.is_real(facts, start) { accounts_for(answer, other) }
+    })
+    and every j in 0..answer.size {
+      every i in 0..j { answer[i].declaration < answer[j].declaration }
+    }
+}
+
+// However it goes, a route stays in its namespace. Once it has taken an import, it sees only what's
+// exported.
+pub proof fn routes_keep_their_bounds(facts: [NumberedFact], start: Lookup, route: [NumberedStep]) {
+  require is_route(facts, start, route)
+
+  claim end_of(start, route).place.namespace == start.place.namespace
+  claim end_of(start, route).is_inside == (start.is_inside and parent_steps(route) == route.size)
+
+  if route.size > 0 {
+    routes_keep_their_bounds(facts, start, route[..route.size - 1])
   }
 }

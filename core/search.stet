@@ -1,15 +1,15 @@
 // The shadowing rules and the search for declarations, on a graph whose scopes, namespaces, names
 // and declarations are all numbers.
 
-part rules, progress, laws, bounds
+part moves, progress, laws, bounds
 
-import ./facts { Place }
-import ./index { Index, Link, Target }
+import ./facts { Lookup, NumberedFact, Place }
+import ./index { Index, Link, Target, is_binding }
 import ./nesting { Parent }
-
-// A name that's being looked for. From inside its scope everything shows, and from an importer only
-// what's exported.
-pub data Lookup { place: Place, is_inside: Bool }
+import ./rules {
+  Meaning, NumberedStep, accounts_for, after_step, binds, can_take, declares, end_of,
+  is_right_answer, is_route, parent_steps,
+}
 
 // A scope that binds a name, by declaring it or importing it by name, hides what its wildcard
 // imports offer...
@@ -26,7 +26,7 @@ fn way_out(index: Index, lookup: Lookup) -> Parent? {
   }
 }
 
-fn Lookup.sees(self, link: Link) -> Bool { @is_inside or link.is_exported }
+fn sees(lookup: Lookup, link: Link) -> Bool { lookup.is_inside or link.is_exported }
 
 // The last step of the route to a lookup. `from` is the position of the lookup before it.
 // `depth` counts the steps out to a parent on the whole route.
@@ -122,7 +122,7 @@ fn Search.follow_imports(edit self, index: Index, first: Size) {
       invariant @has_followed(index, at) and @has_gone_out(index, first)
       invariant every j in 0..i { @has_followed_link(at, links[j]) }
 
-      if lookup.sees(link) { @follow(at, link, proof_only(index)) }
+      if sees(lookup, link) { @follow(at, link, proof_only(index)) }
     }
 
     at += 1
@@ -148,12 +148,7 @@ fn Search.follow(edit self, at: Size, link: Link, index: ProofOnly<Index>) {
 
 // Returns the nearest hit of each declaration, in the order of the declarations.
 pub fn Search.winners(self) -> List<Hit> {
-  claim every winner in result { @hits.has(winner) }
-  claim every hit in @hits {
-    any winner in result { winner.declaration == hit.declaration }
-  }
-
-  claim result.all_distinct(winner => winner.declaration)
+  claim @are_winners(result)
 
   var winners = @hits.sorted_by(hit => hit.declaration)
   winners.dedup_by(hit => hit.declaration)
@@ -177,7 +172,7 @@ pub fn Search.dead_ends(self, index: Index) -> List<DeadEnd> {
     if lookup.is_inside { seen_from_inside.add(lookup.place) }
 
     for link in links {
-      if lookup.sees(link) {
+      if sees(lookup, link) {
         if broken.add((lookup.place, link.target)) { dead_ends.push(:broken_import(link.fact)) }
       } else if hidden.add(lookup.place) {
         dead_ends.push(:not_exported(link.fact))
@@ -191,12 +186,11 @@ pub fn Search.dead_ends(self, index: Index) -> List<DeadEnd> {
 // Returns the facts that lead from the start to the scope of a hit.
 pub fn Search.route(self, hit: Hit) -> List<Size> {
   require hit.at < @reached.size
-  claim result == @moves_to(hit.at).map(move => move.fact)
+  claim result == @facts_to(hit.at)
 
   var facts = List<Size>(), at = hit.at
   while @reached.value_at(at) is some(arrival) {
-    invariant @moves_to(hit.at).map(move => move.fact)
-      == @moves_to(at).map(move => move.fact) + facts.reversed()
+    invariant @facts_to(hit.at) == @facts_to(at) + facts.reversed()
     decreases at
 
     facts.push(arrival.fact)

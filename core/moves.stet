@@ -1,0 +1,101 @@
+// The moves that an index offers, for the proofs, and why those are just the steps of rules.stet.
+// None of this is compiled, and none of it calls the search's code.
+
+part of search
+
+// The links that aren't shadowed: a scope's bindings of the name, or else its wildcard imports.
+pub spec fn open_links(index: Index, at: Lookup) -> [Link] {
+  if index.bindings.has(at.place) { return index.bindings[at.place] }
+  if at.place.scope < index.wildcards.size { index.wildcards[at.place.scope] } else { [] }
+}
+
+// The parent, unless a binding shadows it or the route has taken an import.
+pub spec fn open_parent(index: Index, at: Lookup) -> Parent? {
+  if not at.is_inside or index.bindings.has(at.place) { return none }
+  if at.place.scope < index.parents.size { index.parents[at.place.scope] } else { none }
+}
+
+pub spec fn can_use(at: Lookup, link: Link) -> Bool { at.is_inside or link.is_exported }
+
+// Where an import leads. It never leaves the namespace, and what it leads to is seen from outside.
+pub spec fn imported(at: Lookup, link: Link) -> Lookup? {
+  match link.target {
+    :declaration(_) => none
+    :import_all(scope) => Lookup { place: Place { ..at.place, scope }, is_inside: false }
+    :import_name(scope, name) => Lookup {
+      place: Place { ..at.place, scope, name },
+      is_inside: false,
+    }
+  }
+}
+
+pub spec fn enclosing(at: Lookup, parent: Parent) -> Lookup {
+  Lookup { place: Place { ..at.place, scope: parent.scope }, is_inside: true }
+}
+
+pub spec fn is_move(index: Index, from: Lookup, fact: Int, to: Lookup) -> Bool {
+  if to.is_inside {
+    open_parent(index, from) is some(parent)
+      and parent.fact == fact
+      and enclosing(from, parent) == to
+  } else {
+    any link in open_links(index, from) {
+      can_use(from, link) and link.fact == fact and imported(from, link) == to
+    }
+  }
+}
+
+// The hit's fact is the very one that declares it there.
+pub spec fn is_hit(index: Index, at: Lookup, hit: Hit) -> Bool {
+  any link in open_links(index, at) {
+    can_use(at, link) and link.target == :declaration(hit.declaration) and link.fact == hit.fact
+  }
+}
+
+proof fn bindings_are_what_binds(index: Index, at: Place) {
+  claim index.bindings.has(at) == binds(index.facts, at)
+
+  if index.bindings.has(at) { prove is_binding(index.facts, at, index.bindings[at][0]) }
+}
+
+proof fn move_is_step(index: Index, from: Lookup, fact: Size, to: Lookup) {
+  spec step = step_of(index.facts, fact)
+
+  require is_move(index, from, fact, to)
+
+  claim is_step_fact(index.facts, fact)
+  claim can_take(index.facts, from, step) and after_step(from, step) == to
+
+  bindings_are_what_binds(index, from.place)
+}
+
+proof fn step_is_move(index: Index, from: Lookup, step: NumberedStep) {
+  require can_take(index.facts, from, step)
+
+  claim if step is :parent(_) {
+    open_parent(index, from) is some(parent) and enclosing(from, parent) == after_step(from, step)
+  } else {
+    any link in open_links(index, from) {
+      can_use(from, link) and imported(from, link) == after_step(from, step)
+    }
+  }
+
+  bindings_are_what_binds(index, from.place)
+}
+
+proof fn hit_has_its_fact(index: Index, at: Lookup, hit: Hit) {
+  require is_hit(index, at, hit)
+
+  claim index.facts.get(hit.fact) is some(:declaration(place, declaration, is_exported))
+    and place == at.place
+    and declaration == hit.declaration
+    and (is_exported or at.is_inside)
+}
+
+proof fn declaration_has_its_link(index: Index, at: Lookup, declaration: Size) {
+  require declares(index.facts, at, declaration)
+
+  claim any link in open_links(index, at) {
+    can_use(at, link) and link.target == :declaration(declaration)
+  }
+}
