@@ -57,7 +57,7 @@ pub proof fn winners_are_right(index: Index, start: Lookup, search: Search, winn
   prove every other: Meaning {
     if other.is_real(index.facts, start) { accounts_for(answer, other) }
   } by {
-    declaration_was_met(index, start, search, other)
+    winner_accounts_for(index, start, search, winners, other)
   }
 
   unfold is_right_answer(index.facts, start, answer)
@@ -98,28 +98,81 @@ proof fn recorded_route_is_real(index: Index, start: Lookup, search: Search, at:
   }
 }
 
-// The search hit a declaration that a route leads to, unless it hit one further in.
-proof fn declaration_was_met(index: Index, start: Lookup, search: Search, other: Meaning) {
-  require search.is_finished(index, start) and other.is_real(index.facts, start)
+// A declaration that a route leads to wins by a route that's no longer, unless one further in does.
+proof fn winner_accounts_for(
+  index: Index,
+  start: Lookup,
+  search: Search,
+  winners: [Hit],
+  other: Meaning,
+) {
+  require search.is_finished(index, start) and search.are_winners(winners)
+  require other.is_real(index.facts, start)
 
-  claim search.hits.size > 0 and search.depth <= parent_steps(other.route)
-  claim search.depth < parent_steps(other.route)
-    or any hit in search.hits { hit.declaration == other.declaration }
+  claim winners.size > 0 and search.depth <= parent_steps(other.route)
+  claim search.depth < parent_steps(other.route) or any winner in winners {
+    winner.declaration == other.declaration and search.facts_to(winner.at).size <= other.route.size
+  }
 
   route_was_followed(index, start, search, other.route)
   declaration_has_its_link(index, end_of(start, other.route), other.declaration)
+  if search.depth >= parent_steps(other.route)
+      and search.reached.position(end_of(start, other.route)) is some(at) {
+    prove any hit in search.hits { hit.declaration == other.declaration and hit.at <= at }
+    prove every winner in winners {
+      if winner.at <= at { search.facts_to(winner.at).size <= search.facts_to(at).size }
+    } by {
+      earlier_is_nearer(index, search, winner.at, at)
+    }
+  }
+}
+
+// The search got to this lookup by fewer steps to a parent, or by as many and a route that's no
+// longer.
+spec fn Search.has_beaten(self, lookup: Lookup, route: [NumberedStep]) -> Bool {
+  @reached.position(lookup) is some(at)
+    and (@depth_at(at) < parent_steps(route)
+      or (@depth_at(at) == parent_steps(route) and @facts_to(at).size <= route.size))
 }
 
 // The search got to the end of a route, unless it found something further in.
 proof fn route_was_followed(index: Index, start: Lookup, search: Search, route: [NumberedStep]) {
   require search.is_finished(index, start) and is_route(index.facts, start, route)
 
-  claim search.has_reached(end_of(start, route), parent_steps(route))
+  claim search.has_beaten(end_of(start, route), route)
     or (search.hits.size > 0 and search.depth < parent_steps(route))
 
   if route.last() is some(last) {
     before = route[..route.size - 1]
     route_was_followed(index, start, search, before)
     step_is_move(index, end_of(start, before), last)
+    if search.reached.position(end_of(start, before)) is some(from)
+        and search.reached.position(end_of(start, route)) is some(to) {
+      if last is :parent(_) {
+        recorded_route_is_real(index, start, search, to)
+        routes_keep_their_bounds(index.facts, start, search.steps_to(index, to))
+      } else if to > 0 and search.depth_at(to) == search.depth_at(from) {
+        earlier_is_nearer(index, search, search.origin(to), from)
+      }
+    }
+  }
+}
+
+// Among the lookups that are as far out as each other, the queue has the shorter routes first.
+proof fn earlier_is_nearer(index: Index, search: Search, i: Int, j: Int) {
+  require search.is_sound(index) and search.is_in_order(search.reached.size)
+  require 0 <= i <= j < search.reached.size and search.depth_at(i) == search.depth_at(j)
+  decreases j
+
+  claim search.facts_to(i).size <= search.facts_to(j).size
+
+  if i < j {
+    prove search.comes_before(i, j) and search.has_arrived(index, j)
+    if i <= search.origin(j) {
+      earlier_is_nearer(index, search, i, search.origin(j))
+    } else {
+      prove search.comes_before(search.origin(j), i)
+      earlier_is_nearer(index, search, search.origin(i), search.origin(j))
+    }
   }
 }

@@ -12,6 +12,11 @@ spec fn Search.depth_at(self, at: Int) -> Int {
   if 0 <= at < @reached.size { depth_of(@reached.value_at(at)) } else { 0 }
 }
 
+// The position of the lookup that led to the one at `at`.
+spec fn Search.origin(self, at: Int) -> Int {
+  if 0 <= at < @reached.size and @reached.value_at(at) is some(arrival) { arrival.from } else { 0 }
+}
+
 // The lookup at `at` is one move on from an earlier one.
 spec fn Search.has_arrived(self, index: Index, at: Int) -> Bool {
   0 < at < @reached.size
@@ -41,6 +46,26 @@ spec fn Search.is_last_scope(self, first: Int) -> Bool {
     and every at in first + 1..@reached.size { not @reached.key_at(at).is_inside }
 }
 
+// The queue is in breadth-first order, the hits are in the queue's, and nothing has come of a
+// lookup after the one at `current`.
+spec fn Search.is_in_order(self, current: Int) -> Bool {
+  (every at in 0..@reached.size { @origin(at) <= current })
+    and (every hit in @hits { hit.at <= current })
+    and (every j in 0..@reached.size {
+      every i in 0..j { @comes_before(i, j) }
+    })
+    and every j in 0..@hits.size {
+      every i in 0..j { @hits[i].at <= @hits[j].at }
+    }
+}
+
+spec fn Search.comes_before(self, i: Int, j: Int) -> Bool {
+  @depth_at(i) < @depth_at(j)
+    or (@depth_at(i) == @depth_at(j)
+      and @origin(i) <= @origin(j)
+      and @depth_at(@origin(j)) == @depth_at(j))
+}
+
 spec fn Search.has_reached(self, lookup: Lookup, max_depth: Int) -> Bool {
   @reached.position(lookup) is some(at) and @depth_at(at) <= max_depth
 }
@@ -50,10 +75,14 @@ spec fn Search.has_followed_link(self, at: Int, link: Link) -> Bool {
   lookup = @reached.key_at(at)
   if not can_use(lookup, link) { return true }
   if link.target is :declaration(declaration) {
-    return @depth_at(at) == @depth and any hit in @hits { hit.declaration == declaration }
+    return @depth_at(at) == @depth
+      and any hit in @hits { hit.declaration == declaration and hit.at <= at }
   }
 
-  imported(lookup, link) is some(next) and @has_reached(next, @depth_at(at))
+  imported(lookup, link) is some(next)
+    and @reached.position(next) is some(to)
+    and @depth_at(to) <= @depth_at(at)
+    and @origin(to) <= at
 }
 
 // Every link of the first `count` lookups has been followed.
@@ -83,7 +112,7 @@ spec fn Search.is_complete(self, index: Index) -> Bool {
 }
 
 pub spec fn Search.is_finished(self, index: Index, start: Lookup) -> Bool {
-  @start() == start and @is_sound(index) and @is_complete(index)
+  @start() == start and @is_sound(index) and @is_complete(index) and @is_in_order(@reached.size)
 }
 
 // Since `earlier`, the search has only followed imports.
@@ -110,11 +139,13 @@ pub spec fn Search.facts_to(self, at: Int) -> [Size] {
   @facts_to(arrival.from) + [arrival.fact]
 }
 
-// One hit for each declaration that was hit, in the order of the declarations.
+// The first hit of each declaration that was hit, in the order of the declarations.
 pub spec fn Search.are_winners(self, winners: [Hit]) -> Bool {
   (every winner in winners { @hits.has(winner) })
     and (every hit in @hits {
-      any winner in winners { winner.declaration == hit.declaration }
+      any winner in winners {
+        winner.declaration == hit.declaration and winner.at <= hit.at
+      }
     })
     and every j in 0..winners.size {
       every i in 0..j { winners[i].declaration < winners[j].declaration }

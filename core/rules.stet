@@ -67,12 +67,15 @@ pub spec fn Meaning.is_real(self, facts: [NumberedFact], start: Lookup) -> Bool 
     and end_of(start, @route).place.scope == @scope
 }
 
-// The answer has this declaration, unless all that it has is further in.
+// The answer has this declaration, by a route that's no longer, unless all that it has is further
+// in.
 pub spec fn accounts_for(answer: [Meaning], other: Meaning) -> Bool {
   answer.size > 0
     and (every given in answer { parent_steps(given.route) <= parent_steps(other.route) })
     and ((every given in answer { parent_steps(given.route) < parent_steps(other.route) })
-      or any given in answer { given.declaration == other.declaration })
+      or any given in answer {
+        given.declaration == other.declaration and given.route.size <= other.route.size
+      })
 }
 
 // Each definition is real, no real one is missed, and each declaration comes once, in order.

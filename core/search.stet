@@ -8,7 +8,7 @@ import ./index { Index, Link, Target, is_binding }
 import ./nesting { Parent }
 import ./rules {
   Meaning, NumberedStep, accounts_for, after_step, binds, can_take, declares, end_of,
-  is_right_answer, is_route, parent_steps,
+  is_right_answer, is_route, parent_steps, routes_keep_their_bounds,
 }
 
 // A scope that binds a name, by declaring it or importing it by name, hides what its wildcard
@@ -64,6 +64,7 @@ pub fn Search.new(index: Index, start: Lookup) -> Search {
     // Everything before `first` has been searched to the end, and gave nothing.
     invariant search.is_last_scope(first) and search.hits.is_empty()
     invariant search.has_followed(index, first) and search.has_gone_out(index, first)
+    invariant search.is_in_order(first)
     decreases lookup_count(index) - search.reached.size
 
     search.follow_imports(index, first)
@@ -79,11 +80,13 @@ pub fn Search.new(index: Index, start: Lookup) -> Search {
 fn Search.go_out(edit self, from: Size, parent: Parent, index: ProofOnly<Index>) -> Size {
   proved require @is_sound(index) and @is_last_scope(from) and @hits.is_empty()
   proved require @has_followed(index, @reached.size) and @has_gone_out(index, from)
+  proved require @is_in_order(@reached.size)
   proved require open_parent(index, @reached.key_at(from)) == parent
   claim @is_sound(index) and @start() == (old self).start()
   claim @reached.size > old @reached.size
   claim @is_last_scope(result) and @hits.is_empty()
   claim @has_followed(index, result) and @has_gone_out(index, result)
+  claim @is_in_order(result)
 
   outer = Lookup {
     place: Place { ..@reached.key_at(from).place, scope: parent.scope },
@@ -101,7 +104,8 @@ fn Search.go_out(edit self, from: Size, parent: Parent, index: ProofOnly<Index>)
 fn Search.follow_imports(edit self, index: Index, first: Size) {
   proved require @is_sound(index) and @is_last_scope(first)
   proved require @has_followed(index, first) and @has_gone_out(index, first)
-  proved require @starts_within(index)
+  proved require @starts_within(index) and @is_in_order(first)
+  claim @is_in_order(@reached.size)
   claim @reached.size >= old @reached.size
   claim @is_sound(index) and @is_last_scope(first) and @start() == (old self).start()
   claim @has_followed(index, @reached.size) and @has_gone_out(index, first)
@@ -111,6 +115,7 @@ fn Search.follow_imports(edit self, index: Index, first: Size) {
     invariant first <= at <= @reached.size
     invariant @is_sound(index) and @is_last_scope(first) and @start() == (old self).start()
     invariant @has_followed(index, at) and @has_gone_out(index, first)
+    invariant @is_in_order(at)
     decreases lookup_count(index) - at
 
     proof search_is_bounded(index, self)
@@ -120,6 +125,7 @@ fn Search.follow_imports(edit self, index: Index, first: Size) {
       invariant at < @reached.size and @reached.key_at(at) == lookup
       invariant @is_sound(index) and @is_last_scope(first) and @start() == (old self).start()
       invariant @has_followed(index, at) and @has_gone_out(index, first)
+      invariant @is_in_order(at)
       invariant every j in 0..i { @has_followed_link(at, links[j]) }
 
       if sees(lookup, link) { @follow(at, link, proof_only(index)) }
@@ -133,7 +139,9 @@ fn Search.follow(edit self, at: Size, link: Link, index: ProofOnly<Index>) {
   proved require @is_sound(index) and at < @reached.size and @depth_at(at) == @depth
   proved require open_links(index, @reached.key_at(at)).has(link)
     and can_use(@reached.key_at(at), link)
+  proved require @is_in_order(at)
   claim @is_sound(index) and @extends(old self) and @has_followed_link(at, link)
+  claim @is_in_order(at)
 
   lookup = @reached.key_at(at)
   place = match link.target {
@@ -148,6 +156,7 @@ fn Search.follow(edit self, at: Size, link: Link, index: ProofOnly<Index>) {
 
 // Returns the nearest hit of each declaration, in the order of the declarations.
 pub fn Search.winners(self) -> List<Hit> {
+  proved require @is_in_order(@reached.size)
   claim @are_winners(result)
 
   var winners = @hits.sorted_by(hit => hit.declaration)
