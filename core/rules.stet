@@ -1,6 +1,8 @@
 // The shadowing rules of README.md, for the proofs. They speak only of the facts, and know nothing
 // of the index or the search. None of this is compiled.
 
+part consequences
+
 import ./facts { Lookup, NumberedFact, Place }
 
 pub spec type NumberedStep = parent(Size) | import_all(Size) | import_name(Size, Size)
@@ -67,6 +69,29 @@ pub spec fn Meaning.is_real(self, facts: [NumberedFact], start: Lookup) -> Bool 
     and end_of(start, @route).place.scope == @scope
 }
 
+// It never looks for the same name in the same scope twice.
+pub spec fn is_cycle_free(start: Lookup, route: [NumberedStep]) -> Bool {
+  every j in 0..=route.size {
+    every i in 0..j {
+      end_of(start, route[..i]).place != end_of(start, route[..j]).place
+    }
+  }
+}
+
+// SPEC.md's rule: follow every cycle-free route, and discard the shadowed results.
+pub spec fn means(facts: [NumberedFact], start: Lookup, declaration: Size) -> Bool {
+  any found: Meaning {
+    found.declaration == declaration
+      and found.is_real(facts, start)
+      and is_cycle_free(start, found.route)
+      and every other: Meaning {
+        if other.is_real(facts, start) and is_cycle_free(start, other.route) {
+          parent_steps(found.route) <= parent_steps(other.route)
+        }
+      }
+  }
+}
+
 // The answer has this declaration, by a route that's no longer, unless all that it has is further
 // in.
 pub spec fn accounts_for(answer: [Meaning], other: Meaning) -> Bool {
@@ -88,17 +113,4 @@ pub spec fn is_right_answer(facts: [NumberedFact], start: Lookup, answer: [Meani
     and every j in 0..answer.size {
       every i in 0..j { answer[i].declaration < answer[j].declaration }
     }
-}
-
-// However it goes, a route stays in its namespace. Once it has taken an import, it sees only what's
-// exported.
-pub proof fn routes_keep_their_bounds(facts: [NumberedFact], start: Lookup, route: [NumberedStep]) {
-  require is_route(facts, start, route)
-
-  claim end_of(start, route).place.namespace == start.place.namespace
-  claim end_of(start, route).is_inside == (start.is_inside and parent_steps(route) == route.size)
-
-  if route.size > 0 {
-    routes_keep_their_bounds(facts, start, route[..route.size - 1])
-  }
 }
