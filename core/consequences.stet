@@ -80,3 +80,59 @@ pub proof fn routes_keep_their_bounds(facts: [NumberedFact], start: Lookup, rout
     routes_keep_their_bounds(facts, start, route[..route.size - 1])
   }
 }
+
+// An import never reaches a declaration that was only made privately.
+pub proof fn private_stays_private(facts: [NumberedFact], start: Lookup, given: Meaning) {
+  require given.is_real(facts, start)
+
+  claim if not start.is_inside or given.route.any(step => step is not :parent(_)) {
+    facts.has(:declaration(end_of(start, given.route).place, given.declaration, true))
+  }
+
+  routes_keep_their_bounds(facts, start, given.route)
+}
+
+// The two lists say the same things, in any order and however often, except that they may differ in
+// what they bind in other namespaces.
+pub spec fn agree_on(facts: [NumberedFact], others: [NumberedFact], namespace: Size) -> Bool {
+  every fact in facts + others {
+    (fact.bound_place() is some(at) and at.namespace != namespace)
+      or (facts.has(fact) and others.has(fact))
+  }
+}
+
+// Neither the order of the facts, nor a repeat, nor another namespace changes what a name means.
+pub proof fn only_its_own_namespace_matters(
+  facts: [NumberedFact],
+  others: [NumberedFact],
+  start: Lookup,
+  declaration: Size,
+) {
+  require agree_on(facts, others, start.place.namespace)
+
+  claim means(facts, start, declaration) == means(others, start, declaration)
+
+  prove every found: Meaning { found.is_real(facts, start) == found.is_real(others, start) } by {
+    routes_agree(facts, others, start, found.route)
+  }
+}
+
+proof fn routes_agree(
+  facts: [NumberedFact],
+  others: [NumberedFact],
+  start: Lookup,
+  route: [NumberedStep],
+) {
+  require agree_on(facts, others, start.place.namespace)
+
+  claim end_of(start, route).place.namespace == start.place.namespace
+  claim is_route(facts, start, route) == is_route(others, start, route)
+
+  if route.last() is some(last) {
+    before = route[..route.size - 1]
+    routes_agree(facts, others, start, before)
+    from = end_of(start, before)
+    prove binds(facts, from.place) == binds(others, from.place)
+    prove can_take(facts, from, last) == can_take(others, from, last)
+  }
+}
