@@ -6,11 +6,57 @@ pub type Ranking<T: Owned + Copy> { ascending: List<T>, before: fn(T, T) -> Bool
 // The order contradicted itself, as by putting a value before itself.
 pub data NotStrict {}
 
+// What Orders asks for: no two values each come before the other, and if `a` comes before `c`, then
+// any value comes after `a` or before `c`.
+pub spec fn is_consistent<T>(before: fn(T, T) -> Bool) -> Bool {
+  (every a: T {
+    every b: T { not (before(a, b) and before(b, a)) }
+  })
+    and every a: T {
+      every b: T {
+        every c: T { not before(a, c) or before(a, b) or before(b, c) }
+      }
+    }
+}
+
+// The value's rank, or for a value that has none, a number that no rank is.
+pub spec fn Ranking.number(self, value: T) -> Size { @find(value) else @size() }
+
+pub spec fn Ranking.knows(self, value: T) -> Bool { @number(value) < @size() }
+
+// A known value shares its number with just the values that the order counts as the same, and known
+// values' numbers are in that order.
+pub spec fn Ranking.follows(self, before: fn(T, T) -> Bool) -> Bool {
+  every a: T {
+    every b: T {
+      if @knows(a) {
+        (@number(a) == @number(b)) == not (before(a, b) or before(b, a))
+          and if @knows(b) { (@number(a) < @number(b)) == before(a, b) }
+      }
+    }
+  }
+}
+
 // Two values get the same rank if neither comes before the other.
 pub fn Ranking.new(take values: List<T>, take before: fn(T, T) -> Bool) -> Ranking<T> {
+  claim if is_consistent(before) {
+    succeeds and result.follows(before) and every value in values { result.knows(value) }
+  }
+
   var sorted = values, ascending = List<T>()
   sorted.sort_with((a, b) => before(a, b))
-  for value in take sorted {
+  spec all = sorted
+  for done, value in take sorted {
+    invariant if is_consistent(before) {
+      is_ascending(ascending, before)
+        and (every i in 0..done {
+          any known in ascending { is_same(known, all[i], before) }
+        })
+        and every known in ascending {
+          every i in done..all.size { not before(all[i], known) }
+        }
+    }
+
     // With `<=` for an order, no name would ever equal itself, and everything would be unbound.
     if before(value, value) { fail NotStrict {} }
 
@@ -18,7 +64,16 @@ pub fn Ranking.new(take values: List<T>, take before: fn(T, T) -> Bool) -> Ranki
     if not is_repeat { ascending.push(value) }
   }
 
-  Ranking { ascending, before }
+  ranking = Ranking { ascending, before }
+  prove if is_consistent(ranking.before) {
+    every value: T { ranking.finds_just_the_same(value) }
+  } by {
+    prove every value: T { ranking.finds_just_the_same(value) } by {
+      binary_search_finds(ranking, value)
+    }
+  }
+
+  ranking
 }
 
 pub fn Ranking.size(self) -> Size { @ascending.size }
@@ -35,3 +90,25 @@ pub fn Ranking.find(self, value: T) -> Size? {
 pub fn Ranking.rank(self, value: T) -> Size { @find(value) else fail NotStrict {} }
 
 pub fn Ranking.value(self, rank: Size) -> read T { @ascending[rank] }
+
+spec fn is_same<T>(a: T, b: T, before: fn(T, T) -> Bool) -> Bool {
+  not (before(a, b) or before(b, a))
+}
+
+spec fn is_ascending<T>(values: [T], before: fn(T, T) -> Bool) -> Bool {
+  every j in 0..values.size {
+    every i in 0..j { before(values[i], values[j]) }
+  }
+}
+
+spec fn Ranking.finds_just_the_same(self, value: T) -> Bool {
+  every i in 0..@ascending.size {
+    (@number(value) == i) == is_same(@ascending[i], value, @before)
+  }
+}
+
+proof fn binary_search_finds<T: Owned + Copy>(ranking: Ranking<T>, value: T) {
+  require is_consistent(ranking.before) and is_ascending(ranking.ascending, ranking.before)
+
+  claim ranking.finds_just_the_same(value)
+}

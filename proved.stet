@@ -1,0 +1,27 @@
+// Generic code is proved for the types and orders that it's given. These stand for any user's: a
+// value is known only by an id, and an order may sort ids in any way, or be no order at all.
+
+import ./scopegraph { Answer, BuildError, Builder, Graph, Orders, Reference }
+
+pub type Order = by_key(Map<Int, Int>) | by_verdict(List<(Int, Int)>)
+
+fn comes_before(a: Int, b: Int, order: Order) -> Bool {
+  match order {
+    :by_key(keys) => (keys.get(a) else a) < (keys.get(b) else b)
+    :by_verdict(pairs) => pairs.has((a, b))
+  }
+}
+
+pub fn any_builder(orders: [Order; 4]) -> Builder<Int, Int, Int, Int> {
+  Builder.new(Orders {
+    scope: comes_before(_, _, orders[0]),
+    namespace: comes_before(_, _, orders[1]),
+    name: comes_before(_, _, orders[2]),
+    declaration: comes_before(_, _, orders[3]),
+  })
+}
+
+pub fn build(take builder: Builder<Int, Int, Int, Int>) -> Graph<Int, Int, Int, Int>
+    fails BuildError<Int> {
+  builder.build()
+}
