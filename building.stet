@@ -40,11 +40,15 @@ BuildError<Scope: Shown> is Shown {
 pub fn Builder.new(
   take orders: Orders<Scope, Space, Name, Decl>,
 ) -> Builder<Scope, Space, Name, Decl> {
+  claim identical(result.orders, orders) and result.facts.is_empty()
+
   Builder { orders, facts: [] }
 }
 
 // Puts one scope inside another, so that it sees all that the outer one sees.
 pub fn Builder.nest(edit self, take inner: Scope, take outer: Scope) {
+  claim @has_added(old self, :nesting(inner, outer))
+
   @facts.push(:nesting(inner, outer))
 }
 
@@ -56,6 +60,11 @@ pub fn Builder.declare(
   take declaration: Decl,
   visibility: Visibility,
 ) {
+  claim @has_added(
+    old self,
+    :declaration(Reference { scope, namespace, name }, declaration, visibility),
+  )
+
   @facts.push(:declaration(Reference { scope, namespace, name }, declaration, visibility))
 }
 
@@ -66,6 +75,8 @@ pub fn Builder.import_all(
   take source: Scope,
   visibility: Visibility,
 ) {
+  claim @has_added(old self, :import_all(scope, source, visibility))
+
   @facts.push(:import_all(scope, source, visibility))
 }
 
@@ -80,20 +91,34 @@ pub fn Builder.import_name(
   take source_name: Name,
   visibility: Visibility,
 ) {
+  claim @has_added(
+    old self,
+    :import_name(Reference { scope, namespace, name }, source, source_name, visibility),
+  )
+
   @facts.push(:import_name(Reference { scope, namespace, name }, source, source_name, visibility))
 }
 
 // Fails if the nesting isn't a set of trees. The failure doesn't depend on the order of the calls.
 pub fn Builder.build(take self) -> Graph<Scope, Space, Name, Decl> fails BuildError<Scope> {
   claim terminates
+  claim if succeeds { identical(result.facts, @facts) }
+  claim if succeeds and @orders.are_consistent() { result.numbering.follows(@orders) }
+  claim if @orders.are_consistent() and fails error { @has_fault(@rank(), error) }
 
   numbering = @rank() catch NotStrict(_) { fail :order_not_strict }
   numbered = @facts.map(fact => numbering.number(fact)) catch NotStrict(_) {
     fail :order_not_strict
   }
 
+  // Naming this makes the proofs below quick.
+  prove numbered == numbering.of_facts(@facts)
+
   scopes = numbering.scopes
   index = Index.new(numbered, scopes.size(), numbering.names.size()) catch e {
+    // The same goes for this.
+    prove if @orders.are_consistent() { scopes.number(scopes.value(e.scope())) == e.scope() }
+
     match e {
       :two_parents(scope) => fail :two_parents(scopes.value(scope))
       :nested_in_itself(scope) => fail :nested_in_itself(scopes.value(scope))
@@ -104,9 +129,17 @@ pub fn Builder.build(take self) -> Graph<Scope, Space, Name, Decl> fails BuildEr
 }
 
 fn Builder.rank(self) -> Numbering<Scope, Space, Name, Decl> {
+  claim if @orders.are_consistent() {
+    succeeds and result.follows(@orders) and every fact in @facts { result.knows(fact) }
+  }
+
   var scopes = List<Scope>(), namespaces = List<Space>(), names = List<Name>()
   var declarations = List<Decl>()
-  for fact in @facts {
+  for done, fact in @facts {
+    invariant every earlier in @facts[..done] {
+      is_listed(earlier, scopes, namespaces, names, declarations)
+    }
+
     match fact {
       :nesting(inner, outer) => {
         scopes.push(inner)
@@ -166,6 +199,9 @@ fn Numbering.place(self, at: Reference<Scope, Space, Name>) -> Place {
 }
 
 fn Numbering.number(self, fact: Fact<Scope, Space, Name, Decl>) -> NumberedFact {
+  claim succeeds == @knows(fact)
+  claim if succeeds { result == @of_fact(fact) }
+
   match fact {
     :nesting(inner, outer) => :nesting(@scopes.rank(inner), @scopes.rank(outer))
     :declaration(at, declaration, visibility) => {

@@ -5,13 +5,14 @@
 
 pub module
 
-part building
+part building, guarantees
 
 must terminate
 
 import ./core/facts { Lookup, NumberedFact, Place }
 import ./core/index { Index }
-import ./core/ranking { NotStrict, Ranking }
+import ./core/nesting { has_two_parents, is_nested_in }
+import ./core/ranking { NotStrict, Ranking, is_consistent }
 import ./core/search { DeadEnd, Hit, Search }
 
 // How to compare your types. Each function says whether its first argument comes before its second,
@@ -85,6 +86,11 @@ pub type Graph<Scope: Owned + Copy, Space: Owned + Copy, Name: Owned + Copy, Dec
   numbering: Numbering<Scope, Space, Name, Decl>,
   index: Index,
 }
+  // The index is that of these facts, under this numbering.
+  claim @index.facts == @numbering.of_facts(@facts)
+  claim every fact in @facts { @numbering.knows(fact) }
+  claim @index.parents.size == @numbering.scopes.size()
+    and @index.name_count == @numbering.names.size()
 
 // Says what a reference means. A scope that the builder never heard of is an empty one.
 pub fn Graph.resolve(self, reference: Reference<Scope, Space, Name>) -> Answer<Scope, Name, Decl> {

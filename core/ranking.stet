@@ -25,9 +25,9 @@ pub spec fn Ranking.number(self, value: T) -> Size { @find(value) else @size() }
 pub spec fn Ranking.knows(self, value: T) -> Bool { @number(value) < @size() }
 
 // A known value shares its number with just the values that the order counts as the same, and known
-// values' numbers are in that order.
+// values' numbers are in that order. Each rank leads back to a value that has it.
 pub spec fn Ranking.follows(self, before: fn(T, T) -> Bool) -> Bool {
-  every a: T {
+  (every rank in 0..@size() { @number(@ascending[rank]) == rank }) and every a: T {
     every b: T {
       if @knows(a) {
         (@number(a) == @number(b)) == not (before(a, b) or before(b, a))

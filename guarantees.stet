@@ -1,0 +1,113 @@
+// The words in which Builder and Graph make their claims. They put the user's values as numbers, so
+// that core/rules.stet can judge them. None of this is compiled.
+
+part of scopegraph
+
+spec fn Orders.are_consistent(self) -> Bool {
+  is_consistent(@scope)
+    and is_consistent(@namespace)
+    and is_consistent(@name)
+    and is_consistent(@declaration)
+}
+
+spec fn Numbering.follows(self, orders: Orders<Scope, Space, Name, Decl>) -> Bool {
+  @scopes.follows(orders.scope)
+    and @namespaces.follows(orders.namespace)
+    and @names.follows(orders.name)
+    and @declarations.follows(orders.declaration)
+}
+
+spec fn Numbering.knows_place(self, at: Reference<Scope, Space, Name>) -> Bool {
+  @scopes.knows(at.scope) and @namespaces.knows(at.namespace) and @names.knows(at.name)
+}
+
+spec fn Numbering.knows(self, fact: Fact<Scope, Space, Name, Decl>) -> Bool {
+  match fact {
+    :nesting(scope, other) | :import_all(scope, other, _) =>
+      @scopes.knows(scope) and @scopes.knows(other)
+    :declaration(at, declaration, _) => @knows_place(at) and @declarations.knows(declaration)
+    :import_name(at, source, name, _) =>
+      @knows_place(at) and @scopes.knows(source) and @names.knows(name)
+  }
+}
+
+spec fn Numbering.of_place(self, at: Reference<Scope, Space, Name>) -> Place {
+  Place {
+    scope: @scopes.number(at.scope),
+    namespace: @namespaces.number(at.namespace),
+    name: @names.number(at.name),
+  }
+}
+
+spec fn Numbering.of_fact(self, fact: Fact<Scope, Space, Name, Decl>) -> NumberedFact {
+  match fact {
+    :nesting(inner, outer) => :nesting(@scopes.number(inner), @scopes.number(outer))
+    :declaration(at, declaration, shown) => {
+      :declaration(@of_place(at), @declarations.number(declaration), shown == :exported)
+    }
+    :import_all(scope, source, shown) => {
+      :import_all(@scopes.number(scope), @scopes.number(source), shown == :exported)
+    }
+    :import_name(at, source, name, shown) => {
+      :import_name(@of_place(at), @scopes.number(source), @names.number(name), shown == :exported)
+    }
+  }
+}
+
+spec fn Numbering.of_facts(self, facts: [Fact<Scope, Space, Name, Decl>]) -> [NumberedFact] {
+  facts.map(fact => @of_fact(fact))
+}
+
+spec fn Builder.has_added(
+  self,
+  earlier: Builder<Scope, Space, Name, Decl>,
+  fact: Fact<Scope, Space, Name, Decl>,
+) -> Bool {
+  identical(@orders, earlier.orders) and identical(@facts, earlier.facts + [fact])
+}
+
+// Under the builder's own numbering, the scope that a refusal names has that fault.
+spec fn Builder.has_fault(
+  self,
+  numbering: Numbering<Scope, Space, Name, Decl>,
+  error: BuildError<Scope>,
+) -> Bool {
+  facts = numbering.of_facts(@facts)
+  match error {
+    :two_parents(scope) => has_two_parents(facts, numbering.scopes.number(scope))
+    :nested_in_itself(scope) =>
+      is_nested_in(facts, numbering.scopes.number(scope), numbering.scopes.number(scope))
+    :order_not_strict => false
+  }
+}
+
+spec fn is_listed<Scope, Space, Name, Decl>(
+  fact: Fact<Scope, Space, Name, Decl>,
+  scopes: [Scope],
+  namespaces: [Space],
+  names: [Name],
+  declarations: [Decl],
+) -> Bool {
+  match fact {
+    :nesting(scope, other) | :import_all(scope, other, _) =>
+      lists(scopes, scope) and lists(scopes, other)
+    :declaration(at, declaration, _) => {
+      lists(scopes, at.scope)
+        and lists(namespaces, at.namespace)
+        and lists(names, at.name)
+        and lists(declarations, declaration)
+    }
+    :import_name(at, source, name, _) => {
+      lists(scopes, at.scope)
+        and lists(namespaces, at.namespace)
+        and lists(names, at.name)
+        and lists(scopes, source)
+        and lists(names, name)
+    }
+  }
+}
+
+// `has`, for a type that may have no `==`.
+spec fn lists<T>(values: [T], value: T) -> Bool {
+  any listed in values { identical(listed, value) }
+}
