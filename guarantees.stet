@@ -58,6 +58,42 @@ spec fn Numbering.of_facts(self, facts: [Fact<Scope, Space, Name, Decl>]) -> [Nu
   facts.map(fact => @of_fact(fact))
 }
 
+spec fn Numbering.of_step(self, step: Step<Scope, Name>) -> NumberedStep {
+  match step {
+    :parent(scope) => :parent(@scopes.number(scope))
+    :import_all(scope) => :import_all(@scopes.number(scope))
+    :import_name(scope, name) => :import_name(@scopes.number(scope), @names.number(name))
+  }
+}
+
+spec fn Numbering.of_definition(self, definition: Definition<Scope, Name, Decl>) -> Meaning {
+  Meaning {
+    declaration: @declarations.number(definition.declaration),
+    scope: @scopes.number(definition.scope),
+    route: definition.route.map(step => @of_step(step)),
+  }
+}
+
+// The answer is what the rules make of the builder's calls: unbound if there's no winner, a
+// definition if there's one, and an ambiguity if there are several. It doesn't judge the clues.
+spec fn Graph.is_right(
+  self,
+  reference: Reference<Scope, Space, Name>,
+  is_inside: Bool,
+  answer: Answer<Scope, Name, Decl>,
+) -> Bool {
+  facts = @numbering.of_facts(@facts)
+  start = Lookup { place: @numbering.of_place(reference), is_inside }
+  match answer {
+    :unbound(_) => is_right_answer(facts, start, [])
+    :defined(found) => is_right_answer(facts, start, [@numbering.of_definition(found)])
+    :ambiguous(rivals) => {
+      rivals.size >= 2
+        and is_right_answer(facts, start, rivals.map(rival => @numbering.of_definition(rival)))
+    }
+  }
+}
+
 spec fn Builder.has_added(
   self,
   earlier: Builder<Scope, Space, Name, Decl>,

@@ -25,3 +25,10 @@ pub fn build(take builder: Builder<Int, Int, Int, Int>) -> Graph<Int, Int, Int, 
     fails BuildError<Int> {
   builder.build()
 }
+
+pub fn resolve(
+  graph: Graph<Int, Int, Int, Int>,
+  at: Reference<Int, Int, Int>,
+) -> List<Answer<Int, Int, Int>> {
+  [graph.resolve(at), graph.resolve_export(at)] + graph.resolve_all([at])
+}

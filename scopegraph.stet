@@ -13,7 +13,8 @@ import ./core/facts { Lookup, NumberedFact, Place }
 import ./core/index { Index }
 import ./core/nesting { has_two_parents, is_nested_in }
 import ./core/ranking { NotStrict, Ranking, is_consistent }
-import ./core/search { DeadEnd, Hit, Search }
+import ./core/rules { Meaning, NumberedStep, is_right_answer, unmentioned_is_unbound }
+import ./core/search { DeadEnd, Hit, Search, is_step_fact, step_of, winners_are_right }
 
 // How to compare your types. Each function says whether its first argument comes before its second,
 // as `<` does, and has to be a consistent order. Two values are the same if neither comes first.
@@ -95,6 +96,7 @@ pub type Graph<Scope: Owned + Copy, Space: Owned + Copy, Name: Owned + Copy, Dec
 // Says what a reference means. A scope that the builder never heard of is an empty one.
 pub fn Graph.resolve(self, reference: Reference<Scope, Space, Name>) -> Answer<Scope, Name, Decl> {
   claim terminates
+  claim @is_right(reference, true, result)
 
   @answer(reference, is_inside: true)
 }
@@ -105,6 +107,7 @@ pub fn Graph.resolve_export(
   reference: Reference<Scope, Space, Name>,
 ) -> Answer<Scope, Name, Decl> {
   claim terminates
+  claim @is_right(reference, false, result)
 
   @answer(reference, is_inside: false)
 }
@@ -115,6 +118,8 @@ pub fn Graph.resolve_all(
   references: [Reference<Scope, Space, Name>],
 ) -> List<Answer<Scope, Name, Decl>> {
   claim terminates
+  claim result.size == references.size
+  claim every i in 0..result.size { @is_right(references[i], true, result[i]) }
 
   references.map(reference => @resolve(reference))
 }
@@ -124,9 +129,17 @@ fn Graph.answer(
   reference: Reference<Scope, Space, Name>,
   is_inside: Bool,
 ) -> Answer<Scope, Name, Decl> {
-  place = @numbering.find(reference) else return :unbound([])
+  claim @is_right(reference, is_inside, result)
+
+  spec start = Lookup { place: @numbering.of_place(reference), is_inside }
+  place = @numbering.find(reference) else {
+    proof unmentioned_is_unbound(@index.facts, start)
+    return :unbound([])
+  }
+
   search = Search.new(@index, Lookup { place, is_inside })
   hits = search.winners()
+  proof winners_are_right(@index, start, search, hits)
   match hits {
     [] => :unbound(search.dead_ends(@index).map(dead_end => @clue(dead_end)))
     [hit] => :defined(@definition(search, hit))
@@ -135,11 +148,17 @@ fn Graph.answer(
 }
 
 fn Graph.definition(self, search: Search, hit: Hit) -> Definition<Scope, Name, Decl> {
+  proved require search.can_quote(@index, hit)
+  claim @numbering.of_definition(result) == search.meaning(@index, hit)
+
   :declaration(at, declaration, _) = @facts[hit.fact] else panic("a hit comes from a declaration")
   Definition { declaration, scope: at.scope, route: search.route(hit).map(fact => @step(fact)) }
 }
 
 fn Graph.step(self, fact: Size) -> Step<Scope, Name> {
+  proved require is_step_fact(@index.facts, fact)
+  claim @numbering.of_step(result) == step_of(@index.facts, fact)
+
   match @facts[fact] {
     :nesting(_, outer) => :parent(outer)
     :import_all(_, source, _) => :import_all(source)

@@ -136,3 +136,32 @@ proof fn routes_agree(
     prove can_take(facts, from, last) == can_take(others, from, last)
   }
 }
+
+// A reference is unbound if no fact mentions its scope, or none binds its name in its namespace.
+pub proof fn unmentioned_is_unbound(facts: [NumberedFact], start: Lookup) {
+  require is_unmentioned(facts, start.place)
+
+  claim is_right_answer(facts, start, [])
+
+  prove every other: Meaning { not other.is_real(facts, start) } by {
+    unmentioned_stays_so(facts, start, other.route)
+  }
+
+  unfold is_right_answer(facts, start, [])
+}
+
+pub spec fn is_unmentioned(facts: [NumberedFact], at: Place) -> Bool {
+  (every fact in facts { fact.scope() != at.scope }) or every fact in facts {
+    if fact.bound_place() is some(bound) {
+      bound.namespace != at.namespace or bound.name != at.name
+    }
+  }
+}
+
+proof fn unmentioned_stays_so(facts: [NumberedFact], start: Lookup, route: [NumberedStep]) {
+  require is_unmentioned(facts, start.place)
+
+  claim if is_route(facts, start, route) { is_unmentioned(facts, end_of(start, route).place) }
+
+  if route.size > 0 { unmentioned_stays_so(facts, start, route[..route.size - 1]) }
+}

@@ -32,3 +32,11 @@ pub spec fn NumberedFact.bound_place(self) -> Place? {
     :nesting(_, _) | :import_all(_, _, _) => none
   }
 }
+
+// The scope that the fact is about.
+pub spec fn NumberedFact.scope(self) -> Size {
+  match self {
+    :nesting(scope, _) | :import_all(scope, _, _) => scope
+    :declaration(at, _, _) | :import_name(at, _, _, _) => at.scope
+  }
+}
