@@ -102,6 +102,7 @@ pub fn Builder.import_name(
 // Fails if the nesting isn't a set of trees. The failure doesn't depend on the order of the calls.
 pub fn Builder.build(take self) -> Graph<Scope, Space, Name, Decl> fails BuildError<Scope> {
   claim terminates
+  claim never panics
   claim if succeeds { identical(result.facts, @facts) }
   claim if succeeds and @orders.are_consistent() { result.numbering.follows(@orders) }
   claim if @orders.are_consistent() and fails error { @has_fault(@rank(), error) }

@@ -14,7 +14,7 @@ import ./core/index { Index }
 import ./core/nesting { has_two_parents, is_nested_in }
 import ./core/ranking { NotStrict, Ranking, is_consistent }
 import ./core/rules { Meaning, NumberedStep, is_right_answer, unmentioned_is_unbound }
-import ./core/search { DeadEnd, Hit, Search, is_step_fact, step_of, winners_are_right }
+import ./core/search { DeadEnd, Hit, Search, is_dead_end, is_step_fact, step_of, winners_are_right }
 
 // How to compare your types. Each function says whether its first argument comes before its second,
 // as `<` does, and has to be a consistent order. Two values are the same if neither comes first.
@@ -96,6 +96,7 @@ pub type Graph<Scope: Owned + Copy, Space: Owned + Copy, Name: Owned + Copy, Dec
 // Says what a reference means. A scope that the builder never heard of is an empty one.
 pub fn Graph.resolve(self, reference: Reference<Scope, Space, Name>) -> Answer<Scope, Name, Decl> {
   claim terminates
+  claim never panics
   claim @is_right(reference, true, result)
 
   @answer(reference, is_inside: true)
@@ -107,6 +108,7 @@ pub fn Graph.resolve_export(
   reference: Reference<Scope, Space, Name>,
 ) -> Answer<Scope, Name, Decl> {
   claim terminates
+  claim never panics
   claim @is_right(reference, false, result)
 
   @answer(reference, is_inside: false)
@@ -118,6 +120,7 @@ pub fn Graph.resolve_all(
   references: [Reference<Scope, Space, Name>],
 ) -> List<Answer<Scope, Name, Decl>> {
   claim terminates
+  claim never panics
   claim result.size == references.size
   claim every i in 0..result.size { @is_right(references[i], true, result[i]) }
 
@@ -168,6 +171,8 @@ fn Graph.step(self, fact: Size) -> Step<Scope, Name> {
 }
 
 fn Graph.clue(self, dead_end: DeadEnd) -> Clue<Scope, Name> {
+  proved require is_dead_end(@index.facts, dead_end)
+
   match dead_end {
     :not_exported(fact) => match @facts[fact] {
       :declaration(at, _, _) | :import_name(at, _, _, _) => :not_exported(at.scope, at.name)

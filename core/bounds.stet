@@ -41,3 +41,47 @@ proof fn search_is_bounded(index: Index, search: Search) {
 
   pigeonhole_in_range(lookups, lookup => lookup_number(index, lookup), 0, lookup_count(index))
 }
+
+// The search never goes out to a scope that it has already been inside, since no nesting loops.
+proof fn parent_is_new(index: Index, search: Search, from: Size, parent: Parent) {
+  require search.is_sound(index) and search.is_in_order(search.reached.size)
+  require search.is_last_scope(from) and open_parent(index, search.reached.key_at(from)) == parent
+
+  claim not search.reached.has(enclosing(search.reached.key_at(from), parent))
+
+  nesting_goes_on(index.facts, search.reached.key_at(from).place.scope, parent.scope)
+  if search.reached.position(enclosing(search.reached.key_at(from), parent)) is some(at)
+      and at < from {
+    search_moves_outward(index, search, at, from)
+  }
+}
+
+proof fn search_moves_outward(index: Index, search: Search, inner: Size, outer: Size) {
+  require search.is_sound(index) and search.is_in_order(search.reached.size)
+  require inner < outer < search.reached.size
+  require search.reached.key_at(inner).is_inside and search.reached.key_at(outer).is_inside
+  decreases outer
+
+  claim is_nested_in(
+    index.facts,
+    search.reached.key_at(inner).place.scope,
+    search.reached.key_at(outer).place.scope,
+  )
+
+  prove search.has_arrived(index, outer) and search.comes_before(inner, outer)
+
+  if search.reached.value_at(outer) is some(arrival) {
+    prove inner <= arrival.from by {
+      if arrival.from < inner {
+        prove search.comes_before(arrival.from, inner) and search.has_arrived(index, inner)
+      }
+    }
+
+    nesting_goes_on(
+      index.facts,
+      search.reached.key_at(arrival.from).place.scope,
+      search.reached.key_at(outer).place.scope,
+    )
+    if inner < arrival.from { search_moves_outward(index, search, inner, arrival.from) }
+  }
+}

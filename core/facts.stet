@@ -13,7 +13,7 @@ pub type NumberedFact =
   | import_name(at: Place, source: Size, source_name: Size, is_exported: Bool)
 
 // Every scope and name that the fact mentions is among the first so many.
-pub spec fn NumberedFact.is_within(self, scope_count: Int, name_count: Int) -> Bool {
+pub fn NumberedFact.is_within(self, scope_count: Size, name_count: Size) -> Bool {
   match self {
     :nesting(scope, other) | :import_all(scope, other, _) => {
       scope < scope_count and other < scope_count

@@ -73,7 +73,7 @@ pub spec fn has_just_bindings(
 
 pub fn Index.new(facts: [NumberedFact], scope_count: Size, name_count: Size) -> Index
     fails NestingError {
-  proved require every fact in facts { fact.is_within(scope_count, name_count) }
+  require facts.all(fact => fact.is_within(scope_count, name_count))
   claim if succeeds {
     result.facts == facts and result.parents.size == scope_count and result.name_count == name_count
   }
@@ -90,6 +90,7 @@ pub fn Index.new(facts: [NumberedFact], scope_count: Size, name_count: Size) -> 
 }
 
 fn wildcards_of(facts: [NumberedFact], scope_count: Size) -> List<List<Link>> {
+  proved require every fact in facts { fact.scope() < scope_count }
   claim result.size == scope_count and has_just_wildcards(facts, result, facts.size)
 
   var wildcards = List.filled(scope_count, List<Link>())

@@ -176,3 +176,12 @@ proof fn earlier_is_nearer(index: Index, search: Search, i: Int, j: Int) {
     }
   }
 }
+
+// What isn't exported is a private binding, and what's broken is an import by name.
+pub spec fn is_dead_end(facts: [NumberedFact], dead_end: DeadEnd) -> Bool {
+  match dead_end {
+    :not_exported(fact) =>
+      facts.get(fact) is some(:declaration(_, _, false)) | some(:import_name(_, _, _, false))
+    :broken_import(fact) => facts.get(fact) is some(:import_name(_, _, _, _))
+  }
+}

@@ -70,7 +70,8 @@ pub spec fn NestingError.scope(self) -> Size {
   }
 }
 
-pub fn parents_of(facts: [NumberedFact], scope_count: Size) -> List<Parent?> fails NestingError {
+internal fn parents_of(facts: [NumberedFact], scope_count: Size) -> List<Parent?>
+    fails NestingError {
   proved require every fact in facts {
     if fact is :nesting(inner, outer) { inner < scope_count and outer < scope_count }
   }

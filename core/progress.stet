@@ -28,7 +28,7 @@ spec fn Search.has_arrived(self, index: Index, at: Int) -> Bool {
 
 // All that the search has recorded is true.
 spec fn Search.is_sound(self, index: Index) -> Bool {
-  @reached.size > 0
+  @depth < @reached.size
     and @reached.value_at(0) is none
     and (every at in 1..@reached.size { @has_arrived(index, at) })
     and (every at in 0..@reached.size { @depth_at(at) <= @depth })

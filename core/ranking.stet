@@ -89,7 +89,11 @@ pub fn Ranking.find(self, value: T) -> Size? {
 // For a value that was given to `new`, which only an order that contradicts itself can lose.
 pub fn Ranking.rank(self, value: T) -> Size { @find(value) else fail NotStrict {} }
 
-pub fn Ranking.value(self, rank: Size) -> read T { @ascending[rank] }
+pub fn Ranking.value(self, rank: Size) -> read T {
+  require rank < @size()
+
+  @ascending[rank]
+}
 
 spec fn is_same<T>(a: T, b: T, before: fn(T, T) -> Bool) -> Bool {
   not (before(a, b) or before(b, a))

@@ -5,7 +5,7 @@ part moves, progress, laws, bounds
 
 import ./facts { Lookup, NumberedFact, Place }
 import ./index { Index, Link, Target, is_binding }
-import ./nesting { Parent }
+import ./nesting { Parent, is_nested_in, nesting_goes_on }
 import ./rules {
   Meaning, NumberedStep, accounts_for, after_step, binds, can_take, declares, end_of,
   is_right_answer, is_route, parent_steps, routes_keep_their_bounds,
@@ -14,11 +14,15 @@ import ./rules {
 // A scope that binds a name, by declaring it or importing it by name, hides what its wildcard
 // imports offer...
 fn links_at(index: Index, place: Place) -> [Link] {
+  proved require place.scope < index.parents.size
+
   if index.bindings.get(place) is some(links) { links } else { index.wildcards[place.scope] }
 }
 
 // ...and what its parent offers. An importer never sees that.
 fn way_out(index: Index, lookup: Lookup) -> Parent? {
+  proved require lookup.place.scope < index.parents.size
+
   if lookup.is_inside and not index.bindings.has(lookup.place) {
     index.parents[lookup.place.scope]
   } else {
@@ -70,6 +74,7 @@ pub fn Search.new(index: Index, start: Lookup) -> Search {
     search.follow_imports(index, first)
     if not search.hits.is_empty() { return search }
 
+    proof lookup_is_within(index, search, first)
     lookup = search.reached.key_at(first)
     parent = way_out(index, lookup) else return search
     first = search.go_out(first, parent, proof_only(index))
@@ -93,6 +98,7 @@ fn Search.go_out(edit self, from: Size, parent: Parent, index: ProofOnly<Index>)
     is_inside: true,
   }
 
+  proof parent_is_new(index, self, from, parent)
   if @reached.has(outer) { panic("the builder refuses a scope that's inside itself") }
 
   @depth += 1
@@ -119,6 +125,7 @@ fn Search.follow_imports(edit self, index: Index, first: Size) {
     decreases lookup_count(index) - at
 
     proof search_is_bounded(index, self)
+    proof lookup_is_within(index, self, at)
     lookup = @reached.key_at(at)
     links = links_at(index, lookup.place)
     for i, link in links {
@@ -156,8 +163,7 @@ fn Search.follow(edit self, at: Size, link: Link, index: ProofOnly<Index>) {
 
 // Returns the nearest hit of each declaration, in the order of the declarations.
 pub fn Search.winners(self) -> List<Hit> {
-  proved require @is_in_order(@reached.size)
-  claim @are_winners(result)
+  claim if @is_in_order(@reached.size) { @are_winners(result) }
 
   var winners = @hits.sorted_by(hit => hit.declaration)
   winners.dedup_by(hit => hit.declaration)
@@ -169,11 +175,20 @@ pub type DeadEnd = not_exported(fact: Size) | broken_import(fact: Size)
 // For a search with no hits, lists the bindings where its routes stopped, nearest first. A binding
 // that it could see gave no hit, so that one is an import that led nowhere.
 pub fn Search.dead_ends(self, index: Index) -> List<DeadEnd> {
+  spec is_searched = @has_followed(index, @reached.size)
+
   require @hits.is_empty()
+  claim if is_searched {
+    every dead_end in result { is_dead_end(index.facts, dead_end) }
+  }
 
   var dead_ends = List<DeadEnd>(), hidden = Set<Place>(), broken = Set<(Place, Target)>()
   var seen_from_inside = Set<Place>()
   for lookup, _ in @reached {
+    invariant if is_searched {
+      every dead_end in dead_ends { is_dead_end(index.facts, dead_end) }
+    }
+
     links = index.bindings.get(lookup.place) else continue
 
     // An import that comes back to where it began has made a cycle, and exporting wouldn't mend it.
@@ -181,6 +196,10 @@ pub fn Search.dead_ends(self, index: Index) -> List<DeadEnd> {
     if lookup.is_inside { seen_from_inside.add(lookup.place) }
 
     for link in links {
+      invariant if is_searched {
+        every dead_end in dead_ends { is_dead_end(index.facts, dead_end) }
+      }
+
       if sees(lookup, link) {
         if broken.add((lookup.place, link.target)) { dead_ends.push(:broken_import(link.fact)) }
       } else if hidden.add(lookup.place) {
