@@ -117,8 +117,9 @@ fn scope_in_itself(parents: [Parent?], facts: ProofOnly<List<NumberedFact>>) -> 
   claim if result is some(scope) { scope < parents.size and is_nested_in(facts, scope, scope) }
   claim if result is none { has_no_loop(facts) }
 
-  var passed_by = List<Size?>.filled(parents.size, none)
+  var passed_by = List<Size?>.filled(parents.size, none), unpassed: Size = parents.size
   for first in 0..parents.size {
+    invariant unpassed == passed_by.count(walk => walk is none)
     invariant passed_by.size == parents.size
     invariant every other in 0..first { not is_nested_in(facts, other, other) }
     invariant every other in 0..parents.size {
@@ -128,6 +129,7 @@ fn scope_in_itself(parents: [Parent?], facts: ProofOnly<List<NumberedFact>>) -> 
     var scope: Size = first
     while passed_by[scope] is none and parents[scope] is some(parent) {
       invariant passed_by.size == parents.size and scope < parents.size
+      invariant unpassed == passed_by.count(walk => walk is none)
       invariant scope == first or passed_by[first] == first
       invariant every other in 0..parents.size {
         if passed_by[other] is some(walk) and walk != first {
@@ -143,11 +145,12 @@ fn scope_in_itself(parents: [Parent?], facts: ProofOnly<List<NumberedFact>>) -> 
         }
       }
 
-      decreases passed_by.count(walk => walk is none)
+      decreases unpassed
 
       proof nesting_goes_on(facts, scope, parent.scope)
       proof loop_goes_on(facts, parents, scope)
       passed_by[scope] = first
+      unpassed -= 1
       scope = parent.scope
     }
 

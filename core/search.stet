@@ -3,6 +3,8 @@
 
 part moves, progress, laws, bounds
 
+must not panic
+
 import ./facts { Lookup, NumberedFact, Place }
 import ./index { Index, Link, Target, is_binding }
 import ./nesting { Parent, is_nested_in, nesting_goes_on }
@@ -10,6 +12,10 @@ import ./rules {
   Meaning, NumberedStep, accounts_for, after_step, binds, can_take, declares, end_of,
   is_right_answer, is_route, parent_steps, routes_keep_their_bounds,
 }
+
+// The loops count down from this, since `stet add` can follow that without our claims, and would
+// otherwise warn that they may not end. bounds.stet has how far they really go.
+const max_size = 1 << 56
 
 // A scope that binds a name, by declaring it or importing it by name, hides what its wildcard
 // imports offer...
@@ -69,7 +75,7 @@ pub fn Search.new(index: Index, start: Lookup) -> Search {
     invariant search.is_last_scope(first) and search.hits.is_empty()
     invariant search.has_followed(index, first) and search.has_gone_out(index, first)
     invariant search.is_in_order(first)
-    decreases lookup_count(index) - search.reached.size
+    decreases max_size - search.depth
 
     search.follow_imports(index, first)
     if not search.hits.is_empty() { return search }
@@ -88,7 +94,7 @@ fn Search.go_out(edit self, from: Size, parent: Parent, index: ProofOnly<Index>)
   proved require @is_in_order(@reached.size)
   proved require open_parent(index, @reached.key_at(from)) == parent
   claim @is_sound(index) and @start() == (old self).start()
-  claim @reached.size > old @reached.size
+  claim @depth == old @depth + 1
   claim @is_last_scope(result) and @hits.is_empty()
   claim @has_followed(index, result) and @has_gone_out(index, result)
   claim @is_in_order(result)
@@ -112,7 +118,7 @@ fn Search.follow_imports(edit self, index: Index, first: Size) {
   proved require @has_followed(index, first) and @has_gone_out(index, first)
   proved require @starts_within(index) and @is_in_order(first)
   claim @is_in_order(@reached.size)
-  claim @reached.size >= old @reached.size
+  claim @depth == old @depth
   claim @is_sound(index) and @is_last_scope(first) and @start() == (old self).start()
   claim @has_followed(index, @reached.size) and @has_gone_out(index, first)
 
@@ -122,9 +128,11 @@ fn Search.follow_imports(edit self, index: Index, first: Size) {
     invariant @is_sound(index) and @is_last_scope(first) and @start() == (old self).start()
     invariant @has_followed(index, at) and @has_gone_out(index, first)
     invariant @is_in_order(at)
-    decreases lookup_count(index) - at
 
-    proof search_is_bounded(index, self)
+    // This is the real bound.
+    invariant @reached.size <= lookup_count(index) by { search_is_bounded(index, self) }
+    decreases max_size - at
+
     proof lookup_is_within(index, self, at)
     lookup = @reached.key_at(at)
     links = links_at(index, lookup.place)
@@ -135,7 +143,13 @@ fn Search.follow_imports(edit self, index: Index, first: Size) {
       invariant @is_in_order(at)
       invariant every j in 0..i { @has_followed_link(at, links[j]) }
 
-      if sees(lookup, link) { @follow(at, link, proof_only(index)) }
+      if sees(lookup, link) {
+        spec earlier = self
+        @follow(at, link, proof_only(index))
+
+        // Without this, the proof takes a long search, which each importer's `stet add` repeats.
+        proof what_was_followed_stays_so(index, earlier, self, at)
+      }
     }
 
     at += 1
@@ -221,6 +235,7 @@ pub fn Search.route(self, hit: Hit) -> List<Size> {
     invariant @facts_to(hit.at) == @facts_to(at) + facts.reversed()
     decreases at
 
+    if arrival.from >= at { panic("a lookup is queued after the one that led to it") }
     facts.push(arrival.fact)
     at = arrival.from
   }
