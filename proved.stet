@@ -1,6 +1,7 @@
 // Generic code is proved for the types and orders that it's given. These stand for any user's: a
 // value is known only by an id, and an order may sort ids in any way, or be no order at all.
 
+import ./core/ranking { is_consistent }
 import ./scopegraph { Answer, BuildError, Builder, Graph, Orders, Reference }
 
 pub type Order = by_key(Map<Int, Int>) | by_verdict(List<(Int, Int)>)
@@ -10,6 +11,11 @@ fn comes_before(a: Int, b: Int, order: Order) -> Bool {
     :by_key(keys) => (keys.get(a) else a) < (keys.get(b) else b)
     :by_verdict(pairs) => pairs.has((a, b))
   }
+}
+
+// The claims about consistent orders would be empty if no order met that condition.
+pub proof fn sorting_by_any_key_is_consistent(keys: Map<Int, Int>) {
+  claim is_consistent<Int>((a, b) => comes_before(a, b, :by_key(keys)))
 }
 
 pub fn any_builder(orders: [Order; 4]) -> Builder<Int, Int, Int, Int> {

@@ -24,6 +24,7 @@ fn binds(call: Call, scope: Int, namespace: Int, name: Int) -> Bool {
 fn Route.end(self) -> (Int, Int) { @stops[@stops.size - 1] }
 fn Route.can_use(self, shown: Visibility) -> Bool { @is_inside or shown is :exported }
 fn Route.parent_steps(self) -> Int { @steps.count(step => step is :parent(_)) }
+fn Route.distance(self) -> (Int, Int) { (@parent_steps(), @steps.size) }
 
 // Lists a route and all that continue it, shadowed or not.
 fn all_routes(calls: [Call], route: Route) -> List<Route> {
@@ -80,17 +81,21 @@ fn definitions(calls: [Call], unshadowed: [Route]) -> List<Definition<Int, Int, 
   })
 }
 
-// The bindings that an unbound reference's routes end at.
-fn clues(calls: [Call], unshadowed: [Route]) -> Set<Clue<Int, Int>> {
-  var found = Set<Clue<Int, Int>>()
-  for route in unshadowed {
+// The bindings that an unbound reference's routes end at, and how far the nearest route to each is:
+// its steps to a parent, and then all of its steps.
+fn clues(calls: [Call], unshadowed: [Route]) -> Map<Clue<Int, Int>, (Int, Int)> {
+  var found = Map<Clue<Int, Int>, (Int, Int)>()
+  for route in unshadowed.sorted_by(route => route.distance()) {
     (scope, name) = route.end()
     for call in calls.filter(call => binds(call, scope, route.namespace, name)) {
-      if call is :import_name(_, _, _, source, other, shown) and route.can_use(shown) {
-        found.add(:broken_import(scope, name, source, other))
-      } else {
-        found.add(:not_exported(scope, name))
+      clue: Clue<Int, Int> = match call {
+        :import_name(_, _, _, source, other, shown) if route.can_use(shown) => {
+          :broken_import(scope, name, source, other)
+        }
+        else => :not_exported(scope, name)
       }
+
+      if not found.has(clue) { found[clue] = route.distance() }
     }
   }
 
@@ -111,7 +116,9 @@ fn check(
     :ambiguous(rivals) => expect expected == rivals and rivals.size >= 2
     :unbound(given) => {
       expect expected.is_empty()
-      expect Set.of(given) == clues(calls, unshadowed) and Set.of(given).size == given.size
+      distances = clues(calls, unshadowed)
+      expect Set.of(given) == Set.of(distances.keys()) and Set.of(given).size == given.size
+      expect given.map(clue => distances[clue]).is_sorted()
     }
   }
 }
