@@ -68,15 +68,7 @@ proof fn search_moves_outward(index: Index, search: Search, inner: Size, outer: 
     search.reached.key_at(outer).place.scope,
   )
 
-  prove search.has_arrived(index, outer) and search.comes_before(inner, outer)
-
   if search.reached.value_at(outer) is some(arrival) {
-    prove inner <= arrival.from by {
-      if arrival.from < inner {
-        prove search.comes_before(arrival.from, inner) and search.has_arrived(index, inner)
-      }
-    }
-
     nesting_goes_on(
       index.facts,
       search.reached.key_at(arrival.from).place.scope,

@@ -45,13 +45,10 @@ proof fn cycle_can_be_cut(
   claim end_of(start, cut).is_inside or not end_of(start, route).is_inside
 
   if j == route.size {
-    prove cut == route[..i] and route[..j] == route
     prefix_is_route(facts, start, route, i)
   } else {
     before = route[..route.size - 1]
-    prove before[..i] == route[..i] and before[..j] == route[..j]
     cycle_can_be_cut(facts, start, before, i, j)
-    prove cut[..cut.size - 1] == before[..i] + before[j..] and cut.last() == route.last()
   }
 }
 
@@ -62,10 +59,7 @@ proof fn prefix_is_route(facts: [NumberedFact], start: Lookup, route: [NumberedS
   claim is_route(facts, start, route[..size])
   claim end_of(start, route[..size]).is_inside or not end_of(start, route).is_inside
 
-  if size < route.size {
-    prefix_is_route(facts, start, route[..route.size - 1], size)
-    prove route[..route.size - 1][..size] == route[..size]
-  }
+  if size < route.size { prefix_is_route(facts, start, route[..route.size - 1], size) }
 }
 
 // However it goes, a route stays in its namespace. Once it has taken an import, it sees only what's
@@ -131,9 +125,6 @@ proof fn routes_agree(
   if route.last() is some(last) {
     before = route[..route.size - 1]
     routes_agree(facts, others, start, before)
-    from = end_of(start, before)
-    prove binds(facts, from.place) == binds(others, from.place)
-    prove can_take(facts, from, last) == can_take(others, from, last)
   }
 }
 
@@ -146,8 +137,6 @@ pub proof fn unmentioned_is_unbound(facts: [NumberedFact], start: Lookup) {
   prove every other: Meaning { not other.is_real(facts, start) } by {
     unmentioned_stays_so(facts, start, other.route)
   }
-
-  unfold is_right_answer(facts, start, [])
 }
 
 pub spec fn is_unmentioned(facts: [NumberedFact], at: Place) -> Bool {

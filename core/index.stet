@@ -101,11 +101,7 @@ fn wildcards_of(facts: [NumberedFact], scope_count: Size) -> List<List<Link>> {
     wildcards[scope].push(Link { target: :import_all(source), is_exported, fact: number })
   }
 
-  for edit links in wildcards {
-    invariant wildcards.size == scope_count and has_just_wildcards(facts, wildcards, facts.size)
-
-    sort_links(edit links)
-  }
+  for edit links in wildcards { sort_links(edit links) }
 
   wildcards
 }

@@ -59,8 +59,6 @@ pub proof fn winners_are_right(index: Index, start: Lookup, search: Search, winn
   } by {
     winner_accounts_for(index, start, search, winners, other)
   }
-
-  unfold is_right_answer(index.facts, start, answer)
 }
 
 proof fn hit_is_real(index: Index, start: Lookup, search: Search, hit: Hit) {
@@ -72,7 +70,6 @@ proof fn hit_is_real(index: Index, start: Lookup, search: Search, hit: Hit) {
   claim meaning.is_real(index.facts, start) and parent_steps(meaning.route) == search.depth
 
   recorded_route_is_real(index, start, search, hit.at)
-  hit_has_its_fact(index, search.reached.key_at(hit.at), hit)
 }
 
 proof fn recorded_route_is_real(index: Index, start: Lookup, search: Search, at: Size) {
@@ -94,7 +91,6 @@ proof fn recorded_route_is_real(index: Index, start: Lookup, search: Search, at:
       arrival.fact,
       search.reached.key_at(at),
     )
-    prove route == search.steps_to(index, arrival.from) + [step_of(index.facts, arrival.fact)]
   }
 }
 
@@ -167,11 +163,9 @@ proof fn earlier_is_nearer(index: Index, search: Search, i: Int, j: Int) {
   claim search.facts_to(i).size <= search.facts_to(j).size
 
   if i < j {
-    prove search.comes_before(i, j) and search.has_arrived(index, j)
     if i <= search.origin(j) {
       earlier_is_nearer(index, search, i, search.origin(j))
     } else {
-      prove search.comes_before(search.origin(j), i)
       earlier_is_nearer(index, search, search.origin(i), search.origin(j))
     }
   }

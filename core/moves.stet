@@ -52,12 +52,6 @@ pub spec fn is_hit(index: Index, at: Lookup, hit: Hit) -> Bool {
   }
 }
 
-proof fn bindings_are_what_binds(index: Index, at: Place) {
-  claim index.bindings.has(at) == binds(index.facts, at)
-
-  if index.bindings.has(at) { prove is_binding(index.facts, at, index.bindings[at][0]) }
-}
-
 proof fn move_is_step(index: Index, from: Lookup, fact: Size, to: Lookup) {
   spec step = step_of(index.facts, fact)
 
@@ -65,8 +59,6 @@ proof fn move_is_step(index: Index, from: Lookup, fact: Size, to: Lookup) {
 
   claim is_step_fact(index.facts, fact)
   claim can_take(index.facts, from, step) and after_step(from, step) == to
-
-  bindings_are_what_binds(index, from.place)
 }
 
 proof fn step_is_move(index: Index, from: Lookup, step: NumberedStep) {
@@ -79,17 +71,6 @@ proof fn step_is_move(index: Index, from: Lookup, step: NumberedStep) {
       can_use(from, link) and imported(from, link) == after_step(from, step)
     }
   }
-
-  bindings_are_what_binds(index, from.place)
-}
-
-proof fn hit_has_its_fact(index: Index, at: Lookup, hit: Hit) {
-  require is_hit(index, at, hit)
-
-  claim index.facts.get(hit.fact) is some(:declaration(place, declaration, is_exported))
-    and place == at.place
-    and declaration == hit.declaration
-    and (is_exported or at.is_inside)
 }
 
 proof fn declaration_has_its_link(index: Index, at: Lookup, declaration: Size) {

@@ -88,18 +88,6 @@ internal fn parents_of(facts: [NumberedFact], scope_count: Size) -> List<Parent?
   // The least of the scopes that have two parents, so that the order of the facts doesn't choose.
   var torn: Size? = none
   for number, fact in facts {
-    invariant parents.size == scope_count
-    invariant every scope in 0..scope_count {
-      if parents[scope] is some(parent) { facts.get(parent.fact) == :nesting(scope, parent.scope) }
-    }
-
-    invariant if torn is some(scope) { has_two_parents(facts, scope) and scope < scope_count }
-    invariant torn is not none or every i in 0..number {
-      if facts[i] is :nesting(inner, outer) {
-        parents[inner] is some(parent) and parent.scope == outer
-      }
-    }
-
     :nesting(inner, outer) = fact else continue
     if parents[inner] is some(other) and other.scope != outer { torn = min(torn else inner, inner) }
     parents[inner] = Parent { scope: outer, fact: number }
@@ -120,15 +108,14 @@ fn scope_in_itself(parents: [Parent?], facts: ProofOnly<List<NumberedFact>>) -> 
   var passed_by = List<Size?>.filled(parents.size, none), unpassed: Size = parents.size
   for first in 0..parents.size {
     invariant unpassed == passed_by.count(walk => walk is none)
-    invariant passed_by.size == parents.size
-    invariant every other in 0..first { not is_nested_in(facts, other, other) }
+
+    // No scope that an earlier walk passed is on a loop.
     invariant every other in 0..parents.size {
       if passed_by[other] is some(walk) { walk < first and not is_nested_in(facts, other, other) }
     }
 
     var scope: Size = first
     while passed_by[scope] is none and parents[scope] is some(parent) {
-      invariant passed_by.size == parents.size and scope < parents.size
       invariant unpassed == passed_by.count(walk => walk is none)
       invariant scope == first or passed_by[first] == first
       invariant every other in 0..parents.size {
@@ -158,9 +145,7 @@ fn scope_in_itself(parents: [Parent?], facts: ProofOnly<List<NumberedFact>>) -> 
     proof loop_goes_on(facts, parents, scope)
   }
 
-  prove every scope: Size { not is_nested_in(facts, scope, scope) } by {
-    loop_goes_on(facts, parents, scope)
-  }
+  prove every scope: Size { not is_nested_in(facts, scope, scope) }
 
   none
 }

@@ -156,11 +156,4 @@ proof fn what_was_followed_stays_so(index: Index, earlier: Search, later: Search
   require later.extends(earlier) and earlier.has_followed(index, count)
 
   claim later.has_followed(index, count)
-
-  prove every at in 0..count {
-    every link in open_links(index, later.reached.key_at(at)) { later.has_followed_link(at, link) }
-  } by {
-    prove later.reached.key_at(at) == earlier.reached.key_at(at)
-    prove earlier.has_followed_link(at, link)
-  }
 }

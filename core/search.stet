@@ -72,9 +72,10 @@ pub fn Search.new(index: Index, start: Lookup) -> Search {
     invariant search.is_sound(index) and search.start() == start
 
     // Everything before `first` has been searched to the end, and gave nothing.
-    invariant search.is_last_scope(first) and search.hits.is_empty()
-    invariant search.has_followed(index, first) and search.has_gone_out(index, first)
-    invariant search.is_in_order(first)
+    invariant search.is_last_scope(first)
+      and search.hits.is_empty()
+      and search.has_followed(index, first)
+      and search.has_gone_out(index, first)
     decreases max_size - search.depth
 
     search.follow_imports(index, first)
@@ -210,10 +211,6 @@ pub fn Search.dead_ends(self, index: Index) -> List<DeadEnd> {
     if lookup.is_inside { seen_from_inside.add(lookup.place) }
 
     for link in links {
-      invariant if is_searched {
-        every dead_end in dead_ends { is_dead_end(index.facts, dead_end) }
-      }
-
       if sees(lookup, link) {
         if broken.add((lookup.place, link.target)) { dead_ends.push(:broken_import(link.fact)) }
       } else if hidden.add(lookup.place) {
