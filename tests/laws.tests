@@ -34,6 +34,7 @@ test "a graph is refused just when its nesting is wrong" (
     :refused(:two_parents(scope)) => expect parents(calls, scope).size > 1
     :refused(:nested_in_itself(scope)) => {
       expect parents(calls, scope).any(outer => is_within(calls, outer, scope))
+      expect nestings.all(((inner, _)) => parents(calls, inner).size == 1)
     }
     :refused(:order_not_strict) => expect false
   }
