@@ -19,11 +19,14 @@
 5. A name in one namespace never hides one in another.
 6. What I keep private is never reached through an import.
 7. The route that an answer shows is really there, and leads to that declaration.
+8. Building and resolving never crash my program, even if my orders contradict themselves.
 
 ## Other rules that a user would notice
 - A scope that the builder never heard of is empty. Importing it or resolving in it isn't an error.
-- A route or a clue spells each scope and name as the call that it came from did. If two calls are the
-  same under the user's orders but are spelled differently, either spelling may show.
-- Clues come nearest first, each once. A private wildcard import leaves no clue.
+- A definition or a clue spells each value as the call that it came from did. If two calls are the
+  same under the user's orders but are spelled differently, either spelling may show, and the order of
+  building may choose it. A failure of `build` may use any call's spelling of its scope.
+- Clues come each once, nearest first: by steps out to a parent, and then by the route's length. A
+  private wildcard import leaves no clue.
 - If the nesting has several faults, `build` reports one, and a scope with two parents comes before a
   loop.

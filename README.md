@@ -111,22 +111,44 @@ of 210,000 scopes and resolving a million references in it takes about a second 
 
 ## What's proved
 
-The search runs on a copy of the graph in which your values are replaced by numbers. For every such
-graph, when the search returns (core/laws.stet, in the terms of core/rules.stet):
+For any calls on a `Builder`, under consistent orders (guarantees.stet, in the terms of
+core/rules.stet):
 
-- Each declaration that it gives is at the end of the route given with it, and neither rule discards
-  that route.
-- It gives every declaration that has such a route, and none twice.
+- `build` fails just when a scope has two parents or is inside itself, and the scope that it names
+  has that fault. Otherwise the graph holds just what the calls said.
+- An answer has just the declarations that are left after following every cycle-free route and
+  discarding the shadowed ones, each once and in your order. None is `:unbound`, one is `:defined`,
+  and several are `:ambiguous`. That covers `resolve`, `resolve_all` and `resolve_export`.
+- Each definition's route is really there, isn't shadowed, has no cycle and is a shortest one. It
+  ends in the scope that's given with it, at that declaration.
 - A route stays in its namespace, and can use nothing private after an import.
 
-Building and resolving always end, provided that your orders do, and one search queues no more than
-2 × scopes × names lookups. For the code around the search, that's proved with the types and orders
-that the demo and the large test use. It isn't proved that nothing panics.
+Under any orders, even ones that contradict themselves:
+
+- Building and resolving always end and never panic, provided that your orders do the same and that
+  memory lasts. One search queues no more than 2 × scopes × names lookups.
+
+### Where the proofs stop
+
+- They tell values apart only as your orders do, so they don't say which spelling an answer shows.
+- The code that handles your types is proved for those of the demo, and for `Int` under orders that
+  sort it by any table of keys or by any list of verdicts (proved.stet). The rest works on numbers,
+  and is proved for every caller.
+- It's proved that the rules ignore the order of the calls, repeats and other namespaces
+  (core/consequences.stet), but only for calls whose values have the same numbers. So it's only
+  tested that two real builds agree.
+- `stet add` still reports 4 calls of `panic` and 10 guards. They're in the code that handles your
+  types, and the claims above rule them out for the types that were proved. They're also checked at
+  run time.
 
 ## What's only tested
 
-- Turning your values into numbers, and the search's results back into an `Answer`.
-- That the route shown is cycle-free and the shortest, and which clues are given. Whole answers are
-  compared with a model that lists every cycle-free route (tests/model.tests).
+- Which of two equally short routes is shown, and which clues are given, in what order. Whole answers
+  are compared with a model that lists every cycle-free route (tests/model.tests).
 - That the order of building changes no answer, route, clue or failure, that one namespace has no
-  effect on another, and that `build` refuses just the wrong nestings (tests/laws.tests).
+  effect on another, and which fault `build` reports if there are several (tests/laws.tests).
+- That answers, routes, clues and failures don't depend on the order of building under reversed
+  orders, or orders that count different values as the same, and how a definition is spelled then
+  (tests/orders.tests).
+- Printing, large graphs (test/large.stet), and that a program which adds the package can be released
+  (test/importer.sh).

@@ -99,7 +99,8 @@ pub fn Builder.import_name(
   @facts.push(:import_name(Reference { scope, namespace, name }, source, source_name, visibility))
 }
 
-// Fails if the nesting isn't a set of trees. The failure doesn't depend on the order of the calls.
+// Fails if the nesting isn't a set of trees, or an order is seen to contradict itself. Under
+// consistent orders, the failure doesn't depend on the order of the calls.
 pub fn Builder.build(take self) -> Graph<Scope, Space, Name, Decl> fails BuildError<Scope> {
   claim terminates
   claim never panics
