@@ -2,7 +2,7 @@
 // value is known only by an id, and an order may sort ids in any way, or be no order at all.
 
 import ./core/ranking { is_consistent }
-import ./scopegraph { Answer, BuildError, Builder, Graph, Orders, Reference }
+import ./scopegraph { Answer, BuildError, Builder, Graph, Orders, Reference, ascending }
 
 pub type Order = by_key(Map<Int, Int>) | by_verdict(List<(Int, Int)>)
 
@@ -16,6 +16,21 @@ fn comes_before(a: Int, b: Int, order: Order) -> Bool {
 // The claims about consistent orders would be empty if no order met that condition.
 pub proof fn sorting_by_any_key_is_consistent(keys: Map<Int, Int>) {
   claim is_consistent<Int>((a, b) => comes_before(a, b, :by_key(keys)))
+}
+
+// `ascending` follows `<`, and never takes two different values for one, even where `<` can't
+// compare them.
+pub proof fn ascending_tells_values_apart() {
+  claim tells_apart<Int>() and tells_apart<F64>() and tells_apart<(Int, F64)>()
+}
+
+spec fn tells_apart<T: Ordered>() -> Bool {
+  every a: T {
+    every b: T {
+      (a == b) == not (ascending(a, b) or ascending(b, a))
+        and if a < b { ascending(a, b) and not ascending(b, a) }
+    }
+  }
 }
 
 pub fn any_builder(orders: [Order; 4]) -> Builder<Int, Int, Int, Int> {
