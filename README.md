@@ -55,7 +55,8 @@ Each function in `Orders` says whether one value comes before another, as `<` do
 is one for any type that has `<`. Two values are the same if neither comes first, so an order can
 make names ignore case, or tell declarations apart by their ids alone. It has to be a consistent
 order. `build` fails with `:order_not_strict` if it sees one contradict itself, as `<=` does, but it
-can't notice every such mistake.
+can't notice every such mistake. It fails that way too if `ascending` meets a value that is or holds
+a NaN, so compare such values by an id or by their bits.
 
 ## The shadowing rules
 

@@ -32,7 +32,8 @@ BuildError<Scope: Shown> is Shown {
     match self {
       :two_parents(scope) => "the scope {scope} is nested in two different scopes"
       :nested_in_itself(scope) => "the scope {scope} is nested in itself"
-      :order_not_strict => "an order contradicts itself, so it may be using <= for <"
+      :order_not_strict =>
+        "an order contradicts itself, so it may be using <= for <, or comparing a NaN"
     }
   }
 }

@@ -25,8 +25,9 @@ pub data Orders<Scope, Space, Name, Decl> {
   declaration: fn(Decl, Decl) -> Bool,
 }
 
-// The order of a type that has `<`, for use in Orders.
-pub fn ascending<T: Ordered>(a: T, b: T) -> Bool { a < b }
+// The order of a type that has `<`, for use in Orders. A value that is or holds a NaN comes before
+// itself, so `build` refuses it. Under a plain `<` it would count as the same as other values.
+pub fn ascending<T: Ordered>(a: T, b: T) -> Bool { not (a >= b) }
 
 // What's private shows in its own scope and those nested in it. What's exported shows to importers
 // too, so an exported import is a re-export.

@@ -9,6 +9,6 @@ test "a clue and a failure say what's wrong in words" {
   expect errors.map(error => "{error}") == [
     "the scope 1 is nested in two different scopes",
     "the scope 2 is nested in itself",
-    "an order contradicts itself, so it may be using <= for <",
+    "an order contradicts itself, so it may be using <= for <, or comparing a NaN",
   ]
 }
