@@ -60,6 +60,27 @@ fn many_rivals() -> Bool {
   builder.build().resolve(at(0, 0)) is :ambiguous(rivals) and rivals.size == size
 }
 
+// Each file of a package says again what the package imports and what its header declares. If a
+// reference paid for those repeats, this would take minutes, so it gives up after ten seconds.
+fn repeated_calls() -> Bool {
+  var builder = new_builder()
+  for file in 0..size {
+    builder.nest(file, -1)
+    builder.import_all(-1, -2, :private)
+    builder.import_name(-2, 0, 0, -3, 0, :exported)
+    builder.declare(-3, 0, 0, 7, :exported)
+  }
+
+  graph = builder.build()
+  deadline = Clock.monotonic() + 10s
+  for file in 0..size {
+    :defined(found) = graph.resolve(at(file, 0)) else return false
+    if found.declaration != 7 or Clock.monotonic() > deadline { return false }
+  }
+
+  true
+}
+
 // 10,000 modules of 20 functions each. A module imports five others and a prelude of ten, and each
 // function uses a local, a neighbor, an import, a name from the prelude and an unbound name.
 fn ordinary_program() -> Bool {
@@ -101,6 +122,7 @@ fn main() -> u8 {
     timed("a ring of renames", ring_of_renames),
     timed("everything imports everything", everything_imports_everything),
     timed("many rivals", many_rivals),
+    timed("repeated calls", repeated_calls),
     timed("an ordinary program", ordinary_program),
   ]
 
