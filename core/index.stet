@@ -23,6 +23,17 @@ pub type Index {
   claim has_just_parents(@facts, @parents) and has_no_loop(@facts)
   claim has_just_wildcards(@facts, @wildcards, @facts.size)
   claim has_just_bindings(@facts, @bindings, @facts.size)
+  // It holds each thing once, so a search never pays for how often that was said.
+  claim every links in @wildcards { has_no_repeats(links) }
+  claim every _, links in @bindings { has_no_repeats(links) }
+
+pub spec fn has_no_repeats(links: [Link]) -> Bool {
+  every j in 0..links.size {
+    every i in 0..j {
+      links[i].target != links[j].target or links[i].is_exported != links[j].is_exported
+    }
+  }
+}
 
 // The link says what its fact does, and that fact is a wildcard import of this scope's.
 pub spec fn is_wildcard(facts: [NumberedFact], scope: Int, link: Link) -> Bool {
