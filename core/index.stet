@@ -54,14 +54,19 @@ pub spec fn is_binding(facts: [NumberedFact], at: Place, link: Link) -> Bool {
   }
 }
 
+// Some link stands for this declaration or import, though it may have come from a repeat of it.
+pub spec fn offers(links: [Link], target: Target, is_exported: Bool) -> Bool {
+  any link in links { link.target == target and link.is_exported == is_exported }
+}
+
 // Each link comes from a fact, and each wildcard among the first `count` facts has its link.
 pub spec fn has_just_wildcards(facts: [NumberedFact], wildcards: [List<Link>], count: Int) -> Bool {
   (every scope, links in wildcards {
     every link in links { is_wildcard(facts, scope, link) }
   })
     and every number in 0..min(count, facts.size) {
-      if facts[number] is :import_all(scope, _, _) {
-        scope < wildcards.size and any link in wildcards[scope] { link.fact == number }
+      if facts[number] is :import_all(scope, source, is_exported) {
+        scope < wildcards.size and offers(wildcards[scope], :import_all(source), is_exported)
       }
     }
 }
@@ -76,8 +81,12 @@ pub spec fn has_just_bindings(
     links.size > 0 and every link in links { is_binding(facts, at, link) }
   })
     and every number in 0..min(count, facts.size) {
-      if facts[number].bound_place() is some(at) {
-        bindings.has(at) and any link in bindings[at] { link.fact == number }
+      match facts[number] {
+        :declaration(at, declaration, is_exported) =>
+          bindings.has(at) and offers(bindings[at], :declaration(declaration), is_exported)
+        :import_name(at, source, name, is_exported) =>
+          bindings.has(at) and offers(bindings[at], :import_name(source, name), is_exported)
+        :nesting(_, _) | :import_all(_, _, _) => true
       }
     }
 }
@@ -103,6 +112,7 @@ pub fn Index.new(facts: [NumberedFact], scope_count: Size, name_count: Size) -> 
 fn wildcards_of(facts: [NumberedFact], scope_count: Size) -> List<List<Link>> {
   proved require every fact in facts { fact.scope() < scope_count }
   claim result.size == scope_count and has_just_wildcards(facts, result, facts.size)
+  claim every links in result { has_no_repeats(links) }
 
   var wildcards = List.filled(scope_count, List<Link>())
   for number, fact in facts {
@@ -112,13 +122,14 @@ fn wildcards_of(facts: [NumberedFact], scope_count: Size) -> List<List<Link>> {
     wildcards[scope].push(Link { target: :import_all(source), is_exported, fact: number })
   }
 
-  for edit links in wildcards { sort_links(edit links) }
+  for edit links in wildcards { tidy_links(edit links) }
 
   wildcards
 }
 
 fn bindings_of(facts: [NumberedFact]) -> Map<Place, List<Link>> {
   claim has_just_bindings(facts, result, facts.size)
+  claim every _, links in result { has_no_repeats(links) }
 
   var bindings = Map<Place, List<Link>>()
   for number, fact in facts {
@@ -136,19 +147,21 @@ fn bindings_of(facts: [NumberedFact]) -> Map<Place, List<Link>> {
   for _, edit links in bindings {
     invariant has_just_bindings(facts, bindings, facts.size)
 
-    sort_links(edit links)
+    tidy_links(edit links)
   }
 
   bindings
 }
 
-// Without this, the order of the facts would choose between two equally short routes or clues.
-fn sort_links(edit links: List<Link>) {
-  claim links.size == old links.size
-  claim (every link in links { (old links).has(link) })
-    and every link in old links { links.has(link) }
+// Without the sort, the order of the facts would choose between two equally short routes or clues.
+// Without dropping the repeats, each search would follow them all.
+fn tidy_links(edit links: List<Link>) {
+  claim every link in links { (old links).has(link) }
+  claim every link in old links { offers(links, link.target, link.is_exported) }
+  claim has_no_repeats(links)
 
   links.sort_by(link_key)
+  links.dedup_by(link_key)
 }
 
 fn link_key(link: Link) -> (Int, Size, Size, Bool) {
