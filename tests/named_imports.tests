@@ -93,11 +93,22 @@ test "a private import of itself is reported as broken, and not as private" {
   expect meaning(builder.build(), "a", "x") == "unbound, a.x needs a.x"
 }
 
-test "an import that's both private and exported gives its clues in one order" {
+test "an import that's both private and exported isn't called private" {
   var builder = new_builder()
   builder.import_all("main", "lib", :private)
   for shown in each([Visibility.private, :exported], [Visibility.exported, :private]) {
     builder.import_name("lib", :values, "x", "gone", "x", shown)
+  }
+
+  expect meaning(builder.build(), "main", "x") == "unbound, lib.x needs gone.x"
+}
+
+test "a private binding beside another that's exported gives both clues, in one order" {
+  var builder = new_builder()
+  builder.import_all("main", "lib", :private)
+  for source in each(["base", "gone"], ["gone", "base"]) {
+    shown: Visibility = if source == "base" { :private } else { :exported }
+    builder.import_name("lib", :values, "x", source, "x", shown)
   }
 
   expect meaning(builder.build(), "main", "x") == "unbound, lib.x is private, lib.x needs gone.x"
