@@ -39,6 +39,10 @@ spec fn Numbering.of_place(self, at: Reference<Scope, Space, Name>) -> Place {
   }
 }
 
+spec fn Numbering.place_in(self, namespace: Size, scope: Scope, name: Name) -> Place {
+  Place { scope: @scopes.number(scope), namespace, name: @names.number(name) }
+}
+
 spec fn Numbering.of_fact(self, fact: Fact<Scope, Space, Name, Decl>) -> NumberedFact {
   match fact {
     :nesting(inner, outer) => :nesting(@scopes.number(inner), @scopes.number(outer))
@@ -75,7 +79,7 @@ spec fn Numbering.of_definition(self, definition: Definition<Scope, Name, Decl>)
 }
 
 // The answer is what the rules make of the builder's calls: unbound if there's no winner, a
-// definition if there's one, and an ambiguity if there are several. It doesn't judge the clues.
+// definition if there's one, and an ambiguity if there are several. Each clue is true.
 spec fn Graph.is_right(
   self,
   reference: Reference<Scope, Space, Name>,
@@ -85,11 +89,28 @@ spec fn Graph.is_right(
   facts = @numbering.of_facts(@facts)
   start = Lookup { place: @numbering.of_place(reference), is_inside }
   match answer {
-    :unbound(_) => is_right_answer(facts, start, [])
+    :unbound(clues) => {
+      is_right_answer(facts, start, [])
+        and every clue in clues { @is_true(clue, start.place.namespace) }
+    }
     :defined(found) => is_right_answer(facts, start, [@numbering.of_definition(found)])
     :ambiguous(rivals) => {
       rivals.size >= 2
         and is_right_answer(facts, start, rivals.map(rival => @numbering.of_definition(rival)))
+    }
+  }
+}
+
+// The builder's calls have the binding that the clue names. It doesn't say that a route gets there.
+spec fn Graph.is_true(self, clue: Clue<Scope, Name>, namespace: Size) -> Bool {
+  facts = @numbering.of_facts(@facts)
+  match clue {
+    :not_exported(scope, name) => withholds(facts, @numbering.place_in(namespace, scope, name))
+    :broken_import(scope, name, source, source_name) => {
+      at = @numbering.place_in(namespace, scope, name)
+      (from, other) = (@numbering.scopes.number(source), @numbering.names.number(source_name))
+      facts.has(:import_name(at, from, other, true))
+        or facts.has(:import_name(at, from, other, false))
     }
   }
 }

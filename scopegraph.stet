@@ -13,7 +13,7 @@ import ./core/facts { Lookup, NumberedFact, Place }
 import ./core/index { Index }
 import ./core/nesting { has_two_parents, is_nested_in }
 import ./core/ranking { NotStrict, Ranking, is_consistent }
-import ./core/rules { Meaning, NumberedStep, is_right_answer, unmentioned_is_unbound }
+import ./core/rules { Meaning, NumberedStep, is_right_answer, unmentioned_is_unbound, withholds }
 import ./core/search { DeadEnd, Hit, Search, is_dead_end, is_step_fact, step_of, winners_are_right }
 
 // How to compare your types. Each function says whether its first argument comes before its second,
@@ -173,6 +173,7 @@ fn Graph.step(self, fact: Size) -> Step<Scope, Name> {
 
 fn Graph.clue(self, dead_end: DeadEnd) -> Clue<Scope, Name> {
   proved require is_dead_end(@index.facts, dead_end)
+  claim dead_end.place(@index.facts) is some(at) and @is_true(result, at.namespace)
 
   match dead_end {
     :not_exported(fact) => match @facts[fact] {

@@ -27,6 +27,20 @@ proof fn lookup_is_within(index: Index, search: Search, at: Size) {
   if search.reached.value_at(at) is some(arrival) { lookup_is_within(index, search, arrival.from) }
 }
 
+proof fn search_stays_in_namespace(index: Index, search: Search) {
+  spec namespace = search.reached.key_at(0).place.namespace
+
+  require search.is_sound(index) and search.starts_within(index)
+
+  claim every lookup, _ in search.reached { lookup.place.namespace == namespace }
+
+  prove every at in 0..search.reached.size {
+    search.reached.key_at(at).place.namespace == namespace
+  } by {
+    lookup_is_within(index, search, at)
+  }
+}
+
 proof fn search_is_bounded(index: Index, search: Search) {
   require search.is_sound(index) and search.starts_within(index)
 

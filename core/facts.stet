@@ -33,6 +33,15 @@ pub spec fn NumberedFact.bound_place(self) -> Place? {
   }
 }
 
+// The same binding, but exported.
+pub spec fn NumberedFact.as_exported(self) -> NumberedFact {
+  match self {
+    :declaration(at, declaration, _) => :declaration(at, declaration, true)
+    :import_name(at, source, name, _) => :import_name(at, source, name, true)
+    :nesting(_, _) | :import_all(_, _, _) => self
+  }
+}
+
 // The scope that the fact is about.
 pub spec fn NumberedFact.scope(self) -> Size {
   match self {

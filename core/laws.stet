@@ -171,11 +171,21 @@ proof fn earlier_is_nearer(index: Index, search: Search, i: Int, j: Int) {
   }
 }
 
-// What isn't exported is a private binding, and what's broken is an import by name.
+// What isn't exported is a binding that no fact exports, and what's broken is an import by name.
 pub spec fn is_dead_end(facts: [NumberedFact], dead_end: DeadEnd) -> Bool {
   match dead_end {
-    :not_exported(fact) =>
-      facts.get(fact) is some(:declaration(_, _, false)) | some(:import_name(_, _, _, false))
-    :broken_import(fact) => facts.get(fact) is some(:import_name(_, _, _, _))
+    :not_exported(number) => facts.get(number) is some(fact) and not facts.has(fact.as_exported())
+    :broken_import(number) => facts.get(number) is some(:import_name(_, _, _, _))
   }
+}
+
+// The place of the binding where a route stopped.
+pub spec fn DeadEnd.place(self, facts: [NumberedFact]) -> Place? {
+  match self {
+    :not_exported(number) | :broken_import(number) => (try facts.get(number)).bound_place()
+  }
+}
+
+pub spec fn Search.has_looked_at(self, place: Place?) -> Bool {
+  any lookup, _ in @reached { lookup.place == place }
 }

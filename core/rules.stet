@@ -37,6 +37,14 @@ pub spec fn declares(facts: [NumberedFact], at: Lookup, declaration: Size) -> Bo
     or (at.is_inside and facts.has(:declaration(at.place, declaration, false)))
 }
 
+// The scope has a declaration or an import of the name that it keeps private, and doesn't also
+// export.
+pub spec fn withholds(facts: [NumberedFact], at: Place) -> Bool {
+  any fact in facts {
+    fact.bound_place() == at and not facts.has(fact.as_exported())
+  }
+}
+
 // No step leaves the namespace, and what an import leads to is seen from outside.
 pub spec fn after_step(from: Lookup, step: NumberedStep) -> Lookup {
   match step {

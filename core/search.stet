@@ -63,6 +63,10 @@ pub type Search {
 pub fn Search.new(index: Index, start: Lookup) -> Search {
   require start.place.scope < index.parents.size and start.place.name < index.name_count
   claim result.is_finished(index, start)
+  claim every lookup, _ in result.reached { lookup.place.namespace == start.place.namespace } by {
+    search_stays_in_namespace(index, result)
+  }
+
   claim terminates
   claim result.reached.size <= lookup_count(index) by { search_is_bounded(index, result) }
 
@@ -194,14 +198,18 @@ pub fn Search.dead_ends(self, index: Index) -> List<DeadEnd> {
 
   require @hits.is_empty()
   claim if is_searched {
-    every dead_end in result { is_dead_end(index.facts, dead_end) }
+    every dead_end in result {
+      is_dead_end(index.facts, dead_end) and @has_looked_at(dead_end.place(index.facts))
+    }
   }
 
   var dead_ends = List<DeadEnd>(), hidden = Set<Place>(), broken = Set<(Place, Target)>()
   var seen_from_inside = Set<Place>()
   for lookup, _ in @reached {
     invariant if is_searched {
-      every dead_end in dead_ends { is_dead_end(index.facts, dead_end) }
+      every dead_end in dead_ends {
+        is_dead_end(index.facts, dead_end) and @has_looked_at(dead_end.place(index.facts))
+      }
     }
 
     links = index.bindings.get(lookup.place) else continue

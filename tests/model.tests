@@ -21,6 +21,16 @@ fn binds(call: Call, scope: Int, namespace: Int, name: Int) -> Bool {
   }
 }
 
+fn as_exported(call: Call) -> Call {
+  match call {
+    :declare(at, space, name, decl, _) => :declare(at, space, name, decl, :exported)
+    :import_name(at, space, name, source, other, _) => {
+      :import_name(at, space, name, source, other, :exported)
+    }
+    :nest(_, _) | :import_all(_, _, _) => call
+  }
+}
+
 fn Route.end(self) -> (Int, Int) { @stops[@stops.size - 1] }
 fn Route.can_use(self, shown: Visibility) -> Bool { @is_inside or shown is :exported }
 fn Route.parent_steps(self) -> Int { @steps.count(step => step is :parent(_)) }
@@ -92,6 +102,7 @@ fn clues(calls: [Call], unshadowed: [Route]) -> Map<Clue<Int, Int>, (Int, Int)> 
         :import_name(_, _, _, source, other, shown) if route.can_use(shown) => {
           :broken_import(scope, name, source, other)
         }
+        _ if calls.has(as_exported(call)) => continue
         else => :not_exported(scope, name)
       }
 
