@@ -29,9 +29,7 @@ pub type Index {
 
 pub spec fn has_no_repeats(links: [Link]) -> Bool {
   every j in 0..links.size {
-    every i in 0..j {
-      links[i].target != links[j].target or links[i].is_exported != links[j].is_exported
-    }
+    every i in 0..j { links[i].target != links[j].target }
   }
 }
 
@@ -54,9 +52,12 @@ pub spec fn is_binding(facts: [NumberedFact], at: Place, link: Link) -> Bool {
   }
 }
 
-// Some link stands for this declaration or import, though it may have come from a repeat of it.
+// Some link stands for this declaration or import, though it may have come from a repeat of it. An
+// exported link stands for a private one too, since it shows wherever that would.
 pub spec fn offers(links: [Link], target: Target, is_exported: Bool) -> Bool {
-  any link in links { link.target == target and link.is_exported == is_exported }
+  any link in links {
+    link.target == target and (link.is_exported or not is_exported)
+  }
 }
 
 // Each link comes from a fact, and each wildcard among the first `count` facts has its link.
@@ -154,20 +155,21 @@ fn bindings_of(facts: [NumberedFact]) -> Map<Place, List<Link>> {
 }
 
 // Without the sort, the order of the facts would choose between two equally short routes or clues.
-// Without dropping the repeats, each search would follow them all.
+// Without dropping the repeats, each search would follow them all. The one that's kept is exported
+// if any is, so that no clue calls an export private.
 fn tidy_links(edit links: List<Link>) {
   claim every link in links { (old links).has(link) }
   claim every link in old links { offers(links, link.target, link.is_exported) }
   claim has_no_repeats(links)
 
-  links.sort_by(link_key)
-  links.dedup_by(link_key)
+  links.sort_by(link => (target_key(link.target), not link.is_exported))
+  links.dedup_by(link => target_key(link.target))
 }
 
-fn link_key(link: Link) -> (Int, Size, Size, Bool) {
-  match link.target {
-    :declaration(declaration) => (0, declaration, 0, link.is_exported)
-    :import_all(scope) => (1, scope, 0, link.is_exported)
-    :import_name(scope, name) => (2, scope, name, link.is_exported)
+fn target_key(target: Target) -> (Int, Size, Size) {
+  match target {
+    :declaration(declaration) => (0, declaration, 0)
+    :import_all(scope) => (1, scope, 0)
+    :import_name(scope, name) => (2, scope, name)
   }
 }
