@@ -49,14 +49,19 @@ repeating one changes nothing.
 | `import_name(scope, namespace, name, source, source_name, visibility)` | In `scope`, `name` is what `source` exports as `source_name`. |
 | `build()` | Returns the `Graph`. It fails if a scope has two parents or is inside itself. |
 
-A visibility is `:private` or `:exported`. An exported import is a re-export.
+A visibility is `:private` or `:exported`. An exported import is a re-export, and what's said both
+ways is exported.
 
 Each function in `Orders` says whether one value comes before another, as `<` does, and `ascending`
 is one for any type that has `<`. Two values are the same if neither comes first, so an order can
 make names ignore case, or tell declarations apart by their ids alone. It has to be a consistent
 order. `build` fails with `:order_not_strict` if it sees one contradict itself, as `<=` does, but it
-can't notice every such mistake. It fails that way too if `ascending` meets a value that is or holds
-a NaN, so compare such values by an id or by their bits.
+can't notice every such mistake: `a.file < b.file and a.line < b.line` takes different declarations
+for one, and hides their ambiguity. Compare tuples instead. `build` also fails that way if
+`ascending` meets a value that is or holds a NaN, so compare those by an id or by their bits.
+
+If two calls are the same under your orders but are spelled differently, the order of the calls may
+choose which spelling an answer shows.
 
 ## The shadowing rules
 
@@ -79,8 +84,11 @@ So a scope's own names beat its wildcards, and its wildcards beat its parent. No
 - Two wildcards that lead to different declarations are ambiguous, even if one route is longer. So
   are two bindings in one scope. A declaration that's reached by several routes counts once.
 - A binding hides even when it's no use itself. A private one keeps importers from the name that its
-  scope would have re-exported. An import by name that leads nowhere leaves the reference unbound,
-  so a mistyped import never binds to something else.
+  scope would have re-exported. An import by name that leads nowhere still hides its own scope's
+  wildcards and parent, so a reference that has only that import to go by is unbound.
+- That broken import hides nothing further off. If a wildcard leads to a mistyped re-export, the
+  reference can still bind through another wildcard or a parent, with no clue. To find each broken
+  import, call `resolve_export` on its source and its source's name.
 
 ## Answers
 
@@ -106,9 +114,18 @@ path out first.
 ## Cost
 
 `build` sorts what it was given. A reference then takes time in proportion to the part of the graph
-that it can reach, plus the length of the routes in its answer, however many routes there are.
-Nothing is kept from one reference to the next, and nothing recurses. On one core, building a program
-of 210,000 scopes and resolving a million references in it takes about a second (test/large.stet).
+that it can reach, counting all of those scopes' wildcard imports, plus the length of the routes in
+its answer. It doesn't matter how many routes there are, or how often a call was repeated, and
+nothing recurses. On one core, building a program of 210,000 scopes with few re-exports and resolving
+a million references in it takes about a second (test/large.stet).
+
+Nothing is kept from one reference to the next, so two shapes cost the square of their size:
+
+- **Wildcards that reach most of the program.** With 20 references in each file, 1,000 files that all
+  reach one another by re-exports take about 2 s, and 4,000 take 40 s. If one module re-exports every
+  file and they all import it, 1,000 files take under a second, and 10,000 take 100 s.
+- **Very deep nesting.** With 10,000 scopes each inside the last, and a reference in each to the
+  outermost, the routes that `resolve_all` returns fill 800 MB. Call `resolve` and drop each route.
 
 ## What's proved
 
@@ -123,11 +140,16 @@ core/rules.stet):
 - Each definition's route is really there, isn't shadowed, has no cycle and is a shortest one. It
   ends in the scope that's given with it, at that declaration.
 - A route stays in its namespace, and can use nothing private after an import.
+- Each clue names a binding that your calls made in the reference's namespace: one that no call
+  exports for `:not_exported`, and that import by name for `:broken_import`.
+- The search has each declaration and import to follow just once, however often it was said.
 
 Under any orders, even ones that contradict themselves:
 
 - Building and resolving always end and never panic, provided that your orders do the same and that
   memory lasts. One search queues no more than 2 × scopes × names lookups.
+
+For `Int`, `F64` and `(Int, F64)`, `ascending` follows `<` and takes no two unequal values for one.
 
 ### Where the proofs stop
 
@@ -140,16 +162,19 @@ Under any orders, even ones that contradict themselves:
   tested that two real builds agree.
 - `stet add` still reports 4 calls of `panic` and 10 guards. They're in the code that handles your
   types, and the claims above rule them out for the types that were proved. They're also checked at
-  run time.
+  run time. To rule them out for your types, write `claim never panics` in your function that calls
+  the package. A file that says `must not panic` can't call it.
 
 ## What's only tested
 
-- Which of two equally short routes is shown, and which clues are given, in what order. Whole answers
-  are compared with a model that lists every cycle-free route (tests/model.tests).
+- Which of two equally short routes is shown. That the clues are just those where the reference's
+  routes stopped, and their order. Whole answers are compared with a model that lists every
+  cycle-free route (tests/model.tests).
 - That the order of building changes no answer, route, clue or failure, that one namespace has no
   effect on another, and which fault `build` reports if there are several (tests/laws.tests).
 - That answers, routes, clues and failures don't depend on the order of building under reversed
   orders, or orders that count different values as the same, and how a definition is spelled then
   (tests/orders.tests).
-- Printing, large graphs (test/large.stet), and that a program which adds the package can be released
-  (test/importer.sh).
+- That a NaN is refused (tests/ascending.tests).
+- Printing, large graphs and repeats (test/large.stet), and that a program which adds the package can
+  be released (test/importer.sh).
