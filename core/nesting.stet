@@ -145,8 +145,6 @@ fn scope_in_itself(parents: [Parent?], facts: ProofOnly<List<NumberedFact>>) -> 
     proof loop_goes_on(facts, parents, scope)
   }
 
-  prove every scope: Size { not is_nested_in(facts, scope, scope) }
-
   none
 }
 

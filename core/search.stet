@@ -132,6 +132,8 @@ fn Search.follow_imports(edit self, index: Index, first: Size) {
     invariant first <= at <= @reached.size
     invariant @is_sound(index) and @is_last_scope(first) and @start() == (old self).start()
     invariant @has_followed(index, at) and @has_gone_out(index, first)
+
+    // The queue stays breadth first, which is why each route is a shortest one.
     invariant @is_in_order(at)
 
     // This is the real bound.
