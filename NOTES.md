@@ -1,38 +1,29 @@
 # Notes
 
 ## Open questions about the spec
-- **Does an import by name that leads nowhere still shadow?** The spec leaves the rules to us. Here it
-  does, and the reference is unbound. Falling through would quietly bind a mistyped import to some
-  other declaration.
-- **Should a broken re-export shadow for its importers too?** Here it doesn't. If `main` imports
-  `lib.*`, `lib` re-exports a mistyped `x`, and `main`'s parent declares `x`, then `main` quietly gets
-  the parent's. The alternative is to leave it unbound, so that one typo in a library hides that name
-  in all of its importers.
-- **How large can a web of re-exports be?** The spec gives no sizes. Here each reference is searched
-  afresh, so thousands of files that all include one another take minutes (README.md, Cost). The
-  alternative is to share work between references, which needs more memory and a new search and proof.
-- **Is a value's spelling part of the answer?** Here it isn't. If names ignore case and `main` imports
-  both `Lib` and `LIB`, the route shows whichever came first. The orders can't tell the two apart, so
-  the alternative is to ask the user for a second, finer order.
-- **What is a cycle, once an import can rename?** Here a route is cycle-free if it never looks for the
-  same name in the same scope twice. It may come back to a scope for another name.
-- **Who names the scopes?** The spec lists three types that the user brings. Here the user brings a
-  fourth, for scopes. Ids handed out by the package would depend on the order of building, and so
-  would the choice between two equally short routes.
+- **Does "that import aside" mean deleting the import and building again?** Here it doesn't: the other
+  imports keep the sources that they have. The two differ only for an import by name, whose binding
+  other paths can meet. If `main` imports both `time` and everything from the path `time`, deleting the
+  first changes what the second imports. The ticket's case 6 needs other paths to meet that binding.
 
 ## Rules that must always hold
 1. A reference gets just the declarations that are left after following every cycle-free route and
    discarding the shadowed ones: one is a definition, several are an ambiguity, none is unbound.
-2. Resolution always ends, however the imports loop.
-3. The order in which I build the graph never changes an answer, or the route that it shows, apart
-   from the spelling of values that my orders count as the same.
+2. Building and resolution always end, however the imports and their paths loop.
+3. The order in which I build the graph never changes an answer, the route that it shows, or the list
+   of faulty imports. The spelling of values that my orders count as the same is no part of those.
 4. A declaration that I can reach by two routes counts once.
 5. A name in one namespace never hides one in another.
 6. What I keep private is never reached through an import.
 7. The route that an answer shows is really there, and leads to that declaration.
 8. Building and resolving never crash my program, even if my orders contradict themselves.
 9. A clue never says something false about my graph.
-10. Repeating a call changes no answer, and doesn't make a reference slower.
+10. Repeating a call changes no answer and no list, and doesn't make a reference slower.
+11. An import by path that isn't listed as faulty imports from just the scope that its path leads to
+    as a reference, that import aside.
+12. Imports whose sources could be found only through one another bring in nothing.
+13. A faulty import never fails the build.
+14. A graph without paths pays nothing for them: its answers and its speed are the same.
 
 ## Other rules that a user would notice
 - A scope that the builder never heard of is empty. Importing it or resolving in it isn't an error.
@@ -44,4 +35,15 @@
   private wildcard import leaves no clue.
 - Under `ascending`, a reference that holds a NaN is unbound.
 - If the nesting has several faults, `build` reports one, and a scope with two parents comes before a
-  loop.
+  loop. If several declarations each own several scopes, it reports the first declaration's first two.
+- A declaration may own a scope without being declared anywhere, and several may own one scope.
+- Two imports by path are the same import if they differ only in visibility. Two whose paths differ
+  are different imports, even if they end at one scope, so each can rely on the other.
+- An import by name whose path ends at a scope leaves the clues that an import of that scope would.
+  Each one whose path ends at none leaves a clue of its own, which has the path's names but not their
+  namespaces.
+- The rivals and clues of a faulty import's path are those of the graph with that import left out. Each
+  rival has the route with the fewest steps to a parent, and the shortest of those.
+- An import by name isn't faulty just because what its source exports is ambiguous.
+- Within a scope, faulty imports straight from a scope come first, then wildcards by path, and then
+  imports by name and path. Each kind is in the order of its namespaces, names and sources.
