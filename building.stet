@@ -6,6 +6,7 @@ part of scopegraph
 // Answers quote these, and not the rankings, so that they show each value as it was spelled there.
 type Fact<Scope, Space, Name, Decl> =
   | nesting(inner: Scope, outer: Scope)
+  | owning(declaration: Decl, scope: Scope)
   | declaration(at: Reference<Scope, Space, Name>, declaration: Decl, visibility: Visibility)
   | import_all(scope: Scope, source: Scope, visibility: Visibility)
   | import_name(
@@ -25,13 +26,15 @@ pub type Builder<Scope: Owned + Copy, Space: Owned + Copy, Name: Owned + Copy, D
 pub type BuildError<Scope> =
   | two_parents(Scope)
   | nested_in_itself(Scope)
-  | order_not_strict  // One of the Orders contradicted itself, as `<=` does.
+  | owns_two_scopes(Scope, Scope)  // One declaration owns both of these.
+  | order_not_strict               // One of the Orders contradicted itself, as `<=` does.
 
 BuildError<Scope: Shown> is Shown {
   fn text(self) -> Text {
     match self {
       :two_parents(scope) => "the scope {scope} is nested in two different scopes"
       :nested_in_itself(scope) => "the scope {scope} is nested in itself"
+      :owns_two_scopes(first, second) => "one declaration owns both {first} and {second}"
       :order_not_strict =>
         "an order contradicts itself, so it may be using <= for <, or comparing a NaN"
     }
@@ -69,6 +72,14 @@ pub fn Builder.declare(
   @facts.push(:declaration(Reference { scope, namespace, name }, declaration, visibility))
 }
 
+// Says that a declaration owns a scope, as a module owns its body, so that a path can go on from it
+// into that scope's exports. This doesn't nest the scope.
+pub fn Builder.own(edit self, take declaration: Decl, take scope: Scope) {
+  claim @has_added(old self, :owning(declaration, scope))
+
+  @facts.push(:owning(declaration, scope))
+}
+
 // Offers `scope` everything that `source` exports, in every namespace: a wildcard import.
 pub fn Builder.import_all(
   edit self,
@@ -100,8 +111,8 @@ pub fn Builder.import_name(
   @facts.push(:import_name(Reference { scope, namespace, name }, source, source_name, visibility))
 }
 
-// Fails if the nesting isn't a set of trees, or an order is seen to contradict itself. Under
-// consistent orders, the failure doesn't depend on the order of the calls.
+// Fails if the nesting isn't a set of trees, a declaration owns two scopes, or an order is seen to
+// contradict itself. Under consistent orders, the failure doesn't depend on the order of the calls.
 pub fn Builder.build(take self) -> Graph<Scope, Space, Name, Decl> fails BuildError<Scope> {
   claim terminates
   claim never panics
@@ -119,12 +130,10 @@ pub fn Builder.build(take self) -> Graph<Scope, Space, Name, Decl> fails BuildEr
 
   scopes = numbering.scopes
   index = Index.new(numbered, scopes.size(), numbering.names.size()) catch e {
-    // The same goes for this.
-    prove if @orders.are_consistent() { scopes.number(scopes.value(e.scope())) == e.scope() }
-
     match e {
-      :two_parents(scope) => fail :two_parents(scopes.value(scope))
-      :nested_in_itself(scope) => fail :nested_in_itself(scopes.value(scope))
+      NestingError(:two_parents(scope)) => fail :two_parents(scopes.value(scope))
+      NestingError(:nested_in_itself(scope)) => fail :nested_in_itself(scopes.value(scope))
+      TwoScopes(both) => fail :owns_two_scopes(scopes.value(both.first), scopes.value(both.second))
     }
   }
 
@@ -147,6 +156,10 @@ fn Builder.rank(self) -> Numbering<Scope, Space, Name, Decl> {
       :nesting(inner, outer) => {
         scopes.push(inner)
         scopes.push(outer)
+      }
+      :owning(declaration, scope) => {
+        declarations.push(declaration)
+        scopes.push(scope)
       }
       :import_all(scope, source, _) => {
         scopes.push(scope)
@@ -207,6 +220,7 @@ fn Numbering.number(self, fact: Fact<Scope, Space, Name, Decl>) -> NumberedFact 
 
   match fact {
     :nesting(inner, outer) => :nesting(@scopes.rank(inner), @scopes.rank(outer))
+    :owning(declaration, scope) => :owning(@declarations.rank(declaration), @scopes.rank(scope))
     :declaration(at, declaration, visibility) => {
       :declaration(@place(at), @declarations.rank(declaration), visibility is :exported)
     }

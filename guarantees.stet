@@ -25,6 +25,7 @@ spec fn Numbering.knows(self, fact: Fact<Scope, Space, Name, Decl>) -> Bool {
   match fact {
     :nesting(scope, other) | :import_all(scope, other, _) =>
       @scopes.knows(scope) and @scopes.knows(other)
+    :owning(declaration, scope) => @declarations.knows(declaration) and @scopes.knows(scope)
     :declaration(at, declaration, _) => @knows_place(at) and @declarations.knows(declaration)
     :import_name(at, source, name, _) =>
       @knows_place(at) and @scopes.knows(source) and @names.knows(name)
@@ -46,6 +47,7 @@ spec fn Numbering.place_in(self, namespace: Size, scope: Scope, name: Name) -> P
 spec fn Numbering.of_fact(self, fact: Fact<Scope, Space, Name, Decl>) -> NumberedFact {
   match fact {
     :nesting(inner, outer) => :nesting(@scopes.number(inner), @scopes.number(outer))
+    :owning(declaration, scope) => :owning(@declarations.number(declaration), @scopes.number(scope))
     :declaration(at, declaration, shown) => {
       :declaration(@of_place(at), @declarations.number(declaration), shown == :exported)
     }
@@ -134,6 +136,8 @@ spec fn Builder.has_fault(
     :two_parents(scope) => has_two_parents(facts, numbering.scopes.number(scope))
     :nested_in_itself(scope) =>
       is_nested_in(facts, numbering.scopes.number(scope), numbering.scopes.number(scope))
+    :owns_two_scopes(first, second) =>
+      have_one_owner(facts, numbering.scopes.number(first), numbering.scopes.number(second))
     :order_not_strict => false
   }
 }
@@ -148,6 +152,7 @@ spec fn is_listed<Scope, Space, Name, Decl>(
   match fact {
     :nesting(scope, other) | :import_all(scope, other, _) =>
       lists(scopes, scope) and lists(scopes, other)
+    :owning(declaration, scope) => lists(declarations, declaration) and lists(scopes, scope)
     :declaration(at, declaration, _) => {
       lists(scopes, at.scope)
         and lists(namespaces, at.namespace)

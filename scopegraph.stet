@@ -11,7 +11,8 @@ must terminate
 
 import ./core/facts { Lookup, NumberedFact, Place }
 import ./core/index { Index }
-import ./core/nesting { has_two_parents, is_nested_in }
+import ./core/nesting { NestingError, has_two_parents, is_nested_in }
+import ./core/owning { TwoScopes, have_one_owner }
 import ./core/ranking { NotStrict, Ranking, is_consistent }
 import ./core/rules { Meaning, NumberedStep, is_right_answer, unmentioned_is_unbound, withholds }
 import ./core/search { DeadEnd, Hit, Search, is_dead_end, is_step_fact, step_of, winners_are_right }
@@ -167,7 +168,7 @@ fn Graph.step(self, fact: Size) -> Step<Scope, Name> {
     :nesting(_, outer) => :parent(outer)
     :import_all(_, source, _) => :import_all(source)
     :import_name(_, source, source_name, _) => :import_name(source, source_name)
-    :declaration(_, _, _) => panic("a route stops short of its declaration")
+    :owning(_, _) | :declaration(_, _, _) => panic("a route stops short of its declaration")
   }
 }
 
@@ -178,7 +179,7 @@ fn Graph.clue(self, dead_end: DeadEnd) -> Clue<Scope, Name> {
   match dead_end {
     :not_exported(fact) => match @facts[fact] {
       :declaration(at, _, _) | :import_name(at, _, _, _) => :not_exported(at.scope, at.name)
-      :nesting(_, _) | :import_all(_, _, _) => panic("a dead end is at a binding")
+      :nesting(_, _) | :owning(_, _) | :import_all(_, _, _) => panic("a dead end is at a binding")
     }
     :broken_import(fact) => {
       :import_name(at, source, source_name, _) = @facts[fact] else panic("only imports break")

@@ -2,6 +2,7 @@
 
 import ./facts { NumberedFact, Place }
 import ./nesting { NestingError, Parent, has_just_parents, has_no_loop, is_fault, parents_of }
+import ./owning { Body, TwoScopes, bodies_of, has_just_bodies, have_one_owner }
 
 pub type Target = declaration(Size) | import_all(scope: Size) | import_name(scope: Size, name: Size)
 
@@ -12,6 +13,7 @@ pub data Link { target: Target, is_exported: Bool, fact: Size }
 // takes the one whose links come first in these lists.
 pub type Index {
   pub readonly parents: List<Parent?>,
+  pub readonly bodies: Map<Size, Body>,  // The scope that each declaration owns.
   pub readonly wildcards: List<List<Link>>,
   pub readonly bindings: Map<Place, List<Link>>,
   pub readonly name_count: Size,
@@ -21,6 +23,7 @@ pub type Index {
   claim every fact in @facts { fact.is_within(@parents.size, @name_count) }
   // It holds just what the facts said.
   claim has_just_parents(@facts, @parents) and has_no_loop(@facts)
+  claim has_just_bodies(@facts, @bodies)
   claim has_just_wildcards(@facts, @wildcards, @facts.size)
   claim has_just_bindings(@facts, @bindings, @facts.size)
   // It holds each thing once, so a search never pays for how often that was said.
@@ -87,22 +90,26 @@ pub spec fn has_just_bindings(
           bindings.has(at) and offers(bindings[at], :declaration(declaration), is_exported)
         :import_name(at, source, name, is_exported) =>
           bindings.has(at) and offers(bindings[at], :import_name(source, name), is_exported)
-        :nesting(_, _) | :import_all(_, _, _) => true
+        :nesting(_, _) | :owning(_, _) | :import_all(_, _, _) => true
       }
     }
 }
 
 pub fn Index.new(facts: [NumberedFact], scope_count: Size, name_count: Size) -> Index
-    fails NestingError {
+    fails NestingError | TwoScopes {
   require facts.all(fact => fact.is_within(scope_count, name_count))
   claim if succeeds {
     result.facts == facts and result.parents.size == scope_count and result.name_count == name_count
   }
 
-  claim if fails error { is_fault(facts, error) and error.scope() < scope_count }
+  claim if fails NestingError(error) { is_fault(facts, error) and error.scope() < scope_count }
+  claim if fails TwoScopes(error) {
+    have_one_owner(facts, error.first, error.second) and error.second < scope_count
+  }
 
   Index {
     parents: parents_of(facts, scope_count),
+    bodies: bodies_of(facts),
     wildcards: wildcards_of(facts, scope_count),
     bindings: bindings_of(facts),
     name_count,
@@ -139,7 +146,7 @@ fn bindings_of(facts: [NumberedFact]) -> Map<Place, List<Link>> {
     (at, target, is_exported): (Place, Target, Bool) = match fact {
       :declaration(at, declaration, is_exported) => (at, :declaration(declaration), is_exported)
       :import_name(at, source, name, is_exported) => (at, :import_name(source, name), is_exported)
-      :nesting(_, _) | :import_all(_, _, _) => continue
+      :nesting(_, _) | :owning(_, _) | :import_all(_, _, _) => continue
     }
 
     bindings.get_or_insert(at, []).push(Link { target, is_exported, fact: number })

@@ -14,7 +14,8 @@ pub spec fn step_of(facts: [NumberedFact], number: Int) -> NumberedStep {
 }
 
 pub spec fn is_step_fact(facts: [NumberedFact], number: Int) -> Bool {
-  facts.get(number) is some(fact) and fact is not :declaration(_, _, _)
+  facts.get(number) is some(fact)
+    and fact is :nesting(_, _) | :import_all(_, _, _) | :import_name(_, _, _, _)
 }
 
 pub spec fn Search.steps_to(self, index: Index, at: Int) -> [NumberedStep] {

@@ -36,7 +36,7 @@ test "a graph is refused just when its nesting is wrong" (
       expect parents(calls, scope).any(outer => is_within(calls, outer, scope))
       expect nestings.all(((inner, _)) => parents(calls, inner).size == 1)
     }
-    :refused(:order_not_strict) => expect false
+    :refused(:order_not_strict | :owns_two_scopes(_, _)) => expect false
   }
 }
 

@@ -101,6 +101,7 @@ fn Keys.of_error(self, error: BuildError<Int>) -> BuildError<Int> {
   match error {
     :two_parents(scope) => :two_parents(@scopes[scope])
     :nested_in_itself(scope) => :nested_in_itself(@scopes[scope])
+    :owns_two_scopes(first, second) => :owns_two_scopes(@scopes[first], @scopes[second])
     :order_not_strict => :order_not_strict
   }
 }

@@ -5,10 +5,16 @@ test "a clue and a failure say what's wrong in words" {
   broken: Clue<Text, Text> = :broken_import("app", "x", "lib", "y")
   expect "{broken}" == "app imports x from lib.y, which leads nowhere"
 
-  errors: List<BuildError<Int>> = [:two_parents(1), :nested_in_itself(2), :order_not_strict]
+  errors: List<BuildError<Int>> = [
+    :two_parents(1),
+    :nested_in_itself(2),
+    :owns_two_scopes(3, 4),
+    :order_not_strict,
+  ]
   expect errors.map(error => "{error}") == [
     "the scope 1 is nested in two different scopes",
     "the scope 2 is nested in itself",
+    "one declaration owns both 3 and 4",
     "an order contradicts itself, so it may be using <= for <, or comparing a NaN",
   ]
 }
