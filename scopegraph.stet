@@ -5,7 +5,7 @@
 
 pub module
 
-part building, guarantees
+part building, paths, guarantees
 
 must terminate
 

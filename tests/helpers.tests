@@ -1,4 +1,6 @@
-import scopegraph { Answer, Builder, Clue, Definition, Graph, Orders, Reference, ascending }
+import scopegraph {
+  Answer, Builder, Clue, Definition, Graph, NamePath, Orders, Part, Reference, Stop, ascending,
+}
 
 pub type Space = types | values
 
@@ -22,6 +24,43 @@ pub fn meaning(
   namespace: Space = :values,
 ) -> Text {
   describe(graph.resolve(Reference<Text, Space, Text> { scope, namespace, name }))
+}
+
+// Reads a path such as "a.b", whose parts are all values.
+pub fn path(text: Str) -> NamePath<Space, Text> {
+  text.split('.').map(name => Part<Space, Text> { namespace: :values, name })
+}
+
+// Puts each part's definition in a few words, and then why the path stopped, if it did.
+pub fn path_meaning(graph: Graph<Text, Space, Text, Int>, scope: Str, text: Str) -> List<Text> {
+  match graph.resolve_path(scope, path(text)) {
+    :defined(definitions) => definitions.map(describe_definition)
+    :stopped(stop) => stop.definitions.map(describe_definition) + ["{stop}"]
+  }
+}
+
+// Declares an exported value that owns a scope.
+pub fn declare_module(
+  edit builder: Builder<Text, Space, Text, Int>,
+  scope: Str,
+  name: Str,
+  declaration: Int,
+  body: Str,
+) {
+  builder.declare(scope, :values, name, declaration, :exported)
+  builder.own(declaration, body)
+}
+
+// The graph that each of the cases for paths starts from.
+pub fn shapes() -> Builder<Text, Space, Text, Int> {
+  var builder = new_builder()
+  builder.nest("main", "root")
+  declare_module(edit builder, "root", "shapes", 1, "S")
+  declare_module(edit builder, "S", "round", 2, "R")
+  builder.declare("S", :values, "area", 3, :exported)
+  builder.declare("S", :values, "cache", 4, :private)
+  builder.declare("R", :values, "Circle", 5, :exported)
+  builder
 }
 
 pub fn describe(answer: Answer<Text, Text, Int>) -> Text {

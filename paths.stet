@@ -1,0 +1,83 @@
+// Follows a path such as `shapes.round.Circle`, one part at a time.
+
+part of scopegraph
+
+pub data Part<Space, Name> { namespace: Space, name: Name }
+
+pub type NamePath<Space, Name> = List<Part<Space, Name>> where it.size > 0
+
+pub type PathAnswer<Scope, Name, Decl> =
+  // One for each part. A later part's route starts in the scope that the part before owns.
+  | defined(List<Definition<Scope, Name, Decl>>)
+  | stopped(Stop<Scope, Name, Decl>)
+
+// Where a path stopped short. `part` counts from 1. `definitions` has those of the parts before it,
+// and its own too if it only owns no scope.
+pub data Stop<Scope, Name, Decl> {
+  definitions: List<Definition<Scope, Name, Decl>>,
+  part: Size,
+  reason: Reason<Scope, Name, Decl>,
+}
+
+pub type Reason<Scope, Name, Decl> =
+  | ambiguous(List<Definition<Scope, Name, Decl>>)
+  | unbound(List<Clue<Scope, Name>>)
+  | owns_no_scope(Decl)
+
+Stop<Scope: Shown, Name: Shown, Decl: Shown> is Shown {
+  fn text(self) -> Text {
+    match @reason {
+      :ambiguous(rivals) => {
+        listed = rivals.map(rival => "{rival.declaration} in {rival.scope}").join(" and ")
+        "part {@part} is ambiguous between {listed}"
+      }
+      :unbound(clues) => "part {@part} is unbound{clues_text(clues)}"
+      :owns_no_scope(declaration) => "part {@part} is {declaration}, which owns no scope"
+    }
+  }
+}
+
+fn clues_text<Scope: Shown, Name: Shown>(clues: [Clue<Scope, Name>]) -> Text {
+  clues.map(clue => " ({clue})").join("")
+}
+
+// Says what each part of a path means in a scope. The first is resolved as a reference is, and each
+// later one among the exports of the scope that the part before owns.
+pub fn Graph.resolve_path(
+  self,
+  scope: Scope,
+  path: NamePath<Space, Name>,
+) -> PathAnswer<Scope, Name, Decl> {
+  claim terminates
+  claim never panics
+
+  var definitions = List<Definition<Scope, Name, Decl>>(), within = scope
+  for done, part in path {
+    reference = Reference { scope: within, namespace: part.namespace, name: part.name }
+    reason: Reason<Scope, Name, Decl> = match take @answer(reference, is_inside: done == 0) {
+      :ambiguous(rivals) => :ambiguous(rivals)
+      :unbound(clues) => :unbound(clues)
+      :defined(found) => {
+        definitions.push(found)
+        if done + 1 == path.size { continue }
+        if @body_of(found.declaration) is some(body) {
+          within = body
+          continue
+        }
+
+        :owns_no_scope(found.declaration)
+      }
+    }
+
+    return :stopped(Stop { definitions, part: done + 1, reason })
+  }
+
+  :defined(definitions)
+}
+
+// Returns the scope that a declaration owns.
+fn Graph.body_of(self, declaration: Decl) -> Scope? {
+  body = try @index.bodies.get(try @numbering.declarations.find(declaration))
+  :owning(_, scope) = @facts[body.fact] else panic("a body comes from a call of `own`")
+  scope
+}
