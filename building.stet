@@ -16,11 +16,19 @@ type Fact<Scope, Space, Name, Decl> =
     visibility: Visibility,
   )
 
+// An import whose source is given as a path.
+data PathCall<Scope, Space, Name> {
+  scope: Scope,
+  path: NamePath<Space, Name>,
+  visibility: Visibility,
+}
+
 // Calls can come in any order, and saying a thing twice changes nothing. A scope needs no
 // introduction: any value of your Scope type is one.
 pub type Builder<Scope: Owned + Copy, Space: Owned + Copy, Name: Owned + Copy, Decl: Owned + Copy> {
   orders: Orders<Scope, Space, Name, Decl>,
   facts: List<Fact<Scope, Space, Name, Decl>>,
+  path_calls: List<PathCall<Scope, Space, Name>>,
 }
 
 pub type BuildError<Scope> =
@@ -44,9 +52,11 @@ BuildError<Scope: Shown> is Shown {
 pub fn Builder.new(
   take orders: Orders<Scope, Space, Name, Decl>,
 ) -> Builder<Scope, Space, Name, Decl> {
-  claim identical(result.orders, orders) and result.facts.is_empty()
+  claim identical(result.orders, orders)
+    and result.facts.is_empty()
+    and result.path_calls.is_empty()
 
-  Builder { orders, facts: [] }
+  Builder { orders, facts: [], path_calls: [] }
 }
 
 // Puts one scope inside another, so that it sees all that the outer one sees.
@@ -111,6 +121,19 @@ pub fn Builder.import_name(
   @facts.push(:import_name(Reference { scope, namespace, name }, source, source_name, visibility))
 }
 
+// A wildcard import of the scope that a path's last part owns. The path starts in `scope`, and may
+// rely on any other import.
+pub fn Builder.import_all_by_path(
+  edit self,
+  take scope: Scope,
+  take path: NamePath<Space, Name>,
+  visibility: Visibility,
+) {
+  claim @has_added_path(old self, PathCall { scope, path, visibility })
+
+  @path_calls.push(PathCall { scope, path, visibility })
+}
+
 // Fails if the nesting isn't a set of trees, a declaration owns two scopes, or an order is seen to
 // contradict itself. Under consistent orders, the failure doesn't depend on the order of the calls.
 pub fn Builder.build(take self) -> Graph<Scope, Space, Name, Decl> fails BuildError<Scope> {
@@ -125,11 +148,16 @@ pub fn Builder.build(take self) -> Graph<Scope, Space, Name, Decl> fails BuildEr
     fail :order_not_strict
   }
 
+  var imports = List<PathImport>()
+  for call, given in @path_calls {
+    imports.push(numbering.path_import(given, call) catch NotStrict(_) { fail :order_not_strict })
+  }
+
   // Naming this makes the proofs below quick.
   prove numbered == numbering.of_facts(@facts)
 
   scopes = numbering.scopes
-  index = Index.new(numbered, scopes.size(), numbering.names.size()) catch e {
+  var index = Index.new(numbered, scopes.size(), numbering.names.size()) catch e {
     match e {
       NestingError(:two_parents(scope)) => fail :two_parents(scopes.value(scope))
       NestingError(:nested_in_itself(scope)) => fail :nested_in_itself(scopes.value(scope))
@@ -137,7 +165,9 @@ pub fn Builder.build(take self) -> Graph<Scope, Space, Name, Decl> fails BuildEr
     }
   }
 
-  Graph { facts: take @facts, numbering, index }
+  tidy_imports(edit imports)
+  sources = add_sources(edit index, numbered.size, imports)
+  Graph { facts: take @facts, path_calls: take @path_calls, numbering, imports, sources, index }
 }
 
 fn Builder.rank(self) -> Numbering<Scope, Space, Name, Decl> {
@@ -178,6 +208,14 @@ fn Builder.rank(self) -> Numbering<Scope, Space, Name, Decl> {
         names.push(at.name)
         names.push(source_name)
       }
+    }
+  }
+
+  for call in @path_calls {
+    scopes.push(call.scope)
+    for part in call.path {
+      namespaces.push(part.namespace)
+      names.push(part.name)
     }
   }
 
@@ -225,10 +263,28 @@ fn Numbering.number(self, fact: Fact<Scope, Space, Name, Decl>) -> NumberedFact 
       :declaration(@place(at), @declarations.rank(declaration), visibility is :exported)
     }
     :import_all(scope, source, visibility) => {
-      :import_all(@scopes.rank(scope), @scopes.rank(source), visibility is :exported)
+      :import_all(@scopes.rank(scope), @scopes.rank(source), visibility is :exported, none)
     }
     :import_name(at, source, name, visibility) => {
-      :import_name(@place(at), @scopes.rank(source), @names.rank(name), visibility is :exported)
+      :import_name(
+        @place(at),
+        @scopes.rank(source),
+        @names.rank(name),
+        visibility is :exported,
+        none,
+      )
     }
+  }
+}
+
+fn Numbering.path_import(self, given: PathCall<Scope, Space, Name>, call: Size) -> PathImport {
+  PathImport {
+    scope: @scopes.rank(given.scope),
+    path: given.path.map(part => NumberedPart {
+      namespace: @namespaces.rank(part.namespace),
+      name: @names.rank(part.name),
+    }),
+    is_exported: given.visibility is :exported,
+    call,
   }
 }

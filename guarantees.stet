@@ -52,10 +52,16 @@ spec fn Numbering.of_fact(self, fact: Fact<Scope, Space, Name, Decl>) -> Numbere
       :declaration(@of_place(at), @declarations.number(declaration), shown == :exported)
     }
     :import_all(scope, source, shown) => {
-      :import_all(@scopes.number(scope), @scopes.number(source), shown == :exported)
+      :import_all(@scopes.number(scope), @scopes.number(source), shown == :exported, none)
     }
     :import_name(at, source, name, shown) => {
-      :import_name(@of_place(at), @scopes.number(source), @names.number(name), shown == :exported)
+      :import_name(
+        @of_place(at),
+        @scopes.number(source),
+        @names.number(name),
+        shown == :exported,
+        none,
+      )
     }
   }
 }
@@ -107,12 +113,15 @@ spec fn Graph.is_right(
 spec fn Graph.is_true(self, clue: Clue<Scope, Name>, namespace: Size) -> Bool {
   facts = @numbering.of_facts(@facts)
   match clue {
-    :not_exported(scope, name) => withholds(facts, @numbering.place_in(namespace, scope, name))
+    :not_exported(scope, name) => withholds(facts, Lookup {
+      place: @numbering.place_in(namespace, scope, name),
+      is_inside: false,
+    })
     :broken_import(scope, name, source, source_name) => {
       at = @numbering.place_in(namespace, scope, name)
       (from, other) = (@numbering.scopes.number(source), @numbering.names.number(source_name))
-      facts.has(:import_name(at, from, other, true))
-        or facts.has(:import_name(at, from, other, false))
+      facts.has(:import_name(at, from, other, true, none))
+        or facts.has(:import_name(at, from, other, false, none))
     }
   }
 }
@@ -122,7 +131,19 @@ spec fn Builder.has_added(
   earlier: Builder<Scope, Space, Name, Decl>,
   fact: Fact<Scope, Space, Name, Decl>,
 ) -> Bool {
-  identical(@orders, earlier.orders) and identical(@facts, earlier.facts + [fact])
+  identical(@orders, earlier.orders)
+    and identical(@facts, earlier.facts + [fact])
+    and identical(@path_calls, earlier.path_calls)
+}
+
+spec fn Builder.has_added_path(
+  self,
+  earlier: Builder<Scope, Space, Name, Decl>,
+  call: PathCall<Scope, Space, Name>,
+) -> Bool {
+  identical(@orders, earlier.orders)
+    and identical(@facts, earlier.facts)
+    and identical(@path_calls, earlier.path_calls + [call])
 }
 
 // Under the builder's own numbering, the scope that a refusal names has that fault.

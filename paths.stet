@@ -77,7 +77,10 @@ pub fn Graph.resolve_path(
 
 // Returns the scope that a declaration owns.
 fn Graph.body_of(self, declaration: Decl) -> Scope? {
-  body = try @index.bodies.get(try @numbering.declarations.find(declaration))
+  @scope_of(try @index.bodies.get(try @numbering.declarations.find(declaration)))
+}
+
+fn Graph.scope_of(self, body: Body) -> Scope {
   :owning(_, scope) = @facts[body.fact] else panic("a body comes from a call of `own`")
   scope
 }

@@ -12,10 +12,11 @@ must terminate
 import ./core/facts { Lookup, NumberedFact, Place }
 import ./core/index { Index }
 import ./core/nesting { NestingError, has_two_parents, is_nested_in }
-import ./core/owning { TwoScopes, have_one_owner }
+import ./core/owning { Body, TwoScopes, have_one_owner }
 import ./core/ranking { NotStrict, Ranking, is_consistent }
 import ./core/rules { Meaning, NumberedStep, is_right_answer, unmentioned_is_unbound, withholds }
 import ./core/search { DeadEnd, Hit, Search, is_dead_end, is_step_fact, step_of, winners_are_right }
+import ./core/sources { NumberedPart, PathImport, Source, add_sources, tidy_imports }
 
 // How to compare your types. Each function says whether its first argument comes before its second,
 // as `<` does, and has to be a consistent order. Two values are the same if neither comes first.
@@ -86,7 +87,10 @@ Clue<Scope: Shown, Name: Shown> is Shown {
 // A finished graph, which doesn't change. Make one with a Builder.
 pub type Graph<Scope: Owned + Copy, Space: Owned + Copy, Name: Owned + Copy, Decl: Owned + Copy> {
   facts: List<Fact<Scope, Space, Name, Decl>>,
+  path_calls: List<PathCall<Scope, Space, Name>>,
   numbering: Numbering<Scope, Space, Name, Decl>,
+  imports: List<PathImport>,
+  sources: List<Source>,  // The index has a fact for each of these, after those in `facts`.
   index: Index,
 }
   // The index is that of these facts, under this numbering.
@@ -163,6 +167,10 @@ fn Graph.definition(self, search: Search, hit: Hit) -> Definition<Scope, Name, D
 fn Graph.step(self, fact: Size) -> Step<Scope, Name> {
   proved require is_step_fact(@index.facts, fact)
   claim @numbering.of_step(result) == step_of(@index.facts, fact)
+
+  if fact >= @facts.size {
+    return :import_all(@scope_of(@sources[fact - @facts.size].body))
+  }
 
   match @facts[fact] {
     :nesting(_, outer) => :parent(outer)

@@ -3,25 +3,27 @@
 pub data Place { scope: Size, namespace: Size, name: Size }
 
 // A name that's being looked for. From inside its scope everything shows, and from an importer only
-// what's exported.
-pub data Lookup { place: Place, is_inside: Bool }
+// what's exported. `aside` is the import whose own path is being followed, if any: that import is
+// left out, and inner doesn't hide outer.
+pub data Lookup { place: Place, is_inside: Bool, aside: Size? = none }
 
+// `by` is none for what the user said, and otherwise the import by path that the fact came of.
 pub type NumberedFact =
   | nesting(inner: Size, outer: Size)
   | owning(declaration: Size, scope: Size)
   | declaration(at: Place, declaration: Size, is_exported: Bool)
-  | import_all(scope: Size, source: Size, is_exported: Bool)
-  | import_name(at: Place, source: Size, source_name: Size, is_exported: Bool)
+  | import_all(scope: Size, source: Size, is_exported: Bool, by: Size?)
+  | import_name(at: Place, source: Size, source_name: Size, is_exported: Bool, by: Size?)
 
 // Every scope and name that the fact mentions is among the first so many.
 pub fn NumberedFact.is_within(self, scope_count: Size, name_count: Size) -> Bool {
   match self {
-    :nesting(scope, other) | :import_all(scope, other, _) => {
+    :nesting(scope, other) | :import_all(scope, other, _, _) => {
       scope < scope_count and other < scope_count
     }
     :owning(_, scope) => scope < scope_count
     :declaration(at, _, _) => at.scope < scope_count and at.name < name_count
-    :import_name(at, source, name, _) => {
+    :import_name(at, source, name, _, _) => {
       at.scope < scope_count and at.name < name_count and source < scope_count and name < name_count
     }
   }
@@ -30,8 +32,8 @@ pub fn NumberedFact.is_within(self, scope_count: Size, name_count: Size) -> Bool
 // The name that the fact binds, by declaring it or importing it by name.
 pub spec fn NumberedFact.bound_place(self) -> Place? {
   match self {
-    :declaration(at, _, _) | :import_name(at, _, _, _) => at
-    :nesting(_, _) | :owning(_, _) | :import_all(_, _, _) => none
+    :declaration(at, _, _) | :import_name(at, _, _, _, _) => at
+    :nesting(_, _) | :owning(_, _) | :import_all(_, _, _, _) => none
   }
 }
 
@@ -39,15 +41,32 @@ pub spec fn NumberedFact.bound_place(self) -> Place? {
 pub spec fn NumberedFact.as_exported(self) -> NumberedFact {
   match self {
     :declaration(at, declaration, _) => :declaration(at, declaration, true)
-    :import_name(at, source, name, _) => :import_name(at, source, name, true)
-    :nesting(_, _) | :owning(_, _) | :import_all(_, _, _) => self
+    :import_name(at, source, name, _, by) => :import_name(at, source, name, true, by)
+    :nesting(_, _) | :owning(_, _) | :import_all(_, _, _, _) => self
   }
 }
 
 // The scope that the fact is about.
 pub spec fn NumberedFact.scope(self) -> Size {
   match self {
-    :nesting(scope, _) | :owning(_, scope) | :import_all(scope, _, _) => scope
-    :declaration(at, _, _) | :import_name(at, _, _, _) => at.scope
+    :nesting(scope, _) | :owning(_, scope) | :import_all(scope, _, _, _) => scope
+    :declaration(at, _, _) | :import_name(at, _, _, _, _) => at.scope
+  }
+}
+
+pub spec fn NumberedFact.by(self) -> Size? {
+  match self {
+    :import_all(_, _, _, by) | :import_name(_, _, _, _, by) => by
+    :nesting(_, _) | :owning(_, _) | :declaration(_, _, _) => none
+  }
+}
+
+// The same import, as if the user had given its source as a scope.
+pub spec fn NumberedFact.as_direct(self) -> NumberedFact {
+  match self {
+    :import_all(scope, source, is_exported, _) => :import_all(scope, source, is_exported, none)
+    :import_name(at, source, name, is_exported, _) =>
+      :import_name(at, source, name, is_exported, none)
+    :nesting(_, _) | :owning(_, _) | :declaration(_, _, _) => self
   }
 }

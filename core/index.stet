@@ -6,8 +6,9 @@ import ./owning { Body, TwoScopes, bodies_of, has_just_bodies, have_one_owner }
 
 pub type Target = declaration(Size) | import_all(scope: Size) | import_name(scope: Size, name: Size)
 
-// A declaration or an import. `fact` is the position of the fact that it came from.
-pub data Link { target: Target, is_exported: Bool, fact: Size }
+// A declaration or an import. `fact` is the position of the fact that it came from, and `by` is
+// that fact's import by path.
+pub data Link { target: Target, is_exported: Bool, fact: Size, by: Size? }
 
 // `parents` and `wildcards` have an item for each scope. Among equally short routes, the search
 // takes the one whose links come first in these lists.
@@ -32,34 +33,37 @@ pub type Index {
 
 pub spec fn has_no_repeats(links: [Link]) -> Bool {
   every j in 0..links.size {
-    every i in 0..j { links[i].target != links[j].target }
+    every i in 0..j {
+      links[i].target != links[j].target or links[i].by != links[j].by
+    }
   }
 }
 
 // The link says what its fact does, and that fact is a wildcard import of this scope's.
 pub spec fn is_wildcard(facts: [NumberedFact], scope: Int, link: Link) -> Bool {
-  facts.get(link.fact) is some(:import_all(importer, source, is_exported))
+  facts.get(link.fact) is some(:import_all(importer, source, is_exported, by))
     and importer == scope
     and link.target == :import_all(source)
     and link.is_exported == is_exported
+    and link.by == by
 }
 
 // The link says what its fact does, and that fact binds this name, in this scope and namespace.
 pub spec fn is_binding(facts: [NumberedFact], at: Place, link: Link) -> Bool {
   match link.target {
     :declaration(declaration) =>
-      facts.get(link.fact) == :declaration(at, declaration, link.is_exported)
+      facts.get(link.fact) == :declaration(at, declaration, link.is_exported) and link.by is none
     :import_name(source, name) =>
-      facts.get(link.fact) == :import_name(at, source, name, link.is_exported)
+      facts.get(link.fact) == :import_name(at, source, name, link.is_exported, link.by)
     :import_all(_) => false
   }
 }
 
 // Some link stands for this declaration or import, though it may have come from a repeat of it. An
 // exported link stands for a private one too, since it shows wherever that would.
-pub spec fn offers(links: [Link], target: Target, is_exported: Bool) -> Bool {
+pub spec fn offers(links: [Link], target: Target, is_exported: Bool, by: Size?) -> Bool {
   any link in links {
-    link.target == target and (link.is_exported or not is_exported)
+    link.target == target and link.by == by and (link.is_exported or not is_exported)
   }
 }
 
@@ -69,8 +73,8 @@ pub spec fn has_just_wildcards(facts: [NumberedFact], wildcards: [List<Link>], c
     every link in links { is_wildcard(facts, scope, link) }
   })
     and every number in 0..min(count, facts.size) {
-      if facts[number] is :import_all(scope, source, is_exported) {
-        scope < wildcards.size and offers(wildcards[scope], :import_all(source), is_exported)
+      if facts[number] is :import_all(scope, source, is_exported, by) {
+        scope < wildcards.size and offers(wildcards[scope], :import_all(source), is_exported, by)
       }
     }
 }
@@ -87,10 +91,10 @@ pub spec fn has_just_bindings(
     and every number in 0..min(count, facts.size) {
       match facts[number] {
         :declaration(at, declaration, is_exported) =>
-          bindings.has(at) and offers(bindings[at], :declaration(declaration), is_exported)
-        :import_name(at, source, name, is_exported) =>
-          bindings.has(at) and offers(bindings[at], :import_name(source, name), is_exported)
-        :nesting(_, _) | :owning(_, _) | :import_all(_, _, _) => true
+          bindings.has(at) and offers(bindings[at], :declaration(declaration), is_exported, none)
+        :import_name(at, source, name, is_exported, by) =>
+          bindings.has(at) and offers(bindings[at], :import_name(source, name), is_exported, by)
+        :nesting(_, _) | :owning(_, _) | :import_all(_, _, _, _) => true
       }
     }
 }
@@ -117,6 +121,21 @@ pub fn Index.new(facts: [NumberedFact], scope_count: Size, name_count: Size) -> 
   }
 }
 
+// Adds a fact that came of an import by path, as number `number`. Call `tidy` after the last one,
+// or the order of adding will choose between equally short routes.
+pub fn Index.add(edit self, fact: NumberedFact, number: Size) {
+  proved require number == @facts.size and fact.is_within(@parents.size, @name_count)
+
+  file_wildcard(edit @wildcards, fact, number)
+  file_binding(edit @bindings, fact, number)
+  @facts = proof_only(@facts + [fact])
+}
+
+pub fn Index.tidy(edit self) {
+  for edit links in @wildcards { tidy_links(edit links) }
+  for _, edit links in @bindings { tidy_links(edit links) }
+}
+
 fn wildcards_of(facts: [NumberedFact], scope_count: Size) -> List<List<Link>> {
   proved require every fact in facts { fact.scope() < scope_count }
   claim result.size == scope_count and has_just_wildcards(facts, result, facts.size)
@@ -126,8 +145,7 @@ fn wildcards_of(facts: [NumberedFact], scope_count: Size) -> List<List<Link>> {
   for number, fact in facts {
     invariant wildcards.size == scope_count and has_just_wildcards(facts, wildcards, number)
 
-    :import_all(scope, source, is_exported) = fact else continue
-    wildcards[scope].push(Link { target: :import_all(source), is_exported, fact: number })
+    file_wildcard(edit wildcards, fact, number)
   }
 
   for edit links in wildcards { tidy_links(edit links) }
@@ -143,13 +161,7 @@ fn bindings_of(facts: [NumberedFact]) -> Map<Place, List<Link>> {
   for number, fact in facts {
     invariant has_just_bindings(facts, bindings, number)
 
-    (at, target, is_exported): (Place, Target, Bool) = match fact {
-      :declaration(at, declaration, is_exported) => (at, :declaration(declaration), is_exported)
-      :import_name(at, source, name, is_exported) => (at, :import_name(source, name), is_exported)
-      :nesting(_, _) | :owning(_, _) | :import_all(_, _, _) => continue
-    }
-
-    bindings.get_or_insert(at, []).push(Link { target, is_exported, fact: number })
+    file_binding(edit bindings, fact, number)
   }
 
   for _, edit links in bindings {
@@ -161,22 +173,42 @@ fn bindings_of(facts: [NumberedFact]) -> Map<Place, List<Link>> {
   bindings
 }
 
-// Without the sort, the order of the facts would choose between two equally short routes or clues.
-// Without dropping the repeats, each search would follow them all. The one that's kept is exported
-// if any is, so that no clue calls an export private.
-fn tidy_links(edit links: List<Link>) {
-  claim every link in links { (old links).has(link) }
-  claim every link in old links { offers(links, link.target, link.is_exported) }
-  claim has_no_repeats(links)
+fn file_wildcard(edit wildcards: List<List<Link>>, fact: NumberedFact, number: Size) {
+  proved require fact.scope() < wildcards.size
 
-  links.sort_by(link => (target_key(link.target), not link.is_exported))
-  links.dedup_by(link => target_key(link.target))
+  :import_all(scope, source, is_exported, by) = fact else return
+  wildcards[scope].push(Link { target: :import_all(source), is_exported, fact: number, by })
 }
 
-fn target_key(target: Target) -> (Int, Size, Size) {
-  match target {
-    :declaration(declaration) => (0, declaration, 0)
-    :import_all(scope) => (1, scope, 0)
-    :import_name(scope, name) => (2, scope, name)
+fn file_binding(edit bindings: Map<Place, List<Link>>, fact: NumberedFact, number: Size) {
+  (at, target, is_exported, by): (Place, Target, Bool, Size?) = match fact {
+    :declaration(at, declaration, is_exported) => (at, :declaration(declaration), is_exported, none)
+    :import_name(at, source, name, is_exported, by) =>
+      (at, :import_name(source, name), is_exported, by)
+    :nesting(_, _) | :owning(_, _) | :import_all(_, _, _, _) => return
+  }
+
+  bindings.get_or_insert(at, []).push(Link { target, is_exported, fact: number, by })
+}
+
+// Without the sort, the order of the facts would choose between two equally short routes or clues.
+// Without dropping the repeats, each search would follow them all. The one that's kept is exported
+// if any is, so that no clue calls an export private. Each import by path keeps its own links,
+// since it can be left out.
+fn tidy_links(edit links: List<Link>) {
+  claim every link in links { (old links).has(link) }
+  claim every link in old links { offers(links, link.target, link.is_exported, link.by) }
+  claim has_no_repeats(links)
+
+  links.sort_by(link => (link_key(link), not link.is_exported))
+  links.dedup_by(link_key)
+}
+
+fn link_key(link: Link) -> (Int, Size, Size, Int) {
+  by: Int = link.by else -1
+  match link.target {
+    :declaration(declaration) => (0, declaration, 0, by)
+    :import_all(scope) => (1, scope, 0, by)
+    :import_name(scope, name) => (2, scope, name, by)
   }
 }

@@ -7,15 +7,15 @@ part of search
 pub spec fn step_of(facts: [NumberedFact], number: Int) -> NumberedStep {
   match facts.get(number) {
     some(:nesting(_, outer)) => :parent(outer)
-    some(:import_all(_, source, _)) => :import_all(source)
-    some(:import_name(_, source, name, _)) => :import_name(source, name)
+    some(:import_all(_, source, _, _)) => :import_all(source)
+    some(:import_name(_, source, name, _, _)) => :import_name(source, name)
     else => :parent(0)
   }
 }
 
 pub spec fn is_step_fact(facts: [NumberedFact], number: Int) -> Bool {
   facts.get(number) is some(fact)
-    and fact is :nesting(_, _) | :import_all(_, _, _) | :import_name(_, _, _, _)
+    and fact is :nesting(_, _) | :import_all(_, _, _, _) | :import_name(_, _, _, _, _)
 }
 
 pub spec fn Search.steps_to(self, index: Index, at: Int) -> [NumberedStep] {
@@ -176,7 +176,7 @@ proof fn earlier_is_nearer(index: Index, search: Search, i: Int, j: Int) {
 pub spec fn is_dead_end(facts: [NumberedFact], dead_end: DeadEnd) -> Bool {
   match dead_end {
     :not_exported(number) => facts.get(number) is some(fact) and not facts.has(fact.as_exported())
-    :broken_import(number) => facts.get(number) is some(:import_name(_, _, _, _))
+    :broken_import(number) => facts.get(number) is some(:import_name(_, _, _, _, _))
   }
 }
 

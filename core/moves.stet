@@ -3,26 +3,38 @@
 
 part of search
 
+pub spec fn is_left_out(at: Lookup, link: Link) -> Bool {
+  at.aside is not none and link.by == at.aside
+}
+
+pub spec fn is_bound(index: Index, at: Lookup) -> Bool {
+  index.bindings.has(at.place)
+    and any link in index.bindings[at.place] { not is_left_out(at, link) }
+}
+
 // The links that aren't shadowed: a scope's bindings of the name, or else its wildcard imports.
 pub spec fn open_links(index: Index, at: Lookup) -> [Link] {
-  if index.bindings.has(at.place) { return index.bindings[at.place] }
+  if is_bound(index, at) { return index.bindings[at.place] }
   if at.place.scope < index.wildcards.size { index.wildcards[at.place.scope] } else { [] }
 }
 
 // The parent, unless a binding shadows it or the route has taken an import.
 pub spec fn open_parent(index: Index, at: Lookup) -> Parent? {
-  if not at.is_inside or index.bindings.has(at.place) { return none }
+  if not at.is_inside or is_bound(index, at) { return none }
   if at.place.scope < index.parents.size { index.parents[at.place.scope] } else { none }
 }
 
-pub spec fn can_use(at: Lookup, link: Link) -> Bool { at.is_inside or link.is_exported }
+pub spec fn can_use(at: Lookup, link: Link) -> Bool {
+  (at.is_inside or link.is_exported) and not is_left_out(at, link)
+}
 
 // Where an import leads. It never leaves the namespace, and what it leads to is seen from outside.
 pub spec fn imported(at: Lookup, link: Link) -> Lookup? {
   match link.target {
     :declaration(_) => none
-    :import_all(scope) => Lookup { place: Place { ..at.place, scope }, is_inside: false }
+    :import_all(scope) => Lookup { ..at, place: Place { ..at.place, scope }, is_inside: false }
     :import_name(scope, name) => Lookup {
+      ..at,
       place: Place { ..at.place, scope, name },
       is_inside: false,
     }
@@ -30,7 +42,7 @@ pub spec fn imported(at: Lookup, link: Link) -> Lookup? {
 }
 
 pub spec fn enclosing(at: Lookup, parent: Parent) -> Lookup {
-  Lookup { place: Place { ..at.place, scope: parent.scope }, is_inside: true }
+  Lookup { ..at, place: Place { ..at.place, scope: parent.scope }, is_inside: true }
 }
 
 pub spec fn is_move(index: Index, from: Lookup, fact: Int, to: Lookup) -> Bool {

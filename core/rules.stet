@@ -10,8 +10,20 @@ pub spec type NumberedStep = parent(Size) | import_all(Size) | import_name(Size,
 // A definition in an answer.
 pub spec data Meaning { declaration: Size, scope: Size, route: List<NumberedStep> }
 
-pub spec fn binds(facts: [NumberedFact], at: Place) -> Bool {
-  any fact in facts { fact.bound_place() == at }
+// An import is left out while its own path is followed.
+pub spec fn counts_for(fact: NumberedFact, lookup: Lookup) -> Bool {
+  lookup.aside is none or fact.by() != lookup.aside
+}
+
+// The user said this, or an import by path acts as if they had.
+pub spec fn says(facts: [NumberedFact], lookup: Lookup, direct: NumberedFact) -> Bool {
+  any fact in facts { fact.as_direct() == direct and counts_for(fact, lookup) }
+}
+
+pub spec fn binds(facts: [NumberedFact], lookup: Lookup) -> Bool {
+  any fact in facts {
+    fact.bound_place() == lookup.place and counts_for(fact, lookup)
+  }
 }
 
 // Some fact allows the step, and no binding hides it. What's private can be used only from inside.
@@ -19,15 +31,15 @@ pub spec fn can_take(facts: [NumberedFact], from: Lookup, step: NumberedStep) ->
   at = from.place
   match step {
     :parent(outer) =>
-      from.is_inside and facts.has(:nesting(at.scope, outer)) and not binds(facts, at)
+      from.is_inside and facts.has(:nesting(at.scope, outer)) and not binds(facts, from)
     :import_all(source) => {
-      (facts.has(:import_all(at.scope, source, true))
-          or (from.is_inside and facts.has(:import_all(at.scope, source, false))))
-        and not binds(facts, at)
+      (says(facts, from, :import_all(at.scope, source, true, none))
+          or (from.is_inside and says(facts, from, :import_all(at.scope, source, false, none))))
+        and not binds(facts, from)
     }
     :import_name(source, name) => {
-      facts.has(:import_name(at, source, name, true))
-        or (from.is_inside and facts.has(:import_name(at, source, name, false)))
+      says(facts, from, :import_name(at, source, name, true, none))
+        or (from.is_inside and says(facts, from, :import_name(at, source, name, false, none)))
     }
   }
 }
@@ -39,18 +51,21 @@ pub spec fn declares(facts: [NumberedFact], at: Lookup, declaration: Size) -> Bo
 
 // The scope has a declaration or an import of the name that it keeps private, and doesn't also
 // export.
-pub spec fn withholds(facts: [NumberedFact], at: Place) -> Bool {
+pub spec fn withholds(facts: [NumberedFact], at: Lookup) -> Bool {
   any fact in facts {
-    fact.bound_place() == at and not facts.has(fact.as_exported())
+    fact.bound_place() == at.place
+      and counts_for(fact, at)
+      and not says(facts, at, fact.as_direct().as_exported())
   }
 }
 
 // No step leaves the namespace, and what an import leads to is seen from outside.
 pub spec fn after_step(from: Lookup, step: NumberedStep) -> Lookup {
   match step {
-    :parent(scope) => Lookup { place: Place { ..from.place, scope }, is_inside: true }
-    :import_all(scope) => Lookup { place: Place { ..from.place, scope }, is_inside: false }
+    :parent(scope) => Lookup { ..from, place: Place { ..from.place, scope }, is_inside: true }
+    :import_all(scope) => Lookup { ..from, place: Place { ..from.place, scope }, is_inside: false }
     :import_name(scope, name) => Lookup {
+      ..from,
       place: Place { ..from.place, scope, name },
       is_inside: false,
     }
@@ -111,12 +126,25 @@ pub spec fn accounts_for(answer: [Meaning], other: Meaning) -> Bool {
       })
 }
 
+// For an import's path, where inner doesn't hide outer: the answer has this declaration, by a route
+// that goes less far out, or as far and is no longer.
+pub spec fn includes(answer: [Meaning], other: Meaning) -> Bool {
+  any given in answer {
+    given.declaration == other.declaration
+      and (parent_steps(given.route) < parent_steps(other.route)
+        or (parent_steps(given.route) == parent_steps(other.route)
+          and given.route.size <= other.route.size))
+  }
+}
+
 // Each definition is real, no real one is missed, and each declaration comes once, in order.
 pub spec fn is_right_answer(facts: [NumberedFact], start: Lookup, answer: [Meaning]) -> Bool {
   opaque
   (every given in answer { given.is_real(facts, start) })
     and (every other: Meaning {
-      if other.is_real(facts, start) { accounts_for(answer, other) }
+      if other.is_real(facts, start) {
+        if start.aside is none { accounts_for(answer, other) } else { includes(answer, other) }
+      }
     })
     and every j in 0..answer.size {
       every i in 0..j { answer[i].declaration < answer[j].declaration }

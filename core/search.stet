@@ -15,28 +15,40 @@ import ./rules {
 
 // The loops count down from this, since `stet add` can follow that without our claims, and would
 // otherwise warn that they may not end. bounds.stet has how far they really go.
-const max_size = 1 << 56
+internal const max_size = 1 << 56
+
+fn is_aside(lookup: Lookup, link: Link) -> Bool {
+  lookup.aside is not none and link.by == lookup.aside
+}
+
+// Returns none if the scope doesn't bind the name. The import that's left out binds nothing.
+fn bindings_at(index: Index, lookup: Lookup) -> [Link]? {
+  links = try index.bindings.get(lookup.place)
+  if links.all(link => is_aside(lookup, link)) { none } else { links }
+}
 
 // A scope that binds a name, by declaring it or importing it by name, hides what its wildcard
 // imports offer...
-fn links_at(index: Index, place: Place) -> [Link] {
-  proved require place.scope < index.parents.size
+fn links_at(index: Index, lookup: Lookup) -> [Link] {
+  proved require lookup.place.scope < index.parents.size
 
-  if index.bindings.get(place) is some(links) { links } else { index.wildcards[place.scope] }
+  bindings_at(index, lookup) else index.wildcards[lookup.place.scope]
 }
 
 // ...and what its parent offers. An importer never sees that.
 fn way_out(index: Index, lookup: Lookup) -> Parent? {
   proved require lookup.place.scope < index.parents.size
 
-  if lookup.is_inside and not index.bindings.has(lookup.place) {
+  if lookup.is_inside and bindings_at(index, lookup) is none {
     index.parents[lookup.place.scope]
   } else {
     none
   }
 }
 
-fn sees(lookup: Lookup, link: Link) -> Bool { lookup.is_inside or link.is_exported }
+fn sees(lookup: Lookup, link: Link) -> Bool {
+  (lookup.is_inside or link.is_exported) and not is_aside(lookup, link)
+}
 
 // The last step of the route to a lookup. `from` is the position of the lookup before it.
 // `depth` counts the steps out to a parent on the whole route.
@@ -56,10 +68,10 @@ pub type Search {
   }
 
 // Finds the unshadowed declarations of a name. It searches the imports of one scope breadth first,
-// and moves out to the parent only if they gave nothing.
+// and moves out to the parent only if they gave nothing, or if it's following an import's path.
 //
 // No lookup is made twice. That's right even for one that an inner scope made, since the search
-// would have stopped at that scope if the lookup led anywhere.
+// already has whatever that lookup led to.
 pub fn Search.new(index: Index, start: Lookup) -> Search {
   require start.place.scope < index.parents.size and start.place.name < index.name_count
   claim result.is_finished(index, start)
@@ -83,7 +95,7 @@ pub fn Search.new(index: Index, start: Lookup) -> Search {
     decreases max_size - search.depth
 
     search.follow_imports(index, first)
-    if not search.hits.is_empty() { return search }
+    if not search.hits.is_empty() and start.aside is none { return search }
 
     proof lookup_is_within(index, search, first)
     lookup = search.reached.key_at(first)
@@ -105,6 +117,7 @@ fn Search.go_out(edit self, from: Size, parent: Parent, index: ProofOnly<Index>)
   claim @is_in_order(result)
 
   outer = Lookup {
+    ..@reached.key_at(from),
     place: Place { ..@reached.key_at(from).place, scope: parent.scope },
     is_inside: true,
   }
@@ -142,7 +155,7 @@ fn Search.follow_imports(edit self, index: Index, first: Size) {
 
     proof lookup_is_within(index, self, at)
     lookup = @reached.key_at(at)
-    links = links_at(index, lookup.place)
+    links = links_at(index, lookup)
     for i, link in links {
       invariant at < @reached.size and @reached.key_at(at) == lookup
       invariant @is_sound(index) and @is_last_scope(first) and @start() == (old self).start()
@@ -178,7 +191,7 @@ fn Search.follow(edit self, at: Size, link: Link, index: ProofOnly<Index>) {
     :declaration(declaration) => return @hits.push(Hit { declaration, at, fact: link.fact })
   }
 
-  next = Lookup { place, is_inside: false }
+  next = Lookup { ..lookup, place, is_inside: false }
   _ = @reached.position_or_insert(next, Arrival { from: at, fact: link.fact, depth: @depth })
 }
 
