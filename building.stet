@@ -19,9 +19,12 @@ type Fact<Scope, Space, Name, Decl> =
 // An import whose source is given as a path.
 data PathCall<Scope, Space, Name> {
   scope: Scope,
+  binding: Binding<Space, Name>?,  // A wildcard has none.
   path: NamePath<Space, Name>,
   visibility: Visibility,
 }
+
+data Binding<Space, Name> { namespace: Space, name: Name, source_name: Name }
 
 // Calls can come in any order, and saying a thing twice changes nothing. A scope needs no
 // introduction: any value of your Scope type is one.
@@ -129,9 +132,36 @@ pub fn Builder.import_all_by_path(
   take path: NamePath<Space, Name>,
   visibility: Visibility,
 ) {
-  claim @has_added_path(old self, PathCall { scope, path, visibility })
+  claim @has_added_path(old self, PathCall { scope, binding: none, path, visibility })
 
-  @path_calls.push(PathCall { scope, path, visibility })
+  @path_calls.push(PathCall { scope, binding: none, path, visibility })
+}
+
+// An import by name from the scope that a path's last part owns. It shadows even if the path ends
+// at no scope, but not while its own path is followed, so `time` can be imported from the path
+// `time`.
+pub fn Builder.import_name_by_path(
+  edit self,
+  take scope: Scope,
+  take namespace: Space,
+  take name: Name,
+  take path: NamePath<Space, Name>,
+  take source_name: Name,
+  visibility: Visibility,
+) {
+  claim @has_added_path(old self, PathCall {
+    scope,
+    binding: Binding { namespace, name, source_name },
+    path,
+    visibility,
+  })
+
+  @path_calls.push(PathCall {
+    scope,
+    binding: Binding { namespace, name, source_name },
+    path,
+    visibility,
+  })
 }
 
 // Fails if the nesting isn't a set of trees, a declaration owns two scopes, or an order is seen to
@@ -213,6 +243,12 @@ fn Builder.rank(self) -> Numbering<Scope, Space, Name, Decl> {
 
   for call in @path_calls {
     scopes.push(call.scope)
+    if call.binding is some(binding) {
+      namespaces.push(binding.namespace)
+      names.push(binding.name)
+      names.push(binding.source_name)
+    }
+
     for part in call.path {
       namespaces.push(part.namespace)
       names.push(part.name)
@@ -280,6 +316,11 @@ fn Numbering.number(self, fact: Fact<Scope, Space, Name, Decl>) -> NumberedFact 
 fn Numbering.path_import(self, given: PathCall<Scope, Space, Name>, call: Size) -> PathImport {
   PathImport {
     scope: @scopes.rank(given.scope),
+    binding: given.binding.map(binding => NumberedBinding {
+      namespace: @namespaces.rank(binding.namespace),
+      name: @names.rank(binding.name),
+      source_name: @names.rank(binding.source_name),
+    }),
     path: given.path.map(part => NumberedPart {
       namespace: @namespaces.rank(part.namespace),
       name: @names.rank(part.name),

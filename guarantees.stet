@@ -123,6 +123,7 @@ spec fn Graph.is_true(self, clue: Clue<Scope, Name>, namespace: Size) -> Bool {
       facts.has(:import_name(at, from, other, true, none))
         or facts.has(:import_name(at, from, other, false, none))
     }
+    :no_source(_, _, _, _) => true
   }
 }
 

@@ -37,6 +37,8 @@ Stop<Scope: Shown, Name: Shown, Decl: Shown> is Shown {
   }
 }
 
+fn dotted<Name: Shown>(names: [Name]) -> Text { names.map(name => "{name}").join(".") }
+
 fn clues_text<Scope: Shown, Name: Shown>(clues: [Clue<Scope, Name>]) -> Text {
   clues.map(clue => " ({clue})").join("")
 }
@@ -83,4 +85,22 @@ fn Graph.body_of(self, declaration: Decl) -> Scope? {
 fn Graph.scope_of(self, body: Body) -> Scope {
   :owning(_, scope) = @facts[body.fact] else panic("a body comes from a call of `own`")
   scope
+}
+
+// An import by path shows as an import of the scope that it found.
+fn Graph.path_step(self, source: Source) -> Step<Scope, Name> {
+  scope = @scope_of(source.body else panic("a step arrives at a scope"))
+  binding = @path_calls[@imports[source.by].call].binding else return :import_all(scope)
+  :import_name(scope, binding.source_name)
+}
+
+fn Graph.path_clue(self, dead_end: DeadEnd, source: Source) -> Clue<Scope, Name> {
+  call = @path_calls[@imports[source.by].call]
+  binding = call.binding else panic("a dead end is at a binding")
+  if dead_end is :not_exported(_) { return :not_exported(call.scope, binding.name) }
+  match source.body {
+    some(body) => :broken_import(call.scope, binding.name, @scope_of(body), binding.source_name)
+    none =>
+      :no_source(call.scope, binding.name, call.path.map(part => part.name), binding.source_name)
+  }
 }

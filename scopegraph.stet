@@ -16,7 +16,9 @@ import ./core/owning { Body, TwoScopes, have_one_owner }
 import ./core/ranking { NotStrict, Ranking, is_consistent }
 import ./core/rules { Meaning, NumberedStep, is_right_answer, unmentioned_is_unbound, withholds }
 import ./core/search { DeadEnd, Hit, Search, is_dead_end, is_step_fact, step_of, winners_are_right }
-import ./core/sources { NumberedPart, PathImport, Source, add_sources, tidy_imports }
+import ./core/sources {
+  NumberedBinding, NumberedPart, PathImport, Source, add_sources, tidy_imports,
+}
 
 // How to compare your types. Each function says whether its first argument comes before its second,
 // as `<` does, and has to be a consistent order. Two values are the same if neither comes first.
@@ -72,6 +74,8 @@ Step<Scope: Shown, Name: Shown> is Shown {
 pub type Clue<Scope, Name> =
   | not_exported(scope: Scope, name: Name)  // An import led here, but the name is private.
   | broken_import(scope: Scope, name: Name, source: Scope, source_name: Name)
+  // An import by name whose path ends at no scope. `path` has the name of each part.
+  | no_source(scope: Scope, name: Name, path: List<Name>, source_name: Name)
 
 Clue<Scope: Shown, Name: Shown> is Shown {
   fn text(self) -> Text {
@@ -79,6 +83,9 @@ Clue<Scope: Shown, Name: Shown> is Shown {
       :not_exported(scope, name) => "{scope} has {name}, but doesn't export it"
       :broken_import(scope, name, source, source_name) => {
         "{scope} imports {name} from {source}.{source_name}, which leads nowhere"
+      }
+      :no_source(scope, name, path, source_name) => {
+        "{scope} imports {name} from {dotted(path)}.{source_name}, whose path ends at no scope"
       }
     }
   }
@@ -168,10 +175,7 @@ fn Graph.step(self, fact: Size) -> Step<Scope, Name> {
   proved require is_step_fact(@index.facts, fact)
   claim @numbering.of_step(result) == step_of(@index.facts, fact)
 
-  if fact >= @facts.size {
-    return :import_all(@scope_of(@sources[fact - @facts.size].body))
-  }
-
+  if fact >= @facts.size { return @path_step(@sources[fact - @facts.size]) }
   match @facts[fact] {
     :nesting(_, outer) => :parent(outer)
     :import_all(_, source, _) => :import_all(source)
@@ -184,6 +188,10 @@ fn Graph.clue(self, dead_end: DeadEnd) -> Clue<Scope, Name> {
   proved require is_dead_end(@index.facts, dead_end)
   claim dead_end.place(@index.facts) is some(at) and @is_true(result, at.namespace)
 
+  if dead_end.fact() >= @facts.size {
+    return @path_clue(dead_end, @sources[dead_end.fact() - @facts.size])
+  }
+
   match dead_end {
     :not_exported(fact) => match @facts[fact] {
       :declaration(at, _, _) | :import_name(at, _, _, _) => :not_exported(at.scope, at.name)
@@ -193,5 +201,6 @@ fn Graph.clue(self, dead_end: DeadEnd) -> Clue<Scope, Name> {
       :import_name(at, source, source_name, _) = @facts[fact] else panic("only imports break")
       :broken_import(at.scope, at.name, source, source_name)
     }
+    :no_source(_) => panic("only an import by path lacks a source")
   }
 }

@@ -14,6 +14,8 @@ pub type NumberedFact =
   | declaration(at: Place, declaration: Size, is_exported: Bool)
   | import_all(scope: Size, source: Size, is_exported: Bool, by: Size?)
   | import_name(at: Place, source: Size, source_name: Size, is_exported: Bool, by: Size?)
+  // An import by name and path binds its name, whether or not it finds a source.
+  | path_binding(at: Place, is_exported: Bool, by: Size)
 
 // Every scope and name that the fact mentions is among the first so many.
 pub fn NumberedFact.is_within(self, scope_count: Size, name_count: Size) -> Bool {
@@ -22,7 +24,8 @@ pub fn NumberedFact.is_within(self, scope_count: Size, name_count: Size) -> Bool
       scope < scope_count and other < scope_count
     }
     :owning(_, scope) => scope < scope_count
-    :declaration(at, _, _) => at.scope < scope_count and at.name < name_count
+    :declaration(at, _, _) | :path_binding(at, _, _) =>
+      at.scope < scope_count and at.name < name_count
     :import_name(at, source, name, _, _) => {
       at.scope < scope_count and at.name < name_count and source < scope_count and name < name_count
     }
@@ -32,7 +35,7 @@ pub fn NumberedFact.is_within(self, scope_count: Size, name_count: Size) -> Bool
 // The name that the fact binds, by declaring it or importing it by name.
 pub spec fn NumberedFact.bound_place(self) -> Place? {
   match self {
-    :declaration(at, _, _) | :import_name(at, _, _, _, _) => at
+    :declaration(at, _, _) | :import_name(at, _, _, _, _) | :path_binding(at, _, _) => at
     :nesting(_, _) | :owning(_, _) | :import_all(_, _, _, _) => none
   }
 }
@@ -42,6 +45,7 @@ pub spec fn NumberedFact.as_exported(self) -> NumberedFact {
   match self {
     :declaration(at, declaration, _) => :declaration(at, declaration, true)
     :import_name(at, source, name, _, by) => :import_name(at, source, name, true, by)
+    :path_binding(at, _, by) => :path_binding(at, true, by)
     :nesting(_, _) | :owning(_, _) | :import_all(_, _, _, _) => self
   }
 }
@@ -50,13 +54,14 @@ pub spec fn NumberedFact.as_exported(self) -> NumberedFact {
 pub spec fn NumberedFact.scope(self) -> Size {
   match self {
     :nesting(scope, _) | :owning(_, scope) | :import_all(scope, _, _, _) => scope
-    :declaration(at, _, _) | :import_name(at, _, _, _, _) => at.scope
+    :declaration(at, _, _) | :import_name(at, _, _, _, _) | :path_binding(at, _, _) => at.scope
   }
 }
 
 pub spec fn NumberedFact.by(self) -> Size? {
   match self {
     :import_all(_, _, _, by) | :import_name(_, _, _, _, by) => by
+    :path_binding(_, _, by) => by
     :nesting(_, _) | :owning(_, _) | :declaration(_, _, _) => none
   }
 }
@@ -67,6 +72,6 @@ pub spec fn NumberedFact.as_direct(self) -> NumberedFact {
     :import_all(scope, source, is_exported, _) => :import_all(scope, source, is_exported, none)
     :import_name(at, source, name, is_exported, _) =>
       :import_name(at, source, name, is_exported, none)
-    :nesting(_, _) | :owning(_, _) | :declaration(_, _, _) => self
+    :nesting(_, _) | :owning(_, _) | :declaration(_, _, _) | :path_binding(_, _, _) => self
   }
 }

@@ -4,7 +4,11 @@ import ./facts { NumberedFact, Place }
 import ./nesting { NestingError, Parent, has_just_parents, has_no_loop, is_fault, parents_of }
 import ./owning { Body, TwoScopes, bodies_of, has_just_bodies, have_one_owner }
 
-pub type Target = declaration(Size) | import_all(scope: Size) | import_name(scope: Size, name: Size)
+pub type Target =
+  | declaration(Size)
+  | import_all(scope: Size)
+  | import_name(scope: Size, name: Size)
+  | nowhere
 
 // A declaration or an import. `fact` is the position of the fact that it came from, and `by` is
 // that fact's import by path.
@@ -55,6 +59,8 @@ pub spec fn is_binding(facts: [NumberedFact], at: Place, link: Link) -> Bool {
       facts.get(link.fact) == :declaration(at, declaration, link.is_exported) and link.by is none
     :import_name(source, name) =>
       facts.get(link.fact) == :import_name(at, source, name, link.is_exported, link.by)
+    :nowhere =>
+      link.by is some(by) and facts.get(link.fact) == :path_binding(at, link.is_exported, by)
     :import_all(_) => false
   }
 }
@@ -94,6 +100,8 @@ pub spec fn has_just_bindings(
           bindings.has(at) and offers(bindings[at], :declaration(declaration), is_exported, none)
         :import_name(at, source, name, is_exported, by) =>
           bindings.has(at) and offers(bindings[at], :import_name(source, name), is_exported, by)
+        :path_binding(at, is_exported, by) =>
+          bindings.has(at) and offers(bindings[at], :nowhere, is_exported, by)
         :nesting(_, _) | :owning(_, _) | :import_all(_, _, _, _) => true
       }
     }
@@ -185,6 +193,7 @@ fn file_binding(edit bindings: Map<Place, List<Link>>, fact: NumberedFact, numbe
     :declaration(at, declaration, is_exported) => (at, :declaration(declaration), is_exported, none)
     :import_name(at, source, name, is_exported, by) =>
       (at, :import_name(source, name), is_exported, by)
+    :path_binding(at, is_exported, by) => (at, :nowhere, is_exported, by)
     :nesting(_, _) | :owning(_, _) | :import_all(_, _, _, _) => return
   }
 
@@ -210,5 +219,6 @@ fn link_key(link: Link) -> (Int, Size, Size, Int) {
     :declaration(declaration) => (0, declaration, 0, by)
     :import_all(scope) => (1, scope, 0, by)
     :import_name(scope, name) => (2, scope, name, by)
+    :nowhere => (3, 0, 0, by)
   }
 }

@@ -177,13 +177,15 @@ pub spec fn is_dead_end(facts: [NumberedFact], dead_end: DeadEnd) -> Bool {
   match dead_end {
     :not_exported(number) => facts.get(number) is some(fact) and not facts.has(fact.as_exported())
     :broken_import(number) => facts.get(number) is some(:import_name(_, _, _, _, _))
+    :no_source(number) => facts.get(number) is some(:path_binding(_, _, _))
   }
 }
 
 // The place of the binding where a route stopped.
 pub spec fn DeadEnd.place(self, facts: [NumberedFact]) -> Place? {
   match self {
-    :not_exported(number) | :broken_import(number) => (try facts.get(number)).bound_place()
+    :not_exported(number) | :broken_import(number) | :no_source(number) =>
+      (try facts.get(number)).bound_place()
   }
 }
 

@@ -31,7 +31,7 @@ pub spec fn can_use(at: Lookup, link: Link) -> Bool {
 // Where an import leads. It never leaves the namespace, and what it leads to is seen from outside.
 pub spec fn imported(at: Lookup, link: Link) -> Lookup? {
   match link.target {
-    :declaration(_) => none
+    :declaration(_) | :nowhere => none
     :import_all(scope) => Lookup { ..at, place: Place { ..at.place, scope }, is_inside: false }
     :import_name(scope, name) => Lookup {
       ..at,

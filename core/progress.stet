@@ -73,7 +73,7 @@ spec fn Search.has_reached(self, lookup: Lookup, max_depth: Int) -> Bool {
 spec fn Search.has_followed_link(self, at: Int, link: Link) -> Bool {
   if not 0 <= at < @reached.size { return false }
   lookup = @reached.key_at(at)
-  if not can_use(lookup, link) { return true }
+  if not can_use(lookup, link) or link.target is :nowhere { return true }
   if link.target is :declaration(declaration) {
     return @depth_at(at) == @depth
       and any hit in @hits { hit.declaration == declaration and hit.at <= at }

@@ -189,6 +189,7 @@ fn Search.follow(edit self, at: Size, link: Link, index: ProofOnly<Index>) {
     :import_all(scope) => Place { ..lookup.place, scope }
     :import_name(scope, name) => Place { ..lookup.place, scope, name }
     :declaration(declaration) => return @hits.push(Hit { declaration, at, fact: link.fact })
+    :nowhere => return
   }
 
   next = Lookup { ..lookup, place, is_inside: false }
@@ -204,7 +205,13 @@ pub fn Search.winners(self) -> List<Hit> {
   winners
 }
 
-pub type DeadEnd = not_exported(fact: Size) | broken_import(fact: Size)
+pub type DeadEnd = not_exported(fact: Size) | broken_import(fact: Size) | no_source(fact: Size)
+
+pub fn DeadEnd.fact(self) -> Size {
+  match self {
+    :not_exported(fact) | :broken_import(fact) | :no_source(fact) => fact
+  }
+}
 
 // For a search with no hits, lists the bindings where its routes stopped, nearest first. A binding
 // that it could see gave no hit, so that one is an import that led nowhere.
@@ -219,7 +226,7 @@ pub fn Search.dead_ends(self, index: Index) -> List<DeadEnd> {
   }
 
   var dead_ends = List<DeadEnd>(), hidden = Set<Place>(), broken = Set<(Place, Target)>()
-  var seen_from_inside = Set<Place>()
+  var seen_from_inside = Set<Place>(), sourceless = Set<Size>()
   for lookup, _ in @reached {
     invariant if is_searched {
       every dead_end in dead_ends {
@@ -234,15 +241,34 @@ pub fn Search.dead_ends(self, index: Index) -> List<DeadEnd> {
     if lookup.is_inside { seen_from_inside.add(lookup.place) }
 
     for link in links {
-      if sees(lookup, link) {
-        if broken.add((lookup.place, link.target)) { dead_ends.push(:broken_import(link.fact)) }
-      } else if hidden.add(lookup.place) {
+      if is_aside(lookup, link) or (link.target is :nowhere and has_source(links, link)) {
+        continue
+      }
+
+      if not sees(lookup, link) {
+        if hidden.has(lookup.place) or has_seen_twin(lookup, links, link) { continue }
+        hidden.add(lookup.place)
         dead_ends.push(:not_exported(link.fact))
+      } else if link.target is :nowhere {
+        if sourceless.add(link.fact) { dead_ends.push(:no_source(link.fact)) }
+      } else if broken.add((lookup.place, link.target)) {
+        dead_ends.push(:broken_import(link.fact))
       }
     }
   }
 
   dead_ends
+}
+
+// Whether the link's import by path has found a source, whose link then speaks for it.
+fn has_source(links: [Link], link: Link) -> Bool {
+  links.any(other => other.by == link.by and other.target is not :nowhere)
+}
+
+// What's imported both ways is exported, even if one of the two came by a path.
+fn has_seen_twin(lookup: Lookup, links: [Link], link: Link) -> Bool {
+  link.target is not :nowhere
+    and links.any(other => other.target == link.target and sees(lookup, other))
 }
 
 // Returns the facts that lead from the start to the scope of a hit.

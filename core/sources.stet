@@ -10,32 +10,62 @@ import ./owning { Body }
 import ./search { Search, max_size }
 
 pub data NumberedPart { namespace: Size, name: Size }
-
-// `call` is the position of a call that gave it. The import's own number, which facts and lookups
-// know it by, is its position among the imports.
-pub data PathImport { scope: Size, path: List<NumberedPart>, is_exported: Bool, call: Size }
+pub data NumberedBinding { namespace: Size, name: Size, source_name: Size }
 
 NumberedPart is Ordered
 
-// The import numbered `by` imports from this scope.
-pub data Source { by: Size, body: Body }
+// `call` is the position of a call that gave it. The import's own number, which facts and lookups
+// know it by, is its position among the imports.
+pub data PathImport {
+  scope: Size,
+  binding: NumberedBinding?,  // A wildcard has none.
+  path: List<NumberedPart>,
+  is_exported: Bool,
+  call: Size,
+}
+
+// The import numbered `by` imports from this scope. Each import by name also has one with no scope,
+// which binds its name.
+pub data Source { by: Size, body: Body? }
 
 pub fn Source.fact(self, imports: [PathImport]) -> NumberedFact {
   given = imports[@by]
-  :import_all(given.scope, @body.scope, given.is_exported, @by)
+  binding = given.binding else {
+    body = @body else panic("a wildcard's source is a scope")
+    return :import_all(given.scope, body.scope, given.is_exported, @by)
+  }
+
+  at = Place { scope: given.scope, namespace: binding.namespace, name: binding.name }
+  body = @body else return :path_binding(at, given.is_exported, @by)
+  :import_name(at, body.scope, binding.source_name, given.is_exported, @by)
+}
+
+// Tells imports apart, whatever their visibility. In each scope the wildcards come first.
+fn PathImport.key(self) -> (Size, (Int, Int, Int), [NumberedPart]) {
+  binding = @binding else return (@scope, (-1, -1, -1), @path)
+  (@scope, (binding.namespace, binding.name, binding.source_name), @path)
 }
 
 // Sorts the imports and drops the repeats, which would find their sources through one another. The
 // one that's kept is exported if any is.
 pub fn tidy_imports(edit imports: List<PathImport>) {
-  imports.sort_by(given => (given.scope, given.path[..], not given.is_exported))
-  imports.dedup_by(given => (given.scope, given.path[..]))
+  imports.sort_by(given => (given.key(), not given.is_exported))
+  imports.dedup_by(given => given.key())
 }
 
 // Returns the sources in the order that their facts were added, after the index's `fact_count`.
 pub fn add_sources(edit index: Index, fact_count: Size, imports: [PathImport]) -> List<Source> {
   var sources = List<Source>(), known = Set<(Size, Size)>()
   if imports.is_empty() { return sources }
+
+  // All of the bindings come first, since one that came later would hide what a path had gone
+  // through.
+  for by, given in imports {
+    if given.binding is none { continue }
+    source = Source { by, body: none }
+    index.add(source.fact(imports), fact_count + sources.size)
+    sources.push(source)
+  }
 
   loop {
     decreases max_size - sources.size

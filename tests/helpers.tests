@@ -89,5 +89,7 @@ fn describe_clue(clue: Clue<Text, Text>) -> Text {
     :not_exported(scope, name) => ", {scope}.{name} is private"
     :broken_import(scope, name, source, source_name) =>
       ", {scope}.{name} needs {source}.{source_name}"
+    :no_source(scope, name, names, source_name) =>
+      ", {scope}.{name} needs {source_name} from the path {names.join(".")}"
   }
 }

@@ -86,6 +86,9 @@ fn Keys.of_clue(self, clue: Clue<Int, Int>) -> Clue<Int, Int> {
     :broken_import(scope, name, source, other) => {
       :broken_import(@scopes[scope], @names[name], @scopes[source], @names[other])
     }
+    :no_source(scope, name, path, other) => {
+      :no_source(@scopes[scope], @names[name], path.map(part => Int(@names[part])), @names[other])
+    }
   }
 }
 

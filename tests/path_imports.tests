@@ -41,3 +41,50 @@ test "a path may go through a cycle of re-exports by path" {
   expect path_meaning(graph, "main", "a.x")
     == ["6 in root, parent root", "9 in E, all of B, all of E"]
 }
+
+test "a path may start at a name that a later call imports" {
+  var builder = shapes()
+  builder.import_all_by_path("main", path("r"), :private)
+  builder.import_name_by_path("main", :values, "r", path("shapes"), "round", :private)
+  graph = builder.build()
+  expect meaning(graph, "main", "Circle") == "5 in R, all of R"
+  expect path_meaning(graph, "main", "r.Circle") == ["2 in S, round of S", "5 in R"]
+}
+
+test "an import by name doesn't hide its own path, even if it's said both ways" {
+  var builder = shapes()
+  declare_module(edit builder, "root", "time", 6, "T")
+  declare_module(edit builder, "T", "time", 7, "C")
+  builder.import_name_by_path("main", :values, "time", path("time"), "time", :private)
+  builder.import_name_by_path("main", :values, "time", path("time"), "time", :exported)
+  builder.import_all("user", "main", :private)
+  graph = builder.build()
+  expect meaning(graph, "main", "time") == "7 in T, time of T"
+  expect meaning(graph, "user", "time") == "7 in T, all of main, time of T"
+}
+
+test "imports that could be found only through one another bring in nothing, and still hide" {
+  var builder = shapes()
+  declare_module(edit builder, "root", "p", 6, "S")
+  declare_module(edit builder, "root", "q", 7, "S")
+  builder.import_name_by_path("main", :values, "p", path("q"), "round", :private)
+  builder.import_name_by_path("main", :values, "q", path("p"), "round", :private)
+  graph = builder.build()
+  expect meaning(graph, "main", "p") == "unbound, main.p needs round from the path q"
+
+  builder.own(6, "R")
+  expect builder.build() fails :owns_two_scopes("R", "S")
+}
+
+test "an import whose path ends at a scope leaves the clues that an import of that scope would" {
+  var builder = shapes()
+  builder.import_name_by_path("main", :values, "c", path("shapes"), "cache", :private)
+  builder.import_all("user", "main", :private)
+  broken = "main.c needs S.cache, S.cache is private"
+  expect meaning(builder.build(), "main", "c") == "unbound, {broken}"
+  expect meaning(builder.build(), "user", "c") == "unbound, main.c is private"
+
+  builder.import_name("main", :values, "c", "S", "cache", :exported)
+  expect meaning(builder.build(), "main", "c") == "unbound, {broken}"
+  expect meaning(builder.build(), "user", "c") == "unbound, {broken}"
+}

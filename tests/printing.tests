@@ -4,6 +4,8 @@ import scopegraph { BuildError, Clue }
 test "a clue and a failure say what's wrong in words" {
   broken: Clue<Text, Text> = :broken_import("app", "x", "lib", "y")
   expect "{broken}" == "app imports x from lib.y, which leads nowhere"
+  lost: Clue<Text, Text> = :no_source("app", "x", ["a", "b"], "y")
+  expect "{lost}" == "app imports x from a.b.y, whose path ends at no scope"
 
   errors: List<BuildError<Int>> = [
     :two_parents(1),
