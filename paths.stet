@@ -53,10 +53,20 @@ pub fn Graph.resolve_path(
   claim terminates
   claim never panics
 
+  @follow(scope, path, aside: none)
+}
+
+// `aside` is the number of the import whose path this is, or none for a reference.
+fn Graph.follow(
+  self,
+  scope: Scope,
+  path: NamePath<Space, Name>,
+  aside: Size?,
+) -> PathAnswer<Scope, Name, Decl> {
   var definitions = List<Definition<Scope, Name, Decl>>(), within = scope
   for done, part in path {
     reference = Reference { scope: within, namespace: part.namespace, name: part.name }
-    reason: Reason<Scope, Name, Decl> = match take @answer(reference, is_inside: done == 0) {
+    reason: Reason<Scope, Name, Decl> = match take @answer(reference, done == 0, aside) {
       :ambiguous(rivals) => :ambiguous(rivals)
       :unbound(clues) => :unbound(clues)
       :defined(found) => {

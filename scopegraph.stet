@@ -5,7 +5,7 @@
 
 pub module
 
-part building, paths, guarantees
+part building, paths, faults, guarantees
 
 must terminate
 
@@ -144,16 +144,17 @@ fn Graph.answer(
   self,
   reference: Reference<Scope, Space, Name>,
   is_inside: Bool,
+  aside: Size? = none,
 ) -> Answer<Scope, Name, Decl> {
   claim @is_right(reference, is_inside, result)
 
-  spec start = Lookup { place: @numbering.of_place(reference), is_inside }
+  spec start = Lookup { place: @numbering.of_place(reference), is_inside, aside }
   place = @numbering.find(reference) else {
     proof unmentioned_is_unbound(@index.facts, start)
     return :unbound([])
   }
 
-  search = Search.new(@index, Lookup { place, is_inside })
+  search = Search.new(@index, Lookup { place, is_inside, aside })
   hits = search.winners()
   proof winners_are_right(@index, start, search, hits)
   match hits {

@@ -144,6 +144,19 @@ pub fn Index.tidy(edit self) {
   for _, edit links in @bindings { tidy_links(edit links) }
 }
 
+// Returns each import by name that was given straight from a scope, as its place and its link.
+pub fn Index.direct_imports(self) -> List<(Place, Link)> {
+  var found = List<(Place, Link)>()
+  for at, links in @bindings {
+    for link in links {
+      if link.target is :import_name(_, _) and link.by is none { found.push((at, link)) }
+    }
+  }
+
+  found.sort_by(((at, link)) => (at.scope, at.namespace, at.name, link_key(link)))
+  found
+}
+
 fn wildcards_of(facts: [NumberedFact], scope_count: Size) -> List<List<Link>> {
   proved require every fact in facts { fact.scope() < scope_count }
   claim result.size == scope_count and has_just_wildcards(facts, result, facts.size)

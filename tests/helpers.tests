@@ -39,6 +39,10 @@ pub fn path_meaning(graph: Graph<Text, Space, Text, Int>, scope: Str, text: Str)
   }
 }
 
+pub fn faults(graph: Graph<Text, Space, Text, Int>) -> List<Text> {
+  graph.faulty_imports().map(faulty => "{faulty}")
+}
+
 // Declares an exported value that owns a scope.
 pub fn declare_module(
   edit builder: Builder<Text, Space, Text, Int>,

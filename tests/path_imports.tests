@@ -1,4 +1,4 @@
-import ./helpers { declare_module, meaning, path, path_meaning, shapes }
+import ./helpers { declare_module, faults, meaning, path, path_meaning, shapes }
 
 test "a wildcard's path finds the outer name, and not the one that it brings in" {
   var builder = shapes()
@@ -7,6 +7,7 @@ test "a wildcard's path finds the outer name, and not the one that it brings in"
   builder.import_all_by_path("main", path("time"), :private)
   builder.import_all_by_path("main", path("time"), :exported)
   expect meaning(builder.build(), "main", "time") == "7 in T, all of T"
+  expect faults(builder.build()) == []
 }
 
 test "inner doesn't hide outer for a first part, and the import goes on from each rival" {
@@ -24,6 +25,8 @@ test "inner doesn't hide outer for a first part, and the import goes on from eac
   expect meaning(graph, "main", "g") == "10 in U, all of U"
   expect path_meaning(graph, "main", "util.f") == ["8 in L, all of L", "11 in V"]
   expect path_meaning(graph, "main", "util.g") == ["8 in L, all of L", "part 2 is unbound"]
+  expect faults(graph)
+    == ["main imports util.*, but part 1 is ambiguous between 7 in root and 8 in L"]
 }
 
 test "a path may go through a cycle of re-exports by path" {
@@ -40,6 +43,7 @@ test "a path may go through a cycle of re-exports by path" {
   graph = builder.build()
   expect path_meaning(graph, "main", "a.x")
     == ["6 in root, parent root", "9 in E, all of B, all of E"]
+  expect faults(graph) == []
 }
 
 test "a path may start at a name that a later call imports" {
@@ -49,6 +53,7 @@ test "a path may start at a name that a later call imports" {
   graph = builder.build()
   expect meaning(graph, "main", "Circle") == "5 in R, all of R"
   expect path_meaning(graph, "main", "r.Circle") == ["2 in S, round of S", "5 in R"]
+  expect faults(graph) == []
 }
 
 test "an import by name doesn't hide its own path, even if it's said both ways" {
@@ -61,6 +66,7 @@ test "an import by name doesn't hide its own path, even if it's said both ways" 
   graph = builder.build()
   expect meaning(graph, "main", "time") == "7 in T, time of T"
   expect meaning(graph, "user", "time") == "7 in T, all of main, time of T"
+  expect faults(graph) == []
 }
 
 test "imports that could be found only through one another bring in nothing, and still hide" {
@@ -71,6 +77,12 @@ test "imports that could be found only through one another bring in nothing, and
   builder.import_name_by_path("main", :values, "q", path("p"), "round", :private)
   graph = builder.build()
   expect meaning(graph, "main", "p") == "unbound, main.p needs round from the path q"
+  expect faults(graph) == [
+    "main imports p from q.round, but part 1 is unbound"
+      + " (main imports q from p.round, whose path ends at no scope)",
+    "main imports q from p.round, but part 1 is unbound"
+      + " (main imports p from q.round, whose path ends at no scope)",
+  ]
 
   builder.own(6, "R")
   expect builder.build() fails :owns_two_scopes("R", "S")
