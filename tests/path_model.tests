@@ -1,0 +1,300 @@
+// Compares paths with the rules as README.md words them. The model builds a graph without paths for
+// each question that it asks, and model.tests checks what those graphs answer.
+
+import scopegraph {
+  Answer, Clue, Definition, Fault, FaultyImport, NamePath, Part, PathAnswer, Reason, Reference,
+  Step, Stop, Visibility,
+}
+import ./helpers { Space }
+import ./path_worlds { Call, Given, build, drawn_calls, drawn_paths, every_reference, scopes }
+
+type Said = Answer<Text, Text, Int>
+type Found = Definition<Text, Text, Int>
+
+// `imports` has each import by path once, and `sources` the scopes found so far for each.
+type Model { direct: List<Call>, imports: List<Given>, sources: List<Set<Text>> }
+
+fn as_exported(given: Given) -> Given {
+  match given {
+    :import_name(at, space, name, source, other, _) =>
+      :import_name(at, space, name, source, other, :exported)
+    :import_all_by_path(at, path, _) => :import_all_by_path(at, path, :exported)
+    :import_name_by_path(at, space, name, path, other, _) =>
+      :import_name_by_path(at, space, name, path, other, :exported)
+  }
+}
+
+// Each import that can be faulty, once. What's said both ways is exported.
+fn different_imports(calls: [Call]) -> List<Given> {
+  var different = List<Given>()
+  for call in calls {
+    :given(given) = call else continue
+    different.push_unique(
+      if calls.has(:given(as_exported(given))) { as_exported(given) } else { given }
+    )
+  }
+
+  different
+}
+
+fn scope_of(given: Given) -> Text {
+  match given {
+    :import_name(at, _, _, _, _, _)
+      | :import_all_by_path(at, _, _)
+      | :import_name_by_path(at, _, _, _, _, _) => at
+  }
+}
+
+fn path_of(given: Given) -> NamePath<Space, Text>? {
+  match given {
+    :import_all_by_path(_, path, _) | :import_name_by_path(_, _, _, path, _, _) => path
+    :import_name(_, _, _, _, _, _) => none
+  }
+}
+
+fn Model.new(calls: [Call]) -> Model {
+  direct = calls.filter(call => not (call is :given(given) and path_of(given) is not none))
+  imports = different_imports(calls).filter(given => path_of(given) is not none)
+  var model = Model { direct, imports, sources: List.filled(imports.size, Set<Text>()) }
+  loop {
+    sources = List.filled_by(imports.size, number => model.ends(number))
+    if sources == model.sources { return model }
+    model.sources = sources
+  }
+}
+
+// An import by name that has no source yet imports from an empty scope, which is named by its
+// number.
+fn Model.plain_calls(self, aside: Int?) -> List<Call> {
+  var calls = @direct
+  for number, given in @imports {
+    if aside == number { continue }
+    sources = @sources[number].keys()
+    if given is :import_all_by_path(at, _, shown) {
+      for source in sources { calls.push(:import_all(at, source, shown)) }
+    } else if given is :import_name_by_path(at, space, name, _, other, shown) {
+      if sources.is_empty() {
+        calls.push(:given(:import_name(at, space, name, "{number}", other, shown)))
+      }
+
+      for source in sources {
+        calls.push(:given(:import_name(at, space, name, source, other, shown)))
+      }
+    }
+  }
+
+  calls
+}
+
+fn Model.reword(self, clue: Clue<Text, Text>) -> Clue<Text, Text> {
+  :broken_import(scope, name, source, other) = clue else return clue
+  number = source.to_int() else return clue
+  path = path_of(@imports[number]) else panic("only imports by path are numbered")
+  :no_source(scope, name, path.map(part => part.name), other)
+}
+
+fn definitions(answer: Said) -> List<Found> {
+  match answer {
+    :defined(found) => [found]
+    :ambiguous(rivals) => rivals
+    :unbound(_) => []
+  }
+}
+
+fn binds(call: Call, at: Reference<Text, Space, Text>) -> Bool {
+  match call {
+    :declare(scope, namespace, name, _, _)
+        | :given(:import_name(scope, namespace, name, _, _, _)) => {
+      at == Reference { scope, namespace, name }
+    }
+    else => false
+  }
+}
+
+// What each enclosing scope offers by itself, out to the first that binds the name.
+fn offered_at_any_depth(calls: [Call], start: Reference<Text, Space, Text>) -> List<Found> {
+  unnested = build(calls.filter(call => call is not :nest(_, _)))
+  var offered = List<Found>(), at = start, way_out = List<Step<Text, Text>>()
+  loop {
+    for found in definitions(unnested.resolve(at)) {
+      if offered.any(inner => inner.declaration == found.declaration) { continue }
+      offered.push(Definition { ..found, route: way_out + found.route })
+    }
+
+    nesting = calls.first_where(call => call is :nest(inner, _) and inner == at.scope)
+    some(:nest(_, outer)) = nesting else break
+    if calls.any(call => binds(call, at)) { break }
+    at.scope = outer
+    way_out.push(:parent(outer))
+  }
+
+  offered.sorted_by(found => found.declaration)
+}
+
+fn Model.look_up(self, at: Reference<Text, Space, Text>, is_first: Bool, aside: Int?) -> Said {
+  calls = @plain_calls(aside)
+  if is_first and aside is not none and offered_at_any_depth(calls, at).size > 1 {
+    return :ambiguous(offered_at_any_depth(calls, at))
+  }
+
+  answer = if is_first { build(calls).resolve(at) } else { build(calls).resolve_export(at) }
+  :unbound(clues) = answer else return answer
+  :unbound(clues.map(clue => @reword(clue)))
+}
+
+fn Model.body(self, declaration: Int) -> Text? {
+  for call in @direct {
+    if call is :own(owner, scope) and owner == declaration { return scope }
+  }
+
+  none
+}
+
+fn part_in(scope: Text, part: Part<Space, Text>) -> Reference<Text, Space, Text> {
+  Reference { scope, namespace: part.namespace, name: part.name }
+}
+
+fn Model.ends(self, number: Int) -> Set<Text> {
+  var ends = Set.of([scope_of(@imports[number])])
+  for i, part in path_of(@imports[number]) else panic("it's an import by path") {
+    rivals =
+      ends.keys().flat_map(scope => definitions(@look_up(part_in(scope, part), i == 0, number)))
+    ends = Set.of(rivals.filter_map(rival => @body(rival.declaration)))
+  }
+
+  ends
+}
+
+fn Model.follow(
+  self,
+  start: Text,
+  path: [Part<Space, Text>],
+  aside: Int?,
+) -> PathAnswer<Text, Text, Int> {
+  var so_far = List<Found>(), scope = start
+  for i, part in path {
+    var reason: Reason<Text, Text, Int>? = none
+    match @look_up(part_in(scope, part), i == 0, aside) {
+      :ambiguous(rivals) => reason = :ambiguous(rivals)
+      :unbound(clues) => reason = :unbound(clues)
+      :defined(found) => {
+        so_far.push(found)
+        if @body(found.declaration) is some(body) {
+          scope = body
+        } else if i + 1 < path.size or aside is not none {
+          reason = :owns_no_scope(found.declaration)
+        }
+      }
+    }
+
+    if reason is some(why) {
+      return :stopped(Stop { definitions: so_far, part: i + 1, reason: why })
+    }
+  }
+
+  :defined(so_far)
+}
+
+fn Model.fault(self, given: Given) -> Fault<Text, Text, Int>? {
+  if path_of(given) is some(path)
+      and @follow(scope_of(given), path, @imports.find(given)) is :stopped(stop) {
+    return :bad_path(stop)
+  }
+
+  at: Reference<Text, Space, Text> = match given {
+    :import_all_by_path(_, _, _) => return none
+    :import_name(_, namespace, _, scope, name, _) => Reference { scope, namespace, name }
+    :import_name_by_path(_, namespace, _, _, name, _) => {
+      sources = @sources[@imports.find(given) else panic("it's an import by path")].keys()
+      expect sources.size == 1
+      Reference { scope: sources[0], namespace, name }
+    }
+  }
+
+  :unbound(clues) = @look_up(at, false, none) else return none
+  :no_such_export(at.scope, at.name, clues)
+}
+
+// The model's empty scopes sort as their numbers do, which can reorder the clues of one binding.
+fn sorted_clues(clues: [Clue<Text, Text>]) -> List<Clue<Text, Text>> {
+  clues.sorted_by(clue => "{clue}")
+}
+
+fn tidy_answer(answer: Said) -> Said {
+  if answer is :unbound(clues) { :unbound(sorted_clues(clues)) } else { answer }
+}
+
+fn tidy_stop(stop: Stop<Text, Text, Int>) -> Stop<Text, Text, Int> {
+  :unbound(clues) = stop.reason else return stop
+  Stop { ..stop, reason: :unbound(sorted_clues(clues)) }
+}
+
+fn tidy_path(answer: PathAnswer<Text, Text, Int>) -> PathAnswer<Text, Text, Int> {
+  if answer is :stopped(stop) { :stopped(tidy_stop(stop)) } else { answer }
+}
+
+fn tidy_fault(fault: Fault<Text, Text, Int>) -> Fault<Text, Text, Int> {
+  match fault {
+    :bad_path(stop) => :bad_path(tidy_stop(stop))
+    :no_such_export(source, name, clues) => :no_such_export(source, name, sorted_clues(clues))
+  }
+}
+
+test "references and their paths agree with the model" {
+  seed = each(0..400)
+  calls = drawn_calls(seed)
+  (graph, model) = (build(calls), Model.new(calls))
+  for at in every_reference() {
+    expect tidy_answer(graph.resolve(at)) == tidy_answer(model.look_up(at, true, none))
+    expect tidy_answer(graph.resolve_export(at)) == tidy_answer(model.look_up(at, false, none))
+  }
+
+  for path in drawn_paths(seed) {
+    for scope in scopes {
+      expect tidy_path(graph.resolve_path(scope, path))
+        == tidy_path(model.follow(scope, path, none))
+    }
+  }
+}
+
+test "the faulty imports agree with the model" {
+  calls = drawn_calls(each(0..1000))
+  (listed, model) = (build(calls).faulty_imports(), Model.new(calls))
+  expected = different_imports(calls).filter_map(call => {
+    FaultyImport<Text, Space, Text, Int> { call, fault: tidy_fault(try model.fault(call)) }
+  })
+
+  expect listed.size == expected.size
+  for faulty in expected {
+    expect listed.any(
+      other => other.call == faulty.call and tidy_fault(other.fault) == faulty.fault
+    )
+  }
+
+  expect listed.map(faulty => scope_of(faulty.call)).is_sorted()
+}
+
+test "an import that isn't faulty imports from just where its path leads as a reference" {
+  calls = drawn_calls(each(0..1000))
+  (listed, model) = (build(calls).faulty_imports(), Model.new(calls))
+  for number, given in model.imports {
+    if listed.any(faulty => faulty.call == given) { continue }
+    path = path_of(given) else panic("it's an import by path")
+
+    // Deleting a wildcard uncovers no name for other paths, so for one of those it can be done too.
+    var others = [model.plain_calls(number)].list()
+    if given is :import_all_by_path(_, _, _) {
+      others.push(
+        calls.filter(
+          call => not (call is :given(other) and as_exported(other) == as_exported(given))
+        )
+      )
+    }
+
+    for without in others {
+      :defined(found) = build(without).resolve_path(scope_of(given), path) else panic("it stopped")
+      expect model.sources[number].keys()
+        == [model.body(found[path.size - 1].declaration) else panic("it owns no scope")]
+    }
+  }
+}
