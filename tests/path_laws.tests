@@ -1,0 +1,86 @@
+// What a user relies on in a graph with paths, worded without the rules for following them.
+
+import random
+import ./path_worlds { Call, Finished, build, drawn_calls, drawn_paths, every_reference, scopes }
+
+// All that a graph says, with its routes and the order of its clues and faults.
+fn report(graph: Finished, seed: Int) -> List<Text> {
+  var lines = List<Text>()
+  for at in every_reference() { lines.push("{graph.resolve(at)} {graph.resolve_export(at)}") }
+  for path in drawn_paths(seed) {
+    for scope in scopes { lines.push("{graph.resolve_path(scope, path)}") }
+  }
+
+  for faulty in graph.faulty_imports() {
+    lines.push("{faulty}")
+    if faulty.fault is :bad_path(stop) { lines.push("{stop.definitions} {stop.reason}") }
+  }
+
+  lines
+}
+
+fn shuffled(take calls: List<Call>, seed: Int) -> List<Call> {
+  var rng = random.new(u64(seed)), mixed = calls
+  rng.shuffle(edit mixed)
+  mixed
+}
+
+test "order and repeats change no answer, and not the list" {
+  seed = each(0..500)
+  calls = drawn_calls(seed)
+  (graph, other) = (build(calls), build(shuffled(calls + calls[calls.size / 2..], seed)))
+  expect report(other, seed) == report(graph, seed)
+  expect other.faulty_imports() == graph.faulty_imports()
+}
+
+fn ignoring_case(a: Text, b: Text) -> Bool { a.lower_ascii() < b.lower_ascii() }
+
+test "a repeat that's spelled differently is still a repeat" {
+  seed = each(0..300)
+  calls = drawn_calls(seed)
+  mixed = build(shuffled(calls + drawn_calls(seed, is_shouted: true), seed), ignoring_case)
+  expect report(mixed, seed).map(line => line.lower_ascii())
+    == report(build(calls), seed).map(line => line.lower_ascii())
+}
+
+test "no import by path reaches a private declaration" {
+  calls = drawn_calls(each(0..500))
+  graph = build(calls)
+  for at in every_reference() {
+    :defined(found) = graph.resolve(at) else continue
+    if found.route.all(step => step is :parent(_)) { continue }
+    expect calls.any(call => {
+      call is :declare(scope, _, _, decl, :exported)
+        and scope == found.scope
+        and decl == found.declaration
+    })
+  }
+}
+
+test "a clue about a broken import names one that the list explains" {
+  calls = drawn_calls(each(0..500))
+  graph = build(calls)
+  for at in every_reference() {
+    :unbound(clues) = graph.resolve(at) else continue
+    for clue in clues {
+      :broken_import(scope, name, _, _) | :no_source(scope, name, _, _) = clue else continue
+      expect graph.faulty_imports().any(faulty => {
+        faulty.call is :import_name(from, _, bound, _, _, _)
+            | :import_name_by_path(from, _, bound, _, _, _)
+          and from == scope
+          and bound == name
+      })
+    }
+  }
+}
+
+// Mostly `<`, but with a few verdicts turned around.
+fn erratic(a: Text, b: Text, seed: Int) -> Bool {
+  a != b and (a < b) == ((Int(a[0]) * 31 + Int(b[0]) * 17 + seed) % 23 > 0)
+}
+
+test "orders that contradict themselves never make a path crash" {
+  seed = each(0..500)
+  graph = build(drawn_calls(seed), erratic(_, _, seed)) catch _ { return }
+  expect report(graph, seed).size >= every_reference().size
+}
