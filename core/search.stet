@@ -6,7 +6,7 @@ part moves, progress, laws, bounds
 must not panic
 
 import ./facts { Lookup, NumberedFact, Place }
-import ./index { Index, Link, Target, is_binding }
+import ./index { Index, Link, Shelf, Target, is_binding }
 import ./nesting { Parent, is_nested_in, nesting_goes_on }
 import ./rules {
   Meaning, NumberedStep, accounts_for, after_step, binds, can_take, declares, end_of,
@@ -203,6 +203,14 @@ pub fn Search.winners(self) -> List<Hit> {
   var winners = @hits.sorted_by(hit => hit.declaration)
   winners.dedup_by(hit => hit.declaration)
   winners
+}
+
+// Adds the lists of links that the search looked at. It would find more only if one of those grew.
+pub fn Search.list_shelves(self, index: Index, edit shelves: List<Shelf>) {
+  for lookup, _ in @reached {
+    is_bound = bindings_at(index, lookup) is not none
+    shelves.push(if is_bound { :bindings(lookup.place) } else { :wildcards(lookup.place.scope) })
+  }
 }
 
 pub type DeadEnd = not_exported(fact: Size) | broken_import(fact: Size) | no_source(fact: Size)

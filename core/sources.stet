@@ -5,7 +5,7 @@
 // in any order, and none that could be found only through one another.
 
 import ./facts { Lookup, NumberedFact, Place }
-import ./index { Index }
+import ./index { Index, Shelf }
 import ./owning { Body }
 import ./search { Search, max_size }
 
@@ -55,52 +55,92 @@ pub fn tidy_imports(edit imports: List<PathImport>) {
 
 // Returns the sources in the order that their facts were added, after the index's `fact_count`.
 pub fn add_sources(edit index: Index, fact_count: Size, imports: [PathImport]) -> List<Source> {
-  var sources = List<Source>(), known = Set<(Size, Size)>()
-  if imports.is_empty() { return sources }
+  if imports.is_empty() { return [] }
 
-  // All of the bindings come first, since one that came later would hide what a path had gone
-  // through.
+  // All of the bindings come first, since a later one would hide what a path had gone through.
+  var found = Found { fact_count, sources: [], scopes: Map() }
   for by, given in imports {
-    if given.binding is none { continue }
-    source = Source { by, body: none }
-    index.add(source.fact(imports), fact_count + sources.size)
-    sources.push(source)
+    if given.binding is not none { found.add(edit index, imports, Source { by, body: none }) }
   }
 
   loop {
-    decreases max_size - sources.size
+    decreases max_size - found.sources.size
 
-    count = sources.size
-    for by, given in imports {
-      for body in ends_of(index, given, by) {
-        if not known.add((by, body.scope)) { continue }
-        source = Source { by, body }
-        index.add(source.fact(imports), fact_count + sources.size)
-        sources.push(source)
-      }
-    }
-
-    if sources.size == count { break }
+    count = found.sources.size
+    found.follow_every_path(edit index, imports)
+    if found.sources.size == count { break }
   }
 
   index.tidy()
-  sources
+  take found.sources
 }
 
-// Returns the scopes that an import's path ends at, going on from every rival that owns one.
-fn ends_of(index: Index, given: PathImport, by: Size) -> List<Body> {
-  var scopes: List<Size> = [given.scope], bodies = List<Body>()
+type Found {
+  fact_count: Size,
+  sources: List<Source>,
+  scopes: Map<Size, Set<Size>>,  // Each import's sources, from the import that found one first.
+}
+
+fn Found.add(edit self, edit index: Index, imports: [PathImport], source: Source) {
+  index.add(source.fact(imports), @fact_count + @sources.size)
+  @sources.push(source)
+}
+
+// One pass. An import that has no source yet is tried again when another adds links where it
+// looked, so the first pass finds a chain in whatever order it comes. Only an ambiguous import
+// gains more after that, and later passes go in the order of the first, so that they too get down a
+// chain.
+//
+// If the others waited as well, a web of re-exports would take the square of its size in memory.
+fn Found.follow_every_path(edit self, edit index: Index, imports: [PathImport]) {
+  var queue = Deque.of(@scopes.keys()), is_queued = List.filled(imports.size, true)
+  for by in 0..imports.size {
+    if not @scopes.has(by) { queue.push_back(by) }
+  }
+
+  var waiting = Map<Shelf, Set<Size>>()
+  while queue.pop_front() is some(by) {
+    decreases (max_size - @sources.size, queue.size)
+
+    is_queued[by] = false
+    (bodies, shelves) = follow_path(index, imports[by], by)
+    if bodies.is_empty() {
+      for shelf in shelves { waiting.get_or_insert(shelf, Set()).add(by) }
+    }
+
+    for body in bodies {
+      if not @scopes.get_or_insert(by, Set()).add(body.scope) { continue }
+      @add(edit index, imports, Source { by, body })
+      for other in waiting.swap_remove(imports[by].shelf()) else continue {
+        if not replace(edit is_queued[other], true) { queue.push_back(other) }
+      }
+    }
+  }
+}
+
+fn PathImport.shelf(self) -> Shelf {
+  binding = @binding else return :wildcards(@scope)
+  :bindings(Place { scope: @scope, namespace: binding.namespace, name: binding.name })
+}
+
+// Returns the scopes that an import's path ends at, going on from every rival that owns one, and
+// the shelves that it looked at on the way.
+fn follow_path(index: Index, given: PathImport, by: Size) -> (List<Body>, List<Shelf>) {
+  var scopes: List<Size> = [given.scope], bodies = List<Body>(), shelves = List<Shelf>()
   for done, part in given.path {
     bodies.clear()
     for scope in scopes {
       place = Place { scope, namespace: part.namespace, name: part.name }
-      for hit in Search.new(index, Lookup { place, is_inside: done == 0, aside: by }).winners() {
+      search = Search.new(index, Lookup { place, is_inside: done == 0, aside: by })
+      for hit in search.winners() {
         if index.bodies.get(hit.declaration) is some(body) { bodies.push(body) }
       }
+
+      search.list_shelves(index, edit shelves)
     }
 
     scopes = Set.of(bodies.map(body => body.scope)).into_list()
   }
 
-  bodies
+  (bodies, shelves)
 }

@@ -1,6 +1,6 @@
 // Resolves over large and hostile graphs, checks the answers, and prints how long each took.
 
-import scopegraph { Builder, Orders, Reference, ascending }
+import scopegraph { Builder, NamePath, Orders, Part, Reference, ascending }
 
 type Numbers = Builder<Int, Int, Int, Int>
 
@@ -107,6 +107,74 @@ fn ordinary_program() -> Bool {
     and answers.count(answer => answer is :unbound(_)) == 200_000
 }
 
+fn path(names: [Int]) -> NamePath<Int, Int> { names.map(name => Part { namespace: 0, name }) }
+
+// The module's name, its declaration and its scope are all the one number.
+fn declare_module(edit builder: Numbers, scope: Int, number: Int) {
+  builder.declare(scope, 0, number, number, :exported)
+  builder.own(number, number)
+}
+
+const root = -1
+
+// 100 packages of 100 modules. Each module declares ten names, and imports ten others by their
+// paths.
+fn packages_by_path() -> Bool {
+  start = Clock.monotonic()
+  var builder = new_builder()
+  for package in 10_000..10_100 { declare_module(edit builder, root, package) }
+  for file in 0..10_000 {
+    declare_module(edit builder, 10_000 + file / 100, file)
+    builder.nest(file, root)
+    for item in 0..10 {
+      name = 100_000 + file * 10 + item
+      other = (file + 1 + item * 997) % 10_000
+      builder.declare(file, 0, name, name, :exported)
+      builder.import_all_by_path(file, path([10_000 + other / 100, other]), :private)
+    }
+  }
+
+  graph = builder.build()
+  graph.faulty_imports().is_empty()
+    and graph.resolve(at(0, 100_010)) is :defined(found)
+    and found.route == [:import_all(1)]
+    and Clock.monotonic() - start < 10s
+}
+
+// Each import's path is the name that the one before brings in, and both the calls and the order of
+// the names have the last first. With `has_rival`, the first path turns out to be ambiguous once
+// the chain has been followed, and its rival leads down a second chain.
+fn chain_of_paths(length: Int, has_rival: Bool) -> Bool {
+  start = Clock.monotonic()
+  var builder = new_builder()
+  (main, next) = (-2, -3)
+  builder.nest(main, root)
+  declare_module(edit builder, root, length)
+  for name in 0..length {
+    builder.import_name_by_path(main, 0, name, path([name + 1]), next, :private)
+    for body in [name, 2 * length + name] {
+      builder.declare(body + 1, 0, next, body, :exported)
+      builder.own(body, body)
+    }
+  }
+
+  if has_rival {
+    builder.import_all_by_path(main, path([0]), :private)
+    builder.declare(0, 0, length, 3 * length, :exported)
+    builder.own(3 * length, 3 * length)
+  }
+
+  graph = builder.build()
+  faulty = graph.faulty_imports().size
+  is_right = match graph.resolve(at(main, 0)) {
+    :defined(found) => not has_rival and found.declaration == 0 and faulty == 0
+    :ambiguous(rivals) => has_rival and rivals.size == 2 and faulty == length + 1
+    :unbound(_) => false
+  }
+
+  is_right and Clock.monotonic() - start < 10s
+}
+
 fn timed(title: Str, run: fn() -> Bool fails scopegraph.BuildError<Int>) -> Bool {
   start = Clock.monotonic()
   is_right = run()
@@ -124,6 +192,10 @@ fn main() -> u8 {
     timed("many rivals", many_rivals),
     timed("repeated calls", repeated_calls),
     timed("an ordinary program", ordinary_program),
+    timed("packages that import by path", packages_by_path),
+    timed("a chain of 1,000 paths", () => chain_of_paths(1000, has_rival: false)),
+    timed("a chain of 50,000 paths", () => chain_of_paths(50_000, has_rival: false)),
+    timed("the same chain, made ambiguous", () => chain_of_paths(50_000, has_rival: true)),
   ]
 
   if results.has(false) { 1 } else { 0 }
