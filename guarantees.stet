@@ -113,10 +113,7 @@ spec fn Graph.is_right(
 spec fn Graph.is_true(self, clue: Clue<Scope, Name>, namespace: Size) -> Bool {
   facts = @numbering.of_facts(@facts)
   match clue {
-    :not_exported(scope, name) => withholds(facts, Lookup {
-      place: @numbering.place_in(namespace, scope, name),
-      is_inside: false,
-    })
+    :not_exported(scope, name) => withholds(facts, @numbering.place_in(namespace, scope, name))
     :broken_import(scope, name, source, source_name) => {
       at = @numbering.place_in(namespace, scope, name)
       (from, other) = (@numbering.scopes.number(source), @numbering.names.number(source_name))

@@ -148,13 +148,13 @@ fn Graph.answer(
 ) -> Answer<Scope, Name, Decl> {
   claim @is_right(reference, is_inside, result)
 
-  spec start = Lookup { place: @numbering.of_place(reference), is_inside, aside }
+  spec start = Lookup { place: @numbering.of_place(reference), is_inside }
   place = @numbering.find(reference) else {
     proof unmentioned_is_unbound(@index.facts, start)
     return :unbound([])
   }
 
-  search = Search.new(@index, Lookup { place, is_inside, aside })
+  search = Search.new(@index, aside, Lookup { place, is_inside })
   hits = search.winners()
   proof winners_are_right(@index, start, search, hits)
   match hits {

@@ -59,7 +59,8 @@ proof fn search_is_bounded(index: Index, search: Search) {
 // The search never goes out to a scope that it has already been inside, since no nesting loops.
 proof fn parent_is_new(index: Index, search: Search, from: Size, parent: Parent) {
   require search.is_sound(index) and search.is_in_order(search.reached.size)
-  require search.is_last_scope(from) and open_parent(index, search.reached.key_at(from)) == parent
+  require search.is_last_scope(from)
+    and open_parent(index, search.aside, search.reached.key_at(from)) == parent
 
   claim not search.reached.has(enclosing(search.reached.key_at(from), parent))
 

@@ -3,9 +3,8 @@
 pub data Place { scope: Size, namespace: Size, name: Size }
 
 // A name that's being looked for. From inside its scope everything shows, and from an importer only
-// what's exported. `aside` is the import whose own path is being followed, if any: that import is
-// left out, and inner doesn't hide outer.
-pub data Lookup { place: Place, is_inside: Bool, aside: Size? = none }
+// what's exported.
+pub data Lookup { place: Place, is_inside: Bool }
 
 // `by` is none for what the user said, and otherwise the import by path that the fact came of.
 pub type NumberedFact =

@@ -88,6 +88,7 @@ proof fn recorded_route_is_real(index: Index, start: Lookup, search: Search, at:
     recorded_route_is_real(index, start, search, arrival.from)
     move_is_step(
       index,
+      search.aside,
       search.reached.key_at(arrival.from),
       arrival.fact,
       search.reached.key_at(at),
@@ -112,7 +113,7 @@ proof fn winner_accounts_for(
   }
 
   route_was_followed(index, start, search, other.route)
-  declaration_has_its_link(index, end_of(start, other.route), other.declaration)
+  declaration_has_its_link(index, search.aside, end_of(start, other.route), other.declaration)
   if search.depth >= parent_steps(other.route)
       and search.reached.position(end_of(start, other.route)) is some(at) {
     prove any hit in search.hits { hit.declaration == other.declaration and hit.at <= at }
@@ -142,7 +143,7 @@ proof fn route_was_followed(index: Index, start: Lookup, search: Search, route: 
   if route.last() is some(last) {
     before = route[..route.size - 1]
     route_was_followed(index, start, search, before)
-    step_is_move(index, end_of(start, before), last)
+    step_is_move(index, search.aside, end_of(start, before), last)
     if search.reached.position(end_of(start, before)) is some(from)
         and search.reached.position(end_of(start, route)) is some(to) {
       if last is :parent(_) {

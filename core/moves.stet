@@ -3,38 +3,34 @@
 
 part of search
 
-pub spec fn is_left_out(at: Lookup, link: Link) -> Bool {
-  at.aside is not none and link.by == at.aside
-}
+pub spec fn is_left_out(aside: Size?, link: Link) -> Bool { aside is not none and link.by == aside }
 
-pub spec fn is_bound(index: Index, at: Lookup) -> Bool {
-  index.bindings.has(at.place)
-    and any link in index.bindings[at.place] { not is_left_out(at, link) }
+pub spec fn is_bound(index: Index, aside: Size?, at: Place) -> Bool {
+  index.bindings.has(at) and any link in index.bindings[at] { not is_left_out(aside, link) }
 }
 
 // The links that aren't shadowed: a scope's bindings of the name, or else its wildcard imports.
-pub spec fn open_links(index: Index, at: Lookup) -> [Link] {
-  if is_bound(index, at) { return index.bindings[at.place] }
+pub spec fn open_links(index: Index, aside: Size?, at: Lookup) -> [Link] {
+  if is_bound(index, aside, at.place) { return index.bindings[at.place] }
   if at.place.scope < index.wildcards.size { index.wildcards[at.place.scope] } else { [] }
 }
 
 // The parent, unless a binding shadows it or the route has taken an import.
-pub spec fn open_parent(index: Index, at: Lookup) -> Parent? {
-  if not at.is_inside or is_bound(index, at) { return none }
+pub spec fn open_parent(index: Index, aside: Size?, at: Lookup) -> Parent? {
+  if not at.is_inside or is_bound(index, aside, at.place) { return none }
   if at.place.scope < index.parents.size { index.parents[at.place.scope] } else { none }
 }
 
-pub spec fn can_use(at: Lookup, link: Link) -> Bool {
-  (at.is_inside or link.is_exported) and not is_left_out(at, link)
+pub spec fn can_use(aside: Size?, at: Lookup, link: Link) -> Bool {
+  (at.is_inside or link.is_exported) and not is_left_out(aside, link)
 }
 
 // Where an import leads. It never leaves the namespace, and what it leads to is seen from outside.
 pub spec fn imported(at: Lookup, link: Link) -> Lookup? {
   match link.target {
     :declaration(_) | :nowhere => none
-    :import_all(scope) => Lookup { ..at, place: Place { ..at.place, scope }, is_inside: false }
+    :import_all(scope) => Lookup { place: Place { ..at.place, scope }, is_inside: false }
     :import_name(scope, name) => Lookup {
-      ..at,
       place: Place { ..at.place, scope, name },
       is_inside: false,
     }
@@ -42,53 +38,56 @@ pub spec fn imported(at: Lookup, link: Link) -> Lookup? {
 }
 
 pub spec fn enclosing(at: Lookup, parent: Parent) -> Lookup {
-  Lookup { ..at, place: Place { ..at.place, scope: parent.scope }, is_inside: true }
+  Lookup { place: Place { ..at.place, scope: parent.scope }, is_inside: true }
 }
 
-pub spec fn is_move(index: Index, from: Lookup, fact: Int, to: Lookup) -> Bool {
+pub spec fn is_move(index: Index, aside: Size?, from: Lookup, fact: Int, to: Lookup) -> Bool {
   if to.is_inside {
-    open_parent(index, from) is some(parent)
+    open_parent(index, aside, from) is some(parent)
       and parent.fact == fact
       and enclosing(from, parent) == to
   } else {
-    any link in open_links(index, from) {
-      can_use(from, link) and link.fact == fact and imported(from, link) == to
+    any link in open_links(index, aside, from) {
+      can_use(aside, from, link) and link.fact == fact and imported(from, link) == to
     }
   }
 }
 
 // The hit's fact is the very one that declares it there.
-pub spec fn is_hit(index: Index, at: Lookup, hit: Hit) -> Bool {
-  any link in open_links(index, at) {
-    can_use(at, link) and link.target == :declaration(hit.declaration) and link.fact == hit.fact
+pub spec fn is_hit(index: Index, aside: Size?, at: Lookup, hit: Hit) -> Bool {
+  any link in open_links(index, aside, at) {
+    can_use(aside, at, link)
+      and link.target == :declaration(hit.declaration)
+      and link.fact == hit.fact
   }
 }
 
-proof fn move_is_step(index: Index, from: Lookup, fact: Size, to: Lookup) {
+proof fn move_is_step(index: Index, aside: Size?, from: Lookup, fact: Size, to: Lookup) {
   spec step = step_of(index.facts, fact)
 
-  require is_move(index, from, fact, to)
+  require is_move(index, aside, from, fact, to)
 
   claim is_step_fact(index.facts, fact)
-  claim can_take(index.facts, from, step) and after_step(from, step) == to
+  claim can_take(in_force(index.facts, aside), from, step) and after_step(from, step) == to
 }
 
-proof fn step_is_move(index: Index, from: Lookup, step: NumberedStep) {
-  require can_take(index.facts, from, step)
+proof fn step_is_move(index: Index, aside: Size?, from: Lookup, step: NumberedStep) {
+  require can_take(in_force(index.facts, aside), from, step)
 
   claim if step is :parent(_) {
-    open_parent(index, from) is some(parent) and enclosing(from, parent) == after_step(from, step)
+    open_parent(index, aside, from) is some(parent)
+      and enclosing(from, parent) == after_step(from, step)
   } else {
-    any link in open_links(index, from) {
-      can_use(from, link) and imported(from, link) == after_step(from, step)
+    any link in open_links(index, aside, from) {
+      can_use(aside, from, link) and imported(from, link) == after_step(from, step)
     }
   }
 }
 
-proof fn declaration_has_its_link(index: Index, at: Lookup, declaration: Size) {
-  require declares(index.facts, at, declaration)
+proof fn declaration_has_its_link(index: Index, aside: Size?, at: Lookup, declaration: Size) {
+  require declares(in_force(index.facts, aside), at, declaration)
 
-  claim any link in open_links(index, at) {
-    can_use(at, link) and link.target == :declaration(declaration)
+  claim any link in open_links(index, aside, at) {
+    can_use(aside, at, link) and link.target == :declaration(declaration)
   }
 }

@@ -22,7 +22,7 @@ spec fn Search.has_arrived(self, index: Index, at: Int) -> Bool {
   0 < at < @reached.size
     and @reached.value_at(at) is some(arrival)
     and arrival.from < at
-    and is_move(index, @reached.key_at(arrival.from), arrival.fact, @reached.key_at(at))
+    and is_move(index, @aside, @reached.key_at(arrival.from), arrival.fact, @reached.key_at(at))
     and arrival.depth == @depth_at(arrival.from) + Int(@reached.key_at(at).is_inside)
 }
 
@@ -35,7 +35,7 @@ spec fn Search.is_sound(self, index: Index) -> Bool {
     and every hit in @hits {
       hit.at < @reached.size
         and @depth_at(hit.at) == @depth
-        and is_hit(index, @reached.key_at(hit.at), hit)
+        and is_hit(index, @aside, @reached.key_at(hit.at), hit)
     }
 }
 
@@ -73,7 +73,7 @@ spec fn Search.has_reached(self, lookup: Lookup, max_depth: Int) -> Bool {
 spec fn Search.has_followed_link(self, at: Int, link: Link) -> Bool {
   if not 0 <= at < @reached.size { return false }
   lookup = @reached.key_at(at)
-  if not can_use(lookup, link) or link.target is :nowhere { return true }
+  if not can_use(@aside, lookup, link) or link.target is :nowhere { return true }
   if link.target is :declaration(declaration) {
     return @depth_at(at) == @depth
       and any hit in @hits { hit.declaration == declaration and hit.at <= at }
@@ -88,14 +88,14 @@ spec fn Search.has_followed_link(self, at: Int, link: Link) -> Bool {
 // Every link of the first `count` lookups has been followed.
 spec fn Search.has_followed(self, index: Index, count: Int) -> Bool {
   count <= @reached.size and every at in 0..count {
-    every link in open_links(index, @reached.key_at(at)) { @has_followed_link(at, link) }
+    every link in open_links(index, @aside, @reached.key_at(at)) { @has_followed_link(at, link) }
   }
 }
 
 spec fn Search.has_left(self, index: Index, at: Int) -> Bool {
   if not 0 <= at < @reached.size { return false }
   lookup = @reached.key_at(at)
-  parent = open_parent(index, lookup) else return true
+  parent = open_parent(index, @aside, lookup) else return true
   @has_reached(enclosing(lookup, parent), @depth_at(at) + 1)
 }
 

@@ -10,20 +10,26 @@ pub spec type NumberedStep = parent(Size) | import_all(Size) | import_name(Size,
 // A definition in an answer.
 pub spec data Meaning { declaration: Size, scope: Size, route: List<NumberedStep> }
 
-// An import is left out while its own path is followed.
-pub spec fn counts_for(fact: NumberedFact, lookup: Lookup) -> Bool {
-  lookup.aside is none or fact.by() != lookup.aside
-}
+// The facts that the other rules are applied to. An import by path acts as an import of each scope
+// that it found, except that the one numbered `aside` is left out while its own path is followed.
+pub spec fn in_force(facts: [NumberedFact], aside: Size?) -> [NumberedFact] {
+  opaque
 
-// The user said this, or an import by path acts as if they had.
-pub spec fn says(facts: [NumberedFact], lookup: Lookup, direct: NumberedFact) -> Bool {
-  any fact in facts { fact.as_direct() == direct and counts_for(fact, lookup) }
-}
-
-pub spec fn binds(facts: [NumberedFact], lookup: Lookup) -> Bool {
-  any fact in facts {
-    fact.bound_place() == lookup.place and counts_for(fact, lookup)
+  claim every fact in facts {
+    if counts(fact, aside) { result.has(fact.as_direct()) }
   }
+
+  claim every direct in result {
+    any fact in facts { counts(fact, aside) and fact.as_direct() == direct }
+  }
+
+  facts.filter(fact => counts(fact, aside)).map(fact => fact.as_direct())
+}
+
+pub spec fn counts(fact: NumberedFact, aside: Size?) -> Bool { aside is none or fact.by() != aside }
+
+pub spec fn binds(facts: [NumberedFact], at: Place) -> Bool {
+  any fact in facts { fact.bound_place() == at }
 }
 
 // Some fact allows the step, and no binding hides it. What's private can be used only from inside.
@@ -31,15 +37,15 @@ pub spec fn can_take(facts: [NumberedFact], from: Lookup, step: NumberedStep) ->
   at = from.place
   match step {
     :parent(outer) =>
-      from.is_inside and facts.has(:nesting(at.scope, outer)) and not binds(facts, from)
+      from.is_inside and facts.has(:nesting(at.scope, outer)) and not binds(facts, at)
     :import_all(source) => {
-      (says(facts, from, :import_all(at.scope, source, true, none))
-          or (from.is_inside and says(facts, from, :import_all(at.scope, source, false, none))))
-        and not binds(facts, from)
+      (facts.has(:import_all(at.scope, source, true, none))
+          or (from.is_inside and facts.has(:import_all(at.scope, source, false, none))))
+        and not binds(facts, at)
     }
     :import_name(source, name) => {
-      says(facts, from, :import_name(at, source, name, true, none))
-        or (from.is_inside and says(facts, from, :import_name(at, source, name, false, none)))
+      facts.has(:import_name(at, source, name, true, none))
+        or (from.is_inside and facts.has(:import_name(at, source, name, false, none)))
     }
   }
 }
@@ -51,21 +57,18 @@ pub spec fn declares(facts: [NumberedFact], at: Lookup, declaration: Size) -> Bo
 
 // The scope has a declaration or an import of the name that it keeps private, and doesn't also
 // export.
-pub spec fn withholds(facts: [NumberedFact], at: Lookup) -> Bool {
+pub spec fn withholds(facts: [NumberedFact], at: Place) -> Bool {
   any fact in facts {
-    fact.bound_place() == at.place
-      and counts_for(fact, at)
-      and not says(facts, at, fact.as_direct().as_exported())
+    fact.bound_place() == at and not facts.has(fact.as_exported())
   }
 }
 
 // No step leaves the namespace, and what an import leads to is seen from outside.
 pub spec fn after_step(from: Lookup, step: NumberedStep) -> Lookup {
   match step {
-    :parent(scope) => Lookup { ..from, place: Place { ..from.place, scope }, is_inside: true }
-    :import_all(scope) => Lookup { ..from, place: Place { ..from.place, scope }, is_inside: false }
+    :parent(scope) => Lookup { place: Place { ..from.place, scope }, is_inside: true }
+    :import_all(scope) => Lookup { place: Place { ..from.place, scope }, is_inside: false }
     :import_name(scope, name) => Lookup {
-      ..from,
       place: Place { ..from.place, scope, name },
       is_inside: false,
     }
@@ -126,8 +129,19 @@ pub spec fn accounts_for(answer: [Meaning], other: Meaning) -> Bool {
       })
 }
 
-// For an import's path, where inner doesn't hide outer: the answer has this declaration, by a route
-// that goes less far out, or as far and is no longer.
+// Each definition is real, no real one is missed, and each declaration comes once, in order.
+pub spec fn is_right_answer(facts: [NumberedFact], start: Lookup, answer: [Meaning]) -> Bool {
+  opaque
+  (every given in answer { given.is_real(facts, start) })
+    and (every other: Meaning {
+      if other.is_real(facts, start) { accounts_for(answer, other) }
+    })
+    and every j in 0..answer.size {
+      every i in 0..j { answer[i].declaration < answer[j].declaration }
+    }
+}
+
+// The answer has this declaration, by a route that goes less far out, or as far and is no longer.
 pub spec fn includes(answer: [Meaning], other: Meaning) -> Bool {
   any given in answer {
     given.declaration == other.declaration
@@ -137,16 +151,25 @@ pub spec fn includes(answer: [Meaning], other: Meaning) -> Bool {
   }
 }
 
-// Each definition is real, no real one is missed, and each declaration comes once, in order.
-pub spec fn is_right_answer(facts: [NumberedFact], start: Lookup, answer: [Meaning]) -> Bool {
+// The right answer for a part of an import's path, where inner doesn't hide outer.
+pub spec fn has_every_rival(facts: [NumberedFact], start: Lookup, answer: [Meaning]) -> Bool {
   opaque
   (every given in answer { given.is_real(facts, start) })
     and (every other: Meaning {
-      if other.is_real(facts, start) {
-        if start.aside is none { accounts_for(answer, other) } else { includes(answer, other) }
-      }
+      if other.is_real(facts, start) { includes(answer, other) }
     })
     and every j in 0..answer.size {
       every i in 0..j { answer[i].declaration < answer[j].declaration }
     }
+}
+
+// The right answer for a reference, or for a part of the path of the import numbered `aside`.
+pub spec fn is_answer(
+  facts: [NumberedFact],
+  aside: Size?,
+  start: Lookup,
+  answer: [Meaning],
+) -> Bool {
+  if aside is none { return is_right_answer(in_force(facts, none), start, answer) }
+  has_every_rival(in_force(facts, aside), start, answer)
 }

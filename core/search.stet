@@ -9,7 +9,7 @@ import ./facts { Lookup, NumberedFact, Place }
 import ./index { Index, Link, Shelf, Target, is_binding }
 import ./nesting { Parent, is_nested_in, nesting_goes_on }
 import ./rules {
-  Meaning, NumberedStep, accounts_for, after_step, binds, can_take, declares, end_of,
+  Meaning, NumberedStep, accounts_for, after_step, binds, can_take, declares, end_of, in_force,
   is_right_answer, is_route, parent_steps, routes_keep_their_bounds,
 }
 
@@ -17,37 +17,38 @@ import ./rules {
 // otherwise warn that they may not end. bounds.stet has how far they really go.
 internal const max_size = 1 << 56
 
-fn is_aside(lookup: Lookup, link: Link) -> Bool {
-  lookup.aside is not none and link.by == lookup.aside
-}
+// Starting with room for this many saves most searches from growing their table.
+const usual_lookups = 24
+
+fn is_aside(aside: Size?, link: Link) -> Bool { aside is not none and link.by == aside }
 
 // Returns none if the scope doesn't bind the name. The import that's left out binds nothing.
-fn bindings_at(index: Index, lookup: Lookup) -> [Link]? {
-  links = try index.bindings.get(lookup.place)
-  if links.all(link => is_aside(lookup, link)) { none } else { links }
+fn bindings_at(index: Index, aside: Size?, place: Place) -> [Link]? {
+  links = try index.bindings.get(place)
+  if links.all(link => is_aside(aside, link)) { none } else { links }
 }
 
 // A scope that binds a name, by declaring it or importing it by name, hides what its wildcard
 // imports offer...
-fn links_at(index: Index, lookup: Lookup) -> [Link] {
-  proved require lookup.place.scope < index.parents.size
+fn links_at(index: Index, aside: Size?, place: Place) -> [Link] {
+  proved require place.scope < index.parents.size
 
-  bindings_at(index, lookup) else index.wildcards[lookup.place.scope]
+  bindings_at(index, aside, place) else index.wildcards[place.scope]
 }
 
 // ...and what its parent offers. An importer never sees that.
-fn way_out(index: Index, lookup: Lookup) -> Parent? {
+fn way_out(index: Index, aside: Size?, lookup: Lookup) -> Parent? {
   proved require lookup.place.scope < index.parents.size
 
-  if lookup.is_inside and bindings_at(index, lookup) is none {
+  if lookup.is_inside and bindings_at(index, aside, lookup.place) is none {
     index.parents[lookup.place.scope]
   } else {
     none
   }
 }
 
-fn sees(lookup: Lookup, link: Link) -> Bool {
-  (lookup.is_inside or link.is_exported) and not is_aside(lookup, link)
+fn sees(aside: Size?, lookup: Lookup, link: Link) -> Bool {
+  (lookup.is_inside or link.is_exported) and not is_aside(aside, link)
 }
 
 // The last step of the route to a lookup. `from` is the position of the lookup before it.
@@ -58,6 +59,9 @@ data Arrival { from: Size, fact: Size, depth: Size }
 pub data Hit { declaration: Size, at: Size, fact: Size }
 
 pub type Search {
+  // The import whose own path is being followed, if any. It's left out, and inner doesn't hide
+  // outer.
+  pub readonly aside: Size?,
   // In the order that they were reached, so this is the queue too. The start has no Arrival.
   reached: Map<Lookup, Arrival?>,
   hits: List<Hit>,  // Nearest first.
@@ -72,9 +76,9 @@ pub type Search {
 //
 // No lookup is made twice. That's right even for one that an inner scope made, since the search
 // already has whatever that lookup led to.
-pub fn Search.new(index: Index, start: Lookup) -> Search {
+pub fn Search.new(index: Index, aside: Size?, start: Lookup) -> Search {
   require start.place.scope < index.parents.size and start.place.name < index.name_count
-  claim result.is_finished(index, start)
+  claim result.is_finished(index, start) and result.aside == aside
   claim every lookup, _ in result.reached { lookup.place.namespace == start.place.namespace } by {
     search_stays_in_namespace(index, result)
   }
@@ -82,7 +86,8 @@ pub fn Search.new(index: Index, start: Lookup) -> Search {
   claim terminates
   claim result.reached.size <= lookup_count(index) by { search_is_bounded(index, result) }
 
-  var search = Search { reached: Map(), hits: [], depth: 0 }, first: Size = 0
+  var search = Search { aside, reached: Map(), hits: [], depth: 0 }, first: Size = 0
+  search.reached.reserve(usual_lookups)
   search.reached[start] = none
   loop {
     invariant search.is_sound(index) and search.start() == start
@@ -95,11 +100,11 @@ pub fn Search.new(index: Index, start: Lookup) -> Search {
     decreases max_size - search.depth
 
     search.follow_imports(index, first)
-    if not search.hits.is_empty() and start.aside is none { return search }
+    if not search.hits.is_empty() and aside is none { return search }
 
     proof lookup_is_within(index, search, first)
     lookup = search.reached.key_at(first)
-    parent = way_out(index, lookup) else return search
+    parent = way_out(index, aside, lookup) else return search
     first = search.go_out(first, parent, proof_only(index))
   }
 }
@@ -109,7 +114,7 @@ fn Search.go_out(edit self, from: Size, parent: Parent, index: ProofOnly<Index>)
   proved require @is_sound(index) and @is_last_scope(from) and @hits.is_empty()
   proved require @has_followed(index, @reached.size) and @has_gone_out(index, from)
   proved require @is_in_order(@reached.size)
-  proved require open_parent(index, @reached.key_at(from)) == parent
+  proved require open_parent(index, @aside, @reached.key_at(from)) == parent
   claim @is_sound(index) and @start() == (old self).start()
   claim @depth == old @depth + 1
   claim @is_last_scope(result) and @hits.is_empty()
@@ -117,7 +122,6 @@ fn Search.go_out(edit self, from: Size, parent: Parent, index: ProofOnly<Index>)
   claim @is_in_order(result)
 
   outer = Lookup {
-    ..@reached.key_at(from),
     place: Place { ..@reached.key_at(from).place, scope: parent.scope },
     is_inside: true,
   }
@@ -155,7 +159,7 @@ fn Search.follow_imports(edit self, index: Index, first: Size) {
 
     proof lookup_is_within(index, self, at)
     lookup = @reached.key_at(at)
-    links = links_at(index, lookup)
+    links = links_at(index, @aside, lookup.place)
     for i, link in links {
       invariant at < @reached.size and @reached.key_at(at) == lookup
       invariant @is_sound(index) and @is_last_scope(first) and @start() == (old self).start()
@@ -163,7 +167,7 @@ fn Search.follow_imports(edit self, index: Index, first: Size) {
       invariant @is_in_order(at)
       invariant every j in 0..i { @has_followed_link(at, links[j]) }
 
-      if sees(lookup, link) {
+      if sees(@aside, lookup, link) {
         spec earlier = self
         @follow(at, link, proof_only(index))
 
@@ -178,8 +182,8 @@ fn Search.follow_imports(edit self, index: Index, first: Size) {
 
 fn Search.follow(edit self, at: Size, link: Link, index: ProofOnly<Index>) {
   proved require @is_sound(index) and at < @reached.size and @depth_at(at) == @depth
-  proved require open_links(index, @reached.key_at(at)).has(link)
-    and can_use(@reached.key_at(at), link)
+  proved require open_links(index, @aside, @reached.key_at(at)).has(link)
+    and can_use(@aside, @reached.key_at(at), link)
   proved require @is_in_order(at)
   claim @is_sound(index) and @extends(old self) and @has_followed_link(at, link)
   claim @is_in_order(at)
@@ -192,7 +196,7 @@ fn Search.follow(edit self, at: Size, link: Link, index: ProofOnly<Index>) {
     :nowhere => return
   }
 
-  next = Lookup { ..lookup, place, is_inside: false }
+  next = Lookup { place, is_inside: false }
   _ = @reached.position_or_insert(next, Arrival { from: at, fact: link.fact, depth: @depth })
 }
 
@@ -208,7 +212,7 @@ pub fn Search.winners(self) -> List<Hit> {
 // Adds the lists of links that the search looked at. It would find more only if one of those grew.
 pub fn Search.list_shelves(self, index: Index, edit shelves: List<Shelf>) {
   for lookup, _ in @reached {
-    is_bound = bindings_at(index, lookup) is not none
+    is_bound = bindings_at(index, @aside, lookup.place) is not none
     shelves.push(if is_bound { :bindings(lookup.place) } else { :wildcards(lookup.place.scope) })
   }
 }
@@ -249,12 +253,12 @@ pub fn Search.dead_ends(self, index: Index) -> List<DeadEnd> {
     if lookup.is_inside { seen_from_inside.add(lookup.place) }
 
     for link in links {
-      if is_aside(lookup, link) or (link.target is :nowhere and has_source(links, link)) {
+      if is_aside(@aside, link) or (link.target is :nowhere and has_source(links, link)) {
         continue
       }
 
-      if not sees(lookup, link) {
-        if hidden.has(lookup.place) or has_seen_twin(lookup, links, link) { continue }
+      if not sees(@aside, lookup, link) {
+        if hidden.has(lookup.place) or @sees_twin(lookup, links, link) { continue }
         hidden.add(lookup.place)
         dead_ends.push(:not_exported(link.fact))
       } else if link.target is :nowhere {
@@ -274,9 +278,9 @@ fn has_source(links: [Link], link: Link) -> Bool {
 }
 
 // What's imported both ways is exported, even if one of the two came by a path.
-fn has_seen_twin(lookup: Lookup, links: [Link], link: Link) -> Bool {
+fn Search.sees_twin(self, lookup: Lookup, links: [Link], link: Link) -> Bool {
   link.target is not :nowhere
-    and links.any(other => other.target == link.target and sees(lookup, other))
+    and links.any(other => other.target == link.target and sees(@aside, lookup, other))
 }
 
 // Returns the facts that lead from the start to the scope of a hit.

@@ -131,7 +131,7 @@ fn follow_path(index: Index, given: PathImport, by: Size) -> (List<Body>, List<S
     bodies.clear()
     for scope in scopes {
       place = Place { scope, namespace: part.namespace, name: part.name }
-      search = Search.new(index, Lookup { place, is_inside: done == 0, aside: by })
+      search = Search.new(index, by, Lookup { place, is_inside: done == 0 })
       for hit in search.winners() {
         if index.bodies.get(hit.declaration) is some(body) { bodies.push(body) }
       }
