@@ -1,10 +1,17 @@
 // Binds the names of a small program, as a compiler would. `geometry` and `units` re-export each
-// other, and `app` imports `geometry` and `legacy`.
+// other, and `app` imports `geometry` and `legacy`. `draw` gives its imports by path, with
+// mistakes.
 
-import scopegraph { Answer, Builder, Definition, Orders, Reference, ascending }
+import scopegraph {
+  Answer, Builder, Definition, NamePath, Orders, Part, PathAnswer, Reference, ascending,
+}
 
 type Kind = types | values
 data Decl { file: Text, line: Int }
+
+Decl is Shown {
+  fn text(self) -> Text { "{@file}:{@line}" }
+}
 
 fn kind_before(a: Kind, b: Kind) -> Bool { a.name < b.name }
 fn decl_before(a: Decl, b: Decl) -> Bool { (a.file[..], a.line) < (b.file[..], b.line) }
@@ -33,6 +40,19 @@ fn main() {
   builder.nest("main", "app")
   builder.declare("main", :values, "Point", Decl { file: "app", line: 4 }, :private)
 
+  // `root` declares the package `lib`, which declares the module `shapes`.
+  (lib, shapes) = (Decl { file: "root", line: 1 }, Decl { file: "lib", line: 1 })
+  builder.declare("root", :types, "lib", lib, :exported)
+  builder.own(lib, "lib")
+  builder.declare("lib", :types, "shapes", shapes, :exported)
+  builder.own(shapes, "geometry")
+
+  builder.nest("draw", "root")
+  builder.import_all_by_path("draw", path("s"), :private)
+  builder.import_name_by_path("draw", :types, "s", path("lib"), "shapes", :private)
+  builder.import_all_by_path("draw", path("lib.shpes"), :private)
+  builder.import_name_by_path("draw", :values, "tiny", path("s"), "epsilon", :private)
+
   graph = builder.build()
   uses: List<(Kind, Text)> = [
     (:values, "Point"),
@@ -46,17 +66,38 @@ fn main() {
     answer = graph.resolve(Reference { scope: "main", namespace, name })
     Console.print("{name} in {namespace.name}: {describe(answer)}")
   }
+
+  for text in ["Point", "lib.shapes.Meters", "s.Point.x"] {
+    Console.print("{text} in draw:{describe_path(graph.resolve_path("draw", path(text)))}")
+  }
+
+  for faulty in graph.faulty_imports() { Console.print("faulty: {faulty}") }
+}
+
+// In this language, modules share the namespace of types.
+fn path(text: Str) -> NamePath<Kind, Text> {
+  text.split('.').map(name => Part<Kind, Text> { namespace: :types, name })
+}
+
+fn describe_path(answer: PathAnswer<Text, Text, Decl>) -> Text {
+  match answer {
+    :defined(definitions) => describe_each(definitions)
+    :stopped(stop) => describe_each(stop.definitions) + "\n  {stop}"
+  }
+}
+
+fn describe_each(definitions: [Definition<Text, Text, Decl>]) -> Text {
+  definitions.map(one => "\n  {describe_definition(one)}").join("")
 }
 
 fn describe(answer: Answer<Text, Text, Decl>) -> Text {
   match answer {
     :defined(definition) => describe_definition(definition)
-    :ambiguous(rivals) => "ambiguous" + rivals.map(one => "\n  {describe_definition(one)}").join("")
+    :ambiguous(rivals) => "ambiguous" + describe_each(rivals)
     :unbound(clues) => "unbound" + clues.map(clue => "\n  {clue}").join("")
   }
 }
 
 fn describe_definition(definition: Definition<Text, Text, Decl>) -> Text {
-  place = "{definition.declaration.file}:{definition.declaration.line}"
-  place + definition.route.map(step => ", {step}").join("")
+  "{definition.declaration}" + definition.route.map(step => ", {step}").join("")
 }

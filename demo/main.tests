@@ -13,6 +13,18 @@ test "the demo shows each kind of answer" {
       units:2, out to app, through geometry.*, through units.*
     epsilon in values: unbound
       units has epsilon, but doesn't export it
+    Point in draw:
+      geometry:1, through geometry.*
+    lib.shapes.Meters in draw:
+      root:1, out to root
+      lib:1
+      units:1, through units.*
+    s.Point.x in draw:
+      lib:1, through lib.shapes
+      geometry:1
+      part 2 is geometry:1, which owns no scope
+    faulty: draw imports lib.shpes.*, but part 2 is unbound
+    faulty: draw imports tiny from s.epsilon, but geometry exports no epsilon (units has epsilon, but doesn't export it)
 
     """
 }
