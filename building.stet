@@ -169,7 +169,10 @@ pub fn Builder.import_name_by_path(
 pub fn Builder.build(take self) -> Graph<Scope, Space, Name, Decl> fails BuildError<Scope> {
   claim terminates
   claim never panics
-  claim if succeeds { identical(result.facts, @facts) }
+  claim if succeeds {
+    identical(result.facts, @facts) and identical(result.path_calls, @path_calls)
+  }
+
   claim if succeeds and @orders.are_consistent() { result.numbering.follows(@orders) }
   claim if @orders.are_consistent() and fails error { @has_fault(@rank(), error) }
 
@@ -178,10 +181,7 @@ pub fn Builder.build(take self) -> Graph<Scope, Space, Name, Decl> fails BuildEr
     fail :order_not_strict
   }
 
-  var imports = List<PathImport>()
-  for call, given in @path_calls {
-    imports.push(numbering.path_import(given, call) catch NotStrict(_) { fail :order_not_strict })
-  }
+  imports = numbering.imports(@path_calls) catch NotStrict(_) { fail :order_not_strict }
 
   // Naming this makes the proofs below quick.
   prove numbered == numbering.of_facts(@facts)
@@ -195,14 +195,16 @@ pub fn Builder.build(take self) -> Graph<Scope, Space, Name, Decl> fails BuildEr
     }
   }
 
-  tidy_imports(edit imports)
   sources = add_sources(edit index, numbered.size, imports)
   Graph { facts: take @facts, path_calls: take @path_calls, numbering, imports, sources, index }
 }
 
 fn Builder.rank(self) -> Numbering<Scope, Space, Name, Decl> {
   claim if @orders.are_consistent() {
-    succeeds and result.follows(@orders) and every fact in @facts { result.knows(fact) }
+    succeeds
+      and result.follows(@orders)
+      and (every fact in @facts { result.knows(fact) })
+      and every call in @path_calls { result.knows_call(call) }
   }
 
   var scopes = List<Scope>(), namespaces = List<Space>(), names = List<Name>()
@@ -241,7 +243,12 @@ fn Builder.rank(self) -> Numbering<Scope, Space, Name, Decl> {
     }
   }
 
-  for call in @path_calls {
+  for done, call in @path_calls {
+    invariant every fact in @facts { is_listed(fact, scopes, namespaces, names, declarations) }
+    invariant every earlier in @path_calls[..done] {
+      is_call_listed(earlier, scopes, namespaces, names)
+    }
+
     scopes.push(call.scope)
     if call.binding is some(binding) {
       namespaces.push(binding.namespace)
@@ -249,10 +256,8 @@ fn Builder.rank(self) -> Numbering<Scope, Space, Name, Decl> {
       names.push(binding.source_name)
     }
 
-    for part in call.path {
-      namespaces.push(part.namespace)
-      names.push(part.name)
-    }
+    namespaces.append(call.path.map(part => part.namespace))
+    names.append(call.path.map(part => part.name))
   }
 
   Numbering {
@@ -313,7 +318,31 @@ fn Numbering.number(self, fact: Fact<Scope, Space, Name, Decl>) -> NumberedFact 
   }
 }
 
+// Returns each import by path once, in an order that doesn't depend on that of the calls.
+fn Numbering.imports(self, calls: [PathCall<Scope, Space, Name>]) -> List<PathImport> {
+  claim succeeds == every call in calls { @knows_call(call) }
+  claim if succeeds { @has_just_calls(result, calls) }
+
+  var imports = List<PathImport>()
+  for number, call in calls {
+    invariant imports.size == number and every i in 0..number {
+      @knows_call(calls[i]) and imports[i].call == i and @comes_from(imports[i], calls)
+    }
+
+    imports.push(@path_import(call, number))
+  }
+
+  tidy_imports(imports)
+}
+
 fn Numbering.path_import(self, given: PathCall<Scope, Space, Name>, call: Size) -> PathImport {
+  claim succeeds == @knows_call(given)
+  claim if succeeds {
+    @is_call(result, given)
+      and result.call == call
+      and result.is_exported == (given.visibility == :exported)
+  }
+
   PathImport {
     scope: @scopes.rank(given.scope),
     binding: given.binding.map(binding => NumberedBinding {

@@ -63,27 +63,98 @@ Fault<Scope: Shown, Name: Shown, Decl: Shown> is Shown {
 pub fn Graph.faulty_imports(self) -> List<FaultyImport<Scope, Space, Name, Decl>> {
   claim terminates
   claim never panics
-
-  var faulty = List<(Size, FaultyImport<Scope, Space, Name, Decl>)>()
-  for (place, link) in @index.direct_imports() {
-    :import_name(at, source, source_name, visibility) =
-      @facts[link.fact] else panic("a direct import comes from a call")
-    fault = @export_fault(source, at.namespace, source_name) else continue
-    call: Import<Scope, Space, Name> =
-      :import_name(at.scope, at.namespace, at.name, source, source_name, visibility)
-    faulty.push((place.scope, FaultyImport { call, fault }))
+  claim every faulty in result { @is_true_report(faulty) }
+  claim every by in 0..@imports.size {
+    @is_path_verdict(by, none) or any faulty in result { @reports_path(faulty, by) }
   }
 
+  claim every at, links in @index.bindings {
+    every link in links {
+      if is_direct_import(link) {
+        @is_direct_verdict(at, link, none)
+          or any faulty in result { @reports_direct(faulty, at, link) }
+      }
+    }
+  }
+
+  var listed = @faulty_direct_imports() + @faulty_path_imports()
+  listed.sort_by(entry => entry.scope)
+  listed.map(entry => entry.faulty)
+}
+
+// `scope` is the number of the importing scope.
+data Entry<Scope, Space, Name, Decl> { scope: Size, faulty: FaultyImport<Scope, Space, Name, Decl> }
+
+fn Graph.faulty_direct_imports(self) -> List<Entry<Scope, Space, Name, Decl>> {
+  claim every entry in result { @is_true_report(entry.faulty) }
+  claim every at, links in @index.bindings {
+    every link in links {
+      if is_direct_import(link) {
+        @is_direct_verdict(at, link, none)
+          or any entry in result { @reports_direct(entry.faulty, at, link) }
+      }
+    }
+  }
+
+  var listed = List<Entry<Scope, Space, Name, Decl>>()
+  imports = @index.direct_imports()
+  for done, (at, link) in imports {
+    invariant every entry in listed { @is_true_report(entry.faulty) }
+    invariant every (place, earlier) in imports[..done] {
+      @is_direct_verdict(place, earlier, none)
+        or any entry in listed { @reports_direct(entry.faulty, place, earlier) }
+    }
+
+    faulty = @direct_fault(at, link) else continue
+    listed.push(Entry { scope: at.scope, faulty })
+  }
+
+  listed
+}
+
+fn Graph.direct_fault(self, place: Place, link: Link) -> FaultyImport<Scope, Space, Name, Decl>? {
+  proved require is_direct_import(link) and is_binding(@index.facts, place, link)
+  claim match result {
+    some(faulty) => @reports_direct(faulty, place, link)
+    none => @is_direct_verdict(place, link, none)
+  }
+
+  :import_name(at, source, source_name, visibility) =
+    @facts[link.fact] else panic("a direct import comes from a call")
+  fault = try @export_fault(source, at.namespace, source_name)
+  FaultyImport {
+    call: :import_name(at.scope, at.namespace, at.name, source, source_name, visibility),
+    fault,
+  }
+}
+
+fn Graph.faulty_path_imports(self) -> List<Entry<Scope, Space, Name, Decl>> {
+  claim every entry in result { @is_true_report(entry.faulty) }
+  claim every by in 0..@imports.size {
+    @is_path_verdict(by, none) or any entry in result { @reports_path(entry.faulty, by) }
+  }
+
+  var listed = List<Entry<Scope, Space, Name, Decl>>()
   for by, given in @imports {
+    invariant every entry in listed { @is_true_report(entry.faulty) }
+    invariant every earlier in 0..by {
+      @is_path_verdict(earlier, none)
+        or any entry in listed { @reports_path(entry.faulty, earlier) }
+    }
+
     fault = @path_fault(by) else continue
-    faulty.push((given.scope, FaultyImport { call: @path_calls[given.call].as_import(), fault }))
+    faulty = FaultyImport { call: @path_calls[given.call].as_import(), fault }
+    prove @reports_path(faulty, by)
+    listed.push(Entry { scope: given.scope, faulty })
   }
 
-  faulty.sort_by(pair => pair.0)
-  faulty.map(pair => pair.1)
+  listed
 }
 
 fn Graph.path_fault(self, by: Size) -> Fault<Scope, Name, Decl>? {
+  proved require by < @imports.size
+  claim @is_path_verdict(by, result)
+
   call = @path_calls[@imports[by].call]
   definitions = match take @follow(call.scope, call.path, aside: by) {
     :stopped(stop) => return :bad_path(stop)
@@ -94,6 +165,19 @@ fn Graph.path_fault(self, by: Size) -> Fault<Scope, Name, Decl>? {
   source = @body_of(last)
     else return :bad_path(Stop { definitions, part: call.path.size, reason: :owns_no_scope(last) })
 
+  spec number = @numbering.scopes.number(source)
+  proof faultless_path_has_one_end(
+    @index.facts,
+    @imports[by],
+    by,
+    @numbering.of_definitions(definitions),
+    number,
+  )
+  prove every scope: Size { imports_from(@sources, by, scope) == (scope == number) } by {
+    sources_are_ends(@numbering.of_facts(@facts), @imports, @sources, by, scope)
+  }
+
+  prove @is_only_source(by, number)
   binding = try call.binding
   @export_fault(source, binding.namespace, binding.source_name)
 }
@@ -104,6 +188,11 @@ fn Graph.export_fault(
   namespace: Space,
   name: Name,
 ) -> Fault<Scope, Name, Decl>? {
+  claim @is_export_verdict(
+    @numbering.of_place(Reference { scope: source, namespace, name }),
+    result,
+  )
+
   :unbound(clues) = @resolve_export(Reference { scope: source, namespace, name }) else return none
   :no_such_export(source, name, clues)
 }

@@ -94,24 +94,31 @@ spec fn Graph.is_right(
   is_inside: Bool,
   answer: Answer<Scope, Name, Decl>,
 ) -> Bool {
-  facts = @numbering.of_facts(@facts)
-  start = Lookup { place: @numbering.of_place(reference), is_inside }
+  @answers(Lookup { place: @numbering.of_place(reference), is_inside }, none, answer)
+}
+
+// The same for any lookup, which may be for the path of the import numbered `aside`.
+spec fn Graph.answers(
+  self,
+  start: Lookup,
+  aside: Size?,
+  answer: Answer<Scope, Name, Decl>,
+) -> Bool {
   match answer {
     :unbound(clues) => {
-      is_right_answer(facts, start, [])
-        and every clue in clues { @is_true(clue, start.place.namespace) }
+      is_answer(@index.facts, aside, start, [])
+        and every clue in clues { @is_true(clue, aside, start.place.namespace) }
     }
-    :defined(found) => is_right_answer(facts, start, [@numbering.of_definition(found)])
+    :defined(found) => is_answer(@index.facts, aside, start, [@numbering.of_definition(found)])
     :ambiguous(rivals) => {
-      rivals.size >= 2
-        and is_right_answer(facts, start, rivals.map(rival => @numbering.of_definition(rival)))
+      rivals.size >= 2 and is_answer(@index.facts, aside, start, @numbering.of_definitions(rivals))
     }
   }
 }
 
 // The builder's calls have the binding that the clue names. It doesn't say that a route gets there.
-spec fn Graph.is_true(self, clue: Clue<Scope, Name>, namespace: Size) -> Bool {
-  facts = @numbering.of_facts(@facts)
+spec fn Graph.is_true(self, clue: Clue<Scope, Name>, aside: Size?, namespace: Size) -> Bool {
+  facts = in_force(@index.facts, aside)
   match clue {
     :not_exported(scope, name) => withholds(facts, @numbering.place_in(namespace, scope, name))
     :broken_import(scope, name, source, source_name) => {
@@ -120,7 +127,13 @@ spec fn Graph.is_true(self, clue: Clue<Scope, Name>, namespace: Size) -> Bool {
       facts.has(:import_name(at, from, other, true, none))
         or facts.has(:import_name(at, from, other, false, none))
     }
-    :no_source(_, _, _, _) => true
+    :no_source(scope, name, path, source_name) => any by, given in @imports {
+      given.binding is some(binding)
+        and given.place(binding) == @numbering.place_in(namespace, scope, name)
+        and binding.source_name == @numbering.names.number(source_name)
+        and given.path.map(part => part.name) == path.map(part => @numbering.names.number(part))
+        and every source in @sources { source.by != by or source.body is none }
+    }
   }
 }
 

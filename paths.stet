@@ -52,6 +52,7 @@ pub fn Graph.resolve_path(
 ) -> PathAnswer<Scope, Name, Decl> {
   claim terminates
   claim never panics
+  claim @is_right_path(@numbering.scopes.number(scope), @numbering.of_path(path), none, result)
 
   @follow(scope, path, aside: none)
 }
@@ -63,8 +64,30 @@ fn Graph.follow(
   path: NamePath<Space, Name>,
   aside: Size?,
 ) -> PathAnswer<Scope, Name, Decl> {
+  spec start = @numbering.scopes.number(scope)
+  spec parts = @numbering.of_path(path)
+
+  claim @is_right_path(start, parts, aside, result)
+
   var definitions = List<Definition<Scope, Name, Decl>>(), within = scope
   for done, part in path {
+    invariant definitions.size == done
+    invariant defines_parts(
+      @index.facts,
+      aside,
+      start,
+      parts,
+      @numbering.of_definitions(definitions),
+    )
+    invariant done == path.size
+      or is_scope_of_part(
+        @index.facts,
+        start,
+        @numbering.of_definitions(definitions),
+        done,
+        @numbering.scopes.number(within),
+      )
+
     reference = Reference { scope: within, namespace: part.namespace, name: part.name }
     reason: Reason<Scope, Name, Decl> = match take @answer(reference, done == 0, aside) {
       :ambiguous(rivals) => :ambiguous(rivals)
@@ -89,22 +112,40 @@ fn Graph.follow(
 
 // Returns the scope that a declaration owns.
 fn Graph.body_of(self, declaration: Decl) -> Scope? {
+  spec number = @numbering.declarations.number(declaration)
+
+  claim match result {
+    some(scope) => @index.facts.has(:owning(number, @numbering.scopes.number(scope)))
+    none => every scope: Size { not @index.facts.has(:owning(number, scope)) }
+  }
+
   @scope_of(try @index.bodies.get(try @numbering.declarations.find(declaration)))
 }
 
 fn Graph.scope_of(self, body: Body) -> Scope {
+  proved require @index.facts.get(body.fact) is some(:owning(_, owned)) and owned == body.scope
+  claim @numbering.scopes.number(result) == body.scope
+
   :owning(_, scope) = @facts[body.fact] else panic("a body comes from a call of `own`")
   scope
 }
 
 // An import by path shows as an import of the scope that it found.
 fn Graph.path_step(self, source: Source) -> Step<Scope, Name> {
+  proved require @sources.has(source) and source.body is not none
+  claim @numbering.of_step(result) == step_of([fact_of(@imports, source)], 0)
+
   scope = @scope_of(source.body else panic("a step arrives at a scope"))
   binding = @path_calls[@imports[source.by].call].binding else return :import_all(scope)
   :import_name(scope, binding.source_name)
 }
 
-fn Graph.path_clue(self, dead_end: DeadEnd, source: Source) -> Clue<Scope, Name> {
+fn Graph.path_clue(self, dead_end: DeadEnd, aside: ProofOnly<Size?>) -> Clue<Scope, Name> {
+  proved require is_dead_end(@index.facts, aside, dead_end) and dead_end.fact() >= @facts.size
+  proved require dead_end.place(@index.facts) is not none
+  claim dead_end.place(@index.facts) is some(at) and @is_true(result, aside, at.namespace)
+
+  source = @sources[dead_end.fact() - @facts.size]
   call = @path_calls[@imports[source.by].call]
   binding = call.binding else panic("a dead end is at a binding")
   if dead_end is :not_exported(_) { return :not_exported(call.scope, binding.name) }

@@ -2,7 +2,10 @@
 // value is known only by an id, and an order may sort ids in any way, or be no order at all.
 
 import ./core/ranking { is_consistent }
-import ./scopegraph { Answer, BuildError, Builder, Graph, Orders, Reference, ascending }
+import ./scopegraph {
+  Answer, BuildError, Builder, FaultyImport, Graph, NamePath, Orders, PathAnswer, Reference,
+  ascending,
+}
 
 pub type Order = by_key(Map<Int, Int>) | by_verdict(List<(Int, Int)>)
 
@@ -52,4 +55,16 @@ pub fn resolve(
   at: Reference<Int, Int, Int>,
 ) -> List<Answer<Int, Int, Int>> {
   [graph.resolve(at), graph.resolve_export(at)] + graph.resolve_all([at])
+}
+
+pub fn resolve_path(
+  graph: Graph<Int, Int, Int, Int>,
+  scope: Int,
+  path: NamePath<Int, Int>,
+) -> PathAnswer<Int, Int, Int> {
+  graph.resolve_path(scope, path)
+}
+
+pub fn faulty_imports(graph: Graph<Int, Int, Int, Int>) -> List<FaultyImport<Int, Int, Int, Int>> {
+  graph.faulty_imports()
 }

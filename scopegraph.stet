@@ -5,20 +5,27 @@
 
 pub module
 
-part building, paths, faults, guarantees
+part building, paths, faults, guarantees, path_guarantees
 
 must terminate
 
 import ./core/facts { Lookup, NumberedFact, Place }
-import ./core/index { Index }
+import ./core/imports {
+  NumberedBinding, NumberedPart, PathImport, Source, are_different, tidy_imports,
+}
+import ./core/index { Index, Link, is_binding, is_direct_import }
 import ./core/nesting { NestingError, has_two_parents, is_nested_in }
 import ./core/owning { Body, TwoScopes, have_one_owner }
-import ./core/ranking { NotStrict, Ranking, is_consistent }
-import ./core/rules { Meaning, NumberedStep, is_right_answer, unmentioned_is_unbound, withholds }
-import ./core/search { DeadEnd, Hit, Search, is_dead_end, is_step_fact, step_of, winners_are_right }
-import ./core/sources {
-  NumberedBinding, NumberedPart, PathImport, Source, add_sources, tidy_imports,
+import ./core/path_rules {
+  are_sources, defines_parts, fact_of, faultless_path_has_one_end, has_one_body_each, imports_from,
+  is_real, is_scope_of_part, leads_as_reference, part_lookup, sources_are_ends, with_sources,
 }
+import ./core/ranking { NotStrict, Ranking, is_consistent }
+import ./core/rules {
+  Meaning, NumberedStep, in_force, is_answer, is_right_answer, unmentioned_is_unbound, withholds,
+}
+import ./core/search { DeadEnd, Hit, Search, is_dead_end, is_step_fact, step_of, winners_are_right }
+import ./core/sources { add_sources, can_follow }
 
 // How to compare your types. Each function says whether its first argument comes before its second,
 // as `<` does, and has to be a consistent order. Two values are the same if neither comes first.
@@ -101,8 +108,13 @@ pub type Graph<Scope: Owned + Copy, Space: Owned + Copy, Name: Owned + Copy, Dec
   index: Index,
 }
   // The index is that of these facts, under this numbering.
-  claim @index.facts == @numbering.of_facts(@facts)
+  claim @index.facts == with_sources(@numbering.of_facts(@facts), @imports, @sources)
   claim every fact in @facts { @numbering.knows(fact) }
+  claim every call in @path_calls { @numbering.knows_call(call) }
+  // The imports are those of the calls, and their sources are what the rules give.
+  claim @numbering.has_just_calls(@imports, @path_calls)
+  claim every source in @sources { is_real(@numbering.of_facts(@facts), @imports, source) }
+  claim are_sources(@numbering.of_facts(@facts), @imports, @sources)
   claim @index.parents.size == @numbering.scopes.size()
     and @index.name_count == @numbering.names.size()
 
@@ -146,19 +158,26 @@ fn Graph.answer(
   is_inside: Bool,
   aside: Size? = none,
 ) -> Answer<Scope, Name, Decl> {
-  claim @is_right(reference, is_inside, result)
-
   spec start = Lookup { place: @numbering.of_place(reference), is_inside }
+
+  claim @answers(start, aside, result)
+
   place = @numbering.find(reference) else {
-    proof unmentioned_is_unbound(@index.facts, start)
+    prove every source in @sources {
+      fact_of(@imports, source).is_in_namespaces(@numbering.namespaces.size())
+    }
+
+    prove every fact in @index.facts { fact.is_in_namespaces(@numbering.namespaces.size()) }
+    proof unmentioned_is_unbound(in_force(@index.facts, aside), start)
     return :unbound([])
   }
 
   search = Search.new(@index, aside, Lookup { place, is_inside })
   hits = search.winners()
+  left_out: ProofOnly<Size?> = proof_only(aside)
   proof winners_are_right(@index, start, search, hits)
   match hits {
-    [] => :unbound(search.dead_ends(@index).map(dead_end => @clue(dead_end)))
+    [] => :unbound(search.dead_ends(@index).map(dead_end => @clue(dead_end, left_out)))
     [hit] => :defined(@definition(search, hit))
     else => :ambiguous(hits.map(hit => @definition(search, hit)))
   }
@@ -185,13 +204,12 @@ fn Graph.step(self, fact: Size) -> Step<Scope, Name> {
   }
 }
 
-fn Graph.clue(self, dead_end: DeadEnd) -> Clue<Scope, Name> {
-  proved require is_dead_end(@index.facts, dead_end)
-  claim dead_end.place(@index.facts) is some(at) and @is_true(result, at.namespace)
+fn Graph.clue(self, dead_end: DeadEnd, aside: ProofOnly<Size?>) -> Clue<Scope, Name> {
+  proved require is_dead_end(@index.facts, aside, dead_end)
+    and dead_end.place(@index.facts) is not none
+  claim dead_end.place(@index.facts) is some(at) and @is_true(result, aside, at.namespace)
 
-  if dead_end.fact() >= @facts.size {
-    return @path_clue(dead_end, @sources[dead_end.fact() - @facts.size])
-  }
+  if dead_end.fact() >= @facts.size { return @path_clue(dead_end, aside) }
 
   match dead_end {
     :not_exported(fact) => match @facts[fact] {

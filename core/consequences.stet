@@ -132,7 +132,7 @@ proof fn routes_agree(
 pub proof fn unmentioned_is_unbound(facts: [NumberedFact], start: Lookup) {
   require is_unmentioned(facts, start.place)
 
-  claim is_right_answer(facts, start, [])
+  claim is_right_answer(facts, start, []) and has_every_rival(facts, start, [])
 
   prove every other: Meaning { not other.is_real(facts, start) } by {
     unmentioned_stays_so(facts, start, other.route)

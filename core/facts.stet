@@ -39,13 +39,18 @@ pub spec fn NumberedFact.bound_place(self) -> Place? {
   }
 }
 
-// The same binding, but exported.
+pub spec fn NumberedFact.is_in_namespaces(self, count: Size) -> Bool {
+  if @bound_place() is some(at) { at.namespace < count }
+}
+
+// The same binding or import, but exported.
 pub spec fn NumberedFact.as_exported(self) -> NumberedFact {
   match self {
     :declaration(at, declaration, _) => :declaration(at, declaration, true)
     :import_name(at, source, name, _, by) => :import_name(at, source, name, true, by)
     :path_binding(at, _, by) => :path_binding(at, true, by)
-    :nesting(_, _) | :owning(_, _) | :import_all(_, _, _, _) => self
+    :import_all(scope, source, _, by) => :import_all(scope, source, true, by)
+    :nesting(_, _) | :owning(_, _) => self
   }
 }
 

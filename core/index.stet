@@ -1,7 +1,9 @@
 // Files the facts where the search will look for them, in a way that doesn't depend on their order.
 
 import ./facts { NumberedFact, Place }
-import ./nesting { NestingError, Parent, has_just_parents, has_no_loop, is_fault, parents_of }
+import ./nesting {
+  NestingError, Parent, has_just_parents, has_no_loop, is_fault, no_loop_is_added, parents_of,
+}
 import ./owning { Body, TwoScopes, bodies_of, has_just_bodies, have_one_owner }
 
 pub type Target =
@@ -136,19 +138,43 @@ pub fn Index.new(facts: [NumberedFact], scope_count: Size, name_count: Size) -> 
 // or the order of adding will choose between equally short routes.
 pub fn Index.add(edit self, fact: NumberedFact, number: Size) {
   proved require number == @facts.size and fact.is_within(@parents.size, @name_count)
+  proved require fact.by() is not none
+    and every other in @facts { other.as_exported() != fact.as_exported() }
+  claim @facts == old @facts + [fact] and @has_counts_of(old self)
 
+  proof no_loop_is_added(@facts, fact)
   file_wildcard(edit @wildcards, fact, number)
   file_binding(edit @bindings, fact, number)
   @facts = proof_only(@facts + [fact])
 }
 
 pub fn Index.tidy(edit self) {
-  for edit links in @wildcards { tidy_links(edit links) }
-  for _, edit links in @bindings { tidy_links(edit links) }
+  claim @facts == old @facts and @has_counts_of(old self)
+
+  tidy_wildcards(edit @wildcards, @facts)
+  tidy_bindings(edit @bindings, @facts)
+}
+
+pub spec fn Index.has_counts_of(self, other: Index) -> Bool {
+  @parents.size == other.parents.size and @name_count == other.name_count
+}
+
+pub spec fn is_direct_import(link: Link) -> Bool {
+  link.target is :import_name(_, _) and link.by is none
 }
 
 // Returns each import by name that was given straight from a scope, as its place and its link.
 pub fn Index.direct_imports(self) -> List<(Place, Link)> {
+  claim every (at, link) in result {
+    is_direct_import(link) and @bindings.has(at) and @bindings[at].has(link)
+  }
+
+  claim every at, links in @bindings {
+    every link in links {
+      if is_direct_import(link) { result.has((at, link)) }
+    }
+  }
+
   var found = List<(Place, Link)>()
   for at, links in @bindings {
     for link in links {
@@ -172,9 +198,16 @@ fn wildcards_of(facts: [NumberedFact], scope_count: Size) -> List<List<Link>> {
     file_wildcard(edit wildcards, fact, number)
   }
 
-  for edit links in wildcards { tidy_links(edit links) }
-
+  tidy_wildcards(edit wildcards, proof_only(facts))
   wildcards
+}
+
+fn tidy_wildcards(edit wildcards: List<List<Link>>, facts: ProofOnly<List<NumberedFact>>) {
+  proved require has_just_wildcards(facts, wildcards, facts.size)
+  claim wildcards.size == old wildcards.size and has_just_wildcards(facts, wildcards, facts.size)
+  claim every links in wildcards { has_no_repeats(links) }
+
+  for edit links in wildcards { tidy_links(edit links) }
 }
 
 fn bindings_of(facts: [NumberedFact]) -> Map<Place, List<Link>> {
@@ -188,13 +221,20 @@ fn bindings_of(facts: [NumberedFact]) -> Map<Place, List<Link>> {
     file_binding(edit bindings, fact, number)
   }
 
+  tidy_bindings(edit bindings, proof_only(facts))
+  bindings
+}
+
+fn tidy_bindings(edit bindings: Map<Place, List<Link>>, facts: ProofOnly<List<NumberedFact>>) {
+  proved require has_just_bindings(facts, bindings, facts.size)
+  claim has_just_bindings(facts, bindings, facts.size)
+  claim every _, links in bindings { has_no_repeats(links) }
+
   for _, edit links in bindings {
     invariant has_just_bindings(facts, bindings, facts.size)
 
     tidy_links(edit links)
   }
-
-  bindings
 }
 
 fn file_wildcard(edit wildcards: List<List<Link>>, fact: NumberedFact, number: Size) {

@@ -39,47 +39,59 @@ pub spec fn Search.can_quote(self, index: Index, hit: Hit) -> Bool {
 }
 
 pub proof fn winners_are_right(index: Index, start: Lookup, search: Search, winners: [Hit]) {
+  spec facts = in_force(index.facts, search.aside)
   spec answer = winners.map(winner => search.meaning(index, winner))
 
   require search.is_finished(index, start) and search.are_winners(winners)
 
-  claim is_right_answer(index.facts, start, answer)
-  claim every winner in winners { search.can_quote(index, winner) }
+  claim is_answer(index.facts, search.aside, start, answer)
+  claim every winner in winners {
+    search.can_quote(index, winner)
+      and search.meaning(index, winner).declaration == winner.declaration
+  }
 
   prove every i in 0..winners.size {
     search.can_quote(index, winners[i])
-      and answer[i].is_real(index.facts, start)
+      and answer[i].is_real(facts, start)
       and answer[i].declaration == winners[i].declaration
-      and parent_steps(answer[i].route) == search.depth
+      and parent_steps(answer[i].route) == search.depth_at(winners[i].at)
   } by {
     hit_is_real(index, start, search, winners[i])
   }
 
   prove every other: Meaning {
-    if other.is_real(index.facts, start) { accounts_for(answer, other) }
+    if other.is_real(facts, start) {
+      if search.aside is none { accounts_for(answer, other) } else { includes(answer, other) }
+    }
   } by {
     winner_accounts_for(index, start, search, winners, other)
+    prove every i in 0..winners.size { answer[i].route.size == search.facts_to(winners[i].at).size }
+    prove every i in 0..winners.size {
+      search.aside is not none or parent_steps(answer[i].route) == search.depth
+    }
   }
 }
 
 proof fn hit_is_real(index: Index, start: Lookup, search: Search, hit: Hit) {
+  spec facts = in_force(index.facts, search.aside)
   spec meaning = search.meaning(index, hit)
 
   require search.is_sound(index) and search.start() == start and search.hits.has(hit)
 
   claim search.can_quote(index, hit) and meaning.declaration == hit.declaration
-  claim meaning.is_real(index.facts, start) and parent_steps(meaning.route) == search.depth
+  claim meaning.is_real(facts, start) and parent_steps(meaning.route) == search.depth_at(hit.at)
 
   recorded_route_is_real(index, start, search, hit.at)
 }
 
 proof fn recorded_route_is_real(index: Index, start: Lookup, search: Search, at: Size) {
+  spec facts = in_force(index.facts, search.aside)
   spec route = search.steps_to(index, at)
 
   require search.is_sound(index) and search.start() == start and at < search.reached.size
   decreases at
 
-  claim is_route(index.facts, start, route)
+  claim is_route(facts, start, route)
   claim end_of(start, route) == search.reached.key_at(at)
   claim parent_steps(route) == search.depth_at(at)
   claim every number in search.facts_to(at) { is_step_fact(index.facts, number) }
@@ -104,41 +116,50 @@ proof fn winner_accounts_for(
   winners: [Hit],
   other: Meaning,
 ) {
-  require search.is_finished(index, start) and search.are_winners(winners)
-  require other.is_real(index.facts, start)
+  spec facts = in_force(index.facts, search.aside)
 
-  claim winners.size > 0 and search.depth <= parent_steps(other.route)
-  claim search.depth < parent_steps(other.route) or any winner in winners {
-    winner.declaration == other.declaration and search.facts_to(winner.at).size <= other.route.size
-  }
+  require search.is_finished(index, start) and search.are_winners(winners)
+  require other.is_real(facts, start)
+
+  claim (search.has_hidden_outer() and search.depth < parent_steps(other.route))
+    or any winner in winners {
+      winner.declaration == other.declaration and search.is_as_near(winner.at, other.route)
+    }
 
   route_was_followed(index, start, search, other.route)
   declaration_has_its_link(index, search.aside, end_of(start, other.route), other.declaration)
-  if search.depth >= parent_steps(other.route)
-      and search.reached.position(end_of(start, other.route)) is some(at) {
+  if search.reached.position(end_of(start, other.route)) is some(at)
+      and search.is_as_near(at, other.route) {
     prove any hit in search.hits { hit.declaration == other.declaration and hit.at <= at }
     prove every winner in winners {
-      if winner.at <= at { search.facts_to(winner.at).size <= search.facts_to(at).size }
+      if winner.at <= at { search.is_as_near(winner.at, other.route) }
     } by {
-      earlier_is_nearer(index, search, winner.at, at)
+      if search.depth_at(winner.at) == search.depth_at(at) {
+        earlier_is_nearer(index, search, winner.at, at)
+      }
     }
   }
 }
 
 // The search got to this lookup by fewer steps to a parent, or by as many and a route that's no
 // longer.
+spec fn Search.is_as_near(self, at: Int, route: [NumberedStep]) -> Bool {
+  @depth_at(at) < parent_steps(route)
+    or (@depth_at(at) == parent_steps(route) and @facts_to(at).size <= route.size)
+}
+
 spec fn Search.has_beaten(self, lookup: Lookup, route: [NumberedStep]) -> Bool {
-  @reached.position(lookup) is some(at)
-    and (@depth_at(at) < parent_steps(route)
-      or (@depth_at(at) == parent_steps(route) and @facts_to(at).size <= route.size))
+  @reached.position(lookup) is some(at) and @is_as_near(at, route)
 }
 
 // The search got to the end of a route, unless it found something further in.
 proof fn route_was_followed(index: Index, start: Lookup, search: Search, route: [NumberedStep]) {
-  require search.is_finished(index, start) and is_route(index.facts, start, route)
+  spec facts = in_force(index.facts, search.aside)
+
+  require search.is_finished(index, start) and is_route(facts, start, route)
 
   claim search.has_beaten(end_of(start, route), route)
-    or (search.hits.size > 0 and search.depth < parent_steps(route))
+    or (search.has_hidden_outer() and search.depth < parent_steps(route))
 
   if route.last() is some(last) {
     before = route[..route.size - 1]
@@ -148,7 +169,7 @@ proof fn route_was_followed(index: Index, start: Lookup, search: Search, route: 
         and search.reached.position(end_of(start, route)) is some(to) {
       if last is :parent(_) {
         recorded_route_is_real(index, start, search, to)
-        routes_keep_their_bounds(index.facts, start, search.steps_to(index, to))
+        routes_keep_their_bounds(facts, start, search.steps_to(index, to))
       } else if to > 0 and search.depth_at(to) == search.depth_at(from) {
         earlier_is_nearer(index, search, search.origin(to), from)
       }
@@ -173,12 +194,15 @@ proof fn earlier_is_nearer(index: Index, search: Search, i: Int, j: Int) {
   }
 }
 
-// What isn't exported is a binding that no fact exports, and what's broken is an import by name.
-pub spec fn is_dead_end(facts: [NumberedFact], dead_end: DeadEnd) -> Bool {
-  match dead_end {
-    :not_exported(number) => facts.get(number) is some(fact) and not facts.has(fact.as_exported())
-    :broken_import(number) => facts.get(number) is some(:import_name(_, _, _, _, _))
-    :no_source(number) => facts.get(number) is some(:path_binding(_, _, _))
+// What isn't exported is a binding that no fact in force exports, what's broken is an import by
+// name, and what has no source is an import by path that no such import came of.
+pub spec fn is_dead_end(facts: [NumberedFact], aside: Size?, dead_end: DeadEnd) -> Bool {
+  facts.get(dead_end.fact()) is some(fact) and counts(fact, aside) and match dead_end {
+    :not_exported(_) => not in_force(facts, aside).has(fact.as_direct().as_exported())
+    :broken_import(_) => fact is :import_name(_, _, _, _, _)
+    :no_source(_) => fact is :path_binding(at, _, by) and every other in facts {
+      not (other is :import_name(place, _, _, _, other_by) and place == at and other_by == by)
+    }
   }
 }
 

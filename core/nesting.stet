@@ -171,6 +171,20 @@ pub proof fn nesting_goes_on(facts: [NumberedFact], scope: Size, parent: Size) {
   }
 }
 
+pub proof fn no_loop_is_added(facts: [NumberedFact], fact: NumberedFact) {
+  require has_no_loop(facts) and fact is not :nesting(_, _)
+
+  claim has_no_loop(facts + [fact])
+
+  prove every scope: Size { not is_nested_in(facts + [fact], scope, scope) } by {
+    prove every chain: Chain { not chain.leads(facts + [fact], scope, scope) } by {
+      if chain.leads(facts + [fact], scope, scope) { chain_nests(facts, chain, scope, scope) }
+    }
+
+    unfold is_nested_in(facts + [fact], scope, scope)
+  }
+}
+
 // A scope on a loop has a parent, which is on it too.
 proof fn loop_goes_on(facts: [NumberedFact], parents: [Parent?], scope: Size) {
   spec goes_on =

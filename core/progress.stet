@@ -26,6 +26,11 @@ spec fn Search.has_arrived(self, index: Index, at: Int) -> Bool {
     and arrival.depth == @depth_at(arrival.from) + Int(@reached.key_at(at).is_inside)
 }
 
+// Inner hides outer, unless it's following an import's path.
+spec fn Search.can_hit_at(self, at: Int) -> Bool { @aside is not none or @depth_at(at) == @depth }
+
+spec fn Search.has_hidden_outer(self) -> Bool { @aside is none and @hits.size > 0 }
+
 // All that the search has recorded is true.
 spec fn Search.is_sound(self, index: Index) -> Bool {
   @depth < @reached.size
@@ -34,7 +39,7 @@ spec fn Search.is_sound(self, index: Index) -> Bool {
     and (every at in 0..@reached.size { @depth_at(at) <= @depth })
     and every hit in @hits {
       hit.at < @reached.size
-        and @depth_at(hit.at) == @depth
+        and @can_hit_at(hit.at)
         and is_hit(index, @aside, @reached.key_at(hit.at), hit)
     }
 }
@@ -75,8 +80,7 @@ spec fn Search.has_followed_link(self, at: Int, link: Link) -> Bool {
   lookup = @reached.key_at(at)
   if not can_use(@aside, lookup, link) or link.target is :nowhere { return true }
   if link.target is :declaration(declaration) {
-    return @depth_at(at) == @depth
-      and any hit in @hits { hit.declaration == declaration and hit.at <= at }
+    return @can_hit_at(at) and any hit in @hits { hit.declaration == declaration and hit.at <= at }
   }
 
   imported(lookup, link) is some(next)
@@ -104,10 +108,10 @@ spec fn Search.has_gone_out(self, index: Index, count: Int) -> Bool {
   every at in 0..count { @has_left(index, at) }
 }
 
-// Every move has been made, except for going out from a scope where something was found.
+// Every move has been made, except for going out from a scope that hides those outside it.
 spec fn Search.is_complete(self, index: Index) -> Bool {
   @has_followed(index, @reached.size) and every at in 0..@reached.size {
-    @has_left(index, at) or (@depth_at(at) == @depth and @hits.size > 0)
+    @has_left(index, at) or (@depth_at(at) == @depth and @has_hidden_outer())
   }
 }
 
@@ -118,6 +122,7 @@ pub spec fn Search.is_finished(self, index: Index, start: Lookup) -> Bool {
 // Since `earlier`, the search has only followed imports.
 spec fn Search.extends(self, earlier: Search) -> Bool {
   @depth == earlier.depth
+    and @aside == earlier.aside
     and earlier.hits.is_prefix_of(@hits)
     and earlier.reached.size <= @reached.size
     and (every at in 0..earlier.reached.size {

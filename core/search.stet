@@ -9,8 +9,9 @@ import ./facts { Lookup, NumberedFact, Place }
 import ./index { Index, Link, Shelf, Target, is_binding }
 import ./nesting { Parent, is_nested_in, nesting_goes_on }
 import ./rules {
-  Meaning, NumberedStep, accounts_for, after_step, binds, can_take, declares, end_of, in_force,
-  is_right_answer, is_route, parent_steps, routes_keep_their_bounds,
+  counts, has_every_rival, includes, is_answer, Meaning, NumberedStep, accounts_for, after_step,
+  binds, can_take, declares, end_of, in_force, is_right_answer, is_route, parent_steps,
+  routes_keep_their_bounds,
 }
 
 // The loops count down from this, since `stet add` can follow that without our claims, and would
@@ -90,11 +91,11 @@ pub fn Search.new(index: Index, aside: Size?, start: Lookup) -> Search {
   search.reached.reserve(usual_lookups)
   search.reached[start] = none
   loop {
-    invariant search.is_sound(index) and search.start() == start
+    invariant search.is_sound(index) and search.start() == start and search.aside == aside
 
-    // Everything before `first` has been searched to the end, and gave nothing.
+    // Everything before `first` has been searched to the end, and hides nothing.
     invariant search.is_last_scope(first)
-      and search.hits.is_empty()
+      and not search.has_hidden_outer()
       and search.has_followed(index, first)
       and search.has_gone_out(index, first)
     decreases max_size - search.depth
@@ -111,13 +112,13 @@ pub fn Search.new(index: Index, aside: Size?, start: Lookup) -> Search {
 
 // Queues the lookup in the parent of the scope at `from`, and returns its position.
 fn Search.go_out(edit self, from: Size, parent: Parent, index: ProofOnly<Index>) -> Size {
-  proved require @is_sound(index) and @is_last_scope(from) and @hits.is_empty()
+  proved require @is_sound(index) and @is_last_scope(from) and not @has_hidden_outer()
   proved require @has_followed(index, @reached.size) and @has_gone_out(index, from)
   proved require @is_in_order(@reached.size)
   proved require open_parent(index, @aside, @reached.key_at(from)) == parent
   claim @is_sound(index) and @start() == (old self).start()
   claim @depth == old @depth + 1
-  claim @is_last_scope(result) and @hits.is_empty()
+  claim @is_last_scope(result) and not @has_hidden_outer()
   claim @has_followed(index, result) and @has_gone_out(index, result)
   claim @is_in_order(result)
 
@@ -233,7 +234,7 @@ pub fn Search.dead_ends(self, index: Index) -> List<DeadEnd> {
   require @hits.is_empty()
   claim if is_searched {
     every dead_end in result {
-      is_dead_end(index.facts, dead_end) and @has_looked_at(dead_end.place(index.facts))
+      is_dead_end(index.facts, @aside, dead_end) and @has_looked_at(dead_end.place(index.facts))
     }
   }
 
@@ -242,7 +243,7 @@ pub fn Search.dead_ends(self, index: Index) -> List<DeadEnd> {
   for lookup, _ in @reached {
     invariant if is_searched {
       every dead_end in dead_ends {
-        is_dead_end(index.facts, dead_end) and @has_looked_at(dead_end.place(index.facts))
+        is_dead_end(index.facts, @aside, dead_end) and @has_looked_at(dead_end.place(index.facts))
       }
     }
 

@@ -4,66 +4,51 @@
 // an ambiguity doesn't stop it. So following the paths until none finds more gives the same sources
 // in any order, and none that could be found only through one another.
 
+part source_laws
+
 import ./facts { Lookup, NumberedFact, Place }
+import ./imports { PathImport, Source }
 import ./index { Index, Shelf }
 import ./owning { Body }
-import ./search { Search, max_size }
-
-pub data NumberedPart { namespace: Size, name: Size }
-pub data NumberedBinding { namespace: Size, name: Size, source_name: Size }
-
-NumberedPart is Ordered
-
-// `call` is the position of a call that gave it. The import's own number, which facts and lookups
-// know it by, is its position among the imports.
-pub data PathImport {
-  scope: Size,
-  binding: NumberedBinding?,  // A wildcard has none.
-  path: List<NumberedPart>,
-  is_exported: Bool,
-  call: Size,
+import ./path_rules {
+  are_sources, binds_first, ends_at, fact_of, imports_from, is_founded, is_real, leads_to,
+  misses_none, opens, part_lookup, rivals_open, sources_only_add, with_sources,
 }
-
-// The import numbered `by` imports from this scope. Each import by name also has one with no scope,
-// which binds its name.
-pub data Source { by: Size, body: Body? }
-
-pub fn Source.fact(self, imports: [PathImport]) -> NumberedFact {
-  given = imports[@by]
-  binding = given.binding else {
-    body = @body else panic("a wildcard's source is a scope")
-    return :import_all(given.scope, body.scope, given.is_exported, @by)
-  }
-
-  at = Place { scope: given.scope, namespace: binding.namespace, name: binding.name }
-  body = @body else return :path_binding(at, given.is_exported, @by)
-  :import_name(at, body.scope, binding.source_name, given.is_exported, @by)
-}
-
-// Tells imports apart, whatever their visibility. In each scope the wildcards come first.
-fn PathImport.key(self) -> (Size, (Int, Int, Int), [NumberedPart]) {
-  binding = @binding else return (@scope, (-1, -1, -1), @path)
-  (@scope, (binding.namespace, binding.name, binding.source_name), @path)
-}
-
-// Sorts the imports and drops the repeats, which would find their sources through one another. The
-// one that's kept is exported if any is.
-pub fn tidy_imports(edit imports: List<PathImport>) {
-  imports.sort_by(given => (given.key(), not given.is_exported))
-  imports.dedup_by(given => given.key())
-}
+import ./rules { Meaning, has_every_rival, in_force }
+import ./search { Hit, Search, max_size, winners_are_right }
 
 // Returns the sources in the order that their facts were added, after the index's `fact_count`.
 pub fn add_sources(edit index: Index, fact_count: Size, imports: [PathImport]) -> List<Source> {
+  spec said = old index.facts
+
+  proved require fact_count == index.facts.size and can_follow(index, imports)
+  proved require every fact in index.facts { fact.by() is none }
+  claim index.facts == with_sources(said, imports, result) and index.has_counts_of(old index)
+  claim every source in result { is_real(said, imports, source) }
+  claim are_sources(said, imports, result)
+
   if imports.is_empty() { return [] }
 
   // All of the bindings come first, since a later one would hide what a path had gone through.
-  var found = Found { fact_count, sources: [], scopes: Map() }
+  var found = Found { fact_count, sources: [], known: Set(), order: Set(), said: index.facts }
   for by, given in imports {
+    invariant found.is_filed(index, imports)
+      and found.said == said
+      and index.has_counts_of(old index)
+    invariant every source in found.sources { source.body is none and source.by < by }
+    invariant every earlier in 0..by {
+      if imports[earlier].binding is not none {
+        found.sources.has(Source { by: earlier, body: none })
+      }
+    }
+
     if given.binding is not none { found.add(edit index, imports, Source { by, body: none }) }
   }
 
   loop {
+    invariant found.is_sound(index, imports)
+      and found.said == said
+      and index.has_counts_of(old index)
     decreases max_size - found.sources.size
 
     count = found.sources.size
@@ -78,12 +63,27 @@ pub fn add_sources(edit index: Index, fact_count: Size, imports: [PathImport]) -
 type Found {
   fact_count: Size,
   sources: List<Source>,
-  scopes: Map<Size, Set<Size>>,  // Each import's sources, from the import that found one first.
+  known: Set<(Size, Size)>,  // Each import and scope among the sources.
+  order: Set<Size>,          // The imports, as each found its first source.
+  said: ProofOnly<List<NumberedFact>>,
 }
 
 fn Found.add(edit self, edit index: Index, imports: [PathImport], source: Source) {
+  proved require @is_filed(index, imports) and is_real(@said, imports, source)
+  proved require every other in @sources {
+    other.by != source.by or other.body?.scope != source.body?.scope
+  }
+
+  claim @is_filed(index, imports) and @said == old @said and index.has_counts_of(old index)
+  claim @sources == old @sources + [source]
+
+  prove source.fact(imports) == fact_of(imports, source)
   index.add(source.fact(imports), @fact_count + @sources.size)
   @sources.push(source)
+  if source.body is some(body) {
+    @known.add((source.by, body.scope))
+    @order.add(source.by)
+  }
 }
 
 // One pass. An import that has no source yet is tried again when another adds links where it
@@ -93,54 +93,169 @@ fn Found.add(edit self, edit index: Index, imports: [PathImport], source: Source
 //
 // If the others waited as well, a web of re-exports would take the square of its size in memory.
 fn Found.follow_every_path(edit self, edit index: Index, imports: [PathImport]) {
-  var queue = Deque.of(@scopes.keys()), is_queued = List.filled(imports.size, true)
-  for by in 0..imports.size {
-    if not @scopes.has(by) { queue.push_back(by) }
+  proved require @is_sound(index, imports)
+  claim @is_sound(index, imports) and @said == old @said and index.has_counts_of(old index)
+  claim @sources.size >= old @sources.size
+  claim if @sources.size == old @sources.size {
+    every by in 0..imports.size { misses_none(index.facts, imports[by], by, @sources) }
   }
 
-  var waiting = Map<Shelf, Set<Size>>()
-  while queue.pop_front() is some(by) {
-    decreases (max_size - @sources.size, queue.size)
+  var queue = Queue.new(@order, imports.size), done: Size = 0
+  spec first = queue.imports
+  while done < queue.imports.size {
+    invariant @is_sound(index, imports) and @said == old @said and index.has_counts_of(old index)
+    invariant queue.is_within(imports.size) and @sources.size >= old @sources.size
+    invariant if @sources.size == old @sources.size {
+      queue.imports == first
+        and done <= first.size
+        and every by in first[..done] { misses_none(index.facts, imports[by], by, @sources) }
+    }
 
-    is_queued[by] = false
+    decreases (max_size - @sources.size, queue.imports.size - done)
+
+    by = queue.imports[done]
+    done += 1
+    queue.is_due[by] = false
     (bodies, shelves) = follow_path(index, imports[by], by)
-    if bodies.is_empty() {
-      for shelf in shelves { waiting.get_or_insert(shelf, Set()).add(by) }
-    }
-
-    for body in bodies {
-      if not @scopes.get_or_insert(by, Set()).add(body.scope) { continue }
-      @add(edit index, imports, Source { by, body })
-      for other in waiting.swap_remove(imports[by].shelf()) else continue {
-        if not replace(edit is_queued[other], true) { queue.push_back(other) }
-      }
-    }
+    if bodies.is_empty() { queue.wait(by, shelves) }
+    if @add_bodies(edit index, imports, by, bodies) { queue.wake(shelf_of(imports[by])) }
   }
 }
 
-fn PathImport.shelf(self) -> Shelf {
-  binding = @binding else return :wildcards(@scope)
-  :bindings(Place { scope: @scope, namespace: binding.namespace, name: binding.name })
+// Makes these scopes sources of an import, and returns whether any was new.
+fn Found.add_bodies(
+  edit self,
+  edit index: Index,
+  imports: [PathImport],
+  by: Size,
+  bodies: [Body],
+) -> Bool {
+  proved require @is_sound(index, imports) and by < imports.size
+  proved require every body in bodies {
+    is_body(index.facts, body) and ends_at(index.facts, imports[by], by, body.scope)
+  }
+
+  claim @is_sound(index, imports) and @said == old @said and index.has_counts_of(old index)
+  claim if result { @sources.size > old @sources.size } else { @sources == old @sources }
+  claim every body in bodies { imports_from(@sources, by, body.scope) }
+
+  count = @sources.size
+  for done, body in bodies {
+    invariant @is_sound(index, imports) and @said == old @said and index.has_counts_of(old index)
+    invariant count <= @sources.size and @sources[..count] == old @sources
+    invariant every at in count..@sources.size { @sources[at].body is not none }
+    invariant every earlier in bodies[..done] { imports_from(@sources, by, earlier.scope) }
+
+    if @known.has((by, body.scope)) { continue }
+    proof sources_only_add(@said, imports, @sources, count, by, body.scope)
+    spec before = @sources
+    @add(edit index, imports, Source { by, body })
+    proof source_is_founded(@said, imports, before, Source { by, body })
+  }
+
+  @sources.size > count
+}
+
+// The imports that a pass follows, in order, and those that wait for more links on a shelf.
+type Queue { imports: List<Size>, is_due: List<Bool>, waiting: Map<Shelf, Set<Size>> }
+
+fn Queue.new(first: Set<Size>, count: Size) -> Queue {
+  proved require every by in first { by < count }
+  claim result.is_within(count) and every by in 0..count { result.imports.has(by) }
+
+  var imports = first.keys()
+  for by in 0..count {
+    invariant every other in imports { other < count }
+    invariant every other in 0..count {
+      if other < by or first.has(other) { imports.has(other) }
+    }
+
+    if not first.has(by) { imports.push(by) }
+  }
+
+  Queue { imports, is_due: List.filled(count, true), waiting: Map() }
+}
+
+fn Queue.wait(edit self, by: Size, shelves: [Shelf]) {
+  proved require @is_within(@is_due.size) and by < @is_due.size
+  claim @is_within(old @is_due.size)
+
+  for shelf in shelves {
+    invariant @is_within(old @is_due.size)
+
+    @waiting.get_or_insert(shelf, Set()).add(by)
+  }
+}
+
+fn Queue.wake(edit self, shelf: Shelf) {
+  proved require @is_within(@is_due.size)
+  claim @is_within(old @is_due.size)
+
+  for by in @waiting.swap_remove(shelf) else return {
+    invariant @is_within(old @is_due.size)
+
+    if not replace(edit @is_due[by], true) { @imports.push(by) }
+  }
+}
+
+// Where the index keeps an import's links.
+fn shelf_of(given: PathImport) -> Shelf {
+  if given.binding is some(binding) {
+    :bindings(given.place(binding))
+  } else {
+    :wildcards(given.scope)
+  }
 }
 
 // Returns the scopes that an import's path ends at, going on from every rival that owns one, and
 // the shelves that it looked at on the way.
 fn follow_path(index: Index, given: PathImport, by: Size) -> (List<Body>, List<Shelf>) {
-  var scopes: List<Size> = [given.scope], bodies = List<Body>(), shelves = List<Shelf>()
+  spec facts = in_force(index.facts, by)
+
+  proved require given.is_within(index.parents.size, index.name_count) and given.path.size > 0
+  claim every body in result.0 { is_body(index.facts, body) }
+  claim every scope: Size {
+    ends_at(index.facts, given, by, scope) == has_body(result.0, scope)
+  }
+
+  var scopes = Set<Size>.of([given.scope]), bodies = List<Body>(), shelves = List<Shelf>()
   for done, part in given.path {
+    invariant every body in bodies { is_body(index.facts, body) }
+    invariant every scope in scopes { scope < index.parents.size }
+    invariant every scope: Size { leads_to(facts, given, done, scope) == scopes.has(scope) }
+    invariant every scope: Size { done == 0 or scopes.has(scope) == has_body(bodies, scope) }
+
     bodies.clear()
-    for scope in scopes {
-      place = Place { scope, namespace: part.namespace, name: part.name }
-      search = Search.new(index, by, Lookup { place, is_inside: done == 0 })
-      for hit in search.winners() {
-        if index.bodies.get(hit.declaration) is some(body) { bodies.push(body) }
+    spec starts = scopes.keys()
+    for searched, scope in scopes.keys() {
+      invariant every body in bodies { is_body(index.facts, body) }
+      invariant every next: Size {
+        has_body(bodies, next)
+          == any i in 0..searched { opens(facts, part_lookup(starts[i], part, done == 0), next) }
       }
 
+      place = Place { scope, namespace: part.namespace, name: part.name }
+      start = Lookup { place, is_inside: done == 0 }
+      search = Search.new(index, by, start)
+      bodies.append(bodies_found(index, search, proof_only(start)))
       search.list_shelves(index, edit shelves)
     }
 
-    scopes = Set.of(bodies.map(body => body.scope)).into_list()
+    scopes = Set.of(bodies.map(body => body.scope))
   }
 
   (bodies, shelves)
+}
+
+// Returns the scopes that are owned by what a search found.
+fn bodies_found(index: Index, search: Search, start: ProofOnly<Lookup>) -> List<Body> {
+  proved require search.is_finished(index, start) and search.aside is not none
+  claim every body in result { is_body(index.facts, body) }
+  claim every scope: Size {
+    has_body(result, scope) == opens(in_force(index.facts, search.aside), start, scope)
+  }
+
+  hits = search.winners()
+  proof winners_open(index, start, search, hits)
+  hits.filter_map(hit => index.bodies.get(hit.declaration))
 }

@@ -1,0 +1,100 @@
+// The imports whose sources are given as paths, with each value replaced by its number.
+
+import ./facts { NumberedFact, Place }
+import ./owning { Body }
+
+pub data NumberedPart { namespace: Size, name: Size }
+pub data NumberedBinding { namespace: Size, name: Size, source_name: Size }
+
+NumberedPart is Ordered
+
+// `call` is the position of a call that gave it. The import's own number, which facts and searches
+// know it by, is its position among the imports.
+pub data PathImport {
+  scope: Size,
+  binding: NumberedBinding?,  // A wildcard has none.
+  path: List<NumberedPart>,
+  is_exported: Bool,
+  call: Size,
+}
+
+// The import numbered `by` imports from this scope. Each import by name also has one with no scope,
+// which binds its name.
+pub data Source { by: Size, body: Body? }
+
+pub spec fn PathImport.is_within(self, scope_count: Size, name_count: Size) -> Bool {
+  @scope < scope_count
+    and (every part in @path { part.name < name_count })
+    and if @binding is some(binding) {
+      binding.name < name_count and binding.source_name < name_count
+    }
+}
+
+// The two differ at most in their visibility.
+pub spec fn PathImport.is_same(self, other: PathImport) -> Bool {
+  @scope == other.scope and @binding == other.binding and @path == other.path
+}
+
+// Each import that was given is there just once, and is exported if it was ever given that way.
+pub spec fn has_just_imports(given: [PathImport], imports: [PathImport]) -> Bool {
+  (every kept in imports { given.has(kept) })
+    and (every one in given {
+      any kept in imports {
+        kept.is_same(one) and (kept.is_exported or not one.is_exported)
+      }
+    })
+    and are_different(imports)
+}
+
+pub spec fn are_different(imports: [PathImport]) -> Bool {
+  every j in 0..imports.size {
+    every i in 0..j { not imports[i].is_same(imports[j]) }
+  }
+}
+
+// Drops the repeats, which would find their sources through one another, and sorts the rest.
+pub fn tidy_imports(imports: [PathImport]) -> List<PathImport> {
+  claim has_just_imports(imports, result)
+
+  var kept = Map<PathImport, PathImport>()
+  for done, given in imports {
+    invariant every plain, one in kept { imports.has(one) and plain == one.plain() }
+    invariant every one in imports[..done] {
+      kept.has(one.plain()) and (kept[one.plain()].is_exported or not one.is_exported)
+    }
+
+    if given.is_exported or not kept.has(given.plain()) { kept[given.plain()] = given }
+  }
+
+  var different = kept.values()
+  prove has_just_imports(imports, different)
+  different.sort_by(given => given.key())
+  different
+}
+
+// What an import has in common with its repeats.
+fn PathImport.plain(self) -> PathImport { PathImport { ..self, is_exported: false, call: 0 } }
+
+// In each scope the wildcards come first.
+fn PathImport.key(self) -> (Size, (Int, Int, Int), [NumberedPart]) {
+  binding = @binding else return (@scope, (-1, -1, -1), @path)
+  (@scope, (binding.namespace, binding.name, binding.source_name), @path)
+}
+
+// The name that an import by name binds.
+pub fn PathImport.place(self, binding: NumberedBinding) -> Place {
+  Place { scope: @scope, namespace: binding.namespace, name: binding.name }
+}
+
+pub fn Source.fact(self, imports: [PathImport]) -> NumberedFact {
+  proved require @by < imports.size and (@body is not none or imports[@by].binding is not none)
+
+  given = imports[@by]
+  binding = given.binding else {
+    body = @body else panic("a wildcard's source is a scope")
+    return :import_all(given.scope, body.scope, given.is_exported, @by)
+  }
+
+  body = @body else return :path_binding(given.place(binding), given.is_exported, @by)
+  :import_name(given.place(binding), body.scope, binding.source_name, given.is_exported, @by)
+}

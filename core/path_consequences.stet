@@ -1,0 +1,222 @@
+// What follows from the rules for paths.
+
+part of path_rules
+
+// `more` has all of these facts, and binds no other names, so it hides none of their routes.
+spec fn only_adds(facts: [NumberedFact], more: [NumberedFact]) -> Bool {
+  (every fact in facts { more.has(fact) }) and every fact in more {
+    if fact.bound_place() is some(at) { binds(facts, at) }
+  }
+}
+
+proof fn route_stays(
+  facts: [NumberedFact],
+  more: [NumberedFact],
+  start: Lookup,
+  route: [NumberedStep],
+) {
+  require only_adds(facts, more) and is_route(facts, start, route)
+
+  claim is_route(more, start, route)
+
+  if route.size > 0 { route_stays(facts, more, start, route[..route.size - 1]) }
+}
+
+proof fn opening_stays(facts: [NumberedFact], more: [NumberedFact], start: Lookup, scope: Size) {
+  require only_adds(facts, more) and opens(facts, start, scope)
+
+  claim opens(more, start, scope)
+
+  prove every found: Meaning {
+    if found.is_real(facts, start) { found.is_real(more, start) }
+  } by {
+    route_stays(facts, more, start, found.route)
+  }
+
+  unfold opens(facts, start, scope)
+}
+
+proof fn path_stays(
+  facts: [NumberedFact],
+  more: [NumberedFact],
+  given: PathImport,
+  count: Int,
+  scope: Size,
+) {
+  require only_adds(facts, more) and leads_to(facts, given, count, scope)
+  decreases max(count, 0)
+
+  claim leads_to(more, given, count, scope)
+
+  if 0 < count <= given.path.size {
+    prove every before: Size {
+      if leads_to(facts, given, count - 1, before)
+          and opens(facts, part_lookup(before, given.path[count - 1], count == 1), scope) {
+        leads_to(more, given, count, scope)
+      }
+    } by {
+      path_stays(facts, more, given, count - 1, before)
+      opening_stays(facts, more, part_lookup(before, given.path[count - 1], count == 1), scope)
+    }
+  }
+}
+
+// Once every name is bound, another source takes no scope away from any path.
+pub proof fn sources_only_add(
+  said: [NumberedFact],
+  imports: [PathImport],
+  sources: [Source],
+  count: Int,
+  by: Size,
+  scope: Size,
+) {
+  spec facts = with_sources(said, imports, sources[..count])
+  spec more = with_sources(said, imports, sources)
+
+  require 0 <= count <= sources.size and by < imports.size and binds_first(imports, sources)
+  require every at in count..sources.size { sources[at].body is not none }
+  require ends_at(facts, imports[by], by, scope)
+
+  claim ends_at(more, imports[by], by, scope)
+
+  prove every fact in facts { more.has(fact) }
+  prove every source in sources {
+    if fact_of(imports, source).bound_place() is not none {
+      facts.has(fact_of(imports, Source { by: source.by, body: none }))
+    }
+  } by {
+    prove sources[..count].has(Source { by: source.by, body: none })
+  }
+
+  prove every fact in more {
+    if fact.bound_place() is some(at) {
+      any other in facts { other.bound_place() == at and other.by() == fact.by() }
+    }
+  }
+
+  path_stays(in_force(facts, by), in_force(more, by), imports[by], imports[by].path.size, scope)
+}
+
+// An import by path imports from just the scopes that its path ends at, in the finished graph.
+pub proof fn sources_are_ends(
+  said: [NumberedFact],
+  imports: [PathImport],
+  sources: [Source],
+  by: Size,
+  scope: Size,
+) {
+  require are_sources(said, imports, sources) and by < imports.size
+
+  claim imports_from(sources, by, scope)
+    == ends_at(with_sources(said, imports, sources), imports[by], by, scope)
+
+  unfold are_sources(said, imports, sources)
+  if sources.find_where(source => source.by == by and source.body?.scope == scope) is some(at) {
+    prove is_founded(said, imports, sources, at)
+    sources_only_add(said, imports, sources, at, by, scope)
+  }
+}
+
+pub proof fn rivals_open(
+  facts: [NumberedFact],
+  aside: Size?,
+  start: Lookup,
+  rivals: [Meaning],
+  scope: Size,
+) {
+  require has_every_rival(in_force(facts, aside), start, rivals)
+
+  claim opens(in_force(facts, aside), start, scope)
+    == any rival in rivals { facts.has(:owning(rival.declaration, scope)) }
+
+  unfold has_every_rival(in_force(facts, aside), start, rivals)
+  unfold opens(in_force(facts, aside), start, scope)
+}
+
+// If no part of an import's path is at fault, it ends at just the scope that it leads to as a
+// reference.
+pub proof fn faultless_path_has_one_end(
+  facts: [NumberedFact],
+  given: PathImport,
+  by: Size,
+  parts: [Meaning],
+  source: Size,
+) {
+  require has_one_body_each(facts) and defines_parts(facts, by, given.scope, given.path, parts)
+  require parts.size == given.path.size
+    and is_scope_of_part(facts, given.scope, parts, parts.size, source)
+
+  claim every scope: Size { ends_at(facts, given, by, scope) == (scope == source) }
+  claim leads_as_reference(facts, given, by, source)
+
+  prove every scope: Size { ends_at(facts, given, by, scope) == (scope == source) } by {
+    parts_lead_one_way(facts, given, by, parts, parts.size, scope)
+  }
+
+  prove every start: Lookup {
+    every part in parts {
+      if has_every_rival(in_force(facts, by), start, [part]) {
+        is_right_answer(in_force(facts, by), start, [part])
+      }
+    }
+  } by {
+    only_rival_wins(in_force(facts, by), start, part)
+  }
+
+  definitions_lead(facts, given, by, Definitions { parts }, source)
+}
+
+proof fn definitions_lead(
+  facts: [NumberedFact],
+  given: PathImport,
+  by: Size,
+  found: Definitions,
+  source: Size,
+) {
+  require found.lead_to(facts, given, by, source)
+
+  claim leads_as_reference(facts, given, by, source)
+}
+
+proof fn only_rival_wins(facts: [NumberedFact], start: Lookup, found: Meaning) {
+  require has_every_rival(facts, start, [found])
+
+  claim is_right_answer(facts, start, [found])
+
+  unfold has_every_rival(facts, start, [found])
+}
+
+proof fn parts_lead_one_way(
+  facts: [NumberedFact],
+  given: PathImport,
+  by: Size,
+  parts: [Meaning],
+  count: Int,
+  scope: Size,
+) {
+  require has_one_body_each(facts) and defines_parts(facts, by, given.scope, given.path, parts)
+  require 0 <= count <= parts.size
+  decreases count
+
+  claim leads_to(in_force(facts, by), given, count, scope)
+    == is_scope_of_part(facts, given.scope, parts, count, scope)
+
+  if count > 0 {
+    (at, part) = (count - 1, given.path[count - 1])
+    prove every before: Size {
+      leads_to(in_force(facts, by), given, at, before)
+        == is_scope_of_part(facts, given.scope, parts, at, before)
+    } by {
+      parts_lead_one_way(facts, given, by, parts, at, before)
+    }
+
+    prove every before: Size {
+      if is_scope_of_part(facts, given.scope, parts, at, before) {
+        opens(in_force(facts, by), part_lookup(before, part, at == 0), scope)
+          == facts.has(:owning(parts[at].declaration, scope))
+      }
+    } by {
+      rivals_open(facts, by, part_lookup(before, part, at == 0), [parts[at]], scope)
+    }
+  }
+}
