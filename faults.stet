@@ -99,7 +99,6 @@ fn Graph.faulty_direct_imports(self) -> List<Entry<Scope, Space, Name, Decl>> {
   var listed = List<Entry<Scope, Space, Name, Decl>>()
   imports = @index.direct_imports()
   for done, (at, link) in imports {
-    invariant every entry in listed { @is_true_report(entry.faulty) }
     invariant every (place, earlier) in imports[..done] {
       @is_direct_verdict(place, earlier, none)
         or any entry in listed { @reports_direct(entry.faulty, place, earlier) }
@@ -136,12 +135,6 @@ fn Graph.faulty_path_imports(self) -> List<Entry<Scope, Space, Name, Decl>> {
 
   var listed = List<Entry<Scope, Space, Name, Decl>>()
   for by, given in @imports {
-    invariant every entry in listed { @is_true_report(entry.faulty) }
-    invariant every earlier in 0..by {
-      @is_path_verdict(earlier, none)
-        or any entry in listed { @reports_path(entry.faulty, earlier) }
-    }
-
     fault = @path_fault(by) else continue
     faulty = FaultyImport { call: @path_calls[given.call].as_import(), fault }
     prove @reports_path(faulty, by)

@@ -192,11 +192,7 @@ fn wildcards_of(facts: [NumberedFact], scope_count: Size) -> List<List<Link>> {
   claim every links in result { has_no_repeats(links) }
 
   var wildcards = List.filled(scope_count, List<Link>())
-  for number, fact in facts {
-    invariant wildcards.size == scope_count and has_just_wildcards(facts, wildcards, number)
-
-    file_wildcard(edit wildcards, fact, number)
-  }
+  for number, fact in facts { file_wildcard(edit wildcards, fact, number) }
 
   tidy_wildcards(edit wildcards, proof_only(facts))
   wildcards

@@ -175,14 +175,6 @@ pub proof fn no_loop_is_added(facts: [NumberedFact], fact: NumberedFact) {
   require has_no_loop(facts) and fact is not :nesting(_, _)
 
   claim has_no_loop(facts + [fact])
-
-  prove every scope: Size { not is_nested_in(facts + [fact], scope, scope) } by {
-    prove every chain: Chain { not chain.leads(facts + [fact], scope, scope) } by {
-      if chain.leads(facts + [fact], scope, scope) { chain_nests(facts, chain, scope, scope) }
-    }
-
-    unfold is_nested_in(facts + [fact], scope, scope)
-  }
 }
 
 // A scope on a loop has a parent, which is on it too.

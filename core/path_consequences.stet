@@ -32,8 +32,6 @@ proof fn opening_stays(facts: [NumberedFact], more: [NumberedFact], start: Looku
   } by {
     route_stays(facts, more, start, found.route)
   }
-
-  unfold opens(facts, start, scope)
 }
 
 proof fn path_stays(
@@ -79,15 +77,6 @@ pub proof fn sources_only_add(
 
   claim ends_at(more, imports[by], by, scope)
 
-  prove every fact in facts { more.has(fact) }
-  prove every source in sources {
-    if fact_of(imports, source).bound_place() is not none {
-      facts.has(fact_of(imports, Source { by: source.by, body: none }))
-    }
-  } by {
-    prove sources[..count].has(Source { by: source.by, body: none })
-  }
-
   prove every fact in more {
     if fact.bound_place() is some(at) {
       any other in facts { other.bound_place() == at and other.by() == fact.by() }
@@ -110,9 +99,7 @@ pub proof fn sources_are_ends(
   claim imports_from(sources, by, scope)
     == ends_at(with_sources(said, imports, sources), imports[by], by, scope)
 
-  unfold are_sources(said, imports, sources)
   if sources.find_where(source => source.by == by and source.body?.scope == scope) is some(at) {
-    prove is_founded(said, imports, sources, at)
     sources_only_add(said, imports, sources, at, by, scope)
   }
 }
@@ -128,9 +115,6 @@ pub proof fn rivals_open(
 
   claim opens(in_force(facts, aside), start, scope)
     == any rival in rivals { facts.has(:owning(rival.declaration, scope)) }
-
-  unfold has_every_rival(in_force(facts, aside), start, rivals)
-  unfold opens(in_force(facts, aside), start, scope)
 }
 
 // If no part of an import's path is at fault, it ends at just the scope that it leads to as a
@@ -159,31 +143,7 @@ pub proof fn faultless_path_has_one_end(
         is_right_answer(in_force(facts, by), start, [part])
       }
     }
-  } by {
-    only_rival_wins(in_force(facts, by), start, part)
   }
-
-  definitions_lead(facts, given, by, Definitions { parts }, source)
-}
-
-proof fn definitions_lead(
-  facts: [NumberedFact],
-  given: PathImport,
-  by: Size,
-  found: Definitions,
-  source: Size,
-) {
-  require found.lead_to(facts, given, by, source)
-
-  claim leads_as_reference(facts, given, by, source)
-}
-
-proof fn only_rival_wins(facts: [NumberedFact], start: Lookup, found: Meaning) {
-  require has_every_rival(facts, start, [found])
-
-  claim is_right_answer(facts, start, [found])
-
-  unfold has_every_rival(facts, start, [found])
 }
 
 proof fn parts_lead_one_way(
@@ -208,15 +168,6 @@ proof fn parts_lead_one_way(
         == is_scope_of_part(facts, given.scope, parts, at, before)
     } by {
       parts_lead_one_way(facts, given, by, parts, at, before)
-    }
-
-    prove every before: Size {
-      if is_scope_of_part(facts, given.scope, parts, at, before) {
-        opens(in_force(facts, by), part_lookup(before, part, at == 0), scope)
-          == facts.has(:owning(parts[at].declaration, scope))
-      }
-    } by {
-      rivals_open(facts, by, part_lookup(before, part, at == 0), [parts[at]], scope)
     }
   }
 }

@@ -56,17 +56,11 @@ proof fn source_is_founded(
     and ends_at(with_sources(said, imports, sources), imports[next.by], next.by, body.scope)
 
   claim are_founded(said, imports, sources + [next])
-
-  prove every at in 0..sources.size + 1 { is_founded(said, imports, sources + [next], at) } by {
-    prove (sources + [next])[..at] == sources[..at]
-    prove is_founded(said, imports, sources, at)
-  }
 }
 
 // A search on an import's behalf hits the owner of each scope that it opens, and of no other.
 proof fn winners_open(index: Index, start: Lookup, search: Search, winners: [Hit]) {
   spec facts = in_force(index.facts, search.aside)
-  spec answer = winners.map(winner => search.meaning(index, winner))
 
   require search.is_finished(index, start)
     and search.are_winners(winners)
@@ -78,10 +72,4 @@ proof fn winners_open(index: Index, start: Lookup, search: Search, winners: [Hit
   }
 
   winners_are_right(index, start, search, winners)
-  prove every scope: Size {
-    opens(facts, start, scope)
-      == any winner in winners { index.bodies.get(winner.declaration)?.scope == scope }
-  } by {
-    rivals_open(index.facts, search.aside, start, answer, scope)
-  }
 }

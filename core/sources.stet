@@ -165,11 +165,6 @@ fn Queue.new(first: Set<Size>, count: Size) -> Queue {
 
   var imports = first.keys()
   for by in 0..count {
-    invariant every other in imports { other < count }
-    invariant every other in 0..count {
-      if other < by or first.has(other) { imports.has(other) }
-    }
-
     if not first.has(by) { imports.push(by) }
   }
 
@@ -192,8 +187,6 @@ fn Queue.wake(edit self, shelf: Shelf) {
   claim @is_within(old @is_due.size)
 
   for by in @waiting.swap_remove(shelf) else return {
-    invariant @is_within(old @is_due.size)
-
     if not replace(edit @is_due[by], true) { @imports.push(by) }
   }
 }
