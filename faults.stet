@@ -186,7 +186,15 @@ fn Graph.export_fault(
     result,
   )
 
-  :unbound(clues) = @resolve_export(Reference { scope: source, namespace, name }) else return none
+  reference = Reference { scope: source, namespace, name }
+  answer = @resolve_export(reference)
+  :unbound(clues) = answer else {
+    // Naming the definition makes the proof quick.
+    spec start = Lookup { place: @numbering.of_place(reference), is_inside: false }
+    proof definition_is_something(in_force(@index.facts, none), start, @numbering.of_answer(answer))
+    return none
+  }
+
   :no_such_export(source, name, clues)
 }
 

@@ -84,6 +84,14 @@ spec fn Numbering.of_definitions(self, definitions: [Definition<Scope, Name, Dec
   definitions.map(found => @of_definition(found))
 }
 
+spec fn Numbering.of_answer(self, answer: Answer<Scope, Name, Decl>) -> [Meaning] {
+  match answer {
+    :defined(found) => [@of_definition(found)]
+    :ambiguous(rivals) => @of_definitions(rivals)
+    :unbound(_) => []
+  }
+}
+
 // The answer is what the rules make of a path, which is a reference's if `aside` is none.
 spec fn Graph.is_right_path(
   self,

@@ -89,11 +89,30 @@ fn Graph.follow(
       )
 
     reference = Reference { scope: within, namespace: part.namespace, name: part.name }
+
+    // Naming the lookup makes the proof quick.
+    prove Lookup { place: @numbering.of_place(reference), is_inside: done == 0 }
+      == part_lookup(@numbering.scopes.number(within), parts[done], done == 0)
     reason: Reason<Scope, Name, Decl> = match take @answer(reference, done == 0, aside) {
       :ambiguous(rivals) => :ambiguous(rivals)
       :unbound(clues) => :unbound(clues)
       :defined(found) => {
+        spec before = @numbering.of_definitions(definitions)
+        spec next = @numbering.of_definition(found)
         definitions.push(found)
+
+        // Without these, the proof takes a long search.
+        prove @numbering.of_definitions(definitions) == before + [next]
+        proof part_is_defined(
+          @index.facts,
+          aside,
+          start,
+          parts,
+          before,
+          @numbering.scopes.number(within),
+          next,
+        )
+
         if done + 1 == path.size { continue }
         if @body_of(found.declaration) is some(body) {
           within = body

@@ -154,3 +154,12 @@ proof fn unmentioned_stays_so(facts: [NumberedFact], start: Lookup, route: [Numb
 
   if route.size > 0 { unmentioned_stays_so(facts, start, route[..route.size - 1]) }
 }
+
+// A name that has a definition isn't also unbound.
+pub proof fn definition_is_something(facts: [NumberedFact], start: Lookup, answer: [Meaning]) {
+  require is_right_answer(facts, start, answer) and answer.size > 0
+
+  claim not is_right_answer(facts, start, [])
+
+  prove answer[0].is_real(facts, start)
+}

@@ -263,6 +263,11 @@ fn tidy_links(edit links: List<Link>) {
 
   links.sort_by(link => (link_key(link), not link.is_exported))
   links.dedup_by(link_key)
+
+  // Without this, the proof takes a long search, which each importer's release repeats.
+  prove every j in 0..links.size {
+    every i in 0..j { link_key(links[i]) < link_key(links[j]) }
+  }
 }
 
 fn link_key(link: Link) -> (Int, Size, Size, Int) {

@@ -33,6 +33,16 @@ internal fn bodies_of(facts: [NumberedFact]) -> Map<Size, Body> fails TwoScopes 
   // Keeping the least scope, and then the least clash, stops the order of the facts from choosing.
   var bodies = Map<Size, Body>(), clash: (Size, Size, Size)? = none
   for number, fact in facts {
+    // Stating these keeps the proof short, and each importer's release repeats it.
+    invariant every owner, body in bodies { facts.get(body.fact) == :owning(owner, body.scope) }
+    invariant match clash {
+      some((owner, first, second)) =>
+        first < second and facts.has(:owning(owner, first)) and facts.has(:owning(owner, second))
+      none => every i in 0..number {
+        if facts[i] is :owning(owner, scope) { bodies.has(owner) and bodies[owner].scope == scope }
+      }
+    }
+
     :owning(declaration, scope) = fact else continue
     edit body = bodies.get_or_insert(declaration, Body { scope, fact: number })
     if body.scope == scope { continue }

@@ -171,3 +171,21 @@ proof fn parts_lead_one_way(
     }
   }
 }
+
+pub proof fn part_is_defined(
+  facts: [NumberedFact],
+  aside: Size?,
+  start: Size,
+  path: [NumberedPart],
+  before: [Meaning],
+  scope: Size,
+  next: Meaning,
+) {
+  spec at = before.size
+
+  require defines_parts(facts, aside, start, path, before) and at < path.size
+  require is_scope_of_part(facts, start, before, at, scope)
+  require is_answer(facts, aside, part_lookup(scope, path[at], at == 0), [next])
+
+  claim defines_parts(facts, aside, start, path, before + [next])
+}

@@ -235,6 +235,12 @@ fn follow_path(index: Index, given: PathImport, by: Size) -> (List<Body>, List<S
     }
 
     scopes = Set.of(bodies.map(body => body.scope))
+
+    // Without these, the proof takes a long search, which each importer's release repeats.
+    prove every next: Size { scopes.has(next) == has_body(bodies, next) }
+    prove every next: Size {
+      leads_to(facts, given, done + 1, next) == has_body(bodies, next)
+    }
   }
 
   (bodies, shelves)
