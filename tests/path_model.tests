@@ -24,7 +24,7 @@ fn as_exported(given: Given) -> Given {
   }
 }
 
-// Each import that can be faulty, once. What's said both ways is exported.
+// Each import that can be faulty, once and in order. What's said both ways is exported.
 fn different_imports(calls: [Call]) -> List<Given> {
   var different = List<Given>()
   for call in calls {
@@ -34,7 +34,21 @@ fn different_imports(calls: [Call]) -> List<Given> {
     )
   }
 
-  different
+  different.sorted_by(listing_key)
+}
+
+// The order that NOTES.md gives the list.
+fn listing_key(given: Given) -> (Text, Int, Text) {
+  match given {
+    :import_name(at, space, name, source, other, _) => (at, 0, "{space} {name} {source} {other}")
+    :import_all_by_path(at, path, _) => (at, 1, spelled(path))
+    :import_name_by_path(at, space, name, path, other, _) =>
+      (at, 2, "{space} {name} {other} {spelled(path)}")
+  }
+}
+
+fn spelled(path: [Part<Space, Text>]) -> Text {
+  path.map(part => "{part.namespace} {part.name}").join(" ")
 }
 
 fn scope_of(given: Given) -> Text {
@@ -74,7 +88,7 @@ fn Model.plain_calls(self, aside: Int?) -> List<Call> {
       for source in sources { calls.push(:import_all(at, source, shown)) }
     } else if given is :import_name_by_path(at, space, name, _, other, shown) {
       if sources.is_empty() {
-        calls.push(:given(:import_name(at, space, name, "{number}", other, shown)))
+        calls.push(:given(:import_name(at, space, name, "~{number.zero_pad(3)}", other, shown)))
       }
 
       for source in sources {
@@ -88,7 +102,7 @@ fn Model.plain_calls(self, aside: Int?) -> List<Call> {
 
 fn Model.reword(self, clue: Clue<Text, Text>) -> Clue<Text, Text> {
   :broken_import(scope, name, source, other) = clue else return clue
-  number = source.to_int() else return clue
+  number = source.strip_prefix("~")?.to_int() else return clue
   path = path_of(@imports[number]) else panic("only imports by path are numbered")
   :no_source(scope, name, path.map(part => part.name), other)
 }
@@ -215,63 +229,28 @@ fn Model.fault(self, given: Given) -> Fault<Text, Text, Int>? {
   :no_such_export(at.scope, at.name, clues)
 }
 
-// The model's empty scopes sort as their numbers do, which can reorder the clues of one binding.
-fn sorted_clues(clues: [Clue<Text, Text>]) -> List<Clue<Text, Text>> {
-  clues.sorted_by(clue => "{clue}")
-}
-
-fn tidy_answer(answer: Said) -> Said {
-  if answer is :unbound(clues) { :unbound(sorted_clues(clues)) } else { answer }
-}
-
-fn tidy_stop(stop: Stop<Text, Text, Int>) -> Stop<Text, Text, Int> {
-  :unbound(clues) = stop.reason else return stop
-  Stop { ..stop, reason: :unbound(sorted_clues(clues)) }
-}
-
-fn tidy_path(answer: PathAnswer<Text, Text, Int>) -> PathAnswer<Text, Text, Int> {
-  if answer is :stopped(stop) { :stopped(tidy_stop(stop)) } else { answer }
-}
-
-fn tidy_fault(fault: Fault<Text, Text, Int>) -> Fault<Text, Text, Int> {
-  match fault {
-    :bad_path(stop) => :bad_path(tidy_stop(stop))
-    :no_such_export(source, name, clues) => :no_such_export(source, name, sorted_clues(clues))
-  }
-}
-
 test "references and their paths agree with the model" {
   seed = each(0..400)
   calls = drawn_calls(seed)
   (graph, model) = (build(calls), Model.new(calls))
   for at in every_reference() {
-    expect tidy_answer(graph.resolve(at)) == tidy_answer(model.look_up(at, true, none))
-    expect tidy_answer(graph.resolve_export(at)) == tidy_answer(model.look_up(at, false, none))
+    expect graph.resolve(at) == model.look_up(at, true, none)
+    expect graph.resolve_export(at) == model.look_up(at, false, none)
   }
 
   for path in drawn_paths(seed) {
     for scope in scopes {
-      expect tidy_path(graph.resolve_path(scope, path))
-        == tidy_path(model.follow(scope, path, none))
+      expect graph.resolve_path(scope, path) == model.follow(scope, path, none)
     }
   }
 }
 
 test "the faulty imports agree with the model" {
   calls = drawn_calls(each(0..1000))
-  (listed, model) = (build(calls).faulty_imports(), Model.new(calls))
-  expected = different_imports(calls).filter_map(call => {
-    FaultyImport<Text, Space, Text, Int> { call, fault: tidy_fault(try model.fault(call)) }
+  model = Model.new(calls)
+  expect build(calls).faulty_imports() == different_imports(calls).filter_map(call => {
+    FaultyImport<Text, Space, Text, Int> { call, fault: try model.fault(call) }
   })
-
-  expect listed.size == expected.size
-  for faulty in expected {
-    expect listed.any(
-      other => other.call == faulty.call and tidy_fault(other.fault) == faulty.fault
-    )
-  }
-
-  expect listed.map(faulty => scope_of(faulty.call)).is_sorted()
 }
 
 test "an import that isn't faulty imports from just where its path leads as a reference" {
