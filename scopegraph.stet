@@ -175,6 +175,11 @@ fn Graph.answer(
   }
 
   search = Search.new(@index, aside, Lookup { place, is_inside })
+  if search.only_hit() is some(hit) {
+    proof winners_are_right(@index, start, search, [hit])
+    return :defined(@definition(search, hit))
+  }
+
   hits = search.winners()
   left_out: ProofOnly<Size?> = proof_only(aside)
   proof winners_are_right(@index, start, search, hits)

@@ -18,15 +18,12 @@ import ./rules {
 // otherwise warn that they may not end. bounds.stet has how far they really go.
 internal const max_size = 1 << 56
 
-// Starting with room for this many saves most searches from growing their table.
-const usual_lookups = 24
-
 fn is_aside(aside: Size?, link: Link) -> Bool { aside is not none and link.by == aside }
 
 // Returns none if the scope doesn't bind the name. The import that's left out binds nothing.
 fn bindings_at(index: Index, aside: Size?, place: Place) -> [Link]? {
   links = try index.bindings.get(place)
-  if links.all(link => is_aside(aside, link)) { none } else { links }
+  if aside is not none and links.all(link => is_aside(aside, link)) { none } else { links }
 }
 
 // A scope that binds a name, by declaring it or importing it by name, hides what its wildcard
@@ -88,7 +85,6 @@ pub fn Search.new(index: Index, aside: Size?, start: Lookup) -> Search {
   claim result.reached.size <= lookup_count(index) by { search_is_bounded(index, result) }
 
   var search = Search { aside, reached: Map(), hits: [], depth: 0 }, first: Size = 0
-  search.reached.reserve(usual_lookups)
   search.reached[start] = none
   loop {
     invariant search.is_sound(index) and search.start() == start and search.aside == aside
@@ -161,6 +157,9 @@ fn Search.follow_imports(edit self, index: Index, first: Size) {
     proof lookup_is_within(index, self, at)
     lookup = @reached.key_at(at)
     links = links_at(index, @aside, lookup.place)
+
+    // A search that fans out is spared growing its table a step at a time.
+    if at == first and links.size > 2 { @reached.reserve(links.size + 16) }
     for i, link in links {
       invariant at < @reached.size and @reached.key_at(at) == lookup
       invariant @is_sound(index) and @is_last_scope(first) and @start() == (old self).start()
@@ -199,6 +198,13 @@ fn Search.follow(edit self, at: Size, link: Link, index: ProofOnly<Index>) {
 
   next = Lookup { place, is_inside: false }
   _ = @reached.position_or_insert(next, Arrival { from: at, fact: link.fact, depth: @depth })
+}
+
+// Most searches have just one hit, and then there's no need to make a list of winners.
+pub fn Search.only_hit(self) -> Hit? {
+  claim if result is some(hit) { @are_winners([hit]) }
+
+  if @hits.size == 1 { @hits[0] } else { none }
 }
 
 // Returns the nearest hit of each declaration, in the order of the declarations.
