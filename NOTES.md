@@ -23,7 +23,7 @@
     as a reference, that import aside.
 12. Imports whose sources could be found only through one another bring in nothing.
 13. A faulty import never fails the build.
-14. A graph without paths pays nothing for them: its answers and its speed are the same.
+14. A graph without paths answers as it did before there were paths, and as fast.
 
 ## Other rules that a user would notice
 - A scope that the builder never heard of is empty. Importing it or resolving in it isn't an error.

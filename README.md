@@ -2,12 +2,12 @@
 
 Works out what each reference means, in a graph of scopes that nest, import from one another and
 re-export, cycles included. Each reference gets one definition, an ambiguity that names the competing
-declarations, or an unbound report.
+declarations, or an unbound report. References and imports can be paths, such as `shapes.round.Circle`.
 
 Add it to a Stet program with `stet add PATH/TO/scopegraph lang/scopegraph`.
 
 ```stet
-import lang/scopegraph { Builder, Orders, Reference, ascending }
+import lang/scopegraph { Builder, Orders, Part, Reference, ascending }
 
 fn main() {
   // Your types for scopes, namespaces, names and declarations, and how to compare each.
@@ -20,9 +20,15 @@ fn main() {
 
   builder.declare("math", "value", "pi", 314, :exported)
   builder.import_all("prelude", "math", :exported)
-  builder.import_all("app", "prelude", :private)
+
+  // `app` has a module `std`, whose body is the scope "prelude", and says `use std.*`.
+  builder.declare("app", "module", "std", 1, :private)
+  builder.own(1, "prelude")
+  builder.import_all_by_path("app", [Part { namespace: "module", name: "std" }], :private)
+
   builder.nest("main", "app")
   graph = builder.build()
+  for faulty in graph.faulty_imports() { Console.print("{faulty}") }
 
   match graph.resolve(Reference { scope: "main", namespace: "value", name: "pi" }) {
     :defined(found) => Console.print("{found.declaration} in {found.scope}, by {found.route}")
@@ -33,7 +39,8 @@ fn main() {
 ```
 
 This prints `314 in math, by [out to app, through prelude.*, through math.*]`.
-demo/main.stet is a longer program, which has types of its own and shows each kind of answer.
+demo/main.stet is a longer program, which has types of its own and shows each kind of answer, paths
+and faulty imports.
 
 ## Building a graph
 
@@ -47,7 +54,10 @@ repeating one changes nothing.
 | `declare(scope, namespace, name, declaration, visibility)` | `scope` declares `name`. |
 | `import_all(scope, source, visibility)` | A wildcard import, of all that `source` exports in every namespace. |
 | `import_name(scope, namespace, name, source, source_name, visibility)` | In `scope`, `name` is what `source` exports as `source_name`. |
-| `build()` | Returns the `Graph`. It fails if a scope has two parents or is inside itself. |
+| `own(declaration, scope)` | The declaration owns `scope`, as a module owns its body. That doesn't nest the scope. |
+| `import_all_by_path(scope, path, visibility)` | `import_all`, from the scope that the path's last part owns. |
+| `import_name_by_path(scope, namespace, name, path, source_name, visibility)` | `import_name`, from that scope. |
+| `build()` | Returns the `Graph`. It fails if a scope has two parents or is inside itself, or else if one declaration owns two scopes, which it names. |
 
 A visibility is `:private` or `:exported`. An exported import is a re-export, and what's said both
 ways is exported.
@@ -87,8 +97,8 @@ So a scope's own names beat its wildcards, and its wildcards beat its parent. No
   scope would have re-exported. An import by name that leads nowhere still hides its own scope's
   wildcards and parent, so a reference that has only that import to go by is unbound.
 - That broken import hides nothing further off. If a wildcard leads to a mistyped re-export, the
-  reference can still bind through another wildcard or a parent, with no clue. To find each broken
-  import, call `resolve_export` on its source and its source's name.
+  reference can still bind through another wildcard or a parent, with no clue. `faulty_imports` lists
+  that re-export.
 
 ## Answers
 
@@ -97,19 +107,60 @@ So a scope's own names beat its wildcards, and its wildcards beat its parent. No
 | `resolve(reference)` | What the name means in the scope. |
 | `resolve_all(references)` | That answer for each one, in order. |
 | `resolve_export(reference)` | What the scope exports under the name, as for `module.name`. |
+| `resolve_path(scope, path)` | What each part of a path means. See Paths. |
+| `faulty_imports()` | The imports to report. See Faulty imports. |
 
 | `Answer` | What it holds |
 |-|-|
 | `:defined(definition)` | The `declaration`, the `scope` where it was found, and the `route`. |
 | `:ambiguous(definitions)` | One of those for each competing declaration, in your order of declarations. |
-| `:unbound(clues)` | Where the search met the name and stopped: `:not_exported(scope, name)` or `:broken_import(scope, name, source, source_name)`. It may be empty. |
+| `:unbound(clues)` | Where the search met the name and stopped: `:not_exported(scope, name)`, `:broken_import(scope, name, source, source_name)`, or `:no_source(scope, name, path, source_name)` for an import whose path ends at no scope. It may be empty. |
 
 A route is a list of `:parent(scope)`, `:import_all(scope)` and `:import_name(scope, name)`, each
 with the scope that it arrives at. It's the shortest unshadowed route, and a tie goes to the one whose
 scopes and names come first in your orders. Steps and clues can be printed, if your types can.
 
-An import names its source as a scope. If your language finds that by a path such as `a.b`, work the
-path out first.
+## Paths
+
+A `NamePath` is a list of one or more `Part { namespace, name }`. The first part is resolved as a
+reference is. Each later one is looked up among the exports of the scope that the part before owns,
+and its route starts there. If your list may be empty, `NamePath.of(parts)` returns none for that.
+
+| `PathAnswer` | What it holds |
+|-|-|
+| `:defined(definitions)` | One for each part. |
+| `:stopped(stop)` | The `definitions` so far, the `part`, counting from 1, and the `reason`. |
+
+The reason is `:ambiguous(rivals)`, `:unbound(clues)`, or `:owns_no_scope(declaration)` with parts
+still to come. In that last case, the definitions include that part's own.
+
+### Imports by path
+
+An import's path starts in the importing scope. The import acts, and shows in routes, as an import of
+the scope that its last part owns. Its path may rely on other imports by path, cycles included, and
+differs from a reference's in three ways:
+
+1. **The import itself is left out** while its own path is followed. So importing `time` from the
+   path `time` finds the outer `time`.
+2. **Inner doesn't hide outer** for its first part, since a wildcard may itself be waiting for a path.
+   If a wildcard and an outer scope offer different declarations, that part is ambiguous. A binding
+   still hides wildcards and parents.
+3. **An ambiguous part doesn't stop it.** It goes on from every rival that owns a scope, and imports
+   from every scope that it ends at.
+
+Imports whose sources could be found only through one another bring in nothing. An import by name
+whose path ends at no scope still hides its scope's wildcards and parent.
+
+## Faulty imports
+
+`faulty_imports()` lists each one once, in your order of scopes, even if nothing uses it. None of them
+fails the build. Each has the `call` that gave it, with its arguments, and a `fault`, and can be
+printed if your types can.
+
+| `Fault` | When |
+|-|-|
+| `:bad_path(stop)` | A part of its path is ambiguous, is unbound or owns no scope, even the last. The stop is at the first such part. |
+| `:no_such_export(source, source_name, clues)` | Otherwise, if it's an import by name, with or without a path, and its source exports nothing under that name. |
 
 ## Cost
 
@@ -127,13 +178,33 @@ Nothing is kept from one reference to the next, so two shapes cost the square of
 - **Very deep nesting.** With 10,000 scopes each inside the last, and a reference in each to the
   outermost, the routes that `resolve_all` returns fill 800 MB. Call `resolve` and drop each route.
 
+A path costs a reference for each part. `build` follows each import's path twice if none is ambiguous,
+and again when it has had to wait for another import. `faulty_imports` follows each once more on every
+call, and looks up each name that's imported. So 100,000 imports by path among 10,000 modules take
+under a second to build and list, and a chain of 50,000 imports by name, in any order, takes less.
+
+An ambiguous import goes on from each rival. Those that it makes ambiguous in turn usually cost one
+more pass over all of the paths, and at worst a pass each. These shapes cost more than their size too:
+
+- **Wildcards that reach most of the program,** since a first part is looked for through all of its
+  scope's wildcards, unless that scope binds it. With five re-exports by path in each file, 1,000 files
+  that all reach one another take 1.5 s to build and list, and 4,000 take 22 s. One scope with 10,000
+  wildcards by path takes 15 s.
+- **A chain of wildcards in one scope,** where each path needs the wildcard before, costs up to the
+  cube of its length: 0.4 s for 300, and 19 s for 1,000.
+- **A chain of re-exports by name,** which the list follows from each link: 3 s for 10,000. If the
+  chain is broken, each link's clues name all that come after it.
+
 ## What's proved
 
-For any calls on a `Builder`, under consistent orders (guarantees.stet, in the terms of
-core/rules.stet):
+For any calls on a `Builder`, under consistent orders (guarantees.stet and path_guarantees.stet, in
+the terms of core/rules.stet and core/path_rules.stet):
 
-- `build` fails just when a scope has two parents or is inside itself, and the scope that it names
-  has that fault. Otherwise the graph holds just what the calls said.
+- `build` fails just when a scope has two parents or is inside itself, or a declaration owns two
+  scopes, and the scopes that it names have that fault. Otherwise the graph holds just what the calls
+  said, and the imports that their paths act as.
+- An import by path imports from just the scopes that its path ends at under the three rules. Each of
+  those was found by way of earlier ones alone, so none rests on itself.
 - An answer has just the declarations that are left after following every cycle-free route and
   discarding the shadowed ones, each once and in your order. None is `:unbound`, one is `:defined`,
   and several are `:ambiguous`. That covers `resolve`, `resolve_all` and `resolve_export`.
@@ -141,13 +212,20 @@ core/rules.stet):
   ends in the scope that's given with it, at that declaration.
 - A route stays in its namespace, and can use nothing private after an import.
 - Each clue names a binding that your calls made in the reference's namespace: one that no call
-  exports for `:not_exported`, and that import by name for `:broken_import`.
+  exports for `:not_exported`, that import by name for `:broken_import`, and one by path that has no
+  source for `:no_source`. In the fault of a path, "no call" leaves out that path's own import.
 - The search has each declaration and import to follow just once, however often it was said.
+- `resolve_path` gives each part's one definition, up to a part whose reason for stopping is true.
+- Each entry of `faulty_imports` is an import that you gave, with a fault that's true of it, and no
+  faulty import is left out.
+- An import by path that isn't listed imports from just the scope that its path leads to as a
+  reference, that import aside. The other imports keep their sources in that comparison.
 
 Under any orders, even ones that contradict themselves:
 
-- Building and resolving always end and never panic, provided that your orders do the same and that
-  memory lasts. One search queues no more than 2 × scopes × names lookups.
+- Building, resolving and listing always end and never panic, provided that your orders do the same
+  and that memory lasts. One search queues no more than 2 × scopes × names lookups, and no import is
+  given the same source twice.
 
 For `Int`, `F64` and `(Int, F64)`, `ascending` follows `<` and takes no two unequal values for one.
 
@@ -158,10 +236,10 @@ For `Int`, `F64` and `(Int, F64)`, `ascending` follows `<` and takes no two uneq
   sort it by any table of keys or by any list of verdicts (proved.stet). The rest works on numbers,
   and is proved for every caller.
 - It's proved that the rules ignore the order of the calls, repeats and other namespaces
-  (core/consequences.stet), but only for calls whose values have the same numbers. So it's only
-  tested that two real builds agree.
-- `stet add` still reports 4 calls of `panic` and 10 guards. They're in the code that handles your
-  types, and the claims above rule them out for the types that were proved. They're also checked at
+  (core/consequences.stet), but only for calls whose values have the same numbers, and imports
+  by path that have the same sources. So it's only tested that two real builds agree.
+- `stet add` still reports 10 calls of `panic` and 27 guards. They're in the code that handles your
+  types or builds the graph, and the claims above rule them out for the types that were proved. They're also checked at
   run time. To rule them out for your types, write `claim never panics` in your function that calls
   the package. A file that says `must not panic` can't call it.
 
@@ -175,6 +253,10 @@ For `Int`, `F64` and `(Int, F64)`, `ascending` follows `<` and takes no two uneq
 - That answers, routes, clues and failures don't depend on the order of building under reversed
   orders, or orders that count different values as the same, and how a definition is spelled then
   (tests/orders.tests).
+- That the list has each import once, and its order. Answers, paths and the list are compared with a
+  model that follows every path again until nothing changes (tests/path_model.tests).
+- That order, repeats and spelling change nothing in a graph with paths (tests/path_laws.tests), and
+  which scopes `build` names if declarations own several (tests/owning.tests).
 - That a NaN is refused (tests/ascending.tests).
 - Printing, large graphs and repeats (test/large.stet), and that a program which adds the package can
   be released (test/importer.sh).

@@ -41,3 +41,5 @@ test "each part has its own namespace" {
   expect builder.build().resolve_path("main", path) is :defined(found)
     and found.map(one => one.declaration) == [1, 6]
 }
+
+test "a path can't be empty" { expect NamePath<Space, Text>.of([]) is none }
