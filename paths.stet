@@ -72,6 +72,8 @@ fn Graph.follow(
   var definitions = List<Definition<Scope, Name, Decl>>(), within = scope
   for done, part in path {
     invariant definitions.size == done
+
+    // The parts so far are defined, and `within` is where the next one is looked for.
     invariant defines_parts(
       @index.facts,
       aside,

@@ -17,17 +17,17 @@ import ./core/index { Index, Link, is_binding, is_direct_import }
 import ./core/nesting { NestingError, has_two_parents, is_nested_in }
 import ./core/owning { Body, TwoScopes, have_one_owner }
 import ./core/path_rules {
-  are_sources, defines_parts, fact_of, faultless_path_has_one_end, has_one_body_each, imports_from,
-  is_real, is_scope_of_part, leads_as_reference, part_is_defined, part_lookup, sources_are_ends,
+  are_sources, defines_parts, fact_of, faultless_path_has_one_end, imports_from, is_real,
+  is_scope_of_part, leads_as_reference, part_is_defined, part_lookup, sources_are_ends,
   with_sources,
 }
 import ./core/ranking { NotStrict, Ranking, is_consistent }
 import ./core/rules {
-  Meaning, NumberedStep, definition_is_something, in_force, is_answer, is_right_answer,
-  unmentioned_is_unbound, withholds,
+  Meaning, NumberedStep, definition_is_something, in_force, is_answer, unmentioned_is_unbound,
+  withholds,
 }
 import ./core/search { DeadEnd, Hit, Search, is_dead_end, is_step_fact, step_of, winners_are_right }
-import ./core/sources { add_sources, can_follow }
+import ./core/sources { add_sources }
 
 // How to compare your types. Each function says whether its first argument comes before its second,
 // as `<` does, and has to be a consistent order. Two values are the same if neither comes first.

@@ -160,6 +160,4 @@ pub proof fn definition_is_something(facts: [NumberedFact], start: Lookup, answe
   require is_right_answer(facts, start, answer) and answer.size > 0
 
   claim not is_right_answer(facts, start, [])
-
-  prove answer[0].is_real(facts, start)
 }

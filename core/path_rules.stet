@@ -6,8 +6,7 @@ part path_consequences
 import ./facts { Lookup, NumberedFact, Place }
 import ./imports { NumberedPart, PathImport, Source }
 import ./rules {
-  Meaning, NumberedStep, binds, counts, end_of, has_every_rival, in_force, is_answer,
-  is_right_answer, is_route,
+  Meaning, NumberedStep, binds, has_every_rival, in_force, is_answer, is_right_answer, is_route,
 }
 
 // The first part is looked for from inside its scope, and each later one among a scope's exports.

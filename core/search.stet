@@ -6,12 +6,11 @@ part moves, progress, laws, bounds
 must not panic
 
 import ./facts { Lookup, NumberedFact, Place }
-import ./index { Index, Link, Shelf, Target, is_binding }
+import ./index { Index, Link, Shelf, Target }
 import ./nesting { Parent, is_nested_in, nesting_goes_on }
 import ./rules {
-  counts, has_every_rival, includes, is_answer, Meaning, NumberedStep, accounts_for, after_step,
-  binds, can_take, declares, end_of, in_force, is_right_answer, is_route, parent_steps,
-  routes_keep_their_bounds,
+  Meaning, NumberedStep, accounts_for, after_step, binds, can_take, counts, declares, end_of,
+  in_force, includes, is_answer, is_route, parent_steps, routes_keep_their_bounds,
 }
 
 // The loops count down from this, since `stet add` can follow that without our claims, and would

@@ -12,9 +12,9 @@ import ./index { Index, Shelf }
 import ./owning { Body }
 import ./path_rules {
   are_sources, binds_first, ends_at, fact_of, imports_from, is_founded, is_real, leads_to,
-  misses_none, opens, part_lookup, rivals_open, sources_only_add, with_sources,
+  misses_none, opens, part_lookup, sources_only_add, with_sources,
 }
-import ./rules { Meaning, has_every_rival, in_force }
+import ./rules { in_force }
 import ./search { Hit, Search, max_size, winners_are_right }
 
 // Returns the sources in the order that their facts were added, after the index's `fact_count`.

@@ -3,7 +3,7 @@
 
 import scopegraph {
   Answer, Clue, Definition, Fault, FaultyImport, NamePath, Part, PathAnswer, Reason, Reference,
-  Step, Stop, Visibility,
+  Step, Stop,
 }
 import ./helpers { Space }
 import ./path_worlds { Call, Given, build, drawn_calls, drawn_paths, every_reference, scopes }
