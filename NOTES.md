@@ -1,10 +1,11 @@
 # Notes
 
 ## Open questions about the spec
-- **Does "that import aside" mean deleting the import and building again?** Here it doesn't: the other
-  imports keep the sources that they have. The two differ only for an import by name, whose binding
-  other paths can meet. If `main` imports both `time` and everything from the path `time`, deleting the
-  first changes what the second imports. The ticket's case 6 needs other paths to meet that binding.
+- **May a path's first part be private to its start, when the importer is outside that scope?** Here it
+  may, since the path is followed "just as it would be for an import written in that scope". I don't
+  read that as breaking rule 6: later parts, and all that the import brings in, are still exports, so
+  it gives the importer nothing that a direct import of its source wouldn't. But nothing reports a path
+  that starts at another scope's private module, and a fault can name that declaration.
 
 ## Rules that must always hold
 1. A reference gets just the declarations that are left after following every cycle-free route and
@@ -20,10 +21,14 @@
 9. A clue never says something false about my graph.
 10. Repeating a call changes no answer and no list, and doesn't make a reference slower.
 11. An import by path that isn't listed as faulty imports from just the scope that its path leads to
-    as a reference, that import aside.
+    as a reference in its start, that import aside. The other imports keep their sources in that
+    comparison.
 12. Imports whose sources could be found only through one another bring in nothing.
 13. A faulty import never fails the build.
 14. A graph without paths answers as it did before there were paths, and as fast.
+15. Naming the importing scope as the start is the same as naming no start.
+16. Calls that name no start work as I wrote them before there were starts, with the same answers, and
+    as fast.
 
 ## Other rules that a user would notice
 - A scope that the builder never heard of is empty. Importing it or resolving in it isn't an error.
@@ -37,13 +42,14 @@
 - If the nesting has several faults, `build` reports one, and a scope with two parents comes before a
   loop. If several declarations each own several scopes, it reports the first declaration's first two.
 - A declaration may own a scope without being declared anywhere, and several may own one scope.
-- Two imports by path are the same import if they differ only in visibility. Two whose paths differ
-  are different imports, even if they end at one scope, so each can rely on the other.
+- Two imports by path are the same import if they differ only in visibility. Two whose paths or starts
+  differ are different imports, even if they end at one scope, so each can rely on the other.
 - An import by name whose path ends at a scope leaves the clues that an import of that scope would.
   Each one whose path ends at none leaves a clue of its own, which has the path's names but not their
-  namespaces.
+  namespaces or its start, so two such clues can look alike.
 - The rivals and clues of a faulty import's path are those of the graph with that import left out. Each
   rival has the route with the fewest steps to a parent, and the shortest of those.
 - An import by name isn't faulty just because what its source exports is ambiguous.
 - Within a scope, faulty imports straight from a scope come first, then wildcards by path, and then
-  imports by name and path. Each kind is in the order of its namespaces, names and sources.
+  imports by name and path. Each kind is in the order of its namespaces, names and sources, and then
+  of its starts, where an import that names none starts in its own scope.
