@@ -19,6 +19,7 @@ type Fact<Scope, Space, Name, Decl> =
 // An import whose source is given as a path.
 data PathCall<Scope, Space, Name> {
   scope: Scope,
+  start: Scope?,                   // With none, the path starts in `scope`.
   binding: Binding<Space, Name>?,  // A wildcard has none.
   path: NamePath<Space, Name>,
   visibility: Visibility,
@@ -124,22 +125,23 @@ pub fn Builder.import_name(
   @facts.push(:import_name(Reference { scope, namespace, name }, source, source_name, visibility))
 }
 
-// A wildcard import of the scope that a path's last part owns. The path starts in `scope`, and may
-// rely on any other import.
+// A wildcard import of the scope that a path's last part owns. The path is followed as if the
+// import were written in `start`, or else in `scope`, and may rely on any other import.
 pub fn Builder.import_all_by_path(
   edit self,
   take scope: Scope,
   take path: NamePath<Space, Name>,
   visibility: Visibility,
+  take start: Scope? = none,
 ) {
-  claim @has_added_path(old self, PathCall { scope, binding: none, path, visibility })
+  claim @has_added_path(old self, PathCall { scope, start, binding: none, path, visibility })
 
-  @path_calls.push(PathCall { scope, binding: none, path, visibility })
+  @path_calls.push(PathCall { scope, start, binding: none, path, visibility })
 }
 
 // An import by name from the scope that a path's last part owns. It shadows even if the path ends
 // at no scope, but not while its own path is followed, so `time` can be imported from the path
-// `time`.
+// `time`. The path is followed as if the import were written in `start`, or else in `scope`.
 pub fn Builder.import_name_by_path(
   edit self,
   take scope: Scope,
@@ -148,9 +150,11 @@ pub fn Builder.import_name_by_path(
   take path: NamePath<Space, Name>,
   take source_name: Name,
   visibility: Visibility,
+  take start: Scope? = none,
 ) {
   claim @has_added_path(old self, PathCall {
     scope,
+    start,
     binding: Binding { namespace, name, source_name },
     path,
     visibility,
@@ -158,6 +162,7 @@ pub fn Builder.import_name_by_path(
 
   @path_calls.push(PathCall {
     scope,
+    start,
     binding: Binding { namespace, name, source_name },
     path,
     visibility,
@@ -250,6 +255,7 @@ fn Builder.rank(self) -> Numbering<Scope, Space, Name, Decl> {
     }
 
     scopes.push(call.scope)
+    if call.start is some(start) { scopes.push(start) }
     if call.binding is some(binding) {
       namespaces.push(binding.namespace)
       names.push(binding.name)
@@ -343,8 +349,10 @@ fn Numbering.path_import(self, given: PathCall<Scope, Space, Name>, call: Size) 
       and result.is_exported == (given.visibility == :exported)
   }
 
+  scope = @scopes.rank(given.scope)
   PathImport {
-    scope: @scopes.rank(given.scope),
+    scope,
+    start: if given.start is some(start) { @scopes.rank(start) } else { scope },
     binding: given.binding.map(binding => NumberedBinding {
       namespace: @namespaces.rank(binding.namespace),
       name: @names.rank(binding.name),

@@ -149,7 +149,7 @@ fn Graph.path_fault(self, by: Size) -> Fault<Scope, Name, Decl>? {
   claim @is_path_verdict(by, result)
 
   call = @path_calls[@imports[by].call]
-  definitions = match take @follow(call.scope, call.path, aside: by) {
+  definitions = match take @follow(call.start else call.scope, call.path, aside: by) {
     :stopped(stop) => return :bad_path(stop)
     :defined(definitions) => definitions
   }

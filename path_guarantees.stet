@@ -5,6 +5,7 @@ part of scopegraph
 
 spec fn Numbering.knows_call(self, call: PathCall<Scope, Space, Name>) -> Bool {
   @scopes.knows(call.scope)
+    and (if call.start is some(start) { @scopes.knows(start) })
     and (every part in call.path {
       @namespaces.knows(part.namespace) and @names.knows(part.name)
     })
@@ -22,6 +23,7 @@ spec fn is_call_listed<Scope, Space, Name>(
   names: [Name],
 ) -> Bool {
   lists(scopes, call.scope)
+    and (if call.start is some(start) { lists(scopes, start) })
     and (every part in call.path {
       lists(namespaces, part.namespace) and lists(names, part.name)
     })
@@ -51,6 +53,7 @@ spec fn Numbering.of_binding(self, binding: Binding<Space, Name>?) -> NumberedBi
 // The import says what the call does, whatever their visibilities.
 spec fn Numbering.is_call(self, given: PathImport, call: PathCall<Scope, Space, Name>) -> Bool {
   given.scope == @scopes.number(call.scope)
+    and given.start == @scopes.number(call.start else call.scope)
     and given.binding == @of_binding(call.binding)
     and given.path == @of_path(call.path)
 }
@@ -160,7 +163,7 @@ spec fn Graph.is_export_verdict(self, at: Place, fault: Fault<Scope, Name, Decl>
 spec fn Graph.is_path_verdict(self, by: Size, fault: Fault<Scope, Name, Decl>?) -> Bool {
   opaque
   given = @imports.get(by) else return false
-  if fault is some(:bad_path(stop)) { return @is_right_stop(given.scope, given.path, by, stop) }
+  if fault is some(:bad_path(stop)) { return @is_right_stop(given.start, given.path, by, stop) }
   any source: Size {
     @is_only_source(by, source) and @is_name_verdict(given.binding, source, fault)
   }
@@ -187,23 +190,29 @@ spec fn Graph.is_name_verdict(
 
 // The entry names the import by path that's numbered `by`, and has its fault.
 spec fn Graph.reports_path(self, faulty: FaultyImport<Scope, Space, Name, Decl>, by: Size) -> Bool {
+  given = @imports.get(by) else return false
+  said = @path_calls.get(given.call) else return false
   call: PathCall<Scope, Space, Name> = match faulty.call {
     :import_name(_, _, _, _, _, _) => return false
     :import_all_by_path(scope, path, visibility) => PathCall {
       scope,
+      start: said.start,
       binding: none,
       path,
       visibility,
     }
     :import_name_by_path(scope, namespace, name, path, source_name, visibility) => {
-      PathCall { scope, binding: Binding { namespace, name, source_name }, path, visibility }
+      PathCall {
+        scope,
+        start: said.start,
+        binding: Binding { namespace, name, source_name },
+        path,
+        visibility,
+      }
     }
   }
 
-  by < @imports.size
-    and @imports[by].call < @path_calls.size
-    and identical(call, @path_calls[@imports[by].call])
-    and @is_path_verdict(by, faulty.fault)
+  identical(call, said) and @is_path_verdict(by, faulty.fault)
 }
 
 // The entry names this import of a name straight from a scope, and has its fault.

@@ -12,6 +12,7 @@ NumberedPart is Ordered
 // know it by, is its position among the imports.
 pub data PathImport {
   scope: Size,
+  start: Size,                // The scope that the path starts in.
   binding: NumberedBinding?,  // A wildcard has none.
   path: List<NumberedPart>,
   is_exported: Bool,
@@ -24,6 +25,7 @@ pub data Source { by: Size, body: Body? }
 
 pub spec fn PathImport.is_within(self, scope_count: Size, name_count: Size) -> Bool {
   @scope < scope_count
+    and @start < scope_count
     and (every part in @path { part.name < name_count })
     and if @binding is some(binding) {
       binding.name < name_count and binding.source_name < name_count
@@ -32,7 +34,10 @@ pub spec fn PathImport.is_within(self, scope_count: Size, name_count: Size) -> B
 
 // The two differ at most in their visibility.
 pub spec fn PathImport.is_same(self, other: PathImport) -> Bool {
-  @scope == other.scope and @binding == other.binding and @path == other.path
+  @scope == other.scope
+    and @start == other.start
+    and @binding == other.binding
+    and @path == other.path
 }
 
 // Each import that was given is there just once, and is exported if it was ever given that way.
@@ -76,9 +81,9 @@ pub fn tidy_imports(imports: [PathImport]) -> List<PathImport> {
 fn PathImport.plain(self) -> PathImport { PathImport { ..self, is_exported: false, call: 0 } }
 
 // In each scope the wildcards come first.
-fn PathImport.key(self) -> (Size, (Int, Int, Int), [NumberedPart]) {
-  binding = @binding else return (@scope, (-1, -1, -1), @path)
-  (@scope, (binding.namespace, binding.name, binding.source_name), @path)
+fn PathImport.key(self) -> (Size, (Int, Int, Int), [NumberedPart], Size) {
+  binding = @binding else return (@scope, (-1, -1, -1), @path, @start)
+  (@scope, (binding.namespace, binding.name, binding.source_name), @path, @start)
 }
 
 // The name that an import by name binds.

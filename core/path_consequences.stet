@@ -126,9 +126,9 @@ pub proof fn faultless_path_has_one_end(
   parts: [Meaning],
   source: Size,
 ) {
-  require has_one_body_each(facts) and defines_parts(facts, by, given.scope, given.path, parts)
+  require has_one_body_each(facts) and defines_parts(facts, by, given.start, given.path, parts)
   require parts.size == given.path.size
-    and is_scope_of_part(facts, given.scope, parts, parts.size, source)
+    and is_scope_of_part(facts, given.start, parts, parts.size, source)
 
   claim every scope: Size { ends_at(facts, given, by, scope) == (scope == source) }
   claim leads_as_reference(facts, given, by, source)
@@ -154,18 +154,18 @@ proof fn parts_lead_one_way(
   count: Int,
   scope: Size,
 ) {
-  require has_one_body_each(facts) and defines_parts(facts, by, given.scope, given.path, parts)
+  require has_one_body_each(facts) and defines_parts(facts, by, given.start, given.path, parts)
   require 0 <= count <= parts.size
   decreases count
 
   claim leads_to(in_force(facts, by), given, count, scope)
-    == is_scope_of_part(facts, given.scope, parts, count, scope)
+    == is_scope_of_part(facts, given.start, parts, count, scope)
 
   if count > 0 {
     (at, part) = (count - 1, given.path[count - 1])
     prove every before: Size {
       leads_to(in_force(facts, by), given, at, before)
-        == is_scope_of_part(facts, given.scope, parts, at, before)
+        == is_scope_of_part(facts, given.start, parts, at, before)
     } by {
       parts_lead_one_way(facts, given, by, parts, at, before)
     }

@@ -26,7 +26,7 @@ pub spec fn opens(facts: [NumberedFact], start: Lookup, scope: Size) -> Bool {
 pub spec fn leads_to(facts: [NumberedFact], given: PathImport, count: Int, scope: Size) -> Bool {
   decreases max(count, 0)
 
-  if not 0 < count <= given.path.size { return scope == given.scope }
+  if not 0 < count <= given.path.size { return scope == given.start }
   any before: Size {
     leads_to(facts, given, count - 1, before)
       and opens(facts, part_lookup(before, given.path[count - 1], count == 1), scope)
@@ -174,10 +174,10 @@ spec fn Definitions.lead_to(
   source: Size,
 ) -> Bool {
   @parts.size == given.path.size
-    and is_scope_of_part(facts, given.scope, @parts, @parts.size, source)
+    and is_scope_of_part(facts, given.start, @parts, @parts.size, source)
     and every at in 0..@parts.size {
       any scope: Size {
-        is_scope_of_part(facts, given.scope, @parts, at, scope)
+        is_scope_of_part(facts, given.start, @parts, at, scope)
           and is_right_answer(in_force(facts, by), part_lookup(scope, given.path[at], at == 0), [
             @parts[at],
           ])

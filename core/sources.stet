@@ -211,7 +211,7 @@ fn follow_path(index: Index, given: PathImport, by: Size) -> (List<Body>, List<S
     ends_at(index.facts, given, by, scope) == has_body(result.0, scope)
   }
 
-  var scopes = Set<Size>.of([given.scope]), bodies = List<Body>(), shelves = List<Shelf>()
+  var scopes = Set<Size>.of([given.start]), bodies = List<Body>(), shelves = List<Shelf>()
   for done, part in given.path {
     invariant every body in bodies { is_body(index.facts, body) }
     invariant every scope in scopes { scope < index.parents.size }

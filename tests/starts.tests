@@ -1,0 +1,98 @@
+// Imports whose paths start in another scope.
+
+import scopegraph { Builder }
+import ./helpers { Space, declare_module, faults, meaning, new_builder, path }
+
+// The graph that each of the cases for starts begins with.
+fn times() -> Builder<Text, Space, Text, Int> {
+  var builder = new_builder()
+  builder.nest("main", "root")
+  declare_module(edit builder, "root", "time", 1, "T")
+  builder.declare("T", :values, "date", 2, :exported)
+  builder.declare("T", :values, "time", 3, :exported)
+  builder
+}
+
+test "a path that starts outside isn't caught by a name that the importer has taken" {
+  var outside = times(), inside = times()
+  for name in ["time", "date"] {
+    outside.import_name_by_path("main", :values, name, path("time"), name, :private, start: "root")
+    inside.import_name_by_path("main", :values, name, path("time"), name, :private)
+  }
+
+  graph = outside.build()
+  expect meaning(graph, "main", "time") == "3 in T, time of T"
+  expect meaning(graph, "main", "date") == "2 in T, date of T"
+  expect faults(graph) == []
+  expect faults(inside.build())
+    == ["main imports date from time.date, but part 1 is 3, which owns no scope"]
+}
+
+test "nor by what the importer's wildcards offer" {
+  var builder = times()
+  declare_module(edit builder, "root", "lib", 4, "L")
+  declare_module(edit builder, "root", "util", 5, "U")
+  declare_module(edit builder, "L", "util", 6, "V")
+  builder.declare("U", :values, "f", 7, :exported)
+  builder.declare("V", :values, "f", 8, :exported)
+  builder.import_all_by_path("main", path("lib"), :private, start: "root")
+  builder.import_all_by_path("main", path("util"), :private, start: "root")
+  graph = builder.build()
+  expect meaning(graph, "main", "f") == "7 in U, all of U"
+  expect faults(graph) == []
+}
+
+test "a path goes out to its start's parents, and the import brings nothing into its start" {
+  var builder = times()
+  builder.nest("inner", "main")
+  builder.declare("inner", :values, "time", 4, :exported)
+  builder.import_all_by_path("inner", path("time"), :private, start: "main")
+  graph = builder.build()
+  expect meaning(graph, "inner", "date") == "2 in T, all of T"
+  expect meaning(graph, "main", "date") == "unbound"
+  expect faults(graph) == []
+}
+
+test "a path may rely on a wildcard that a later call gives its start" {
+  var builder = times()
+  declare_module(edit builder, "T", "zone", 4, "Z")
+  builder.declare("Z", :values, "utc", 5, :exported)
+  builder.import_name_by_path("main", :values, "utc", path("zone"), "utc", :private, start: "ext")
+  builder.import_all_by_path("ext", path("time"), :exported, start: "root")
+  graph = builder.build()
+  expect meaning(graph, "main", "utc") == "5 in Z, utc of Z"
+  expect faults(graph) == []
+}
+
+test "the import is left out even where its path comes back to the importer" {
+  var builder = times()
+  builder.nest("inner", "main")
+  builder.import_name_by_path(
+    "main",
+    :values,
+    "time",
+    path("time"),
+    "time",
+    :private,
+    start: "inner",
+  )
+  graph = builder.build()
+  expect meaning(graph, "main", "time") == "3 in T, time of T"
+  expect faults(graph) == []
+}
+
+test "a first part may be private to the start, but the import brings in only exports" {
+  var builder = times()
+  builder.declare("ext", :values, "hidden", 4, :private)
+  builder.own(4, "H")
+  builder.declare("H", :values, "open", 5, :exported)
+  builder.declare("H", :values, "secret", 6, :private)
+  builder.import_all_by_path("main", path("hidden"), :private, start: "ext")
+  builder.import_all("user", "main", :private)
+  graph = builder.build()
+  expect meaning(graph, "main", "open") == "5 in H, all of H"
+  expect meaning(graph, "main", "secret") == "unbound, H.secret is private"
+  expect meaning(graph, "main", "hidden") == "unbound"
+  expect meaning(graph, "user", "open") == "unbound"
+  expect faults(graph) == []
+}
