@@ -5,9 +5,11 @@ part of scopegraph
 pub data FaultyImport<Scope, Space, Name, Decl> {
   call: Import<Scope, Space, Name>,
   fault: Fault<Scope, Name, Decl>,
+  start: Scope? = none,  // Where its path starts, if that isn't the importing scope.
 }
 
-// The call on the Builder that gave an import. One that was given both ways is exported.
+// The call on the Builder that gave an import, apart from its start. One that was given both ways
+// is exported.
 pub type Import<Scope, Space, Name> =
   | import_name(
     scope: Scope,
@@ -32,7 +34,10 @@ pub type Fault<Scope, Name, Decl> =
   | no_such_export(source: Scope, source_name: Name, clues: List<Clue<Scope, Name>>)
 
 FaultyImport<Scope: Shown, Space, Name: Shown, Decl: Shown> is Shown {
-  fn text(self) -> Text { "{@call}, but {@fault}" }
+  fn text(self) -> Text {
+    start = @start else return "{@call}, but {@fault}"
+    "{@call} starting in {start}, but {@fault}"
+  }
 }
 
 Import<Scope: Shown, Space, Name: Shown> is Shown {
@@ -136,7 +141,9 @@ fn Graph.faulty_path_imports(self) -> List<Entry<Scope, Space, Name, Decl>> {
   var listed = List<Entry<Scope, Space, Name, Decl>>()
   for by, given in @imports {
     fault = @path_fault(by) else continue
-    faulty = FaultyImport { call: @path_calls[given.call].as_import(), fault }
+    call = @path_calls[given.call]
+    start = if given.start == given.scope { none } else { call.start }
+    faulty = FaultyImport { call: call.as_import(), fault, start }
     prove @reports_path(faulty, by)
     listed.push(Entry { scope: given.scope, faulty })
   }

@@ -188,7 +188,8 @@ spec fn Graph.is_name_verdict(
   )
 }
 
-// The entry names the import by path that's numbered `by`, and has its fault.
+// The entry names the import by path that's numbered `by`, and has its fault. It has the start just
+// if that's another scope.
 spec fn Graph.reports_path(self, faulty: FaultyImport<Scope, Space, Name, Decl>, by: Size) -> Bool {
   given = @imports.get(by) else return false
   said = @path_calls.get(given.call) else return false
@@ -212,7 +213,13 @@ spec fn Graph.reports_path(self, faulty: FaultyImport<Scope, Space, Name, Decl>,
     }
   }
 
-  identical(call, said) and @is_path_verdict(by, faulty.fault)
+  identical(call, said)
+    and (if given.start == given.scope {
+      faulty.start is none
+    } else {
+      identical(faulty.start, said.start)
+    })
+    and @is_path_verdict(by, faulty.fault)
 }
 
 // The entry names this import of a name straight from a scope, and has its fault.
@@ -227,6 +234,7 @@ spec fn Graph.reports_direct(
     and link.target
       == :import_name(@numbering.scopes.number(source), @numbering.names.number(source_name))
     and link.is_exported == (visibility == :exported)
+    and faulty.start is none
     and @is_direct_verdict(at, link, faulty.fault)
 }
 

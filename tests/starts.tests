@@ -96,3 +96,60 @@ test "a first part may be private to the start, but the import brings in only ex
   expect meaning(graph, "user", "open") == "unbound"
   expect faults(graph) == []
 }
+
+test "a faulty import is listed under its own scope, with its start" {
+  var builder = times()
+  builder.import_name_by_path(
+    "main",
+    :values,
+    "date",
+    path("tmie"),
+    "date",
+    :private,
+    start: "root",
+  )
+  builder.import_all_by_path("main", path("time"), :private, start: "unknown")
+  builder.import_all_by_path("next", path("time"), :private, start: "a")
+  graph = builder.build()
+  expect graph.faulty_imports().map(faulty => faulty.start) == ["unknown", "root", "a"]
+  expect faults(graph) == [
+    "main imports time.* starting in unknown, but part 1 is unbound",
+    "main imports date from tmie.date starting in root, but part 1 is unbound",
+    "next imports time.* starting in a, but part 1 is unbound",
+  ]
+  expect meaning(graph, "main", "date") == "unbound, main.date needs date from the path tmie"
+}
+
+test "another start makes another import, and the importing scope is the same as none" {
+  var builder = times()
+  builder.import_all_by_path("main", path("nope"), :private)
+  builder.import_all_by_path("main", path("nope"), :private, start: "main")
+  builder.import_all_by_path("main", path("nope"), :private, start: "root")
+  graph = builder.build()
+  expect graph.faulty_imports().map(faulty => faulty.start) == [none, "root"]
+  expect faults(graph) == [
+    "main imports nope.*, but part 1 is unbound",
+    "main imports nope.* starting in root, but part 1 is unbound",
+  ]
+}
+
+test "imports that start in each other's scopes, and need each other, are both faulty" {
+  var builder = times()
+  builder.import_name_by_path("A", :values, "x", path("x"), "x", :exported, start: "B")
+  builder.import_name_by_path("B", :values, "x", path("x"), "x", :exported, start: "A")
+  expect faults(builder.build()) == [
+    "A imports x from x.x starting in B, but part 1 is unbound"
+      + " (B imports x from x.x, whose path ends at no scope)",
+    "B imports x from x.x starting in A, but part 1 is unbound"
+      + " (A imports x from x.x, whose path ends at no scope)",
+  ]
+}
+
+test "the first part's route begins at the start" {
+  var builder = times()
+  builder.nest("inner", "main")
+  builder.import_all_by_path("far", path("time.date"), :private, start: "inner")
+  expect builder.build().faulty_imports() is [faulty]
+    and faulty.fault is :bad_path(stop)
+    and stop.definitions.map(found => "{found.route}") == ["[out to main, out to root]", "[]"]
+}
