@@ -1,7 +1,9 @@
 // What a user relies on in a graph with paths, worded without the rules for following them.
 
 import random
-import ./path_worlds { Call, Finished, build, drawn_calls, drawn_paths, every_reference, scopes }
+import ./path_worlds {
+  Call, Finished, build, drawn_calls, drawn_paths, every_reference, scope_of, scopes,
+}
 
 // All that a graph says, with its routes and the order of its clues and faults.
 fn report(graph: Finished, seed: Int) -> List<Text> {
@@ -27,7 +29,7 @@ fn shuffled(take calls: List<Call>, seed: Int) -> List<Call> {
 
 test "order and repeats change no answer, and not the list" {
   seed = each(0..500)
-  calls = drawn_calls(seed)
+  calls = drawn_calls(seed, has_starts: each(false, true))
   (graph, other) = (build(calls), build(shuffled(calls + calls[calls.size / 2..], seed)))
   expect report(other, seed) == report(graph, seed)
   expect other.faulty_imports() == graph.faulty_imports()
@@ -36,15 +38,30 @@ test "order and repeats change no answer, and not the list" {
 fn ignoring_case(a: Text, b: Text) -> Bool { a.lower_ascii() < b.lower_ascii() }
 
 test "a repeat that's spelled differently is still a repeat" {
-  seed = each(0..300)
-  calls = drawn_calls(seed)
-  mixed = build(shuffled(calls + drawn_calls(seed, is_shouted: true), seed), ignoring_case)
+  (seed, has_starts) = (each(0..300), each(false, true))
+  calls = drawn_calls(seed, has_starts)
+  mixed =
+    build(shuffled(calls + drawn_calls(seed, has_starts, is_shouted: true), seed), ignoring_case)
   expect report(mixed, seed).map(line => line.lower_ascii())
     == report(build(calls), seed).map(line => line.lower_ascii())
 }
 
+test "naming the importing scope as the start, however it's spelled, is the same as naming none" {
+  seed = each(0..300)
+  calls = drawn_calls(seed, has_starts: each(false, true))
+  named: List<Call> = calls.map(call => match call {
+    :given(given) if given is not :import_name(_, _, _, _, _, _) =>
+      :started(given, scope_of(given).upper_ascii())
+    else => call
+  })
+
+  (graph, other) = (build(calls), build(each(named, calls + named), ignoring_case))
+  expect report(other, seed) == report(graph, seed)
+  expect other.faulty_imports() == graph.faulty_imports()
+}
+
 test "no import by path reaches a private declaration" {
-  calls = drawn_calls(each(0..500))
+  calls = drawn_calls(each(0..500), has_starts: each(false, true))
   graph = build(calls)
   for at in every_reference() {
     :defined(found) = graph.resolve(at) else continue
@@ -58,7 +75,7 @@ test "no import by path reaches a private declaration" {
 }
 
 test "a clue about a broken import names one that the list explains" {
-  calls = drawn_calls(each(0..500))
+  calls = drawn_calls(each(0..500), has_starts: each(false, true))
   graph = build(calls)
   for at in every_reference() {
     :unbound(clues) = graph.resolve(at) else continue
@@ -81,6 +98,9 @@ fn erratic(a: Text, b: Text, seed: Int) -> Bool {
 
 test "orders that contradict themselves never make a path crash" {
   seed = each(0..500)
-  graph = build(drawn_calls(seed), erratic(_, _, seed)) catch _ { return }
+  graph = build(drawn_calls(seed, has_starts: each(false, true)), erratic(_, _, seed)) catch _ {
+    return
+  }
+
   expect report(graph, seed).size >= every_reference().size
 }

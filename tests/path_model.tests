@@ -6,13 +6,18 @@ import scopegraph {
   Step, Stop,
 }
 import ./helpers { Space }
-import ./path_worlds { Call, Given, build, drawn_calls, drawn_paths, every_reference, scopes }
+import ./path_worlds {
+  Call, Given, build, drawn_calls, drawn_paths, every_reference, scope_of, scopes,
+}
 
 type Said = Answer<Text, Text, Int>
 type Found = Definition<Text, Text, Int>
 
+// An import that names no start has its own scope for one.
+data Written { given: Given, start: Text }
+
 // `imports` has each import by path once, and `sources` the scopes found so far for each.
-type Model { direct: List<Call>, imports: List<Given>, sources: List<Set<Text>> }
+type Model { direct: List<Call>, imports: List<Written>, sources: List<Set<Text>> }
 
 fn as_exported(given: Given) -> Given {
   match given {
@@ -24,17 +29,25 @@ fn as_exported(given: Given) -> Given {
   }
 }
 
+fn written_in(call: Call) -> Written? {
+  match call {
+    :given(given) => Written { given, start: scope_of(given) }
+    :started(given, start) => Written { given, start }
+    else => none
+  }
+}
+
+fn Written.exported(self) -> Written { Written { ..self, given: as_exported(@given) } }
+
 // Each import that can be faulty, once and in order. What's said both ways is exported.
-fn different_imports(calls: [Call]) -> List<Given> {
-  var different = List<Given>()
-  for call in calls {
-    :given(given) = call else continue
-    different.push_unique(
-      if calls.has(:given(as_exported(given))) { as_exported(given) } else { given }
-    )
+fn different_imports(calls: [Call]) -> List<Written> {
+  all = calls.filter_map(written_in)
+  var different = List<Written>()
+  for one in all {
+    different.push_unique(if all.has(one.exported()) { one.exported() } else { one })
   }
 
-  different.sorted_by(listing_key)
+  different.sorted_by(one => (listing_key(one.given), one.start))
 }
 
 // The order that NOTES.md gives the list.
@@ -51,14 +64,6 @@ fn spelled(path: [Part<Space, Text>]) -> Text {
   path.map(part => "{part.namespace} {part.name}").join(" ")
 }
 
-fn scope_of(given: Given) -> Text {
-  match given {
-    :import_name(at, _, _, _, _, _)
-      | :import_all_by_path(at, _, _)
-      | :import_name_by_path(at, _, _, _, _, _) => at
-  }
-}
-
 fn path_of(given: Given) -> NamePath<Space, Text>? {
   match given {
     :import_all_by_path(_, path, _) | :import_name_by_path(_, _, _, path, _, _) => path
@@ -67,8 +72,9 @@ fn path_of(given: Given) -> NamePath<Space, Text>? {
 }
 
 fn Model.new(calls: [Call]) -> Model {
-  direct = calls.filter(call => not (call is :given(given) and path_of(given) is not none))
-  imports = different_imports(calls).filter(given => path_of(given) is not none)
+  direct =
+    calls.filter(call => not (written_in(call) is some(one) and path_of(one.given) is not none))
+  imports = different_imports(calls).filter(one => path_of(one.given) is not none)
   var model = Model { direct, imports, sources: List.filled(imports.size, Set<Text>()) }
   loop {
     sources = List.filled_by(imports.size, number => model.ends(number))
@@ -81,7 +87,7 @@ fn Model.new(calls: [Call]) -> Model {
 // number.
 fn Model.plain_calls(self, aside: Int?) -> List<Call> {
   var calls = @direct
-  for number, given in @imports {
+  for number, Written { given, .. } in @imports {
     if aside == number { continue }
     sources = @sources[number].keys()
     if given is :import_all_by_path(at, _, shown) {
@@ -103,7 +109,7 @@ fn Model.plain_calls(self, aside: Int?) -> List<Call> {
 fn Model.reword(self, clue: Clue<Text, Text>) -> Clue<Text, Text> {
   :broken_import(scope, name, source, other) = clue else return clue
   number = source.strip_prefix("~")?.to_int() else return clue
-  path = path_of(@imports[number]) else panic("only imports by path are numbered")
+  path = path_of(@imports[number].given) else panic("only imports by path are numbered")
   :no_source(scope, name, path.map(part => part.name), other)
 }
 
@@ -169,8 +175,8 @@ fn part_in(scope: Text, part: Part<Space, Text>) -> Reference<Text, Space, Text>
 }
 
 fn Model.ends(self, number: Int) -> Set<Text> {
-  var ends = Set.of([scope_of(@imports[number])])
-  for i, part in path_of(@imports[number]) else panic("it's an import by path") {
+  var ends = Set.of([@imports[number].start])
+  for i, part in path_of(@imports[number].given) else panic("it's an import by path") {
     rivals =
       ends.keys().flat_map(scope => definitions(@look_up(part_in(scope, part), i == 0, number)))
     ends = Set.of(rivals.filter_map(rival => @body(rival.declaration)))
@@ -209,17 +215,17 @@ fn Model.follow(
   :defined(so_far)
 }
 
-fn Model.fault(self, given: Given) -> Fault<Text, Text, Int>? {
-  if path_of(given) is some(path)
-      and @follow(scope_of(given), path, @imports.find(given)) is :stopped(stop) {
+fn Model.fault(self, one: Written) -> Fault<Text, Text, Int>? {
+  if path_of(one.given) is some(path)
+      and @follow(one.start, path, @imports.find(one)) is :stopped(stop) {
     return :bad_path(stop)
   }
 
-  at: Reference<Text, Space, Text> = match given {
+  at: Reference<Text, Space, Text> = match one.given {
     :import_all_by_path(_, _, _) => return none
     :import_name(_, namespace, _, scope, name, _) => Reference { scope, namespace, name }
     :import_name_by_path(_, namespace, _, _, name, _) => {
-      sources = @sources[@imports.find(given) else panic("it's an import by path")].keys()
+      sources = @sources[@imports.find(one) else panic("it's an import by path")].keys()
       expect sources.size == 1
       Reference { scope: sources[0], namespace, name }
     }
@@ -231,7 +237,7 @@ fn Model.fault(self, given: Given) -> Fault<Text, Text, Int>? {
 
 test "references and their paths agree with the model" {
   seed = each(0..400)
-  calls = drawn_calls(seed)
+  calls = drawn_calls(seed, has_starts: each(false, true))
   (graph, model) = (build(calls), Model.new(calls))
   for at in every_reference() {
     expect graph.resolve(at) == model.look_up(at, true, none)
@@ -246,32 +252,33 @@ test "references and their paths agree with the model" {
 }
 
 test "the faulty imports agree with the model" {
-  calls = drawn_calls(each(0..1000))
+  calls = drawn_calls(each(0..1000), has_starts: each(false, true))
   model = Model.new(calls)
-  expect build(calls).faulty_imports() == different_imports(calls).filter_map(call => {
-    FaultyImport<Text, Space, Text, Int> { call, fault: try model.fault(call) }
+  expect build(calls).faulty_imports() == different_imports(calls).filter_map(one => {
+    start: Text? = if one.start == scope_of(one.given) { none } else { one.start }
+    FaultyImport<Text, Space, Text, Int> { call: one.given, fault: try model.fault(one), start }
   })
 }
 
 test "an import that isn't faulty imports from just where its path leads as a reference" {
-  calls = drawn_calls(each(0..1000))
+  calls = drawn_calls(each(0..1000), has_starts: each(false, true))
   (listed, model) = (build(calls).faulty_imports(), Model.new(calls))
-  for number, given in model.imports {
-    if listed.any(faulty => faulty.call == given) { continue }
+  for number, one in model.imports {
+    Written { given, start } = one
+    if listed.any(faulty => faulty.call == given and (faulty.start else scope_of(given)) == start) {
+      continue
+    }
+
     path = path_of(given) else panic("it's an import by path")
 
     // Deleting a wildcard uncovers no name for other paths, so for one of those it can be done too.
     var others = [model.plain_calls(number)].list()
     if given is :import_all_by_path(_, _, _) {
-      others.push(
-        calls.filter(
-          call => not (call is :given(other) and as_exported(other) == as_exported(given))
-        )
-      )
+      others.push(calls.filter(call => written_in(call)?.exported() != one.exported()))
     }
 
     for without in others {
-      :defined(found) = build(without).resolve_path(scope_of(given), path) else panic("it stopped")
+      :defined(found) = build(without).resolve_path(start, path) else panic("it stopped")
       expect model.sources[number].keys()
         == [model.body(found[path.size - 1].declaration) else panic("it owns no scope")]
     }

@@ -18,6 +18,15 @@ pub type Call =
   | declare(Text, Space, Text, Int, Visibility)
   | import_all(Text, Text, Visibility)
   | given(Given)
+  | started(Given, start: Text)  // An import by path that names its start.
+
+pub fn scope_of(given: Given) -> Text {
+  match given {
+    :import_name(at, _, _, _, _, _)
+      | :import_all_by_path(at, _, _)
+      | :import_name_by_path(at, _, _, _, _, _) => at
+  }
+}
 
 pub fn build(calls: [Call], take before: fn(Text, Text) -> Bool = ascending) -> Finished {
   var builder = Builder<Text, Space, Text, Int>.new(Orders {
@@ -41,6 +50,12 @@ pub fn build(calls: [Call], take before: fn(Text, Text) -> Bool = ascending) -> 
       :given(:import_name_by_path(scope, space, name, path, other, shown)) => {
         builder.import_name_by_path(scope, space, name, path, other, shown)
       }
+      :started(:import_all_by_path(scope, path, shown), start) =>
+        builder.import_all_by_path(scope, path, shown, start)
+      :started(:import_name_by_path(scope, space, name, path, other, shown), start) => {
+        builder.import_name_by_path(scope, space, name, path, other, shown, start)
+      }
+      :started(:import_name(_, _, _, _, _, _), _) => panic("only a path has a start")
     }
   }
 
@@ -53,8 +68,9 @@ pub fn every_reference() -> List<Reference<Text, Space, Text>> {
   }))
 }
 
-// With `is_shouted`, the same graph has some of its words in capitals.
-pub fn drawn_calls(seed: Int, is_shouted: Bool = false) -> List<Call> {
+// With `is_shouted`, the same graph has some of its words in capitals. With `has_starts`, most of
+// its paths name a start, which may be a scope that has nothing, and some are given twice.
+pub fn drawn_calls(seed: Int, has_starts: Bool, is_shouted: Bool = false) -> List<Call> {
   var dice = Dice { rng: random.new(u64(seed)), is_shouted }, calls = List<Call>()
   for inner in 1..scopes.size {
     if dice.rng.below(4) > 0 {
@@ -75,7 +91,7 @@ pub fn drawn_calls(seed: Int, is_shouted: Bool = false) -> List<Call> {
     })
   }
 
-  calls
+  if has_starts { calls.flat_map(call => dice.with_starts(call)) } else { calls }
 }
 
 pub fn drawn_paths(seed: Int) -> List<NamePath<Space, Text>> {
@@ -88,6 +104,14 @@ type Dice { rng: random.Rng, is_shouted: Bool }
 fn Dice.word(edit self, words: [Text]) -> Text {
   word = words[@rng.below(words.size)]
   if @rng.below(2) == 0 and @is_shouted { word.upper_ascii() } else { word }
+}
+
+fn Dice.with_starts(edit self, call: Call) -> List<Call> {
+  :given(given) = call else return [call]
+  if given is :import_name(_, _, _, _, _, _) { return [call] }
+  List<Call>.filled_by([1, 1, 2][@rng.below(3)], _ => {
+    if @rng.below(4) == 0 { call } else { :started(given, @word(scopes + ["f"])) }
+  })
 }
 
 fn Dice.space(edit self) -> Space {
