@@ -61,17 +61,18 @@ pub spec fn are_different(imports: [PathImport]) -> Bool {
 pub fn tidy_imports(imports: [PathImport]) -> List<PathImport> {
   claim has_just_imports(imports, result)
 
-  var kept = Map<PathImport, PathImport>()
+  var kept = Map<PathImport, Size>()  // The position of the repeat that's kept.
   for done, given in imports {
-    invariant every plain, one in kept { imports.has(one) and plain == one.plain() }
+    invariant every plain, at in kept { at < imports.size and plain == imports[at].plain() }
     invariant every one in imports[..done] {
-      kept.has(one.plain()) and (kept[one.plain()].is_exported or not one.is_exported)
+      kept.has(one.plain()) and (imports[kept[one.plain()]].is_exported or not one.is_exported)
     }
 
-    if given.is_exported or not kept.has(given.plain()) { kept[given.plain()] = given }
+    edit at = kept.get_or_insert(given.plain(), done)
+    if given.is_exported { at = done }
   }
 
-  var different = kept.values()
+  var different = kept.values().map(at => imports[at])
   prove has_just_imports(imports, different)
   different.sort_by(given => given.key())
   different
