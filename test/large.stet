@@ -118,8 +118,8 @@ fn declare_module(edit builder: Numbers, scope: Int, number: Int) {
 const root = -1
 
 // 100 packages of 100 modules. Each module declares ten names, and imports ten others by their
-// paths.
-fn packages_by_path() -> Bool {
+// paths, which start in `path_start` if there is one.
+fn packages_by_path(path_start: Int?) -> Bool {
   start = Clock.monotonic()
   var builder = new_builder()
   for package in 10_000..10_100 { declare_module(edit builder, root, package) }
@@ -130,7 +130,7 @@ fn packages_by_path() -> Bool {
       name = 100_000 + file * 10 + item
       other = (file + 1 + item * 997) % 10_000
       builder.declare(file, 0, name, name, :exported)
-      builder.import_all_by_path(file, path([10_000 + other / 100, other]), :private)
+      builder.import_all_by_path(file, path([10_000 + other / 100, other]), :private, path_start)
     }
   }
 
@@ -175,6 +175,25 @@ fn chain_of_paths(length: Int, has_rival: Bool) -> Bool {
   is_right and Clock.monotonic() - start < 10s
 }
 
+// Each file's path starts in the next file, and needs the wildcard there, which is given later.
+fn chain_of_starts(length: Int) -> Bool {
+  start = Clock.monotonic()
+  var builder = new_builder()
+  for file in 0..length {
+    builder.import_all_by_path(file, path([0]), :private, start: file + 1)
+    body = length + 1 + file
+    builder.declare(body + 1, 0, 0, body, :exported)
+    builder.own(body, body)
+  }
+
+  builder.import_all(length, 2 * length + 1, :private)
+  graph = builder.build()
+  graph.faulty_imports().is_empty()
+    and graph.resolve(at(1, 0)) is :defined(found)
+    and found.route == [:import_all(length + 2)]
+    and Clock.monotonic() - start < 10s
+}
+
 fn timed(title: Str, run: fn() -> Bool fails scopegraph.BuildError<Int>) -> Bool {
   start = Clock.monotonic()
   is_right = run()
@@ -192,10 +211,12 @@ fn main() -> u8 {
     timed("many rivals", many_rivals),
     timed("repeated calls", repeated_calls),
     timed("an ordinary program", ordinary_program),
-    timed("packages that import by path", packages_by_path),
+    timed("packages that import by path", () => packages_by_path(none)),
+    timed("the same, starting in the root", () => packages_by_path(root)),
     timed("a chain of 1,000 paths", () => chain_of_paths(1000, has_rival: false)),
     timed("a chain of 50,000 paths", () => chain_of_paths(50_000, has_rival: false)),
     timed("the same chain, made ambiguous", () => chain_of_paths(50_000, has_rival: true)),
+    timed("a chain of 50,000 starts", () => chain_of_starts(50_000)),
   ]
 
   if results.has(false) { 1 } else { 0 }
