@@ -53,6 +53,11 @@ fn main() {
   builder.import_all_by_path("draw", path("lib.shpes"), :private)
   builder.import_name_by_path("draw", :values, "tiny", path("s"), "epsilon", :private)
 
+  // `plot` has a `lib` of its own, so it starts its path in `root`, as `crate.lib.shapes.*` does.
+  builder.nest("plot", "root")
+  builder.declare("plot", :types, "lib", Decl { file: "plot", line: 1 }, :private)
+  builder.import_all_by_path("plot", path("lib.shapes"), :private, start: "root")
+
   graph = builder.build()
   uses: List<(Kind, Text)> = [
     (:values, "Point"),
@@ -71,6 +76,7 @@ fn main() {
     Console.print("{text} in draw:{describe_path(graph.resolve_path("draw", path(text)))}")
   }
 
+  Console.print("Point in plot:{describe_path(graph.resolve_path("plot", path("Point")))}")
   for faulty in graph.faulty_imports() { Console.print("faulty: {faulty}") }
 }
 

@@ -23,6 +23,8 @@ test "the demo shows each kind of answer" {
       lib:1, through lib.shapes
       geometry:1
       part 2 is geometry:1, which owns no scope
+    Point in plot:
+      geometry:1, through geometry.*
     faulty: draw imports lib.shpes.*, but part 2 is unbound
     faulty: draw imports tiny from s.epsilon, but geometry exports no epsilon (units has epsilon, but doesn't export it)
 
