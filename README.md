@@ -39,8 +39,8 @@ fn main() {
 ```
 
 This prints `314 in math, by [out to app, through prelude.*, through math.*]`.
-demo/main.stet is a longer program, which has types of its own and shows each kind of answer, paths
-and faulty imports.
+demo/main.stet is a longer program, which has types of its own and shows each kind of answer, paths,
+an import that starts in another scope, and faulty imports.
 
 ## Building a graph
 
@@ -55,8 +55,8 @@ repeating one changes nothing.
 | `import_all(scope, source, visibility)` | A wildcard import, of all that `source` exports in every namespace. |
 | `import_name(scope, namespace, name, source, source_name, visibility)` | In `scope`, `name` is what `source` exports as `source_name`. |
 | `own(declaration, scope)` | The declaration owns `scope`, as a module owns its body. That doesn't nest the scope. |
-| `import_all_by_path(scope, path, visibility)` | `import_all`, from the scope that the path's last part owns. |
-| `import_name_by_path(scope, namespace, name, path, source_name, visibility)` | `import_name`, from that scope. |
+| `import_all_by_path(scope, path, visibility, start)` | `import_all`, from the scope that the path's last part owns. You can leave `start` out. |
+| `import_name_by_path(scope, namespace, name, path, source_name, visibility, start)` | `import_name`, from that scope, with or without a `start`. |
 | `build()` | Returns the `Graph`. It fails if a scope has two parents or is inside itself, or else if one declaration owns two scopes, which it names. |
 
 A visibility is `:private` or `:exported`. An exported import is a re-export, and what's said both
@@ -136,9 +136,9 @@ still to come. In that last case, the definitions include that part's own.
 
 ### Imports by path
 
-An import's path starts in the importing scope. The import acts, and shows in routes, as an import of
-the scope that its last part owns. Its path may rely on other imports by path, cycles included, and
-differs from a reference's in three ways:
+An import's path starts in the importing scope, unless you name a start. The import acts, and shows
+in routes, as an import of the scope that its last part owns. Its path may rely on other imports by
+path, cycles included, and differs from a reference's in three ways:
 
 1. **The import itself is left out** while its own path is followed. So importing `time` from the
    path `time` finds the outer `time`.
@@ -151,11 +151,26 @@ differs from a reference's in three ways:
 Imports whose sources could be found only through one another bring in nothing. An import by name
 whose path ends at no scope still hides its scope's wildcards and parent.
 
+### Where a path starts
+
+Either kind of import by path can name any scope as its `start`. For `crate.shapes.*` in `main`, write
+`builder.import_all_by_path("main", shapes, :private, start: "root")`, where `shapes` is the path.
+
+- The path is followed just as it would be for an import written in the start. So its first part sees
+  that scope's wildcards and parents, and what's private there.
+- The import still belongs to the importing scope. It binds its name there, has the visibility that
+  you gave it, and shows in routes with no sign of its start.
+- Two imports that differ in their start are different imports. Naming the importing scope is the same
+  as naming no start.
+- A start that you've said nothing else about is an empty scope.
+
 ## Faulty imports
 
-`faulty_imports()` lists each one once, in your order of scopes, even if nothing uses it. None of them
-fails the build. Each has the `call` that gave it, with its arguments, and a `fault`, and can be
-printed if your types can.
+`faulty_imports()` lists each one once, in your order of the importing scopes, even if nothing uses
+it. None of them fails the build. Each has a `fault`, the `start` of its path, and the `call` that gave
+it, with its other arguments. `start` is none unless it's another scope than the importing one, and the
+first part's routes begin there. An entry can be printed if your types can, as in
+`main imports date from tmie.date starting in root, but part 1 is unbound`.
 
 | `Fault` | When |
 |-|-|
@@ -187,7 +202,7 @@ An ambiguous import goes on from each rival. Those that it makes ambiguous in tu
 more pass over all of the paths, and at worst a pass each. These shapes cost more than their size too:
 
 - **Wildcards that reach most of the program,** since a first part is looked for through all of its
-  scope's wildcards, unless that scope binds it. With five re-exports by path in each file, 1,000 files
+  start's wildcards, unless that scope binds it. With five re-exports by path in each file, 1,000 files
   that all reach one another take 1.5 s to build and list, and 4,000 take 22 s. One scope with 10,000
   wildcards by path takes 15 s.
 - **A chain of wildcards in one scope,** where each path needs the wildcard before, costs up to the
@@ -203,8 +218,10 @@ the terms of core/rules.stet and core/path_rules.stet):
 - `build` fails just when a scope has two parents or is inside itself, or a declaration owns two
   scopes, and the scopes that it names have that fault. Otherwise the graph holds just what the calls
   said, and the imports that their paths act as.
-- An import by path imports from just the scopes that its path ends at under the three rules. Each of
-  those was found by way of earlier ones alone, so none rests on itself.
+- An import by path imports from just the scopes that its path ends at, from its start and under the
+  three rules. Each of those was found by way of earlier ones alone, so none rests on itself.
+- Calls that differ in their start give different imports, and one that names the importing scope gives
+  the same import as one that names no start.
 - An answer has just the declarations that are left after following every cycle-free route and
   discarding the shadowed ones, each once and in your order. None is `:unbound`, one is `:defined`,
   and several are `:ambiguous`. That covers `resolve`, `resolve_all` and `resolve_export`.
@@ -217,9 +234,9 @@ the terms of core/rules.stet and core/path_rules.stet):
 - The search has each declaration and import to follow just once, however often it was said.
 - `resolve_path` gives each part's one definition, up to a part whose reason for stopping is true.
 - Each entry of `faulty_imports` is an import that you gave, with a fault that's true of it, and no
-  faulty import is left out.
+  faulty import is left out. It has that import's start just if that's another scope.
 - An import by path that isn't listed imports from just the scope that its path leads to as a
-  reference, that import aside. The other imports keep their sources in that comparison.
+  reference in its start, that import aside. The other imports keep their sources in that comparison.
 
 Under any orders, even ones that contradict themselves:
 
@@ -238,7 +255,7 @@ For `Int`, `F64` and `(Int, F64)`, `ascending` follows `<` and takes no two uneq
 - It's proved that the rules ignore the order of the calls, repeats and other namespaces
   (core/consequences.stet), but only for calls whose values have the same numbers, and imports
   by path that have the same sources. So it's only tested that two real builds agree.
-- `stet add` still reports 10 calls of `panic` and 27 guards. They're in the code that handles your
+- `stet add` still reports 10 calls of `panic` and 28 guards. They're in the code that handles your
   types or builds the graph, and the claims above rule them out for the types that were proved. They're also checked at
   run time. To rule them out for your types, write `claim never panics` in your function that calls
   the package. A file that says `must not panic` can't call it.
@@ -255,8 +272,9 @@ For `Int`, `F64` and `(Int, F64)`, `ascending` follows `<` and takes no two uneq
   (tests/orders.tests).
 - That the list has each import once, and its order. Answers, paths and the list are compared with a
   model that follows every path again until nothing changes (tests/path_model.tests).
-- That order, repeats and spelling change nothing in a graph with paths (tests/path_laws.tests), and
-  which scopes `build` names if declarations own several (tests/owning.tests).
+- That order, repeats, spelling and naming the importing scope as the start change no answer in a graph
+  with paths (tests/path_laws.tests), and which scopes `build` names if declarations own several
+  (tests/owning.tests).
 - That a NaN is refused (tests/ascending.tests).
 - Printing, large graphs and repeats (test/large.stet), and that a program which adds the package can
   be released (test/importer.sh).
