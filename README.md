@@ -212,53 +212,66 @@ more pass over all of the paths, and at worst a pass each. These shapes cost mor
 
 ## What's proved
 
-For any calls on a `Builder`, under consistent orders (guarantees.stet and path_guarantees.stet, in
-the terms of core/rules.stet and core/path_rules.stet):
+These hold for any calls on a `Builder`, if your orders are consistent.
+
+**Building**
 
 - `build` fails just when a scope has two parents or is inside itself, or a declaration owns two
-  scopes, and the scopes that it names have that fault. Otherwise the graph holds just what the calls
-  said, and the imports that their paths act as.
-- An import by path imports from just the scopes that its path ends at, from its start and under the
-  three rules. Each of those was found by way of earlier ones alone, so none rests on itself.
-- Calls that differ in their start give different imports, and one that names the importing scope gives
-  the same import as one that names no start.
-- An answer has just the declarations that are left after following every cycle-free route and
-  discarding the shadowed ones, each once and in your order. None is `:unbound`, one is `:defined`,
-  and several are `:ambiguous`. That covers `resolve`, `resolve_all` and `resolve_export`.
-- Each definition's route is really there, isn't shadowed, has no cycle and is a shortest one. It
-  ends in the scope that's given with it, at that declaration.
-- A route stays in its namespace, and can use nothing private after an import.
-- Each clue names a binding that your calls made in the reference's namespace: one that no call
-  exports for `:not_exported`, that import by name for `:broken_import`, and one by path that has no
-  source for `:no_source`. In the fault of a path, "no call" leaves out that path's own import.
-- The search has each declaration and import to follow just once, however often it was said.
-- `resolve_path` gives each part's one definition, up to a part whose reason for stopping is true.
-- Each entry of `faulty_imports` is an import that you gave, with a fault that's true of it, and no
-  faulty import is left out. It has that import's start just if that's another scope.
-- An import by path that isn't listed imports from just the scope that its path leads to as a
-  reference in its start, that import aside. The other imports keep their sources in that comparison.
+  scopes. The scopes that it names have that fault.
+- Otherwise the graph holds what your calls said, and nothing else. Repeating a call gives a search
+  nothing more to follow.
 
-Under any orders, even ones that contradict themselves:
+**References** (`resolve`, `resolve_all` and `resolve_export`)
+
+- An answer has just the declarations that are left after following every cycle-free route and
+  discarding the shadowed ones. Each comes once, in your order.
+- Each route that it shows is really there, and ends at that declaration, in the scope that's given
+  with it. The route isn't shadowed, has no cycle and is a shortest one.
+- A route stays in its namespace, and uses nothing private after an import.
+- Each clue names a real binding in the reference's namespace. For `:not_exported` it's private, for
+  `:broken_import` it's that import, and for `:no_source` its path ends at no scope. That the clues
+  explain why the reference is unbound, and that none is missing, is only tested.
+
+**Paths and faulty imports**
+
+- `resolve_path` gives each part's one definition. If it stops, its reason is true.
+- An import by path imports from just the scopes that its path ends at, from its start and under the
+  three rules of "Imports by path". No source is found only by way of itself.
+- Imports that differ in their start are different imports. Naming the importing scope gives the same
+  import as naming no start.
+- `faulty_imports` leaves out no faulty import. Each entry is an import that you gave, with a fault
+  that's true of it, and has its start just if that's another scope.
+- An import by path that isn't listed has one source: the scope that its path leads to as a reference
+  in its start. That reference ignores the import itself, and the other imports keep their sources.
+
+**Even if your orders contradict themselves**
 
 - Building, resolving and listing always end and never panic, provided that your orders do the same
-  and that memory lasts. One search queues no more than 2 × scopes × names lookups, and no import is
-  given the same source twice.
+  and that memory lasts.
+- One search makes at most 2 × scopes × names lookups, and no import gets the same source twice.
 
-For `Int`, `F64` and `(Int, F64)`, `ascending` follows `<` and takes no two unequal values for one.
+For `Int`, `F64` and `(Int, F64)`, `ascending` follows `<` and never takes two unequal values for one.
+
+The claims are on the public calls. They're worded in guarantees.stet and path_guarantees.stet, and the
+rules that they refer to are in core/rules.stet and core/path_rules.stet.
 
 ### Where the proofs stop
 
-- They tell values apart only as your orders do, so they don't say which spelling an answer shows.
-- The code that handles your types is proved for those of the demo, and for `Int` under orders that
-  sort it by any table of keys or by any list of verdicts (proved.stet). The rest works on numbers,
-  and is proved for every caller.
-- It's proved that the rules ignore the order of the calls, repeats and other namespaces
-  (core/consequences.stet), but only for calls whose values have the same numbers, and imports
-  by path that have the same sources. So it's only tested that two real builds agree.
-- `stet add` still reports 10 calls of `panic` and 28 guards. They're in the code that handles your
-  types or builds the graph, and the claims above rule them out for the types that were proved. They're also checked at
-  run time. To rule them out for your types, write `claim never panics` in your function that calls
-  the package. A file that says `must not panic` can't call it.
+- **Time and memory.** Beyond that bound on one search, neither is proved. The figures under Cost are
+  measurements, and REVIEWS.md has graphs that take minutes or gigabytes.
+- **Privacy of a start.** What's proved about privacy is about routes. An import's path can begin at a
+  module that's private to its start, from any importing scope, and isn't listed as faulty for that.
+- **The order of calls.** That reordering or repeating calls, or adding another namespace, changes no
+  answer is proved of the shadowing rules (core/consequences.stet). That two whole builds agree is only
+  tested.
+- **Spelling.** If your orders count two values as the same, the proofs don't say which one is shown.
+- **Your own types.** The search is proved for every caller. The code that handles your types is proved
+  only for the demo's types, and for `Int` sorted by any table of keys (proved.stet). Not panicking is
+  also proved for `Int` under orders that contradict themselves.
+- **Proving that your program can't panic.** `stet add` reports 10 calls of `panic` and 28 guards in the
+  package. For the types that were proved, none of them can be set off. For yours, they're checked at
+  run time. `claim never panics` on a function of yours that calls `build` usually can't be proved
+  today (REVIEWS.md), and a file that says `must not panic` can't call the package.
 
 ## What's only tested
 
