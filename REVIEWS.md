@@ -77,3 +77,62 @@ Each of these is as README.md, NOTES.md or the last ticket's closing note has it
 - **With an optional Scope type, `start: none` means no start,** and not the scope `none`. In my trial it
   bound a name to another declaration, with nothing faulty. `start: some(scope)` works, and the compiler
   refuses a bare variable. README.md doesn't mention it.
+
+## 2027-01-06, of 1b9f9e9
+
+A second look at the same code, where the review above didn't go. I found one new bug, and no wrong
+answer or panic. I didn't run that review's bugs again.
+
+### What I tried
+- Clues and printing. 100,000 random graphs, with shuffled and repeated calls, under plain, caseless
+  and reversed caseless orders. Answers, routes, paths, the printed list and a million clues agreed
+  with a model of my own that lists every cycle-free route. It didn't judge spelling, or the order of
+  equally near clues.
+- 25,000 of those under orders on Text that get a few pairs wrong. Each one ended, with no panic.
+- `stet release` of callers with types and orders of their own. One graph read by 64 tasks, and a
+  builder used again after `build`. NaNs nested in tuples and lists, extreme integers, and odd text.
+- A million declarations, a path of 100,000 parts, 300,000 repeats, and many ambiguous imports.
+
+### Bugs
+1. **A caller with ordinary types or orders of its own can't be released.**
+   - Input: README.md's example, in a new program that adds the package, as test/importer.sh makes it,
+     with any one of the changes below. Run `stet release`.
+   - Right: it's released, as the unchanged example is. SPEC.md says that the user brings the types and
+     the functions that compare them, and README.md asks only that an order be consistent. These are.
+     The caller has no claim or `must` line.
+   - Seen: each passes `stet check`, and prints the right answer under `stet build`. Then the release
+     fails on a claim of the package's, so a user finds out only when it's time to ship. The last two
+     failed again in fresh programs, and the first under `stet prove --thorough` too.
+
+     | Change | Not proved |
+     |-|-|
+     | Interned names. Name is Int, with 0 for `pi` and 1 for `std`. The order is `by_text(_, _, ["pi", "std"])`, where `fn by_text(a: Int, b: Int, names: List<Text>) -> Bool { names[a] < names[b] }`. | core/imports.stet:96, at the step on building.stet:192 |
+     | A declaration that holds a function, as a built-in would. Decl is `data Decl { id: Int, run: fn(Int) -> Int }`, and its order is `a.id < b.id`. | building.stet:182 |
+     | Names ordered by `unicode.name_key(a) < unicode.name_key(b)`. Stet's guide says to compare names by that key. | building.stet:345 and core/ranking.stet:117 |
+
+   - Thirteen other changes were released, and so was the demo. Some are very like those that failed:
+     `names.get(a) else ""` for `names[a]`, declarations ordered by `keys[a] < keys[b]`, a Decl that holds
+     a Map, a float or a frozen tree, and `unicode.lower` for `unicode.name_key`.
+
+### For the owner to decide
+Each of these follows README.md's rules, and could hurt a user.
+- **A module that each file declares again makes the list take gigabytes.** `root` has N different
+  declarations of `App`, which all own one scope, as with `namespace App` in each file. Each of N files
+  imports five names from the path `App`. Every import is listed as ambiguous, though its source is in
+  no doubt, and each entry holds all N rivals. `faulty_imports` takes 3 s and 1.6 GB for 1,000 files, and
+  12 s and 6.5 GB for 2,000. If the files share one declaration, it's 15 ms and 15 MB. The Cost section
+  doesn't warn of this.
+- **A mistyped direct wildcard is never reported.** `import_all("main", "lbi", :private)` was meant for
+  `lib`. Then `f` in `main` binds to the parent's `f` and not to `lib`'s, and `faulty_imports` is empty.
+  A caller has to check for itself that such a source exists.
+- **An ambiguous import can give a plain definition from the module that's hidden.** `main` sees one
+  `util` through a wildcard, and another in its parent, and only the parent's has `f`. It imports
+  everything from the path `util`. Then `f` is defined, though the path `util.f` is unbound at part 2.
+  Only the list shows that something is wrong.
+- **A scope can't import what's private to itself or to its parent.** If `m` privately declares `x`,
+  re-exporting it from `m` as `y` is faulty, and that's JavaScript's `export { x as y }`. So is importing
+  `x` from `m` in a scope nested in `m`, which is Rust's `use super::x`. That import also hides the `x`
+  that the nested scope could see without it.
+- **An import by name can't cover every namespace,** as Rust's `use lib::Point` does. Give it once for
+  types and once for values, where `lib` has only the type, and the second is listed as faulty and makes
+  an outer value `Point` unbound.
