@@ -1,6 +1,7 @@
 #!/bin/sh
-# Adds the package to a new program, and releases README.md's example there. Some proof lines pass
-# here and yet break each importer's release, as `must not panic` in scopegraph.stet does.
+# Adds the package to a new program, and releases README.md's example there, as it stands and with
+# other types and orders. Some proof lines pass here and yet break an importer's release, as
+# `must not panic` in scopegraph.stet does.
 set -eu
 
 package=$PWD
@@ -12,6 +13,45 @@ stet new . tool empty
 stet add "$package" lang/scopegraph > added.txt 2>&1 || { cat added.txt; exit 1; }
 if grep 'may not terminate' added.txt; then exit 1; fi
 
-sed -n '/^```stet$/,/^```$/p' "$package/README.md" | grep -v '^```' > src/main.stet
-stet release
-test "$(out/main)" = '314 in math, by [out to app, through prelude.*, through math.*]'
+# Prints README.md's example, with the edits that these arguments of sed's make.
+example() {
+  sed -n '/^```stet$/,/^```$/p' "$package/README.md" | sed -e '/^```/d' "$@"
+}
+
+# Releases the program that it reads.
+release() {
+  cat > src/main.stet
+  stet release
+  test "$(out/main)" = '314 in math, by [out to app, through prelude.*, through math.*]'
+}
+
+example | release
+
+# Names are positions in a list, so their order can panic.
+release <<END
+$(example -e 's/Text, Text, Text, Int/Text, Text, Int, Int/' -e 's/"pi"/0/' -e 's/"std"/1/' \
+  -e 's/name: ascending/name: by_text(_, _, ["pi", "std"])/')
+
+fn by_text(a: Int, b: Int, names: List<Text>) -> Bool { names[a] < names[b] }
+END
+
+# A declaration holds a function.
+release <<END
+$(example -e 's/Text, Text, Text, Int/Text, Text, Text, Decl/' -e 's/314/built_in(314)/' \
+  -e 's/\([ (]\)1,/\1built_in(1),/' -e 's/declaration: ascending/declaration: by_id/' \
+  -e 's/\.declaration/.declaration.id/')
+
+data Decl { id: Int, run: fn(Int) -> Int }
+
+fn unchanged(n: Int) -> Int { n }
+fn built_in(id: Int) -> Decl { Decl { id, run: unchanged } }
+fn by_id(a: Decl, b: Decl) -> Bool { a.id < b.id }
+END
+
+# The order of names calls code that isn't proved to return.
+release <<END
+import unicode
+$(example -e 's/name: ascending/name: by_key/')
+
+fn by_key(a: Text, b: Text) -> Bool { unicode.name_key(a) < unicode.name_key(b) }
+END
