@@ -18,10 +18,13 @@ example() {
   sed -n '/^```stet$/,/^```$/p' "$package/README.md" | sed -e '/^```/d' "$@"
 }
 
-# Releases the program that it reads.
+# Releases the program that it reads. A release that proves any of the package's claims does so for
+# the program's own types and orders, and for some of those it will fail. So it has to prove none.
 release() {
   cat > src/main.stet
   stet release
+  grep 'not proved here, because they all belong to packages' out/main.report \
+    || { echo "the release had to prove the package's claims"; exit 1; }
   test "$(out/main)" = '314 in math, by [out to app, through prelude.*, through math.*]'
 }
 
