@@ -192,7 +192,12 @@ pub fn Builder.build(take self) -> Graph<Scope, Space, Name, Decl> fails BuildEr
   prove numbered == numbering.of_facts(@facts)
 
   scopes = numbering.scopes
-  var index = Index.new(numbered, scopes.size(), numbering.names.size()) catch e {
+  (index, sources) = index_with_sources(
+    numbered,
+    imports,
+    scopes.size(),
+    numbering.names.size(),
+  ) catch e {
     match e {
       NestingError(:two_parents(scope)) => fail :two_parents(scopes.value(scope))
       NestingError(:nested_in_itself(scope)) => fail :nested_in_itself(scopes.value(scope))
@@ -200,7 +205,6 @@ pub fn Builder.build(take self) -> Graph<Scope, Space, Name, Decl> fails BuildEr
     }
   }
 
-  sources = add_sources(edit index, numbered.size, imports)
   Graph { facts: take @facts, path_calls: take @path_calls, numbering, imports, sources, index }
 }
 

@@ -27,7 +27,7 @@ import ./core/rules {
   withholds,
 }
 import ./core/search { DeadEnd, Hit, Search, is_dead_end, is_step_fact, step_of, winners_are_right }
-import ./core/sources { add_sources }
+import ./core/sources { index_with_sources }
 
 // How to compare your types. Each function says whether its first argument comes before its second,
 // as `<` does, and has to be a consistent order. Two values are the same if neither comes first.

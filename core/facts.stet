@@ -62,7 +62,7 @@ pub spec fn NumberedFact.scope(self) -> Size {
   }
 }
 
-pub spec fn NumberedFact.by(self) -> Size? {
+pub fn NumberedFact.by(self) -> Size? {
   match self {
     :import_all(_, _, _, by) | :import_name(_, _, _, _, by) => by
     :path_binding(_, _, by) => by

@@ -23,12 +23,13 @@ pub data PathImport {
 // which binds its name.
 pub data Source { by: Size, body: Body? }
 
-pub spec fn PathImport.is_within(self, scope_count: Size, name_count: Size) -> Bool {
+pub fn PathImport.is_within(self, scope_count: Size, name_count: Size) -> Bool {
   @scope < scope_count
     and @start < scope_count
-    and (every part in @path { part.name < name_count })
-    and if @binding is some(binding) {
-      binding.name < name_count and binding.source_name < name_count
+    and @path.all(part => part.name < name_count)
+    and match @binding {
+      some(binding) => binding.name < name_count and binding.source_name < name_count
+      none => true
     }
 }
 
@@ -92,7 +93,7 @@ pub fn PathImport.place(self, binding: NumberedBinding) -> Place {
   Place { scope: @scope, namespace: binding.namespace, name: binding.name }
 }
 
-pub fn Source.fact(self, imports: [PathImport]) -> NumberedFact {
+internal fn Source.fact(self, imports: [PathImport]) -> NumberedFact {
   proved require @by < imports.size and (@body is not none or imports[@by].binding is not none)
 
   given = imports[@by]

@@ -136,7 +136,7 @@ pub fn Index.new(facts: [NumberedFact], scope_count: Size, name_count: Size) -> 
 
 // Adds a fact that came of an import by path, as number `number`. Call `tidy` after the last one,
 // or the order of adding will choose between equally short routes.
-pub fn Index.add(edit self, fact: NumberedFact, number: Size) {
+internal fn Index.add(edit self, fact: NumberedFact, number: Size) {
   proved require number == @facts.size and fact.is_within(@parents.size, @name_count)
   proved require fact.by() is not none
     and every other in @facts { other.as_exported() != fact.as_exported() }
@@ -264,7 +264,7 @@ fn tidy_links(edit links: List<Link>) {
   links.sort_by(link => (link_key(link), not link.is_exported))
   links.dedup_by(link_key)
 
-  // Without this, the proof takes a long search, which each importer's release repeats.
+  // Without this, the proof takes a long search.
   prove every j in 0..links.size {
     every i in 0..j { link_key(links[i]) < link_key(links[j]) }
   }

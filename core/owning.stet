@@ -33,7 +33,7 @@ internal fn bodies_of(facts: [NumberedFact]) -> Map<Size, Body> fails TwoScopes 
   // Keeping the least scope, and then the least clash, stops the order of the facts from choosing.
   var bodies = Map<Size, Body>(), clash: (Size, Size, Size)? = none
   for number, fact in facts {
-    // Stating these keeps the proof short, and each importer's release repeats it.
+    // Stating these keeps the proof short.
     invariant every owner, body in bodies { facts.get(body.fact) == :owning(owner, body.scope) }
     invariant match clash {
       some((owner, first, second)) =>

@@ -17,8 +17,26 @@ import ./path_rules {
 import ./rules { in_force }
 import ./search { Hit, Search, max_size, winners_are_right }
 
-// Returns the sources in the order that their facts were added, after the index's `fact_count`.
-pub fn add_sources(edit index: Index, fact_count: Size, imports: [PathImport]) -> List<Source> {
+// Returns the index of what was said and of what the imports act as, and the sources in the order
+// that their facts were added.
+//
+// Code that handles the user's types comes in here, so these are plain `require`s. With a `proved`
+// one, each importer's release would have to prove that code again, for its own types and orders.
+pub fn index_with_sources(
+  said: [NumberedFact],
+  imports: [PathImport],
+  scope_count: Size,
+  name_count: Size,
+) -> (Index, List<Source>) {
+  require said.all(fact => fact.is_within(scope_count, name_count) and fact.by() is none)
+  require imports.all(given => given.is_within(scope_count, name_count) and given.path.size > 0)
+
+  var index = Index.new(said, scope_count, name_count)
+  sources = add_sources(edit index, said.size, imports)
+  (index, sources)
+}
+
+fn add_sources(edit index: Index, fact_count: Size, imports: [PathImport]) -> List<Source> {
   spec said = old index.facts
 
   proved require fact_count == index.facts.size and can_follow(index, imports)
@@ -236,7 +254,7 @@ fn follow_path(index: Index, given: PathImport, by: Size) -> (List<Body>, List<S
 
     scopes = Set.of(bodies.map(body => body.scope))
 
-    // Without these, the proof takes a long search, which each importer's release repeats.
+    // Without these, the proof takes a long search.
     prove every next: Size { scopes.has(next) == has_body(bodies, next) }
     prove every next: Size {
       leads_to(facts, given, done + 1, next) == has_body(bodies, next)
