@@ -1,8 +1,11 @@
 // What a user relies on in a graph with paths, worded without the rules for following them.
 
 import random
+import scopegraph { NamePath, Part }
+import ./helpers { Space }
 import ./path_worlds {
-  Call, Finished, build, drawn_calls, drawn_paths, every_reference, scope_of, scopes,
+  Call, Finished, build, drawn_calls, drawn_paths, every_reference, is_within, names, scope_of,
+  scopes,
 }
 
 // All that a graph says, with its routes and the order of its clues and faults.
@@ -72,6 +75,36 @@ test "no import by path reaches a private declaration" {
         and decl == found.declaration
     })
   }
+}
+
+// One scope has a module that it keeps private, in any of the ways that it can. Nothing inside that
+// scope has a path, so nothing there passes on what's in the module.
+test "what a scope keeps private is never reached from outside it, wherever a path starts" {
+  seed = each(0..400)
+  (keeper, name) = (scopes[seed % scopes.size], names[seed % names.size])
+  drawn = drawn_calls(seed, has_starts: true)
+  var calls = drawn.filter(call => {
+    not (call is :given(given) | :started(given, _) and is_within(drawn, scope_of(given), keeper))
+  })
+
+  calls.push(:own(100, "vault"))
+  for kept in names { calls.push(:declare("vault", :values, kept, 101, :exported)) }
+  calls.push(:declare("store", :values, name, 100, :exported))
+  calls.push(:declare("lobby", :values, "store", 102, :exported))
+  calls.push(:own(102, "store"))
+  store: NamePath<Space, Text> = [Part { namespace: :values, name: "store" }]
+  calls.push(match each(0..5) {
+    0 => :declare(keeper, :values, name, 100, :private)
+    1 => :import_all(keeper, "store", :private)
+    2 => :given(:import_name(keeper, :values, name, "store", name, :private))
+    3 => :started(:import_all_by_path(keeper, store, :private), "lobby")
+    else => :started(:import_name_by_path(keeper, :values, name, store, name, :private), "lobby")
+  })
+
+  graph = build(calls)
+  expect not report(graph, seed).any(line => line.contains("through vault"))
+  expect not graph.faulty_imports()
+    .any(faulty => "{faulty.fault}".contains("100") or "{faulty.fault}".contains("vault"))
 }
 
 test "a clue about a broken import names one that the list explains" {

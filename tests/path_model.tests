@@ -7,7 +7,8 @@ import scopegraph {
 }
 import ./helpers { Space }
 import ./path_worlds {
-  Call, Given, build, drawn_calls, drawn_paths, every_reference, scope_of, scopes,
+  Call, Finished, Given, build, drawn_calls, drawn_paths, every_reference, is_within, parent_of,
+  scope_of, scopes,
 }
 
 type Said = Answer<Text, Text, Int>
@@ -124,25 +125,34 @@ fn definitions(answer: Said) -> List<Found> {
 fn binds(call: Call, at: Reference<Text, Space, Text>) -> Bool {
   match call {
     :declare(scope, namespace, name, _, _)
-        | :given(:import_name(scope, namespace, name, _, _, _)) => {
+        | :given(:import_name(scope, namespace, name, _, _, _))
+        | :given(:import_name_by_path(scope, namespace, name, _, _, _))
+        | :started(:import_name_by_path(scope, namespace, name, _, _, _), _) => {
       at == Reference { scope, namespace, name }
     }
     else => false
   }
 }
 
-// What each enclosing scope offers by itself, out to the first that binds the name.
-fn offered_at_any_depth(calls: [Call], start: Reference<Text, Space, Text>) -> List<Found> {
+// What each scope around the start offers the importer by itself, out to the first that binds the
+// name.
+fn offered_at_any_depth(
+  calls: [Call],
+  start: Reference<Text, Space, Text>,
+  importer: Str,
+) -> List<Found> {
   unnested = build(calls.filter(call => call is not :nest(_, _)))
   var offered = List<Found>(), at = start, way_out = List<Step<Text, Text>>()
   loop {
-    for found in definitions(unnested.resolve(at)) {
+    is_open = is_within(calls, importer, at.scope)
+    for found in definitions(
+      if is_open { unnested.resolve(at) } else { unnested.resolve_export(at) }
+    ) {
       if offered.any(inner => inner.declaration == found.declaration) { continue }
       offered.push(Definition { ..found, route: way_out + found.route })
     }
 
-    nesting = calls.first_where(call => call is :nest(inner, _) and inner == at.scope)
-    some(:nest(_, outer)) = nesting else break
+    outer = parent_of(calls, at.scope) else break
     if calls.any(call => binds(call, at)) { break }
     at.scope = outer
     way_out.push(:parent(outer))
@@ -151,13 +161,41 @@ fn offered_at_any_depth(calls: [Call], start: Reference<Text, Space, Text>) -> L
   offered.sorted_by(found => found.declaration)
 }
 
-fn Model.look_up(self, at: Reference<Text, Space, Text>, is_first: Bool, aside: Int?) -> Said {
-  calls = @plain_calls(aside)
-  if is_first and aside is not none and offered_at_any_depth(calls, at).size > 1 {
-    return :ambiguous(offered_at_any_depth(calls, at))
+// Where a reference has to be made, in a graph `with_stand_ins`, to have the importer's limit.
+fn stand_in(calls: [Call], scope: Str, importer: Str) -> Text {
+  if is_within(calls, importer, scope) { scope } else { "outside {scope}" }
+}
+
+// Each scope on the way out that the importer isn't inside gets a stand-in, which has that scope's
+// exports, and goes on out unless that scope binds the name.
+fn with_stand_ins(calls: [Call], start: Reference<Text, Space, Text>, importer: Str) -> Finished {
+  var more = copy calls, at = start
+  while not is_within(calls, importer, at.scope) {
+    more.push(:import_all(stand_in(calls, at.scope, importer), at.scope, :private))
+    outer = parent_of(calls, at.scope) else break
+    if calls.any(call => binds(call, at)) { break }
+    more.push(:nest(stand_in(calls, at.scope, importer), stand_in(calls, outer, importer)))
+    at.scope = outer
   }
 
-  answer = if is_first { build(calls).resolve(at) } else { build(calls).resolve_export(at) }
+  build(more)
+}
+
+fn Model.look_up(self, at: Reference<Text, Space, Text>, is_first: Bool, aside: Int?) -> Said {
+  calls = @plain_calls(aside)
+  answer = if not is_first {
+    build(calls).resolve_export(at)
+  } else if aside is some(number) {
+    importer = scope_of(@imports[number].given)
+    offered = offered_at_any_depth(calls, at, importer)
+    if offered is [only] { return :defined(only) }
+    if offered.size > 1 { return :ambiguous(offered) }
+    with_stand_ins(calls, at, importer)
+      .resolve(Reference { ..at, scope: stand_in(calls, at.scope, importer) })
+  } else {
+    build(calls).resolve(at)
+  }
+
   :unbound(clues) = answer else return answer
   :unbound(clues.map(clue => @reword(clue)))
 }
@@ -278,7 +316,9 @@ test "an import that isn't faulty imports from just where its path leads as a re
     }
 
     for without in others {
-      :defined(found) = build(without).resolve_path(start, path) else panic("it stopped")
+      graph = with_stand_ins(without, part_in(start, path[0]), scope_of(given))
+      answer = graph.resolve_path(stand_in(calls, start, scope_of(given)), path)
+      :defined(found) = answer else panic("it stopped")
       expect model.sources[number].keys()
         == [model.body(found[path.size - 1].declaration) else panic("it owns no scope")]
     }

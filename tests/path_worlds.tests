@@ -28,6 +28,16 @@ pub fn scope_of(given: Given) -> Text {
   }
 }
 
+pub fn parent_of(calls: [Call], scope: Str) -> Text? {
+  some(:nest(_, outer)) = calls.first_where(call => call is :nest(inner, _) and inner == scope) else return none
+  outer
+}
+
+// Whether `inner` is `outer`, or is nested in it at any depth.
+pub fn is_within(calls: [Call], inner: Str, outer: Str) -> Bool {
+  inner == outer or (parent_of(calls, inner) is some(parent) and is_within(calls, parent, outer))
+}
+
 pub fn build(calls: [Call], take before: fn(Text, Text) -> Bool = ascending) -> Finished {
   var builder = Builder<Text, Space, Text, Int>.new(Orders {
     scope: before,
