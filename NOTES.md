@@ -1,11 +1,7 @@
 # Notes
 
 ## Open questions about the spec
-- **May a path's first part be private to its start, when the importer is outside that scope?** Here it
-  may, since the path is followed "just as it would be for an import written in that scope". I don't
-  read that as breaking rule 6: later parts, and all that the import brings in, are still exports, so
-  it gives the importer nothing that a direct import of its source wouldn't. But nothing reports a path
-  that starts at another scope's private module, and a fault can name that declaration.
+None.
 
 ## Rules that must always hold
 1. A reference gets just the declarations that are left after following every cycle-free route and
@@ -15,14 +11,16 @@
    of faulty imports. The spelling of values that my orders count as the same is no part of those.
 4. A declaration that I can reach by two routes counts once.
 5. A name in one namespace never hides one in another.
-6. What I keep private is never reached through an import.
+6. What I keep private is never reached through an import. Nor is it reached by an import from outside
+   its scope, wherever that import's path starts.
 7. The route that an answer shows is really there, and leads to that declaration.
 8. Building and resolving never crash my program, even if my orders contradict themselves.
 9. A clue never says something false about my graph.
 10. Repeating a call changes no answer and no list, and doesn't make a reference slower.
 11. An import by path that isn't listed as faulty imports from just the scope that its path leads to
-    as a reference in its start, that import aside. The other imports keep their sources in that
-    comparison.
+    as a reference in its start, that import aside. Like the import, that reference may use what's
+    private only in the importing scope and those that it's nested in. The other imports keep their
+    sources in that comparison.
 12. Imports whose sources could be found only through one another bring in nothing.
 13. A faulty import never fails the build.
 14. A graph without paths answers as it did before there were paths, and as fast.

@@ -156,8 +156,12 @@ whose path ends at no scope still hides its scope's wildcards and parent.
 Either kind of import by path can name any scope as its `start`. For `crate.shapes.*` in `main`, write
 `builder.import_all_by_path("main", shapes, :private, start: "root")`, where `shapes` is the path.
 
-- The path is followed just as it would be for an import written in the start. So its first part sees
-  that scope's wildcards and parents, and what's private there.
+- The first part is looked for in the start, and then in that scope's wildcards and parents.
+- It may use what's private only in the importing scope and the scopes that it's nested in, at any
+  depth. That goes for declarations, imports by name and wildcards. In any other scope it uses only
+  what's exported, but can still go out to the parent. A private binding there still hides that scope's
+  wildcards and parent, and leaves the clue `:not_exported`. A private wildcard there is passed over,
+  with no clue.
 - The import still belongs to the importing scope. It binds its name there, has the visibility that
   you gave it, and shows in routes with no sign of its start.
 - Two imports that differ in their start are different imports. Naming the importing scope is the same
@@ -236,13 +240,17 @@ These hold for any calls on a `Builder`, if your orders are consistent.
 
 - `resolve_path` gives each part's one definition. If it stops, its reason is true.
 - An import by path imports from just the scopes that its path ends at, from its start and under the
-  three rules of "Imports by path". No source is found only by way of itself.
+  three rules of "Imports by path" and the limit on what's private. No source is found only by way of
+  itself.
+- Wherever a path starts, each import and declaration that it uses in a scope that the importer isn't
+  inside is exported. That limit takes nothing from a path that starts in or around the importer.
 - Imports that differ in their start are different imports. Naming the importing scope gives the same
   import as naming no start.
 - `faulty_imports` leaves out no faulty import. Each entry is an import that you gave, with a fault
   that's true of it, and has its start just if that's another scope.
 - An import by path that isn't listed has one source: the scope that its path leads to as a reference
-  in its start. That reference ignores the import itself, and the other imports keep their sources.
+  in its start. That reference ignores the import itself, and may use what's private only in the
+  importing scope and those that it's nested in. The other imports keep their sources.
 
 **Even if your orders contradict themselves**
 
@@ -259,8 +267,6 @@ rules that they refer to are in core/rules.stet and core/path_rules.stet.
 
 - **Time and memory.** Beyond that bound on one search, neither is proved. The figures under Cost are
   measurements, and REVIEWS.md has graphs that take minutes or gigabytes.
-- **Privacy of a start.** What's proved about privacy is about routes. An import's path can begin at a
-  module that's private to its start, from any importing scope, and isn't listed as faulty for that.
 - **The order of calls.** That reordering or repeating calls, or adding another namespace, changes no
   answer is proved of the shadowing rules (core/consequences.stet). That two whole builds agree is only
   tested.

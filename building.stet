@@ -125,8 +125,9 @@ pub fn Builder.import_name(
   @facts.push(:import_name(Reference { scope, namespace, name }, source, source_name, visibility))
 }
 
-// A wildcard import of the scope that a path's last part owns. The path is followed as if the
-// import were written in `start`, or else in `scope`, and may rely on any other import.
+// A wildcard import of the scope that a path's last part owns. The path starts in `start`, or
+// else in `scope`, and may rely on any other import. It can use what's private only in `scope` and
+// the scopes that it's nested in.
 pub fn Builder.import_all_by_path(
   edit self,
   take scope: Scope,
@@ -141,7 +142,7 @@ pub fn Builder.import_all_by_path(
 
 // An import by name from the scope that a path's last part owns. It shadows even if the path ends
 // at no scope, but not while its own path is followed, so `time` can be imported from the path
-// `time`. The path is followed as if the import were written in `start`, or else in `scope`.
+// `time`. The path is followed as it is for `import_all_by_path`.
 pub fn Builder.import_name_by_path(
   edit self,
   take scope: Scope,

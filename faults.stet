@@ -156,7 +156,11 @@ fn Graph.path_fault(self, by: Size) -> Fault<Scope, Name, Decl>? {
   claim @is_path_verdict(by, result)
 
   call = @path_calls[@imports[by].call]
-  definitions = match take @follow(call.start else call.scope, call.path, aside: by) {
+  definitions = match take @follow(
+    call.start else call.scope,
+    call.path,
+    aside: @imports[by].aside(by),
+  ) {
     :stopped(stop) => return :bad_path(stop)
     :defined(definitions) => definitions
   }
@@ -198,7 +202,7 @@ fn Graph.export_fault(
   :unbound(clues) = answer else {
     // Naming the definition makes the proof quick.
     spec start = Lookup { place: @numbering.of_place(reference), is_inside: false }
-    proof definition_is_something(in_force(@index.facts, none), start, @numbering.of_answer(answer))
+    proof definition_is_something(in_sight(@index.facts, none), start, @numbering.of_answer(answer))
     return none
   }
 

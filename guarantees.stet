@@ -97,11 +97,11 @@ spec fn Graph.is_right(
   @answers(Lookup { place: @numbering.of_place(reference), is_inside }, none, answer)
 }
 
-// The same for any lookup, which may be for the path of the import numbered `aside`.
+// The same for any lookup, which may be for the path of the import that's `aside`.
 spec fn Graph.answers(
   self,
   start: Lookup,
-  aside: Size?,
+  aside: Aside?,
   answer: Answer<Scope, Name, Decl>,
 ) -> Bool {
   match answer {
@@ -117,7 +117,7 @@ spec fn Graph.answers(
 }
 
 // The builder's calls have the binding that the clue names. It doesn't say that a route gets there.
-spec fn Graph.is_true(self, clue: Clue<Scope, Name>, aside: Size?, namespace: Size) -> Bool {
+spec fn Graph.is_true(self, clue: Clue<Scope, Name>, aside: Aside?, namespace: Size) -> Bool {
   facts = in_force(@index.facts, aside)
   match clue {
     :not_exported(scope, name) => withholds(facts, @numbering.place_in(namespace, scope, name))

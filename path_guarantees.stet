@@ -100,7 +100,7 @@ spec fn Graph.is_right_path(
   self,
   start: Size,
   path: [NumberedPart],
-  aside: Size?,
+  aside: Aside?,
   answer: PathAnswer<Scope, Name, Decl>,
 ) -> Bool {
   match answer {
@@ -120,7 +120,7 @@ spec fn Graph.is_right_stop(
   self,
   start: Size,
   path: [NumberedPart],
-  aside: Size?,
+  aside: Aside?,
   stop: Stop<Scope, Name, Decl>,
 ) -> Bool {
   found = @numbering.of_definitions(stop.definitions)
@@ -163,7 +163,10 @@ spec fn Graph.is_export_verdict(self, at: Place, fault: Fault<Scope, Name, Decl>
 spec fn Graph.is_path_verdict(self, by: Size, fault: Fault<Scope, Name, Decl>?) -> Bool {
   opaque
   given = @imports.get(by) else return false
-  if fault is some(:bad_path(stop)) { return @is_right_stop(given.start, given.path, by, stop) }
+  if fault is some(:bad_path(stop)) {
+    return @is_right_stop(given.start, given.path, given.aside(by), stop)
+  }
+
   any source: Size {
     @is_only_source(by, source) and @is_name_verdict(given.binding, source, fault)
   }

@@ -57,12 +57,12 @@ pub fn Graph.resolve_path(
   @follow(scope, path, aside: none)
 }
 
-// `aside` is the number of the import whose path this is, or none for a reference.
+// `aside` is the import whose path this is, or none for a reference.
 fn Graph.follow(
   self,
   scope: Scope,
   path: NamePath<Space, Name>,
-  aside: Size?,
+  aside: Aside?,
 ) -> PathAnswer<Scope, Name, Decl> {
   spec start = @numbering.scopes.number(scope)
   spec parts = @numbering.of_path(path)
@@ -161,7 +161,7 @@ fn Graph.path_step(self, source: Source) -> Step<Scope, Name> {
   :import_name(scope, binding.source_name)
 }
 
-fn Graph.path_clue(self, dead_end: DeadEnd, aside: ProofOnly<Size?>) -> Clue<Scope, Name> {
+fn Graph.path_clue(self, dead_end: DeadEnd, aside: ProofOnly<Aside?>) -> Clue<Scope, Name> {
   proved require is_dead_end(@index.facts, aside, dead_end) and dead_end.fact() >= @facts.size
   proved require dead_end.place(@index.facts) is not none
   claim dead_end.place(@index.facts) is some(at) and @is_true(result, aside, at.namespace)

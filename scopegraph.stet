@@ -9,7 +9,7 @@ part building, paths, faults, guarantees, path_guarantees
 
 must terminate
 
-import ./core/facts { Lookup, NumberedFact, Place }
+import ./core/facts { Aside, Lookup, NumberedFact, Place }
 import ./core/imports {
   NumberedBinding, NumberedPart, PathImport, Source, are_different, tidy_imports,
 }
@@ -23,8 +23,8 @@ import ./core/path_rules {
 }
 import ./core/ranking { NotStrict, Ranking, is_consistent }
 import ./core/rules {
-  Meaning, NumberedStep, definition_is_something, in_force, is_answer, unmentioned_is_unbound,
-  withholds,
+  Meaning, NumberedStep, definition_is_something, in_force, in_sight, is_answer,
+  unmentioned_is_unbound, withholds,
 }
 import ./core/search { DeadEnd, Hit, Search, is_dead_end, is_step_fact, step_of, winners_are_right }
 import ./core/sources { index_with_sources }
@@ -158,7 +158,7 @@ fn Graph.answer(
   self,
   reference: Reference<Scope, Space, Name>,
   is_inside: Bool,
-  aside: Size? = none,
+  aside: Aside? = none,
 ) -> Answer<Scope, Name, Decl> {
   spec start = Lookup { place: @numbering.of_place(reference), is_inside }
 
@@ -170,7 +170,7 @@ fn Graph.answer(
     }
 
     prove every fact in @index.facts { fact.is_in_namespaces(@numbering.namespaces.size()) }
-    proof unmentioned_is_unbound(in_force(@index.facts, aside), start)
+    proof unmentioned_is_unbound(in_sight(@index.facts, aside), start)
     return :unbound([])
   }
 
@@ -181,7 +181,7 @@ fn Graph.answer(
   }
 
   hits = search.winners()
-  left_out: ProofOnly<Size?> = proof_only(aside)
+  left_out: ProofOnly<Aside?> = proof_only(aside)
   proof winners_are_right(@index, start, search, hits)
   match hits {
     [] => :unbound(search.dead_ends(@index).map(dead_end => @clue(dead_end, left_out)))
@@ -211,7 +211,7 @@ fn Graph.step(self, fact: Size) -> Step<Scope, Name> {
   }
 }
 
-fn Graph.clue(self, dead_end: DeadEnd, aside: ProofOnly<Size?>) -> Clue<Scope, Name> {
+fn Graph.clue(self, dead_end: DeadEnd, aside: ProofOnly<Aside?>) -> Clue<Scope, Name> {
   proved require is_dead_end(@index.facts, aside, dead_end)
     and dead_end.place(@index.facts) is not none
   claim dead_end.place(@index.facts) is some(at) and @is_true(result, aside, at.namespace)

@@ -52,7 +52,12 @@ proof fn cycle_can_be_cut(
   }
 }
 
-proof fn prefix_is_route(facts: [NumberedFact], start: Lookup, route: [NumberedStep], size: Int) {
+pub proof fn prefix_is_route(
+  facts: [NumberedFact],
+  start: Lookup,
+  route: [NumberedStep],
+  size: Int,
+) {
   require 0 <= size <= route.size and is_route(facts, start, route)
   decreases route.size
 

@@ -6,6 +6,9 @@ pub data Place { scope: Size, namespace: Size, name: Size }
 // what's exported.
 pub data Lookup { place: Place, is_inside: Bool }
 
+// The import whose own path is being followed: its number, and the importing scope.
+pub data Aside { by: Size, scope: Size }
+
 // `by` is none for what the user said, and otherwise the import by path that the fact came of.
 pub type NumberedFact =
   | nesting(inner: Size, outer: Size)

@@ -1,6 +1,6 @@
 // The imports whose sources are given as paths, with each value replaced by its number.
 
-import ./facts { NumberedFact, Place }
+import ./facts { Aside, NumberedFact, Place }
 import ./owning { Body }
 
 pub data NumberedPart { namespace: Size, name: Size }
@@ -87,6 +87,8 @@ fn PathImport.key(self) -> (Size, (Int, Int, Int), [NumberedPart], Size) {
   binding = @binding else return (@scope, (-1, -1, -1), @path, @start)
   (@scope, (binding.namespace, binding.name, binding.source_name), @path, @start)
 }
+
+pub fn PathImport.aside(self, by: Size) -> Aside { Aside { by, scope: @scope } }
 
 // The name that an import by name binds.
 pub fn PathImport.place(self, binding: NumberedBinding) -> Place {

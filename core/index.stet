@@ -1,8 +1,10 @@
 // Files the facts where the search will look for them, in a way that doesn't depend on their order.
 
+import ./ancestry { Rung, climb, is_ladder, ladder_of }
 import ./facts { NumberedFact, Place }
 import ./nesting {
-  NestingError, Parent, has_just_parents, has_no_loop, is_fault, no_loop_is_added, parents_of,
+  NestingError, Parent, has_just_parents, has_no_loop, is_fault, nesting_stays, no_loop_is_added,
+  parents_of,
 }
 import ./owning { Body, TwoScopes, bodies_of, has_just_bodies, have_one_owner }
 
@@ -19,10 +21,11 @@ pub data Link { target: Target, is_exported: Bool, fact: Size, by: Size? }
 // One of an index's lists of links.
 pub type Shelf = wildcards(scope: Size) | bindings(Place)
 
-// `parents` and `wildcards` have an item for each scope. Among equally short routes, the search
-// takes the one whose links come first in these lists.
+// `parents`, `rungs` and `wildcards` have an item for each scope. Among equally short routes, the
+// search takes the one whose links come first in these lists.
 pub type Index {
   pub readonly parents: List<Parent?>,
+  rungs: List<Rung>,
   pub readonly bodies: Map<Size, Body>,  // The scope that each declaration owns.
   pub readonly wildcards: List<List<Link>>,
   pub readonly bindings: Map<Place, List<Link>>,
@@ -33,6 +36,7 @@ pub type Index {
   claim every fact in @facts { fact.is_within(@parents.size, @name_count) }
   // It holds just what the facts said.
   claim has_just_parents(@facts, @parents) and has_no_loop(@facts)
+  claim is_ladder(@facts, @parents, @rungs)
   claim has_just_bodies(@facts, @bodies)
   claim has_just_wildcards(@facts, @wildcards, @facts.size)
   claim has_just_bindings(@facts, @bindings, @facts.size)
@@ -124,8 +128,10 @@ pub fn Index.new(facts: [NumberedFact], scope_count: Size, name_count: Size) -> 
     have_one_owner(facts, error.first, error.second) and error.second < scope_count
   }
 
+  parents = parents_of(facts, scope_count)
   Index {
-    parents: parents_of(facts, scope_count),
+    rungs: ladder_of(parents, proof_only(facts)),
+    parents,
     bodies: bodies_of(facts),
     wildcards: wildcards_of(facts, scope_count),
     bindings: bindings_of(facts),
@@ -143,6 +149,7 @@ internal fn Index.add(edit self, fact: NumberedFact, number: Size) {
   claim @facts == old @facts + [fact] and @has_counts_of(old self)
 
   proof no_loop_is_added(@facts, fact)
+  proof nesting_stays(@facts, @facts + [fact])
   file_wildcard(edit @wildcards, fact, number)
   file_binding(edit @bindings, fact, number)
   @facts = proof_only(@facts + [fact])
@@ -153,6 +160,12 @@ pub fn Index.tidy(edit self) {
 
   tidy_wildcards(edit @wildcards, @facts)
   tidy_bindings(edit @bindings, @facts)
+}
+
+// Returns the scope around `inner` that's no deeper than `outer`, which is `outer` if that's around
+// it.
+pub fn Index.climb(self, inner: Size, outer: Size) -> Size {
+  climb(@parents, @rungs, inner, outer, @facts)
 }
 
 pub spec fn Index.has_counts_of(self, other: Index) -> Bool {

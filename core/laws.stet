@@ -39,7 +39,7 @@ pub spec fn Search.can_quote(self, index: Index, hit: Hit) -> Bool {
 }
 
 pub proof fn winners_are_right(index: Index, start: Lookup, search: Search, winners: [Hit]) {
-  spec facts = in_force(index.facts, search.aside)
+  spec facts = in_sight(index.facts, search.aside)
   spec answer = winners.map(winner => search.meaning(index, winner))
 
   require search.is_finished(index, start) and search.are_winners(winners)
@@ -73,7 +73,7 @@ pub proof fn winners_are_right(index: Index, start: Lookup, search: Search, winn
 }
 
 proof fn hit_is_real(index: Index, start: Lookup, search: Search, hit: Hit) {
-  spec facts = in_force(index.facts, search.aside)
+  spec facts = in_sight(index.facts, search.aside)
   spec meaning = search.meaning(index, hit)
 
   require search.is_sound(index) and search.start() == start and search.hits.has(hit)
@@ -85,7 +85,7 @@ proof fn hit_is_real(index: Index, start: Lookup, search: Search, hit: Hit) {
 }
 
 proof fn recorded_route_is_real(index: Index, start: Lookup, search: Search, at: Size) {
-  spec facts = in_force(index.facts, search.aside)
+  spec facts = in_sight(index.facts, search.aside)
   spec route = search.steps_to(index, at)
 
   require search.is_sound(index) and search.start() == start and at < search.reached.size
@@ -116,7 +116,7 @@ proof fn winner_accounts_for(
   winners: [Hit],
   other: Meaning,
 ) {
-  spec facts = in_force(index.facts, search.aside)
+  spec facts = in_sight(index.facts, search.aside)
 
   require search.is_finished(index, start) and search.are_winners(winners)
   require other.is_real(facts, start)
@@ -154,7 +154,7 @@ spec fn Search.has_beaten(self, lookup: Lookup, route: [NumberedStep]) -> Bool {
 
 // The search got to the end of a route, unless it found something further in.
 proof fn route_was_followed(index: Index, start: Lookup, search: Search, route: [NumberedStep]) {
-  spec facts = in_force(index.facts, search.aside)
+  spec facts = in_sight(index.facts, search.aside)
 
   require search.is_finished(index, start) and is_route(facts, start, route)
 
@@ -196,7 +196,7 @@ proof fn earlier_is_nearer(index: Index, search: Search, i: Int, j: Int) {
 
 // What isn't exported is a binding that no fact in force exports, what's broken is an import by
 // name, and what has no source is an import by path that no such import came of.
-pub spec fn is_dead_end(facts: [NumberedFact], aside: Size?, dead_end: DeadEnd) -> Bool {
+pub spec fn is_dead_end(facts: [NumberedFact], aside: Aside?, dead_end: DeadEnd) -> Bool {
   facts.get(dead_end.fact()) is some(fact) and counts(fact, aside) and match dead_end {
     :not_exported(_) => not in_force(facts, aside).has(fact.as_direct().as_exported())
     :broken_import(_) => fact is :import_name(_, _, _, _, _)

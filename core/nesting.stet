@@ -35,6 +35,11 @@ pub spec fn is_nested_in(facts: [NumberedFact], inner: Size, outer: Size) -> Boo
   any chain: Chain { chain.leads(facts, inner, outer) }
 }
 
+// `outer` is `inner`, or a scope that it's nested in.
+pub spec fn encloses(facts: [NumberedFact], outer: Size, inner: Size) -> Bool {
+  outer == inner or is_nested_in(facts, inner, outer)
+}
+
 // Each parent comes from a fact about that scope, and each such fact gives the parent.
 pub spec fn has_just_parents(facts: [NumberedFact], parents: [Parent?]) -> Bool {
   (every scope in 0..parents.size {
@@ -175,6 +180,75 @@ pub proof fn no_loop_is_added(facts: [NumberedFact], fact: NumberedFact) {
   require has_no_loop(facts) and fact is not :nesting(_, _)
 
   claim has_no_loop(facts + [fact])
+}
+
+// A scope is nested in just what encloses its parent.
+pub proof fn nesting_starts_at_parent(
+  facts: [NumberedFact],
+  parents: [Parent?],
+  scope: Size,
+  outer: Size,
+) {
+  spec goes_on = parents.get(scope) is some(some(parent)) and encloses(facts, outer, parent.scope)
+
+  require has_just_parents(facts, parents)
+
+  claim is_nested_in(facts, scope, outer) == goes_on
+
+  prove every chain: Chain {
+    if chain.leads(facts, scope, outer) { goes_on }
+  } by {
+    next = chain.scopes[1]
+    prove facts.has(:nesting(scope, next))
+    if chain.scopes.size > 2 {
+      chain_nests(facts, Chain { scopes: chain.scopes[1..] }, next, outer)
+    }
+  }
+
+  if parents.get(scope) is some(some(parent)) {
+    nesting_goes_on(facts, scope, parent.scope)
+    prove every chain: Chain {
+      if chain.leads(facts, parent.scope, outer) { is_nested_in(facts, scope, outer) }
+    } by {
+      chain_nests(facts, Chain { scopes: [scope] + chain.scopes }, scope, outer)
+    }
+
+    unfold is_nested_in(facts, parent.scope, outer)
+  }
+
+  unfold is_nested_in(facts, scope, outer)
+}
+
+pub proof fn nesting_is_transitive(facts: [NumberedFact], inner: Size, middle: Size, outer: Size) {
+  require is_nested_in(facts, inner, middle) and encloses(facts, outer, middle)
+
+  claim is_nested_in(facts, inner, outer)
+
+  prove every first: Chain {
+    every second: Chain {
+      if first.leads(facts, inner, middle) and second.leads(facts, middle, outer) {
+        is_nested_in(facts, inner, outer)
+      }
+    }
+  } by {
+    chain_nests(facts, Chain { scopes: first.scopes + second.scopes[1..] }, inner, outer)
+  }
+
+  unfold is_nested_in(facts, inner, middle)
+  unfold is_nested_in(facts, middle, outer)
+}
+
+// Only the facts about nesting say what's inside what.
+pub proof fn nesting_stays(facts: [NumberedFact], more: [NumberedFact]) {
+  require every fact in facts {
+    if fact is :nesting(_, _) { more.has(fact) }
+  }
+
+  claim every inner: Size {
+    every outer: Size {
+      if is_nested_in(facts, inner, outer) { is_nested_in(more, inner, outer) }
+    }
+  }
 }
 
 // A scope on a loop has a parent, which is on it too.

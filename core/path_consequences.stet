@@ -83,7 +83,16 @@ pub proof fn sources_only_add(
     }
   }
 
-  path_stays(in_force(facts, by), in_force(more, by), imports[by], imports[by].path.size, scope)
+  nesting_stays(facts, more)
+  nesting_stays(more, facts)
+  aside = imports[by].aside(by)
+  path_stays(
+    in_sight(facts, aside),
+    in_sight(more, aside),
+    imports[by],
+    imports[by].path.size,
+    scope,
+  )
 }
 
 // An import by path imports from just the scopes that its path ends at, in the finished graph.
@@ -104,16 +113,86 @@ pub proof fn sources_are_ends(
   }
 }
 
+// Wherever a path starts, what it uses of a scope that the importer isn't inside is an export: each
+// import that it goes through, and the declaration that it ends at.
+pub proof fn outsiders_use_only_exports(
+  facts: [NumberedFact],
+  aside: Aside,
+  start: Lookup,
+  found: Meaning,
+) {
+  require found.is_real(in_sight(facts, aside), start)
+
+  claim every i in 0..found.route.size {
+    from = end_of(start, found.route[..i]).place
+    if found.route[i] is not :parent(_) and not encloses(facts, from.scope, aside.scope) {
+      can_take(in_force(facts, aside), Lookup { place: from, is_inside: false }, found.route[i])
+    }
+  }
+
+  claim if not encloses(facts, found.scope, aside.scope) {
+    facts.has(:declaration(end_of(start, found.route).place, found.declaration, true))
+  }
+
+  prove every i in 0..found.route.size {
+    can_take(in_sight(facts, aside), end_of(start, found.route[..i]), found.route[i])
+  } by {
+    prefix_is_route(in_sight(facts, aside), start, found.route, i + 1)
+  }
+}
+
+// The limit takes nothing from a path that starts in or around the importer, as one with no start
+// does.
+pub proof fn insiders_lose_nothing(
+  facts: [NumberedFact],
+  aside: Aside,
+  start: Lookup,
+  found: Meaning,
+) {
+  require encloses(facts, start.place.scope, aside.scope) or not start.is_inside
+
+  claim found.is_real(in_sight(facts, aside), start) == found.is_real(in_force(facts, aside), start)
+
+  insiders_routes_stay(facts, aside, start, found.route)
+}
+
+proof fn insiders_routes_stay(
+  facts: [NumberedFact],
+  aside: Aside,
+  start: Lookup,
+  route: [NumberedStep],
+) {
+  spec end = end_of(start, route)
+
+  require encloses(facts, start.place.scope, aside.scope) or not start.is_inside
+
+  claim is_route(in_sight(facts, aside), start, route)
+    == is_route(in_force(facts, aside), start, route)
+  claim if is_route(in_force(facts, aside), start, route) and end.is_inside {
+    encloses(facts, end.place.scope, aside.scope)
+  }
+
+  if route.last() is some(last) {
+    before = route[..route.size - 1]
+    from = end_of(start, before)
+    insiders_routes_stay(facts, aside, start, before)
+    prove binds(in_sight(facts, aside), from.place) == binds(in_force(facts, aside), from.place)
+    if last is :parent(outer) and facts.has(:nesting(from.place.scope, outer)) {
+      nesting_goes_on(facts, from.place.scope, outer)
+    }
+  }
+}
+
 pub proof fn rivals_open(
   facts: [NumberedFact],
-  aside: Size?,
+  aside: Aside?,
   start: Lookup,
   rivals: [Meaning],
   scope: Size,
 ) {
-  require has_every_rival(in_force(facts, aside), start, rivals)
+  require has_every_rival(in_sight(facts, aside), start, rivals)
 
-  claim opens(in_force(facts, aside), start, scope)
+  claim opens(in_sight(facts, aside), start, scope)
     == any rival in rivals { facts.has(:owning(rival.declaration, scope)) }
 }
 
@@ -126,7 +205,8 @@ pub proof fn faultless_path_has_one_end(
   parts: [Meaning],
   source: Size,
 ) {
-  require has_one_body_each(facts) and defines_parts(facts, by, given.start, given.path, parts)
+  require has_one_body_each(facts)
+    and defines_parts(facts, given.aside(by), given.start, given.path, parts)
   require parts.size == given.path.size
     and is_scope_of_part(facts, given.start, parts, parts.size, source)
 
@@ -139,8 +219,8 @@ pub proof fn faultless_path_has_one_end(
 
   prove every start: Lookup {
     every part in parts {
-      if has_every_rival(in_force(facts, by), start, [part]) {
-        is_right_answer(in_force(facts, by), start, [part])
+      if has_every_rival(in_sight(facts, given.aside(by)), start, [part]) {
+        is_right_answer(in_sight(facts, given.aside(by)), start, [part])
       }
     }
   }
@@ -154,17 +234,18 @@ proof fn parts_lead_one_way(
   count: Int,
   scope: Size,
 ) {
-  require has_one_body_each(facts) and defines_parts(facts, by, given.start, given.path, parts)
+  require has_one_body_each(facts)
+    and defines_parts(facts, given.aside(by), given.start, given.path, parts)
   require 0 <= count <= parts.size
   decreases count
 
-  claim leads_to(in_force(facts, by), given, count, scope)
+  claim leads_to(in_sight(facts, given.aside(by)), given, count, scope)
     == is_scope_of_part(facts, given.start, parts, count, scope)
 
   if count > 0 {
     (at, part) = (count - 1, given.path[count - 1])
     prove every before: Size {
-      leads_to(in_force(facts, by), given, at, before)
+      leads_to(in_sight(facts, given.aside(by)), given, at, before)
         == is_scope_of_part(facts, given.start, parts, at, before)
     } by {
       parts_lead_one_way(facts, given, by, parts, at, before)
@@ -174,7 +255,7 @@ proof fn parts_lead_one_way(
 
 pub proof fn part_is_defined(
   facts: [NumberedFact],
-  aside: Size?,
+  aside: Aside?,
   start: Size,
   path: [NumberedPart],
   before: [Meaning],

@@ -3,10 +3,12 @@
 
 part path_consequences
 
-import ./facts { Lookup, NumberedFact, Place }
+import ./facts { Aside, Lookup, NumberedFact, Place }
 import ./imports { NumberedPart, PathImport, Source }
+import ./nesting { encloses, nesting_goes_on, nesting_stays }
 import ./rules {
-  Meaning, NumberedStep, binds, has_every_rival, in_force, is_answer, is_right_answer, is_route,
+  Meaning, NumberedStep, binds, can_take, end_of, has_every_rival, in_force, in_sight, is_answer,
+  is_right_answer, is_route, prefix_is_route,
 }
 
 // The first part is looked for from inside its scope, and each later one among a scope's exports.
@@ -35,7 +37,7 @@ pub spec fn leads_to(facts: [NumberedFact], given: PathImport, count: Int, scope
 
 // With the import numbered `by` left out, its path ends at this scope.
 pub spec fn ends_at(facts: [NumberedFact], given: PathImport, by: Size, scope: Size) -> Bool {
-  leads_to(in_force(facts, by), given, given.path.size, scope)
+  leads_to(in_sight(facts, given.aside(by)), given, given.path.size, scope)
 }
 
 // What an import by path acts as. The last case is for a source that isn't `is_real`.
@@ -53,7 +55,7 @@ pub spec fn fact_of(imports: [PathImport], source: Source) -> NumberedFact {
     }
   }
 
-  :nesting(0, 0)
+  :owning(0, 0)
 }
 
 // What the user said, and then what the imports by path act as.
@@ -140,7 +142,7 @@ pub spec fn is_scope_of_part(
 // Each of these is the one definition of its part of the path.
 pub spec fn defines_parts(
   facts: [NumberedFact],
-  aside: Size?,
+  aside: Aside?,
   start: Size,
   path: [NumberedPart],
   definitions: [Meaning],
@@ -153,7 +155,8 @@ pub spec fn defines_parts(
   }
 }
 
-// With the import left out, its path is defined as a reference, and its last part owns this scope.
+// With the import left out, its path is defined as a reference that may use just what the importer
+// may, and its last part owns this scope.
 pub spec fn leads_as_reference(
   facts: [NumberedFact],
   given: PathImport,
@@ -178,9 +181,11 @@ spec fn Definitions.lead_to(
     and every at in 0..@parts.size {
       any scope: Size {
         is_scope_of_part(facts, given.start, @parts, at, scope)
-          and is_right_answer(in_force(facts, by), part_lookup(scope, given.path[at], at == 0), [
-            @parts[at],
-          ])
+          and is_right_answer(
+            in_sight(facts, given.aside(by)),
+            part_lookup(scope, given.path[at], at == 0),
+            [@parts[at]],
+          )
       }
     }
 }

@@ -75,10 +75,10 @@ spec fn Search.has_reached(self, lookup: Lookup, max_depth: Int) -> Bool {
   @reached.position(lookup) is some(at) and @depth_at(at) <= max_depth
 }
 
-spec fn Search.has_followed_link(self, at: Int, link: Link) -> Bool {
+spec fn Search.has_followed_link(self, index: Index, at: Int, link: Link) -> Bool {
   if not 0 <= at < @reached.size { return false }
   lookup = @reached.key_at(at)
-  if not can_use(@aside, lookup, link) or link.target is :nowhere { return true }
+  if not can_use(index, @aside, lookup, link) or link.target is :nowhere { return true }
   if link.target is :declaration(declaration) {
     return @can_hit_at(at) and any hit in @hits { hit.declaration == declaration and hit.at <= at }
   }
@@ -92,7 +92,9 @@ spec fn Search.has_followed_link(self, at: Int, link: Link) -> Bool {
 // Every link of the first `count` lookups has been followed.
 spec fn Search.has_followed(self, index: Index, count: Int) -> Bool {
   count <= @reached.size and every at in 0..count {
-    every link in open_links(index, @aside, @reached.key_at(at)) { @has_followed_link(at, link) }
+    every link in open_links(index, @aside, @reached.key_at(at)) {
+      @has_followed_link(index, at, link)
+    }
   }
 }
 
@@ -161,4 +163,33 @@ proof fn what_was_followed_stays_so(index: Index, earlier: Search, later: Search
   require later.extends(earlier) and earlier.has_followed(index, count)
 
   claim later.has_followed(index, count)
+}
+
+// From this lookup's scope on out, `outsider` is inside just the scopes that the importer is. With
+// none, that's all of them.
+spec fn stands_for_importer(index: Index, aside: Aside?, outsider: Size?, lookup: Lookup) -> Bool {
+  scope = outsider else return is_open_to(index.facts, aside, lookup.place.scope)
+  aside is some(importer) and agree_from(index.facts, scope, importer.scope, lookup.place.scope)
+}
+
+proof fn stands_for_it_further_out(
+  index: Index,
+  aside: Aside?,
+  outsider: Size?,
+  lookup: Lookup,
+  parent: Parent,
+) {
+  require stands_for_importer(index, aside, outsider, lookup)
+    and open_parent(index, aside, lookup) == parent
+
+  claim stands_for_importer(index, aside, outsider, enclosing(lookup, parent))
+
+  nesting_goes_on(index.facts, lookup.place.scope, parent.scope)
+  prove every outer: Size {
+    if encloses(index.facts, outer, parent.scope) {
+      encloses(index.facts, outer, lookup.place.scope)
+    }
+  } by {
+    nesting_starts_at_parent(index.facts, index.parents, lookup.place.scope, outer)
+  }
 }

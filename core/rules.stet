@@ -3,16 +3,17 @@
 
 part consequences
 
-import ./facts { Lookup, NumberedFact, Place }
+import ./facts { Aside, Lookup, NumberedFact, Place }
+import ./nesting { encloses }
 
 pub spec type NumberedStep = parent(Size) | import_all(Size) | import_name(Size, Size)
 
 // A definition in an answer.
 pub spec data Meaning { declaration: Size, scope: Size, route: List<NumberedStep> }
 
-// The facts that the other rules are applied to. An import by path acts as an import of each scope
-// that it found, except that the one numbered `aside` is left out while its own path is followed.
-pub spec fn in_force(facts: [NumberedFact], aside: Size?) -> [NumberedFact] {
+// An import by path acts as an import of each scope that it found, except that it's left out while
+// its own path is followed.
+pub spec fn in_force(facts: [NumberedFact], aside: Aside?) -> [NumberedFact] {
   opaque
 
   claim every fact in facts {
@@ -26,7 +27,41 @@ pub spec fn in_force(facts: [NumberedFact], aside: Size?) -> [NumberedFact] {
   facts.filter(fact => counts(fact, aside)).map(fact => fact.as_direct())
 }
 
-pub spec fn counts(fact: NumberedFact, aside: Size?) -> Bool { aside is none or fact.by() != aside }
+pub spec fn counts(fact: NumberedFact, aside: Aside?) -> Bool {
+  aside is none or fact.by() != aside?.by
+}
+
+// The facts that the other rules are applied to: those in force, as far as the importer may use
+// them.
+pub spec fn in_sight(facts: [NumberedFact], aside: Aside?) -> [NumberedFact] {
+  opaque
+
+  claim every fact in facts {
+    if counts(fact, aside) and as_seen(facts, aside, fact) is some(seen) { result.has(seen) }
+  }
+
+  claim every seen in result {
+    any fact in facts { counts(fact, aside) and as_seen(facts, aside, fact) == seen }
+  }
+
+  in_force(facts, aside).filter_map(fact => as_seen(facts, aside, fact))
+}
+
+// An import's path may use what's private only in the importing scope and those that it's nested
+// in.
+pub spec fn is_open_to(facts: [NumberedFact], aside: Aside?, scope: Size) -> Bool {
+  if aside is some(importer) { encloses(facts, scope, importer.scope) }
+}
+
+// In any other scope, a private binding binds its name and leads nowhere, and a private wildcard
+// isn't there.
+pub spec fn as_seen(facts: [NumberedFact], aside: Aside?, fact: NumberedFact) -> NumberedFact? {
+  if fact == fact.as_exported() or is_open_to(facts, aside, fact.scope()) {
+    return fact.as_direct()
+  }
+
+  :path_binding(try fact.bound_place(), false, try aside?.by)
+}
 
 pub spec fn binds(facts: [NumberedFact], at: Place) -> Bool {
   any fact in facts { fact.bound_place() == at }
@@ -163,13 +198,13 @@ pub spec fn has_every_rival(facts: [NumberedFact], start: Lookup, answer: [Meani
     }
 }
 
-// The right answer for a reference, or for a part of the path of the import numbered `aside`.
+// The right answer for a reference, or for a part of the path of the import that's `aside`.
 pub spec fn is_answer(
   facts: [NumberedFact],
-  aside: Size?,
+  aside: Aside?,
   start: Lookup,
   answer: [Meaning],
 ) -> Bool {
-  if aside is none { return is_right_answer(in_force(facts, none), start, answer) }
-  has_every_rival(in_force(facts, aside), start, answer)
+  if aside is none { return is_right_answer(in_sight(facts, none), start, answer) }
+  has_every_rival(in_sight(facts, aside), start, answer)
 }

@@ -5,36 +5,38 @@ part moves, progress, laws, bounds
 
 must not panic
 
-import ./facts { Lookup, NumberedFact, Place }
+import ./ancestry { agree_from }
+import ./facts { Aside, Lookup, NumberedFact, Place }
 import ./index { Index, Link, Shelf, Target }
-import ./nesting { Parent, is_nested_in, nesting_goes_on }
+import ./nesting { Parent, encloses, is_nested_in, nesting_goes_on, nesting_starts_at_parent }
 import ./rules {
   Meaning, NumberedStep, accounts_for, after_step, binds, can_take, counts, declares, end_of,
-  in_force, includes, is_answer, is_route, parent_steps, routes_keep_their_bounds,
+  in_force, in_sight, includes, is_answer, is_open_to, is_route, parent_steps,
+  routes_keep_their_bounds,
 }
 
 // The loops count down from this, since `stet add` can follow that without our claims, and would
 // otherwise warn that they may not end. bounds.stet has how far they really go.
 internal const max_size = 1 << 56
 
-fn is_aside(aside: Size?, link: Link) -> Bool { aside is not none and link.by == aside }
+fn is_aside(aside: Aside?, link: Link) -> Bool { aside is not none and link.by == aside?.by }
 
 // Returns none if the scope doesn't bind the name. The import that's left out binds nothing.
-fn bindings_at(index: Index, aside: Size?, place: Place) -> [Link]? {
+fn bindings_at(index: Index, aside: Aside?, place: Place) -> [Link]? {
   links = try index.bindings.get(place)
   if aside is not none and links.all(link => is_aside(aside, link)) { none } else { links }
 }
 
 // A scope that binds a name, by declaring it or importing it by name, hides what its wildcard
 // imports offer...
-fn links_at(index: Index, aside: Size?, place: Place) -> [Link] {
+fn links_at(index: Index, aside: Aside?, place: Place) -> [Link] {
   proved require place.scope < index.parents.size
 
   bindings_at(index, aside, place) else index.wildcards[place.scope]
 }
 
 // ...and what its parent offers. An importer never sees that.
-fn way_out(index: Index, aside: Size?, lookup: Lookup) -> Parent? {
+fn way_out(index: Index, aside: Aside?, lookup: Lookup) -> Parent? {
   proved require lookup.place.scope < index.parents.size
 
   if lookup.is_inside and bindings_at(index, aside, lookup.place) is none {
@@ -44,8 +46,17 @@ fn way_out(index: Index, aside: Size?, lookup: Lookup) -> Parent? {
   }
 }
 
-fn sees(aside: Size?, lookup: Lookup, link: Link) -> Bool {
-  (lookup.is_inside or link.is_exported) and not is_aside(aside, link)
+// An import's path sees what's private only in the scopes around the importer. Returns none if this
+// is one of those. Otherwise it returns a scope that stands for the importer from here on out, so
+// that a search doesn't climb from the importer again at each step.
+fn still_outside(index: Index, importer: Size?, scope: Size) -> Size? {
+  level = index.climb(try importer, scope)
+  if level == scope { none } else { level }
+}
+
+// With `is_open`, what's private shows.
+fn sees(aside: Aside?, is_open: Bool, link: Link) -> Bool {
+  (is_open or link.is_exported) and not is_aside(aside, link)
 }
 
 // The last step of the route to a lookup. `from` is the position of the lookup before it.
@@ -56,9 +67,9 @@ data Arrival { from: Size, fact: Size, depth: Size }
 pub data Hit { declaration: Size, at: Size, fact: Size }
 
 pub type Search {
-  // The import whose own path is being followed, if any. It's left out, and inner doesn't hide
-  // outer.
-  pub readonly aside: Size?,
+  // The import whose own path is being followed, if any. It's left out, inner doesn't hide outer,
+  // and what's private shows only in the scopes around the import.
+  pub readonly aside: Aside?,
   // In the order that they were reached, so this is the queue too. The start has no Arrival.
   reached: Map<Lookup, Arrival?>,
   hits: List<Hit>,  // Nearest first.
@@ -73,7 +84,7 @@ pub type Search {
 //
 // No lookup is made twice. That's right even for one that an inner scope made, since the search
 // already has whatever that lookup led to.
-pub fn Search.new(index: Index, aside: Size?, start: Lookup) -> Search {
+pub fn Search.new(index: Index, aside: Aside?, start: Lookup) -> Search {
   require start.place.scope < index.parents.size and start.place.name < index.name_count
   claim result.is_finished(index, start) and result.aside == aside
   claim every lookup, _ in result.reached { lookup.place.namespace == start.place.namespace } by {
@@ -84,6 +95,7 @@ pub fn Search.new(index: Index, aside: Size?, start: Lookup) -> Search {
   claim result.reached.size <= lookup_count(index) by { search_is_bounded(index, result) }
 
   var search = Search { aside, reached: Map(), hits: [], depth: 0 }, first: Size = 0
+  var lookup = start, outsider = aside?.scope
   search.reached[start] = none
   loop {
     invariant search.is_sound(index) and search.start() == start and search.aside == aside
@@ -93,15 +105,19 @@ pub fn Search.new(index: Index, aside: Size?, start: Lookup) -> Search {
       and not search.has_hidden_outer()
       and search.has_followed(index, first)
       and search.has_gone_out(index, first)
+    invariant lookup == search.reached.key_at(first)
+      and stands_for_importer(index, aside, outsider, lookup)
     decreases max_size - search.depth
 
-    search.follow_imports(index, first)
+    outsider = still_outside(index, outsider, lookup.place.scope)
+    search.follow_imports(index, first, lookup.is_inside and outsider is none)
     if not search.hits.is_empty() and aside is none { return search }
 
     proof lookup_is_within(index, search, first)
-    lookup = search.reached.key_at(first)
     parent = way_out(index, aside, lookup) else return search
+    proof stands_for_it_further_out(index, aside, outsider, lookup, parent)
     first = search.go_out(first, parent, proof_only(index))
+    lookup = search.reached.key_at(first)
   }
 }
 
@@ -113,6 +129,7 @@ fn Search.go_out(edit self, from: Size, parent: Parent, index: ProofOnly<Index>)
   proved require open_parent(index, @aside, @reached.key_at(from)) == parent
   claim @is_sound(index) and @start() == (old self).start()
   claim @depth == old @depth + 1
+  claim @reached.key_at(result) == enclosing((old @reached).key_at(from), parent)
   claim @is_last_scope(result) and not @has_hidden_outer()
   claim @has_followed(index, result) and @has_gone_out(index, result)
   claim @is_in_order(result)
@@ -130,19 +147,22 @@ fn Search.go_out(edit self, from: Size, parent: Parent, index: ProofOnly<Index>)
   @reached.size - 1
 }
 
-// Works through the queue, from `first` until it's empty.
-fn Search.follow_imports(edit self, index: Index, first: Size) {
+// Works through the queue, from `first` until it's empty. With `is_open`, what's private shows to
+// that first lookup.
+fn Search.follow_imports(edit self, index: Index, first: Size, is_open: Bool) {
   proved require @is_sound(index) and @is_last_scope(first)
   proved require @has_followed(index, first) and @has_gone_out(index, first)
   proved require @starts_within(index) and @is_in_order(first)
+  proved require is_open == can_use_private(index, @aside, @reached.key_at(first))
   claim @is_in_order(@reached.size)
-  claim @depth == old @depth
+  claim @depth == old @depth and @reached.key_at(first) == (old @reached).key_at(first)
   claim @is_sound(index) and @is_last_scope(first) and @start() == (old self).start()
   claim @has_followed(index, @reached.size) and @has_gone_out(index, first)
 
   var at = first
   while at < @reached.size {
     invariant first <= at <= @reached.size
+      and @reached.key_at(first) == (old @reached).key_at(first)
     invariant @is_sound(index) and @is_last_scope(first) and @start() == (old self).start()
     invariant @has_followed(index, at) and @has_gone_out(index, first)
 
@@ -161,12 +181,13 @@ fn Search.follow_imports(edit self, index: Index, first: Size) {
     if at == first and links.size > 2 { @reached.reserve(links.size + 16) }
     for i, link in links {
       invariant at < @reached.size and @reached.key_at(at) == lookup
+      invariant @reached.key_at(first) == (old @reached).key_at(first)
       invariant @is_sound(index) and @is_last_scope(first) and @start() == (old self).start()
       invariant @has_followed(index, at) and @has_gone_out(index, first)
       invariant @is_in_order(at)
-      invariant every j in 0..i { @has_followed_link(at, links[j]) }
+      invariant every j in 0..i { @has_followed_link(index, at, links[j]) }
 
-      if sees(@aside, lookup, link) {
+      if sees(@aside, is_open and at == first, link) {
         spec earlier = self
         @follow(at, link, proof_only(index))
 
@@ -182,9 +203,9 @@ fn Search.follow_imports(edit self, index: Index, first: Size) {
 fn Search.follow(edit self, at: Size, link: Link, index: ProofOnly<Index>) {
   proved require @is_sound(index) and at < @reached.size and @depth_at(at) == @depth
   proved require open_links(index, @aside, @reached.key_at(at)).has(link)
-    and can_use(@aside, @reached.key_at(at), link)
+    and can_use(index, @aside, @reached.key_at(at), link)
   proved require @is_in_order(at)
-  claim @is_sound(index) and @extends(old self) and @has_followed_link(at, link)
+  claim @is_sound(index) and @extends(old self) and @has_followed_link(index, at, link)
   claim @is_in_order(at)
 
   lookup = @reached.key_at(at)
@@ -258,13 +279,14 @@ pub fn Search.dead_ends(self, index: Index) -> List<DeadEnd> {
     if seen_from_inside.has(lookup.place) { continue }
     if lookup.is_inside { seen_from_inside.add(lookup.place) }
 
+    is_open = lookup.is_inside and still_outside(index, @aside?.scope, lookup.place.scope) is none
     for link in links {
       if is_aside(@aside, link) or (link.target is :nowhere and has_source(links, link)) {
         continue
       }
 
-      if not sees(@aside, lookup, link) {
-        if hidden.has(lookup.place) or @sees_twin(lookup, links, link) { continue }
+      if not sees(@aside, is_open, link) {
+        if hidden.has(lookup.place) or @sees_twin(is_open, links, link) { continue }
         hidden.add(lookup.place)
         dead_ends.push(:not_exported(link.fact))
       } else if link.target is :nowhere {
@@ -284,9 +306,9 @@ fn has_source(links: [Link], link: Link) -> Bool {
 }
 
 // What's imported both ways is exported, even if one of the two came by a path.
-fn Search.sees_twin(self, lookup: Lookup, links: [Link], link: Link) -> Bool {
+fn Search.sees_twin(self, is_open: Bool, links: [Link], link: Link) -> Bool {
   link.target is not :nowhere
-    and links.any(other => other.target == link.target and sees(@aside, lookup, other))
+    and links.any(other => other.target == link.target and sees(@aside, is_open, other))
 }
 
 // Returns the facts that lead from the start to the scope of a hit.

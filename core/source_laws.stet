@@ -60,7 +60,7 @@ proof fn source_is_founded(
 
 // A search on an import's behalf hits the owner of each scope that it opens, and of no other.
 proof fn winners_open(index: Index, start: Lookup, search: Search, winners: [Hit]) {
-  spec facts = in_force(index.facts, search.aside)
+  spec facts = in_sight(index.facts, search.aside)
 
   require search.is_finished(index, start)
     and search.are_winners(winners)

@@ -14,7 +14,7 @@ import ./path_rules {
   are_sources, binds_first, ends_at, fact_of, imports_from, is_founded, is_real, leads_to,
   misses_none, opens, part_lookup, sources_only_add, with_sources,
 }
-import ./rules { in_force }
+import ./rules { in_sight }
 import ./search { Hit, Search, max_size, winners_are_right }
 
 // Returns the index of what was said and of what the imports act as, and the sources in the order
@@ -221,7 +221,7 @@ fn shelf_of(given: PathImport) -> Shelf {
 // Returns the scopes that an import's path ends at, going on from every rival that owns one, and
 // the shelves that it looked at on the way.
 fn follow_path(index: Index, given: PathImport, by: Size) -> (List<Body>, List<Shelf>) {
-  spec facts = in_force(index.facts, by)
+  spec facts = in_sight(index.facts, given.aside(by))
 
   proved require given.is_within(index.parents.size, index.name_count) and given.path.size > 0
   claim every body in result.0 { is_body(index.facts, body) }
@@ -247,7 +247,7 @@ fn follow_path(index: Index, given: PathImport, by: Size) -> (List<Body>, List<S
 
       place = Place { scope, namespace: part.namespace, name: part.name }
       start = Lookup { place, is_inside: done == 0 }
-      search = Search.new(index, by, start)
+      search = Search.new(index, given.aside(by), start)
       bodies.append(bodies_found(index, search, proof_only(start)))
       search.list_shelves(index, edit shelves)
     }
@@ -269,7 +269,7 @@ fn bodies_found(index: Index, search: Search, start: ProofOnly<Lookup>) -> List<
   proved require search.is_finished(index, start) and search.aside is not none
   claim every body in result { is_body(index.facts, body) }
   claim every scope: Size {
-    has_body(result, scope) == opens(in_force(index.facts, search.aside), start, scope)
+    has_body(result, scope) == opens(in_sight(index.facts, search.aside), start, scope)
   }
 
   hits = search.winners()

@@ -29,7 +29,8 @@ pub fn scope_of(given: Given) -> Text {
 }
 
 pub fn parent_of(calls: [Call], scope: Str) -> Text? {
-  some(:nest(_, outer)) = calls.first_where(call => call is :nest(inner, _) and inner == scope) else return none
+  some(:nest(_, outer)) =
+    calls.first_where(call => call is :nest(inner, _) and inner == scope) else return none
   outer
 }
 

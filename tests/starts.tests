@@ -81,8 +81,9 @@ test "the import is left out even where its path comes back to the importer" {
   expect faults(graph) == []
 }
 
-test "a first part may be private to the start, but the import brings in only exports" {
+test "a first part may be private to a start around the importer, but only exports come in" {
   var builder = times()
+  builder.nest("root", "ext")
   builder.declare("ext", :values, "hidden", 4, :private)
   builder.own(4, "H")
   builder.declare("H", :values, "open", 5, :exported)
@@ -92,7 +93,7 @@ test "a first part may be private to the start, but the import brings in only ex
   graph = builder.build()
   expect meaning(graph, "main", "open") == "5 in H, all of H"
   expect meaning(graph, "main", "secret") == "unbound, H.secret is private"
-  expect meaning(graph, "main", "hidden") == "unbound"
+  expect meaning(graph, "main", "hidden") == "4 in ext, parent root, parent ext"
   expect meaning(graph, "user", "open") == "unbound"
   expect faults(graph) == []
 }
