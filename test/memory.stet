@@ -1,0 +1,64 @@
+// Builds graphs that miss a dependency, and checks that the whole run stays small.
+
+import scopegraph { Builder, NamePath, Orders, Part, ascending }
+import unix { Process }
+
+type Numbers = Builder<Int, Int, Int, Int>
+
+const max_megabytes = 100
+
+const root = -1
+const ext = -2
+const std = 1_000_000
+
+fn path(names: [Int]) -> NamePath<Int, Int> { names.map(name => Part { namespace: 0, name }) }
+
+// `root` is nested in `ext`, and declares the modules. Each one's name, declaration and scope are
+// all the one number.
+fn with_modules(count: Int) -> Numbers {
+  var builder = Numbers.new(Orders {
+    scope: ascending,
+    namespace: ascending,
+    name: ascending,
+    declaration: ascending,
+  })
+
+  builder.nest(root, ext)
+  for number in 0..count {
+    builder.declare(root, 0, number, number, :exported)
+    builder.own(number, number)
+    builder.nest(number, root)
+  }
+
+  builder
+}
+
+// `root` re-exports every module, and each imports five names from `std`, which nothing declares.
+fn missing_dependency() -> Bool {
+  var builder = with_modules(4000)
+  for number in 0..4000 {
+    builder.import_all_by_path(root, path([number]), :exported)
+    for name in std + 1..=std + 5 {
+      builder.import_name_by_path(number, 0, name, path([std]), name, :private)
+    }
+  }
+
+  listed = builder.build().faulty_imports()
+  listed.size == 20_000 and listed.all(faulty => {
+    faulty.fault is :bad_path(stop) and stop.part == 1 and stop.reason is :unbound(_)
+  })
+}
+
+// The peak is the process's, so the first graph that's reported as too large is the one at fault.
+fn check(title: Str, is_right: Bool) -> Bool {
+  :ok(_, _, peak) = Process.resource_usage() else panic("the system doesn't say what's in use")
+  is_small = peak <= max_megabytes << 20
+  verdict = if not is_right { "WRONG" } else if is_small { "right" } else { "TOO LARGE" }
+  Console.print("{title}: {verdict} in {peak >> 20} MB")
+  is_right and is_small
+}
+
+fn main() -> u8 {
+  if not check("a missing dependency", missing_dependency()) { return 1 }
+  0
+}
