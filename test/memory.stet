@@ -1,5 +1,6 @@
 // Builds graphs that miss a dependency, and checks that the whole run stays small.
 
+import random
 import scopegraph { Builder, NamePath, Orders, Part, ascending }
 import unix { Process }
 
@@ -49,6 +50,44 @@ fn missing_dependency() -> Bool {
   })
 }
 
+type Reach = hub | web | chain
+type Mistake = one_name | many_names | wildcard | last_part | behind_bindings
+
+// Every path can reach most of the graph, and five in each module are unbound. Their entries have
+// no clues, so the list is as small as the graph.
+fn drawn_mistakes(reach: Reach, mistake: Mistake) -> Bool {
+  count = 1000
+  var builder = with_modules(count), rng = random.new(u64(Int(reach) * 10 + Int(mistake)))
+  builder.declare(ext, 0, std, std, :exported)
+  builder.own(std, std)
+  for number in 0..count {
+    match reach {
+      :hub => builder.import_all_by_path(root, path([number]), :exported)
+      :web => for _ in 0..5 {
+        builder.import_all_by_path(number, path([rng.below(count)]), :exported)
+      }
+      :chain => builder.import_all(number, (number + 1) % count, :exported)
+    }
+
+    for item in 0..5 {
+      name = std + 1 + number * 5 + item
+      start = if rng.below(2) == 0 { number } else { rng.below(count) }
+      match mistake {
+        :one_name => builder.import_name_by_path(number, 0, name, path([-1]), name, :private, start)
+        :many_names =>
+          builder.import_name_by_path(number, 0, name, path([-name]), name, :exported, start)
+        :wildcard => builder.import_all_by_path(number, path([-name]), :exported, start)
+        :last_part => builder.import_all_by_path(number, path([std, name]), :exported, start)
+        :behind_bindings if item > 0 =>
+          builder.import_all_by_path(number, path([std, name]), :private, start: root)
+        :behind_bindings => builder.import_name_by_path(number, 0, std, path([-1]), std, :exported)
+      }
+    }
+  }
+
+  builder.build().faulty_imports().size == 5 * count
+}
+
 // The peak is the process's, so the first graph that's reported as too large is the one at fault.
 fn check(title: Str, is_right: Bool) -> Bool {
   :ok(_, _, peak) = Process.resource_usage() else panic("the system doesn't say what's in use")
@@ -60,5 +99,11 @@ fn check(title: Str, is_right: Bool) -> Bool {
 
 fn main() -> u8 {
   if not check("a missing dependency", missing_dependency()) { return 1 }
+  for reach in Reach.all {
+    for mistake in Mistake.all {
+      if not check("{mistake.name} in a {reach.name}", drawn_mistakes(reach, mistake)) { return 1 }
+    }
+  }
+
   0
 }
