@@ -18,9 +18,6 @@ pub type Target =
 // that fact's import by path.
 pub data Link { target: Target, is_exported: Bool, fact: Size, by: Size? }
 
-// One of an index's lists of links.
-pub type Shelf = wildcards(scope: Size) | bindings(Place)
-
 // `parents`, `rungs` and `wildcards` have an item for each scope. Among equally short routes, the
 // search takes the one whose links come first in these lists.
 pub type Index {

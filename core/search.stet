@@ -7,7 +7,7 @@ must not panic
 
 import ./ancestry { agree_from }
 import ./facts { Aside, Lookup, NumberedFact, Place }
-import ./index { Index, Link, Shelf, Target }
+import ./index { Index, Link, Target }
 import ./nesting { Parent, encloses, is_nested_in, nesting_goes_on, nesting_starts_at_parent }
 import ./rules {
   Meaning, NumberedStep, accounts_for, after_step, binds, can_take, counts, declares, end_of,
@@ -236,12 +236,23 @@ pub fn Search.winners(self) -> List<Hit> {
   winners
 }
 
-// Adds the lists of links that the search looked at. It would find more only if one of those grew.
-pub fn Search.list_shelves(self, index: Index, edit shelves: List<Shelf>) {
-  for lookup, _ in @reached {
-    is_bound = bindings_at(index, @aside, lookup.place) is not none
-    shelves.push(if is_bound { :bindings(lookup.place) } else { :wildcards(lookup.place.scope) })
+pub fn Search.has_hits(self) -> Bool { not @hits.is_empty() }
+
+// A lookup went by its scope's bindings if it `is_bound`, and otherwise by the wildcards. `from` is
+// the position of the one that led to it.
+pub data Visit { lookup: Lookup, is_bound: Bool, from: Size? }
+
+// Returns where the search looked. It would find more only if one of those lists of links grew.
+pub fn Search.visits(self, index: Index) -> List<Visit> {
+  claim every visit in result {
+    if visit.from is some(from) { from < result.size }
   }
+
+  @reached.map((lookup, arrival) => Visit {
+    lookup,
+    is_bound: bindings_at(index, @aside, lookup.place) is not none,
+    from: arrival?.from,
+  })
 }
 
 pub type DeadEnd = not_exported(fact: Size) | broken_import(fact: Size) | no_source(fact: Size)

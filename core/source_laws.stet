@@ -39,12 +39,6 @@ spec fn are_founded(said: [NumberedFact], imports: [PathImport], sources: [Sourc
     and every at in 0..sources.size { is_founded(said, imports, sources, at) }
 }
 
-spec fn Queue.is_within(self, count: Size) -> Bool {
-  @is_due.size == count and (every by in @imports { by < count }) and every _, waiters in @waiting {
-    every by in waiters { by < count }
-  }
-}
-
 proof fn source_is_founded(
   said: [NumberedFact],
   imports: [PathImport],

@@ -8,7 +8,7 @@ part source_laws
 
 import ./facts { Lookup, NumberedFact, Place }
 import ./imports { PathImport, Source }
-import ./index { Index, Shelf }
+import ./index { Index }
 import ./owning { Body }
 import ./path_rules {
   are_sources, binds_first, ends_at, fact_of, imports_from, is_founded, is_real, leads_to,
@@ -16,6 +16,7 @@ import ./path_rules {
 }
 import ./rules { in_sight }
 import ./search { Hit, Search, max_size, winners_are_right }
+import ./waiting { Waiting }
 
 // Returns the index of what was said and of what the imports act as, and the sources in the order
 // that their facts were added.
@@ -108,8 +109,6 @@ fn Found.add(edit self, edit index: Index, imports: [PathImport], source: Source
 // looked, so the first pass finds a chain in whatever order it comes. Only an ambiguous import
 // gains more after that, and later passes go in the order of the first, so that they too get down a
 // chain.
-//
-// If the others waited as well, a web of re-exports would take the square of its size in memory.
 fn Found.follow_every_path(edit self, edit index: Index, imports: [PathImport]) {
   proved require @is_sound(index, imports)
   claim @is_sound(index, imports) and @said == old @said and index.has_counts_of(old index)
@@ -118,25 +117,55 @@ fn Found.follow_every_path(edit self, edit index: Index, imports: [PathImport]) 
     every by in 0..imports.size { misses_none(index.facts, imports[by], by, @sources) }
   }
 
-  var queue = Queue.new(@order, imports.size), done: Size = 0
-  spec first = queue.imports
-  while done < queue.imports.size {
+  var due = @order.keys(), waiting = Waiting.new()
+  for by in 0..imports.size {
+    if not @order.has(by) { due.push(by) }
+  }
+
+  loop {
     invariant @is_sound(index, imports) and @said == old @said and index.has_counts_of(old index)
-    invariant queue.is_within(imports.size) and @sources.size >= old @sources.size
+    invariant waiting.is_within(imports.size) and every by in due { by < imports.size }
+    invariant @sources.size >= old @sources.size
     invariant if @sources.size == old @sources.size {
-      queue.imports == first
-        and done <= first.size
-        and every by in first[..done] { misses_none(index.facts, imports[by], by, @sources) }
+      every by in 0..imports.size { due.has(by) }
     }
 
-    decreases (max_size - @sources.size, queue.imports.size - done)
+    decreases max_size - @sources.size
 
-    by = queue.imports[done]
-    done += 1
-    queue.is_due[by] = false
-    (bodies, shelves) = follow_path(index, imports[by], by)
-    if bodies.is_empty() { queue.wait(by, shelves) }
-    if @add_bodies(edit index, imports, by, bodies) { queue.wake(shelf_of(imports[by])) }
+    count = @sources.size
+    @follow_paths(edit index, imports, due, edit waiting)
+    if @sources.size == count { return }
+    due = waiting.wake()
+  }
+}
+
+fn Found.follow_paths(
+  edit self,
+  edit index: Index,
+  imports: [PathImport],
+  due: [Size],
+  edit waiting: Waiting,
+) {
+  proved require @is_sound(index, imports) and waiting.is_within(imports.size)
+  proved require every by in due { by < imports.size }
+  claim @is_sound(index, imports) and @said == old @said and index.has_counts_of(old index)
+  claim waiting.is_within(imports.size) and @sources.size >= old @sources.size
+  claim if @sources.size == old @sources.size {
+    every by in due { misses_none(index.facts, imports[by], by, @sources) }
+  }
+
+  for done, by in due {
+    invariant @is_sound(index, imports) and @said == old @said and index.has_counts_of(old index)
+    invariant waiting.is_within(imports.size) and @sources.size >= old @sources.size
+    invariant if @sources.size == old @sources.size {
+      every earlier in due[..done] {
+        misses_none(index.facts, imports[earlier], earlier, @sources)
+      }
+    }
+
+    (bodies, searches) = follow_path(index, imports[by], by)
+    if bodies.is_empty() { waiting.add(index, by, searches, @order) }
+    if @add_bodies(edit index, imports, by, bodies) { waiting.note_gain(imports[by]) }
   }
 }
 
@@ -174,53 +203,9 @@ fn Found.add_bodies(
   @sources.size > count
 }
 
-// The imports that a pass follows, in order, and those that wait for more links on a shelf.
-type Queue { imports: List<Size>, is_due: List<Bool>, waiting: Map<Shelf, Set<Size>> }
-
-fn Queue.new(first: Set<Size>, count: Size) -> Queue {
-  proved require every by in first { by < count }
-  claim result.is_within(count) and every by in 0..count { result.imports.has(by) }
-
-  var imports = first.keys()
-  for by in 0..count {
-    if not first.has(by) { imports.push(by) }
-  }
-
-  Queue { imports, is_due: List.filled(count, true), waiting: Map() }
-}
-
-fn Queue.wait(edit self, by: Size, shelves: [Shelf]) {
-  proved require @is_within(@is_due.size) and by < @is_due.size
-  claim @is_within(old @is_due.size)
-
-  for shelf in shelves {
-    invariant @is_within(old @is_due.size)
-
-    @waiting.get_or_insert(shelf, Set()).add(by)
-  }
-}
-
-fn Queue.wake(edit self, shelf: Shelf) {
-  proved require @is_within(@is_due.size)
-  claim @is_within(old @is_due.size)
-
-  for by in @waiting.swap_remove(shelf) else return {
-    if not replace(edit @is_due[by], true) { @imports.push(by) }
-  }
-}
-
-// Where the index keeps an import's links.
-fn shelf_of(given: PathImport) -> Shelf {
-  if given.binding is some(binding) {
-    :bindings(given.place(binding))
-  } else {
-    :wildcards(given.scope)
-  }
-}
-
 // Returns the scopes that an import's path ends at, going on from every rival that owns one, and
-// the shelves that it looked at on the way.
-fn follow_path(index: Index, given: PathImport, by: Size) -> (List<Body>, List<Shelf>) {
+// the searches that it made on the way.
+fn follow_path(index: Index, given: PathImport, by: Size) -> (List<Body>, List<Search>) {
   spec facts = in_sight(index.facts, given.aside(by))
 
   proved require given.is_within(index.parents.size, index.name_count) and given.path.size > 0
@@ -229,7 +214,7 @@ fn follow_path(index: Index, given: PathImport, by: Size) -> (List<Body>, List<S
     ends_at(index.facts, given, by, scope) == has_body(result.0, scope)
   }
 
-  var scopes = Set<Size>.of([given.start]), bodies = List<Body>(), shelves = List<Shelf>()
+  var scopes = Set<Size>.of([given.start]), bodies = List<Body>(), searches = List<Search>()
   for done, part in given.path {
     invariant every body in bodies { is_body(index.facts, body) }
     invariant every scope in scopes { scope < index.parents.size }
@@ -249,7 +234,7 @@ fn follow_path(index: Index, given: PathImport, by: Size) -> (List<Body>, List<S
       start = Lookup { place, is_inside: done == 0 }
       search = Search.new(index, given.aside(by), start)
       bodies.append(bodies_found(index, search, proof_only(start)))
-      search.list_shelves(index, edit shelves)
+      searches.push(search)
     }
 
     scopes = Set.of(bodies.map(body => body.scope))
@@ -261,7 +246,7 @@ fn follow_path(index: Index, given: PathImport, by: Size) -> (List<Body>, List<S
     }
   }
 
-  (bodies, shelves)
+  (bodies, searches)
 }
 
 // Returns the scopes that are owned by what a search found.

@@ -6,7 +6,7 @@ import unix { Process }
 
 type Numbers = Builder<Int, Int, Int, Int>
 
-const max_megabytes = 100
+const max_megabytes = 50
 
 const root = -1
 const ext = -2
@@ -56,7 +56,7 @@ type Mistake = one_name | many_names | wildcard | last_part | behind_bindings
 // Every path can reach most of the graph, and five in each module are unbound. Their entries have
 // no clues, so the list is as small as the graph.
 fn drawn_mistakes(reach: Reach, mistake: Mistake) -> Bool {
-  count = 1000
+  count = 600
   var builder = with_modules(count), rng = random.new(u64(Int(reach) * 10 + Int(mistake)))
   builder.declare(ext, 0, std, std, :exported)
   builder.own(std, std)

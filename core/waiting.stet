@@ -1,0 +1,101 @@
+// Keeps the imports whose paths have ended at no scope, and says which are worth following again
+// once others have found sources. It only saves time, since the sources are the same in any order.
+//
+// Thousands of paths may look through the same thousands of wildcards. So an import waits just
+// where its search began, and each scope's wildcards are awaited by whatever led a search to them.
+// That takes memory for each link of the graph, and not for each link of each search.
+
+import ./facts { Lookup, Place }
+import ./imports { PathImport }
+import ./index { Index }
+import ./search { Search, Visit }
+
+type Node =
+  | waiter(by: Size)
+  | wildcards(scope: Size, is_inside: Bool)
+  | sources_of(Place)  // Those of the imports that bind a name.
+  | beyond(Place)      // What those imports lead to.
+
+pub type Waiting {
+  stuck: Set<Size> = Set(),
+  waiters: Map<Node, Set<Node>> = Map(),
+  grown: List<Node> = [],  // Those that gained links while they were awaited.
+}
+
+pub fn Waiting.new() -> Waiting { Waiting {} }
+
+pub spec fn Waiting.is_within(self, count: Size) -> Bool {
+  every by in @stuck { by < count }
+}
+
+// Has an import wait for more links wherever its searches looked. `settled` has the imports that
+// will add none.
+pub fn Waiting.add(edit self, index: Index, by: Size, searches: [Search], settled: Set<Size>) {
+  claim every other in @stuck { other == by or (old @stuck).has(other) }
+
+  @stuck.add(by)
+  for search in searches { @add_search(index, by, search, settled) }
+}
+
+fn Waiting.add_search(edit self, index: Index, by: Size, search: Search, settled: Set<Size>) {
+  visits = search.visits(index)
+  for visit in reverse visits {
+    node = node_of(visit)
+
+    // Paths that look for different names would wake one another if they shared this wait. A search
+    // that found nothing can afford its own, since it also has a clue for each binding.
+    is_pending = visit.is_bound and may_gain(index, visit.lookup, settled)
+    if is_pending {
+      @wait_for(:sources_of(visit.lookup.place), if search.has_hits() { node } else { :waiter(by) })
+    }
+
+    // Most bindings lead to nothing that could grow.
+    if not visit.is_bound or (is_pending and search.has_hits()) or @waiters.has(node) {
+      @wait_for(node, if visit.from is some(from) { node_of(visits[from]) } else { :waiter(by) })
+    }
+  }
+}
+
+fn Waiting.wait_for(edit self, node: Node, waiter: Node) {
+  @waiters.get_or_insert(node, Set()).add(waiter)
+}
+
+fn node_of(visit: Visit) -> Node {
+  at = visit.lookup
+  if visit.is_bound { :beyond(at.place) } else { :wildcards(at.place.scope, at.is_inside) }
+}
+
+fn may_gain(index: Index, at: Lookup, settled: Set<Size>) -> Bool {
+  index.bindings.get(at.place) is some(links) and links.any(link => {
+    link.by is some(by) and (at.is_inside or link.is_exported) and not settled.has(by)
+  })
+}
+
+// Notes that an import has found a source.
+pub fn Waiting.note_gain(edit self, given: PathImport) {
+  for node in fed_by(given) {
+    if @waiters.has(node) { @grown.push(node) }
+  }
+}
+
+// Where a search would meet an import's links.
+fn fed_by(given: PathImport) -> List<Node> {
+  if given.binding is some(binding) { return [:sources_of(given.place(binding))] }
+  inside: Node = :wildcards(given.scope, true)
+  if given.is_exported { [inside, :wildcards(given.scope, false)] } else { [inside] }
+}
+
+// Returns the imports that may find more than they did, which wait no longer.
+pub fn Waiting.wake(edit self) -> List<Size> {
+  claim every by in result + @stuck.keys() { (old @stuck).has(by) }
+
+  var woken = List<Size>(), pending = replace(edit @grown, [])
+  while pending.pop() is some(node) {
+    decreases (@waiters.size, pending.size)
+
+    if node is :waiter(by) and @stuck.swap_remove(by) { woken.push(by) }
+    if @waiters.swap_remove(node) is some(waiters) { pending.append(waiters.keys()) }
+  }
+
+  woken.sorted()
+}
