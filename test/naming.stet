@@ -7,7 +7,15 @@ import scopegraph { Builder, NamePath, Orders, Part, Reference, ascending }
 type Numbers = Builder<Int, Int, Int, Int>
 type Naming = forward | backward | shuffled
 
+// How a file comes to see what the one before it exports.
+type Link = direct | by_path | through_index | among_others
+
+// What else there is to a file's import by path.
+type Extra = nothing | found_import | unbound_import | nested_importer
+
 const length = 1000
+const root = -1
+const prelude = -2
 
 fn path(names: [Int]) -> NamePath<Int, Int> { names.map(name => Part { namespace: 0, name }) }
 
@@ -31,8 +39,8 @@ fn file_names(naming: Naming) -> List<Int> {
   files
 }
 
-// Each file re-exports the one before, and a module that it can find only through that one.
-fn chain(files: [Int]) -> Numbers {
+// Each file sees the one before, and re-exports a module that it can find only through that one.
+fn chain(files: [Int], link: Link, extra: Extra) -> Numbers {
   var builder = Numbers.new(Orders {
     scope: ascending,
     namespace: ascending,
@@ -40,37 +48,76 @@ fn chain(files: [Int]) -> Numbers {
     declaration: ascending,
   })
 
+  var rng = random.new(2)
   declare_module(edit builder, files[0], m(1))
   for place in 1..length {
+    (file, before) = (files[place], files[place - 1])
     declare_module(edit builder, m(place), m(place + 1))
-    builder.import_all(files[place], files[place - 1], :exported)
-    builder.import_all_by_path(files[place], path([m(place)]), :exported)
+    match link {
+      :direct => builder.import_all(file, before, :exported)
+      :by_path => {
+        declare_module(edit builder, root, before)
+        builder.import_all_by_path(file, path([before]), :exported, start: root)
+      }
+      :through_index => {
+        index = 3 * length + place
+        builder.import_all(file, index, :private)
+        for source in [before, index - 1] { builder.import_all(index, source, :exported) }
+      }
+      :among_others => for source in [before, files[rng.below(place)], files[rng.below(place)]] {
+        builder.import_all(file, source, :exported)
+      }
+    }
+
+    var importer = file
+    match extra {
+      :nothing => {}
+      :found_import => {
+        declare_module(edit builder, root, prelude)
+        builder.import_all_by_path(file, path([prelude]), :exported, start: root)
+      }
+      :unbound_import => builder.import_all_by_path(file, path([prelude]), :exported)
+      :nested_importer => {
+        importer = 5 * length + file
+        builder.nest(importer, file)
+        builder.import_all(file, importer, :exported)
+      }
+    }
+
+    builder.import_all_by_path(importer, path([m(place)]), :exported)
   }
 
   builder
 }
 
 // Returns none if an answer is wrong.
-fn time_to_build(naming: Naming) -> Duration? {
+fn time_to_build(naming: Naming, link: Link, extra: Extra) -> Duration? {
   files = file_names(naming)
   start = Clock.monotonic()
-  graph = chain(files).build()
-  if not graph.faulty_imports().is_empty() { return none }
+  graph = chain(files, link, extra).build()
+  if graph.faulty_imports().size != (if extra is :unbound_import { length - 1 } else { 0 }) {
+    return none
+  }
+
   :defined(_) = graph.resolve(Reference { scope: files[length - 1], namespace: 0, name: m(length) })
     else return none
   Clock.monotonic() - start
 }
 
-fn main() -> u8 {
-  first = time_to_build(:forward) else panic("a wrong answer, going forward")
+fn takes_as_long(link: Link, extra: Extra) -> Bool {
+  first = time_to_build(:forward, link, extra) else panic("a wrong answer, going forward")
   for naming in [Naming.shuffled, :backward] {
-    took = time_to_build(naming) else panic("a wrong answer, going {naming.name}")
-    Console.print("{naming.name} in {took}, against {first}")
+    took = time_to_build(naming, link, extra) else panic("a wrong answer, going {naming.name}")
+    Console.print("{link.name} with {extra.name}: {naming.name} in {took}, against {first}")
 
     // This leaves room for a busy machine. Following each path again for each link takes 100 times
     // as long.
-    if took > first * 5 + 2s { return 1 }
+    if took > first * 5 + 2s { return false }
   }
 
-  0
+  true
+}
+
+fn main() -> u8 {
+  if Link.all.all(link => Extra.all.all(extra => takes_as_long(link, extra))) { 0 } else { 1 }
 }
