@@ -135,7 +135,7 @@ fn Found.follow_every_path(edit self, edit index: Index, imports: [PathImport]) 
     count = @sources.size
     @follow_paths(edit index, imports, due, edit waiting)
     if @sources.size == count { return }
-    due = waiting.wake()
+    due = waiting.wake(imports)
   }
 }
 

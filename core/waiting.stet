@@ -20,6 +20,7 @@ pub type Waiting {
   stuck: Set<Size> = Set(),
   waiters: Map<Node, Set<Node>> = Map(),
   grown: List<Node> = [],  // Those that gained links while they were awaited.
+  lookups: Int = 0,  // Those that searches have made in vain since the last `suppliers_first`.
 }
 
 pub fn Waiting.new() -> Waiting { Waiting {} }
@@ -39,6 +40,7 @@ pub fn Waiting.add(edit self, index: Index, by: Size, searches: [Search], settle
 
 fn Waiting.add_search(edit self, index: Index, by: Size, search: Search, settled: Set<Size>) {
   visits = search.visits(index)
+  @lookups = @lookups.saturating_add(visits.size)
   for visit in reverse visits {
     node = node_of(visit)
 
@@ -86,16 +88,66 @@ fn fed_by(given: PathImport) -> List<Node> {
 }
 
 // Returns the imports that may find more than they did, which wait no longer.
-pub fn Waiting.wake(edit self) -> List<Size> {
-  claim every by in result + @stuck.keys() { (old @stuck).has(by) }
+internal fn Waiting.wake(edit self, imports: [PathImport]) -> List<Size> {
+  proved require @is_within(imports.size)
+  claim @is_within(imports.size) and every by in result { by < imports.size }
 
-  var woken = List<Size>(), pending = replace(edit @grown, [])
-  while pending.pop() is some(node) {
-    decreases (@waiters.size, pending.size)
+  // Ordering them may walk all that's awaited, so it's put off until searches have cost a few times
+  // that. Otherwise a long chain of short searches would pay for it at each link.
+  if @lookups / 4 < @waiters.size { return @take_reached().keys() }
 
-    if node is :waiter(by) and @stuck.swap_remove(by) { woken.push(by) }
-    if @waiters.swap_remove(node) is some(waiters) { pending.append(waiters.keys()) }
+  @lookups = 0
+  order = @suppliers_first(imports)
+  woken = @take_reached()
+  order.filter(by => woken.has(by))
+}
+
+// Removes and returns the imports whose searches led to where links were added.
+fn Waiting.take_reached(edit self) -> Set<Size> {
+  claim (old @stuck).has_all(result) and (old @stuck).has_all(@stuck)
+
+  var reached = Set<Size>(), walk = replace(edit @grown, [])
+  while walk.pop() is some(node) {
+    decreases (@waiters.size, walk.size)
+
+    if node is :waiter(by) and @stuck.swap_remove(by) { reached.add(by) }
+    if @waiters.swap_remove(node) is some(waiters) { walk.append(waiters.keys()) }
   }
 
-  woken.sorted()
+  reached
+}
+
+type Step = enter(Node) | leave(by: Size)
+
+// Returns the imports that the new links could help, each after those whose links it could use,
+// cycles aside. So one round gets down a chain, however its files sort. That's the reverse of the
+// order in which a depth-first walk leaves them.
+fn Waiting.suppliers_first(self, imports: [PathImport]) -> List<Size> {
+  proved require @is_within(imports.size)
+
+  var unentered = Set.of(@waiters.keys()), unlisted = @stuck, left = List<Size>()
+  var walk: List<Step> = @grown.map(node => :enter(node))
+  while walk.pop() is some(step) {
+    invariant every node in unentered { @waiters.has(node) }
+    invariant every by in unlisted { by < imports.size }
+    decreases (unentered.size + unlisted.size, walk.size)
+
+    match step {
+      :leave(by) => left.push(by)
+      :enter(:waiter(by)) => {
+        if not unlisted.swap_remove(by) { continue }
+        walk.push(:leave(by))
+        for node in fed_by(imports[by]) { walk.push(:enter(node)) }
+      }
+      :enter(node) => {
+        if not unentered.swap_remove(node) { continue }
+
+        // An import often feeds the scope where it waits, so it's entered after all else there.
+        waiters = @waiters[node].keys().sorted_by(waiter => waiter is not :waiter(_))
+        for waiter in waiters { walk.push(:enter(waiter)) }
+      }
+    }
+  }
+
+  left.reversed()
 }
