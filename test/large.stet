@@ -194,6 +194,18 @@ fn chain_of_starts(length: Int) -> Bool {
     and Clock.monotonic() - start < 10s
 }
 
+fn one_name_from_unbound_paths() -> Bool {
+  start = Clock.monotonic()
+  var builder = new_builder()
+  for name in 1..=100_000 {
+    builder.import_name_by_path(0, 0, 0, path([name]), 0, :private)
+  }
+
+  builder.build().resolve(at(0, 0)) is :unbound(clues)
+    and clues.size == 100_000
+    and Clock.monotonic() - start < 3s
+}
+
 fn timed(title: Str, run: fn() -> Bool fails scopegraph.BuildError<Int>) -> Bool {
   start = Clock.monotonic()
   is_right = run()
@@ -217,6 +229,7 @@ fn main() -> u8 {
     timed("a chain of 50,000 paths", () => chain_of_paths(50_000, has_rival: false)),
     timed("the same chain, made ambiguous", () => chain_of_paths(50_000, has_rival: true)),
     timed("a chain of 50,000 starts", () => chain_of_starts(50_000)),
+    timed("one name from 100,000 unbound paths", one_name_from_unbound_paths),
   ]
 
   if results.has(false) { 1 } else { 0 }
