@@ -1,6 +1,7 @@
 // Resolves over large and hostile graphs, checks the answers, and prints how long each took.
 
-import scopegraph { Builder, NamePath, Orders, Part, Reference, ascending }
+import random
+import scopegraph { Builder, NamePath, Orders, Part, Reference, Visibility, ascending }
 
 type Numbers = Builder<Int, Int, Int, Int>
 
@@ -206,6 +207,47 @@ fn one_name_from_unbound_paths() -> Bool {
     and Clock.monotonic() - start < 3s
 }
 
+type Broken = direct | by_path | by_unbound_path | both_ways
+
+// A scope imports one name from each of 100,000 sources that lack it. Each is imported in this way,
+// or with none, in one that's drawn for it. The name is looked up from inside, from outside, and
+// for the list, where it's the first part of one import's path and what another imports.
+fn one_name_from_many(way: Broken?, visibility: Visibility) -> Bool {
+  count = 100_000
+  var builder = new_builder(), rng = random.new(1), given = 0
+  for source in 1..=count {
+    declare_module(edit builder, root, source)
+    drawn = way else Broken.all[rng.below(Broken.all.size)]
+    if drawn is :direct | :both_ways {
+      builder.import_name(0, 0, 0, source, 0, if drawn is :direct { visibility } else { :exported })
+    }
+
+    if drawn is not :direct {
+      builder.import_name_by_path(
+        0,
+        0,
+        0,
+        path([if drawn is :by_unbound_path { -source } else { source }]),
+        0,
+        visibility,
+        start: root,
+      )
+    }
+
+    given += if drawn is :both_ways { 2 } else { 1 }
+  }
+
+  builder.import_all_by_path(0, path([0]), :private)
+  builder.import_name(-2, 0, 0, 0, 0, :private)
+  graph = builder.build()
+  start = Clock.monotonic()
+  graph.resolve(at(0, 0)) is :unbound(clues)
+    and clues.size == count
+    and graph.resolve_export(at(0, 0)) is :unbound(_)
+    and graph.faulty_imports().size == given + 2
+    and Clock.monotonic() - start < 3s
+}
+
 fn timed(title: Str, run: fn() -> Bool fails scopegraph.BuildError<Int>) -> Bool {
   start = Clock.monotonic()
   is_right = run()
@@ -216,7 +258,7 @@ fn timed(title: Str, run: fn() -> Bool fails scopegraph.BuildError<Int>) -> Bool
 }
 
 fn main() -> u8 {
-  results = [
+  var results: List<Bool> = [
     timed("deep nesting over a ring", deep_nesting_over_a_ring),
     timed("a ring of renames", ring_of_renames),
     timed("everything imports everything", everything_imports_everything),
@@ -231,6 +273,17 @@ fn main() -> u8 {
     timed("a chain of 50,000 starts", () => chain_of_starts(50_000)),
     timed("one name from 100,000 unbound paths", one_name_from_unbound_paths),
   ]
+
+  for way in Broken.all.map(way => some(way)) + [none] {
+    for visibility in Visibility.all {
+      results.push(
+        timed(
+          "one name from many, {visibility.name}, {way?.name else "mixed"}",
+          () => one_name_from_many(way, visibility),
+        )
+      )
+    }
+  }
 
   if results.has(false) { 1 } else { 0 }
 }
