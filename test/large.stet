@@ -176,18 +176,18 @@ fn chain_of_paths(length: Int, has_rival: Bool) -> Bool {
   is_right and Clock.monotonic() - start < 10s
 }
 
-// Each file's path starts in the next file, and needs the wildcard there, which is given later.
+// Each file's path starts in the next file, and needs the re-export there, which is given later.
 fn chain_of_starts(length: Int) -> Bool {
   start = Clock.monotonic()
   var builder = new_builder()
   for file in 0..length {
-    builder.import_all_by_path(file, path([0]), :private, start: file + 1)
+    builder.import_all_by_path(file, path([0]), :exported, start: file + 1)
     body = length + 1 + file
     builder.declare(body + 1, 0, 0, body, :exported)
     builder.own(body, body)
   }
 
-  builder.import_all(length, 2 * length + 1, :private)
+  builder.import_all(length, 2 * length + 1, :exported)
   graph = builder.build()
   graph.faulty_imports().is_empty()
     and graph.resolve(at(1, 0)) is :defined(found)
