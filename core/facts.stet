@@ -73,6 +73,11 @@ pub fn NumberedFact.by(self) -> Size? {
   }
 }
 
+// The import by path that this fact gives a source.
+pub fn NumberedFact.source_for(self) -> Size? {
+  if self is :path_binding(_, _, _) { none } else { @by() }
+}
+
 // The same import, as if the user had given its source as a scope.
 pub spec fn NumberedFact.as_direct(self) -> NumberedFact {
   match self {

@@ -26,6 +26,7 @@ pub type Index {
   pub readonly bodies: Map<Size, Body>,  // The scope that each declaration owns.
   pub readonly wildcards: List<List<Link>>,
   pub readonly bindings: Map<Place, List<Link>>,
+  pub readonly sourced: Set<Size>,  // The imports by path, as each found its first source.
   pub readonly name_count: Size,
   pub readonly facts: ProofOnly<List<NumberedFact>>,
 }
@@ -37,6 +38,9 @@ pub type Index {
   claim has_just_bodies(@facts, @bodies)
   claim has_just_wildcards(@facts, @wildcards, @facts.size)
   claim has_just_bindings(@facts, @bindings, @facts.size)
+  claim every fact in @facts {
+    if fact.source_for() is some(by) { @sourced.has(by) }
+  }
   // It holds each thing once, so a search never pays for how often that was said.
   claim every links in @wildcards { has_no_repeats(links) }
   claim every _, links in @bindings { has_no_repeats(links) }
@@ -115,9 +119,12 @@ pub spec fn has_just_bindings(
 
 pub fn Index.new(facts: [NumberedFact], scope_count: Size, name_count: Size) -> Index
     fails NestingError | TwoScopes {
-  require facts.all(fact => fact.is_within(scope_count, name_count))
+  require facts.all(fact => fact.is_within(scope_count, name_count) and fact.by() is none)
   claim if succeeds {
-    result.facts == facts and result.parents.size == scope_count and result.name_count == name_count
+    result.facts == facts
+      and result.parents.size == scope_count
+      and result.name_count == name_count
+      and result.sourced.is_empty()
   }
 
   claim if fails NestingError(error) { is_fault(facts, error) and error.scope() < scope_count }
@@ -132,6 +139,7 @@ pub fn Index.new(facts: [NumberedFact], scope_count: Size, name_count: Size) -> 
     bodies: bodies_of(facts),
     wildcards: wildcards_of(facts, scope_count),
     bindings: bindings_of(facts),
+    sourced: Set(),
     name_count,
     facts: proof_only(facts),
   }
@@ -144,11 +152,13 @@ internal fn Index.add(edit self, fact: NumberedFact, number: Size) {
   proved require fact.by() is not none
     and every other in @facts { other.as_exported() != fact.as_exported() }
   claim @facts == old @facts + [fact] and @has_counts_of(old self)
+  claim every by in @sourced { (old @sourced).has(by) or fact.by() == by }
 
   proof no_loop_is_added(@facts, fact)
   proof nesting_stays(@facts, @facts + [fact])
   file_wildcard(edit @wildcards, fact, number)
   file_binding(edit @bindings, fact, number)
+  if fact.source_for() is some(by) { @sourced.add(by) }
   @facts = proof_only(@facts + [fact])
 }
 

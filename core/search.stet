@@ -291,13 +291,14 @@ pub fn Search.dead_ends(self, index: Index) -> List<DeadEnd> {
     if lookup.is_inside { seen_from_inside.add(lookup.place) }
 
     is_open = lookup.is_inside and still_outside(index, @aside?.scope, lookup.place.scope) is none
+    twins = possible_twins(@aside, is_open, links)
     for link in links {
-      if is_aside(@aside, link) or (link.target is :nowhere and has_source(links, link)) {
+      if is_aside(@aside, link) or (link.target is :nowhere and has_source(index, link)) {
         continue
       }
 
       if not sees(@aside, is_open, link) {
-        if hidden.has(lookup.place) or @sees_twin(is_open, links, link) { continue }
+        if hidden.has(lookup.place) or twins.has(link.target) { continue }
         hidden.add(lookup.place)
         dead_ends.push(:not_exported(link.fact))
       } else if link.target is :nowhere {
@@ -312,14 +313,17 @@ pub fn Search.dead_ends(self, index: Index) -> List<DeadEnd> {
 }
 
 // Whether the link's import by path has found a source, whose link then speaks for it.
-fn has_source(links: [Link], link: Link) -> Bool {
-  links.any(other => other.by == link.by and other.target is not :nowhere)
-}
+fn has_source(index: Index, link: Link) -> Bool { link.by is some(by) and index.sourced.has(by) }
 
-// What's imported both ways is exported, even if one of the two came by a path.
-fn Search.sees_twin(self, is_open: Bool, links: [Link], link: Link) -> Bool {
-  link.target is not :nowhere
-    and links.any(other => other.target == link.target and sees(@aside, is_open, other))
+// What's imported both ways is exported, even if one of the two came by a path. So this returns
+// what the links that show lead to, if there's any that doesn't show.
+fn possible_twins(aside: Aside?, is_open: Bool, links: [Link]) -> Set<Target> {
+  if is_open or links.all(link => link.is_exported) { return Set() }
+  Set.of(
+    links
+      .filter(link => sees(aside, is_open, link) and link.target is not :nowhere)
+      .map(link => link.target)
+  )
 }
 
 // Returns the facts that lead from the start to the scope of a hit.

@@ -27,7 +27,7 @@ spec fn Found.is_filed(self, index: Index, imports: [PathImport]) -> Bool {
       if source.body is some(body) { @known.has((source.by, body.scope)) }
     })
     and (every pair in @known { imports_from(@sources, pair.0, pair.1) })
-    and every by in @order { by < imports.size }
+    and every by in index.sourced { by < imports.size }
 }
 
 spec fn Found.is_sound(self, index: Index, imports: [PathImport]) -> Bool {

@@ -21,15 +21,15 @@ import ./waiting { Waiting }
 // Returns the index of what was said and of what the imports act as, and the sources in the order
 // that their facts were added.
 //
-// Code that handles the user's types comes in here, so these are plain `require`s. With a `proved`
-// one, each importer's release would have to prove that code again, for its own types and orders.
+// Code that handles the user's types comes in here, so this `require` is a plain one, as
+// `Index.new`'s is. With a `proved` one, each importer's release would have to prove that code
+// again, for its own types and orders.
 pub fn index_with_sources(
   said: [NumberedFact],
   imports: [PathImport],
   scope_count: Size,
   name_count: Size,
 ) -> (Index, List<Source>) {
-  require said.all(fact => fact.is_within(scope_count, name_count) and fact.by() is none)
   require imports.all(given => given.is_within(scope_count, name_count) and given.path.size > 0)
 
   var index = Index.new(said, scope_count, name_count)
@@ -41,7 +41,7 @@ fn add_sources(edit index: Index, fact_count: Size, imports: [PathImport]) -> Li
   spec said = old index.facts
 
   proved require fact_count == index.facts.size and can_follow(index, imports)
-  proved require every fact in index.facts { fact.by() is none }
+  proved require index.sourced.is_empty() and every fact in index.facts { fact.by() is none }
   claim index.facts == with_sources(said, imports, result) and index.has_counts_of(old index)
   claim every source in result { is_real(said, imports, source) }
   claim are_sources(said, imports, result)
@@ -49,7 +49,7 @@ fn add_sources(edit index: Index, fact_count: Size, imports: [PathImport]) -> Li
   if imports.is_empty() { return [] }
 
   // All of the bindings come first, since a later one would hide what a path had gone through.
-  var found = Found { fact_count, sources: [], known: Set(), order: Set(), said: index.facts }
+  var found = Found { fact_count, sources: [], known: Set(), said: index.facts }
   for by, given in imports {
     invariant found.is_filed(index, imports)
       and found.said == said
@@ -83,7 +83,6 @@ type Found {
   fact_count: Size,
   sources: List<Source>,
   known: Set<(Size, Size)>,  // Each import and scope among the sources.
-  order: Set<Size>,          // The imports, as each found its first source.
   said: ProofOnly<List<NumberedFact>>,
 }
 
@@ -99,10 +98,7 @@ fn Found.add(edit self, edit index: Index, imports: [PathImport], source: Source
   prove source.fact(imports) == fact_of(imports, source)
   index.add(source.fact(imports), @fact_count + @sources.size)
   @sources.push(source)
-  if source.body is some(body) {
-    @known.add((source.by, body.scope))
-    @order.add(source.by)
-  }
+  if source.body is some(body) { @known.add((source.by, body.scope)) }
 }
 
 // One pass. An import that has no source yet is tried again when another adds links where it
@@ -117,9 +113,9 @@ fn Found.follow_every_path(edit self, edit index: Index, imports: [PathImport]) 
     every by in 0..imports.size { misses_none(index.facts, imports[by], by, @sources) }
   }
 
-  var due = @order.keys(), waiting = Waiting.new()
+  var due = index.sourced.keys(), waiting = Waiting.new()
   for by in 0..imports.size {
-    if not @order.has(by) { due.push(by) }
+    if not index.sourced.has(by) { due.push(by) }
   }
 
   loop {
@@ -164,7 +160,7 @@ fn Found.follow_paths(
     }
 
     (bodies, searches) = follow_path(index, imports[by], by)
-    if bodies.is_empty() { waiting.add(index, by, searches, @order) }
+    if bodies.is_empty() { waiting.add(index, by, searches) }
     if @add_bodies(edit index, imports, by, bodies) { waiting.note_gain(imports[by]) }
   }
 }

@@ -29,16 +29,15 @@ pub spec fn Waiting.is_within(self, count: Size) -> Bool {
   every by in @stuck { by < count }
 }
 
-// Has an import wait for more links wherever its searches looked. `settled` has the imports that
-// will add none.
-pub fn Waiting.add(edit self, index: Index, by: Size, searches: [Search], settled: Set<Size>) {
+// Has an import wait for more links wherever its searches looked.
+pub fn Waiting.add(edit self, index: Index, by: Size, searches: [Search]) {
   claim every other in @stuck { other == by or (old @stuck).has(other) }
 
   @stuck.add(by)
-  for search in searches { @add_search(index, by, search, settled) }
+  for search in searches { @add_search(index, by, search) }
 }
 
-fn Waiting.add_search(edit self, index: Index, by: Size, search: Search, settled: Set<Size>) {
+fn Waiting.add_search(edit self, index: Index, by: Size, search: Search) {
   visits = search.visits(index)
   @lookups = @lookups.saturating_add(visits.size)
   for visit in reverse visits {
@@ -46,7 +45,7 @@ fn Waiting.add_search(edit self, index: Index, by: Size, search: Search, settled
 
     // Paths that look for different names would wake one another if they shared this wait. A search
     // that found nothing can afford its own, since it also has a clue for each binding.
-    is_pending = visit.is_bound and may_gain(index, visit.lookup, settled)
+    is_pending = visit.is_bound and may_gain(index, visit.lookup)
     if is_pending {
       @wait_for(:sources_of(visit.lookup.place), if search.has_hits() { node } else { :waiter(by) })
     }
@@ -67,9 +66,10 @@ fn node_of(visit: Visit) -> Node {
   if visit.is_bound { :beyond(at.place) } else { :wildcards(at.place.scope, at.is_inside) }
 }
 
-fn may_gain(index: Index, at: Lookup, settled: Set<Size>) -> Bool {
+// An import that has a source gets no more until the next pass.
+fn may_gain(index: Index, at: Lookup) -> Bool {
   index.bindings.get(at.place) is some(links) and links.any(link => {
-    link.by is some(by) and (at.is_inside or link.is_exported) and not settled.has(by)
+    link.by is some(by) and (at.is_inside or link.is_exported) and not index.sourced.has(by)
   })
 }
 
