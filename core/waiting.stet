@@ -21,6 +21,7 @@ pub type Waiting {
   waiters: Map<Node, Set<Node>> = Map(),
   grown: List<Node> = [],  // Those that gained links while they were awaited.
   lookups: Int = 0,  // Those that searches have made in vain since the last `suppliers_first`.
+  is_reordered: Bool = false,  // Whether the last round was in that order.
 }
 
 pub fn Waiting.new() -> Waiting { Waiting {} }
@@ -94,7 +95,11 @@ internal fn Waiting.wake(edit self, imports: [PathImport]) -> List<Size> {
 
   // Ordering them may walk all that's awaited, so it's put off until searches have cost a few times
   // that. Otherwise a long chain of short searches would pay for it at each link.
-  if @lookups / 4 < @waiters.size { return @take_reached().keys() }
+  //
+  // Among cycles that order is a guess, which may be worse than the imports' own, so they take
+  // turns.
+  @is_reordered = not @is_reordered and @lookups / 4 >= @waiters.size
+  if not @is_reordered { return @take_reached().keys().sorted() }
 
   @lookups = 0
   order = @suppliers_first(imports)

@@ -118,6 +118,23 @@ fn takes_as_long(link: Link, extra: Extra) -> Bool {
   true
 }
 
+// The files also import one another at random, and all sort in the chain's order but the one that
+// starts it. The cycles hide that order, so here it's the names that have to be gone by.
+fn cycles_keep_a_good_order() -> Bool {
+  var files = file_names(:forward), rng = random.new(3)
+  files[1..].sort_by(file => file != length - 1)
+  var builder = chain(files, :direct, :nothing)
+  for file in files {
+    for _ in 0..3 { builder.import_all(file, rng.below(length), :private) }
+  }
+
+  start = Clock.monotonic()
+  is_right = builder.build().faulty_imports().is_empty()
+  Console.print("among cycles: {Clock.monotonic() - start}")
+  is_right and Clock.monotonic() - start < 4s
+}
+
 fn main() -> u8 {
-  if Link.all.all(link => Extra.all.all(extra => takes_as_long(link, extra))) { 0 } else { 1 }
+  are_even = Link.all.all(link => Extra.all.all(extra => takes_as_long(link, extra)))
+  if are_even and cycles_keep_a_good_order() { 0 } else { 1 }
 }
