@@ -217,3 +217,22 @@ pub spec fn DeadEnd.place(self, facts: [NumberedFact]) -> Place? {
 pub spec fn Search.has_looked_at(self, place: Place?) -> Bool {
   any lookup, _ in @reached { lookup.place == place }
 }
+
+// The link is private, and no other exports what it leads to.
+spec fn has_no_twin(aside: Aside?, links: [Link], link: Link) -> Bool {
+  not link.is_exported and every other in links {
+    link.target is :nowhere
+      or other.target != link.target
+      or not other.is_exported
+      or is_left_out(aside, other)
+  }
+}
+
+proof fn lone_link_is_withheld(index: Index, aside: Aside?, at: Place, link: Link) {
+  require index.bindings.get(at) is some(links)
+    and links.has(link)
+    and has_no_twin(aside, links, link)
+  require not is_left_out(aside, link)
+
+  claim is_dead_end(index.facts, aside, :not_exported(link.fact))
+}

@@ -7,7 +7,7 @@ must not panic
 
 import ./ancestry { agree_from }
 import ./facts { Aside, Lookup, NumberedFact, Place }
-import ./index { Index, Link, Target }
+import ./index { Index, Link, Target, is_binding }
 import ./nesting { Parent, encloses, is_nested_in, nesting_goes_on, nesting_starts_at_parent }
 import ./rules {
   Meaning, NumberedStep, accounts_for, after_step, binds, can_take, counts, declares, end_of,
@@ -19,7 +19,9 @@ import ./rules {
 // otherwise warn that they may not end. bounds.stet has how far they really go.
 internal const max_size = 1 << 56
 
-fn is_aside(aside: Aside?, link: Link) -> Bool { aside is not none and link.by == aside?.by }
+fn is_aside(aside: Aside?, link: Link) -> Bool {
+  aside is some(left_out) and link.by == left_out.by
+}
 
 // Returns none if the scope doesn't bind the name. The import that's left out binds nothing.
 fn bindings_at(index: Index, aside: Aside?, place: Place) -> [Link]? {
@@ -39,11 +41,8 @@ fn links_at(index: Index, aside: Aside?, place: Place) -> [Link] {
 fn way_out(index: Index, aside: Aside?, lookup: Lookup) -> Parent? {
   proved require lookup.place.scope < index.parents.size
 
-  if lookup.is_inside and bindings_at(index, aside, lookup.place) is none {
-    index.parents[lookup.place.scope]
-  } else {
-    none
-  }
+  parent = try index.parents[lookup.place.scope]
+  if lookup.is_inside and bindings_at(index, aside, lookup.place) is none { parent } else { none }
 }
 
 // An import's path sees what's private only in the scopes around the importer. Returns none if this
@@ -293,12 +292,16 @@ pub fn Search.dead_ends(self, index: Index) -> List<DeadEnd> {
     is_open = lookup.is_inside and still_outside(index, @aside?.scope, lookup.place.scope) is none
     twins = possible_twins(@aside, is_open, links)
     for link in links {
+      // This and the lemma below keep the proof short, and each importer's `stet add` repeats it.
+      prove is_binding(index.facts, lookup.place, link) and @has_looked_at(lookup.place)
+
       if is_aside(@aside, link) or (link.target is :nowhere and has_source(index, link)) {
         continue
       }
 
       if not sees(@aside, is_open, link) {
         if hidden.has(lookup.place) or twins.has(link.target) { continue }
+        proof lone_link_is_withheld(index, @aside, lookup.place, link)
         hidden.add(lookup.place)
         dead_ends.push(:not_exported(link.fact))
       } else if link.target is :nowhere {
@@ -318,6 +321,14 @@ fn has_source(index: Index, link: Link) -> Bool { link.by is some(by) and index.
 // What's imported both ways is exported, even if one of the two came by a path. So this returns
 // what the links that show lead to, if there's any that doesn't show.
 fn possible_twins(aside: Aside?, is_open: Bool, links: [Link]) -> Set<Target> {
+  claim every link in links {
+    if not sees(aside, is_open, link)
+        and not is_left_out(aside, link)
+        and not result.has(link.target) {
+      has_no_twin(aside, links, link)
+    }
+  }
+
   if is_open or links.all(link => link.is_exported) { return Set() }
   Set.of(
     links

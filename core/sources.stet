@@ -210,7 +210,8 @@ fn follow_path(index: Index, given: PathImport, by: Size) -> (List<Body>, List<S
     ends_at(index.facts, given, by, scope) == has_body(result.0, scope)
   }
 
-  var scopes = Set<Size>.of([given.start]), bodies = List<Body>(), searches = List<Search>()
+  var scopes: List<Size> = [given.start]
+  var bodies = List<Body>(), searches = List<Search>()
   for done, part in given.path {
     invariant every body in bodies { is_body(index.facts, body) }
     invariant every scope in scopes { scope < index.parents.size }
@@ -218,12 +219,11 @@ fn follow_path(index: Index, given: PathImport, by: Size) -> (List<Body>, List<S
     invariant every scope: Size { done == 0 or scopes.has(scope) == has_body(bodies, scope) }
 
     bodies.clear()
-    spec starts = scopes.keys()
-    for searched, scope in scopes.keys() {
+    for searched, scope in scopes {
       invariant every body in bodies { is_body(index.facts, body) }
       invariant every next: Size {
         has_body(bodies, next)
-          == any i in 0..searched { opens(facts, part_lookup(starts[i], part, done == 0), next) }
+          == any i in 0..searched { opens(facts, part_lookup(scopes[i], part, done == 0), next) }
       }
 
       place = Place { scope, namespace: part.namespace, name: part.name }
@@ -233,7 +233,8 @@ fn follow_path(index: Index, given: PathImport, by: Size) -> (List<Body>, List<S
       searches.push(search)
     }
 
-    scopes = Set.of(bodies.map(body => body.scope))
+    scopes = bodies.map(body => body.scope)
+    if scopes.size > 1 { scopes = Set.of(scopes).keys() }
 
     // Without these, the proof takes a long search.
     prove every next: Size { scopes.has(next) == has_body(bodies, next) }
