@@ -66,9 +66,35 @@ pub proof fn winners_are_right(index: Index, start: Lookup, search: Search, winn
   } by {
     winner_accounts_for(index, start, search, winners, other)
     prove every i in 0..winners.size { answer[i].route.size == search.facts_to(winners[i].at).size }
-    prove every i in 0..winners.size {
-      search.aside is not none or parent_steps(answer[i].route) == search.depth
+    nearer_winner_is_enough(index, search, winners, answer, other)
+  }
+}
+
+// This is a lemma of its own to keep the search for its proof short.
+proof fn nearer_winner_is_enough(
+  index: Index,
+  search: Search,
+  winners: [Hit],
+  answer: [Meaning],
+  other: Meaning,
+) {
+  require search.is_sound(index) and search.are_winners(winners) and answer.size == winners.size
+  require every i in 0..winners.size {
+    answer[i].declaration == winners[i].declaration
+      and parent_steps(answer[i].route) == search.depth_at(winners[i].at)
+      and answer[i].route.size == search.facts_to(winners[i].at).size
+  }
+
+  require (search.has_hidden_outer() and search.depth < parent_steps(other.route))
+    or any winner in winners {
+      winner.declaration == other.declaration and search.is_as_near(winner.at, other.route)
     }
+
+  claim if search.aside is none { accounts_for(answer, other) } else { includes(answer, other) }
+
+  prove if search.hits.size > 0 { search.hits.has(search.hits[0]) and winners.size > 0 }
+  prove every i in 0..winners.size {
+    search.aside is not none or parent_steps(answer[i].route) == search.depth
   }
 }
 

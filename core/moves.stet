@@ -88,6 +88,13 @@ proof fn step_is_move(index: Index, aside: Aside?, from: Lookup, step: NumberedS
       can_use(index, aside, from, link) and imported(from, link) == after_step(from, step)
     }
   }
+
+  sight_keeps_bindings(index, aside, from.place)
+}
+
+// Out of sight or not, a binding hides. Saying so here keeps the search for a proof short.
+proof fn sight_keeps_bindings(index: Index, aside: Aside?, at: Place) {
+  claim binds(in_sight(index.facts, aside), at) == is_bound(index, aside, at)
 }
 
 proof fn declaration_has_its_link(index: Index, aside: Aside?, at: Lookup, declaration: Size) {

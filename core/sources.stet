@@ -113,11 +113,7 @@ fn Found.follow_every_path(edit self, edit index: Index, imports: [PathImport]) 
     every by in 0..imports.size { misses_none(index.facts, imports[by], by, @sources) }
   }
 
-  var due = index.sourced.keys(), waiting = Waiting.new()
-  for by in 0..imports.size {
-    if not index.sourced.has(by) { due.push(by) }
-  }
-
+  var due = starting_with(index.sourced, imports.size), waiting = Waiting.new()
   loop {
     invariant @is_sound(index, imports) and @said == old @said and index.has_counts_of(old index)
     invariant waiting.is_within(imports.size) and every by in due { by < imports.size }
@@ -135,6 +131,20 @@ fn Found.follow_every_path(edit self, edit index: Index, imports: [PathImport]) 
   }
 }
 
+// Returns the numbers below `count`, starting with these.
+fn starting_with(first: Set<Size>, count: Size) -> List<Size> {
+  proved require every by in first { by < count }
+  claim (every by in result { by < count }) and every by in 0..count { result.has(by) }
+
+  var numbers = first.keys()
+  for by in 0..count {
+    if not first.has(by) { numbers.push(by) }
+  }
+
+  numbers
+}
+
+// One round of a pass.
 fn Found.follow_paths(
   edit self,
   edit index: Index,
