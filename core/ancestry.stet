@@ -133,11 +133,14 @@ internal fn climb(
   proof outer_is_shallower(facts, parents, rungs, inner, outer)
   if max(inner, outer) >= rungs.size { return inner }
 
+  // A `while` would do, but `stet add` can't see that it ends.
   var scope = inner
-  while rungs[scope].depth > rungs[outer].depth and parents[scope] is some(parent) {
+  for steps in 0..rungs[inner].depth {
     invariant scope < rungs.size and agree_from(facts, scope, inner, outer)
-    decreases rungs[scope].depth
+    invariant rungs[scope].depth <= rungs[inner].depth - steps
 
+    if rungs[scope].depth <= rungs[outer].depth { break }
+    parent = parents[scope] else break
     jump = rungs[scope].jump
     next = if rungs[jump].depth >= rungs[outer].depth { jump } else { parent.scope }
     proof nesting_goes_on(facts, scope, parent.scope)
