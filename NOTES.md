@@ -27,6 +27,8 @@ None.
 15. Naming the importing scope as the start is the same as naming no start.
 16. Calls that name no start work as I wrote them before there were starts, with the same answers, and
     as fast.
+17. If I have nothing of my own to prove, my types and consistent orders never decide whether I can
+    release. README.md says which other callers may be refused, and what they can write instead.
 
 ## Other rules that a user would notice
 - A scope that the builder never heard of is empty. Importing it or resolving in it isn't an error.

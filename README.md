@@ -42,6 +42,21 @@ This prints `314 in math, by [out to app, through prelude.*, through math.*]`.
 demo/main.stet is a longer program, which has types of its own and shows each kind of answer, paths,
 an import that starts in another scope, and faulty imports.
 
+### Releasing
+
+A program that has nothing of its own to prove is released whatever its types and orders are, since
+its release proves none of the package's claims. It may have tests, `require`, `where`, `tested claim`,
+`must terminate` and `must only panic explicitly`. Two kinds of program may still be refused:
+
+- **One that has a `claim`, an `invariant` or a `proved require` of its own,** even about something
+  else. Stet then proves some of the package's claims again, for your types and orders. That fails
+  for a declaration that holds a function and for an order that calls `unicode.name_key`, and may for
+  others. Give the package just `Int` or `Text` with `ascending` instead: an id for each declaration,
+  with the rest in a list of your own, and `unicode.name_key(name)` for each name. Or keep your types,
+  and write `tested claim` for `claim`.
+- **One that calls the package from a file that says `must not panic`.** Write
+  `must only panic explicitly` there instead.
+
 ## Building a graph
 
 A scope is any value of your scope type, such as a path or a syntax node's id. It needs no
@@ -187,7 +202,8 @@ first part's routes begin there. An entry can be printed if your types can, as i
 that it can reach, counting all of those scopes' wildcard imports, plus the length of the routes in
 its answer. It doesn't matter how many routes there are, or how often a call was repeated, and
 nothing recurses. On one core, building a program of 210,000 scopes with few re-exports and resolving
-a million references in it takes about a second (test/large.stet).
+a million references in it takes about a second. Building a scope that imports one name from 100,000
+unbound paths, and resolving that name, takes 0.1 s (test/large.stet).
 
 Nothing is kept from one reference to the next, so two shapes cost the square of their size:
 
@@ -202,6 +218,12 @@ and again when it has had to wait for another import. `faulty_imports` follows e
 call, and looks up each name that's imported. So 100,000 imports by path among 10,000 modules take
 under a second to build and list, and a chain of 50,000 imports by name, in any order, takes less.
 
+An import that waits goes after those that it needs. So a chain of 1,000 files, where each re-exports
+the one before and a module that it finds there, takes 0.2 s whatever they're called
+(test/naming.stet). Unbound paths take memory in proportion to the graph and their clues. If `root`
+re-exports 4,000 modules, and each imports five names from a missing `std`, building and listing take
+20 MB and 15 s, against 10 s with `std` (test/memory.stet).
+
 An ambiguous import goes on from each rival. Those that it makes ambiguous in turn usually cost one
 more pass over all of the paths, and at worst a pass each. These shapes cost more than their size too:
 
@@ -210,7 +232,8 @@ more pass over all of the paths, and at worst a pass each. These shapes cost mor
   that all reach one another take 1.5 s to build and list, and 4,000 take 22 s. One scope with 10,000
   wildcards by path takes 15 s.
 - **A chain of wildcards in one scope,** where each path needs the wildcard before, costs up to the
-  cube of its length: 0.4 s for 300, and 19 s for 1,000.
+  cube of its length: 0.3 s for 300, and 12 s for 1,000. So can a chain of files that also import one
+  another in cycles, unless their names sort in its order: up to 30 s for 1,000.
 - **A chain of re-exports by name,** which the list follows from each link: 3 s for 10,000. If the
   chain is broken, each link's clues name all that come after it.
 
@@ -274,10 +297,10 @@ rules that they refer to are in core/rules.stet and core/path_rules.stet.
 - **Your own types.** The search is proved for every caller. The code that handles your types is proved
   only for the demo's types, and for `Int` sorted by any table of keys (proved.stet). Not panicking is
   also proved for `Int` under orders that contradict themselves.
-- **Proving that your program can't panic.** `stet add` reports 10 calls of `panic` and 28 guards in the
+- **Proving that your program can't panic.** `stet add` reports 10 calls of `panic` and 30 guards in the
   package. For the types that were proved, none of them can be set off. For yours, they're checked at
   run time. `claim never panics` on a function of yours that calls `build` usually can't be proved
-  today (REVIEWS.md), and a file that says `must not panic` can't call the package.
+  today (REVIEWS.md). See Releasing too.
 
 ## What's only tested
 
@@ -295,5 +318,7 @@ rules that they refer to are in core/rules.stet and core/path_rules.stet.
   with paths (tests/path_laws.tests), and which scopes `build` names if declarations own several
   (tests/owning.tests).
 - That a NaN is refused (tests/ascending.tests).
-- Printing, large graphs and repeats (test/large.stet), and that a program which adds the package can
-  be released (test/importer.sh).
+- Printing, large graphs and repeats (test/large.stet), the memory that unbound paths take
+  (test/memory.stet), and that files' names don't decide a chain's time (test/naming.stet).
+- That a program which adds the package can be released, and proves none of its claims unless it has
+  one of its own (test/importer.sh).

@@ -58,3 +58,15 @@ $(example -e 's/name: ascending/name: by_key/')
 
 fn by_key(a: Text, b: Text) -> Bool { unicode.name_key(a) < unicode.name_key(b) }
 END
+
+# README.md says that a program with a claim of its own can be released if it gives plain types.
+cat > src/main.stet <<END
+$(example)
+
+pub fn doubled(n: u8) -> Int {
+  claim result >= n
+
+  Int(n) * 2
+}
+END
+stet release
