@@ -195,6 +195,24 @@ fn chain_of_starts(length: Int) -> Bool {
     and Clock.monotonic() - start < 10s
 }
 
+// Each scope is inside the last, and its path starts halfway down, at a private module. Only the
+// inner half may use that, and none should pay for how far off it is.
+fn deep_importers() -> Bool {
+  start = Clock.monotonic()
+  var builder = new_builder()
+  builder.declare(size / 2, 0, 0, 0, :private)
+  builder.own(0, -2)
+  for scope in 0..size {
+    builder.nest(scope, scope - 1)
+    builder.import_all_by_path(scope, path([0]), :private, start: size / 2)
+  }
+
+  listed = builder.build().faulty_imports()
+  listed.size == size / 2
+    and listed.all(faulty => faulty.call is :import_all_by_path(scope, _, _) and scope < size / 2)
+    and Clock.monotonic() - start < 10s
+}
+
 fn one_name_from_unbound_paths() -> Bool {
   start = Clock.monotonic()
   var builder = new_builder()
@@ -271,6 +289,7 @@ fn main() -> u8 {
     timed("a chain of 50,000 paths", () => chain_of_paths(50_000, has_rival: false)),
     timed("the same chain, made ambiguous", () => chain_of_paths(50_000, has_rival: true)),
     timed("a chain of 50,000 starts", () => chain_of_starts(50_000)),
+    timed("importers nested 200,000 deep", deep_importers),
     timed("one name from 100,000 unbound paths", one_name_from_unbound_paths),
   ]
 
