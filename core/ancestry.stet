@@ -112,7 +112,6 @@ fn place(
   middle = rungs[near.jump]
   are_equal = near.depth - middle.depth == middle.depth - rungs[middle.jump].depth
   proof nesting_goes_on(facts, scope, parent)
-  proof nesting_is_transitive(facts, scope, parent, near.jump)
   proof nesting_is_transitive(facts, scope, near.jump, middle.jump)
   rungs[scope] = Rung { depth: near.depth + 1, jump: if are_equal { middle.jump } else { parent } }
 }
@@ -150,14 +149,12 @@ internal fn climb(
         encloses(facts, around, scope) == encloses(facts, around, next)
       }
     } by {
-      outer_is_shallower(facts, parents, rungs, outer, around)
       jump_misses_nothing(facts, parents, rungs, scope, next, around)
     }
 
     scope = next
   }
 
-  proof outer_is_shallower(facts, parents, rungs, scope, outer)
   scope
 }
 
@@ -209,7 +206,6 @@ proof fn jump_misses_nothing(
 
   outer_is_shallower(facts, parents, rungs, scope, jump)
   nesting_starts_at_parent(facts, parents, scope, jump)
-  nesting_starts_at_parent(facts, parents, scope, outer)
   if scope != jump and parents[scope] is some(parent) {
     jump_misses_nothing(facts, parents, rungs, parent.scope, jump, outer)
   }

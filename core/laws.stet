@@ -65,7 +65,6 @@ pub proof fn winners_are_right(index: Index, start: Lookup, search: Search, winn
     }
   } by {
     winner_accounts_for(index, start, search, winners, other)
-    prove every i in 0..winners.size { answer[i].route.size == search.facts_to(winners[i].at).size }
     nearer_winner_is_enough(index, search, winners, answer, other)
   }
 }
@@ -91,11 +90,6 @@ proof fn nearer_winner_is_enough(
     }
 
   claim if search.aside is none { accounts_for(answer, other) } else { includes(answer, other) }
-
-  prove if search.hits.size > 0 { search.hits.has(search.hits[0]) and winners.size > 0 }
-  prove every i in 0..winners.size {
-    search.aside is not none or parent_steps(answer[i].route) == search.depth
-  }
 }
 
 proof fn hit_is_real(index: Index, start: Lookup, search: Search, hit: Hit) {
