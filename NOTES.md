@@ -5,29 +5,26 @@ None.
 
 ## Rules that must always hold
 1. A reference gets just the declarations that are left after following every cycle-free route and
-   discarding the shadowed ones: one is a definition, several are an ambiguity, none is unbound.
-2. Building and resolution always end, however the imports and their paths loop.
-3. The order in which I build the graph never changes an answer, the route that it shows, or the list
-   of faulty imports. The spelling of values that my orders count as the same is no part of those.
-4. A declaration that I can reach by two routes counts once.
-5. A name in one namespace never hides one in another.
-6. What I keep private is never reached through an import. Nor is it reached by an import from outside
-   its scope, wherever that import's path starts.
-7. The route that an answer shows is really there, and leads to that declaration.
-8. Building and resolving never crash my program, even if my orders contradict themselves.
-9. A clue never says something false about my graph.
-10. Repeating a call changes no answer and no list, and doesn't make a reference slower.
-11. An import by path that isn't listed as faulty imports from just the scope that its path leads to
-    as a reference in its start, that import aside. Like the import, that reference may use what's
-    private only in the importing scope and those that it's nested in. The other imports keep their
-    sources in that comparison.
-12. Imports whose sources could be found only through one another bring in nothing.
-13. A faulty import never fails the build.
-14. A graph without paths answers as it did before there were paths, and as fast.
-15. Naming the importing scope as the start is the same as naming no start.
-16. Calls that name no start work as I wrote them before there were starts, with the same answers, and
-    as fast.
-17. If I have nothing of my own to prove, my types and consistent orders never decide whether I can
+   discarding the shadowed ones: one is a definition, several are an ambiguity, none is unbound. A
+   declaration that I can reach by two routes counts once.
+2. Building and resolving always end and never crash my program, however the imports and their paths
+   loop, and even if my orders contradict themselves.
+3. Reordering or repeating my calls never changes an answer, the route that it shows, or the list of
+   faulty imports, and a repeat doesn't make a reference slower. The spelling of values that my orders
+   count as the same is no part of those.
+4. A name in one namespace never hides one in another.
+5. What I keep private is never reached through an import, or by the path of an import from outside
+   its scope, wherever that path starts.
+6. An answer never says something false about my graph. Each route is really there and leads to its
+   declaration, and each clue is true.
+7. An import by path that isn't listed as faulty imports from just the scope that its path leads to
+   as a reference in its start, with that import left out. Like the import, that reference may use
+   what's private only in the importing scope and those that it's nested in. The other imports keep
+   their sources in that comparison.
+8. Imports whose sources could be found only through one another bring in nothing.
+9. A faulty import never fails the build.
+10. Naming the importing scope as the start is the same as naming no start.
+11. If I have nothing of my own to prove, my types and consistent orders never decide whether I can
     release. README.md says which other callers may be refused, and what they can write instead.
 
 ## Other rules that a user would notice
