@@ -6,15 +6,16 @@ pub type Space = types | values
 
 pub fn space_before(a: Space, b: Space) -> Bool { a.name < b.name }
 
-// Scopes and names are words, and a declaration is a number.
-pub fn new_builder() -> Builder<Text, Space, Text, Int> {
-  Builder.new(Orders {
-    scope: ascending,
-    namespace: space_before,
-    name: ascending,
-    declaration: ascending,
-  })
+pub fn ignoring_case(a: Text, b: Text) -> Bool { a.lower_ascii() < b.lower_ascii() }
+
+// Scopes and names are words, which `before` compares, and a declaration is a number.
+pub fn word_orders(
+  take before: fn(Text, Text) -> Bool = ascending,
+) -> Orders<Text, Space, Text, Int> {
+  Orders { scope: before, namespace: space_before, name: before, declaration: ascending }
 }
+
+pub fn new_builder() -> Builder<Text, Space, Text, Int> { Builder.new(word_orders()) }
 
 // Puts an answer in a few words, such as "7 in file, parent file".
 pub fn meaning(
@@ -55,7 +56,7 @@ pub fn declare_module(
   builder.own(declaration, body)
 }
 
-// The graph that each of the cases for paths starts from.
+// `root` has the module `shapes`, which has the module `round`, and `main` is nested in `root`.
 pub fn shapes() -> Builder<Text, Space, Text, Int> {
   var builder = new_builder()
   builder.nest("main", "root")

@@ -1,5 +1,4 @@
-import scopegraph { Builder, Orders, Reference, ascending }
-import ./helpers { Space, meaning, new_builder, space_before }
+import ./helpers { meaning, new_builder }
 
 test "the innermost declaration wins, and a scope doesn't see into its children" {
   var builder = new_builder()
@@ -73,31 +72,4 @@ test "a scope can't be inside itself" {
   var alone = new_builder()
   alone.nest("a", "a")
   expect alone.build() fails :nested_in_itself("a")
-}
-
-fn before_ignoring_case(a: Text, b: Text) -> Bool { a.lower_ascii() < b.lower_ascii() }
-fn at_most(a: Text, b: Text) -> Bool { a <= b }
-
-fn builder_with_names(take name: fn(Text, Text) -> Bool) -> Builder<Text, Space, Text, Int> {
-  Builder.new(Orders { scope: ascending, namespace: space_before, name, declaration: ascending })
-}
-
-test "the user's order says which names are the same" {
-  var builder = builder_with_names(before_ignoring_case)
-  builder.declare("file", :values, "Total", 1, :private)
-  expect meaning(builder.build(), "file", "TOTAL") == "1 in file"
-}
-
-test "an order that isn't strict is refused" {
-  var builder = builder_with_names(at_most)
-  builder.declare("file", :values, "x", 1, :private)
-  expect builder.build() fails :order_not_strict
-}
-
-test "a route spells a name as its import did, whatever other spellings came first" {
-  var builder = builder_with_names(before_ignoring_case)
-  builder.declare("other", :values, "TOTAL", 2, :private)
-  builder.declare("lib", :values, "total", 1, :exported)
-  builder.import_name("file", :values, "sum", "lib", "Total", :private)
-  expect meaning(builder.build(), "file", "SUM") == "1 in lib, Total of lib"
 }

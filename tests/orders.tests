@@ -1,11 +1,39 @@
-// Draws the user's orders too. Any consistent order sorts values by some key, so a graph has to act
-// as the graph of those keys does under `ascending`, which model.tests compares with the rules.
+// The orders that a user gives.
 
 import random
-import scopegraph { Answer, BuildError, Clue, Definition, Orders, Reference, Step }
+import scopegraph { Answer, BuildError, Builder, Clue, Definition, Orders, Reference, Step }
+import ./helpers { Space, ignoring_case, meaning, word_orders }
 import ./worlds { Call, build, build_with, every_reference, shuffled_with_repeats, tangled_calls }
 
-// Each value's key. Two values that share one count as the same.
+fn at_most(a: Text, b: Text) -> Bool { a <= b }
+
+fn builder_with_names(take name: fn(Text, Text) -> Bool) -> Builder<Text, Space, Text, Int> {
+  Builder.new(Orders { ..word_orders(), name })
+}
+
+test "the user's order says which names are the same" {
+  var builder = builder_with_names(ignoring_case)
+  builder.declare("file", :values, "Total", 1, :private)
+  expect meaning(builder.build(), "file", "TOTAL") == "1 in file"
+}
+
+test "an order that isn't strict is refused" {
+  var builder = builder_with_names(at_most)
+  builder.declare("file", :values, "x", 1, :private)
+  expect builder.build() fails :order_not_strict
+}
+
+test "a route spells a name as its import did, whatever other spellings came first" {
+  var builder = builder_with_names(ignoring_case)
+  builder.declare("other", :values, "TOTAL", 2, :private)
+  builder.declare("lib", :values, "total", 1, :exported)
+  builder.import_name("file", :values, "sum", "lib", "Total", :private)
+  expect meaning(builder.build(), "file", "SUM") == "1 in lib, Total of lib"
+}
+
+// Any consistent order sorts values by some key, so a graph has to act as the graph of those keys
+// does under `ascending`, which model.tests compares with the rules. This has each value's key. Two
+// values that share one count as the same.
 data Keys {
   scopes: [worlds.Scope; worlds.scope_count],
   spaces: [worlds.Space; worlds.space_count],

@@ -2,7 +2,7 @@
 
 import random
 import scopegraph { NamePath, Part }
-import ./helpers { Space }
+import ./helpers { Space, ignoring_case }
 import ./path_worlds {
   Call, Finished, build, drawn_calls, drawn_paths, every_reference, is_within, names, scope_of,
   scopes,
@@ -37,8 +37,6 @@ test "order and repeats change no answer, and not the list" {
   expect report(other, seed) == report(graph, seed)
   expect other.faulty_imports() == graph.faulty_imports()
 }
-
-fn ignoring_case(a: Text, b: Text) -> Bool { a.lower_ascii() < b.lower_ascii() }
 
 test "a repeat that's spelled differently is still a repeat" {
   (seed, has_starts) = (each(0..300), each(false, true))

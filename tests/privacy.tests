@@ -3,7 +3,7 @@
 import scopegraph { Builder }
 import ./helpers { Space, declare_module, faults, meaning, new_builder, path, path_meaning }
 
-// The graph that each of the cases begins with.
+// `lib` has the private module `secret`. `sub` is nested in `lib`, and `main` is beside it.
 fn secretive(owns_scope: Bool = true) -> Builder<Text, Space, Text, Int> {
   var builder = new_builder()
   builder.nest("main", "root")

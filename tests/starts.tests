@@ -3,7 +3,7 @@
 import scopegraph { Builder }
 import ./helpers { Space, declare_module, faults, meaning, new_builder, path }
 
-// The graph that each of the cases for starts begins with.
+// `root` has the module `time`, which exports a `time` of its own, and `main` is nested in `root`.
 fn times() -> Builder<Text, Space, Text, Int> {
   var builder = new_builder()
   builder.nest("main", "root")
