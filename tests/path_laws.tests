@@ -2,10 +2,9 @@
 
 import random
 import scopegraph { NamePath, Part }
-import ./helpers { Space, ignoring_case }
+import ./helpers { Space, ignoring_case, word_orders }
 import ./path_worlds {
-  Call, Finished, build, drawn_calls, drawn_paths, every_reference, is_within, names, scope_of,
-  scopes,
+  Call, Finished, build, drawn_calls, drawn_paths, every_reference, is_within, names, scopes,
 }
 
 // All that a graph says, with its routes and the order of its clues and faults.
@@ -41,8 +40,10 @@ test "order and repeats change no answer, and not the list" {
 test "a repeat that's spelled differently is still a repeat" {
   (seed, has_starts) = (each(0..300), each(false, true))
   calls = drawn_calls(seed, has_starts)
-  mixed =
-    build(shuffled(calls + drawn_calls(seed, has_starts, is_shouted: true), seed), ignoring_case)
+  mixed = build(
+    shuffled(calls + drawn_calls(seed, has_starts, is_shouted: true), seed),
+    word_orders(ignoring_case),
+  )
   expect report(mixed, seed).map(line => line.lower_ascii())
     == report(build(calls), seed).map(line => line.lower_ascii())
 }
@@ -50,13 +51,12 @@ test "a repeat that's spelled differently is still a repeat" {
 test "naming the importing scope as the start, however it's spelled, is the same as naming none" {
   seed = each(0..300)
   calls = drawn_calls(seed, has_starts: each(false, true))
-  named: List<Call> = calls.map(call => match call {
-    :given(given) if given is not :import_name(_, _, _, _, _, _) =>
-      :started(given, scope_of(given).upper_ascii())
-    else => call
+  named = calls.map(call => {
+    is_unnamed = call == call.starting_in(none)
+    if is_unnamed { call.starting_in(call.scope().upper_ascii()) } else { call }
   })
 
-  (graph, other) = (build(calls), build(each(named, calls + named), ignoring_case))
+  (graph, other) = (build(calls), build(each(named, calls + named), word_orders(ignoring_case)))
   expect report(other, seed) == report(graph, seed)
   expect other.faulty_imports() == graph.faulty_imports()
 }
@@ -82,7 +82,7 @@ test "what a scope keeps private is never reached from outside it, wherever a pa
   (keeper, name) = (scopes[seed % scopes.size], names[seed % names.size])
   drawn = drawn_calls(seed, has_starts: true)
   var calls = drawn.filter(call => {
-    not (call is :given(given) | :started(given, _) and is_within(drawn, scope_of(given), keeper))
+    not (call.may_be_faulty() and is_within(drawn, call.scope(), keeper))
   })
 
   calls.push(:own(100, "vault"))
@@ -94,9 +94,9 @@ test "what a scope keeps private is never reached from outside it, wherever a pa
   calls.push(match each(0..5) {
     0 => :declare(keeper, :values, name, 100, :private)
     1 => :import_all(keeper, "store", :private)
-    2 => :given(:import_name(keeper, :values, name, "store", name, :private))
-    3 => :started(:import_all_by_path(keeper, store, :private), "lobby")
-    else => :started(:import_name_by_path(keeper, :values, name, store, name, :private), "lobby")
+    2 => :import_name(keeper, :values, name, "store", name, :private)
+    3 => :import_all_by_path(keeper, store, :private, "lobby")
+    else => :import_name_by_path(keeper, :values, name, store, name, :private, "lobby")
   })
 
   graph = build(calls)
@@ -129,7 +129,10 @@ fn erratic(a: Text, b: Text, seed: Int) -> Bool {
 
 test "orders that contradict themselves never make a path crash" {
   seed = each(0..500)
-  graph = build(drawn_calls(seed, has_starts: each(false, true)), erratic(_, _, seed)) catch _ {
+  graph = build(
+    drawn_calls(seed, has_starts: each(false, true)),
+    word_orders(erratic(_, _, seed)),
+  ) catch _ {
     return
   }
 

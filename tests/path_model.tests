@@ -2,62 +2,44 @@
 // each question that it asks, and model.tests checks what those graphs answer.
 
 import scopegraph {
-  Answer, Clue, Definition, Fault, FaultyImport, NamePath, Part, PathAnswer, Reason, Reference,
-  Step, Stop,
+  Answer, Clue, Definition, Fault, Part, PathAnswer, Reason, Reference, Step, Stop,
 }
 import ./helpers { Space }
 import ./path_worlds {
-  Call, Finished, Given, build, drawn_calls, drawn_paths, every_reference, is_within, parent_of,
-  scope_of, scopes,
+  Call, Finished, build, call_of, drawn_calls, drawn_paths, every_reference, is_within, parent_of,
+  scopes,
 }
 
 type Said = Answer<Text, Text, Int>
 type Found = Definition<Text, Text, Int>
 
-// An import that names no start has its own scope for one.
-data Written { given: Given, start: Text }
-
 // `imports` has each import by path once, and `sources` the scopes found so far for each.
-type Model { direct: List<Call>, imports: List<Written>, sources: List<Set<Text>> }
+type Model { direct: List<Call>, imports: List<Call>, sources: List<Set<Text>> }
 
-fn as_exported(given: Given) -> Given {
-  match given {
-    :import_name(at, space, name, source, other, _) =>
-      :import_name(at, space, name, source, other, :exported)
-    :import_all_by_path(at, path, _) => :import_all_by_path(at, path, :exported)
-    :import_name_by_path(at, space, name, path, other, _) =>
-      :import_name_by_path(at, space, name, path, other, :exported)
-  }
+// Naming the importing scope is the same as naming no start.
+fn without_own_start(call: Call) -> Call {
+  if call.start() == call.scope() { call.starting_in(none) } else { call }
 }
-
-fn written_in(call: Call) -> Written? {
-  match call {
-    :given(given) => Written { given, start: scope_of(given) }
-    :started(given, start) => Written { given, start }
-    else => none
-  }
-}
-
-fn Written.exported(self) -> Written { Written { ..self, given: as_exported(@given) } }
 
 // Each import that can be faulty, once and in order. What's said both ways is exported.
-fn different_imports(calls: [Call]) -> List<Written> {
-  all = calls.filter_map(written_in)
-  var different = List<Written>()
+fn different_imports(calls: [Call]) -> List<Call> {
+  all = calls.filter(call => call.may_be_faulty()).map(without_own_start)
+  var different = List<Call>()
   for one in all {
-    different.push_unique(if all.has(one.exported()) { one.exported() } else { one })
+    different.push_unique(if all.has(one.as_exported()) { one.as_exported() } else { one })
   }
 
-  different.sorted_by(one => (listing_key(one.given), one.start))
+  different.sorted_by(one => (one.scope(), listing_key(one), one.start()))
 }
 
-// The order that NOTES.md gives the list.
-fn listing_key(given: Given) -> (Text, Int, Text) {
-  match given {
-    :import_name(at, space, name, source, other, _) => (at, 0, "{space} {name} {source} {other}")
-    :import_all_by_path(at, path, _) => (at, 1, spelled(path))
-    :import_name_by_path(at, space, name, path, other, _) =>
-      (at, 2, "{space} {name} {other} {spelled(path)}")
+// The order that NOTES.md gives the list within a scope.
+fn listing_key(call: Call) -> (Int, Text) {
+  match call {
+    :import_name(_, space, name, source, other, _) => (0, "{space} {name} {source} {other}")
+    :import_all_by_path(_, path, _, _) => (1, spelled(path))
+    :import_name_by_path(_, space, name, path, other, _, _) =>
+      (2, "{space} {name} {other} {spelled(path)}")
+    else => panic("no other call is listed")
   }
 }
 
@@ -65,17 +47,9 @@ fn spelled(path: [Part<Space, Text>]) -> Text {
   path.map(part => "{part.namespace} {part.name}").join(" ")
 }
 
-fn path_of(given: Given) -> NamePath<Space, Text>? {
-  match given {
-    :import_all_by_path(_, path, _) | :import_name_by_path(_, _, _, path, _, _) => path
-    :import_name(_, _, _, _, _, _) => none
-  }
-}
-
 fn Model.new(calls: [Call]) -> Model {
-  direct =
-    calls.filter(call => not (written_in(call) is some(one) and path_of(one.given) is not none))
-  imports = different_imports(calls).filter(one => path_of(one.given) is not none)
+  direct = calls.filter(call => call.path() is none)
+  imports = different_imports(calls).filter(call => call.path() is not none)
   var model = Model { direct, imports, sources: List.filled(imports.size, Set<Text>()) }
   loop {
     sources = List.filled_by(imports.size, number => model.ends(number))
@@ -88,18 +62,18 @@ fn Model.new(calls: [Call]) -> Model {
 // number.
 fn Model.plain_calls(self, aside: Int?) -> List<Call> {
   var calls = @direct
-  for number, Written { given, .. } in @imports {
+  for number, given in @imports {
     if aside == number { continue }
     sources = @sources[number].keys()
-    if given is :import_all_by_path(at, _, shown) {
+    if given is :import_all_by_path(at, _, shown, _) {
       for source in sources { calls.push(:import_all(at, source, shown)) }
-    } else if given is :import_name_by_path(at, space, name, _, other, shown) {
+    } else if given is :import_name_by_path(at, space, name, _, other, shown, _) {
       if sources.is_empty() {
-        calls.push(:given(:import_name(at, space, name, "~{number.zero_pad(3)}", other, shown)))
+        calls.push(:import_name(at, space, name, "~{number.zero_pad(3)}", other, shown))
       }
 
       for source in sources {
-        calls.push(:given(:import_name(at, space, name, source, other, shown)))
+        calls.push(:import_name(at, space, name, source, other, shown))
       }
     }
   }
@@ -110,7 +84,7 @@ fn Model.plain_calls(self, aside: Int?) -> List<Call> {
 fn Model.reword(self, clue: Clue<Text, Text>) -> Clue<Text, Text> {
   :broken_import(scope, name, source, other) = clue else return clue
   number = source.strip_prefix("~")?.to_int() else return clue
-  path = path_of(@imports[number].given) else panic("only imports by path are numbered")
+  path = @imports[number].path() else panic("only imports by path are numbered")
   :no_source(scope, name, path.map(part => part.name), other)
 }
 
@@ -119,18 +93,6 @@ fn definitions(answer: Said) -> List<Found> {
     :defined(found) => [found]
     :ambiguous(rivals) => rivals
     :unbound(_) => []
-  }
-}
-
-fn binds(call: Call, at: Reference<Text, Space, Text>) -> Bool {
-  match call {
-    :declare(scope, namespace, name, _, _)
-        | :given(:import_name(scope, namespace, name, _, _, _))
-        | :given(:import_name_by_path(scope, namespace, name, _, _, _))
-        | :started(:import_name_by_path(scope, namespace, name, _, _, _), _) => {
-      at == Reference { scope, namespace, name }
-    }
-    else => false
   }
 }
 
@@ -153,7 +115,7 @@ fn offered_at_any_depth(
     }
 
     outer = parent_of(calls, at.scope) else break
-    if calls.any(call => binds(call, at)) { break }
+    if calls.any(call => call.binds(at)) { break }
     at.scope = outer
     way_out.push(:parent(outer))
   }
@@ -173,7 +135,7 @@ fn with_stand_ins(calls: [Call], start: Reference<Text, Space, Text>, importer: 
   while not is_within(calls, importer, at.scope) {
     more.push(:import_all(stand_in(calls, at.scope, importer), at.scope, :private))
     outer = parent_of(calls, at.scope) else break
-    if calls.any(call => binds(call, at)) { break }
+    if calls.any(call => call.binds(at)) { break }
     more.push(:nest(stand_in(calls, at.scope, importer), stand_in(calls, outer, importer)))
     at.scope = outer
   }
@@ -186,7 +148,7 @@ fn Model.look_up(self, at: Reference<Text, Space, Text>, is_first: Bool, aside: 
   answer = if not is_first {
     build(calls).resolve_export(at)
   } else if aside is some(number) {
-    importer = scope_of(@imports[number].given)
+    importer = @imports[number].scope()
     offered = offered_at_any_depth(calls, at, importer)
     if offered is [only] { return :defined(only) }
     if offered.size > 1 { return :ambiguous(offered) }
@@ -213,8 +175,8 @@ fn part_in(scope: Text, part: Part<Space, Text>) -> Reference<Text, Space, Text>
 }
 
 fn Model.ends(self, number: Int) -> Set<Text> {
-  var ends = Set.of([@imports[number].start])
-  for i, part in path_of(@imports[number].given) else panic("it's an import by path") {
+  var ends = Set.of([@imports[number].start()])
+  for i, part in @imports[number].path() else panic("it's an import by path") {
     rivals =
       ends.keys().flat_map(scope => definitions(@look_up(part_in(scope, part), i == 0, number)))
     ends = Set.of(rivals.filter_map(rival => @body(rival.declaration)))
@@ -253,20 +215,19 @@ fn Model.follow(
   :defined(so_far)
 }
 
-fn Model.fault(self, one: Written) -> Fault<Text, Text, Int>? {
-  if path_of(one.given) is some(path)
-      and @follow(one.start, path, @imports.find(one)) is :stopped(stop) {
+fn Model.fault(self, one: Call) -> Fault<Text, Text, Int>? {
+  if one.path() is some(path) and @follow(one.start(), path, @imports.find(one)) is :stopped(stop) {
     return :bad_path(stop)
   }
 
-  at: Reference<Text, Space, Text> = match one.given {
-    :import_all_by_path(_, _, _) => return none
+  at: Reference<Text, Space, Text> = match one {
     :import_name(_, namespace, _, scope, name, _) => Reference { scope, namespace, name }
-    :import_name_by_path(_, namespace, _, _, name, _) => {
+    :import_name_by_path(_, namespace, _, _, name, _, _) => {
       sources = @sources[@imports.find(one) else panic("it's an import by path")].keys()
       expect sources.size == 1
       Reference { scope: sources[0], namespace, name }
     }
+    else => return none
   }
 
   :unbound(clues) = @look_up(at, false, none) else return none
@@ -292,32 +253,28 @@ test "references and their paths agree with the model" {
 test "the faulty imports agree with the model" {
   calls = drawn_calls(each(0..1000), has_starts: each(false, true))
   model = Model.new(calls)
-  expect build(calls).faulty_imports() == different_imports(calls).filter_map(one => {
-    start: Text? = if one.start == scope_of(one.given) { none } else { one.start }
-    FaultyImport<Text, Space, Text, Int> { call: one.given, fault: try model.fault(one), start }
-  })
+  expect build(calls).faulty_imports().map(faulty => (call_of(faulty), faulty.fault))
+    == different_imports(calls).filter_map(one => (one, try model.fault(one)))
 }
 
 test "an import that isn't faulty imports from just where its path leads as a reference" {
   calls = drawn_calls(each(0..1000), has_starts: each(false, true))
-  (listed, model) = (build(calls).faulty_imports(), Model.new(calls))
-  for number, one in model.imports {
-    Written { given, start } = one
-    if listed.any(faulty => faulty.call == given and (faulty.start else scope_of(given)) == start) {
-      continue
-    }
-
-    path = path_of(given) else panic("it's an import by path")
+  (listed, model) = (build(calls).faulty_imports().map(call_of), Model.new(calls))
+  for number, given in model.imports {
+    if listed.has(given) { continue }
+    path = given.path() else panic("it's an import by path")
 
     // Deleting a wildcard uncovers no name for other paths, so for one of those it can be done too.
     var others = [model.plain_calls(number)].list()
-    if given is :import_all_by_path(_, _, _) {
-      others.push(calls.filter(call => written_in(call)?.exported() != one.exported()))
+    if given is :import_all_by_path(_, _, _, _) {
+      others.push(
+        calls.filter(call => without_own_start(call).as_exported() != given.as_exported())
+      )
     }
 
     for without in others {
-      graph = with_stand_ins(without, part_in(start, path[0]), scope_of(given))
-      answer = graph.resolve_path(stand_in(calls, start, scope_of(given)), path)
+      graph = with_stand_ins(without, part_in(given.start(), path[0]), given.scope())
+      answer = graph.resolve_path(stand_in(calls, given.start(), given.scope()), path)
       :defined(found) = answer else panic("it stopped")
       expect model.sources[number].keys()
         == [model.body(found[path.size - 1].declaration) else panic("it owns no scope")]

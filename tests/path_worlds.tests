@@ -1,30 +1,101 @@
 // Small graphs with imports by path, for generated tests.
 
 import random
-import scopegraph {
-  Builder, Graph, Import, NamePath, Orders, Part, Reference, Visibility, ascending,
-}
-import ./helpers { Space, space_before }
+import scopegraph { Builder, FaultyImport, Graph, NamePath, Orders, Part, Reference, Visibility }
+import ./helpers { Space, word_orders }
 
 pub const scopes: List<Text> = ["a", "b", "c", "d", "e"]
 pub const names: List<Text> = ["x", "y", "z"]
 
 pub type Finished = Graph<Text, Space, Text, Int>
-pub type Given = Import<Text, Space, Text>
 
+// A call on a Builder, with its arguments.
 pub type Call =
   | nest(Text, Text)
   | own(Int, Text)
   | declare(Text, Space, Text, Int, Visibility)
   | import_all(Text, Text, Visibility)
-  | given(Given)
-  | started(Given, start: Text)  // An import by path that names its start.
+  | import_name(Text, Space, Text, Text, Text, Visibility)
+  | import_all_by_path(Text, NamePath<Space, Text>, Visibility, start: Text?)
+  | import_name_by_path(Text, Space, Text, NamePath<Space, Text>, Text, Visibility, start: Text?)
 
-pub fn scope_of(given: Given) -> Text {
-  match given {
-    :import_name(at, _, _, _, _, _)
-      | :import_all_by_path(at, _, _)
-      | :import_name_by_path(at, _, _, _, _, _) => at
+// The scope that the call is about, which for an import is the importing one.
+pub fn Call.scope(self) -> Text {
+  match self {
+    :nest(scope, _)
+      | :own(_, scope)
+      | :declare(scope, _, _, _, _)
+      | :import_all(scope, _, _)
+      | :import_name(scope, _, _, _, _, _)
+      | :import_all_by_path(scope, _, _, _)
+      | :import_name_by_path(scope, _, _, _, _, _, _) => scope
+  }
+}
+
+pub fn Call.path(self) -> NamePath<Space, Text>? {
+  match self {
+    :import_all_by_path(_, path, _, _) | :import_name_by_path(_, _, _, path, _, _, _) => path
+    else => none
+  }
+}
+
+// A direct wildcard is the one import that's never listed.
+pub fn Call.may_be_faulty(self) -> Bool {
+  self is :import_name(_, _, _, _, _, _) or @path() is not none
+}
+
+// Where an import's path starts, whether or not the call names a start.
+pub fn Call.start(self) -> Text {
+  match self {
+    :import_all_by_path(_, _, _, some(start))
+      | :import_name_by_path(_, _, _, _, _, _, some(start)) => start
+    else => @scope()
+  }
+}
+
+// A call that has no path stays as it is.
+pub fn Call.starting_in(self, start: Text?) -> Call {
+  match self {
+    :import_all_by_path(at, path, shown, _) => :import_all_by_path(at, path, shown, start)
+    :import_name_by_path(at, space, name, path, other, shown, _) =>
+      :import_name_by_path(at, space, name, path, other, shown, start)
+    else => self
+  }
+}
+
+pub fn Call.as_exported(self) -> Call {
+  match self {
+    :declare(at, space, name, decl, _) => :declare(at, space, name, decl, :exported)
+    :import_all(at, source, _) => :import_all(at, source, :exported)
+    :import_name(at, space, name, source, other, _) =>
+      :import_name(at, space, name, source, other, :exported)
+    :import_all_by_path(at, path, _, start) => :import_all_by_path(at, path, :exported, start)
+    :import_name_by_path(at, space, name, path, other, _, start) =>
+      :import_name_by_path(at, space, name, path, other, :exported, start)
+    :nest(_, _) | :own(_, _) => self
+  }
+}
+
+// Whether the call declares that name there, or imports it by name.
+pub fn Call.binds(self, at: Reference<Text, Space, Text>) -> Bool {
+  self is :declare(scope, namespace, name, _, _)
+      | :import_name(scope, namespace, name, _, _, _)
+      | :import_name_by_path(scope, namespace, name, _, _, _, _)
+    and scope == at.scope
+    and namespace == at.namespace
+    and name == at.name
+}
+
+// The call that an entry of the list reports.
+pub fn call_of(faulty: FaultyImport<Text, Space, Text, Int>) -> Call {
+  match faulty.call {
+    :import_name(at, space, name, source, other, shown) => {
+      expect faulty.start is none
+      :import_name(at, space, name, source, other, shown)
+    }
+    :import_all_by_path(at, path, shown) => :import_all_by_path(at, path, shown, faulty.start)
+    :import_name_by_path(at, space, name, path, other, shown) =>
+      :import_name_by_path(at, space, name, path, other, shown, faulty.start)
   }
 }
 
@@ -39,34 +110,23 @@ pub fn is_within(calls: [Call], inner: Str, outer: Str) -> Bool {
   inner == outer or (parent_of(calls, inner) is some(parent) and is_within(calls, parent, outer))
 }
 
-pub fn build(calls: [Call], take before: fn(Text, Text) -> Bool = ascending) -> Finished {
-  var builder = Builder<Text, Space, Text, Int>.new(Orders {
-    scope: before,
-    namespace: space_before,
-    name: before,
-    declaration: ascending,
-  })
-
+pub fn build(
+  calls: [Call],
+  take orders: Orders<Text, Space, Text, Int> = word_orders(),
+) -> Finished {
+  var builder = Builder<Text, Space, Text, Int>.new(orders)
   for call in calls {
     match call {
       :nest(inner, outer) => builder.nest(inner, outer)
       :own(decl, scope) => builder.own(decl, scope)
       :declare(scope, space, name, decl, shown) => builder.declare(scope, space, name, decl, shown)
       :import_all(scope, source, shown) => builder.import_all(scope, source, shown)
-      :given(:import_name(scope, space, name, source, other, shown)) => {
+      :import_name(scope, space, name, source, other, shown) =>
         builder.import_name(scope, space, name, source, other, shown)
-      }
-      :given(:import_all_by_path(scope, path, shown)) =>
-        builder.import_all_by_path(scope, path, shown)
-      :given(:import_name_by_path(scope, space, name, path, other, shown)) => {
-        builder.import_name_by_path(scope, space, name, path, other, shown)
-      }
-      :started(:import_all_by_path(scope, path, shown), start) =>
+      :import_all_by_path(scope, path, shown, start) =>
         builder.import_all_by_path(scope, path, shown, start)
-      :started(:import_name_by_path(scope, space, name, path, other, shown), start) => {
+      :import_name_by_path(scope, space, name, path, other, shown, start) =>
         builder.import_name_by_path(scope, space, name, path, other, shown, start)
-      }
-      :started(:import_name(_, _, _, _, _, _), _) => panic("only a path has a start")
     }
   }
 
@@ -96,9 +156,9 @@ pub fn drawn_calls(seed: Int, has_starts: Bool, is_shouted: Bool = false) -> Lis
     calls.push(match dice.rng.below(12) {
       0..=4 => :declare(scope, space, name, dice.rng.below(6), shown)
       5 => :import_all(scope, dice.word(scopes), shown)
-      6 => :given(:import_name(scope, space, name, dice.word(scopes), dice.word(names), shown))
-      7..=9 => :given(:import_all_by_path(scope, dice.path(), shown))
-      else => :given(:import_name_by_path(scope, space, name, dice.path(), dice.word(names), shown))
+      6 => :import_name(scope, space, name, dice.word(scopes), dice.word(names), shown)
+      7..=9 => :import_all_by_path(scope, dice.path(), shown, none)
+      else => :import_name_by_path(scope, space, name, dice.path(), dice.word(names), shown, none)
     })
   }
 
@@ -118,10 +178,9 @@ fn Dice.word(edit self, words: [Text]) -> Text {
 }
 
 fn Dice.with_starts(edit self, call: Call) -> List<Call> {
-  :given(given) = call else return [call]
-  if given is :import_name(_, _, _, _, _, _) { return [call] }
+  if call.path() is none { return [call] }
   List<Call>.filled_by([1, 1, 2][@rng.below(3)], _ => {
-    if @rng.below(4) == 0 { call } else { :started(given, @word(scopes + ["f"])) }
+    if @rng.below(4) == 0 { call } else { call.starting_in(@word(scopes + ["f"])) }
   })
 }
 
