@@ -2,18 +2,19 @@
 // doesn't get past both the code and the model.
 
 import scopegraph { Answer, BuildError, Definition, Reference }
-import ./worlds {
-  Call, build, every_reference, is_within, parents, shuffled_with_repeats, tangled_calls,
-}
+import ./calls { Call, build, is_within, parents, shuffled_with_repeats }
+import ./helpers { Space }
+import ./worlds { Pick, ScopeNumber, every_reference, picked_calls, scopes, tangled_calls }
 
-type Outcome = built(List<Answer<Int, Int, Int>>) | refused(BuildError<Int>)
+type Outcome = built(List<Answer<Text, Text, Int>>) | refused(BuildError<Text>)
 
 fn outcome(calls: [Call]) -> Outcome {
   graph = build(calls) catch e { return :refused(e) }
   :built(every_reference().flat_map(at => [graph.resolve(at), graph.resolve_export(at)].list()))
 }
 
-test "order and repeats change no answer, and no refusal" (calls: List<Call>, seed: u64) {
+test "order and repeats change no answer, and no refusal" (picks: List<Pick>, seed: u64) {
+  calls = picked_calls(picks)
   expect outcome(shuffled_with_repeats(calls, seed)) == outcome(calls)
 }
 
@@ -23,9 +24,8 @@ test "order and repeats change no route or clue in a tangle" {
   expect outcome(shuffled_with_repeats(calls, u64(seed))) == outcome(calls)
 }
 
-test "a graph is refused just when its nesting is wrong" (
-  nestings: List<(worlds.Scope, worlds.Scope)>,
-) {
+test "a graph is refused just when its nesting is wrong" (pairs: List<(ScopeNumber, ScopeNumber)>) {
+  nestings: List<(Text, Text)> = pairs.map(((inner, outer)) => (scopes[inner], scopes[outer]))
   calls = nestings.map(((inner, outer)) => Call.nest(inner, outer))
   match outcome(calls) {
     :built(_) => for (inner, outer) in nestings {
@@ -42,11 +42,11 @@ test "a graph is refused just when its nesting is wrong" (
 
 test "a namespace's answers are the same with the other one gone" {
   calls = tangled_calls(each(0..500))
-  kept = each(0, 1)
+  kept = each(Space.all)
   graph = build(calls)
   alone = build(calls.filter(call => match call {
     :declare(_, space, _, _, _) | :import_name(_, space, _, _, _, _) => space == kept
-    :nest(_, _) | :import_all(_, _, _) => true
+    else => true
   }))
 
   for at in every_reference() {
@@ -55,7 +55,11 @@ test "a namespace's answers are the same with the other one gone" {
 }
 
 // Walks a route as a user would check it, one call at a time.
-fn check_route(calls: [Call], start: Reference<Int, Int, Int>, found: Definition<Int, Int, Int>) {
+fn check_route(
+  calls: [Call],
+  start: Reference<Text, Space, Text>,
+  found: Definition<Text, Text, Int>,
+) {
   var at = start, has_imported = false, stops = Set.of([start])
   for step in found.route {
     match step {
@@ -101,7 +105,7 @@ test "every route is real and has no cycle, and no import reaches what's private
   }
 }
 
-fn declarations(answer: Answer<Int, Int, Int>) -> Set<Int> {
+fn declarations(answer: Answer<Text, Text, Int>) -> Set<Int> {
   match answer {
     :defined(found) => Set.of([found.declaration])
     :ambiguous(rivals) => Set.of(rivals.map(found => found.declaration))

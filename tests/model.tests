@@ -2,53 +2,41 @@
 // discard the shadowed ones. This takes exponential time, and shares no code with the package.
 
 import scopegraph { Answer, Clue, Definition, Reference, Step, Visibility }
-import ./worlds { Call, build, every_reference, tangled_calls, well_nested }
+import ./calls { Call, build }
+import ./helpers { Space }
+import ./worlds { Pick, every_reference, picked_calls, tangled_calls, well_nested }
 
 data Route {
-  namespace: Int,
-  stops: List<(Int, Int)>,  // Each scope that it's been to, and the name that it looked for there.
-  steps: List<Step<Int, Int>> = [],
+  namespace: Space,
+  stops: List<(Text, Text)>,  // Each scope that it's been to, and the name that it sought there.
+  steps: List<Step<Text, Text>> = [],
   is_inside: Bool,
   is_shadowed: Bool = false,
 }
 
-fn binds(call: Call, scope: Int, namespace: Int, name: Int) -> Bool {
-  match call {
-    :declare(at, space, bound, _, _) | :import_name(at, space, bound, _, _, _) => {
-      at == scope and space == namespace and bound == name
-    }
-    :nest(_, _) | :import_all(_, _, _) => false
-  }
-}
-
-fn as_exported(call: Call) -> Call {
-  match call {
-    :declare(at, space, name, decl, _) => :declare(at, space, name, decl, :exported)
-    :import_name(at, space, name, source, other, _) => {
-      :import_name(at, space, name, source, other, :exported)
-    }
-    :nest(_, _) | :import_all(_, _, _) => call
-  }
-}
-
-fn Route.end(self) -> (Int, Int) { @stops[@stops.size - 1] }
+fn Route.end(self) -> (Text, Text) { @stops[@stops.size - 1] }
 fn Route.can_use(self, shown: Visibility) -> Bool { @is_inside or shown is :exported }
 fn Route.parent_steps(self) -> Int { @steps.count(step => step is :parent(_)) }
 fn Route.distance(self) -> (Int, Int) { (@parent_steps(), @steps.size) }
 
+fn Route.ends_at(self, binding: Call) -> Bool {
+  (scope, name) = @end()
+  binding.binds(Reference { scope, namespace: @namespace, name })
+}
+
 // Lists a route and all that continue it, shadowed or not.
 fn all_routes(calls: [Call], route: Route) -> List<Route> {
   (scope, name) = route.end()
-  is_bound = calls.any(call => binds(call, scope, route.namespace, name))
+  is_bound = calls.any(call => route.ends_at(call))
   var routes: List<Route> = [route]
   for call in calls {
-    (step, stop): (Step<Int, Int>, (Int, Int)) = match call {
+    (step, stop): (Step<Text, Text>, (Text, Text)) = match call {
       :nest(inner, outer) if inner == scope and route.is_inside => (:parent(outer), (outer, name))
       :import_all(at, source, shown) if at == scope and route.can_use(shown) => {
         (:import_all(source), (source, name))
       }
       :import_name(_, _, _, source, other, shown)
-          if binds(call, scope, route.namespace, name) and route.can_use(shown) => {
+          if route.ends_at(call) and route.can_use(shown) => {
         (:import_name(source, other), (source, other))
       }
       else => continue
@@ -68,17 +56,14 @@ fn all_routes(calls: [Call], route: Route) -> List<Route> {
 }
 
 // Puts the shortest route first, and then goes by the scopes and names on the way.
-fn route_key(route: Route) -> (Int, List<(Int, Int)>) { (route.steps.size, route.stops) }
+fn route_key(route: Route) -> (Int, List<(Text, Text)>) { (route.steps.size, route.stops) }
 
-fn definitions(calls: [Call], unshadowed: [Route]) -> List<Definition<Int, Int, Int>> {
+fn definitions(calls: [Call], unshadowed: [Route]) -> List<Definition<Text, Text, Int>> {
   var results = List<(Int, Route)>()
   for route in unshadowed {
-    (scope, name) = route.end()
     for call in calls {
       :declare(_, _, _, declaration, shown) = call else continue
-      if binds(call, scope, route.namespace, name) and route.can_use(shown) {
-        results.push((declaration, route))
-      }
+      if route.ends_at(call) and route.can_use(shown) { results.push((declaration, route)) }
     }
   }
 
@@ -93,16 +78,16 @@ fn definitions(calls: [Call], unshadowed: [Route]) -> List<Definition<Int, Int, 
 
 // The bindings that an unbound reference's routes end at, and how far the nearest route to each is:
 // its steps to a parent, and then all of its steps.
-fn clues(calls: [Call], unshadowed: [Route]) -> Map<Clue<Int, Int>, (Int, Int)> {
-  var found = Map<Clue<Int, Int>, (Int, Int)>()
+fn clues(calls: [Call], unshadowed: [Route]) -> Map<Clue<Text, Text>, (Int, Int)> {
+  var found = Map<Clue<Text, Text>, (Int, Int)>()
   for route in unshadowed.sorted_by(route => route.distance()) {
     (scope, name) = route.end()
-    for call in calls.filter(call => binds(call, scope, route.namespace, name)) {
-      clue: Clue<Int, Int> = match call {
+    for call in calls.filter(call => route.ends_at(call)) {
+      clue: Clue<Text, Text> = match call {
         :import_name(_, _, _, source, other, shown) if route.can_use(shown) => {
           :broken_import(scope, name, source, other)
         }
-        _ if calls.has(as_exported(call)) => continue
+        _ if calls.has(call.as_exported()) => continue
         else => :not_exported(scope, name)
       }
 
@@ -115,9 +100,9 @@ fn clues(calls: [Call], unshadowed: [Route]) -> Map<Clue<Int, Int>, (Int, Int)> 
 
 fn check(
   calls: [Call],
-  at: Reference<Int, Int, Int>,
+  at: Reference<Text, Space, Text>,
   is_inside: Bool,
-  answer: Answer<Int, Int, Int>,
+  answer: Answer<Text, Text, Int>,
 ) {
   start = Route { namespace: at.namespace, stops: [(at.scope, at.name)], is_inside }
   unshadowed = all_routes(calls, start).filter(route => not route.is_shadowed)
@@ -145,8 +130,8 @@ fn check_every_reference(calls: [Call]) {
   }
 }
 
-test "answers, routes and clues agree with following every route" (calls: List<Call>) {
-  check_every_reference(well_nested(calls))
+test "answers, routes and clues agree with following every route" (picks: List<Pick>) {
+  check_every_reference(well_nested(picked_calls(picks)))
 }
 
 test "they agree on graphs that are mostly imports" {

@@ -2,8 +2,12 @@
 
 import random
 import scopegraph { Answer, BuildError, Builder, Clue, Definition, Orders, Reference, Step }
+import ./calls { Call, build, shuffled_with_repeats }
 import ./helpers { Space, ignoring_case, meaning, word_orders }
-import ./worlds { Call, build, build_with, every_reference, shuffled_with_repeats, tangled_calls }
+import ./worlds {
+  Decl, NameNumber, Pick, ScopeNumber, decl_count, every_reference, name_count, names, picked_calls,
+  scope_count, scopes, tangled_calls,
+}
 
 fn at_most(a: Text, b: Text) -> Bool { a <= b }
 
@@ -35,92 +39,100 @@ test "a route spells a name as its import did, whatever other spellings came fir
 // does under `ascending`, which model.tests compares with the rules. This has each value's key. Two
 // values that share one count as the same.
 data Keys {
-  scopes: [worlds.Scope; worlds.scope_count],
-  spaces: [worlds.Space; worlds.space_count],
-  names: [worlds.Name; worlds.name_count],
-  decls: [worlds.Decl; worlds.decl_count],
+  scopes: [ScopeNumber; scope_count],
+  spaces: [Space; 2],
+  names: [NameNumber; name_count],
+  decls: [Decl; decl_count],
 }
 
 const reversed = Keys {
   scopes: [4, 3, 2, 1, 0],
-  spaces: [1, 0],
+  spaces: [:values, :types],
   names: [1, 0],
   decls: [3, 2, 1, 0],
 }
 
 fn drawn_keys(seed: Int) -> Keys {
   var rng = random.new(u64(seed) + 1_000_000), keys = reversed
-  for edit key in keys.scopes { key = rng.below(worlds.scope_count) }
-  for edit key in keys.spaces { key = rng.below(worlds.space_count) }
-  for edit key in keys.names { key = rng.below(worlds.name_count) }
-  for edit key in keys.decls { key = rng.below(worlds.decl_count) }
+  for edit key in keys.scopes { key = rng.below(scope_count) }
+  for edit key in keys.spaces { key = Space.all[rng.below(2)] }
+  for edit key in keys.names { key = rng.below(name_count) }
+  for edit key in keys.decls { key = rng.below(decl_count) }
   keys
 }
 
-fn by_key(a: Int, b: Int, keys: [Int]) -> Bool { keys[a] < keys[b] }
+fn position(word: Text, words: [Text]) -> Int { words.find(word) else panic("it isn't drawn") }
 
-fn Keys.orders(self) -> Orders<Int, Int, Int, Int> {
+fn Keys.scope(self, scope: Text) -> Text { worlds.scopes[@scopes[position(scope, worlds.scopes)]] }
+
+fn Keys.space(self, space: Space) -> Space { @spaces[Int(space)] }
+
+// A name that only references use is its own key.
+fn Keys.name(self, name: Text) -> Text {
+  worlds.names[@names.get(position(name, worlds.names)) else return name]
+}
+
+fn by_scope_key(a: Text, b: Text, keys: Keys) -> Bool { keys.scope(a) < keys.scope(b) }
+fn by_space_key(a: Space, b: Space, keys: Keys) -> Bool { keys.space(a).name < keys.space(b).name }
+fn by_name_key(a: Text, b: Text, keys: Keys) -> Bool { keys.name(a) < keys.name(b) }
+fn by_decl_key(a: Int, b: Int, keys: Keys) -> Bool { keys.decls[a] < keys.decls[b] }
+
+fn Keys.orders(self) -> Orders<Text, Space, Text, Int> {
   Orders {
-    scope: by_key(_, _, @scopes.map(key => Int(key))),
-    namespace: by_key(_, _, @spaces.map(key => Int(key))),
-    name: by_key(_, _, @names.map(key => Int(key))),
-    declaration: by_key(_, _, @decls.map(key => Int(key))),
+    scope: by_scope_key(_, _, self),
+    namespace: by_space_key(_, _, self),
+    name: by_name_key(_, _, self),
+    declaration: by_decl_key(_, _, self),
   }
 }
 
 fn Keys.of_call(self, call: Call) -> Call {
   match call {
-    :nest(inner, outer) => :nest(@scopes[inner], @scopes[outer])
+    :nest(inner, outer) => :nest(@scope(inner), @scope(outer))
     :declare(scope, space, name, decl, shown) => {
-      :declare(@scopes[scope], @spaces[space], @names[name], @decls[decl], shown)
+      :declare(@scope(scope), @space(space), @name(name), @decls[decl], shown)
     }
-    :import_all(scope, source, shown) => :import_all(@scopes[scope], @scopes[source], shown)
+    :import_all(scope, source, shown) => :import_all(@scope(scope), @scope(source), shown)
     :import_name(scope, space, name, from, other, shown) => {
-      :import_name(
-        @scopes[scope],
-        @spaces[space],
-        @names[name],
-        @scopes[from],
-        @names[other],
-        shown,
-      )
+      :import_name(@scope(scope), @space(space), @name(name), @scope(from), @name(other), shown)
     }
+    else => panic("these graphs have no paths")
   }
 }
 
-fn Keys.of_reference(self, at: Reference<Int, Int, Int>) -> Reference<Int, Int, Int> {
-  Reference { scope: @scopes[at.scope], namespace: @spaces[at.namespace], name: @names[at.name] }
+fn Keys.of_reference(self, at: Reference<Text, Space, Text>) -> Reference<Text, Space, Text> {
+  Reference { scope: @scope(at.scope), namespace: @space(at.namespace), name: @name(at.name) }
 }
 
-fn Keys.of_step(self, step: Step<Int, Int>) -> Step<Int, Int> {
+fn Keys.of_step(self, step: Step<Text, Text>) -> Step<Text, Text> {
   match step {
-    :parent(scope) => :parent(@scopes[scope])
-    :import_all(scope) => :import_all(@scopes[scope])
-    :import_name(scope, name) => :import_name(@scopes[scope], @names[name])
+    :parent(scope) => :parent(@scope(scope))
+    :import_all(scope) => :import_all(@scope(scope))
+    :import_name(scope, name) => :import_name(@scope(scope), @name(name))
   }
 }
 
-fn Keys.of_definition(self, found: Definition<Int, Int, Int>) -> Definition<Int, Int, Int> {
+fn Keys.of_definition(self, found: Definition<Text, Text, Int>) -> Definition<Text, Text, Int> {
   Definition {
     declaration: @decls[found.declaration],
-    scope: @scopes[found.scope],
+    scope: @scope(found.scope),
     route: found.route.map(step => @of_step(step)),
   }
 }
 
-fn Keys.of_clue(self, clue: Clue<Int, Int>) -> Clue<Int, Int> {
+fn Keys.of_clue(self, clue: Clue<Text, Text>) -> Clue<Text, Text> {
   match clue {
-    :not_exported(scope, name) => :not_exported(@scopes[scope], @names[name])
+    :not_exported(scope, name) => :not_exported(@scope(scope), @name(name))
     :broken_import(scope, name, source, other) => {
-      :broken_import(@scopes[scope], @names[name], @scopes[source], @names[other])
+      :broken_import(@scope(scope), @name(name), @scope(source), @name(other))
     }
     :no_source(scope, name, path, other) => {
-      :no_source(@scopes[scope], @names[name], path.map(part => Int(@names[part])), @names[other])
+      :no_source(@scope(scope), @name(name), path.map(part => @name(part)), @name(other))
     }
   }
 }
 
-fn Keys.of_answer(self, answer: Answer<Int, Int, Int>) -> Answer<Int, Int, Int> {
+fn Keys.of_answer(self, answer: Answer<Text, Text, Int>) -> Answer<Text, Text, Int> {
   match answer {
     :defined(found) => :defined(@of_definition(found))
     :ambiguous(rivals) => :ambiguous(rivals.map(found => @of_definition(found)))
@@ -128,11 +140,11 @@ fn Keys.of_answer(self, answer: Answer<Int, Int, Int>) -> Answer<Int, Int, Int> 
   }
 }
 
-fn Keys.of_error(self, error: BuildError<Int>) -> BuildError<Int> {
+fn Keys.of_error(self, error: BuildError<Text>) -> BuildError<Text> {
   match error {
-    :two_parents(scope) => :two_parents(@scopes[scope])
-    :nested_in_itself(scope) => :nested_in_itself(@scopes[scope])
-    :owns_two_scopes(first, second) => :owns_two_scopes(@scopes[first], @scopes[second])
+    :two_parents(scope) => :two_parents(@scope(scope))
+    :nested_in_itself(scope) => :nested_in_itself(@scope(scope))
+    :owns_two_scopes(first, second) => :owns_two_scopes(@scope(first), @scope(second))
     :order_not_strict => :order_not_strict
   }
 }
@@ -140,7 +152,7 @@ fn Keys.of_error(self, error: BuildError<Int>) -> BuildError<Int> {
 // Only the graph under the user's orders is shuffled, so the order of building can't show either.
 fn check_against_keys(calls: [Call], keys: Keys, seed: u64) {
   keyed_calls = calls.map(call => keys.of_call(call))
-  graph = build_with(shuffled_with_repeats(calls, seed), keys.orders()) catch e {
+  graph = build(shuffled_with_repeats(calls, seed), keys.orders()) catch e {
     expected = keys.of_error(e)
     _ = build(keyed_calls) catch plain_error {
       expect plain_error == expected
@@ -159,11 +171,11 @@ fn check_against_keys(calls: [Call], keys: Keys, seed: u64) {
 }
 
 test "any orders, built in any order, act as their keys do" (
-  calls: List<Call>,
+  picks: List<Pick>,
   keys: Keys,
   seed: u64,
 ) {
-  check_against_keys(calls, keys, seed)
+  check_against_keys(picked_calls(picks), keys, seed)
 }
 
 test "a tangle under reversed orders acts as its keys do" {
@@ -176,7 +188,7 @@ test "a tangle under orders that merge values acts as its keys do" {
   check_against_keys(tangled_calls(seed), drawn_keys(seed), u64(seed))
 }
 
-fn spells_step(call: Call, step: Step<Int, Int>) -> Bool {
+fn spells_step(call: Call, step: Step<Text, Text>) -> Bool {
   match step {
     :parent(scope) => call is :nest(_, outer) and outer == scope
     :import_all(scope) => call is :import_all(_, source, _) and source == scope
@@ -189,7 +201,7 @@ fn spells_step(call: Call, step: Step<Int, Int>) -> Bool {
 test "a definition is spelled as its own calls were, and not as others that count as the same" {
   seed = each(0..300)
   calls = tangled_calls(seed)
-  graph = build_with(calls, drawn_keys(seed).orders()) catch _ { return }
+  graph = build(calls, drawn_keys(seed).orders()) catch _ { return }
   for answer in graph.resolve_all(every_reference()) {
     :defined(found) = answer else continue
     expect found.route.all(step => calls.any(call => spells_step(call, step)))
@@ -200,22 +212,30 @@ test "a definition is spelled as its own calls were, and not as others that coun
 }
 
 // Whether each value comes before each other one, which needn't be an order at all.
-type Verdicts = [[Bool; worlds.scope_count]; worlds.scope_count]
+type Verdicts = [[Bool; scope_count]; scope_count]
 
 fn by_verdict(a: Int, b: Int, verdicts: Verdicts) -> Bool { a != b and verdicts[a][b] }
 
+fn by_space_verdict(a: Space, b: Space, verdicts: Verdicts) -> Bool {
+  by_verdict(Int(a), Int(b), verdicts)
+}
+
+fn by_word_verdict(a: Text, b: Text, words: [Text], verdicts: Verdicts) -> Bool {
+  by_verdict(position(a, words), position(b, words), verdicts)
+}
+
 test "orders that contradict themselves never cause a crash" (
-  calls: List<Call>,
+  picks: List<Pick>,
   verdicts: [Verdicts; 4],
 ) {
-  orders = Orders<Int, Int, Int, Int> {
-    scope: by_verdict(_, _, verdicts[0]),
-    namespace: by_verdict(_, _, verdicts[1]),
-    name: by_verdict(_, _, verdicts[2]),
+  orders = Orders<Text, Space, Text, Int> {
+    scope: by_word_verdict(_, _, scopes, verdicts[0]),
+    namespace: by_space_verdict(_, _, verdicts[1]),
+    name: by_word_verdict(_, _, names, verdicts[2]),
     declaration: by_verdict(_, _, verdicts[3]),
   }
 
-  graph = build_with(calls, orders) catch _ { return }
+  graph = build(picked_calls(picks), orders) catch _ { return }
   for at in every_reference() {
     for answer in [graph.resolve(at), graph.resolve_export(at)] {
       if answer is :ambiguous(rivals) { expect rivals.size >= 2 }
@@ -223,9 +243,9 @@ test "orders that contradict themselves never cause a crash" (
   }
 }
 
-fn differs(a: Int, b: Int) -> Bool { a != b }
+fn differs(a: Text, b: Text) -> Bool { a != b }
 
 test "an order that puts each of two values before the other is refused" {
-  orders = Orders<Int, Int, Int, Int> { ..reversed.orders(), scope: differs }
-  expect build_with([:nest(0, 1)], orders) fails :order_not_strict
+  orders = Orders<Text, Space, Text, Int> { ..reversed.orders(), scope: differs }
+  expect build([:nest("a", "b")], orders) fails :order_not_strict
 }

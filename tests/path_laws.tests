@@ -1,11 +1,9 @@
 // What a user relies on in a graph with paths, worded without the rules for following them.
 
-import random
 import scopegraph { NamePath, Part }
+import ./calls { Finished, build, is_within, shuffled_with_repeats }
 import ./helpers { Space, ignoring_case, word_orders }
-import ./path_worlds {
-  Call, Finished, build, drawn_calls, drawn_paths, every_reference, is_within, names, scopes,
-}
+import ./worlds { drawn_calls, drawn_paths, every_reference, names, scopes }
 
 // All that a graph says, with its routes and the order of its clues and faults.
 fn report(graph: Finished, seed: Int) -> List<Text> {
@@ -23,16 +21,10 @@ fn report(graph: Finished, seed: Int) -> List<Text> {
   lines
 }
 
-fn shuffled(take calls: List<Call>, seed: Int) -> List<Call> {
-  var rng = random.new(u64(seed)), mixed = calls
-  rng.shuffle(edit mixed)
-  mixed
-}
-
 test "order and repeats change no answer, and not the list" {
   seed = each(0..500)
   calls = drawn_calls(seed, has_starts: each(false, true))
-  (graph, other) = (build(calls), build(shuffled(calls + calls[calls.size / 2..], seed)))
+  (graph, other) = (build(calls), build(shuffled_with_repeats(calls, u64(seed))))
   expect report(other, seed) == report(graph, seed)
   expect other.faulty_imports() == graph.faulty_imports()
 }
@@ -40,10 +32,8 @@ test "order and repeats change no answer, and not the list" {
 test "a repeat that's spelled differently is still a repeat" {
   (seed, has_starts) = (each(0..300), each(false, true))
   calls = drawn_calls(seed, has_starts)
-  mixed = build(
-    shuffled(calls + drawn_calls(seed, has_starts, is_shouted: true), seed),
-    word_orders(ignoring_case),
-  )
+  both = calls + drawn_calls(seed, has_starts, is_shouted: true)
+  mixed = build(shuffled_with_repeats(both, u64(seed)), word_orders(ignoring_case))
   expect report(mixed, seed).map(line => line.lower_ascii())
     == report(build(calls), seed).map(line => line.lower_ascii())
 }

@@ -4,11 +4,9 @@
 import scopegraph {
   Answer, Clue, Definition, Fault, Part, PathAnswer, Reason, Reference, Step, Stop,
 }
+import ./calls { Call, Finished, build, call_of, is_within, parents }
 import ./helpers { Space }
-import ./path_worlds {
-  Call, Finished, build, call_of, drawn_calls, drawn_paths, every_reference, is_within, parent_of,
-  scopes,
-}
+import ./worlds { drawn_calls, drawn_paths, every_reference, scopes }
 
 type Said = Answer<Text, Text, Int>
 type Found = Definition<Text, Text, Int>
@@ -114,7 +112,7 @@ fn offered_at_any_depth(
       offered.push(Definition { ..found, route: way_out + found.route })
     }
 
-    outer = parent_of(calls, at.scope) else break
+    [outer] = parents(calls, at.scope) else break
     if calls.any(call => call.binds(at)) { break }
     at.scope = outer
     way_out.push(:parent(outer))
@@ -134,7 +132,7 @@ fn with_stand_ins(calls: [Call], start: Reference<Text, Space, Text>, importer: 
   var more = copy calls, at = start
   while not is_within(calls, importer, at.scope) {
     more.push(:import_all(stand_in(calls, at.scope, importer), at.scope, :private))
-    outer = parent_of(calls, at.scope) else break
+    [outer] = parents(calls, at.scope) else break
     if calls.any(call => call.binds(at)) { break }
     more.push(:nest(stand_in(calls, at.scope, importer), stand_in(calls, outer, importer)))
     at.scope = outer

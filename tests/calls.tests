@@ -1,11 +1,9 @@
-// Small graphs with imports by path, for generated tests.
+// Describes a graph as a list of calls, so that a test can reorder them, change them, and ask what
+// they said.
 
 import random
-import scopegraph { Builder, FaultyImport, Graph, NamePath, Orders, Part, Reference, Visibility }
+import scopegraph { Builder, FaultyImport, Graph, NamePath, Orders, Reference, Visibility }
 import ./helpers { Space, word_orders }
-
-pub const scopes: List<Text> = ["a", "b", "c", "d", "e"]
-pub const names: List<Text> = ["x", "y", "z"]
 
 pub type Finished = Graph<Text, Space, Text, Int>
 
@@ -99,15 +97,25 @@ pub fn call_of(faulty: FaultyImport<Text, Space, Text, Int>) -> Call {
   }
 }
 
-pub fn parent_of(calls: [Call], scope: Str) -> Text? {
-  some(:nest(_, outer)) =
-    calls.first_where(call => call is :nest(inner, _) and inner == scope) else return none
-  outer
+// A list that `build` would refuse may give a scope several.
+pub fn parents(calls: [Call], scope: Str) -> List<Text> {
+  var found = List<Text>()
+  for call in calls {
+    if call is :nest(inner, outer) and inner == scope { found.push_unique(outer) }
+  }
+
+  found
 }
 
-// Whether `inner` is `outer`, or is nested in it at any depth.
+// Whether `inner` is `outer`, or is nested in it at any depth. The nesting may loop.
 pub fn is_within(calls: [Call], inner: Str, outer: Str) -> Bool {
-  inner == outer or (parent_of(calls, inner) is some(parent) and is_within(calls, parent, outer))
+  var around: List<Text> = [inner], done = 0
+  while done < around.size {
+    for parent in parents(calls, around[done]) { around.push_unique(parent) }
+    done += 1
+  }
+
+  around.has(outer)
 }
 
 pub fn build(
@@ -133,62 +141,8 @@ pub fn build(
   builder.build()
 }
 
-pub fn every_reference() -> List<Reference<Text, Space, Text>> {
-  scopes.flat_map(scope => Space.all.flat_map(namespace => {
-    names.map(name => Reference<Text, Space, Text> { scope, namespace, name })
-  }))
-}
-
-// With `is_shouted`, the same graph has some of its words in capitals. With `has_starts`, most of
-// its paths name a start, which may be a scope that has nothing, and some are given twice.
-pub fn drawn_calls(seed: Int, has_starts: Bool, is_shouted: Bool = false) -> List<Call> {
-  var dice = Dice { rng: random.new(u64(seed)), is_shouted }, calls = List<Call>()
-  for inner in 1..scopes.size {
-    if dice.rng.below(4) > 0 {
-      calls.push(:nest(scopes[inner], scopes[dice.rng.below(inner)]))
-    }
-  }
-
-  for decl in 0..5 { calls.push(:own(decl, dice.word(scopes))) }
-  for _ in 0..8 + dice.rng.below(14) {
-    (scope, space, name) = (dice.word(scopes), dice.space(), dice.word(names))
-    shown: Visibility = if dice.rng.below(4) == 0 { :private } else { :exported }
-    calls.push(match dice.rng.below(12) {
-      0..=4 => :declare(scope, space, name, dice.rng.below(6), shown)
-      5 => :import_all(scope, dice.word(scopes), shown)
-      6 => :import_name(scope, space, name, dice.word(scopes), dice.word(names), shown)
-      7..=9 => :import_all_by_path(scope, dice.path(), shown, none)
-      else => :import_name_by_path(scope, space, name, dice.path(), dice.word(names), shown, none)
-    })
-  }
-
-  if has_starts { calls.flat_map(call => dice.with_starts(call)) } else { calls }
-}
-
-pub fn drawn_paths(seed: Int) -> List<NamePath<Space, Text>> {
-  var dice = Dice { rng: random.new(u64(seed) + 1_000_000), is_shouted: false }
-  List.filled_by(3, _ => dice.path())
-}
-
-type Dice { rng: random.Rng, is_shouted: Bool }
-
-fn Dice.word(edit self, words: [Text]) -> Text {
-  word = words[@rng.below(words.size)]
-  if @rng.below(2) == 0 and @is_shouted { word.upper_ascii() } else { word }
-}
-
-fn Dice.with_starts(edit self, call: Call) -> List<Call> {
-  if call.path() is none { return [call] }
-  List<Call>.filled_by([1, 1, 2][@rng.below(3)], _ => {
-    if @rng.below(4) == 0 { call } else { call.starting_in(@word(scopes + ["f"])) }
-  })
-}
-
-fn Dice.space(edit self) -> Space {
-  if @rng.below(10) == 0 { :types } else { :values }
-}
-
-fn Dice.path(edit self) -> NamePath<Space, Text> {
-  size = [1, 1, 1, 2, 2, 3][@rng.below(6)]
-  List.filled_by(size, _ => Part<Space, Text> { namespace: @space(), name: @word(names) })
+pub fn shuffled_with_repeats(calls: [Call], seed: u64) -> List<Call> {
+  var rng = random.new(seed), mixed = calls + calls.filter(_ => rng.below(2) == 0)
+  rng.shuffle(edit mixed)
+  mixed
 }
