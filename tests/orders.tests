@@ -1,7 +1,9 @@
 // The orders that a user gives.
 
 import random
-import scopegraph { Answer, BuildError, Builder, Clue, Definition, Orders, Reference, Step }
+import scopegraph {
+  Answer, BuildError, Builder, Clue, Definition, Orders, Reference, Step, Visibility,
+}
 import ./calls { Call, build, shuffled_with_repeats }
 import ./helpers { Space, ignoring_case, meaning, word_orders }
 import ./worlds {
@@ -33,6 +35,17 @@ test "a route spells a name as its import did, whatever other spellings came fir
   builder.declare("lib", :values, "total", 1, :exported)
   builder.import_name("file", :values, "sum", "lib", "Total", :private)
   expect meaning(builder.build(), "file", "SUM") == "1 in lib, Total of lib"
+}
+
+test "an import that's given both ways is spelled as the exported call was" {
+  var builder = builder_with_names(ignoring_case)
+  builder.declare("lib", :values, "total", 1, :exported)
+  for shown in each([Visibility.private, :exported], [Visibility.exported, :private]) {
+    (name, source_name) = if shown is :private { ("sum", "Total") } else { ("SUM", "TOTAL") }
+    builder.import_name("main", :values, name, "lib", source_name, shown)
+  }
+
+  expect meaning(builder.build(), "main", "sum") == "1 in lib, TOTAL of lib"
 }
 
 // Any consistent order sorts values by some key, so a graph has to act as the graph of those keys
