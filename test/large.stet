@@ -1,22 +1,10 @@
 // Resolves over large and hostile graphs, checks the answers, and prints how long each took.
 
 import random
-import scopegraph { Builder, NamePath, Orders, Part, Reference, Visibility, ascending }
-
-type Numbers = Builder<Int, Int, Int, Int>
+import scopegraph { BuildError, Reference, Visibility }
+import ./numbers { Finished, at, declare_module, new_builder, path, root }
 
 const size = 200_000
-
-fn new_builder() -> Numbers {
-  Builder.new(Orders {
-    scope: ascending,
-    namespace: ascending,
-    name: ascending,
-    declaration: ascending,
-  })
-}
-
-fn at(scope: Int, name: Int) -> Reference<Int, Int, Int> { Reference { scope, namespace: 0, name } }
 
 // Every level imports the same long ring, which mustn't be searched again for each.
 fn deep_nesting_over_a_ring() -> Bool {
@@ -62,8 +50,8 @@ fn many_rivals() -> Bool {
 }
 
 // Each file of a package says again what the package imports and what its header declares. If a
-// reference paid for those repeats, this would take minutes, so it gives up after ten seconds.
-fn repeated_calls() -> Bool {
+// reference paid for those repeats, resolving one in each file would take minutes.
+fn repeated_calls() -> Finished {
   var builder = new_builder()
   for file in 0..size {
     builder.nest(file, -1)
@@ -72,11 +60,13 @@ fn repeated_calls() -> Bool {
     builder.declare(-3, 0, 0, 7, :exported)
   }
 
-  graph = builder.build()
-  deadline = Clock.monotonic() + 10s
+  builder.build()
+}
+
+fn every_file_resolves(graph: Finished) -> Bool {
   for file in 0..size {
     :defined(found) = graph.resolve(at(file, 0)) else return false
-    if found.declaration != 7 or Clock.monotonic() > deadline { return false }
+    if found.declaration != 7 { return false }
   }
 
   true
@@ -108,20 +98,9 @@ fn ordinary_program() -> Bool {
     and answers.count(answer => answer is :unbound(_)) == 200_000
 }
 
-fn path(names: [Int]) -> NamePath<Int, Int> { names.map(name => Part { namespace: 0, name }) }
-
-// The module's name, its declaration and its scope are all the one number.
-fn declare_module(edit builder: Numbers, scope: Int, number: Int) {
-  builder.declare(scope, 0, number, number, :exported)
-  builder.own(number, number)
-}
-
-const root = -1
-
 // 100 packages of 100 modules. Each module declares ten names, and imports ten others by their
 // paths, which start in `path_start` if there is one.
 fn packages_by_path(path_start: Int?) -> Bool {
-  start = Clock.monotonic()
   var builder = new_builder()
   for package in 10_000..10_100 { declare_module(edit builder, root, package) }
   for file in 0..10_000 {
@@ -139,14 +118,12 @@ fn packages_by_path(path_start: Int?) -> Bool {
   graph.faulty_imports().is_empty()
     and graph.resolve(at(0, 100_010)) is :defined(found)
     and found.route == [:import_all(1)]
-    and Clock.monotonic() - start < 10s
 }
 
 // Each import's path is the name that the one before brings in, and both the calls and the order of
 // the names have the last first. With `has_rival`, the first path turns out to be ambiguous once
 // the chain has been followed, and its rival leads down a second chain.
 fn chain_of_paths(length: Int, has_rival: Bool) -> Bool {
-  start = Clock.monotonic()
   var builder = new_builder()
   (main, next) = (-2, -3)
   builder.nest(main, root)
@@ -167,18 +144,15 @@ fn chain_of_paths(length: Int, has_rival: Bool) -> Bool {
 
   graph = builder.build()
   faulty = graph.faulty_imports().size
-  is_right = match graph.resolve(at(main, 0)) {
+  match graph.resolve(at(main, 0)) {
     :defined(found) => not has_rival and found.declaration == 0 and faulty == 0
     :ambiguous(rivals) => has_rival and rivals.size == 2 and faulty == length + 1
     :unbound(_) => false
   }
-
-  is_right and Clock.monotonic() - start < 10s
 }
 
 // Each file's path starts in the next file, and needs the re-export there, which is given later.
 fn chain_of_starts(length: Int) -> Bool {
-  start = Clock.monotonic()
   var builder = new_builder()
   for file in 0..length {
     builder.import_all_by_path(file, path([0]), :exported, start: file + 1)
@@ -192,13 +166,11 @@ fn chain_of_starts(length: Int) -> Bool {
   graph.faulty_imports().is_empty()
     and graph.resolve(at(1, 0)) is :defined(found)
     and found.route == [:import_all(length + 2)]
-    and Clock.monotonic() - start < 10s
 }
 
 // Each scope is inside the last, and its path starts halfway down, at a private module. Only the
 // inner half may use that, and none should pay for how far off it is.
 fn deep_importers() -> Bool {
-  start = Clock.monotonic()
   var builder = new_builder()
   builder.declare(size / 2, 0, 0, 0, :private)
   builder.own(0, -2)
@@ -210,30 +182,27 @@ fn deep_importers() -> Bool {
   listed = builder.build().faulty_imports()
   listed.size == size / 2
     and listed.all(faulty => faulty.call is :import_all_by_path(scope, _, _) and scope < size / 2)
-    and Clock.monotonic() - start < 10s
 }
 
 fn one_name_from_unbound_paths() -> Bool {
-  start = Clock.monotonic()
   var builder = new_builder()
   for name in 1..=100_000 {
     builder.import_name_by_path(0, 0, 0, path([name]), 0, :private)
   }
 
-  builder.build().resolve(at(0, 0)) is :unbound(clues)
-    and clues.size == 100_000
-    and Clock.monotonic() - start < 3s
+  builder.build().resolve(at(0, 0)) is :unbound(clues) and clues.size == 100_000
 }
 
 type Broken = direct | by_path | by_unbound_path | both_ways
 
-// A scope imports one name from each of 100,000 sources that lack it. Each is imported in this way,
-// or with none, in one that's drawn for it. The name is looked up from inside, from outside, and
-// for the list, where it's the first part of one import's path and what another imports.
-fn one_name_from_many(way: Broken?, visibility: Visibility) -> Bool {
-  count = 100_000
+const source_count = 100_000
+
+// A scope imports one name from each of many sources that lack it. Each is imported in this way, or
+// with none, in one that's drawn for it. The name is also the first part of one import's path, and
+// what another imports. Returns the graph and its number of imports, which are all faulty.
+fn one_name_from_many(way: Broken?, visibility: Visibility) -> (Finished, Int) {
   var builder = new_builder(), rng = random.new(1), given = 0
-  for source in 1..=count {
+  for source in 1..=source_count {
     declare_module(edit builder, root, source)
     drawn = way else Broken.all[rng.below(Broken.all.size)]
     if drawn is :direct | :both_ways {
@@ -257,50 +226,52 @@ fn one_name_from_many(way: Broken?, visibility: Visibility) -> Bool {
 
   builder.import_all_by_path(0, path([0]), :private)
   builder.import_name(-2, 0, 0, 0, 0, :private)
-  graph = builder.build()
-  start = Clock.monotonic()
-  graph.resolve(at(0, 0)) is :unbound(clues)
-    and clues.size == count
-    and graph.resolve_export(at(0, 0)) is :unbound(_)
-    and graph.faulty_imports().size == given + 2
-    and Clock.monotonic() - start < 3s
+  (builder.build(), given + 2)
 }
 
-fn timed(title: Str, run: fn() -> Bool fails scopegraph.BuildError<Int>) -> Bool {
+// Looks that name up from inside, from outside, and for the list.
+fn every_import_is_reported(graph: Finished, import_count: Int) -> Bool {
+  graph.resolve(at(0, 0)) is :unbound(clues)
+    and clues.size == source_count
+    and graph.resolve_export(at(0, 0)) is :unbound(_)
+    and graph.faulty_imports().size == import_count
+}
+
+// Runs a check and prints how it went. Returns whether it was right, and within any limit.
+fn timed(title: Str, run: fn() -> Bool fails BuildError<Int>, limit: Duration? = none) -> Bool {
   start = Clock.monotonic()
   is_right = run()
-  Console.print(
-    "{title}: {if is_right { "right" } else { "WRONG" }} in {Clock.monotonic() - start}"
-  )
-  is_right
+  took = Clock.monotonic() - start
+  is_quick = limit is not some(most) or took < most
+  verdict = if not is_right { "WRONG" } else if is_quick { "right" } else { "TOO SLOW" }
+  Console.print("{title}: {verdict} in {took}")
+  is_right and is_quick
 }
 
 fn main() -> u8 {
+  repeats = repeated_calls()
   var results: List<Bool> = [
+    timed("repeated calls", () => every_file_resolves(repeats), 10s),
     timed("deep nesting over a ring", deep_nesting_over_a_ring),
     timed("a ring of renames", ring_of_renames),
     timed("everything imports everything", everything_imports_everything),
     timed("many rivals", many_rivals),
-    timed("repeated calls", repeated_calls),
     timed("an ordinary program", ordinary_program),
-    timed("packages that import by path", () => packages_by_path(none)),
-    timed("the same, starting in the root", () => packages_by_path(root)),
-    timed("a chain of 1,000 paths", () => chain_of_paths(1000, has_rival: false)),
-    timed("a chain of 50,000 paths", () => chain_of_paths(50_000, has_rival: false)),
-    timed("the same chain, made ambiguous", () => chain_of_paths(50_000, has_rival: true)),
-    timed("a chain of 50,000 starts", () => chain_of_starts(50_000)),
-    timed("importers nested 200,000 deep", deep_importers),
-    timed("one name from 100,000 unbound paths", one_name_from_unbound_paths),
+    timed("packages that import by path", () => packages_by_path(none), 10s),
+    timed("the same, starting in the root", () => packages_by_path(root), 10s),
+    timed("a chain of 1,000 paths", () => chain_of_paths(1000, has_rival: false), 10s),
+    timed("a chain of 50,000 paths", () => chain_of_paths(50_000, has_rival: false), 10s),
+    timed("the same chain, made ambiguous", () => chain_of_paths(50_000, has_rival: true), 10s),
+    timed("a chain of 50,000 starts", () => chain_of_starts(50_000), 10s),
+    timed("importers nested 200,000 deep", deep_importers, 10s),
+    timed("one name from 100,000 unbound paths", one_name_from_unbound_paths, 3s),
   ]
 
   for way in Broken.all.map(way => some(way)) + [none] {
     for visibility in Visibility.all {
-      results.push(
-        timed(
-          "one name from many, {visibility.name}, {way?.name else "mixed"}",
-          () => one_name_from_many(way, visibility),
-        )
-      )
+      title = "one name from many, {visibility.name}, {way?.name else "mixed"}"
+      (graph, import_count) = one_name_from_many(way, visibility)
+      results.push(timed(title, () => every_import_is_reported(graph, import_count), 3s))
     }
   }
 

@@ -1,33 +1,20 @@
 // Builds graphs that miss a dependency, and checks that the whole run stays small.
 
 import random
-import scopegraph { Builder, NamePath, Orders, Part, ascending }
 import unix { Process }
-
-type Numbers = Builder<Int, Int, Int, Int>
+import ./numbers { Numbers, declare_module, new_builder, path, root }
 
 const max_megabytes = 50
 
-const root = -1
 const ext = -2
 const std = 1_000_000
 
-fn path(names: [Int]) -> NamePath<Int, Int> { names.map(name => Part { namespace: 0, name }) }
-
-// `root` is nested in `ext`, and declares the modules. Each one's name, declaration and scope are
-// all the one number.
+// `root` is nested in `ext`, and declares the modules.
 fn with_modules(count: Int) -> Numbers {
-  var builder = Numbers.new(Orders {
-    scope: ascending,
-    namespace: ascending,
-    name: ascending,
-    declaration: ascending,
-  })
-
+  var builder = new_builder()
   builder.nest(root, ext)
   for number in 0..count {
-    builder.declare(root, 0, number, number, :exported)
-    builder.own(number, number)
+    declare_module(edit builder, root, number)
     builder.nest(number, root)
   }
 
@@ -58,8 +45,7 @@ type Mistake = one_name | many_names | wildcard | last_part | behind_bindings
 fn drawn_mistakes(reach: Reach, mistake: Mistake) -> Bool {
   count = 600
   var builder = with_modules(count), rng = random.new(u64(Int(reach) * 10 + Int(mistake)))
-  builder.declare(ext, 0, std, std, :exported)
-  builder.own(std, std)
+  declare_module(edit builder, ext, std)
   for number in 0..count {
     match reach {
       :hub => builder.import_all_by_path(root, path([number]), :exported)

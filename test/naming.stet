@@ -2,9 +2,8 @@
 // long.
 
 import random
-import scopegraph { Builder, NamePath, Orders, Part, Reference, ascending }
+import ./numbers { Numbers, at, declare_module, new_builder, path, root }
 
-type Numbers = Builder<Int, Int, Int, Int>
 type Naming = forward | backward | shuffled
 
 // How a file comes to see what the one before it exports.
@@ -14,16 +13,7 @@ type Link = direct | by_path | through_index | among_others
 type Extra = nothing | found_import | unbound_import | nested_importer
 
 const length = 1000
-const root = -1
 const prelude = -2
-
-fn path(names: [Int]) -> NamePath<Int, Int> { names.map(name => Part { namespace: 0, name }) }
-
-// The module's name, its declaration and its scope are all the one number.
-fn declare_module(edit builder: Numbers, scope: Int, number: Int) {
-  builder.declare(scope, 0, number, number, :exported)
-  builder.own(number, number)
-}
 
 // The module that the file at this place in the chain imports from.
 fn m(place: Int) -> Int { length + place }
@@ -41,14 +31,7 @@ fn file_names(naming: Naming) -> List<Int> {
 
 // Each file sees the one before, and re-exports a module that it can find only through that one.
 fn chain(files: [Int], link: Link, extra: Extra) -> Numbers {
-  var builder = Numbers.new(Orders {
-    scope: ascending,
-    namespace: ascending,
-    name: ascending,
-    declaration: ascending,
-  })
-
-  var rng = random.new(2)
+  var builder = new_builder(), rng = random.new(2)
   declare_module(edit builder, files[0], m(1))
   for place in 1..length {
     (file, before) = (files[place], files[place - 1])
@@ -99,8 +82,7 @@ fn time_to_build(naming: Naming, link: Link, extra: Extra) -> Duration? {
     return none
   }
 
-  :defined(_) = graph.resolve(Reference { scope: files[length - 1], namespace: 0, name: m(length) })
-    else return none
+  :defined(_) = graph.resolve(at(files[length - 1], m(length))) else return none
   Clock.monotonic() - start
 }
 
