@@ -1,7 +1,7 @@
 // Says whether one scope is inside another, in about the logarithm of the steps between them. If it
 // went a parent at a time, each import that names a start would pay for how deep it's nested.
 
-import ./facts { NumberedFact }
+import ./facts { NumberedFact, max_size }
 import ./nesting {
   Parent, encloses, has_just_parents, has_no_loop, is_nested_in, nesting_goes_on,
   nesting_is_transitive, nesting_starts_at_parent,
@@ -40,7 +40,7 @@ internal fn ladder_of(parents: [Parent?], facts: ProofOnly<List<NumberedFact>>) 
     while rungs[scope].depth == 0 and parents[scope] is some(parent) {
       invariant scope < rungs.size and is_way_out(parents, rungs, first, unplaced, scope)
       invariant every inner in unplaced { is_nested_in(facts, inner, scope) }
-      decreases (1 << 56) - unplaced.size
+      decreases max_size - unplaced.size
 
       proof nesting_goes_on(facts, scope, parent.scope)
       unplaced.push(scope)

@@ -1,5 +1,10 @@
 // What the user said about the scopes, with each value replaced by its number.
 
+// No list is longer. Loops count down from this, since `stet add` can follow that without our
+// claims, and would otherwise warn that they may not end. bounds.stet has how far a search really
+// goes.
+internal const max_size = 1 << 56
+
 pub data Place { scope: Size, namespace: Size, name: Size }
 
 // A name that's being looked for. From inside its scope everything shows, and from an importer only

@@ -3,8 +3,7 @@
 import ./ancestry { Rung, climb, is_ladder, ladder_of }
 import ./facts { NumberedFact, Place }
 import ./nesting {
-  NestingError, Parent, has_just_parents, has_no_loop, is_fault, nesting_stays, no_loop_is_added,
-  parents_of,
+  NestingError, Parent, has_just_parents, has_no_loop, is_fault, nesting_stays, parents_of,
 }
 import ./owning { Body, TwoScopes, bodies_of, has_just_bodies, have_one_owner }
 
@@ -154,7 +153,7 @@ internal fn Index.add(edit self, fact: NumberedFact, number: Size) {
   claim @facts == old @facts + [fact] and @has_counts_of(old self)
   claim every by in @sourced { (old @sourced).has(by) or fact.by() == by }
 
-  proof no_loop_is_added(@facts, fact)
+  proof nesting_stays(@facts + [fact], @facts)
   proof nesting_stays(@facts, @facts + [fact])
   file_wildcard(edit @wildcards, fact, number)
   file_binding(edit @bindings, fact, number)

@@ -140,14 +140,20 @@ fn scope_in_itself(parents: [Parent?], facts: ProofOnly<List<NumberedFact>>) -> 
       decreases unpassed
 
       proof nesting_goes_on(facts, scope, parent.scope)
-      proof loop_goes_on(facts, parents, scope)
+
+      // If `scope` is on a loop, so is its parent.
+      proof nesting_starts_at_parent(facts, parents, scope, scope)
+      prove if is_nested_in(facts, parent.scope, scope) {
+        is_nested_in(facts, parent.scope, parent.scope)
+      }
+
       passed_by[scope] = first
       unpassed -= 1
       scope = parent.scope
     }
 
     if passed_by[scope] == first { return scope }
-    proof loop_goes_on(facts, parents, scope)
+    proof nesting_starts_at_parent(facts, parents, scope, scope)
   }
 
   none
@@ -174,12 +180,6 @@ pub proof fn nesting_goes_on(facts: [NumberedFact], scope: Size, parent: Size) {
 
     unfold is_nested_in(facts, inner, scope)
   }
-}
-
-pub proof fn no_loop_is_added(facts: [NumberedFact], fact: NumberedFact) {
-  require has_no_loop(facts) and fact is not :nesting(_, _)
-
-  claim has_no_loop(facts + [fact])
 }
 
 // A scope is nested in just what encloses its parent.
@@ -249,26 +249,6 @@ pub proof fn nesting_stays(facts: [NumberedFact], more: [NumberedFact]) {
       if is_nested_in(facts, inner, outer) { is_nested_in(more, inner, outer) }
     }
   }
-}
-
-// A scope on a loop has a parent, which is on it too.
-proof fn loop_goes_on(facts: [NumberedFact], parents: [Parent?], scope: Size) {
-  spec goes_on =
-    parents.get(scope) is some(some(parent)) and is_nested_in(facts, parent.scope, parent.scope)
-
-  require has_just_parents(facts, parents)
-
-  claim if is_nested_in(facts, scope, scope) { goes_on }
-
-  prove every chain: Chain {
-    if chain.leads(facts, scope, scope) { goes_on }
-  } by {
-    next = chain.scopes[1]
-    prove facts.has(:nesting(scope, next))
-    chain_nests(facts, Chain { scopes: chain.scopes[1..] + [next] }, next, next)
-  }
-
-  unfold is_nested_in(facts, scope, scope)
 }
 
 proof fn chain_nests(facts: [NumberedFact], chain: Chain, inner: Size, outer: Size) {

@@ -183,19 +183,6 @@ proof fn insiders_routes_stay(
   }
 }
 
-pub proof fn rivals_open(
-  facts: [NumberedFact],
-  aside: Aside?,
-  start: Lookup,
-  rivals: [Meaning],
-  scope: Size,
-) {
-  require has_every_rival(in_sight(facts, aside), start, rivals)
-
-  claim opens(in_sight(facts, aside), start, scope)
-    == any rival in rivals { facts.has(:owning(rival.declaration, scope)) }
-}
-
 // If no part of an import's path is at fault, it ends at just the scope that it leads to as a
 // reference.
 pub proof fn faultless_path_has_one_end(

@@ -6,7 +6,7 @@ part moves, progress, laws, bounds
 must not panic
 
 import ./ancestry { agree_from }
-import ./facts { Aside, Lookup, NumberedFact, Place }
+import ./facts { Aside, Lookup, NumberedFact, Place, max_size }
 import ./index { Index, Link, Target, is_binding }
 import ./nesting { Parent, encloses, is_nested_in, nesting_goes_on, nesting_starts_at_parent }
 import ./rules {
@@ -14,10 +14,6 @@ import ./rules {
   in_force, in_sight, includes, is_answer, is_open_to, is_route, parent_steps,
   routes_keep_their_bounds,
 }
-
-// The loops count down from this, since `stet add` can follow that without our claims, and would
-// otherwise warn that they may not end. bounds.stet has how far they really go.
-internal const max_size = 1 << 56
 
 fn is_aside(aside: Aside?, link: Link) -> Bool {
   aside is some(left_out) and link.by == left_out.by

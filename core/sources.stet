@@ -6,7 +6,7 @@
 
 part source_laws
 
-import ./facts { Lookup, NumberedFact, Place }
+import ./facts { Lookup, NumberedFact, Place, max_size }
 import ./imports { PathImport, Source }
 import ./index { Index }
 import ./owning { Body }
@@ -15,7 +15,7 @@ import ./path_rules {
   misses_none, opens, part_lookup, sources_only_add, with_sources,
 }
 import ./rules { in_sight }
-import ./search { Hit, Search, max_size, winners_are_right }
+import ./search { Hit, Search, winners_are_right }
 import ./waiting { Waiting }
 
 // Returns the index of what was said and of what the imports act as, and the sources in the order
