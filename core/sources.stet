@@ -3,6 +3,9 @@
 // What a path leads to only grows as other imports gain sources, since inner doesn't hide outer and
 // an ambiguity doesn't stop it. So following the paths until none finds more gives the same sources
 // in any order, and none that could be found only through one another.
+//
+// The work goes in passes, until one finds nothing new. A pass is made of rounds. Its first round
+// follows every import's path, and each later one just those that waiting.stet wakes.
 
 part source_laws
 
@@ -71,7 +74,7 @@ fn add_sources(edit index: Index, fact_count: Size, imports: [PathImport]) -> Li
     decreases max_size - found.sources.size
 
     count = found.sources.size
-    found.follow_every_path(edit index, imports)
+    found.run_pass(edit index, imports)
     if found.sources.size == count { break }
   }
 
@@ -101,11 +104,11 @@ fn Found.add(edit self, edit index: Index, imports: [PathImport], source: Source
   if source.body is some(body) { @known.add((source.by, body.scope)) }
 }
 
-// One pass. An import that has no source yet is tried again when another adds links where it
-// looked, so the first pass finds a chain in whatever order it comes. Only an ambiguous import
-// gains more after that, and later passes go in the order of the first, so that they too get down a
+// An import that has no source yet is tried again when another adds links where it looked, so the
+// first pass finds most chains in whatever order they come. It's mainly ambiguous imports that gain
+// more after that, and later passes go in the order of the first, so that they too get down a
 // chain.
-fn Found.follow_every_path(edit self, edit index: Index, imports: [PathImport]) {
+fn Found.run_pass(edit self, edit index: Index, imports: [PathImport]) {
   proved require @is_sound(index, imports)
   claim @is_sound(index, imports) and @said == old @said and index.has_counts_of(old index)
   claim @sources.size >= old @sources.size
@@ -125,7 +128,7 @@ fn Found.follow_every_path(edit self, edit index: Index, imports: [PathImport]) 
     decreases max_size - @sources.size
 
     count = @sources.size
-    @follow_paths(edit index, imports, due, edit waiting)
+    @run_round(edit index, imports, due, edit waiting)
     if @sources.size == count { return }
     due = waiting.wake(imports)
   }
@@ -144,8 +147,8 @@ fn starting_with(first: Set<Size>, count: Size) -> List<Size> {
   numbers
 }
 
-// One round of a pass.
-fn Found.follow_paths(
+// Follows the path of each import that's due, once.
+fn Found.run_round(
   edit self,
   edit index: Index,
   imports: [PathImport],
@@ -169,7 +172,7 @@ fn Found.follow_paths(
       }
     }
 
-    (bodies, searches) = follow_path(index, imports[by], by)
+    (bodies, searches) = follow_one_path(index, imports[by], by)
     if bodies.is_empty() { waiting.add(index, by, searches) }
     if @add_bodies(edit index, imports, by, bodies) { waiting.note_gain(imports[by]) }
   }
@@ -211,7 +214,7 @@ fn Found.add_bodies(
 
 // Returns the scopes that an import's path ends at, going on from every rival that owns one, and
 // the searches that it made on the way.
-fn follow_path(index: Index, given: PathImport, by: Size) -> (List<Body>, List<Search>) {
+fn follow_one_path(index: Index, given: PathImport, by: Size) -> (List<Body>, List<Search>) {
   spec facts = in_sight(index.facts, given.aside(by))
 
   proved require given.is_within(index.parents.size, index.name_count) and given.path.size > 0

@@ -1,26 +1,32 @@
 // Keeps the imports whose paths have ended at no scope, and says which are worth following again
-// once others have found sources. It only saves time, since the sources are the same in any order.
+// once others have found sources. It only saves time. The sources are the same in any order, and an
+// import that isn't woken is followed again in the next pass.
 //
-// Thousands of paths may look through the same thousands of wildcards. So an import waits just
-// where its search began, and each scope's wildcards are awaited by whatever led a search to them.
-// That takes memory for each link of the graph, and not for each link of each search.
+// Thousands of paths may look through the same thousands of wildcards, so they share their waits.
+// An import waits just where its search began, and each scope's wildcards are awaited by whatever
+// led a search to them. That takes memory for each link of the graph, however many paths use it.
+//
+// One kind of wait isn't shared. A search that found nothing waits by itself at each import by name
+// that it met and that has no source yet. So many paths that meet many of the same such imports
+// take memory for each pair, even if all of them find sources in the end.
 
 import ./facts { Lookup, Place }
 import ./imports { PathImport }
 import ./index { Index }
 import ./search { Search, Visit }
 
+// Something that waits, or is waited for. News of a new link goes from each node to its waiters.
 type Node =
-  | waiter(by: Size)
-  | wildcards(scope: Size, is_inside: Bool)
-  | sources_of(Place)  // Those of the imports that bind a name.
-  | beyond(Place)      // What those imports lead to.
+  | waiter(by: Size)                         // An import, which is where the news ends.
+  | wildcards(scope: Size, is_inside: Bool)  // A scope's wildcards, and what they lead to.
+  | sources_of(Place)                        // The sources of the imports that bind a name.
+  | beyond(Place)                            // What those imports lead to.
 
 pub type Waiting {
-  stuck: Set<Size> = Set(),
+  stuck: Set<Size> = Set(),  // The imports that are waiting.
   waiters: Map<Node, Set<Node>> = Map(),
-  grown: List<Node> = [],  // Those that gained links while they were awaited.
-  lookups: Int = 0,  // Those that searches have made in vain since the last `suppliers_first`.
+  grown: List<Node> = [],      // Those that gained links while they were awaited.
+  wasted_lookups: Int = 0,     // Those that searches have made in vain since `suppliers_first`.
   is_reordered: Bool = false,  // Whether the last round was in that order.
 }
 
@@ -40,20 +46,29 @@ pub fn Waiting.add(edit self, index: Index, by: Size, searches: [Search]) {
 
 fn Waiting.add_search(edit self, index: Index, by: Size, search: Search) {
   visits = search.visits(index)
-  @lookups = @lookups.saturating_add(visits.size)
+  @wasted_lookups = @wasted_lookups.saturating_add(visits.size)
   for visit in reverse visits {
     node = node_of(visit)
+    previous: Node = if visit.from is some(from) { node_of(visits[from]) } else { :waiter(by) }
+    match prospect_of(index, visit) {
+      :wildcards => @wait_for(node, previous)
 
-    // Paths that look for different names would wake one another if they shared this wait. A search
-    // that found nothing can afford its own, since it also has a clue for each binding.
-    is_pending = visit.is_bound and may_gain(index, visit.lookup)
-    if is_pending {
-      @wait_for(:sources_of(visit.lookup.place), if search.has_hits() { node } else { :waiter(by) })
-    }
+      // This search found something, so it leaves no clues, and may be one of thousands that pass
+      // through the binding. They share one wait for its source.
+      :awaits_source if search.has_hits() => {
+        @wait_for(:sources_of(visit.lookup.place), node)
+        @wait_for(node, previous)
+      }
 
-    // Most bindings lead to nothing that could grow.
-    if not visit.is_bound or (is_pending and search.has_hits()) or @waiters.has(node) {
-      @wait_for(node, if visit.from is some(from) { node_of(visits[from]) } else { :waiter(by) })
+      // Paths that look for different names would wake one another if they shared this wait. So a
+      // search that found nothing has its own, which is the one that isn't shared.
+      :awaits_source => {
+        @wait_for(:sources_of(visit.lookup.place), :waiter(by))
+        @join_any_wait(node, previous)
+      }
+
+      // Most bindings lead to nothing that could grow, so they aren't worth a node.
+      :settled => @join_any_wait(node, previous)
     }
   }
 }
@@ -62,16 +77,31 @@ fn Waiting.wait_for(edit self, node: Node, waiter: Node) {
   @waiters.get_or_insert(node, Set()).add(waiter)
 }
 
+// Waits for the node only if something else already does.
+fn Waiting.join_any_wait(edit self, node: Node, waiter: Node) {
+  if edit @waiters.get(node) is some(waiters) { waiters.add(waiter) }
+}
+
 fn node_of(visit: Visit) -> Node {
   at = visit.lookup
   if visit.is_bound { :beyond(at.place) } else { :wildcards(at.place.scope, at.is_inside) }
 }
 
-// An import that has a source gets no more until the next pass.
-fn may_gain(index: Index, at: Lookup) -> Bool {
-  index.bindings.get(at.place) is some(links) and links.any(link => {
+// Whether the links that a lookup went by could grow in this pass.
+type Prospect =
+  | wildcards      // It went by the scope's wildcards, which an import by path may add to.
+  | awaits_source  // The name is bound by an import by path that has no source yet.
+  | settled        // It's bound in other ways. An import with a source gets no more in this pass.
+
+// It counts a private import wherever one might show, which at worst wakes a path in vain.
+fn prospect_of(index: Index, visit: Visit) -> Prospect {
+  if not visit.is_bound { return :wildcards }
+  at = visit.lookup
+  lacks_source = index.bindings.get(at.place) is some(links) and links.any(link => {
     link.by is some(by) and (at.is_inside or link.is_exported) and not index.sourced.has(by)
   })
+
+  if lacks_source { :awaits_source } else { :settled }
 }
 
 // Notes that an import has found a source.
@@ -88,20 +118,25 @@ fn fed_by(given: PathImport) -> List<Node> {
   if given.is_exported { [inside, :wildcards(given.scope, false)] } else { [inside] }
 }
 
+// `suppliers_first` may walk every node that's awaited. So it's put off until searches have wasted
+// this many lookups for each node, which keeps it a fraction of the time that they take. Otherwise
+// a long chain of short searches would pay for a whole walk at each link. Any small number would
+// do.
+const lookups_per_reordered_node = 4
+
 // Returns the imports that may find more than they did, which wait no longer.
 internal fn Waiting.wake(edit self, imports: [PathImport]) -> List<Size> {
   proved require @is_within(imports.size)
   claim @is_within(imports.size) and every by in result { by < imports.size }
 
-  // Ordering them may walk all that's awaited, so it's put off until searches have cost a few times
-  // that. Otherwise a long chain of short searches would pay for it at each link.
-  //
-  // Among cycles that order is a guess, which may be worse than the imports' own, so they take
-  // turns.
-  @is_reordered = not @is_reordered and @lookups / 4 >= @waiters.size
+  is_worth_reordering = @wasted_lookups >= lookups_per_reordered_node * @waiters.size
+
+  // Among cycles the new order is a guess, which may be worse than the imports' own, so the two
+  // take turns.
+  @is_reordered = is_worth_reordering and not @is_reordered
   if not @is_reordered { return @take_reached().keys().sorted() }
 
-  @lookups = 0
+  @wasted_lookups = 0
   order = @suppliers_first(imports)
   woken = @take_reached()
   order.filter(by => woken.has(by))
@@ -122,7 +157,7 @@ fn Waiting.take_reached(edit self) -> Set<Size> {
   reached
 }
 
-type Step = enter(Node) | leave(by: Size)
+type WalkItem = enter(Node) | leave(by: Size)
 
 // Returns the imports that the new links could help, each after those whose links it could use,
 // cycles aside. So one round gets down a chain, however its files sort. That's the reverse of the
@@ -131,13 +166,13 @@ fn Waiting.suppliers_first(self, imports: [PathImport]) -> List<Size> {
   proved require @is_within(imports.size)
 
   var unentered = Set.of(@waiters.keys()), unlisted = @stuck, left = List<Size>()
-  var walk: List<Step> = @grown.map(node => :enter(node))
-  while walk.pop() is some(step) {
+  var walk: List<WalkItem> = @grown.map(node => :enter(node))
+  while walk.pop() is some(item) {
     invariant every node in unentered { @waiters.has(node) }
     invariant every by in unlisted { by < imports.size }
     decreases (unentered.size + unlisted.size, walk.size)
 
-    match step {
+    match item {
       :leave(by) => left.push(by)
       :enter(:waiter(by)) => {
         if not unlisted.swap_remove(by) { continue }
