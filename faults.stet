@@ -159,7 +159,7 @@ fn Graph.path_fault(self, by: Size) -> Fault<Scope, Name, Decl>? {
   definitions = match take @follow(
     call.start else call.scope,
     call.path,
-    aside: @imports[by].aside(by),
+    importer: @imports[by].as_importer(by),
   ) {
     :stopped(stop) => return :bad_path(stop)
     :defined(definitions) => definitions
@@ -201,7 +201,7 @@ fn Graph.export_fault(
   answer = @resolve_export(reference)
   :unbound(clues) = answer else {
     // Naming the definition makes the proof quick.
-    spec start = Lookup { place: @numbering.of_place(reference), is_inside: false }
+    spec start = Lookup { place: @numbering.of_place(reference), is_lexical: false }
     proof definition_is_something(in_sight(@index.facts, none), start, @numbering.of_answer(answer))
     return none
   }

@@ -91,34 +91,35 @@ spec fn Numbering.of_definition(self, definition: Definition<Scope, Name, Decl>)
 spec fn Graph.is_right(
   self,
   reference: Reference<Scope, Space, Name>,
-  is_inside: Bool,
+  is_lexical: Bool,
   answer: Answer<Scope, Name, Decl>,
 ) -> Bool {
-  @answers(Lookup { place: @numbering.of_place(reference), is_inside }, none, answer)
+  @answers(Lookup { place: @numbering.of_place(reference), is_lexical }, none, answer)
 }
 
-// The same for any lookup, which may be for the path of the import that's `aside`.
+// The same for any lookup, which may be for an importer's path.
 spec fn Graph.answers(
   self,
   start: Lookup,
-  aside: Aside?,
+  importer: Importer?,
   answer: Answer<Scope, Name, Decl>,
 ) -> Bool {
   match answer {
     :unbound(clues) => {
-      is_answer(@index.facts, aside, start, [])
-        and every clue in clues { @is_true(clue, aside, start.place.namespace) }
+      is_answer(@index.facts, importer, start, [])
+        and every clue in clues { @is_true(clue, importer, start.place.namespace) }
     }
-    :defined(found) => is_answer(@index.facts, aside, start, [@numbering.of_definition(found)])
+    :defined(found) => is_answer(@index.facts, importer, start, [@numbering.of_definition(found)])
     :ambiguous(rivals) => {
-      rivals.size >= 2 and is_answer(@index.facts, aside, start, @numbering.of_definitions(rivals))
+      rivals.size >= 2
+        and is_answer(@index.facts, importer, start, @numbering.of_definitions(rivals))
     }
   }
 }
 
 // The builder's calls have the binding that the clue names. It doesn't say that a route gets there.
-spec fn Graph.is_true(self, clue: Clue<Scope, Name>, aside: Aside?, namespace: Size) -> Bool {
-  facts = in_force(@index.facts, aside)
+spec fn Graph.is_true(self, clue: Clue<Scope, Name>, importer: Importer?, namespace: Size) -> Bool {
+  facts = in_force(@index.facts, importer)
   match clue {
     :not_exported(scope, name) => withholds(facts, @numbering.place_in(namespace, scope, name))
     :broken_import(scope, name, source, source_name) => {

@@ -95,21 +95,27 @@ spec fn Numbering.of_answer(self, answer: Answer<Scope, Name, Decl>) -> [Meaning
   }
 }
 
-// The answer is what the rules make of a path, which is a reference's if `aside` is none.
+// The answer is what the rules make of a path, which is a reference's if `importer` is none.
 spec fn Graph.is_right_path(
   self,
   start: Size,
   path: [NumberedPart],
-  aside: Aside?,
+  importer: Importer?,
   answer: PathAnswer<Scope, Name, Decl>,
 ) -> Bool {
   match answer {
     :defined(definitions) => {
       definitions.size == path.size
-        and defines_parts(@index.facts, aside, start, path, @numbering.of_definitions(definitions))
+        and defines_parts(
+          @index.facts,
+          importer,
+          start,
+          path,
+          @numbering.of_definitions(definitions),
+        )
     }
     :stopped(stop) => {
-      @is_right_stop(start, path, aside, stop)
+      @is_right_stop(start, path, importer, stop)
         and (stop.part < path.size or stop.reason is not :owns_no_scope(_))
     }
   }
@@ -120,11 +126,12 @@ spec fn Graph.is_right_stop(
   self,
   start: Size,
   path: [NumberedPart],
-  aside: Aside?,
+  importer: Importer?,
   stop: Stop<Scope, Name, Decl>,
 ) -> Bool {
   found = @numbering.of_definitions(stop.definitions)
-  if not (1 <= stop.part <= path.size and defines_parts(@index.facts, aside, start, path, found)) {
+  if not (1 <= stop.part <= path.size
+      and defines_parts(@index.facts, importer, start, path, found)) {
     return false
   }
 
@@ -141,13 +148,13 @@ spec fn Graph.is_right_stop(
 
   found.size == at and any scope: Size {
     is_scope_of_part(@index.facts, start, found, at, scope)
-      and @answers(part_lookup(scope, path[at], at == 0), aside, answer)
+      and @answers(part_lookup(scope, path[at], at == 0), importer, answer)
   }
 }
 
 // There's a fault just if the scope exports nothing under the name.
 spec fn Graph.is_export_verdict(self, at: Place, fault: Fault<Scope, Name, Decl>?) -> Bool {
-  start = Lookup { place: at, is_inside: false }
+  start = Lookup { place: at, is_lexical: false }
   match fault {
     none => not is_answer(@index.facts, none, start, [])
     some(:no_such_export(source, name, clues)) => {
@@ -164,7 +171,7 @@ spec fn Graph.is_path_verdict(self, by: Size, fault: Fault<Scope, Name, Decl>?) 
   opaque
   given = @imports.get(by) else return false
   if fault is some(:bad_path(stop)) {
-    return @is_right_stop(given.start, given.path, given.aside(by), stop)
+    return @is_right_stop(given.start, given.path, given.as_importer(by), stop)
   }
 
   any source: Size {

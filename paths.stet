@@ -54,20 +54,20 @@ pub fn Graph.resolve_path(
   claim never panics
   claim @is_right_path(@numbering.scopes.number(scope), @numbering.of_path(path), none, result)
 
-  @follow(scope, path, aside: none)
+  @follow(scope, path, importer: none)
 }
 
-// `aside` is the import whose path this is, or none for a reference.
+// `importer` is the import whose path this is, or none for a reference.
 fn Graph.follow(
   self,
   scope: Scope,
   path: NamePath<Space, Name>,
-  aside: Aside?,
+  importer: Importer?,
 ) -> PathAnswer<Scope, Name, Decl> {
   spec start = @numbering.scopes.number(scope)
   spec parts = @numbering.of_path(path)
 
-  claim @is_right_path(start, parts, aside, result)
+  claim @is_right_path(start, parts, importer, result)
 
   var definitions = List<Definition<Scope, Name, Decl>>(), within = scope
   for done, part in path {
@@ -76,7 +76,7 @@ fn Graph.follow(
     // The parts so far are defined, and `within` is where the next one is looked for.
     invariant defines_parts(
       @index.facts,
-      aside,
+      importer,
       start,
       parts,
       @numbering.of_definitions(definitions),
@@ -93,9 +93,9 @@ fn Graph.follow(
     reference = Reference { scope: within, namespace: part.namespace, name: part.name }
 
     // Naming the lookup makes the proof quick.
-    prove Lookup { place: @numbering.of_place(reference), is_inside: done == 0 }
+    prove Lookup { place: @numbering.of_place(reference), is_lexical: done == 0 }
       == part_lookup(@numbering.scopes.number(within), parts[done], done == 0)
-    reason: Reason<Scope, Name, Decl> = match take @answer(reference, done == 0, aside) {
+    reason: Reason<Scope, Name, Decl> = match take @answer(reference, done == 0, importer) {
       :ambiguous(rivals) => :ambiguous(rivals)
       :unbound(clues) => :unbound(clues)
       :defined(found) => {
@@ -107,7 +107,7 @@ fn Graph.follow(
         prove @numbering.of_definitions(definitions) == before + [next]
         proof part_is_defined(
           @index.facts,
-          aside,
+          importer,
           start,
           parts,
           before,
@@ -161,10 +161,10 @@ fn Graph.path_step(self, source: Source) -> Step<Scope, Name> {
   :import_name(scope, binding.source_name)
 }
 
-fn Graph.path_clue(self, dead_end: DeadEnd, aside: ProofOnly<Aside?>) -> Clue<Scope, Name> {
-  proved require is_dead_end(@index.facts, aside, dead_end) and dead_end.fact() >= @facts.size
+fn Graph.path_clue(self, dead_end: DeadEnd, importer: ProofOnly<Importer?>) -> Clue<Scope, Name> {
+  proved require is_dead_end(@index.facts, importer, dead_end) and dead_end.fact() >= @facts.size
   proved require dead_end.place(@index.facts) is not none
-  claim dead_end.place(@index.facts) is some(at) and @is_true(result, aside, at.namespace)
+  claim dead_end.place(@index.facts) is some(at) and @is_true(result, importer, at.namespace)
 
   source = @sources[dead_end.fact() - @facts.size]
   call = @path_calls[@imports[source.by].call]

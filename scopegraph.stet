@@ -9,7 +9,7 @@ part building, paths, faults, guarantees, path_guarantees
 
 must terminate
 
-import ./core/facts { Aside, Lookup, NumberedFact, Place }
+import ./core/facts { Importer, Lookup, NumberedFact, Place }
 import ./core/imports {
   NumberedBinding, NumberedPart, PathImport, Source, are_different, tidy_imports,
 }
@@ -126,7 +126,7 @@ pub fn Graph.resolve(self, reference: Reference<Scope, Space, Name>) -> Answer<S
   claim never panics
   claim @is_right(reference, true, result)
 
-  @answer(reference, is_inside: true)
+  @answer(reference, is_lexical: true)
 }
 
 // Says what a scope exports under a name, which is what the `name` in `scope.name` means.
@@ -138,7 +138,7 @@ pub fn Graph.resolve_export(
   claim never panics
   claim @is_right(reference, false, result)
 
-  @answer(reference, is_inside: false)
+  @answer(reference, is_lexical: false)
 }
 
 // Returns an answer for each reference, in the same order.
@@ -157,12 +157,12 @@ pub fn Graph.resolve_all(
 fn Graph.answer(
   self,
   reference: Reference<Scope, Space, Name>,
-  is_inside: Bool,
-  aside: Aside? = none,
+  is_lexical: Bool,
+  importer: Importer? = none,
 ) -> Answer<Scope, Name, Decl> {
-  spec start = Lookup { place: @numbering.of_place(reference), is_inside }
+  spec start = Lookup { place: @numbering.of_place(reference), is_lexical }
 
-  claim @answers(start, aside, result)
+  claim @answers(start, importer, result)
 
   place = @numbering.find(reference) else {
     prove every source in @sources {
@@ -170,21 +170,21 @@ fn Graph.answer(
     }
 
     prove every fact in @index.facts { fact.is_in_namespaces(@numbering.namespaces.size()) }
-    proof unmentioned_is_unbound(in_sight(@index.facts, aside), start)
+    proof unmentioned_is_unbound(in_sight(@index.facts, importer), start)
     return :unbound([])
   }
 
-  search = Search.new(@index, aside, Lookup { place, is_inside })
+  search = Search.new(@index, importer, Lookup { place, is_lexical })
   if search.only_hit() is some(hit) {
     proof winners_are_right(@index, start, search, [hit])
     return :defined(@definition(search, hit))
   }
 
   hits = search.winners()
-  left_out: ProofOnly<Aside?> = proof_only(aside)
+  searcher: ProofOnly<Importer?> = proof_only(importer)
   proof winners_are_right(@index, start, search, hits)
   match hits {
-    [] => :unbound(search.dead_ends(@index).map(dead_end => @clue(dead_end, left_out)))
+    [] => :unbound(search.dead_ends(@index).map(dead_end => @clue(dead_end, searcher)))
     [hit] => :defined(@definition(search, hit))
     else => :ambiguous(hits.map(hit => @definition(search, hit)))
   }
@@ -211,12 +211,12 @@ fn Graph.step(self, fact: Size) -> Step<Scope, Name> {
   }
 }
 
-fn Graph.clue(self, dead_end: DeadEnd, aside: ProofOnly<Aside?>) -> Clue<Scope, Name> {
-  proved require is_dead_end(@index.facts, aside, dead_end)
+fn Graph.clue(self, dead_end: DeadEnd, importer: ProofOnly<Importer?>) -> Clue<Scope, Name> {
+  proved require is_dead_end(@index.facts, importer, dead_end)
     and dead_end.place(@index.facts) is not none
-  claim dead_end.place(@index.facts) is some(at) and @is_true(result, aside, at.namespace)
+  claim dead_end.place(@index.facts) is some(at) and @is_true(result, importer, at.namespace)
 
-  if dead_end.fact() >= @facts.size { return @path_clue(dead_end, aside) }
+  if dead_end.fact() >= @facts.size { return @path_clue(dead_end, importer) }
 
   match dead_end {
     :not_exported(fact) => match @facts[fact] {

@@ -2,7 +2,7 @@
 
 part of search
 
-// Each name in each scope, from inside and from outside.
+// Each name in each scope, as a lexical lookup and after an import.
 pub spec fn lookup_count(index: Index) -> Int { 2 * index.parents.size * index.name_count }
 
 spec fn is_within(index: Index, lookup: Lookup) -> Bool {
@@ -14,7 +14,7 @@ spec fn Search.starts_within(self, index: Index) -> Bool {
 }
 
 spec fn lookup_number(index: Index, lookup: Lookup) -> Int {
-  2 * (lookup.place.scope * index.name_count + lookup.place.name) + Int(lookup.is_inside)
+  2 * (lookup.place.scope * index.name_count + lookup.place.name) + Int(lookup.is_lexical)
 }
 
 proof fn lookup_is_within(index: Index, search: Search, at: Size) {
@@ -60,7 +60,7 @@ proof fn search_is_bounded(index: Index, search: Search) {
 proof fn parent_is_new(index: Index, search: Search, from: Size, parent: Parent) {
   require search.is_sound(index) and search.is_in_order(search.reached.size)
   require search.is_last_scope(from)
-    and open_parent(index, search.aside, search.reached.key_at(from)) == parent
+    and open_parent(index, search.importer, search.reached.key_at(from)) == parent
 
   claim not search.reached.has(enclosing(search.reached.key_at(from), parent))
 
@@ -74,7 +74,7 @@ proof fn parent_is_new(index: Index, search: Search, from: Size, parent: Parent)
 proof fn search_moves_outward(index: Index, search: Search, inner: Size, outer: Size) {
   require search.is_sound(index) and search.is_in_order(search.reached.size)
   require inner < outer < search.reached.size
-  require search.reached.key_at(inner).is_inside and search.reached.key_at(outer).is_inside
+  require search.reached.key_at(inner).is_lexical and search.reached.key_at(outer).is_lexical
   decreases outer
 
   claim is_nested_in(

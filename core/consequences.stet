@@ -42,7 +42,7 @@ proof fn cycle_can_be_cut(
 
   claim is_route(facts, start, cut) and parent_steps(cut) <= parent_steps(route)
   claim end_of(start, cut).place == end_of(start, route).place
-  claim end_of(start, cut).is_inside or not end_of(start, route).is_inside
+  claim end_of(start, cut).is_lexical or not end_of(start, route).is_lexical
 
   if j == route.size {
     prefix_is_route(facts, start, route, i)
@@ -62,7 +62,7 @@ pub proof fn prefix_is_route(
   decreases route.size
 
   claim is_route(facts, start, route[..size])
-  claim end_of(start, route[..size]).is_inside or not end_of(start, route).is_inside
+  claim end_of(start, route[..size]).is_lexical or not end_of(start, route).is_lexical
 
   if size < route.size { prefix_is_route(facts, start, route[..route.size - 1], size) }
 }
@@ -73,7 +73,7 @@ pub proof fn routes_keep_their_bounds(facts: [NumberedFact], start: Lookup, rout
   require is_route(facts, start, route)
 
   claim end_of(start, route).place.namespace == start.place.namespace
-  claim end_of(start, route).is_inside == (start.is_inside and parent_steps(route) == route.size)
+  claim end_of(start, route).is_lexical == (start.is_lexical and parent_steps(route) == route.size)
 
   if route.size > 0 {
     routes_keep_their_bounds(facts, start, route[..route.size - 1])
@@ -84,7 +84,7 @@ pub proof fn routes_keep_their_bounds(facts: [NumberedFact], start: Lookup, rout
 pub proof fn private_stays_private(facts: [NumberedFact], start: Lookup, given: Meaning) {
   require given.is_real(facts, start)
 
-  claim if not start.is_inside or given.route.any(step => step is not :parent(_)) {
+  claim if not start.is_lexical or given.route.any(step => step is not :parent(_)) {
     facts.has(:declaration(end_of(start, given.route).place, given.declaration, true))
   }
 

@@ -7,12 +7,17 @@ internal const max_size = 1 << 56
 
 pub data Place { scope: Size, namespace: Size, name: Size }
 
-// A name that's being looked for. From inside its scope everything shows, and from an importer only
-// what's exported.
-pub data Lookup { place: Place, is_inside: Bool }
+// A name that's being looked for. A lookup `is_lexical` until its route takes an import, and only
+// until then can it go out to a parent or use what's private. An import's path may be refused
+// what's private even then.
+pub data Lookup { place: Place, is_lexical: Bool }
 
-// The import whose own path is being followed: its number, and the importing scope.
-pub data Aside { by: Size, scope: Size }
+// The import whose path a search is following: its number, and the importing scope. A reference's
+// search has none. Having one changes a search in three ways:
+// - That import is left out.
+// - What's private shows only in the importing scope and those that it's nested in.
+// - Inner doesn't hide outer.
+pub data Importer { by: Size, scope: Size }
 
 // `by` is none for what the user said, and otherwise the import by path that the fact came of.
 pub type NumberedFact =

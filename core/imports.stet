@@ -1,6 +1,6 @@
 // The imports whose sources are given as paths, with each value replaced by its number.
 
-import ./facts { Aside, NumberedFact, Place }
+import ./facts { Importer, NumberedFact, Place }
 import ./owning { Body }
 
 pub data NumberedPart { namespace: Size, name: Size }
@@ -88,7 +88,7 @@ fn PathImport.key(self) -> (Size, (Int, Int, Int), [NumberedPart], Size) {
   (@scope, (binding.namespace, binding.name, binding.source_name), @path, @start)
 }
 
-pub fn PathImport.aside(self, by: Size) -> Aside { Aside { by, scope: @scope } }
+pub fn PathImport.as_importer(self, by: Size) -> Importer { Importer { by, scope: @scope } }
 
 // The name that an import by name binds.
 pub fn PathImport.place(self, binding: NumberedBinding) -> Place {

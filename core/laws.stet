@@ -39,12 +39,12 @@ pub spec fn Search.can_quote(self, index: Index, hit: Hit) -> Bool {
 }
 
 pub proof fn winners_are_right(index: Index, start: Lookup, search: Search, winners: [Hit]) {
-  spec facts = in_sight(index.facts, search.aside)
+  spec facts = in_sight(index.facts, search.importer)
   spec answer = winners.map(winner => search.meaning(index, winner))
 
   require search.is_finished(index, start) and search.are_winners(winners)
 
-  claim is_answer(index.facts, search.aside, start, answer)
+  claim is_answer(index.facts, search.importer, start, answer)
   claim every winner in winners {
     search.can_quote(index, winner)
       and search.meaning(index, winner).declaration == winner.declaration
@@ -61,7 +61,7 @@ pub proof fn winners_are_right(index: Index, start: Lookup, search: Search, winn
 
   prove every other: Meaning {
     if other.is_real(facts, start) {
-      if search.aside is none { accounts_for(answer, other) } else { includes(answer, other) }
+      if search.importer is none { accounts_for(answer, other) } else { includes(answer, other) }
     }
   } by {
     winner_accounts_for(index, start, search, winners, other)
@@ -89,11 +89,11 @@ proof fn nearer_winner_is_enough(
       winner.declaration == other.declaration and search.is_as_near(winner.at, other.route)
     }
 
-  claim if search.aside is none { accounts_for(answer, other) } else { includes(answer, other) }
+  claim if search.importer is none { accounts_for(answer, other) } else { includes(answer, other) }
 }
 
 proof fn hit_is_real(index: Index, start: Lookup, search: Search, hit: Hit) {
-  spec facts = in_sight(index.facts, search.aside)
+  spec facts = in_sight(index.facts, search.importer)
   spec meaning = search.meaning(index, hit)
 
   require search.is_sound(index) and search.start() == start and search.hits.has(hit)
@@ -105,7 +105,7 @@ proof fn hit_is_real(index: Index, start: Lookup, search: Search, hit: Hit) {
 }
 
 proof fn recorded_route_is_real(index: Index, start: Lookup, search: Search, at: Size) {
-  spec facts = in_sight(index.facts, search.aside)
+  spec facts = in_sight(index.facts, search.importer)
   spec route = search.steps_to(index, at)
 
   require search.is_sound(index) and search.start() == start and at < search.reached.size
@@ -120,7 +120,7 @@ proof fn recorded_route_is_real(index: Index, start: Lookup, search: Search, at:
     recorded_route_is_real(index, start, search, arrival.from)
     move_is_step(
       index,
-      search.aside,
+      search.importer,
       search.reached.key_at(arrival.from),
       arrival.fact,
       search.reached.key_at(at),
@@ -136,7 +136,7 @@ proof fn winner_accounts_for(
   winners: [Hit],
   other: Meaning,
 ) {
-  spec facts = in_sight(index.facts, search.aside)
+  spec facts = in_sight(index.facts, search.importer)
 
   require search.is_finished(index, start) and search.are_winners(winners)
   require other.is_real(facts, start)
@@ -147,7 +147,7 @@ proof fn winner_accounts_for(
     }
 
   route_was_followed(index, start, search, other.route)
-  declaration_has_its_link(index, search.aside, end_of(start, other.route), other.declaration)
+  declaration_has_its_link(index, search.importer, end_of(start, other.route), other.declaration)
   if search.reached.position(end_of(start, other.route)) is some(at)
       and search.is_as_near(at, other.route) {
     prove any hit in search.hits { hit.declaration == other.declaration and hit.at <= at }
@@ -174,7 +174,7 @@ spec fn Search.has_beaten(self, lookup: Lookup, route: [NumberedStep]) -> Bool {
 
 // The search got to the end of a route, unless it found something further in.
 proof fn route_was_followed(index: Index, start: Lookup, search: Search, route: [NumberedStep]) {
-  spec facts = in_sight(index.facts, search.aside)
+  spec facts = in_sight(index.facts, search.importer)
 
   require search.is_finished(index, start) and is_route(facts, start, route)
 
@@ -184,7 +184,7 @@ proof fn route_was_followed(index: Index, start: Lookup, search: Search, route: 
   if route.last() is some(last) {
     before = route[..route.size - 1]
     route_was_followed(index, start, search, before)
-    step_is_move(index, search.aside, end_of(start, before), last)
+    step_is_move(index, search.importer, end_of(start, before), last)
     if search.reached.position(end_of(start, before)) is some(from)
         and search.reached.position(end_of(start, route)) is some(to) {
       if last is :parent(_) {
@@ -216,9 +216,9 @@ proof fn earlier_is_nearer(index: Index, search: Search, i: Int, j: Int) {
 
 // What isn't exported is a binding that no fact in force exports, what's broken is an import by
 // name, and what has no source is an import by path that no such import came of.
-pub spec fn is_dead_end(facts: [NumberedFact], aside: Aside?, dead_end: DeadEnd) -> Bool {
-  facts.get(dead_end.fact()) is some(fact) and counts(fact, aside) and match dead_end {
-    :not_exported(_) => not in_force(facts, aside).has(fact.as_direct().as_exported())
+pub spec fn is_dead_end(facts: [NumberedFact], importer: Importer?, dead_end: DeadEnd) -> Bool {
+  facts.get(dead_end.fact()) is some(fact) and counts(fact, importer) and match dead_end {
+    :not_exported(_) => not in_force(facts, importer).has(fact.as_direct().as_exported())
     :broken_import(_) => fact is :import_name(_, _, _, _, _)
     :no_source(_) => fact is :path_binding(at, _, by) and every other in facts {
       not (other is :import_name(place, _, _, _, other_by) and place == at and other_by == by)
@@ -239,20 +239,20 @@ pub spec fn Search.has_looked_at(self, place: Place?) -> Bool {
 }
 
 // The link is private, and no other exports what it leads to.
-spec fn has_no_twin(aside: Aside?, links: [Link], link: Link) -> Bool {
+spec fn has_no_twin(importer: Importer?, links: [Link], link: Link) -> Bool {
   not link.is_exported and every other in links {
     link.target is :nowhere
       or other.target != link.target
       or not other.is_exported
-      or is_left_out(aside, other)
+      or is_left_out(importer, other)
   }
 }
 
-proof fn lone_link_is_withheld(index: Index, aside: Aside?, at: Place, link: Link) {
+proof fn lone_link_is_withheld(index: Index, importer: Importer?, at: Place, link: Link) {
   require index.bindings.get(at) is some(links)
     and links.has(link)
-    and has_no_twin(aside, links, link)
-  require not is_left_out(aside, link)
+    and has_no_twin(importer, links, link)
+  require not is_left_out(importer, link)
 
-  claim is_dead_end(index.facts, aside, :not_exported(link.fact))
+  claim is_dead_end(index.facts, importer, :not_exported(link.fact))
 }

@@ -85,10 +85,10 @@ pub proof fn sources_only_add(
 
   nesting_stays(facts, more)
   nesting_stays(more, facts)
-  aside = imports[by].aside(by)
+  importer = imports[by].as_importer(by)
   path_stays(
-    in_sight(facts, aside),
-    in_sight(more, aside),
+    in_sight(facts, importer),
+    in_sight(more, importer),
     imports[by],
     imports[by].path.size,
     scope,
@@ -117,27 +117,27 @@ pub proof fn sources_are_ends(
 // import that it goes through, and the declaration that it ends at.
 pub proof fn outsiders_use_only_exports(
   facts: [NumberedFact],
-  aside: Aside,
+  importer: Importer,
   start: Lookup,
   found: Meaning,
 ) {
-  require found.is_real(in_sight(facts, aside), start)
+  require found.is_real(in_sight(facts, importer), start)
 
   claim every i in 0..found.route.size {
     from = end_of(start, found.route[..i]).place
-    if found.route[i] is not :parent(_) and not encloses(facts, from.scope, aside.scope) {
-      can_take(in_force(facts, aside), Lookup { place: from, is_inside: false }, found.route[i])
+    if found.route[i] is not :parent(_) and not encloses(facts, from.scope, importer.scope) {
+      can_take(in_force(facts, importer), Lookup { place: from, is_lexical: false }, found.route[i])
     }
   }
 
-  claim if not encloses(facts, found.scope, aside.scope) {
+  claim if not encloses(facts, found.scope, importer.scope) {
     facts.has(:declaration(end_of(start, found.route).place, found.declaration, true))
   }
 
   prove every i in 0..found.route.size {
-    can_take(in_sight(facts, aside), end_of(start, found.route[..i]), found.route[i])
+    can_take(in_sight(facts, importer), end_of(start, found.route[..i]), found.route[i])
   } by {
-    prefix_is_route(in_sight(facts, aside), start, found.route, i + 1)
+    prefix_is_route(in_sight(facts, importer), start, found.route, i + 1)
   }
 }
 
@@ -145,38 +145,40 @@ pub proof fn outsiders_use_only_exports(
 // does.
 pub proof fn insiders_lose_nothing(
   facts: [NumberedFact],
-  aside: Aside,
+  importer: Importer,
   start: Lookup,
   found: Meaning,
 ) {
-  require encloses(facts, start.place.scope, aside.scope) or not start.is_inside
+  require encloses(facts, start.place.scope, importer.scope) or not start.is_lexical
 
-  claim found.is_real(in_sight(facts, aside), start) == found.is_real(in_force(facts, aside), start)
+  claim found.is_real(in_sight(facts, importer), start)
+    == found.is_real(in_force(facts, importer), start)
 
-  insiders_routes_stay(facts, aside, start, found.route)
+  insiders_routes_stay(facts, importer, start, found.route)
 }
 
 proof fn insiders_routes_stay(
   facts: [NumberedFact],
-  aside: Aside,
+  importer: Importer,
   start: Lookup,
   route: [NumberedStep],
 ) {
   spec end = end_of(start, route)
 
-  require encloses(facts, start.place.scope, aside.scope) or not start.is_inside
+  require encloses(facts, start.place.scope, importer.scope) or not start.is_lexical
 
-  claim is_route(in_sight(facts, aside), start, route)
-    == is_route(in_force(facts, aside), start, route)
-  claim if is_route(in_force(facts, aside), start, route) and end.is_inside {
-    encloses(facts, end.place.scope, aside.scope)
+  claim is_route(in_sight(facts, importer), start, route)
+    == is_route(in_force(facts, importer), start, route)
+  claim if is_route(in_force(facts, importer), start, route) and end.is_lexical {
+    encloses(facts, end.place.scope, importer.scope)
   }
 
   if route.last() is some(last) {
     before = route[..route.size - 1]
     from = end_of(start, before)
-    insiders_routes_stay(facts, aside, start, before)
-    prove binds(in_sight(facts, aside), from.place) == binds(in_force(facts, aside), from.place)
+    insiders_routes_stay(facts, importer, start, before)
+    prove binds(in_sight(facts, importer), from.place)
+      == binds(in_force(facts, importer), from.place)
     if last is :parent(outer) and facts.has(:nesting(from.place.scope, outer)) {
       nesting_goes_on(facts, from.place.scope, outer)
     }
@@ -193,7 +195,7 @@ pub proof fn faultless_path_has_one_end(
   source: Size,
 ) {
   require has_one_body_each(facts)
-    and defines_parts(facts, given.aside(by), given.start, given.path, parts)
+    and defines_parts(facts, given.as_importer(by), given.start, given.path, parts)
   require parts.size == given.path.size
     and is_scope_of_part(facts, given.start, parts, parts.size, source)
 
@@ -206,8 +208,8 @@ pub proof fn faultless_path_has_one_end(
 
   prove every start: Lookup {
     every part in parts {
-      if has_every_rival(in_sight(facts, given.aside(by)), start, [part]) {
-        is_right_answer(in_sight(facts, given.aside(by)), start, [part])
+      if has_every_rival(in_sight(facts, given.as_importer(by)), start, [part]) {
+        is_right_answer(in_sight(facts, given.as_importer(by)), start, [part])
       }
     }
   }
@@ -222,17 +224,17 @@ proof fn parts_lead_one_way(
   scope: Size,
 ) {
   require has_one_body_each(facts)
-    and defines_parts(facts, given.aside(by), given.start, given.path, parts)
+    and defines_parts(facts, given.as_importer(by), given.start, given.path, parts)
   require 0 <= count <= parts.size
   decreases count
 
-  claim leads_to(in_sight(facts, given.aside(by)), given, count, scope)
+  claim leads_to(in_sight(facts, given.as_importer(by)), given, count, scope)
     == is_scope_of_part(facts, given.start, parts, count, scope)
 
   if count > 0 {
     (at, part) = (count - 1, given.path[count - 1])
     prove every before: Size {
-      leads_to(in_sight(facts, given.aside(by)), given, at, before)
+      leads_to(in_sight(facts, given.as_importer(by)), given, at, before)
         == is_scope_of_part(facts, given.start, parts, at, before)
     } by {
       parts_lead_one_way(facts, given, by, parts, at, before)
@@ -242,7 +244,7 @@ proof fn parts_lead_one_way(
 
 pub proof fn part_is_defined(
   facts: [NumberedFact],
-  aside: Aside?,
+  importer: Importer?,
   start: Size,
   path: [NumberedPart],
   before: [Meaning],
@@ -251,9 +253,9 @@ pub proof fn part_is_defined(
 ) {
   spec at = before.size
 
-  require defines_parts(facts, aside, start, path, before) and at < path.size
+  require defines_parts(facts, importer, start, path, before) and at < path.size
   require is_scope_of_part(facts, start, before, at, scope)
-  require is_answer(facts, aside, part_lookup(scope, path[at], at == 0), [next])
+  require is_answer(facts, importer, part_lookup(scope, path[at], at == 0), [next])
 
-  claim defines_parts(facts, aside, start, path, before + [next])
+  claim defines_parts(facts, importer, start, path, before + [next])
 }

@@ -3,7 +3,7 @@
 
 part path_consequences
 
-import ./facts { Aside, Lookup, NumberedFact, Place }
+import ./facts { Importer, Lookup, NumberedFact, Place }
 import ./imports { NumberedPart, PathImport, Source }
 import ./nesting { encloses, nesting_goes_on, nesting_stays }
 import ./rules {
@@ -11,9 +11,12 @@ import ./rules {
   is_right_answer, is_route, prefix_is_route,
 }
 
-// The first part is looked for from inside its scope, and each later one among a scope's exports.
+// The first part is looked for as a reference is, and each later one among a scope's exports.
 pub spec fn part_lookup(scope: Size, part: NumberedPart, is_first: Bool) -> Lookup {
-  Lookup { place: Place { scope, namespace: part.namespace, name: part.name }, is_inside: is_first }
+  Lookup {
+    place: Place { scope, namespace: part.namespace, name: part.name },
+    is_lexical: is_first,
+  }
 }
 
 // Some route leads to a declaration that owns this scope, however far out the route goes.
@@ -37,7 +40,7 @@ pub spec fn leads_to(facts: [NumberedFact], given: PathImport, count: Int, scope
 
 // With the import numbered `by` left out, its path ends at this scope.
 pub spec fn ends_at(facts: [NumberedFact], given: PathImport, by: Size, scope: Size) -> Bool {
-  leads_to(in_sight(facts, given.aside(by)), given, given.path.size, scope)
+  leads_to(in_sight(facts, given.as_importer(by)), given, given.path.size, scope)
 }
 
 // What an import by path acts as. The last case is for a source that isn't `is_real`.
@@ -142,7 +145,7 @@ pub spec fn is_scope_of_part(
 // Each of these is the one definition of its part of the path.
 pub spec fn defines_parts(
   facts: [NumberedFact],
-  aside: Aside?,
+  importer: Importer?,
   start: Size,
   path: [NumberedPart],
   definitions: [Meaning],
@@ -150,7 +153,7 @@ pub spec fn defines_parts(
   definitions.size <= path.size and every at in 0..definitions.size {
     any scope: Size {
       is_scope_of_part(facts, start, definitions, at, scope)
-        and is_answer(facts, aside, part_lookup(scope, path[at], at == 0), [definitions[at]])
+        and is_answer(facts, importer, part_lookup(scope, path[at], at == 0), [definitions[at]])
     }
   }
 }
@@ -182,7 +185,7 @@ spec fn Definitions.lead_to(
       any scope: Size {
         is_scope_of_part(facts, given.start, @parts, at, scope)
           and is_right_answer(
-            in_sight(facts, given.aside(by)),
+            in_sight(facts, given.as_importer(by)),
             part_lookup(scope, given.path[at], at == 0),
             [@parts[at]],
           )

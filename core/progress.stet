@@ -22,14 +22,16 @@ spec fn Search.has_arrived(self, index: Index, at: Int) -> Bool {
   0 < at < @reached.size
     and @reached.value_at(at) is some(arrival)
     and arrival.from < at
-    and is_move(index, @aside, @reached.key_at(arrival.from), arrival.fact, @reached.key_at(at))
-    and arrival.depth == @depth_at(arrival.from) + Int(@reached.key_at(at).is_inside)
+    and is_move(index, @importer, @reached.key_at(arrival.from), arrival.fact, @reached.key_at(at))
+    and arrival.depth == @depth_at(arrival.from) + Int(@reached.key_at(at).is_lexical)
 }
 
 // Inner hides outer, unless it's following an import's path.
-spec fn Search.can_hit_at(self, at: Int) -> Bool { @aside is not none or @depth_at(at) == @depth }
+spec fn Search.can_hit_at(self, at: Int) -> Bool {
+  @importer is not none or @depth_at(at) == @depth
+}
 
-spec fn Search.has_hidden_outer(self) -> Bool { @aside is none and @hits.size > 0 }
+spec fn Search.has_hidden_outer(self) -> Bool { @importer is none and @hits.size > 0 }
 
 // All that the search has recorded is true.
 spec fn Search.is_sound(self, index: Index) -> Bool {
@@ -40,7 +42,7 @@ spec fn Search.is_sound(self, index: Index) -> Bool {
     and every hit in @hits {
       hit.at < @reached.size
         and @can_hit_at(hit.at)
-        and is_hit(index, @aside, @reached.key_at(hit.at), hit)
+        and is_hit(index, @importer, @reached.key_at(hit.at), hit)
     }
 }
 
@@ -48,7 +50,7 @@ spec fn Search.is_sound(self, index: Index) -> Bool {
 spec fn Search.is_last_scope(self, first: Int) -> Bool {
   0 <= first < @reached.size
     and (every at in first..@reached.size { @depth_at(at) == @depth })
-    and every at in first + 1..@reached.size { not @reached.key_at(at).is_inside }
+    and every at in first + 1..@reached.size { not @reached.key_at(at).is_lexical }
 }
 
 // The queue is in breadth-first order, the hits are in the queue's, and nothing has come of a
@@ -78,7 +80,7 @@ spec fn Search.has_reached(self, lookup: Lookup, max_depth: Int) -> Bool {
 spec fn Search.has_followed_link(self, index: Index, at: Int, link: Link) -> Bool {
   if not 0 <= at < @reached.size { return false }
   lookup = @reached.key_at(at)
-  if not can_use(index, @aside, lookup, link) or link.target is :nowhere { return true }
+  if not can_use(index, @importer, lookup, link) or link.target is :nowhere { return true }
   if link.target is :declaration(declaration) {
     return @can_hit_at(at) and any hit in @hits { hit.declaration == declaration and hit.at <= at }
   }
@@ -92,7 +94,7 @@ spec fn Search.has_followed_link(self, index: Index, at: Int, link: Link) -> Boo
 // Every link of the first `count` lookups has been followed.
 spec fn Search.has_followed(self, index: Index, count: Int) -> Bool {
   count <= @reached.size and every at in 0..count {
-    every link in open_links(index, @aside, @reached.key_at(at)) {
+    every link in open_links(index, @importer, @reached.key_at(at)) {
       @has_followed_link(index, at, link)
     }
   }
@@ -101,7 +103,7 @@ spec fn Search.has_followed(self, index: Index, count: Int) -> Bool {
 spec fn Search.has_left(self, index: Index, at: Int) -> Bool {
   if not 0 <= at < @reached.size { return false }
   lookup = @reached.key_at(at)
-  parent = open_parent(index, @aside, lookup) else return true
+  parent = open_parent(index, @importer, lookup) else return true
   @has_reached(enclosing(lookup, parent), @depth_at(at) + 1)
 }
 
@@ -124,7 +126,7 @@ pub spec fn Search.is_finished(self, index: Index, start: Lookup) -> Bool {
 // Since `earlier`, the search has only followed imports.
 spec fn Search.extends(self, earlier: Search) -> Bool {
   @depth == earlier.depth
-    and @aside == earlier.aside
+    and @importer == earlier.importer
     and earlier.hits.is_prefix_of(@hits)
     and earlier.reached.size <= @reached.size
     and (every at in 0..earlier.reached.size {
@@ -132,7 +134,7 @@ spec fn Search.extends(self, earlier: Search) -> Bool {
         and @reached.value_at(at) == earlier.reached.value_at(at)
     })
     and every at in earlier.reached.size..@reached.size {
-      @depth_at(at) == @depth and not @reached.key_at(at).is_inside
+      @depth_at(at) == @depth and not @reached.key_at(at).is_lexical
     }
 }
 
@@ -167,22 +169,27 @@ proof fn what_was_followed_stays_so(index: Index, earlier: Search, later: Search
 
 // From this lookup's scope on out, `outsider` is inside just the scopes that the importer is. With
 // none, that's all of them.
-spec fn stands_for_importer(index: Index, aside: Aside?, outsider: Size?, lookup: Lookup) -> Bool {
-  scope = outsider else return is_open_to(index.facts, aside, lookup.place.scope)
-  aside is some(importer) and agree_from(index.facts, scope, importer.scope, lookup.place.scope)
+spec fn stands_for_importer(
+  index: Index,
+  importer: Importer?,
+  outsider: Size?,
+  lookup: Lookup,
+) -> Bool {
+  scope = outsider else return is_open_to(index.facts, importer, lookup.place.scope)
+  importer is some(known) and agree_from(index.facts, scope, known.scope, lookup.place.scope)
 }
 
 proof fn stands_for_it_further_out(
   index: Index,
-  aside: Aside?,
+  importer: Importer?,
   outsider: Size?,
   lookup: Lookup,
   parent: Parent,
 ) {
-  require stands_for_importer(index, aside, outsider, lookup)
-    and open_parent(index, aside, lookup) == parent
+  require stands_for_importer(index, importer, outsider, lookup)
+    and open_parent(index, importer, lookup) == parent
 
-  claim stands_for_importer(index, aside, outsider, enclosing(lookup, parent))
+  claim stands_for_importer(index, importer, outsider, enclosing(lookup, parent))
 
   nesting_goes_on(index.facts, lookup.place.scope, parent.scope)
   prove every outer: Size {

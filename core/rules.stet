@@ -3,7 +3,7 @@
 
 part consequences
 
-import ./facts { Aside, Lookup, NumberedFact, Place }
+import ./facts { Importer, Lookup, NumberedFact, Place }
 import ./nesting { encloses }
 
 pub spec type NumberedStep = parent(Size) | import_all(Size) | import_name(Size, Size)
@@ -13,81 +13,88 @@ pub spec data Meaning { declaration: Size, scope: Size, route: List<NumberedStep
 
 // An import by path acts as an import of each scope that it found, except that it's left out while
 // its own path is followed.
-pub spec fn in_force(facts: [NumberedFact], aside: Aside?) -> [NumberedFact] {
+pub spec fn in_force(facts: [NumberedFact], importer: Importer?) -> [NumberedFact] {
   opaque
 
   claim every fact in facts {
-    if counts(fact, aside) { result.has(fact.as_direct()) }
+    if counts(fact, importer) { result.has(fact.as_direct()) }
   }
 
   claim every direct in result {
-    any fact in facts { counts(fact, aside) and fact.as_direct() == direct }
+    any fact in facts { counts(fact, importer) and fact.as_direct() == direct }
   }
 
-  facts.filter(fact => counts(fact, aside)).map(fact => fact.as_direct())
+  facts.filter(fact => counts(fact, importer)).map(fact => fact.as_direct())
 }
 
-pub spec fn counts(fact: NumberedFact, aside: Aside?) -> Bool {
-  aside is none or fact.by() != aside?.by
+pub spec fn counts(fact: NumberedFact, importer: Importer?) -> Bool {
+  importer is none or fact.by() != importer?.by
 }
 
 // The facts that the other rules are applied to: those in force, as far as the importer may use
 // them.
-pub spec fn in_sight(facts: [NumberedFact], aside: Aside?) -> [NumberedFact] {
+pub spec fn in_sight(facts: [NumberedFact], importer: Importer?) -> [NumberedFact] {
   opaque
 
   claim every fact in facts {
-    if counts(fact, aside) and as_seen(facts, aside, fact) is some(seen) { result.has(seen) }
+    if counts(fact, importer) and as_seen(facts, importer, fact) is some(seen) { result.has(seen) }
   }
 
   claim every seen in result {
-    any fact in facts { counts(fact, aside) and as_seen(facts, aside, fact) == seen }
+    any fact in facts {
+      counts(fact, importer) and as_seen(facts, importer, fact) == seen
+    }
   }
 
-  in_force(facts, aside).filter_map(fact => as_seen(facts, aside, fact))
+  in_force(facts, importer).filter_map(fact => as_seen(facts, importer, fact))
 }
 
 // An import's path may use what's private only in the importing scope and those that it's nested
 // in.
-pub spec fn is_open_to(facts: [NumberedFact], aside: Aside?, scope: Size) -> Bool {
-  if aside is some(importer) { encloses(facts, scope, importer.scope) }
+pub spec fn is_open_to(facts: [NumberedFact], importer: Importer?, scope: Size) -> Bool {
+  if importer is some(known) { encloses(facts, scope, known.scope) }
 }
 
 // In any other scope, a private binding binds its name and leads nowhere, and a private wildcard
 // isn't there.
-pub spec fn as_seen(facts: [NumberedFact], aside: Aside?, fact: NumberedFact) -> NumberedFact? {
-  if fact == fact.as_exported() or is_open_to(facts, aside, fact.scope()) {
+pub spec fn as_seen(
+  facts: [NumberedFact],
+  importer: Importer?,
+  fact: NumberedFact,
+) -> NumberedFact? {
+  if fact == fact.as_exported() or is_open_to(facts, importer, fact.scope()) {
     return fact.as_direct()
   }
 
-  :path_binding(try fact.bound_place(), false, try aside?.by)
+  :path_binding(try fact.bound_place(), false, try importer?.by)
 }
 
 pub spec fn binds(facts: [NumberedFact], at: Place) -> Bool {
   any fact in facts { fact.bound_place() == at }
 }
 
-// Some fact allows the step, and no binding hides it. What's private can be used only from inside.
+// Some fact allows the step, and no binding hides it. What's private can be used only before
+// the first import.
 pub spec fn can_take(facts: [NumberedFact], from: Lookup, step: NumberedStep) -> Bool {
   at = from.place
   match step {
     :parent(outer) =>
-      from.is_inside and facts.has(:nesting(at.scope, outer)) and not binds(facts, at)
+      from.is_lexical and facts.has(:nesting(at.scope, outer)) and not binds(facts, at)
     :import_all(source) => {
       (facts.has(:import_all(at.scope, source, true, none))
-          or (from.is_inside and facts.has(:import_all(at.scope, source, false, none))))
+          or (from.is_lexical and facts.has(:import_all(at.scope, source, false, none))))
         and not binds(facts, at)
     }
     :import_name(source, name) => {
       facts.has(:import_name(at, source, name, true, none))
-        or (from.is_inside and facts.has(:import_name(at, source, name, false, none)))
+        or (from.is_lexical and facts.has(:import_name(at, source, name, false, none)))
     }
   }
 }
 
 pub spec fn declares(facts: [NumberedFact], at: Lookup, declaration: Size) -> Bool {
   facts.has(:declaration(at.place, declaration, true))
-    or (at.is_inside and facts.has(:declaration(at.place, declaration, false)))
+    or (at.is_lexical and facts.has(:declaration(at.place, declaration, false)))
 }
 
 // The scope has a declaration or an import of the name that it keeps private, and doesn't also
@@ -101,11 +108,11 @@ pub spec fn withholds(facts: [NumberedFact], at: Place) -> Bool {
 // No step leaves the namespace, and what an import leads to is seen from outside.
 pub spec fn after_step(from: Lookup, step: NumberedStep) -> Lookup {
   match step {
-    :parent(scope) => Lookup { place: Place { ..from.place, scope }, is_inside: true }
-    :import_all(scope) => Lookup { place: Place { ..from.place, scope }, is_inside: false }
+    :parent(scope) => Lookup { place: Place { ..from.place, scope }, is_lexical: true }
+    :import_all(scope) => Lookup { place: Place { ..from.place, scope }, is_lexical: false }
     :import_name(scope, name) => Lookup {
       place: Place { ..from.place, scope, name },
-      is_inside: false,
+      is_lexical: false,
     }
   }
 }
@@ -198,13 +205,13 @@ pub spec fn has_every_rival(facts: [NumberedFact], start: Lookup, answer: [Meani
     }
 }
 
-// The right answer for a reference, or for a part of the path of the import that's `aside`.
+// The right answer for a reference, or for a part of an importer's path.
 pub spec fn is_answer(
   facts: [NumberedFact],
-  aside: Aside?,
+  importer: Importer?,
   start: Lookup,
   answer: [Meaning],
 ) -> Bool {
-  if aside is none { return is_right_answer(in_sight(facts, none), start, answer) }
-  has_every_rival(in_sight(facts, aside), start, answer)
+  if importer is none { return is_right_answer(in_sight(facts, none), start, answer) }
+  has_every_rival(in_sight(facts, importer), start, answer)
 }

@@ -6,7 +6,7 @@ part moves, progress, laws, bounds
 must not panic
 
 import ./ancestry { agree_from }
-import ./facts { Aside, Lookup, NumberedFact, Place, max_size }
+import ./facts { Importer, Lookup, NumberedFact, Place, max_size }
 import ./index { Index, Link, Target, is_binding }
 import ./nesting { Parent, encloses, is_nested_in, nesting_goes_on, nesting_starts_at_parent }
 import ./rules {
@@ -15,43 +15,52 @@ import ./rules {
   routes_keep_their_bounds,
 }
 
-fn is_aside(aside: Aside?, link: Link) -> Bool {
-  aside is some(left_out) and link.by == left_out.by
+// An import's own links are left out while its path is followed.
+fn is_own(importer: Importer?, link: Link) -> Bool {
+  importer is some(known) and link.by == known.by
 }
 
+// An import's path searches the outer scopes too, since an inner wildcard may still lack its
+// source.
+fn inner_hides_outer(importer: Importer?) -> Bool { importer is none }
+
 // Returns none if the scope doesn't bind the name. The import that's left out binds nothing.
-fn bindings_at(index: Index, aside: Aside?, place: Place) -> [Link]? {
+fn bindings_at(index: Index, importer: Importer?, place: Place) -> [Link]? {
   links = try index.bindings.get(place)
-  if aside is not none and links.all(link => is_aside(aside, link)) { none } else { links }
+  if importer is not none and links.all(link => is_own(importer, link)) { none } else { links }
 }
 
 // A scope that binds a name, by declaring it or importing it by name, hides what its wildcard
 // imports offer...
-fn links_at(index: Index, aside: Aside?, place: Place) -> [Link] {
+fn links_at(index: Index, importer: Importer?, place: Place) -> [Link] {
   proved require place.scope < index.parents.size
 
-  bindings_at(index, aside, place) else index.wildcards[place.scope]
+  bindings_at(index, importer, place) else index.wildcards[place.scope]
 }
 
-// ...and what its parent offers. An importer never sees that.
-fn way_out(index: Index, aside: Aside?, lookup: Lookup) -> Parent? {
+// ...and what its parent offers. A route that has taken an import never sees that.
+fn way_out(index: Index, importer: Importer?, lookup: Lookup) -> Parent? {
   proved require lookup.place.scope < index.parents.size
 
   parent = try index.parents[lookup.place.scope]
-  if lookup.is_inside and bindings_at(index, aside, lookup.place) is none { parent } else { none }
+  if lookup.is_lexical and bindings_at(index, importer, lookup.place) is none {
+    parent
+  } else {
+    none
+  }
 }
 
 // An import's path sees what's private only in the scopes around the importer. Returns none if this
 // is one of those. Otherwise it returns a scope that stands for the importer from here on out, so
 // that a search doesn't climb from the importer again at each step.
-fn still_outside(index: Index, importer: Size?, scope: Size) -> Size? {
-  level = index.climb(try importer, scope)
+fn still_outside(index: Index, outsider: Size?, scope: Size) -> Size? {
+  level = index.climb(try outsider, scope)
   if level == scope { none } else { level }
 }
 
 // With `is_open`, what's private shows.
-fn sees(aside: Aside?, is_open: Bool, link: Link) -> Bool {
-  (is_open or link.is_exported) and not is_aside(aside, link)
+fn sees(importer: Importer?, is_open: Bool, link: Link) -> Bool {
+  (is_open or link.is_exported) and not is_own(importer, link)
 }
 
 // The last step of the route to a lookup. `from` is the position of the lookup before it.
@@ -62,9 +71,7 @@ data Arrival { from: Size, fact: Size, depth: Size }
 pub data Hit { declaration: Size, at: Size, fact: Size }
 
 pub type Search {
-  // The import whose own path is being followed, if any. It's left out, inner doesn't hide outer,
-  // and what's private shows only in the scopes around the import.
-  pub readonly aside: Aside?,
+  pub readonly importer: Importer?,
   // In the order that they were reached, so this is the queue too. The start has no Arrival.
   reached: Map<Lookup, Arrival?>,
   hits: List<Hit>,  // Nearest first.
@@ -79,9 +86,9 @@ pub type Search {
 //
 // No lookup is made twice. That's right even for one that an inner scope made, since the search
 // already has whatever that lookup led to.
-pub fn Search.new(index: Index, aside: Aside?, start: Lookup) -> Search {
+pub fn Search.new(index: Index, importer: Importer?, start: Lookup) -> Search {
   require start.place.scope < index.parents.size and start.place.name < index.name_count
-  claim result.is_finished(index, start) and result.aside == aside
+  claim result.is_finished(index, start) and result.importer == importer
   claim every lookup, _ in result.reached { lookup.place.namespace == start.place.namespace } by {
     search_stays_in_namespace(index, result)
   }
@@ -89,11 +96,11 @@ pub fn Search.new(index: Index, aside: Aside?, start: Lookup) -> Search {
   claim terminates
   claim result.reached.size <= lookup_count(index) by { search_is_bounded(index, result) }
 
-  var search = Search { aside, reached: Map(), hits: [], depth: 0 }, first: Size = 0
-  var lookup = start, outsider = aside?.scope
+  var search = Search { importer, reached: Map(), hits: [], depth: 0 }, first: Size = 0
+  var lookup = start, outsider = importer?.scope
   search.reached[start] = none
   loop {
-    invariant search.is_sound(index) and search.start() == start and search.aside == aside
+    invariant search.is_sound(index) and search.start() == start and search.importer == importer
 
     // Everything before `first` has been searched to the end, and hides nothing.
     invariant search.is_last_scope(first)
@@ -101,16 +108,16 @@ pub fn Search.new(index: Index, aside: Aside?, start: Lookup) -> Search {
       and search.has_followed(index, first)
       and search.has_gone_out(index, first)
     invariant lookup == search.reached.key_at(first)
-      and stands_for_importer(index, aside, outsider, lookup)
+      and stands_for_importer(index, importer, outsider, lookup)
     decreases max_size - search.depth
 
     outsider = still_outside(index, outsider, lookup.place.scope)
-    search.follow_imports(index, first, lookup.is_inside and outsider is none)
-    if not search.hits.is_empty() and aside is none { return search }
+    search.follow_imports(index, first, lookup.is_lexical and outsider is none)
+    if not search.hits.is_empty() and inner_hides_outer(importer) { return search }
 
     proof lookup_is_within(index, search, first)
-    parent = way_out(index, aside, lookup) else return search
-    proof stands_for_it_further_out(index, aside, outsider, lookup, parent)
+    parent = way_out(index, importer, lookup) else return search
+    proof stands_for_it_further_out(index, importer, outsider, lookup, parent)
     first = search.go_out(first, parent, proof_only(index))
     lookup = search.reached.key_at(first)
   }
@@ -121,7 +128,7 @@ fn Search.go_out(edit self, from: Size, parent: Parent, index: ProofOnly<Index>)
   proved require @is_sound(index) and @is_last_scope(from) and not @has_hidden_outer()
   proved require @has_followed(index, @reached.size) and @has_gone_out(index, from)
   proved require @is_in_order(@reached.size)
-  proved require open_parent(index, @aside, @reached.key_at(from)) == parent
+  proved require open_parent(index, @importer, @reached.key_at(from)) == parent
   claim @is_sound(index) and @start() == (old self).start()
   claim @depth == old @depth + 1
   claim @reached.key_at(result) == enclosing((old @reached).key_at(from), parent)
@@ -131,7 +138,7 @@ fn Search.go_out(edit self, from: Size, parent: Parent, index: ProofOnly<Index>)
 
   outer = Lookup {
     place: Place { ..@reached.key_at(from).place, scope: parent.scope },
-    is_inside: true,
+    is_lexical: true,
   }
 
   proof parent_is_new(index, self, from, parent)
@@ -148,7 +155,7 @@ fn Search.follow_imports(edit self, index: Index, first: Size, is_open: Bool) {
   proved require @is_sound(index) and @is_last_scope(first)
   proved require @has_followed(index, first) and @has_gone_out(index, first)
   proved require @starts_within(index) and @is_in_order(first)
-  proved require is_open == can_use_private(index, @aside, @reached.key_at(first))
+  proved require is_open == can_use_private(index, @importer, @reached.key_at(first))
   claim @is_in_order(@reached.size)
   claim @depth == old @depth and @reached.key_at(first) == (old @reached).key_at(first)
   claim @is_sound(index) and @is_last_scope(first) and @start() == (old self).start()
@@ -170,7 +177,7 @@ fn Search.follow_imports(edit self, index: Index, first: Size, is_open: Bool) {
 
     proof lookup_is_within(index, self, at)
     lookup = @reached.key_at(at)
-    links = links_at(index, @aside, lookup.place)
+    links = links_at(index, @importer, lookup.place)
 
     // A search that fans out is spared growing its table a step at a time.
     if at == first and links.size > 2 { @reached.reserve(links.size + 16) }
@@ -182,7 +189,7 @@ fn Search.follow_imports(edit self, index: Index, first: Size, is_open: Bool) {
       invariant @is_in_order(at)
       invariant every j in 0..i { @has_followed_link(index, at, links[j]) }
 
-      if sees(@aside, is_open and at == first, link) {
+      if sees(@importer, is_open and at == first, link) {
         spec earlier = self
         @follow(at, link, proof_only(index))
 
@@ -197,8 +204,8 @@ fn Search.follow_imports(edit self, index: Index, first: Size, is_open: Bool) {
 
 fn Search.follow(edit self, at: Size, link: Link, index: ProofOnly<Index>) {
   proved require @is_sound(index) and at < @reached.size and @depth_at(at) == @depth
-  proved require open_links(index, @aside, @reached.key_at(at)).has(link)
-    and can_use(index, @aside, @reached.key_at(at), link)
+  proved require open_links(index, @importer, @reached.key_at(at)).has(link)
+    and can_use(index, @importer, @reached.key_at(at), link)
   proved require @is_in_order(at)
   claim @is_sound(index) and @extends(old self) and @has_followed_link(index, at, link)
   claim @is_in_order(at)
@@ -211,7 +218,7 @@ fn Search.follow(edit self, at: Size, link: Link, index: ProofOnly<Index>) {
     :nowhere => return
   }
 
-  next = Lookup { place, is_inside: false }
+  next = Lookup { place, is_lexical: false }
   _ = @reached.position_or_insert(next, Arrival { from: at, fact: link.fact, depth: @depth })
 }
 
@@ -245,7 +252,7 @@ pub fn Search.visits(self, index: Index) -> List<Visit> {
 
   @reached.map((lookup, arrival) => Visit {
     lookup,
-    is_bound: bindings_at(index, @aside, lookup.place) is not none,
+    is_bound: bindings_at(index, @importer, lookup.place) is not none,
     from: arrival?.from,
   })
 }
@@ -266,7 +273,7 @@ pub fn Search.dead_ends(self, index: Index) -> List<DeadEnd> {
   require @hits.is_empty()
   claim if is_searched {
     every dead_end in result {
-      is_dead_end(index.facts, @aside, dead_end) and @has_looked_at(dead_end.place(index.facts))
+      is_dead_end(index.facts, @importer, dead_end) and @has_looked_at(dead_end.place(index.facts))
     }
   }
 
@@ -275,7 +282,8 @@ pub fn Search.dead_ends(self, index: Index) -> List<DeadEnd> {
   for lookup, _ in @reached {
     invariant if is_searched {
       every dead_end in dead_ends {
-        is_dead_end(index.facts, @aside, dead_end) and @has_looked_at(dead_end.place(index.facts))
+        is_dead_end(index.facts, @importer, dead_end)
+          and @has_looked_at(dead_end.place(index.facts))
       }
     }
 
@@ -283,21 +291,22 @@ pub fn Search.dead_ends(self, index: Index) -> List<DeadEnd> {
 
     // An import that comes back to where it began has made a cycle, and exporting wouldn't mend it.
     if seen_from_inside.has(lookup.place) { continue }
-    if lookup.is_inside { seen_from_inside.add(lookup.place) }
+    if lookup.is_lexical { seen_from_inside.add(lookup.place) }
 
-    is_open = lookup.is_inside and still_outside(index, @aside?.scope, lookup.place.scope) is none
-    twins = possible_twins(@aside, is_open, links)
+    is_open =
+      lookup.is_lexical and still_outside(index, @importer?.scope, lookup.place.scope) is none
+    twins = possible_twins(@importer, is_open, links)
     for link in links {
       // This and the lemma below keep the proof short, and each importer's `stet add` repeats it.
       prove is_binding(index.facts, lookup.place, link) and @has_looked_at(lookup.place)
 
-      if is_aside(@aside, link) or (link.target is :nowhere and has_source(index, link)) {
+      if is_own(@importer, link) or (link.target is :nowhere and has_source(index, link)) {
         continue
       }
 
-      if not sees(@aside, is_open, link) {
+      if not sees(@importer, is_open, link) {
         if hidden.has(lookup.place) or twins.has(link.target) { continue }
-        proof lone_link_is_withheld(index, @aside, lookup.place, link)
+        proof lone_link_is_withheld(index, @importer, lookup.place, link)
         hidden.add(lookup.place)
         dead_ends.push(:not_exported(link.fact))
       } else if link.target is :nowhere {
@@ -316,19 +325,19 @@ fn has_source(index: Index, link: Link) -> Bool { link.by is some(by) and index.
 
 // What's imported both ways is exported, even if one of the two came by a path. So this returns
 // what the links that show lead to, if there's any that doesn't show.
-fn possible_twins(aside: Aside?, is_open: Bool, links: [Link]) -> Set<Target> {
+fn possible_twins(importer: Importer?, is_open: Bool, links: [Link]) -> Set<Target> {
   claim every link in links {
-    if not sees(aside, is_open, link)
-        and not is_left_out(aside, link)
+    if not sees(importer, is_open, link)
+        and not is_left_out(importer, link)
         and not result.has(link.target) {
-      has_no_twin(aside, links, link)
+      has_no_twin(importer, links, link)
     }
   }
 
   if is_open or links.all(link => link.is_exported) { return Set() }
   Set.of(
     links
-      .filter(link => sees(aside, is_open, link) and link.target is not :nowhere)
+      .filter(link => sees(importer, is_open, link) and link.target is not :nowhere)
       .map(link => link.target)
   )
 }

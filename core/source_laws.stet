@@ -54,11 +54,11 @@ proof fn source_is_founded(
 
 // A search on an import's behalf hits the owner of each scope that it opens, and of no other.
 proof fn winners_open(index: Index, start: Lookup, search: Search, winners: [Hit]) {
-  spec facts = in_sight(index.facts, search.aside)
+  spec facts = in_sight(index.facts, search.importer)
 
   require search.is_finished(index, start)
     and search.are_winners(winners)
-    and search.aside is not none
+    and search.importer is not none
 
   claim every scope: Size {
     opens(facts, start, scope)

@@ -215,7 +215,7 @@ fn Found.add_bodies(
 // Returns the scopes that an import's path ends at, going on from every rival that owns one, and
 // the searches that it made on the way.
 fn follow_one_path(index: Index, given: PathImport, by: Size) -> (List<Body>, List<Search>) {
-  spec facts = in_sight(index.facts, given.aside(by))
+  spec facts = in_sight(index.facts, given.as_importer(by))
 
   proved require given.is_within(index.parents.size, index.name_count) and given.path.size > 0
   claim every body in result.0 { is_body(index.facts, body) }
@@ -240,8 +240,8 @@ fn follow_one_path(index: Index, given: PathImport, by: Size) -> (List<Body>, Li
       }
 
       place = Place { scope, namespace: part.namespace, name: part.name }
-      start = Lookup { place, is_inside: done == 0 }
-      search = Search.new(index, given.aside(by), start)
+      start = Lookup { place, is_lexical: done == 0 }
+      search = Search.new(index, given.as_importer(by), start)
       bodies.append(bodies_found(index, search, proof_only(start)))
       searches.push(search)
     }
@@ -261,10 +261,10 @@ fn follow_one_path(index: Index, given: PathImport, by: Size) -> (List<Body>, Li
 
 // Returns the scopes that are owned by what a search found.
 fn bodies_found(index: Index, search: Search, start: ProofOnly<Lookup>) -> List<Body> {
-  proved require search.is_finished(index, start) and search.aside is not none
+  proved require search.is_finished(index, start) and search.importer is not none
   claim every body in result { is_body(index.facts, body) }
   claim every scope: Size {
-    has_body(result, scope) == opens(in_sight(index.facts, search.aside), start, scope)
+    has_body(result, scope) == opens(in_sight(index.facts, search.importer), start, scope)
   }
 
   hits = search.winners()

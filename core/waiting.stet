@@ -17,10 +17,10 @@ import ./search { Search, Visit }
 
 // Something that waits, or is waited for. News of a new link goes from each node to its waiters.
 type Node =
-  | waiter(by: Size)                         // An import, which is where the news ends.
-  | wildcards(scope: Size, is_inside: Bool)  // A scope's wildcards, and what they lead to.
-  | sources_of(Place)                        // The sources of the imports that bind a name.
-  | beyond(Place)                            // What those imports lead to.
+  | waiter(by: Size)                          // An import, which is where the news ends.
+  | wildcards(scope: Size, is_lexical: Bool)  // A scope's wildcards, and what they lead to.
+  | sources_of(Place)                         // The sources of the imports that bind a name.
+  | beyond(Place)                             // What those imports lead to.
 
 pub type Waiting {
   stuck: Set<Size> = Set(),  // The imports that are waiting.
@@ -84,7 +84,7 @@ fn Waiting.join_any_wait(edit self, node: Node, waiter: Node) {
 
 fn node_of(visit: Visit) -> Node {
   at = visit.lookup
-  if visit.is_bound { :beyond(at.place) } else { :wildcards(at.place.scope, at.is_inside) }
+  if visit.is_bound { :beyond(at.place) } else { :wildcards(at.place.scope, at.is_lexical) }
 }
 
 // Whether the links that a lookup went by could grow in this pass.
@@ -98,7 +98,7 @@ fn prospect_of(index: Index, visit: Visit) -> Prospect {
   if not visit.is_bound { return :wildcards }
   at = visit.lookup
   lacks_source = index.bindings.get(at.place) is some(links) and links.any(link => {
-    link.by is some(by) and (at.is_inside or link.is_exported) and not index.sourced.has(by)
+    link.by is some(by) and (at.is_lexical or link.is_exported) and not index.sourced.has(by)
   })
 
   if lacks_source { :awaits_source } else { :settled }
