@@ -166,37 +166,3 @@ proof fn what_was_followed_stays_so(index: Index, earlier: Search, later: Search
 
   claim later.has_followed(index, count)
 }
-
-// From this lookup's scope on out, `outsider` is inside just the scopes that the importer is. With
-// none, that's all of them.
-spec fn stands_for_importer(
-  index: Index,
-  importer: Importer?,
-  outsider: Size?,
-  lookup: Lookup,
-) -> Bool {
-  scope = outsider else return is_open_to(index.facts, importer, lookup.place.scope)
-  importer is some(known) and agree_from(index.facts, scope, known.scope, lookup.place.scope)
-}
-
-proof fn stands_for_it_further_out(
-  index: Index,
-  importer: Importer?,
-  outsider: Size?,
-  lookup: Lookup,
-  parent: Parent,
-) {
-  require stands_for_importer(index, importer, outsider, lookup)
-    and open_parent(index, importer, lookup) == parent
-
-  claim stands_for_importer(index, importer, outsider, enclosing(lookup, parent))
-
-  nesting_goes_on(index.facts, lookup.place.scope, parent.scope)
-  prove every outer: Size {
-    if encloses(index.facts, outer, parent.scope) {
-      encloses(index.facts, outer, lookup.place.scope)
-    }
-  } by {
-    nesting_starts_at_parent(index.facts, index.parents, lookup.place.scope, outer)
-  }
-}

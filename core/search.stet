@@ -5,10 +5,10 @@ part moves, progress, laws, bounds
 
 must not panic
 
-import ./ancestry { agree_from }
 import ./facts { Importer, Lookup, NumberedFact, Place, max_size }
 import ./index { Index, Link, Target, is_binding }
-import ./nesting { Parent, encloses, is_nested_in, nesting_goes_on, nesting_starts_at_parent }
+import ./nesting { Parent, is_nested_in, nesting_goes_on }
+import ./privacy { Access, access_holds_further_out }
 import ./rules {
   Meaning, NumberedStep, accounts_for, after_step, binds, can_take, counts, declares, end_of,
   in_force, in_sight, includes, is_answer, is_open_to, is_route, parent_steps,
@@ -50,17 +50,8 @@ fn way_out(index: Index, importer: Importer?, lookup: Lookup) -> Parent? {
   }
 }
 
-// An import's path sees what's private only in the scopes around the importer. Returns none if this
-// is one of those. Otherwise it returns a scope that stands for the importer from here on out, so
-// that a search doesn't climb from the importer again at each step.
-fn still_outside(index: Index, outsider: Size?, scope: Size) -> Size? {
-  level = index.climb(try outsider, scope)
-  if level == scope { none } else { level }
-}
-
-// With `is_open`, what's private shows.
-fn sees(importer: Importer?, is_open: Bool, link: Link) -> Bool {
-  (is_open or link.is_exported) and not is_own(importer, link)
+fn sees(importer: Importer?, sees_private: Bool, link: Link) -> Bool {
+  (sees_private or link.is_exported) and not is_own(importer, link)
 }
 
 // The last step of the route to a lookup. `from` is the position of the lookup before it.
@@ -76,10 +67,19 @@ pub type Search {
   reached: Map<Lookup, Arrival?>,
   hits: List<Hit>,  // Nearest first.
   depth: Size,      // How many scopes out from the start the search has gone.
+  // No lookup before this position may use what's private. See privacy.stet.
+  private_from: Size,
 }
   claim every at in 0..@reached.size {
     if @reached.value_at(at) is some(arrival) { arrival.from < at }
   }
+
+// Whether the lookup at this position may use what's private in its scope.
+fn Search.sees_private(self, at: Size) -> Bool {
+  proved require at < @reached.size
+
+  at >= @private_from and @reached.key_at(at).is_lexical
+}
 
 // Finds the unshadowed declarations of a name. It searches the imports of one scope breadth first,
 // and moves out to the parent only if they gave nothing, or if it's following an import's path.
@@ -96,8 +96,8 @@ pub fn Search.new(index: Index, importer: Importer?, start: Lookup) -> Search {
   claim terminates
   claim result.reached.size <= lookup_count(index) by { search_is_bounded(index, result) }
 
-  var search = Search { importer, reached: Map(), hits: [], depth: 0 }, first: Size = 0
-  var lookup = start, outsider = importer?.scope
+  var search = Search { importer, reached: Map(), hits: [], depth: 0, private_from: 0 }
+  var first: Size = 0, lookup = start, access = Access.at_start(index, importer, start.place.scope)
   search.reached[start] = none
   loop {
     invariant search.is_sound(index) and search.start() == start and search.importer == importer
@@ -107,17 +107,18 @@ pub fn Search.new(index: Index, importer: Importer?, start: Lookup) -> Search {
       and not search.has_hidden_outer()
       and search.has_followed(index, first)
       and search.has_gone_out(index, first)
-    invariant lookup == search.reached.key_at(first)
-      and stands_for_importer(index, importer, outsider, lookup)
+    invariant lookup == search.reached.key_at(first) and search.private_from <= first
+    invariant access.holds_at(index.facts, importer, lookup.place.scope)
     decreases max_size - search.depth
 
-    outsider = still_outside(index, outsider, lookup.place.scope)
-    search.follow_imports(index, first, lookup.is_lexical and outsider is none)
+    if access is :exports_only(_) { search.private_from = first + 1 }
+    search.follow_imports(index, first)
     if not search.hits.is_empty() and inner_hides_outer(importer) { return search }
 
     proof lookup_is_within(index, search, first)
     parent = way_out(index, importer, lookup) else return search
-    proof stands_for_it_further_out(index, importer, outsider, lookup, parent)
+    proof access_holds_further_out(index, importer, access, lookup.place.scope, parent.scope)
+    access = access.further_out(index, parent.scope)
     first = search.go_out(first, parent, proof_only(index))
     lookup = search.reached.key_at(first)
   }
@@ -130,7 +131,7 @@ fn Search.go_out(edit self, from: Size, parent: Parent, index: ProofOnly<Index>)
   proved require @is_in_order(@reached.size)
   proved require open_parent(index, @importer, @reached.key_at(from)) == parent
   claim @is_sound(index) and @start() == (old self).start()
-  claim @depth == old @depth + 1
+  claim @depth == old @depth + 1 and result == old @reached.size
   claim @reached.key_at(result) == enclosing((old @reached).key_at(from), parent)
   claim @is_last_scope(result) and not @has_hidden_outer()
   claim @has_followed(index, result) and @has_gone_out(index, result)
@@ -149,13 +150,12 @@ fn Search.go_out(edit self, from: Size, parent: Parent, index: ProofOnly<Index>)
   @reached.size - 1
 }
 
-// Works through the queue, from `first` until it's empty. With `is_open`, what's private shows to
-// that first lookup.
-fn Search.follow_imports(edit self, index: Index, first: Size, is_open: Bool) {
+// Works through the queue, from `first` until it's empty.
+fn Search.follow_imports(edit self, index: Index, first: Size) {
   proved require @is_sound(index) and @is_last_scope(first)
   proved require @has_followed(index, first) and @has_gone_out(index, first)
   proved require @starts_within(index) and @is_in_order(first)
-  proved require is_open == can_use_private(index, @importer, @reached.key_at(first))
+  proved require @sees_private(first) == can_use_private(index, @importer, @reached.key_at(first))
   claim @is_in_order(@reached.size)
   claim @depth == old @depth and @reached.key_at(first) == (old @reached).key_at(first)
   claim @is_sound(index) and @is_last_scope(first) and @start() == (old self).start()
@@ -178,6 +178,7 @@ fn Search.follow_imports(edit self, index: Index, first: Size, is_open: Bool) {
     proof lookup_is_within(index, self, at)
     lookup = @reached.key_at(at)
     links = links_at(index, @importer, lookup.place)
+    sees_private = @sees_private(at)
 
     // A search that fans out is spared growing its table a step at a time.
     if at == first and links.size > 2 { @reached.reserve(links.size + 16) }
@@ -189,7 +190,7 @@ fn Search.follow_imports(edit self, index: Index, first: Size, is_open: Bool) {
       invariant @is_in_order(at)
       invariant every j in 0..i { @has_followed_link(index, at, links[j]) }
 
-      if sees(@importer, is_open and at == first, link) {
+      if sees(@importer, sees_private, link) {
         spec earlier = self
         @follow(at, link, proof_only(index))
 
@@ -279,7 +280,7 @@ pub fn Search.dead_ends(self, index: Index) -> List<DeadEnd> {
 
   var dead_ends = List<DeadEnd>(), hidden = Set<Place>(), broken = Set<(Place, Target)>()
   var seen_from_inside = Set<Place>(), sourceless = Set<Size>()
-  for lookup, _ in @reached {
+  for at in 0..@reached.size {
     invariant if is_searched {
       every dead_end in dead_ends {
         is_dead_end(index.facts, @importer, dead_end)
@@ -287,15 +288,15 @@ pub fn Search.dead_ends(self, index: Index) -> List<DeadEnd> {
       }
     }
 
+    lookup = @reached.key_at(at)
     links = index.bindings.get(lookup.place) else continue
 
     // An import that comes back to where it began has made a cycle, and exporting wouldn't mend it.
     if seen_from_inside.has(lookup.place) { continue }
     if lookup.is_lexical { seen_from_inside.add(lookup.place) }
 
-    is_open =
-      lookup.is_lexical and still_outside(index, @importer?.scope, lookup.place.scope) is none
-    twins = possible_twins(@importer, is_open, links)
+    sees_private = @sees_private(at)
+    twins = possible_twins(@importer, sees_private, links)
     for link in links {
       // This and the lemma below keep the proof short, and each importer's `stet add` repeats it.
       prove is_binding(index.facts, lookup.place, link) and @has_looked_at(lookup.place)
@@ -304,7 +305,7 @@ pub fn Search.dead_ends(self, index: Index) -> List<DeadEnd> {
         continue
       }
 
-      if not sees(@importer, is_open, link) {
+      if not sees(@importer, sees_private, link) {
         if hidden.has(lookup.place) or twins.has(link.target) { continue }
         proof lone_link_is_withheld(index, @importer, lookup.place, link)
         hidden.add(lookup.place)
@@ -325,19 +326,19 @@ fn has_source(index: Index, link: Link) -> Bool { link.by is some(by) and index.
 
 // What's imported both ways is exported, even if one of the two came by a path. So this returns
 // what the links that show lead to, if there's any that doesn't show.
-fn possible_twins(importer: Importer?, is_open: Bool, links: [Link]) -> Set<Target> {
+fn possible_twins(importer: Importer?, sees_private: Bool, links: [Link]) -> Set<Target> {
   claim every link in links {
-    if not sees(importer, is_open, link)
+    if not sees(importer, sees_private, link)
         and not is_left_out(importer, link)
         and not result.has(link.target) {
       has_no_twin(importer, links, link)
     }
   }
 
-  if is_open or links.all(link => link.is_exported) { return Set() }
+  if sees_private or links.all(link => link.is_exported) { return Set() }
   Set.of(
     links
-      .filter(link => sees(importer, is_open, link) and link.target is not :nowhere)
+      .filter(link => sees(importer, sees_private, link) and link.target is not :nowhere)
       .map(link => link.target)
   )
 }
