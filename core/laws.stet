@@ -238,6 +238,13 @@ pub spec fn Search.has_looked_at(self, place: Place?) -> Bool {
   any lookup, _ in @reached { lookup.place == place }
 }
 
+// Each is true, and is at a place where the search looked.
+pub spec fn Search.are_dead_ends(self, index: Index, dead_ends: [DeadEnd]) -> Bool {
+  every dead_end in dead_ends {
+    is_dead_end(index.facts, @importer, dead_end) and @has_looked_at(dead_end.place(index.facts))
+  }
+}
+
 // The link is private, and no other exports what it leads to.
 spec fn has_no_twin(importer: Importer?, links: [Link], link: Link) -> Bool {
   not link.is_exported and every other in links {

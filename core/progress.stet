@@ -119,8 +119,30 @@ spec fn Search.is_complete(self, index: Index) -> Bool {
   }
 }
 
+// Each of the first `count` lookups sees what's private just if the rules allow it.
+spec fn Search.sees_rightly(self, index: Index, count: Int) -> Bool {
+  count <= @reached.size and every at in 0..count {
+    (at >= @private_from and @reached.key_at(at).is_lexical)
+      == can_use_private(index, @importer, @reached.key_at(at))
+  }
+}
+
+pub spec fn Search.is_searched(self, index: Index) -> Bool {
+  @has_followed(index, @reached.size) and @sees_rightly(index, @reached.size)
+}
+
+// The first `count` lookups are the ones that `earlier` had.
+spec fn Search.keeps_lookups(self, earlier: Search, count: Int) -> Bool {
+  count <= min(@reached.size, earlier.reached.size)
+    and every at in 0..count { @reached.key_at(at) == earlier.reached.key_at(at) }
+}
+
 pub spec fn Search.is_finished(self, index: Index, start: Lookup) -> Bool {
-  @start() == start and @is_sound(index) and @is_complete(index) and @is_in_order(@reached.size)
+  @start() == start
+    and @is_sound(index)
+    and @is_complete(index)
+    and @is_in_order(@reached.size)
+    and @sees_rightly(index, @reached.size)
 }
 
 // Since `earlier`, the search has only followed imports.

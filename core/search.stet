@@ -1,7 +1,7 @@
 // The shadowing rules and the search for declarations, on a graph whose scopes, namespaces, names
 // and declarations are all numbers.
 
-part moves, progress, laws, bounds
+part dead_ends, moves, progress, laws, bounds
 
 must not panic
 
@@ -109,6 +109,11 @@ pub fn Search.new(index: Index, importer: Importer?, start: Lookup) -> Search {
       and search.has_gone_out(index, first)
     invariant lookup == search.reached.key_at(first) and search.private_from <= first
     invariant access.holds_at(index.facts, importer, lookup.place.scope)
+    invariant search.sees_rightly(index, first)
+    invariant access is :everything or every at in 0..first {
+      at < search.private_from or not search.reached.key_at(at).is_lexical
+    }
+
     decreases max_size - search.depth
 
     if access is :exports_only(_) { search.private_from = first + 1 }
@@ -131,7 +136,9 @@ fn Search.go_out(edit self, from: Size, parent: Parent, index: ProofOnly<Index>)
   proved require @is_in_order(@reached.size)
   proved require open_parent(index, @importer, @reached.key_at(from)) == parent
   claim @is_sound(index) and @start() == (old self).start()
-  claim @depth == old @depth + 1 and result == old @reached.size
+  claim @depth == old @depth + 1
+    and result == old @reached.size
+    and @keeps_lookups(old self, result)
   claim @reached.key_at(result) == enclosing((old @reached).key_at(from), parent)
   claim @is_last_scope(result) and not @has_hidden_outer()
   claim @has_followed(index, result) and @has_gone_out(index, result)
@@ -157,14 +164,13 @@ fn Search.follow_imports(edit self, index: Index, first: Size) {
   proved require @starts_within(index) and @is_in_order(first)
   proved require @sees_private(first) == can_use_private(index, @importer, @reached.key_at(first))
   claim @is_in_order(@reached.size)
-  claim @depth == old @depth and @reached.key_at(first) == (old @reached).key_at(first)
+  claim @depth == old @depth and @keeps_lookups(old self, first + 1)
   claim @is_sound(index) and @is_last_scope(first) and @start() == (old self).start()
   claim @has_followed(index, @reached.size) and @has_gone_out(index, first)
 
   var at = first
   while at < @reached.size {
-    invariant first <= at <= @reached.size
-      and @reached.key_at(first) == (old @reached).key_at(first)
+    invariant first <= at <= @reached.size and @keeps_lookups(old self, first + 1)
     invariant @is_sound(index) and @is_last_scope(first) and @start() == (old self).start()
     invariant @has_followed(index, at) and @has_gone_out(index, first)
 
@@ -184,7 +190,7 @@ fn Search.follow_imports(edit self, index: Index, first: Size) {
     if at == first and links.size > 2 { @reached.reserve(links.size + 16) }
     for i, link in links {
       invariant at < @reached.size and @reached.key_at(at) == lookup
-      invariant @reached.key_at(first) == (old @reached).key_at(first)
+      invariant @keeps_lookups(old self, first + 1)
       invariant @is_sound(index) and @is_last_scope(first) and @start() == (old self).start()
       invariant @has_followed(index, at) and @has_gone_out(index, first)
       invariant @is_in_order(at)
@@ -256,91 +262,6 @@ pub fn Search.visits(self, index: Index) -> List<Visit> {
     is_bound: bindings_at(index, @importer, lookup.place) is not none,
     from: arrival?.from,
   })
-}
-
-pub type DeadEnd = not_exported(fact: Size) | broken_import(fact: Size) | no_source(fact: Size)
-
-pub fn DeadEnd.fact(self) -> Size {
-  match self {
-    :not_exported(fact) | :broken_import(fact) | :no_source(fact) => fact
-  }
-}
-
-// For a search with no hits, lists the bindings where its routes stopped, nearest first. A binding
-// that it could see gave no hit, so that one is an import that led nowhere.
-pub fn Search.dead_ends(self, index: Index) -> List<DeadEnd> {
-  spec is_searched = @has_followed(index, @reached.size)
-
-  require @hits.is_empty()
-  claim if is_searched {
-    every dead_end in result {
-      is_dead_end(index.facts, @importer, dead_end) and @has_looked_at(dead_end.place(index.facts))
-    }
-  }
-
-  var dead_ends = List<DeadEnd>(), hidden = Set<Place>(), broken = Set<(Place, Target)>()
-  var seen_from_inside = Set<Place>(), sourceless = Set<Size>()
-  for at in 0..@reached.size {
-    invariant if is_searched {
-      every dead_end in dead_ends {
-        is_dead_end(index.facts, @importer, dead_end)
-          and @has_looked_at(dead_end.place(index.facts))
-      }
-    }
-
-    lookup = @reached.key_at(at)
-    links = index.bindings.get(lookup.place) else continue
-
-    // An import that comes back to where it began has made a cycle, and exporting wouldn't mend it.
-    if seen_from_inside.has(lookup.place) { continue }
-    if lookup.is_lexical { seen_from_inside.add(lookup.place) }
-
-    sees_private = @sees_private(at)
-    twins = possible_twins(@importer, sees_private, links)
-    for link in links {
-      // This and the lemma below keep the proof short, and each importer's `stet add` repeats it.
-      prove is_binding(index.facts, lookup.place, link) and @has_looked_at(lookup.place)
-
-      if is_own(@importer, link) or (link.target is :nowhere and has_source(index, link)) {
-        continue
-      }
-
-      if not sees(@importer, sees_private, link) {
-        if hidden.has(lookup.place) or twins.has(link.target) { continue }
-        proof lone_link_is_withheld(index, @importer, lookup.place, link)
-        hidden.add(lookup.place)
-        dead_ends.push(:not_exported(link.fact))
-      } else if link.target is :nowhere {
-        if sourceless.add(link.fact) { dead_ends.push(:no_source(link.fact)) }
-      } else if broken.add((lookup.place, link.target)) {
-        dead_ends.push(:broken_import(link.fact))
-      }
-    }
-  }
-
-  dead_ends
-}
-
-// Whether the link's import by path has found a source, whose link then speaks for it.
-fn has_source(index: Index, link: Link) -> Bool { link.by is some(by) and index.sourced.has(by) }
-
-// What's imported both ways is exported, even if one of the two came by a path. So this returns
-// what the links that show lead to, if there's any that doesn't show.
-fn possible_twins(importer: Importer?, sees_private: Bool, links: [Link]) -> Set<Target> {
-  claim every link in links {
-    if not sees(importer, sees_private, link)
-        and not is_left_out(importer, link)
-        and not result.has(link.target) {
-      has_no_twin(importer, links, link)
-    }
-  }
-
-  if sees_private or links.all(link => link.is_exported) { return Set() }
-  Set.of(
-    links
-      .filter(link => sees(importer, sees_private, link) and link.target is not :nowhere)
-      .map(link => link.target)
-  )
 }
 
 // Returns the facts that lead from the start to the scope of a hit.

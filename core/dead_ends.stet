@@ -1,0 +1,105 @@
+// Says where the routes of a search with no hits stopped. An unbound answer's clues come from
+// these.
+
+part of search
+
+pub type DeadEnd = not_exported(fact: Size) | broken_import(fact: Size) | no_source(fact: Size)
+
+pub fn DeadEnd.fact(self) -> Size {
+  match self {
+    :not_exported(fact) | :broken_import(fact) | :no_source(fact) => fact
+  }
+}
+
+// Lists the bindings where the routes stopped, nearest first.
+pub fn Search.dead_ends(self, index: Index) -> List<DeadEnd> {
+  require @hits.is_empty()
+  claim if @is_searched(index) { @are_dead_ends(index, result) }
+
+  var found = DeadEnds { list: [], topics: Set() }
+  for at in 0..@reached.size {
+    invariant if @is_searched(index) { @are_dead_ends(index, found.list) }
+
+    if index.bindings.get(@reached.key_at(at).place) is some(links) and not @has_come_back(at) {
+      @add_dead_ends(edit found, index, at, links)
+    }
+  }
+
+  take found.list
+}
+
+// An import that comes back to where its route began has made a cycle, and exporting wouldn't mend
+// that. So it leaves no clue.
+fn Search.has_come_back(self, at: Size) -> Bool {
+  proved require at < @reached.size
+
+  lookup = @reached.key_at(at)
+  not lookup.is_lexical
+    and @reached.position(Lookup { ..lookup, is_lexical: true }) is some(earlier)
+    and earlier < at
+}
+
+// Adds the dead ends among the bindings that one lookup met. A binding that it could see gave no
+// hit, so that one is an import that led nowhere.
+fn Search.add_dead_ends(self, edit found: DeadEnds, index: Index, at: Size, links: [Link]) {
+  spec was_right =
+    @hits.is_empty() and @is_searched(index) and @are_dead_ends(index, old found.list)
+
+  proved require at < @reached.size and index.bindings.get(@reached.key_at(at).place) == links
+  claim if was_right { @are_dead_ends(index, found.list) }
+
+  (place, sees_private) = (@reached.key_at(at).place, @sees_private(at))
+  exported = exported_beside_private(@importer, sees_private, links)
+  for link in links {
+    invariant if was_right { @are_dead_ends(index, found.list) }
+
+    // This and the lemma below keep the proof short, and each importer's `stet add` repeats it.
+    prove is_binding(index.facts, place, link) and @has_looked_at(place)
+
+    if is_own(@importer, link) or has_given_way(index, link) { continue }
+    if sees(@importer, sees_private, link) {
+      if link.target is :nowhere {
+        found.add(:sourceless(link.fact), :no_source(link.fact))
+      } else {
+        found.add(:broken(place, link.target), :broken_import(link.fact))
+      }
+    } else if not exported.has(link.target) {
+      proof lone_link_is_withheld(index, @importer, place, link)
+      found.add(:private(place), :not_exported(link.fact))
+    }
+  }
+}
+
+// What a clue is about. Several links, or two lookups in one place, may have the same to say.
+type Topic = private(Place) | broken(Place, Target) | sourceless(fact: Size)
+
+// Keeps the first dead end on each topic.
+type DeadEnds { list: List<DeadEnd>, topics: Set<Topic> }
+
+fn DeadEnds.add(edit self, topic: Topic, dead_end: DeadEnd) {
+  if @topics.add(topic) { @list.push(dead_end) }
+}
+
+// Once an import by path has found a source, that source's link speaks for it.
+fn has_given_way(index: Index, link: Link) -> Bool {
+  link.target is :nowhere and link.by is some(by) and index.sourced.has(by)
+}
+
+// What's imported both ways is exported, even if one of the two came by a path. So if some link is
+// hidden for being private, this returns what the exported ones lead to.
+fn exported_beside_private(importer: Importer?, sees_private: Bool, links: [Link]) -> Set<Target> {
+  claim every link in links {
+    if not sees(importer, sees_private, link)
+        and not is_left_out(importer, link)
+        and not result.has(link.target) {
+      has_no_twin(importer, links, link)
+    }
+  }
+
+  if sees_private or links.all(link => link.is_exported) { return Set() }
+  Set.of(
+    links
+      .filter(link => sees(importer, sees_private, link) and link.target is not :nowhere)
+      .map(link => link.target)
+  )
+}
