@@ -58,7 +58,7 @@ fn Search.add_dead_ends(self, edit found: DeadEnds, index: Index, at: Size, link
 
     if is_own(@importer, link) or has_given_way(index, link) { continue }
     if sees(@importer, sees_private, link) {
-      if link.target is :nowhere {
+      if link.target is :path_binding {
         found.add(:sourceless(link.fact), :no_source(link.fact))
       } else {
         found.add(:broken(place, link.target), :broken_import(link.fact))
@@ -82,7 +82,7 @@ fn DeadEnds.add(edit self, topic: Topic, dead_end: DeadEnd) {
 
 // Once an import by path has found a source, that source's link speaks for it.
 fn has_given_way(index: Index, link: Link) -> Bool {
-  link.target is :nowhere and link.by is some(by) and index.sourced.has(by)
+  link.target is :path_binding and link.by is some(by) and index.sourced.has(by)
 }
 
 // What's imported both ways is exported, even if one of the two came by a path. So if some link is
@@ -99,7 +99,7 @@ fn exported_beside_private(importer: Importer?, sees_private: Bool, links: [Link
   if sees_private or links.all(link => link.is_exported) { return Set() }
   Set.of(
     links
-      .filter(link => sees(importer, sees_private, link) and link.target is not :nowhere)
+      .filter(link => sees(importer, sees_private, link) and link.target is not :path_binding)
       .map(link => link.target)
   )
 }

@@ -28,8 +28,10 @@ pub type NumberedFact =
   | import_name(at: Place, source: Size, source_name: Size, is_exported: Bool, by: Size?)
   // An import by name and path binds its name, whether or not it finds a source.
   | path_binding(at: Place, is_exported: Bool, by: Size)
+  // How rules.stet sees a private binding that an importer may not use. No index holds one.
+  | hidden_binding(at: Place)
 
-// Every scope and name that the fact mentions is among the first so many.
+// An index can hold the fact, and every scope and name that it mentions is among the first so many.
 pub fn NumberedFact.is_within(self, scope_count: Size, name_count: Size) -> Bool {
   match self {
     :nesting(scope, other) | :import_all(scope, other, _, _) => {
@@ -41,6 +43,7 @@ pub fn NumberedFact.is_within(self, scope_count: Size, name_count: Size) -> Bool
     :import_name(at, source, name, _, _) => {
       at.scope < scope_count and at.name < name_count and source < scope_count and name < name_count
     }
+    :hidden_binding(_) => false
   }
 }
 
@@ -48,6 +51,7 @@ pub fn NumberedFact.is_within(self, scope_count: Size, name_count: Size) -> Bool
 pub spec fn NumberedFact.bound_place(self) -> Place? {
   match self {
     :declaration(at, _, _) | :import_name(at, _, _, _, _) | :path_binding(at, _, _) => at
+    :hidden_binding(at) => at
     :nesting(_, _) | :owning(_, _) | :import_all(_, _, _, _) => none
   }
 }
@@ -63,7 +67,7 @@ pub spec fn NumberedFact.as_exported(self) -> NumberedFact {
     :import_name(at, source, name, _, by) => :import_name(at, source, name, true, by)
     :path_binding(at, _, by) => :path_binding(at, true, by)
     :import_all(scope, source, _, by) => :import_all(scope, source, true, by)
-    :nesting(_, _) | :owning(_, _) => self
+    :nesting(_, _) | :owning(_, _) | :hidden_binding(_) => self
   }
 }
 
@@ -72,6 +76,7 @@ pub spec fn NumberedFact.scope(self) -> Size {
   match self {
     :nesting(scope, _) | :owning(_, scope) | :import_all(scope, _, _, _) => scope
     :declaration(at, _, _) | :import_name(at, _, _, _, _) | :path_binding(at, _, _) => at.scope
+    :hidden_binding(at) => at.scope
   }
 }
 
@@ -79,7 +84,7 @@ pub fn NumberedFact.by(self) -> Size? {
   match self {
     :import_all(_, _, _, by) | :import_name(_, _, _, _, by) => by
     :path_binding(_, _, by) => by
-    :nesting(_, _) | :owning(_, _) | :declaration(_, _, _) => none
+    :nesting(_, _) | :owning(_, _) | :declaration(_, _, _) | :hidden_binding(_) => none
   }
 }
 
@@ -95,5 +100,6 @@ pub spec fn NumberedFact.as_direct(self) -> NumberedFact {
     :import_name(at, source, name, is_exported, _) =>
       :import_name(at, source, name, is_exported, none)
     :nesting(_, _) | :owning(_, _) | :declaration(_, _, _) | :path_binding(_, _, _) => self
+    :hidden_binding(_) => self
   }
 }

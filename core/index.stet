@@ -11,7 +11,7 @@ pub type Target =
   | declaration(Size)
   | import_all(scope: Size)
   | import_name(scope: Size, name: Size)
-  | nowhere
+  | path_binding  // It only binds the name. See NumberedFact.
 
 // A declaration or an import. `fact` is the position of the fact that it came from, and `by` is
 // that fact's import by path.
@@ -68,7 +68,7 @@ pub spec fn is_binding(facts: [NumberedFact], at: Place, link: Link) -> Bool {
       facts.get(link.fact) == :declaration(at, declaration, link.is_exported) and link.by is none
     :import_name(source, name) =>
       facts.get(link.fact) == :import_name(at, source, name, link.is_exported, link.by)
-    :nowhere =>
+    :path_binding =>
       link.by is some(by) and facts.get(link.fact) == :path_binding(at, link.is_exported, by)
     :import_all(_) => false
   }
@@ -110,8 +110,8 @@ pub spec fn has_just_bindings(
         :import_name(at, source, name, is_exported, by) =>
           bindings.has(at) and offers(bindings[at], :import_name(source, name), is_exported, by)
         :path_binding(at, is_exported, by) =>
-          bindings.has(at) and offers(bindings[at], :nowhere, is_exported, by)
-        :nesting(_, _) | :owning(_, _) | :import_all(_, _, _, _) => true
+          bindings.has(at) and offers(bindings[at], :path_binding, is_exported, by)
+        :nesting(_, _) | :owning(_, _) | :import_all(_, _, _, _) | :hidden_binding(_) => true
       }
     }
 }
@@ -264,8 +264,8 @@ fn file_binding(edit bindings: Map<Place, List<Link>>, fact: NumberedFact, numbe
     :declaration(at, declaration, is_exported) => (at, :declaration(declaration), is_exported, none)
     :import_name(at, source, name, is_exported, by) =>
       (at, :import_name(source, name), is_exported, by)
-    :path_binding(at, is_exported, by) => (at, :nowhere, is_exported, by)
-    :nesting(_, _) | :owning(_, _) | :import_all(_, _, _, _) => return
+    :path_binding(at, is_exported, by) => (at, :path_binding, is_exported, by)
+    :nesting(_, _) | :owning(_, _) | :import_all(_, _, _, _) | :hidden_binding(_) => return
   }
 
   bindings.get_or_insert(at, []).push(Link { target, is_exported, fact: number, by })
@@ -295,6 +295,6 @@ fn link_key(link: Link) -> (Int, Size, Size, Int) {
     :declaration(declaration) => (0, declaration, 0, by)
     :import_all(scope) => (1, scope, 0, by)
     :import_name(scope, name) => (2, scope, name, by)
-    :nowhere => (3, 0, 0, by)
+    :path_binding => (3, 0, 0, by)
   }
 }

@@ -248,7 +248,7 @@ pub spec fn Search.are_dead_ends(self, index: Index, dead_ends: [DeadEnd]) -> Bo
 // The link is private, and no other exports what it leads to.
 spec fn has_no_twin(importer: Importer?, links: [Link], link: Link) -> Bool {
   not link.is_exported and every other in links {
-    link.target is :nowhere
+    link.target is :path_binding
       or other.target != link.target
       or not other.is_exported
       or is_left_out(importer, other)

@@ -34,7 +34,7 @@ pub spec fn can_use(index: Index, importer: Importer?, at: Lookup, link: Link) -
 // Where an import leads. It never leaves the namespace, and what it leads to is seen from outside.
 pub spec fn imported(at: Lookup, link: Link) -> Lookup? {
   match link.target {
-    :declaration(_) | :nowhere => none
+    :declaration(_) | :path_binding => none
     :import_all(scope) => Lookup { place: Place { ..at.place, scope }, is_lexical: false }
     :import_name(scope, name) => Lookup {
       place: Place { ..at.place, scope, name },

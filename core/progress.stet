@@ -80,7 +80,7 @@ spec fn Search.has_reached(self, lookup: Lookup, max_depth: Int) -> Bool {
 spec fn Search.has_followed_link(self, index: Index, at: Int, link: Link) -> Bool {
   if not 0 <= at < @reached.size { return false }
   lookup = @reached.key_at(at)
-  if not can_use(index, @importer, lookup, link) or link.target is :nowhere { return true }
+  if not can_use(index, @importer, lookup, link) or link.target is :path_binding { return true }
   if link.target is :declaration(declaration) {
     return @can_hit_at(at) and any hit in @hits { hit.declaration == declaration and hit.at <= at }
   }

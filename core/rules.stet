@@ -66,7 +66,7 @@ pub spec fn as_seen(
     return fact.as_direct()
   }
 
-  :path_binding(try fact.bound_place(), false, try importer?.by)
+  :hidden_binding(try fact.bound_place())
 }
 
 pub spec fn binds(facts: [NumberedFact], at: Place) -> Bool {

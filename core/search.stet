@@ -222,7 +222,7 @@ fn Search.follow(edit self, at: Size, link: Link, index: ProofOnly<Index>) {
     :import_all(scope) => Place { ..lookup.place, scope }
     :import_name(scope, name) => Place { ..lookup.place, scope, name }
     :declaration(declaration) => return @hits.push(Hit { declaration, at, fact: link.fact })
-    :nowhere => return
+    :path_binding => return
   }
 
   next = Lookup { place, is_lexical: false }
