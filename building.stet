@@ -193,7 +193,7 @@ pub fn Builder.build(take self) -> Graph<Scope, Space, Name, Decl> fails BuildEr
   prove numbered == numbering.of_facts(@facts)
 
   scopes = numbering.scopes
-  (index, sources) = index_with_sources(
+  (index, sources, first_source_fact) = index_with_sources(
     numbered,
     imports,
     scopes.size(),
@@ -206,7 +206,15 @@ pub fn Builder.build(take self) -> Graph<Scope, Space, Name, Decl> fails BuildEr
     }
   }
 
-  Graph { facts: take @facts, path_calls: take @path_calls, numbering, imports, sources, index }
+  Graph {
+    facts: take @facts,
+    path_calls: take @path_calls,
+    numbering,
+    imports,
+    sources,
+    first_source_fact,
+    index,
+  }
 }
 
 fn Builder.rank(self) -> Numbering<Scope, Space, Name, Decl> {

@@ -155,7 +155,7 @@ fn Graph.path_fault(self, by: Size) -> Fault<Scope, Name, Decl>? {
   proved require by < @imports.size
   claim @is_path_verdict(by, result)
 
-  call = @path_calls[@imports[by].call]
+  call = @path_call(by)
   definitions = match take @follow(
     call.start else call.scope,
     call.path,

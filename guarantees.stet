@@ -133,7 +133,7 @@ spec fn Graph.is_true(self, clue: Clue<Scope, Name>, importer: Importer?, namesp
         and given.place(binding) == @numbering.place_in(namespace, scope, name)
         and binding.source_name == @numbering.names.number(source_name)
         and given.path.map(part => part.name) == path.map(part => @numbering.names.number(part))
-        and every source in @sources { source.by != by or source.body is none }
+        and every source in @sources { source.by != by }
     }
   }
 }

@@ -151,28 +151,41 @@ fn Graph.scope_of(self, body: Body) -> Scope {
   scope
 }
 
+// Returns the source that a fact of the index stands for, or none if a call gave that fact.
+fn Graph.source_of(self, fact: Size) -> Source? {
+  if fact < @first_source_fact { none } else { @sources[fact - @first_source_fact] }
+}
+
+// Returns a call that gave the import numbered `by`.
+fn Graph.path_call(self, by: Size) -> read PathCall<Scope, Space, Name> {
+  @path_calls[@imports[by].call]
+}
+
+// The same call's binding, for an import by name.
+fn Graph.path_binding(self, by: Size) -> read Binding<Space, Name> {
+  @path_call(by).binding else panic("a wildcard binds no name, so no clue is about one")
+}
+
 // An import by path shows as an import of the scope that it found.
 fn Graph.path_step(self, source: Source) -> Step<Scope, Name> {
-  proved require @sources.has(source) and source.body is not none
-  claim @numbering.of_step(result) == step_of([fact_of(@imports, source)], 0)
+  proved require @sources.has(source)
+  claim fact_of(@imports, source) is some(fact) and @numbering.of_step(result) == step_of([fact], 0)
 
-  scope = @scope_of(source.body else panic("a step arrives at a scope"))
-  binding = @path_calls[@imports[source.by].call].binding else return :import_all(scope)
+  scope = @scope_of(source.body)
+  binding = @path_call(source.by).binding else return :import_all(scope)
   :import_name(scope, binding.source_name)
 }
 
-fn Graph.path_clue(self, dead_end: DeadEnd, importer: ProofOnly<Importer?>) -> Clue<Scope, Name> {
-  proved require is_dead_end(@index.facts, importer, dead_end) and dead_end.fact() >= @facts.size
-  proved require dead_end.place(@index.facts) is not none
-  claim dead_end.place(@index.facts) is some(at) and @is_true(result, importer, at.namespace)
+fn Graph.broken_source_clue(self, source: Source) -> Clue<Scope, Name> {
+  proved require @sources.has(source)
 
-  source = @sources[dead_end.fact() - @facts.size]
-  call = @path_calls[@imports[source.by].call]
-  binding = call.binding else panic("a dead end is at a binding")
-  if dead_end is :not_exported(_) { return :not_exported(call.scope, binding.name) }
-  match source.body {
-    some(body) => :broken_import(call.scope, binding.name, @scope_of(body), binding.source_name)
-    none =>
-      :no_source(call.scope, binding.name, call.path.map(part => part.name), binding.source_name)
-  }
+  call = @path_call(source.by)
+  binding = @path_binding(source.by)
+  :broken_import(call.scope, binding.name, @scope_of(source.body), binding.source_name)
+}
+
+fn Graph.no_source_clue(self, by: Size) -> Clue<Scope, Name> {
+  call = @path_call(by)
+  binding = @path_binding(by)
+  :no_source(call.scope, binding.name, call.path.map(part => part.name), binding.source_name)
 }

@@ -106,11 +106,13 @@ pub type Graph<Scope: Owned + Copy, Space: Owned + Copy, Name: Owned + Copy, Dec
   path_calls: List<PathCall<Scope, Space, Name>>,
   numbering: Numbering<Scope, Space, Name, Decl>,
   imports: List<PathImport>,
-  sources: List<Source>,  // The index has a fact for each of these, after those in `facts`.
+  sources: List<Source>,
+  first_source_fact: Size,  // From this one on, the index has a fact for each source.
   index: Index,
 }
   // The index is that of these facts, under this numbering.
   claim @index.facts == with_sources(@numbering.of_facts(@facts), @imports, @sources)
+  claim @first_source_fact + @sources.size == @index.facts.size
   claim every fact in @facts { @numbering.knows(fact) }
   claim every call in @path_calls { @numbering.knows_call(call) }
   // The imports are those of the calls, and their sources are what the rules give.
@@ -166,7 +168,8 @@ fn Graph.answer(
 
   place = @numbering.find(reference) else {
     prove every source in @sources {
-      fact_of(@imports, source).is_in_namespaces(@numbering.namespaces.size())
+      fact_of(@imports, source) is some(fact)
+        and fact.is_in_namespaces(@numbering.namespaces.size())
     }
 
     prove every fact in @index.facts { fact.is_in_namespaces(@numbering.namespaces.size()) }
@@ -202,7 +205,7 @@ fn Graph.step(self, fact: Size) -> Step<Scope, Name> {
   proved require is_step_fact(@index.facts, fact)
   claim @numbering.of_step(result) == step_of(@index.facts, fact)
 
-  if fact >= @facts.size { return @path_step(@sources[fact - @facts.size]) }
+  if @source_of(fact) is some(source) { return @path_step(source) }
   match @facts[fact] {
     :nesting(_, outer) => :parent(outer)
     :import_all(_, source, _) => :import_all(source)
@@ -216,17 +219,17 @@ fn Graph.clue(self, dead_end: DeadEnd, importer: ProofOnly<Importer?>) -> Clue<S
     and dead_end.place(@index.facts) is not none
   claim dead_end.place(@index.facts) is some(at) and @is_true(result, importer, at.namespace)
 
-  if dead_end.fact() >= @facts.size { return @path_clue(dead_end, importer) }
-
   match dead_end {
-    :not_exported(fact) => match @facts[fact] {
+    :not_exported(_, some(by)) => :not_exported(@path_call(by).scope, @path_binding(by).name)
+    :not_exported(fact, none) => match @facts[fact] {
       :declaration(at, _, _) | :import_name(at, _, _, _) => :not_exported(at.scope, at.name)
       :nesting(_, _) | :owning(_, _) | :import_all(_, _, _) => panic("a dead end is at a binding")
     }
     :broken_import(fact) => {
+      if @source_of(fact) is some(source) { return @broken_source_clue(source) }
       :import_name(at, source, source_name, _) = @facts[fact] else panic("only imports break")
       :broken_import(at.scope, at.name, source, source_name)
     }
-    :no_source(_) => panic("only an import by path lacks a source")
+    :no_source(_, by) => @no_source_clue(by)
   }
 }

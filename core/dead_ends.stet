@@ -3,13 +3,11 @@
 
 part of search
 
-pub type DeadEnd = not_exported(fact: Size) | broken_import(fact: Size) | no_source(fact: Size)
-
-pub fn DeadEnd.fact(self) -> Size {
-  match self {
-    :not_exported(fact) | :broken_import(fact) | :no_source(fact) => fact
-  }
-}
+// `fact` is the binding where a route stopped, and `by` is the import by path that it came of.
+pub type DeadEnd =
+  | not_exported(fact: Size, by: Size?)
+  | broken_import(fact: Size)
+  | no_source(fact: Size, by: Size)
 
 // Lists the bindings where the routes stopped, nearest first.
 pub fn Search.dead_ends(self, index: Index) -> List<DeadEnd> {
@@ -58,20 +56,20 @@ fn Search.add_dead_ends(self, edit found: DeadEnds, index: Index, at: Size, link
 
     if is_own(@importer, link) or has_given_way(index, link) { continue }
     if sees(@importer, sees_private, link) {
-      if link.target is :path_binding {
-        found.add(:sourceless(link.fact), :no_source(link.fact))
+      if link.target is :path_binding and link.by is some(by) {
+        found.add(:sourceless(by), :no_source(link.fact, by))
       } else {
         found.add(:broken(place, link.target), :broken_import(link.fact))
       }
     } else if not exported.has(link.target) {
       proof lone_link_is_withheld(index, @importer, place, link)
-      found.add(:private(place), :not_exported(link.fact))
+      found.add(:private(place), :not_exported(link.fact, link.by))
     }
   }
 }
 
 // What a clue is about. Several links, or two lookups in one place, may have the same to say.
-type Topic = private(Place) | broken(Place, Target) | sourceless(fact: Size)
+type Topic = private(Place) | broken(Place, Target) | sourceless(by: Size)
 
 // Keeps the first dead end on each topic.
 type DeadEnds { list: List<DeadEnd>, topics: Set<Topic> }

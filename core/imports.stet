@@ -19,9 +19,8 @@ pub data PathImport {
   call: Size,
 }
 
-// The import numbered `by` imports from this scope. Each import by name also has one with no scope,
-// which binds its name.
-pub data Source { by: Size, body: Body? }
+// The import numbered `by` imports from this scope.
+pub data Source { by: Size, body: Body }
 
 pub fn PathImport.is_within(self, scope_count: Size, name_count: Size) -> Bool {
   @scope < scope_count
@@ -95,15 +94,8 @@ pub fn PathImport.place(self, binding: NumberedBinding) -> Place {
   Place { scope: @scope, namespace: binding.namespace, name: binding.name }
 }
 
-internal fn Source.fact(self, imports: [PathImport]) -> NumberedFact {
-  proved require @by < imports.size and (@body is not none or imports[@by].binding is not none)
-
-  given = imports[@by]
-  binding = given.binding else {
-    body = @body else panic("a wildcard's source is a scope")
-    return :import_all(given.scope, body.scope, given.is_exported, @by)
-  }
-
-  body = @body else return :path_binding(given.place(binding), given.is_exported, @by)
-  :import_name(given.place(binding), body.scope, binding.source_name, given.is_exported, @by)
+// What the import numbered `by` acts as, once it has found this scope.
+pub fn PathImport.fact_for(self, by: Size, source: Size) -> NumberedFact {
+  binding = @binding else return :import_all(@scope, source, @is_exported, by)
+  :import_name(@place(binding), source, binding.source_name, @is_exported, by)
 }

@@ -218,20 +218,26 @@ proof fn earlier_is_nearer(index: Index, search: Search, i: Int, j: Int) {
 // name, and what has no source is an import by path that no such import came of.
 pub spec fn is_dead_end(facts: [NumberedFact], importer: Importer?, dead_end: DeadEnd) -> Bool {
   facts.get(dead_end.fact()) is some(fact) and counts(fact, importer) and match dead_end {
-    :not_exported(_) => not in_force(facts, importer).has(fact.as_direct().as_exported())
+    :not_exported(_, by) =>
+      fact.by() == by and not in_force(facts, importer).has(fact.as_direct().as_exported())
     :broken_import(_) => fact is :import_name(_, _, _, _, _)
-    :no_source(_) => fact is :path_binding(at, _, by) and every other in facts {
-      not (other is :import_name(place, _, _, _, other_by) and place == at and other_by == by)
-    }
+    :no_source(_, by) => fact is :path_binding(at, _, _)
+      and fact.by() == by
+      and every other in facts {
+        not (other is :import_name(place, _, _, _, other_by) and place == at and other_by == by)
+      }
+  }
+}
+
+pub spec fn DeadEnd.fact(self) -> Size {
+  match self {
+    :not_exported(fact, _) | :broken_import(fact) | :no_source(fact, _) => fact
   }
 }
 
 // The place of the binding where a route stopped.
 pub spec fn DeadEnd.place(self, facts: [NumberedFact]) -> Place? {
-  match self {
-    :not_exported(number) | :broken_import(number) | :no_source(number) =>
-      (try facts.get(number)).bound_place()
-  }
+  (try facts.get(@fact())).bound_place()
 }
 
 pub spec fn Search.has_looked_at(self, place: Place?) -> Bool {
@@ -261,5 +267,5 @@ proof fn lone_link_is_withheld(index: Index, importer: Importer?, at: Place, lin
     and has_no_twin(importer, links, link)
   require not is_left_out(importer, link)
 
-  claim is_dead_end(index.facts, importer, :not_exported(link.fact))
+  claim is_dead_end(index.facts, importer, :not_exported(link.fact, link.by))
 }

@@ -59,7 +59,7 @@ proof fn path_stays(
   }
 }
 
-// Once every name is bound, another source takes no scope away from any path.
+// Every name is bound from the first, so another source takes no scope away from any path.
 pub proof fn sources_only_add(
   said: [NumberedFact],
   imports: [PathImport],
@@ -71,8 +71,7 @@ pub proof fn sources_only_add(
   spec facts = with_sources(said, imports, sources[..count])
   spec more = with_sources(said, imports, sources)
 
-  require 0 <= count <= sources.size and by < imports.size and binds_first(imports, sources)
-  require every at in count..sources.size { sources[at].body is not none }
+  require 0 <= count <= sources.size and by < imports.size
   require ends_at(facts, imports[by], by, scope)
 
   claim ends_at(more, imports[by], by, scope)
@@ -108,7 +107,7 @@ pub proof fn sources_are_ends(
   claim imports_from(sources, by, scope)
     == ends_at(with_sources(said, imports, sources), imports[by], by, scope)
 
-  if sources.find_where(source => source.by == by and source.body?.scope == scope) is some(at) {
+  if sources.find_where(source => source.by == by and source.body.scope == scope) is some(at) {
     sources_only_add(said, imports, sources, at, by, scope)
   }
 }

@@ -43,53 +43,63 @@ pub spec fn ends_at(facts: [NumberedFact], given: PathImport, by: Size, scope: S
   leads_to(in_sight(facts, given.as_importer(by)), given, given.path.size, scope)
 }
 
-// What an import by path acts as. The last case is for a source that isn't `is_real`.
-pub spec fn fact_of(imports: [PathImport], source: Source) -> NumberedFact {
-  if source.by < imports.size {
-    given = imports[source.by]
-    if given.binding is some(binding) {
-      at = Place { scope: given.scope, namespace: binding.namespace, name: binding.name }
-      body = source.body else return :path_binding(at, given.is_exported, source.by)
-      return :import_name(at, body.scope, binding.source_name, given.is_exported, source.by)
-    }
-
-    if source.body is some(body) {
-      return :import_all(given.scope, body.scope, given.is_exported, source.by)
-    }
-  }
-
-  :owning(0, 0)
+// An import by name binds its name, whether or not it finds a source.
+pub spec fn binding_of(given: PathImport, by: Size) -> NumberedFact? {
+  binding = try given.binding
+  at = Place { scope: given.scope, namespace: binding.namespace, name: binding.name }
+  :path_binding(at, given.is_exported, by)
 }
 
-// What the user said, and then what the imports by path act as.
+pub spec fn path_bindings(imports: [PathImport]) -> [NumberedFact] {
+  claim every fact in result {
+    fact is :path_binding(_, _, by) and by < imports.size and binding_of(imports[by], by) == fact
+  }
+
+  claim every by, given in imports {
+    if binding_of(given, by) is some(fact) { result.has(fact) }
+  }
+
+  last = imports.last() else return []
+  before = path_bindings(imports[..imports.size - 1])
+  if binding_of(last, imports.size - 1) is some(fact) { before + [fact] } else { before }
+}
+
+// What an import by path acts as, given a source. Returns none if there's no such import.
+pub spec fn fact_of(imports: [PathImport], source: Source) -> NumberedFact? {
+  given = try imports.get(source.by)
+  binding = given.binding
+    else return :import_all(given.scope, source.body.scope, given.is_exported, source.by)
+  at = Place { scope: given.scope, namespace: binding.namespace, name: binding.name }
+  :import_name(at, source.body.scope, binding.source_name, given.is_exported, source.by)
+}
+
+pub spec fn source_facts(imports: [PathImport], sources: [Source]) -> [NumberedFact] {
+  claim if every source in sources { source.by < imports.size } {
+    result.size == sources.size
+      and every i in 0..sources.size { fact_of(imports, sources[i]) == result[i] }
+  }
+
+  sources.filter_map(source => fact_of(imports, source))
+}
+
+// What the user said, then the names that the imports by path bind, and then what they act as.
 pub spec fn with_sources(
   said: [NumberedFact],
   imports: [PathImport],
   sources: [Source],
 ) -> [NumberedFact] {
-  said + sources.map(source => fact_of(imports, source))
+  said + path_bindings(imports) + source_facts(imports, sources)
 }
 
-// It's the source of some import, and is either a scope that's owned or the binding of a name.
+// It's the source of some import, and is a scope that's owned.
 pub spec fn is_real(said: [NumberedFact], imports: [PathImport], source: Source) -> Bool {
-  source.by < imports.size and match source.body {
-    some(body) => said.get(body.fact) is some(:owning(_, scope)) and scope == body.scope
-    none => imports[source.by].binding is not none
-  }
+  source.by < imports.size
+    and said.get(source.body.fact) is some(:owning(_, scope))
+    and scope == source.body.scope
 }
 
 pub spec fn imports_from(sources: [Source], by: Size, scope: Size) -> Bool {
-  any source in sources { source.by == by and source.body?.scope == scope }
-}
-
-// Every import by name binds its name, before any source is found.
-pub spec fn binds_first(imports: [PathImport], sources: [Source]) -> Bool {
-  (every by in 0..imports.size {
-    if imports[by].binding is not none { sources.has(Source { by, body: none }) }
-  })
-    and every j in 0..sources.size {
-      every i in 0..j { sources[i].body is none or sources[j].body is not none }
-    }
+  any source in sources { source.by == by and source.body.scope == scope }
 }
 
 // The path ends at this source by way of the sources before it alone.
@@ -99,9 +109,9 @@ pub spec fn is_founded(
   sources: [Source],
   at: Int,
 ) -> Bool {
-  if 0 <= at < sources.size and sources[at].by < imports.size and sources[at].body is some(body) {
+  if 0 <= at < sources.size and sources[at].by < imports.size {
     by = sources[at].by
-    ends_at(with_sources(said, imports, sources[..at]), imports[by], by, body.scope)
+    ends_at(with_sources(said, imports, sources[..at]), imports[by], by, sources[at].body.scope)
   }
 }
 
@@ -120,8 +130,7 @@ pub spec fn misses_none(
 // No source is missed, and none is there that could be found only through itself.
 pub spec fn are_sources(said: [NumberedFact], imports: [PathImport], sources: [Source]) -> Bool {
   opaque
-  binds_first(imports, sources)
-    and (every at in 0..sources.size { is_founded(said, imports, sources, at) })
+  (every at in 0..sources.size { is_founded(said, imports, sources, at) })
     and every by in 0..imports.size {
       misses_none(with_sources(said, imports, sources), imports[by], by, sources)
     }

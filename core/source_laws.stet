@@ -19,13 +19,11 @@ spec fn has_body(bodies: [Body], scope: Size) -> Bool {
 // The index and the sets have just what the list of sources says.
 spec fn Found.is_filed(self, index: Index, imports: [PathImport]) -> Bool {
   index.facts == with_sources(@said, imports, @sources)
-    and @fact_count == @said.size
+    and @first_fact + @sources.size == index.facts.size
     and can_follow(index, imports)
     and (every fact in @said { fact.by() is none })
     and (every source in @sources { is_real(@said, imports, source) })
-    and (every source in @sources {
-      if source.body is some(body) { @known.has((source.by, body.scope)) }
-    })
+    and (every source in @sources { @known.has((source.by, source.body.scope)) })
     and (every pair in @known { imports_from(@sources, pair.0, pair.1) })
     and every by in index.sourced { by < imports.size }
 }
@@ -35,8 +33,7 @@ spec fn Found.is_sound(self, index: Index, imports: [PathImport]) -> Bool {
 }
 
 spec fn are_founded(said: [NumberedFact], imports: [PathImport], sources: [Source]) -> Bool {
-  binds_first(imports, sources)
-    and every at in 0..sources.size { is_founded(said, imports, sources, at) }
+  every at in 0..sources.size { is_founded(said, imports, sources, at) }
 }
 
 proof fn source_is_founded(
@@ -46,8 +43,7 @@ proof fn source_is_founded(
   next: Source,
 ) {
   require are_founded(said, imports, sources) and next.by < imports.size
-  require next.body is some(body)
-    and ends_at(with_sources(said, imports, sources), imports[next.by], next.by, body.scope)
+  require ends_at(with_sources(said, imports, sources), imports[next.by], next.by, next.body.scope)
 
   claim are_founded(said, imports, sources + [next])
 }

@@ -14,15 +14,15 @@ import ./imports { PathImport, Source }
 import ./index { Index }
 import ./owning { Body }
 import ./path_rules {
-  are_sources, binds_first, ends_at, fact_of, imports_from, is_founded, is_real, leads_to,
-  misses_none, opens, part_lookup, sources_only_add, with_sources,
+  are_sources, ends_at, fact_of, imports_from, is_founded, is_real, leads_to, misses_none, opens,
+  part_lookup, path_bindings, sources_only_add, with_sources,
 }
 import ./rules { in_sight }
 import ./search { Hit, Search, winners_are_right }
 import ./waiting { Waiting }
 
-// Returns the index of what was said and of what the imports act as, and the sources in the order
-// that their facts were added.
+// Returns the index of what was said and of what the imports act as, the sources in the order that
+// their facts were added, and the number of the first of those facts.
 //
 // Code that handles the user's types comes in here, so this `require` is a plain one, as
 // `Index.new`'s is. With a `proved` one, each importer's release would have to prove that code
@@ -32,41 +32,54 @@ pub fn index_with_sources(
   imports: [PathImport],
   scope_count: Size,
   name_count: Size,
-) -> (Index, List<Source>) {
+) -> (Index, List<Source>, Size) {
   require imports.all(given => given.is_within(scope_count, name_count) and given.path.size > 0)
 
   var index = Index.new(said, scope_count, name_count)
-  sources = add_sources(edit index, said.size, imports)
-  (index, sources)
+  first_fact = bind_names(edit index, said.size, imports)
+  sources = add_sources(edit index, first_fact, imports, proof_only(said))
+  (index, sources, first_fact)
 }
 
-fn add_sources(edit index: Index, fact_count: Size, imports: [PathImport]) -> List<Source> {
-  spec said = old index.facts
-
+// Has each import by name bind its name, and returns how many facts there are then. This comes
+// before any path is followed, since a later binding would hide what a path had gone through.
+fn bind_names(edit index: Index, fact_count: Size, imports: [PathImport]) -> Size {
   proved require fact_count == index.facts.size and can_follow(index, imports)
   proved require index.sourced.is_empty() and every fact in index.facts { fact.by() is none }
+  claim index.facts == old index.facts + path_bindings(imports) and index.has_counts_of(old index)
+  claim result == index.facts.size and result <= fact_count + imports.size
+  claim every by in index.sourced { by < imports.size }
+
+  var count = fact_count
+  for by, given in imports {
+    invariant index.facts == old index.facts + path_bindings(imports[..by])
+    invariant count == index.facts.size and count <= fact_count + by
+    invariant index.has_counts_of(old index) and every other in index.sourced { other < by }
+
+    binding = given.binding else continue
+    index.add(:path_binding(given.place(binding), given.is_exported, by), count)
+    count += 1
+  }
+
+  count
+}
+
+fn add_sources(
+  edit index: Index,
+  first_fact: Size,
+  imports: [PathImport],
+  said: ProofOnly<List<NumberedFact>>,
+) -> List<Source> {
+  proved require index.facts == said + path_bindings(imports) and first_fact == index.facts.size
+  proved require can_follow(index, imports) and every fact in said { fact.by() is none }
+  proved require every by in index.sourced { by < imports.size }
   claim index.facts == with_sources(said, imports, result) and index.has_counts_of(old index)
   claim every source in result { is_real(said, imports, source) }
   claim are_sources(said, imports, result)
 
   if imports.is_empty() { return [] }
 
-  // All of the bindings come first, since a later one would hide what a path had gone through.
-  var found = Found { fact_count, sources: [], known: Set(), said: index.facts }
-  for by, given in imports {
-    invariant found.is_filed(index, imports)
-      and found.said == said
-      and index.has_counts_of(old index)
-    invariant every source in found.sources { source.body is none and source.by < by }
-    invariant every earlier in 0..by {
-      if imports[earlier].binding is not none {
-        found.sources.has(Source { by: earlier, body: none })
-      }
-    }
-
-    if given.binding is not none { found.add(edit index, imports, Source { by, body: none }) }
-  }
-
+  var found = Found { first_fact, sources: [], known: Set(), said }
   loop {
     invariant found.is_sound(index, imports)
       and found.said == said
@@ -83,7 +96,7 @@ fn add_sources(edit index: Index, fact_count: Size, imports: [PathImport]) -> Li
 }
 
 type Found {
-  fact_count: Size,
+  first_fact: Size,  // The number of the first source's fact.
   sources: List<Source>,
   known: Set<(Size, Size)>,  // Each import and scope among the sources.
   said: ProofOnly<List<NumberedFact>>,
@@ -91,17 +104,15 @@ type Found {
 
 fn Found.add(edit self, edit index: Index, imports: [PathImport], source: Source) {
   proved require @is_filed(index, imports) and is_real(@said, imports, source)
-  proved require every other in @sources {
-    other.by != source.by or other.body?.scope != source.body?.scope
-  }
-
+  proved require not imports_from(@sources, source.by, source.body.scope)
   claim @is_filed(index, imports) and @said == old @said and index.has_counts_of(old index)
   claim @sources == old @sources + [source]
 
-  prove source.fact(imports) == fact_of(imports, source)
-  index.add(source.fact(imports), @fact_count + @sources.size)
+  fact = imports[source.by].fact_for(source.by, source.body.scope)
+  prove fact_of(imports, source) == fact
+  index.add(fact, @first_fact + @sources.size)
   @sources.push(source)
-  if source.body is some(body) { @known.add((source.by, body.scope)) }
+  @known.add((source.by, source.body.scope))
 }
 
 // An import that has no source yet is tried again when another adds links where it looked, so the
@@ -199,7 +210,6 @@ fn Found.add_bodies(
   for done, body in bodies {
     invariant @is_sound(index, imports) and @said == old @said and index.has_counts_of(old index)
     invariant count <= @sources.size and @sources[..count] == old @sources
-    invariant every at in count..@sources.size { @sources[at].body is not none }
     invariant every earlier in bodies[..done] { imports_from(@sources, by, earlier.scope) }
 
     if @known.has((by, body.scope)) { continue }
