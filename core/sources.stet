@@ -36,24 +36,27 @@ pub fn index_with_sources(
   require imports.all(given => given.is_within(scope_count, name_count) and given.path.size > 0)
 
   var index = Index.new(said, scope_count, name_count)
-  first_fact = bind_names(edit index, said.size, imports)
+  first_fact = bind_names(edit index, said, imports)
   sources = add_sources(edit index, first_fact, imports, proof_only(said))
   (index, sources, first_fact)
 }
 
+// The number of the first source's fact. Its range leaves room to number any list of sources.
+type FirstFact = Int where 0 <= it <= max_size / 2
+
 // Has each import by name bind its name, and returns how many facts there are then. This comes
 // before any path is followed, since a later binding would hide what a path had gone through.
-fn bind_names(edit index: Index, fact_count: Size, imports: [PathImport]) -> Size {
-  proved require fact_count == index.facts.size and can_follow(index, imports)
-  proved require index.sourced.is_empty() and every fact in index.facts { fact.by() is none }
-  claim index.facts == old index.facts + path_bindings(imports) and index.has_counts_of(old index)
-  claim result == index.facts.size and result <= fact_count + imports.size
+fn bind_names(edit index: Index, said: [NumberedFact], imports: [PathImport]) -> FirstFact {
+  proved require index.facts == said and can_follow(index, imports)
+  proved require index.sourced.is_empty() and every fact in said { fact.by() is none }
+  claim index.facts == said + path_bindings(imports) and index.has_counts_of(old index)
+  claim result == index.facts.size
   claim every by in index.sourced { by < imports.size }
 
-  var count = fact_count
+  var count: Size = said.size
   for by, given in imports {
-    invariant index.facts == old index.facts + path_bindings(imports[..by])
-    invariant count == index.facts.size and count <= fact_count + by
+    invariant index.facts == said + path_bindings(imports[..by])
+    invariant count == index.facts.size and count <= said.size + by
     invariant index.has_counts_of(old index) and every other in index.sourced { other < by }
 
     binding = given.binding else continue
@@ -66,7 +69,7 @@ fn bind_names(edit index: Index, fact_count: Size, imports: [PathImport]) -> Siz
 
 fn add_sources(
   edit index: Index,
-  first_fact: Size,
+  first_fact: FirstFact,
   imports: [PathImport],
   said: ProofOnly<List<NumberedFact>>,
 ) -> List<Source> {
@@ -96,7 +99,7 @@ fn add_sources(
 }
 
 type Found {
-  first_fact: Size,  // The number of the first source's fact.
+  first_fact: FirstFact,
   sources: List<Source>,
   known: Set<(Size, Size)>,  // Each import and scope among the sources.
   said: ProofOnly<List<NumberedFact>>,
