@@ -48,33 +48,40 @@ fn Search.add_dead_ends(self, edit found: DeadEnds, index: Index, at: Size, link
 
   (place, sees_private) = (@reached.key_at(at).place, @sees_private(at))
   exported = exported_beside_private(@importer, sees_private, links)
+
+  // The index keeps the links that have one target together.
+  var first_alike = links[0]
   for link in links {
     invariant if was_right { @are_dead_ends(index, found.list) }
 
     // This and the lemma below keep the proof short, and each importer's `stet add` repeats it.
     prove is_binding(index.facts, place, link) and @has_looked_at(place)
 
+    if link.target != first_alike.target { first_alike = link }
     if is_own(@importer, link) or has_given_way(index, link) { continue }
     if sees(@importer, sees_private, link) {
       if link.target is :path_binding and link.by is some(by) {
         found.add(:sourceless(by), :no_source(link.fact, by))
       } else {
-        found.add(:broken(place, link.target), :broken_import(link.fact))
+        found.add(:broken(first_alike.fact), :broken_import(link.fact))
       }
     } else if not exported.has(link.target) {
       proof lone_link_is_withheld(index, @importer, place, link)
-      found.add(:private(place), :not_exported(link.fact, link.by))
+      found.add(:private(links[0].fact), :not_exported(link.fact, link.by))
     }
   }
 }
 
 // What a clue is about. Several links, or two lookups in one place, may have the same to say.
-type Topic = private(Place) | broken(Place, Target) | sourceless(by: Size)
+type Topic =
+  | private(first_fact: Size)  // A place, which its first link stands for.
+  | broken(first_fact: Size)   // The same for a place's links that have one target.
+  | sourceless(by: Size)
 
 // Keeps the first dead end on each topic.
 type DeadEnds { list: List<DeadEnd>, topics: Set<Topic> }
 
-fn DeadEnds.add(edit self, topic: Topic, dead_end: DeadEnd) {
+inline fn DeadEnds.add(edit self, topic: Topic, dead_end: DeadEnd) {
   if @topics.add(topic) { @list.push(dead_end) }
 }
 

@@ -168,6 +168,8 @@ fn Search.follow_imports(edit self, index: Index, first: Size) {
   claim @is_sound(index) and @is_last_scope(first) and @start() == (old self).start()
   claim @has_followed(index, @reached.size) and @has_gone_out(index, first)
 
+  // The others came by imports, so only the first lookup can see what's private.
+  first_sees_private = @sees_private(first)
   var at = first
   while at < @reached.size {
     invariant first <= at <= @reached.size and @keeps_lookups(old self, first + 1)
@@ -184,7 +186,6 @@ fn Search.follow_imports(edit self, index: Index, first: Size) {
     proof lookup_is_within(index, self, at)
     lookup = @reached.key_at(at)
     links = links_at(index, @importer, lookup.place)
-    sees_private = @sees_private(at)
 
     // A search that fans out is spared growing its table a step at a time.
     if at == first and links.size > 2 { @reached.reserve(links.size + 16) }
@@ -196,7 +197,7 @@ fn Search.follow_imports(edit self, index: Index, first: Size) {
       invariant @is_in_order(at)
       invariant every j in 0..i { @has_followed_link(index, at, links[j]) }
 
-      if sees(@importer, sees_private, link) {
+      if sees(@importer, first_sees_private and at == first, link) {
         spec earlier = self
         @follow(at, link, proof_only(index))
 
