@@ -28,19 +28,17 @@ None.
     release. README.md says which other callers may be refused, and what they can write instead.
 
 ## Other rules that a user would notice
-- A scope that the builder never heard of is empty. Importing it or resolving in it isn't an error.
-- A definition or a clue spells each value as the call that it came from did. If two calls are the
-  same under the user's orders but are spelled differently, either spelling may show, and the order of
-  building may choose it. If one is private and the other exported, the exported one shows. A failure
-  of `build` may use any call's spelling of its scope.
+- Resolving in a scope that the builder never heard of isn't an error. That scope is empty, also as a
+  path's start.
+- A failure of `build` may use any call's spelling of its scope.
 - Clues come each once, nearest first: by steps out to a parent, and then by the route's length. A
-  private wildcard import leaves no clue.
+  private wildcard import leaves no clue for a reference.
 - Under `ascending`, a reference that holds a NaN is unbound.
 - If the nesting has several faults, `build` reports one, and a scope with two parents comes before a
   loop. If several declarations each own several scopes, it reports the first declaration's first two.
 - A declaration may own a scope without being declared anywhere, and several may own one scope.
-- Two imports by path are the same import if they differ only in visibility. Two whose paths or starts
-  differ are different imports, even if they end at one scope, so each can rely on the other.
+- Two imports whose paths differ are different imports, even if they end at one scope, so each can rely
+  on the other.
 - An import by name whose path ends at a scope leaves the clues that an import of that scope would.
   Each one whose path ends at none leaves a clue of its own, which has the path's names but not their
   namespaces or its start, so two such clues can look alike.

@@ -1,10 +1,25 @@
 # scopegraph
 
-Works out what each reference means, in a graph of scopes that nest, import from one another and
-re-export, cycles included. Each reference gets one definition, an ambiguity that names the competing
-declarations, or an unbound report. References and imports can be paths, such as `shapes.round.Circle`.
+This package works out which declaration each use of a name refers to. A compiler can use it to bind
+variables across modules, and a schema tool to link definitions among files that include each other.
 
-Add it to a Stet program with `stet add PATH/TO/scopegraph lang/scopegraph`.
+You describe your program in these terms:
+
+- A *scope* is a place that holds names, such as a file, a module or a function's body. A scope may be
+  nested in another, which is its *parent*.
+- A *declaration* is what a name stands for. A scope either keeps it private or exports it.
+- An *import* brings in what another scope exports, either one name or, as a *wildcard*, all of them.
+  An import that's exported in turn is a *re-export*. Imports may form cycles.
+- A *namespace* keeps kinds of name apart, so that a type and a value can share a name.
+- A *reference* is a use of a name in a scope.
+
+Each reference then gets one definition, an ambiguity that names the competing declarations, or a
+report that it's unbound.
+
+## Resolving a name
+
+Add the package to a Stet program with `stet add PATH/TO/scopegraph lang/scopegraph`. Describe your
+scopes to a `Builder`, call `build`, report the faulty imports, and then resolve each reference.
 
 ```stet
 import lang/scopegraph { Builder, Orders, Part, Reference, ascending }
@@ -18,6 +33,7 @@ fn main() {
     declaration: ascending,
   })
 
+  // `math` declares `pi`, and `prelude` re-exports all that `math` exports.
   builder.declare("math", "value", "pi", 314, :exported)
   builder.import_all("prelude", "math", :exported)
 
@@ -26,10 +42,14 @@ fn main() {
   builder.own(1, "prelude")
   builder.import_all_by_path("app", [Part { namespace: "module", name: "std" }], :private)
 
+  // `main` is a function in `app`.
   builder.nest("main", "app")
+
+  // A faulty import doesn't fail the build, so report each one.
   graph = builder.build()
   for faulty in graph.faulty_imports() { Console.print("{faulty}") }
 
+  // What does `pi` mean in `main`?
   match graph.resolve(Reference { scope: "main", namespace: "value", name: "pi" }) {
     :defined(found) => Console.print("{found.declaration} in {found.scope}, by {found.route}")
     :ambiguous(rivals) => Console.print("one of {rivals.map(rival => rival.declaration)}")
@@ -39,23 +59,13 @@ fn main() {
 ```
 
 This prints `314 in math, by [out to app, through prelude.*, through math.*]`.
-demo/main.stet is a longer program, which has types of its own and shows each kind of answer, paths,
-an import that starts in another scope, and faulty imports.
 
-### Releasing
+**Always report `faulty_imports`.** A faulty import never fails the build, and a reference can still
+get a plain definition through it or in spite of it. For example, a mistyped re-export can leave a
+name bound to an outer declaration. Only that list shows that something is wrong.
 
-A program that has nothing of its own to prove is released whatever its types and orders are, since
-its release proves none of the package's claims. It may have tests, `require`, `where`, `tested claim`,
-`must terminate` and `must only panic explicitly`. Two kinds of program may still be refused:
-
-- **One that has a `claim`, an `invariant` or a `proved require` of its own,** even about something
-  else. Stet then proves some of the package's claims again, for your types and orders. That fails
-  for a declaration that holds a function and for an order that calls `unicode.name_key`, and may for
-  others. Give the package just `Int` or `Text` with `ascending` instead: an id for each declaration,
-  with the rest in a list of your own, and `unicode.name_key(name)` for each name. Or keep your types,
-  and write `tested claim` for `claim`.
-- **One that calls the package from a file that says `must not panic`.** Write
-  `must only panic explicitly` there instead.
+demo/main.stet is a longer program. It has types of its own, and shows each kind of answer, paths, an
+import that starts in another scope, and faulty imports.
 
 ## Building a graph
 
@@ -74,8 +84,10 @@ repeating one changes nothing.
 | `import_name_by_path(scope, namespace, name, path, source_name, visibility, start)` | `import_name`, from that scope, with or without a `start`. |
 | `build()` | Returns the `Graph`. It fails if a scope has two parents or is inside itself, or else if one declaration owns two scopes, which it names. |
 
-A visibility is `:private` or `:exported`. An exported import is a re-export, and what's said both
-ways is exported.
+A visibility is `:private` or `:exported`, and what's said both ways is exported. `import_all` and
+`import_name` are called *direct* imports, since they name their source and need no path.
+
+### Orders
 
 Each function in `Orders` says whether one value comes before another, as `<` does, and `ascending`
 is one for any type that has `<`. Two values are the same if neither comes first, so an order can
@@ -85,8 +97,9 @@ can't notice every such mistake: `a.file < b.file and a.line < b.line` takes dif
 for one, and hides their ambiguity. Compare tuples instead. `build` also fails that way if
 `ascending` meets a value that is or holds a NaN, so compare those by an id or by their bits.
 
-If two calls are the same under your orders but are spelled differently, the order of the calls may
-choose which spelling an answer shows.
+An answer spells each value as the call that it came from did. If two calls are the same under your
+orders but are spelled differently, the order of the calls may choose which spelling shows. If one is
+private and the other exported, the exported one shows.
 
 ## The shadowing rules
 
@@ -129,17 +142,20 @@ So a scope's own names beat its wildcards, and its wildcards beat its parent. No
 |-|-|
 | `:defined(definition)` | The `declaration`, the `scope` where it was found, and the `route`. |
 | `:ambiguous(definitions)` | One of those for each competing declaration, in your order of declarations. |
-| `:unbound(clues)` | Where the search met the name and stopped: `:not_exported(scope, name)`, `:broken_import(scope, name, source, source_name)`, or `:no_source(scope, name, path, source_name)` for an import whose path ends at no scope. It may be empty. |
+| `:unbound(clues)` | The *clues*, which say where the search met the name and stopped: `:not_exported(scope, name)`, `:broken_import(scope, name, source, source_name)`, or `:no_source(scope, name, path, source_name)` for an import whose path ends at no scope. It may be empty. |
 
-A route is a list of `:parent(scope)`, `:import_all(scope)` and `:import_name(scope, name)`, each
-with the scope that it arrives at. It's the shortest unshadowed route, and a tie goes to the one whose
-scopes and names come first in your orders. Steps and clues can be printed, if your types can.
+A route shows the way from the reference to its declaration. It's a list of `:parent(scope)`,
+`:import_all(scope)` and `:import_name(scope, name)`, each with the scope that it arrives at. It's the
+shortest unshadowed route, and a tie goes to the one whose scopes and names come first in your orders.
+Steps and clues can be printed, if your types can.
 
 ## Paths
 
-A `NamePath` is a list of one or more `Part { namespace, name }`. The first part is resolved as a
-reference is. Each later one is looked up among the exports of the scope that the part before owns,
-and its route starts there. If your list may be empty, `NamePath.of(parts)` returns none for that.
+A path such as `shapes.round.Circle` is a `NamePath`, which is a list of one or more
+`Part { namespace, name }`. If your list may be empty, `NamePath.of(parts)` returns none for that.
+
+`resolve_path` resolves the first part as it would a reference. It looks up each later part among the
+exports of the scope that the part before owns, and that part's route starts there.
 
 | `PathAnswer` | What it holds |
 |-|-|
@@ -151,44 +167,41 @@ still to come. In that last case, the definitions include that part's own.
 
 ### Imports by path
 
-An import's path starts in the importing scope, unless you name a start. The import acts, and shows
-in routes, as an import of the scope that its last part owns. Its path may rely on other imports by
-path, cycles included, and differs from a reference's in three ways:
+An import by path finds its source by following a path, and then acts as a direct import of that
+source. Routes show it that way too. Paths may rely on other imports by path, in any order and in
+cycles.
 
-1. **The import itself is left out** while its own path is followed. So importing `time` from the
-   path `time` finds the outer `time`.
-2. **Inner doesn't hide outer** for its first part, since a wildcard may itself be waiting for a path.
-   If a wildcard and an outer scope offer different declarations, that part is ambiguous. A binding
-   still hides wildcards and parents.
-3. **An ambiguous part doesn't stop it.** It goes on from every rival that owns a scope, and imports
-   from every scope that it ends at.
+An import's path is followed by these rules:
 
-Imports whose sources could be found only through one another bring in nothing. An import by name
-whose path ends at no scope still hides its scope's wildcards and parent.
+1. **It begins in its start.** That's the importing scope, unless you name another. For
+   `crate.shapes.*` in `main`, write
+   `builder.import_all_by_path("main", shapes, :private, start: "root")`, where `shapes` is the path.
+2. **The import itself is left out.** So importing `time` from the path `time` finds the outer `time`.
+3. **The first part is looked for from the start outward,** in each scope and its wildcards, up to the
+   first scope that binds the name. Every declaration that's found on the way counts, since a wildcard
+   may itself be waiting for a path. So if a wildcard and an outer scope offer different declarations,
+   the part is ambiguous.
+4. **The first part may use what's private in the importing scope and the scopes that it's nested in.**
+   In any other scope on the way out, it uses only what's exported. A private binding there ends the
+   search with the clue `:not_exported`, and a private wildcard there is passed over with no clue.
+5. **Each later part is looked up among the exports** of the scope that the part before owns.
+6. **The path goes on from every declaration that a part finds,** if it owns a scope. The import takes
+   from every scope that the path ends at. So an ambiguous path still imports, and is listed as faulty.
 
-### Where a path starts
+An import whose path ends at no scope brings in nothing, and so do imports whose sources could be found
+only through one another. An import by name binds its name even then, so it hides its scope's wildcards
+and parent.
 
-Either kind of import by path can name any scope as its `start`. For `crate.shapes.*` in `main`, write
-`builder.import_all_by_path("main", shapes, :private, start: "root")`, where `shapes` is the path.
-
-- The first part is looked for in the start, and then in that scope's wildcards and parents.
-- It may use what's private only in the importing scope and the scopes that it's nested in, at any
-  depth. That goes for declarations, imports by name and wildcards. In any other scope it uses only
-  what's exported, but can still go out to the parent. A private binding there still hides that scope's
-  wildcards and parent, and leaves the clue `:not_exported`. A private wildcard there is passed over,
-  with no clue.
-- The import still belongs to the importing scope. It binds its name there, has the visibility that
-  you gave it, and shows in routes with no sign of its start.
-- Two imports that differ in their start are different imports. Naming the importing scope is the same
-  as naming no start.
-- A start that you've said nothing else about is an empty scope.
+The start decides only where the path begins. The import still belongs to the importing scope, with
+the visibility that you gave it, and routes show no sign of the start. Two imports that differ in
+their start are different imports, but naming the importing scope is the same as naming no start.
 
 ## Faulty imports
 
-`faulty_imports()` lists each one once, in your order of the importing scopes, even if nothing uses
-it. None of them fails the build. Each has a `fault`, the `start` of its path, and the `call` that gave
-it, with its other arguments. `start` is none unless it's another scope than the importing one, and the
-first part's routes begin there. An entry can be printed if your types can, as in
+`faulty_imports()` lists each faulty import once, in your order of the importing scopes, even if
+nothing uses it. Each has a `fault`, the `start` of its path, and the `call` that gave it, with its
+other arguments. `start` is none unless it's another scope than the importing one, and the first
+part's routes begin there. An entry can be printed if your types can, as in
 `main imports date from tmie.date starting in root, but part 1 is unbound`.
 
 | `Fault` | When |
@@ -196,46 +209,69 @@ first part's routes begin there. An entry can be printed if your types can, as i
 | `:bad_path(stop)` | A part of its path is ambiguous, is unbound or owns no scope, even the last. The stop is at the first such part. |
 | `:no_such_export(source, source_name, clues)` | Otherwise, if it's an import by name, with or without a path, and its source exports nothing under that name. |
 
+## Limits
+
+- **A mistyped direct wildcard is never reported.** A scope needs no introduction, so
+  `import_all("main", "lbi", :private)` just imports an empty one. Check for yourself that the source
+  exists, or use `import_all_by_path`, whose mistakes are listed.
+- **A scope can't import its own or its parent's private names,** as JavaScript's `export { x as y }`
+  and Rust's `use super::x` do. An import sees only exports, so such an import is faulty, and it also
+  hides the name that the scope would have seen without it. Call `declare` instead, with the same
+  declaration and the new name. A nested scope that keeps the name needs no call at all.
+- **An import by name covers one namespace,** where Rust's `use lib::Point` covers them all. If you
+  give it once for each, it's faulty in those where the source lacks the name, and hides an outer name
+  there. To avoid that, build once to see where it's faulty, and then build again without those calls.
+- **Two imports of one name with different starts can break each other.** Each is left out only of its
+  own path. So if `main` imports `time` from the path `time` twice, and both paths pass through `main`,
+  each stops at the other's binding. Give such an import once, with one start.
+- **`start: none` means no start, even if your scope type is optional.** To start in the scope `none`,
+  put it in a variable of your scope type, and write `start: some(scope)`.
+- **A module that each file declares again should share one declaration.** Otherwise each import from
+  it is listed as ambiguous, and each entry holds every rival. With five imports from it in each of
+  1,000 files, the list takes 1.6 GB.
+- **Paths that wait for the same imports by name take memory for each pair.** Say that 4,000 files
+  find `core` through one hub, which re-exports 4,000 later-sorting files that each re-export `core`
+  by path. That run takes 930 MB, with nothing faulty. It takes a few megabytes if those re-exports
+  are direct, or if the files' paths start in the scope that declares `core`.
+
 ## Cost
 
-`build` sorts what it was given. A reference then takes time in proportion to the part of the graph
-that it can reach, counting all of those scopes' wildcard imports, plus the length of the routes in
-its answer. It doesn't matter how many routes there are, or how often a call was repeated, and
-nothing recurses. On one core, building a program of 210,000 scopes with few re-exports and resolving
-a million references in it takes about a second. Building a scope that imports one name from 100,000
-unbound paths, and resolving that name, takes 0.1 s (test/large.stet).
+An ordinary program is quick. On one core, it takes about a second to build a graph of 210,000 scopes
+with few re-exports, and resolve a million references in it. It takes less than that to build and list
+100,000 imports by path among 10,000 modules.
 
-Nothing is kept from one reference to the next, so two shapes cost the square of their size:
+A reference takes time in proportion to the part of the graph that it can reach, plus the length of the
+routes in its answer. It doesn't matter how many routes there are, or how often a call was repeated.
+Nothing is kept from one reference to the next, and nothing recurses.
 
-- **Wildcards that reach most of the program.** With 20 references in each file, 1,000 files that all
-  reach one another by re-exports take about 2 s, and 4,000 take 40 s. If one module re-exports every
-  file and they all import it, 1,000 files take under a second, and 10,000 take 100 s.
-- **Very deep nesting.** With 10,000 scopes each inside the last, and a reference in each to the
-  outermost, the routes that `resolve_all` returns fill 800 MB. Call `resolve` and drop each route.
+A path costs a reference for each part. `build` usually follows each import's path twice, and more
+often if the path is ambiguous or has had to wait for another import. `faulty_imports` follows each
+path again on every call, so keep its result.
 
-A path costs a reference for each part. `build` follows each import's path twice if none is ambiguous,
-and again when it has had to wait for another import. `faulty_imports` follows each once more on every
-call, and looks up each name that's imported. So 100,000 imports by path among 10,000 modules take
-under a second to build and list, and a chain of 50,000 imports by name, in any order, takes less.
+A few shapes of graph cost the square of their size, or more:
 
-An import that waits goes after those that it needs. So a chain of 1,000 files, where each re-exports
-the one before and a module that it finds there, takes 0.2 s whatever they're called
-(test/naming.stet). Unbound paths take memory in proportion to the graph and their clues. If `root`
-re-exports 4,000 modules, and each imports five names from a missing `std`, building and listing take
-20 MB and 15 s, against 10 s with `std` (test/memory.stet).
+| Shape | Why it's costly | For example |
+|-|-|-|
+| Wildcards reach most of the program. | Each reference, and each path's first part, searches all that they reach. | 4,000 files that all reach one another, with 20 references each, take 40 s. |
+| Scopes are nested very deeply. | The routes are long. Call `resolve` and drop each route, in place of `resolve_all`. | A reference in each of 10,000 nested scopes fills 800 MB. |
+| Each wildcard's path needs the wildcard before, in one scope or among files that also form cycles. | The paths are followed again for each link, which can cost the cube. | A chain of 1,000 takes 12 s in one scope, and up to 30 s among cycles. |
+| Each path needs the import before, and reaches it through a direct import by name. | Every path may be followed again for each link. | A chain of 4,000 takes 6 s. |
+| Re-exports by name form a long chain. | `faulty_imports` follows the chain from each link. If it's broken, each link's clues name all that come after. | A chain of 10,000 takes 3 s. |
 
-An ambiguous import goes on from each rival. Those that it makes ambiguous in turn usually cost one
-more pass over all of the paths, and at worst a pass each. These shapes cost more than their size too:
+## Releasing a program that uses it
 
-- **Wildcards that reach most of the program,** since a first part is looked for through all of its
-  start's wildcards, unless that scope binds it. With five re-exports by path in each file, 1,000 files
-  that all reach one another take 1.5 s to build and list, and 4,000 take 22 s. One scope with 10,000
-  wildcards by path takes 15 s.
-- **A chain of wildcards in one scope,** where each path needs the wildcard before, costs up to the
-  cube of its length: 0.3 s for 300, and 12 s for 1,000. So can a chain of files that also import one
-  another in cycles, unless their names sort in its order: up to 30 s for 1,000.
-- **A chain of re-exports by name,** which the list follows from each link: 3 s for 10,000. If the
-  chain is broken, each link's clues name all that come after it.
+A program that has nothing of its own to prove is released whatever its types and orders are, since
+its release proves none of the package's claims. It may have tests, `require`, `where`, `tested claim`,
+`must terminate` and `must only panic explicitly`. Two kinds of program may still be refused:
+
+- **One that has a `claim`, an `invariant` or a `proved require` of its own,** even about something
+  else. Stet then proves some of the package's claims again, for your types and orders. That fails
+  for a declaration that holds a function and for an order that calls `unicode.name_key`, and may for
+  others. Give the package just `Int` or `Text` with `ascending` instead: an id for each declaration,
+  with the rest in a list of your own, and `unicode.name_key(name)` for each name. Or keep your types,
+  and write `tested claim` for `claim`.
+- **One that calls the package from a file that says `must not panic`.** Write
+  `must only panic explicitly` there instead.
 
 ## What's proved
 
@@ -262,9 +298,8 @@ These hold for any calls on a `Builder`, if your orders are consistent.
 **Paths and faulty imports**
 
 - `resolve_path` gives each part's one definition. If it stops, its reason is true.
-- An import by path imports from just the scopes that its path ends at, from its start and under the
-  three rules of "Imports by path" and the limit on what's private. No source is found only by way of
-  itself.
+- An import by path imports from just the scopes that its path ends at, under the rules of "Imports by
+  path". No source is found only by way of itself.
 - Wherever a path starts, each import and declaration that it uses in a scope that the importer isn't
   inside is exported. That limit takes nothing from a path that starts in or around the importer.
 - Imports that differ in their start are different imports. Naming the importing scope gives the same
@@ -288,8 +323,8 @@ rules that they refer to are in core/rules.stet and core/path_rules.stet.
 
 ### Where the proofs stop
 
-- **Time and memory.** Beyond that bound on one search, neither is proved. The figures under Cost are
-  measurements, and REVIEWS.md has graphs that take minutes or gigabytes.
+- **Time and memory.** Beyond that bound on one search, neither is proved. The figures under Limits and
+  Cost are measurements.
 - **The order of calls.** That reordering or repeating calls, or adding another namespace, changes no
   answer is proved of the shadowing rules (core/consequences.stet). That two whole builds agree is only
   tested.
@@ -297,28 +332,29 @@ rules that they refer to are in core/rules.stet and core/path_rules.stet.
 - **Your own types.** The search is proved for every caller. The code that handles your types is proved
   only for the demo's types, and for `Int` sorted by any table of keys (proved.stet). Not panicking is
   also proved for `Int` under orders that contradict themselves.
-- **Proving that your program can't panic.** `stet add` reports 10 calls of `panic` and 30 guards in the
-  package. For the types that were proved, none of them can be set off. For yours, they're checked at
-  run time. `claim never panics` on a function of yours that calls `build` usually can't be proved
-  today (REVIEWS.md). See Releasing too.
+- **Proving that your program can't panic.** `stet add` reports 10 calls of `panic` and 30 guards in
+  the package. For the types that were proved, none of them can be set off. For yours, they're checked
+  at run time. `claim never panics` on a function of yours that calls `build` usually can't be proved
+  today. See "Releasing a program that uses it" too.
 
 ## What's only tested
 
-- Which of two equally short routes is shown. That the clues are just those where the reference's
-  routes stopped, and their order. Whole answers are compared with a model that lists every
+- Tests check which of two equally short routes is shown, that the clues are just those where the
+  reference's routes stopped, and their order. They compare whole answers with a model that lists every
   cycle-free route (tests/model.tests).
-- That the order of building changes no answer, route, clue or failure, that one namespace has no
-  effect on another, and which fault `build` reports if there are several (tests/laws.tests).
-- That answers, routes, clues and failures don't depend on the order of building under reversed
-  orders, or orders that count different values as the same, and how a definition is spelled then
-  (tests/orders.tests).
-- That the list has each import once, and its order. Answers, paths and the list are compared with a
-  model that follows every path again until nothing changes (tests/path_model.tests).
-- That order, repeats, spelling and naming the importing scope as the start change no answer in a graph
-  with paths (tests/path_laws.tests), and which scopes `build` names if declarations own several
-  (tests/owning.tests).
-- That a NaN is refused (tests/ascending.tests).
-- Printing, large graphs and repeats (test/large.stet), the memory that unbound paths take
+- They check that the order of building changes no answer, route, clue or failure, that one namespace
+  has no effect on another, and which fault `build` reports if there are several (tests/laws.tests).
+- They check the same for the order of building under reversed orders, and under orders that count
+  different values as the same, and how a definition is spelled then (tests/orders.tests).
+- They check that the list has each import once, and its order. They compare answers, paths and the
+  list with a model that follows every path again until nothing changes (tests/path_model.tests).
+- They check that order, repeats, spelling and naming the importing scope as the start change no answer
+  in a graph with paths (tests/path_laws.tests), and which scopes `build` names if declarations own
+  several (tests/owning.tests).
+- They check that a NaN is refused (tests/ascending.tests), how answers print (tests/printing.tests),
+  and the answers that Limits describes (tests/limits.tests).
+- Scripts check large graphs and repeats (test/large.stet), the memory that unbound paths take
   (test/memory.stet), and that files' names don't decide a chain's time (test/naming.stet).
-- That a program which adds the package can be released, and proves none of its claims unless it has
-  one of its own (test/importer.sh).
+- A script checks that the example above runs as shown, and that a program which adds the package can
+  be released, and proves none of the package's claims unless it has one of its own
+  (test/importer.sh).
