@@ -16,8 +16,6 @@ pub fn Search.dead_ends(self, index: Index) -> List<DeadEnd> {
 
   var found = DeadEnds { list: [], topics: Set() }
   for at in 0..@reached.size {
-    invariant if @is_searched(index) { @are_dead_ends(index, found.list) }
-
     if index.bindings.get(@reached.key_at(at).place) is some(links) and not @has_come_back(at) {
       @add_dead_ends(edit found, index, at, links)
     }

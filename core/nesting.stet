@@ -143,9 +143,6 @@ fn scope_in_itself(parents: [Parent?], facts: ProofOnly<List<NumberedFact>>) -> 
 
       // If `scope` is on a loop, so is its parent.
       proof nesting_starts_at_parent(facts, parents, scope, scope)
-      prove if is_nested_in(facts, parent.scope, scope) {
-        is_nested_in(facts, parent.scope, parent.scope)
-      }
 
       passed_by[scope] = first
       unpassed -= 1

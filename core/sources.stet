@@ -84,6 +84,7 @@ fn add_sources(
 
   var found = Found { first_fact, sources: [], known: Set(), said }
   loop {
+    // Each source so far was found by way of those before it.
     invariant found.is_sound(index, imports)
       and found.said == said
       and index.has_counts_of(old index)
@@ -112,7 +113,6 @@ fn Found.add(edit self, edit index: Index, imports: [PathImport], source: Source
   claim @sources == old @sources + [source]
 
   fact = imports[source.by].fact_for(source.by, source.body.scope)
-  prove fact_of(imports, source) == fact
   index.add(fact, @first_fact + @sources.size)
   @sources.push(source)
   @known.add((source.by, source.body.scope))
@@ -132,9 +132,7 @@ fn Found.run_pass(edit self, edit index: Index, imports: [PathImport]) {
 
   var due = starting_with(index.sourced, imports.size), waiting = Waiting.new()
   loop {
-    invariant @is_sound(index, imports) and @said == old @said and index.has_counts_of(old index)
-    invariant waiting.is_within(imports.size) and every by in due { by < imports.size }
-    invariant @sources.size >= old @sources.size
+    // Until a source is found, this is the first round, which leaves no import out.
     invariant if @sources.size == old @sources.size {
       every by in 0..imports.size { due.has(by) }
     }
@@ -178,8 +176,6 @@ fn Found.run_round(
   }
 
   for done, by in due {
-    invariant @is_sound(index, imports) and @said == old @said and index.has_counts_of(old index)
-    invariant waiting.is_within(imports.size) and @sources.size >= old @sources.size
     invariant if @sources.size == old @sources.size {
       every earlier in due[..done] {
         misses_none(index.facts, imports[earlier], earlier, @sources)
