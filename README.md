@@ -332,7 +332,7 @@ rules that they refer to are in core/rules.stet and core/path_rules.stet.
 - **Your own types.** The search is proved for every caller. The code that handles your types is proved
   only for the demo's types, and for `Int` sorted by any table of keys (proved.stet). Not panicking is
   also proved for `Int` under orders that contradict themselves.
-- **Proving that your program can't panic.** `stet add` reports 10 calls of `panic` and 30 guards in
+- **Proving that your program can't panic.** `stet add` reports 7 calls of `panic` and 27 guards in
   the package. For the types that were proved, none of them can be set off. For yours, they're checked
   at run time. `claim never panics` on a function of yours that calls `build` usually can't be proved
   today. See "Releasing a program that uses it" too.

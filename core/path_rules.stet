@@ -44,10 +44,10 @@ pub spec fn ends_at(facts: [NumberedFact], given: PathImport, by: Size, scope: S
 }
 
 // An import by name binds its name, whether or not it finds a source.
-pub spec fn binding_of(given: PathImport, by: Size) -> NumberedFact? {
+pub spec fn binding_of(given: PathImport, by: Int) -> NumberedFact? {
   binding = try given.binding
   at = Place { scope: given.scope, namespace: binding.namespace, name: binding.name }
-  :path_binding(at, given.is_exported, by)
+  :path_binding(at, given.is_exported, try Size.of(by))
 }
 
 pub spec fn path_bindings(imports: [PathImport]) -> [NumberedFact] {

@@ -108,6 +108,8 @@ pub fn Search.new(index: Index, importer: Importer?, start: Lookup) -> Search {
       and search.has_followed(index, first)
       and search.has_gone_out(index, first)
     invariant lookup == search.reached.key_at(first) and search.private_from <= first
+
+    // Once the search has come to a scope around the importer, it stays in such scopes.
     invariant access.holds_at(index.facts, importer, lookup.place.scope)
     invariant search.sees_rightly(index, first)
     invariant access is :everything or every at in 0..first {
@@ -136,9 +138,10 @@ fn Search.go_out(edit self, from: Size, parent: Parent, index: ProofOnly<Index>)
   proved require @is_in_order(@reached.size)
   proved require open_parent(index, @importer, @reached.key_at(from)) == parent
   claim @is_sound(index) and @start() == (old self).start()
+
+  // This stands alone so that `stet add` can use it to see that the search ends.
   claim @depth == old @depth + 1
-    and result == old @reached.size
-    and @keeps_lookups(old self, result)
+  claim result == old @reached.size and @keeps_lookups(old self, result)
   claim @reached.key_at(result) == enclosing((old @reached).key_at(from), parent)
   claim @is_last_scope(result) and not @has_hidden_outer()
   claim @has_followed(index, result) and @has_gone_out(index, result)
@@ -164,7 +167,8 @@ fn Search.follow_imports(edit self, index: Index, first: Size) {
   proved require @starts_within(index) and @is_in_order(first)
   proved require @sees_private(first) == can_use_private(index, @importer, @reached.key_at(first))
   claim @is_in_order(@reached.size)
-  claim @depth == old @depth and @keeps_lookups(old self, first + 1)
+  claim @depth == old @depth
+  claim @keeps_lookups(old self, first + 1)
   claim @is_sound(index) and @is_last_scope(first) and @start() == (old self).start()
   claim @has_followed(index, @reached.size) and @has_gone_out(index, first)
 
