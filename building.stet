@@ -189,6 +189,9 @@ pub fn Builder.build(take self) -> Graph<Scope, Space, Name, Decl> fails BuildEr
 
   imports = numbering.imports(@path_calls) catch NotStrict(_) { fail :order_not_strict }
 
+  // A caller with a claim of its own proves this again, and needs this step if its order can panic.
+  prove every i in 0..numbered.size { numbered[i] == numbering.of_fact(@facts[i]) }
+
   // Naming this makes the proofs below quick.
   prove numbered == numbering.of_facts(@facts)
 
