@@ -173,8 +173,8 @@ cycles.
 
 An import's path is followed by these rules:
 
-1. **It begins in its start.** That's the importing scope, unless you name another. For
-   `crate.shapes.*` in `main`, write
+1. **It begins in a scope that's called its *start*.** That's the importing scope, unless you name
+   another. For `crate.shapes.*` in `main`, write
    `builder.import_all_by_path("main", shapes, :private, start: "root")`, where `shapes` is the path.
 2. **The import itself is left out.** So importing `time` from the path `time` finds the outer `time`.
 3. **The first part is looked for from the start outward,** in each scope and its wildcards, up to the
@@ -182,8 +182,9 @@ An import's path is followed by these rules:
    may itself be waiting for a path. So if a wildcard and an outer scope offer different declarations,
    the part is ambiguous.
 4. **The first part may use what's private in the importing scope and the scopes that it's nested in.**
-   In any other scope on the way out, it uses only what's exported. A private binding there ends the
-   search with the clue `:not_exported`, and a private wildcard there is passed over with no clue.
+   In any other scope on the way out, it uses only what's exported. A private binding there still
+   hides that scope's wildcards and parent, and leaves the clue `:not_exported`. A private wildcard
+   there is passed over, with no clue.
 5. **Each later part is looked up among the exports** of the scope that the part before owns.
 6. **The path goes on from every declaration that a part finds,** if it owns a scope. The import takes
    from every scope that the path ends at. So an ambiguous path still imports, and is listed as faulty.
